@@ -1,0 +1,146 @@
+// Splits wording into the pieces that dates and times are made of. The same tokens come from either
+// language and either kind of digit, so the code that reads them needn't know which it was.
+import unicode
+import ./calendar { Weekday }
+import ./vocabulary
+
+pub type Period = am | pm | morning | afternoon | evening | night
+
+pub type Token =
+  | digits(Text)
+  | spelled(Int)
+  | joint(Char)  // The mark between the digits of 7:30 or 19/02/2027.
+  | weekday(Weekday)
+  | short_weekday(Weekday)
+  | month(Int)
+  | period(Period)
+  | suffix(Period)  // A period that makes a time of the number before it, as "pm" does.
+  | fraction(Int)   // Minutes to add to the hour that follows, as in "half past" or पौने.
+  | oclock
+  | and_minutes
+  | to
+  | filler
+  | other
+
+// Phrases that are easier to read once they're rewritten.
+const phrases: List<(Text, Text)> = [
+  ("a.m", "am"),
+  ("p.m", "pm"),
+  ("o'clock", "oclock"),
+  ("o’clock", "oclock"),
+  ("डेढ", "साढे एक"),
+  ("ढाई", "साढे दो"),
+]
+
+pub fn tokens_of(text: Str) -> List<Token> {
+  words = split_words(fold(text))
+  var tokens = List<Token>(), at = 0
+  while at < words.size {
+    (token, size) = first_token(words[at..])
+    if token != :filler { tokens.push(token) }
+    at += size
+  }
+
+  tokens
+}
+
+pub fn Token.number(self) -> Int? {
+  match self {
+    :digits(digits) => digits.to_int()
+    :spelled(number) => number
+    else => none
+  }
+}
+
+// Removes the differences in spelling that don't change a date. The result is only ever read, and
+// never goes on a card.
+fn fold(text: Str) -> Text {
+  var folded = ""
+  for character in unicode.lower(unicode.nfkd(text)).chars {
+    if fold_character(character) is some(kept) { folded.push_char(kept) }
+  }
+
+  for (phrase, plain) in phrases { folded = folded.replace(phrase, plain) }
+
+  folded
+}
+
+fn fold_character(character: Char) -> Char? {
+  if unicode.digit_value(character) is some(digit) { return Char(u8('0') + u8(digit)) }
+  if unicode.is_default_ignorable(character) { return none }
+  match character {
+    '\u{93c}' => none       // The nukta is optional, as in फ़रवरी and फरवरी.
+    '\u{901}' => '\u{902}'  // A chandrabindu is often written as an anusvara.
+    '\u{903}' => ':'        // A visarga looks like a colon, and people type each for the other.
+    else => character
+  }
+}
+
+type Kind = digit | letter | mark
+
+fn kind_of(character: Char) -> Kind {
+  if character.is_digit() { return :digit }
+  if unicode.is_word_char(character) { :letter } else { :mark }
+}
+
+// Gives each run of digits, each run of letters and each mark that matters.
+fn split_words(text: Str) -> List<Text> {
+  characters = text.chars.list()
+  var words = List<Text>()
+  for at, character in characters {
+    (before, after) = (characters.get(at - 1) else ' ', characters.get(at + 1) else ' ')
+    if kind_of(character) != :mark and kind_of(character) == kind_of(before) {
+      words[words.size - 1].push_char(character)
+    } else if character is ':' | '.' | '/' {
+      if before.is_digit() and after.is_digit() { words.push("{character}") }
+    } else if character == '-' and kind_of(before) == :letter and kind_of(after) == :letter {
+      continue
+    } else if character is not ' ' | ',' | '(' | ')' | '|' | '·' | '•' {
+      words.push("{character}")
+    }
+  }
+
+  words
+}
+
+// Returns the token that the words begin with, and how many of them it takes.
+fn first_token(words: [Text]) -> (Token, Int) {
+  match words {
+    ["in", "the", word, ..] if meaning_of(word) is :period(period) => (:suffix(period), 3)
+    ["at", "night", ..] => (:suffix(:night), 2)
+    ["half", "past" | "after", ..] => (:fraction(30), 2)
+    ["quarter", "past" | "after", ..] => (:fraction(15), 2)
+    ["quarter", "to", ..] => (:fraction(-15), 2)
+    else => {
+      if spelled_number(words) is some((number, size)) { return (:spelled(number), size) }
+      (meaning_of(words[0]), 1)
+    }
+  }
+}
+
+fn meaning_of(word: Str) -> Token {
+  match word {
+    ":" | "." | "/" | "-" => :joint(Char(word[0]))
+    "–" | "—" | "&" => :to
+    _ if word[0].is_digit() => :digits(word)
+    else => vocabulary.meanings.get(word) else :other
+  }
+}
+
+// Reads a number in words, which may be a year such as "two thousand and twenty-seven".
+fn spelled_number(words: [Text]) -> (Int, Int)? {
+  (number, size) = try small_number(words)
+  if number != 2 or small_number(words[size..]) is not some((1000, _)) { return (number, size) }
+  start = if words[2..] is ["and", ..] { 3 } else { 2 }
+  (rest, rest_size) = small_number(words[start..]) else return (2000, 2)
+  (2000 + rest, start + rest_size)
+}
+
+fn small_number(words: [Text]) -> (Int, Int)? {
+  :spelled(number) = meaning_of(try words.first()) else return none
+  if number is 20 | 30 | 40 | 50 and words.get(1) is some(next) {
+    if meaning_of(next) is :spelled(units) and units < 10 { return (number + units, 2) }
+  }
+
+  (number, 1)
+}

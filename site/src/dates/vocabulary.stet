@@ -1,0 +1,112 @@
+// The words that invitations use for dates and times. Spellings of one word are separated by
+// spaces, and are written as `tokens.fold` leaves them: in lower case, with no nukta or visarga.
+import ./calendar { Weekday }
+import ./tokens { Token }
+
+const weekdays: [Str; 7] = [
+  "monday सोमवार",
+  "tuesday मंगलवार",
+  "wednesday बुधवार",
+  "thursday गुरुवार गुरूवार बृहस्पतिवार वीरवार",
+  "friday शुक्रवार",
+  "saturday शनिवार",
+  "sunday रविवार इतवार",
+]
+
+const short_weekdays: [Str; 7] = [
+  "mon सोम",
+  "tue tues मंगल",
+  "wed बुध",
+  "thu thur thurs गुरु",
+  "fri शुक्र",
+  "sat शनि",
+  "sun रवि",
+]
+
+const months: [Str; 12] = [
+  "january jan जनवरी",
+  "february feb फरवरी",
+  "march mar मार्च",
+  "april apr अप्रैल अप्रेल",
+  "may मई",
+  "june jun जून",
+  "july jul जुलाई",
+  "august aug अगस्त",
+  "september sep sept सितंबर सितम्बर",
+  "october oct अक्टूबर अक्तूबर",
+  "november nov नवंबर नवम्बर",
+  "december dec दिसंबर दिसम्बर",
+]
+
+// The numbers from 1 to 31. English builds those above twenty from two words.
+const numbers = """
+  one first एक पहली
+  two second दो
+  three third तीन
+  four fourth चार
+  five fifth पांच
+  six sixth छह छ छे
+  seven seventh सात
+  eight eighth आठ
+  nine ninth नौ
+  ten tenth दस
+  eleven eleventh ग्यारह
+  twelve twelfth बारह
+  thirteen thirteenth तेरह
+  fourteen fourteenth चौदह
+  fifteen fifteenth पंद्रह पन्द्रह
+  sixteen sixteenth सोलह
+  seventeen seventeenth सत्रह
+  eighteen eighteenth अठारह अट्ठारह
+  nineteen nineteenth उन्नीस
+  twenty twentieth बीस
+  इक्कीस
+  बाईस बाइस
+  तेईस तेइस
+  चौबीस
+  पच्चीस
+  छब्बीस
+  सत्ताईस सत्ताइस
+  अट्ठाईस अट्ठाइस अठाईस
+  उनतीस उन्तीस
+  thirty thirtieth तीस
+  इकतीस इकत्तीस
+  """
+
+const other_words: List<(Text, Token)> = [
+  ("forty", :spelled(40)),
+  ("fifty", :spelled(50)),
+  ("thousand हजार", :spelled(1000)),
+  ("am", :suffix(:am)),
+  ("pm", :suffix(:pm)),
+  ("noon", :suffix(:afternoon)),
+  ("midnight", :suffix(:night)),
+  ("morning प्रात सुबह सवेरे भोर पूर्वाह्न पूर्वान्ह", :period(:morning)),
+  ("afternoon दोपहर अपराह्न अपरान्ह मध्याह्न मध्यान्ह", :period(:afternoon)),
+  ("evening सायं सांय सायंकाल सांयकाल शाम", :period(:evening)),
+  ("night रात रात्रि रात्री मध्यरात्रि", :period(:night)),
+  ("oclock hrs बजे", :oclock),
+  ("बजकर", :and_minutes),
+  ("सवा", :fraction(15)),
+  ("साढे", :fraction(30)),
+  ("पौने", :fraction(-15)),
+  ("to till until and से व एवं और", :to),
+  ("the of on st nd rd th दिनांक सन् को काल", :filler),
+]
+
+pub const meanings: Map<Text, Token> = collect_meanings()
+
+fn collect_meanings() -> Map<Text, Token> {
+  var found = Map<Text, Token>()
+  for i, words in weekdays { define(edit found, words, :weekday(Weekday.all[i])) }
+  for i, words in short_weekdays { define(edit found, words, :short_weekday(Weekday.all[i])) }
+  for i, words in months { define(edit found, words, :month(i + 1)) }
+  for i, words in numbers.lines() { define(edit found, words, :spelled(i + 1)) }
+  for (words, token) in other_words { define(edit found, words, token) }
+
+  found
+}
+
+fn define(edit found: Map<Text, Token>, spellings: Str, token: Token) {
+  for word in spellings.words() { found[word] = token }
+}
