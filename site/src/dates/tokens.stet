@@ -52,6 +52,9 @@ pub fn Token.number(self) -> Int? {
   }
 }
 
+// Whether this could stand between the two ends of a range.
+pub fn Token.is_dash(self) -> Bool { self is :to | :joint('-') }
+
 // Removes the differences in spelling that don't change a date. The result is only ever read, and
 // never goes on a card.
 fn fold(text: Str) -> Text {
@@ -112,8 +115,12 @@ fn first_token(words: [Text]) -> (Token, Int) {
     ["quarter", "past" | "after", ..] => (:fraction(15), 2)
     ["quarter", "to", ..] => (:fraction(-15), 2)
     else => {
-      if spelled_number(words) is some((number, size)) { return (:spelled(number), size) }
-      (meaning_of(words[0]), 1)
+      (number, size) = spelled_number(words) else return (meaning_of(words[0]), 1)
+      match words[size..] {
+        ["past", ..] => (:fraction(number), size + 1)
+        ["minutes", "past", ..] => (:fraction(number), size + 2)
+        else => (:spelled(number), size)
+      }
     }
   }
 }

@@ -1,0 +1,135 @@
+// Reads times of day, such as "7.30 pm", "7 to 10 in the evening" and "सायं साढ़े सात बजे".
+import ./calendar { Minute, half_day }
+import ./tokens { Period, Token }
+
+pub type WrittenTime =
+  | exact(Minute)
+  | either_half(Minute)  // It doesn't say whether it's before noon or after.
+  | impossible
+
+// What may be a time, and how many tokens it takes. A bare number isn't sure to be one.
+data Phrase {
+  hour: Int,
+  minute: Int = 0,
+  offset: Int = 0,
+  period: Period? = none,
+  is_sure: Bool = false,
+  size: Int,
+}
+
+// Returns the time that the tokens begin with, or both ends of a range, and how many tokens it
+// took.
+pub fn first_times(tokens: [Token]) -> (List<WrittenTime>, Int)? {
+  start = try first_phrase(tokens)
+  rest = tokens[start.size..]
+  if rest is [dash, ..]
+      and dash.is_dash()
+      and first_phrase(rest[1..]) is some(end)
+      and end.is_sure {
+    return (range(start.time(), end.time()), start.size + 1 + end.size)
+  }
+
+  if start.is_sure { ([start.time()], start.size) } else { none }
+}
+
+fn first_phrase(tokens: [Token]) -> Phrase? {
+  if tokens is [:period(period), ..] {
+    phrase = with_ending(try first_dial(tokens[1..]), tokens[1..], period)
+    return Phrase { ..phrase, size: phrase.size + 1 }
+  }
+
+  with_ending(try first_dial(tokens), tokens, none)
+}
+
+// Reads the hour and the minutes.
+fn first_dial(tokens: [Token]) -> Phrase? {
+  if tokens is [:fraction(offset), next, ..] {
+    return Phrase { hour: try next.number(), offset, size: 2 }
+  }
+
+  hour = try (try tokens.first()).number()
+  match tokens {
+    [_, :joint(':') | :and_minutes, minute, ..] => Phrase {
+      hour,
+      minute: try minute.number(),
+      is_sure: true,
+      size: 3,
+    }
+    [_, :joint('.'), :digits(minute), ..] if minute.size == 2 => Phrase {
+      hour,
+      minute: try minute.to_int(),
+      size: 3,
+    }
+    [:spelled(_), :spelled(minute), ..] => Phrase { hour, minute, size: 2 }
+    else => Phrase { hour, size: 1 }
+  }
+}
+
+// Takes in the words after the number, such as "o'clock in the evening".
+fn with_ending(dial: Phrase, tokens: [Token], period_before: Period?) -> Phrase {
+  var phrase = Phrase { ..dial, period: period_before }
+  if tokens[phrase.size..] is [:oclock, ..] {
+    phrase.is_sure = true
+    phrase.size += 1
+  }
+
+  match tokens[phrase.size..] {
+    [:suffix(period), ..] => phrase = Phrase {
+      ..phrase,
+      period,
+      is_sure: true,
+      size: phrase.size + 1,
+    }
+    [:period(period), ..] if period_before is none => phrase = Phrase {
+      ..phrase,
+      period,
+      size: phrase.size + 1,
+    }
+    else => {}
+  }
+
+  // "Evening 7.30" is a time, but "one evening" isn't.
+  if dial.size > 1 and phrase.period is not none { phrase.is_sure = true }
+  phrase
+}
+
+fn Phrase.time(self) -> WrittenTime {
+  if @hour > 23 or @minute > 59 or @offset > 59 { return :impossible }
+  minute = (@hour * 60 + @minute + @offset).floor_mod(2 * half_day)
+  is_24_hour = @hour == 0 or @hour > 12
+  dial = minute % half_day
+  period = @period else return if is_24_hour { :exact(minute) } else { :either_half(dial) }
+
+  readings: List<Int> = if is_24_hour { [minute] } else { [dial, dial + half_day] }
+  :exact(readings.first_where(reading => is_during(period, reading / 60)) else return :impossible)
+}
+
+// No period lasts more than twelve hours, so only one reading of a dial can fall in it.
+table is_during(period: Period, hour: Int) -> Bool {
+  :am        | 0..=11           => true
+  :pm        | 12..=23          => true
+  :morning   | 1..=11           => true
+  :afternoon | 11..=18          => true
+  :evening   | 15..=23          => true
+  :night     | 0..=5 or 18..=23 => true
+  _          | _                => false
+}
+
+// In "11 to 2 pm", the end that has no period is the one that's within twelve hours of the other.
+fn range(start: WrittenTime, end: WrittenTime) -> List<WrittenTime> {
+  match (start, end) {
+    (:either_half(from), :exact(to)) => [moved(to, -(to - from).floor_mod(half_day)), end]
+    (:exact(from), :either_half(to)) => [start, moved(from, (to - from).floor_mod(half_day))]
+    else => [start, end]
+  }
+}
+
+fn moved(minute: Minute, by: Int) -> WrittenTime { :exact((minute + by).floor_mod(2 * half_day)) }
+
+pub fn WrittenTime.describe(self) -> Text {
+  match self {
+    :exact(minute) => calendar.write_time(minute, :english)
+    :either_half(minute) => calendar.write_dial(minute)
+    :impossible => "an impossible time"
+  }
+}

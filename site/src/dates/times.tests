@@ -1,0 +1,65 @@
+import ../language { Language }
+
+fn times_in(text: Str) -> Text {
+  (found, _) = first_times(tokens.tokens_of(text)) else return "none"
+  found.map(written => written.describe()).join(", ")
+}
+
+test "half past seven in the evening, in English" {
+  text = each(
+    "7:30 pm",
+    "7.30 P.M.",
+    "19:30",
+    "19.30 hrs",
+    "half past seven in the evening",
+    "seven thirty pm",
+    "Evening 7.30",
+  )
+  expect times_in(text) == "7:30 pm"
+}
+
+test "half past seven in the evening, in Hindi" {
+  text = each(
+    "सायं ७:३० बजे",
+    "शाम 7.30 बजे से",
+    "सायंकाल साढ़े सात बजे",
+    "रात्रि ७ बजकर ३० मिनट",
+    "७.३० बजे सायं",
+    "१९:३०",
+  )
+  expect times_in(text) == "7:30 pm"
+}
+
+test "fractions of an hour" {
+  expect times_in("प्रातः सवा दस बजे") == "10:15 am"
+  expect times_in("दोपहर पौने एक बजे") == "12:45 pm"
+  expect times_in("रात पौने बारह बजे") == "11:45 pm"
+  expect times_in("दोपहर डेढ़ बजे") == "1:30 pm"
+  expect times_in("दोपहर ढाई बजे") == "2:30 pm"
+  expect times_in("twenty past seven in the evening") == "7:20 pm"
+}
+
+test "the night runs on past midnight" {
+  expect times_in("रात्रि ११ बजे") == "11:00 pm"
+  expect times_in(each("रात्रि १२ बजे", "12 midnight", "12 am", "0:00")) == "12:00 am"
+  expect times_in(each("रात्रि १:३० बजे", "1.30 at night")) == "1:30 am"
+  expect times_in(each("दोपहर १२ बजे", "12 noon", "12 pm")) == "12:00 pm"
+}
+
+test "one end of a range tells the half of the day for the other" {
+  expect times_in(each("7–10 pm", "7-10 pm", "सायं ७ से १० बजे तक", "सायं ७ बजे से रात्रि १० बजे"))
+    == "7:00 pm, 10:00 pm"
+  expect times_in(each("11 to 2 pm", "प्रातः ११ से २ बजे तक")) == "11:00 am, 2:00 pm"
+}
+
+expect times_in(each("७ बजे", "7:00", "seven o’clock")) == "7:00"
+expect times_in(each("25:00", "7:60 pm", "19:00 am", "सायं १ बजे")) == "an impossible time"
+expect times_in(each("7", "2.50", "एक शाम", "2 night stay", "99999999999999999999 pm")) == "none"
+
+test "every minute of the day reads back as it was written" {
+  language = each(Language.english, Language.hindi)
+  for minute in 0..2 * half_day {
+    text = calendar.with_devanagari_digits(calendar.write_time(minute, language))
+    expect first_times(tokens.tokens_of(text))?.0 == [:exact(minute)]
+  }
+}
