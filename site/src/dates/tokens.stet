@@ -37,11 +37,20 @@ pub fn tokens_of(text: Str) -> List<Token> {
   var tokens = List<Token>(), at = 0
   while at < words.size {
     (token, size) = first_token(words[at..])
-    if token != :filler { tokens.push(token) }
     at += size
+    if token != :filler and not is_hyphen_in_date(tokens.last(), token, words.get(at)) {
+      tokens.push(token)
+    }
   }
 
   tokens
+}
+
+// The hyphens of "19-Feb-2027" don't mark a range.
+fn is_hyphen_in_date(before: Token?, token: Token, after: Str?) -> Bool {
+  next = after else return false
+  token == :joint('-')
+    and (meaning_of(next) is :month(_) or (before is some(:month(_)) and next.size == 4))
 }
 
 pub fn Token.number(self) -> Int? {

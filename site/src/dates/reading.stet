@@ -1,0 +1,133 @@
+// Finds all the weekdays, dates and times in a piece of wording.
+import time { Date }
+import ./calendar { Weekday }
+import ./times { WrittenTime }
+import ./tokens { Token, tokens_of }
+
+// A date as it was written, which may not be on the calendar.
+pub data WrittenDate { day: Int, month: Int, year: Int? }
+
+// Each list is in the order of the text.
+pub data Reading {
+  weekdays: List<Weekday> = [],
+  dates: List<WrittenDate> = [],
+  times: List<WrittenTime> = [],
+  named_days: List<(Weekday, WrittenDate)> = [],  // The weekdays that were given for a date.
+  other_numbers: List<Text> = [],
+}
+
+pub fn read_prose(text: Str) -> Reading { read_tokens(tokens_of(text)) }
+
+// A date line has nothing else to talk about, so there "Sun" is always Sunday, and a weekday
+// belongs to the date wherever it stands.
+pub fn read_date_line(text: Str) -> Reading {
+  spelled_out = tokens_of(text)
+    .map(token => if token is :short_weekday(day) { Token.weekday(day) } else { token })
+  var reading = read_tokens(spelled_out)
+  if reading.dates is [date] {
+    reading.named_days = reading.weekdays.map(weekday => (weekday, date))
+  }
+
+  reading
+}
+
+fn read_tokens(tokens: [Token]) -> Reading {
+  var reading = Reading {}, at = 0
+  while at < tokens.size { at += reading.add_first(tokens[at..]) }
+
+  reading
+}
+
+// Adds whatever the tokens begin with, and returns how many of them that took.
+fn Reading.add_first(edit self, tokens: [Token]) -> Int {
+  if first_named_day(tokens) is some((weekday, date, size)) {
+    @weekdays.push(weekday)
+    @dates.push(date)
+    @named_days.push((weekday, date))
+    size
+  } else if (first_date(tokens) else start_of_range(tokens)) is some((date, size)) {
+    @dates.push(date)
+    size
+  } else if times.first_times(tokens) is some((found, size)) {
+    @times.extend(found)
+    size
+  } else {
+    if tokens[0] is :weekday(weekday) { @weekdays.push(weekday) }
+    if tokens[0] is :digits(digits) { @other_numbers.push(digits) }
+    1
+  }
+}
+
+// Reads a date that has a weekday just before it or just after.
+fn first_named_day(tokens: [Token]) -> (Weekday, WrittenDate, Int)? {
+  if first_weekday(tokens) is some(before) {
+    return first_date(tokens[1..]).map(((date, size)) => (before, date, size + 1))
+  }
+
+  (date, size) = try first_date(tokens)
+  (try first_weekday(tokens[size..]), date, size + 1)
+}
+
+fn first_weekday(tokens: [Token]) -> Weekday? {
+  if tokens is [:weekday(weekday) | :short_weekday(weekday), ..] { weekday } else { none }
+}
+
+fn first_date(tokens: [Token]) -> (WrittenDate, Int)? {
+  match tokens {
+    [day, :month(month), ..] | [:month(month), day, ..] => {
+      year = first_year(tokens[2..])
+      (WrittenDate { day: try day_of(day), month, year: year?.0 }, 2 + (year?.1 else 0))
+    }
+    [:digits(a), :joint(mark), :digits(b), :joint(same), :digits(c), ..]
+        if mark == same and mark != ':' => {
+      (try numeric_date(a, b, c), 5)
+    }
+    else => none
+  }
+}
+
+// Reads the "18–" of "18–20 February".
+fn start_of_range(tokens: [Token]) -> (WrittenDate, Int)? {
+  [day, dash, _, :month(_), ..] = tokens else return none
+  if not dash.is_dash() { return none }
+  (end, _) = try first_date(tokens[2..])
+  (WrittenDate { ..end, day: try day_of(day) }, 2)
+}
+
+// A day such as 32 is kept, so that it's reported and not passed over.
+fn day_of(token: Token) -> Int? {
+  number = try token.number()
+  if number < 100 { number } else { none }
+}
+
+fn first_year(tokens: [Token]) -> (Int, Int)? {
+  match tokens {
+    [:digits(digits), ..] if digits.size == 4 => (try digits.to_int(), 1)
+    [:spelled(20), :spelled(rest), ..] if 10 <= rest < 100 => (2000 + rest, 2)
+    [:spelled(year), ..] if year >= 2000 => (year, 1)
+    else => none
+  }
+}
+
+// The day comes first, as it does in India, unless the year does.
+fn numeric_date(first: Str, middle: Str, last: Str) -> WrittenDate? {
+  (a, month, c) = (try first.to_int(), try middle.to_int(), try last.to_int())
+  match (first.size, middle.size, last.size) {
+    (1..=2, 1..=2, 4) => WrittenDate { day: a, month, year: c }
+    (1..=2, 1..=2, 2) => WrittenDate { day: a, month, year: 2000 + c }
+    (4, 2, 2) if a >= 2000 => WrittenDate { day: c, month, year: a }
+    else => none
+  }
+}
+
+pub fn WrittenDate.on_calendar(self) -> Date? { Date.of(try @year, @month, @day) }
+
+const leap_year = 2000
+
+// With no year, a date only has to be possible in some year.
+pub fn WrittenDate.exists(self) -> Bool { Date.of(@year else leap_year, @month, @day) is not none }
+
+pub fn WrittenDate.describe(self) -> Text {
+  name = time.month_names.get(@month - 1) else return "day {@day} of month {@month}"
+  if @year is some(year) { "{@day} {name} {year}" } else { "{@day} {name}" }
+}
