@@ -31,6 +31,10 @@ pub fn read_date_line(text: Str) -> Reading {
   reading
 }
 
+pub fn numbers_in(text: Str) -> List<Text> {
+  tokens_of(text).filter_map(token => if token is :digits(digits) { some(digits) } else { none })
+}
+
 fn read_tokens(tokens: [Token]) -> Reading {
   var reading = Reading {}, at = 0
   while at < tokens.size { at += reading.add_first(tokens[at..]) }

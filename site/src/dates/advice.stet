@@ -1,0 +1,115 @@
+// Explains the problems with a text, and offers lines that would put them right.
+import time
+import ../language { Language, Versions }
+import ./calendar { Weekday, weekday_of }
+import ./checks { Content, Fault, Problem, read_as }
+import ./reading { Reading, WrittenDate }
+import ./times { WrittenTime }
+
+pub data Remark { key text: Text, must_be_fixed: Bool }
+
+// A line to put in place of one version.
+pub data Suggestion { language: Language, text: Text }
+
+pub fn remarks_on(problems: [Problem]) -> List<Remark> {
+  if problems is [:missing(_), :missing(_)] {
+    return [Remark { text: "This is needed in both languages.", must_be_fixed: true }]
+  }
+
+  without_repeats(problems.map(problem => Remark {
+    text: explain(problem),
+    must_be_fixed: problem.must_be_fixed(),
+  }))
+}
+
+fn explain(problem: Problem) -> Text {
+  match problem {
+    :missing(language) => "The {language.label} is missing."
+    :only_in(language) => "This is only on the {language.label} card."
+    :fault(language, fault) => "The {language.label} {explain_fault(fault, language)}."
+    :weekdays_differ(english, hindi) =>
+      contrast("weekdays", weekday_names(english), weekday_names(hindi))
+    :dates_differ(english, hindi) => contrast("dates", date_names(english), date_names(hindi))
+    :times_differ(english, hindi) => contrast("times", time_names(english), time_names(hindi))
+    :numbers_differ(english, hindi) => contrast("numbers", english, hindi)
+  }
+}
+
+fn explain_fault(fault: Fault, language: Language) -> Text {
+  date_example = if language == :english { "19 February 2027" } else { "१९ फ़रवरी २०२७" }
+  time_example = if language == :english { "7:30 pm" } else { "सायं ७:३० बजे" }
+  match fault {
+    :no_date => "has no date that can be read, such as {date_example}"
+    :no_year(date) => "needs a year for {date.describe()}"
+    :no_such_date(date) => "says {date.describe()}, which isn't on the calendar"
+    :wrong_weekday(said, date) => "says {said.english}, but {date.day} {time.month_names[date.month - 1]} {date.year} is a {weekday_of(date).english}"
+    :no_time => "has no time that can be read, such as {time_example}"
+    :either_half(minute) => "doesn't say whether {calendar.write_dial(minute)} is morning or evening, as {time_example} does"
+    :no_such_time => "has a time that isn't on the clock"
+  }
+}
+
+fn contrast(what: Str, english: [Text], hindi: [Text]) -> Text {
+  "The {what} differ: {listed(english)} in English, but {listed(hindi)} in Hindi."
+}
+
+fn listed(items: [Text]) -> Text {
+  if items.is_empty() { "none" } else { items.join(" and ") }
+}
+
+fn weekday_names(weekdays: [Weekday]) -> List<Text> { weekdays.map(weekday => "{weekday.english}") }
+fn date_names(dates: [WrittenDate]) -> List<Text> { dates.map(date => date.describe()) }
+fn time_names(written: [WrittenTime]) -> List<Text> { written.map(one => one.describe()) }
+
+// Says what both versions were read as, so that people can see what has been checked.
+pub fn agreed_facts(text: Versions, content: Content) -> Text? {
+  if checks.problems_with(text, content, true).any(problem => problem.must_be_fixed()) {
+    return none
+  }
+
+  found = read_as(content, text.english)
+  facts = weekday_names(found.weekdays) + date_names(found.dates) + time_names(found.times)
+  if facts.is_empty() { none } else { facts.join(", ") }
+}
+
+// The page can't know which version is right, so it offers each line that would settle the matter.
+pub fn suggestions_for(text: Versions, content: Content) -> List<Suggestion> {
+  if agreed_facts(text, content) is not none { return [] }
+  var found = List<Suggestion>()
+  for source in Language.all {
+    said = read_as(content, text.get(source))
+    is_sound = checks.faults_in(said, content).is_empty()
+    target = if is_sound { source.other() } else { source }
+    line = standard_line(said, content, target) else continue
+    found.push(Suggestion { language: target, text: in_same_digits(line, text, target) })
+  }
+
+  without_repeats(found.filter(offer => offer.text != text.get(offer.language)))
+}
+
+fn standard_line(said: Reading, content: Content, language: Language) -> Text? {
+  if content == :date_line and said.dates is [date] {
+    return calendar.write_date(try date.on_calendar(), language)
+  }
+
+  if content == :time_line and said.times is [:exact(minute)] {
+    return calendar.write_time(minute, language)
+  }
+
+  none
+}
+
+// Hindi gets Devanagari digits, unless the family has been writing it with the other kind.
+pub fn in_same_digits(line: Str, text: Versions, language: Language) -> Text {
+  keeps_digits = language == :english or text.hindi.bytes.any(byte => byte.is_digit())
+  if keeps_digits { line } else { calendar.with_devanagari_digits(line) }
+}
+
+fn without_repeats<T: Equal + Copy + Owned>(items: [T]) -> List<T> {
+  var kept = List<T>()
+  for item in items {
+    if not kept.has(item) { kept.push(item) }
+  }
+
+  kept
+}

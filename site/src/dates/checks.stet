@@ -1,0 +1,147 @@
+// Checks that the two versions of a text agree with each other, and with the calendar.
+import time { Date }
+import ../language { Language, Versions, is_written }
+import ./calendar { Minute, Weekday, weekday_of }
+import ./reading { Reading, WrittenDate, read_date_line, read_prose }
+import ./times { WrittenTime }
+
+// What a text is for, which decides how it's read.
+pub type Content = name | address | prose | date_line | time_line
+
+// Something that's wrong with one version, whatever the other says.
+pub type Fault =
+  | no_date
+  | no_year(WrittenDate)
+  | no_such_date(WrittenDate)
+  | wrong_weekday(Weekday, Date)
+  | no_time
+  | either_half(Minute)
+  | no_such_time
+
+pub type Problem =
+  | missing(Language)
+  | fault(Language, Fault)
+  | weekdays_differ(english: List<Weekday>, hindi: List<Weekday>)
+  | dates_differ(english: List<WrittenDate>, hindi: List<WrittenDate>)
+  | times_differ(english: List<WrittenTime>, hindi: List<WrittenTime>)
+  | numbers_differ(english: List<Text>, hindi: List<Text>)
+  | only_in(Language)
+
+// Whether this keeps the card in that language from being approved.
+pub fn Problem.blocks(self, language: Language) -> Bool {
+  match self {
+    :missing(at_fault) | :fault(at_fault, _) => at_fault == language
+    :weekdays_differ(_, _) | :dates_differ(_, _) | :times_differ(_, _) => true
+    :numbers_differ(_, _) | :only_in(_) => false
+  }
+}
+
+pub fn Problem.must_be_fixed(self) -> Bool { @blocks(:english) or @blocks(:hindi) }
+
+// A name is never read, and an address only for its numbers, since शनिवार वाड़ा is a place and not
+// a Saturday.
+pub fn read_as(content: Content, text: Str) -> Reading {
+  match content {
+    :name => Reading {}
+    :address => Reading { other_numbers: reading.numbers_in(text) }
+    :prose | :time_line => read_prose(text)
+    :date_line => read_date_line(text)
+  }
+}
+
+pub fn problems_with(text: Versions, content: Content, is_required: Bool) -> List<Problem> {
+  // If both versions are written and either card may be approved, they give the same weekdays,
+  // dates and times.
+  claim every language: Language {
+    if is_written(text.english)
+        and is_written(text.hindi)
+        and not result.any(problem => problem.blocks(language)) {
+      agree(read_as(content, text.english), read_as(content, text.hindi))
+    }
+  }
+
+  (english, hindi) = (read_as(content, text.english), read_as(content, text.hindi))
+  in_english = faults_in(english, content).map(fault => Problem.fault(:english, fault))
+  in_hindi = faults_in(hindi, content).map(fault => Problem.fault(:hindi, fault))
+  match (is_written(text.english), is_written(text.hindi)) {
+    (true, true) => differences(english, hindi) + in_english + in_hindi
+    (true, false) => in_english + [absence(:hindi, english, is_required)]
+    (false, true) => in_hindi + [absence(:english, hindi, is_required)]
+    (false, false) => if is_required { [:missing(:english), :missing(:hindi)] } else { [] }
+  }
+}
+
+spec fn agree(english: Reading, hindi: Reading) -> Bool {
+  english.weekdays == hindi.weekdays
+    and english.dates == hindi.dates
+    and english.times == hindi.times
+}
+
+// An optional line may be in one language alone, unless it tells guests when to come.
+fn absence(language: Language, other: Reading, is_required: Bool) -> Problem {
+  says_when = other.weekdays.size + other.dates.size + other.times.size > 0
+  if is_required or says_when { :missing(language) } else { :only_in(language.other()) }
+}
+
+fn differences(english: Reading, hindi: Reading) -> List<Problem> {
+  claim every language: Language {
+    result.any(problem => problem.blocks(language)) == not agree(english, hindi)
+  }
+
+  var found = List<Problem>()
+  if english.weekdays != hindi.weekdays {
+    found.push(:weekdays_differ(english.weekdays, hindi.weekdays))
+  }
+
+  if english.dates != hindi.dates { found.push(:dates_differ(english.dates, hindi.dates)) }
+  if english.times != hindi.times { found.push(:times_differ(english.times, hindi.times)) }
+  if english.other_numbers.sorted() != hindi.other_numbers.sorted() {
+    found.push(:numbers_differ(english.other_numbers, hindi.other_numbers))
+  }
+
+  found
+}
+
+pub fn faults_in(found: Reading, content: Content) -> List<Fault> {
+  // Two versions can agree and both be wrong, so nobody may be sent the wrong weekday for a date,
+  // or a time that could be morning or evening.
+  claim if result.is_empty() {
+    every (weekday, written) in found.named_days {
+      written.on_calendar() is some(date) and weekday_of(date) == weekday
+    }
+  }
+
+  claim if result.is_empty() {
+    every date in found.dates { date.exists() }
+  }
+
+  claim if result.is_empty() {
+    every written in found.times { written is :exact(_) }
+  }
+
+  var faults = found.dates.filter_map(date => date_fault(date, content))
+  faults.append(found.named_days.filter_map(((weekday, date)) => weekday_fault(weekday, date)))
+  faults.append(found.times.filter_map(time_fault))
+  if content == :date_line and found.dates.is_empty() { faults.push(:no_date) }
+  if content == :time_line and found.times.is_empty() { faults.push(:no_time) }
+  faults
+}
+
+fn date_fault(date: WrittenDate, content: Content) -> Fault? {
+  if not date.exists() { return :no_such_date(date) }
+  if content == :date_line and date.year is none { :no_year(date) } else { none }
+}
+
+fn weekday_fault(weekday: Weekday, written: WrittenDate) -> Fault? {
+  if written.year is none { return :no_year(written) }
+  date = written.on_calendar() else return :no_such_date(written)
+  if weekday_of(date) == weekday { none } else { :wrong_weekday(weekday, date) }
+}
+
+fn time_fault(written: WrittenTime) -> Fault? {
+  match written {
+    :exact(_) => none
+    :either_half(minute) => :either_half(minute)
+    :impossible => :no_such_time
+  }
+}
