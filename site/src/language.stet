@@ -29,3 +29,6 @@ pub fn Versions.set(edit self, language: Language, text: Str) {
 
 // Pasted text often has spaces that aren't ASCII, which `is_blank` would take for writing.
 pub fn is_written(text: Str) -> Bool { not unicode.trim(text).is_empty() }
+
+// What the page calls a thing in its own lists, which are in English where they can be.
+pub fn Versions.either(self) -> Text? { [@english, @hindi].first_where(text => is_written(text)) }

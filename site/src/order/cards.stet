@@ -1,0 +1,137 @@
+// What goes on each card. The proofs, the checks and the approvals all start from `passages`, so
+// nothing is printed that hasn't been through them.
+import json { Json }
+import unicode
+import ../dates/checks { Content, Problem }
+import ../language { Language, Versions, both, is_written }
+import ./wedding { Event, Id, Paper, Wedding }
+
+pub type Piece = main | insert(Id)
+
+pub data Card is Json { piece: Piece, language: Language }
+
+pub table Role | label: Str   | content: Content | is_required: Bool {
+  invocation   | "Invocation" | :prose           | false
+  host         | "Host"       | :name            | true
+  relation     | "Relation"   | :name            | false
+  request      | "Request"    | :prose           | true
+  couple       | "Couple"     | :name            | true
+  family       | "Family"     | :name            | false
+  closing      | "Closing"    | :prose           | false
+  caption      | "Caption"    | :name            | false
+  title        | "Event name" | :name            | true
+  date         | "Date"       | :date_line       | true
+  time         | "Time"       | :time_line       | true
+  venue        | "Venue"      | :address         | true
+  note         | "Wording"    | :prose           | false
+}
+
+pub data Passage { role: Role, text: Versions }
+
+pub fn Passage.problems(self) -> List<Problem> {
+  checks.problems_with(@text, @role.content, @role.is_required)
+}
+
+pub data Line is Json { role: Role, text: Text }
+
+// All that's needed to draw a card.
+pub data Face is Json { paper: Paper, lines: List<Line> }
+
+pub fn face_of(wedding: Wedding, card: Card) -> Face {
+  paper = if card.piece is :insert(id) and wedding.event(id) is some(event) {
+    event.paper
+  } else {
+    Paper.ivory
+  }
+
+  lines = passages(wedding, card.piece)
+    .map(passage => Line { role: passage.role, text: passage.text.get(card.language) })
+  Face { paper, lines: lines.filter(line => is_written(line.text)) }
+}
+
+// An insert whose event has been removed has nothing on it.
+pub fn passages(wedding: Wedding, piece: Piece) -> List<Passage> {
+  :insert(id) = piece else return main_passages(wedding)
+  insert_passages(wedding, wedding.event(id) else return [])
+}
+
+fn main_passages(wedding: Wedding) -> List<Passage> {
+  wording = wedding.wording
+  var found: List<Passage> = [passage(:invocation, wording.invocation)]
+  found += host_passages(wedding, wording.host_ids)
+  found += [
+    passage(:request, wording.request),
+    passage(:couple, wording.first_name),
+    passage(:family, wording.first_family),
+    passage(:caption, both("with", "संग")),
+    passage(:couple, wording.second_name),
+    passage(:family, wording.second_family),
+  ]
+  found += wedding.events.filter(event => event.is_on_main_card).flat_map(event_passages)
+  found + [passage(:closing, wording.closing)]
+}
+
+fn insert_passages(wedding: Wedding, event: Event) -> List<Passage> {
+  hosts = host_passages(wedding, event.host_ids)
+  var found = event_passages(event) + [passage(:note, event.note)]
+  if not hosts.is_empty() { found.push(passage(:caption, both("Hosted by", "निमंत्रक"))) }
+  found + hosts
+}
+
+fn event_passages(event: Event) -> List<Passage> {
+  [
+    passage(:title, event.name),
+    passage(:date, event.date),
+    passage(:time, event.time),
+    passage(:venue, event.venue),
+  ]
+}
+
+fn host_passages(wedding: Wedding, ids: [Id]) -> List<Passage> {
+  hosts = wedding.hosts.filter(host => ids.has(host.id))
+  hosts.flat_map(host => [passage(:host, host.name), passage(:relation, host.relation)])
+}
+
+fn passage(role: Role, text: Versions) -> Passage { Passage { role, text } }
+
+// Whether nothing on the card has to be fixed.
+pub fn is_correct(wedding: Wedding, card: Card) -> Bool {
+  passages(wedding, card.piece)
+    .all(each => not each.problems().any(problem => problem.blocks(card.language)))
+}
+
+// A card mentions an event if it gives its details, or if its wording names it in either language.
+pub fn mentions(wedding: Wedding, piece: Piece, event: Event) -> Bool {
+  claim if piece == :insert(event.id) or (piece == :main and event.is_on_main_card) { result }
+
+  if piece == :insert(event.id) or (piece == :main and event.is_on_main_card) { return true }
+  passages(wedding, piece).any(each => each.names(event))
+}
+
+// A host called Sangeeta, or a hall in Tilak Nagar, isn't a mention of a ceremony.
+fn Passage.names(self, event: Event) -> Bool {
+  if @role.content is :name | :address { return false }
+  wording = spaced_words("{@text.english} {@text.hindi}")
+  Language.all.any(language => {
+    name = spaced_words(event.name.get(language))
+    not name.is_blank() and wording.contains(name)
+  })
+}
+
+// Gives the words in lower case with a space on each side, so that a search finds whole words.
+fn spaced_words(text: Str) -> Text {
+  folded = unicode.lower(unicode.nfd(text))
+  words = unicode.split_where(folded, character => not unicode.is_word_char(character))
+  " {words.filter(word => not word.is_empty()).join(" ")} "
+}
+
+pub fn pieces_of(wedding: Wedding) -> List<Piece> {
+  [Piece.main] + wedding.events.map(event => Piece.insert(event.id))
+}
+
+pub fn Piece.title(self, wedding: Wedding) -> Text {
+  :insert(id) = self else return "Main card"
+  wedding.event(id)?.title() else "Removed event"
+}
+
+pub fn Card.title(self, wedding: Wedding) -> Text { "{@piece.title(wedding)} in {@language.label}" }

@@ -1,0 +1,38 @@
+// A small wedding for the rules' tests.
+import ../language { Language, both }
+import ./cards { Card }
+import ./wedding { Event, Host, Wedding, Wording }
+
+// The main card gives the Pheras, and the Haldi's wording names the Sangeet.
+pub fn small_wedding() -> Wedding {
+  Wedding {
+    wording: Wording {
+      host_ids: ["parents"],
+      first_name: both("Ira", "इरा"),
+      second_name: both("Dev", "देव"),
+    },
+    hosts: [
+      Host { id: "parents", name: both("Smt. & Shri  d'Souza-RAO", "श्रीमती एवं श्री राव") },
+      Host { id: "aunt", name: both("Dr (Mrs) Haldi", "डॉ० हल्दी"), relation: both("Aunt", "बुआ") },
+    ],
+    events: [
+      Event { ..event("haldi", "Haldi", "हल्दी"), note: both("Stay for the SANGEET!", "रुकिएगा") },
+      Event { ..event("sangeet", "Sangeet", "संगीत"), host_ids: ["aunt"] },
+      Event { ..event("pheras", "Pheras", "फेरे"), is_on_main_card: true },
+    ],
+  }
+}
+
+fn event(id: Str, english: Str, hindi: Str) -> Event {
+  Event {
+    id,
+    name: both(english, hindi),
+    date: both("19 February 2027", "१९ फ़रवरी २०२७"),
+    time: both("7 pm", "सायं ७ बजे"),
+    venue: both("Home", "घर"),
+  }
+}
+
+pub fn insert(id: Str, language: Language) -> Card { Card { piece: :insert(id), language } }
+
+pub fn main_card(language: Language) -> Card { Card { piece: :main, language } }

@@ -1,0 +1,78 @@
+// Everything that the family wants printed: the events, the hosts and the wording.
+import json { Json }
+import ../language { Versions, both }
+
+// Ids are random, so one is never used again after its event, host or group has gone.
+pub type Id = Text
+
+pub table Paper | label: Str {
+  ivory         | "Ivory"
+  turmeric      | "Turmeric"
+  henna         | "Henna"
+  peacock       | "Peacock"
+  vermilion     | "Vermilion"
+  indigo        | "Indigo"
+  rose          | "Rose"
+}
+
+// The name includes its honorifics, in whatever order and spelling the family uses.
+pub data Host is Json { key id: Id, name: Versions = Versions {}, relation: Versions = Versions {} }
+
+pub data Event is Json {
+  key id: Id,
+  paper: Paper = :rose,
+  name: Versions = Versions {},
+  date: Versions = Versions {},
+  time: Versions = Versions {},
+  venue: Versions = Versions {},
+  note: Versions = Versions {},
+  host_ids: List<Id> = [],
+  is_on_main_card: Bool = false,
+}
+
+// The wording of the main card, which every household gets.
+pub data Wording is Json {
+  invocation: Versions = Versions {},
+  host_ids: List<Id> = [],
+  request: Versions = both(
+    "request the pleasure of your company at the marriage of",
+    "आपको इस मंगल परिणय में सपरिवार सादर आमंत्रित करते हैं",
+  ),
+  first_name: Versions = Versions {},
+  first_family: Versions = Versions {},
+  second_name: Versions = Versions {},
+  second_family: Versions = Versions {},
+  closing: Versions = Versions {},
+}
+
+pub data Wedding is Json {
+  wording: Wording = Wording {},
+  hosts: List<Host> = [],
+  events: List<Event> = [],
+}
+
+pub fn Wedding.event(self, id: Id) -> Event? { @events.first_where(event => event.id == id) }
+
+pub fn Wedding.remove_host(edit self, id: Id) {
+  @hosts.retain(host => host.id != id)
+  @wording.host_ids.retain(other => other != id)
+  for edit event in @events { event.host_ids.retain(other => other != id) }
+}
+
+pub fn Wedding.title(self) -> Text {
+  names = [@wording.first_name, @wording.second_name].filter_map(name => name.either())
+  if names.is_empty() { "New order" } else { names.join(" & ") }
+}
+
+pub fn Event.title(self) -> Text { @name.either() else "Unnamed event" }
+
+pub fn Host.title(self) -> Text { @name.either() else "Unnamed host" }
+
+// Puts the id in the list, or takes it out.
+pub fn set_member(edit ids: List<Id>, id: Id, is_member: Bool) {
+  claim ids.has(id) == is_member
+  claim every other: Id { other == id or ids.has(other) == (old ids).has(other) }
+
+  ids.retain(other => other != id)
+  if is_member { ids.push(id) }
+}
