@@ -34,23 +34,65 @@ pub fn Passage.problems(self) -> List<Problem> {
 
 pub data Line is Json { role: Role, text: Text }
 
+fn Passage.line(self, language: Language) -> Line {
+  Line { role: @role, text: @text.get(language) }
+}
+
 // All that's needed to draw a card.
 pub data Face is Json { paper: Paper, lines: List<Line> }
 
 pub fn face_of(wedding: Wedding, card: Card) -> Face {
+  // No name on a card is other than it was typed in that language.
+  claim every line in result.lines { is_as_typed(wedding, line, card.language) }
+
+  // Nor is a host left off a card that they were chosen for.
+  claim every host in wedding.hosts {
+    name = host.name.get(card.language)
+    if is_hosted_by(wedding, card.piece, host.id) and is_written(name) {
+      result.lines.has(Line { role: :host, text: name })
+    }
+  }
+
   paper = if card.piece is :insert(id) and wedding.event(id) is some(event) {
     event.paper
   } else {
     Paper.ivory
   }
 
-  lines = passages(wedding, card.piece)
-    .map(passage => Line { role: passage.role, text: passage.text.get(card.language) })
+  lines = passages(wedding, card.piece).map(each => each.line(card.language))
   Face { paper, lines: lines.filter(line => is_written(line.text)) }
+}
+
+spec fn is_as_typed(wedding: Wedding, line: Line, language: Language) -> Bool {
+  wording = wedding.wording
+  match line.role {
+    :host => any host in wedding.hosts { line.text == host.name.get(language) }
+    :relation => any host in wedding.hosts { line.text == host.relation.get(language) }
+    :couple => line.text == wording.first_name.get(language)
+      or line.text == wording.second_name.get(language)
+    :family => line.text == wording.first_family.get(language)
+      or line.text == wording.second_family.get(language)
+    else => true
+  }
+}
+
+spec fn is_hosted_by(wedding: Wedding, piece: Piece, host_id: Id) -> Bool {
+  match piece {
+    :main => wedding.wording.host_ids.has(host_id)
+    :insert(id) => wedding.event(id) is some(event) and event.host_ids.has(host_id)
+  }
 }
 
 // An insert whose event has been removed has nothing on it.
 pub fn passages(wedding: Wedding, piece: Piece) -> List<Passage> {
+  claim every each in result {
+    every language: Language { is_as_typed(wedding, each.line(language), language) }
+  }
+
+  claim every host in wedding.hosts {
+    if is_hosted_by(wedding, piece, host.id) { result.has(passage(:host, host.name)) }
+  }
+
   :insert(id) = piece else return main_passages(wedding)
   insert_passages(wedding, wedding.event(id) else return [])
 }
@@ -88,6 +130,10 @@ fn event_passages(event: Event) -> List<Passage> {
 }
 
 fn host_passages(wedding: Wedding, ids: [Id]) -> List<Passage> {
+  claim every host in wedding.hosts {
+    if ids.has(host.id) { result.has(passage(:host, host.name)) }
+  }
+
   hosts = wedding.hosts.filter(host => ids.has(host.id))
   hosts.flat_map(host => [passage(:host, host.name), passage(:relation, host.relation)])
 }
