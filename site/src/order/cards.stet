@@ -171,8 +171,8 @@ fn spaced_words(text: Str) -> Text {
   " {words.filter(word => not word.is_empty()).join(" ")} "
 }
 
-pub fn pieces_of(wedding: Wedding) -> List<Piece> {
-  [Piece.main] + wedding.events.map(event => Piece.insert(event.id))
+pub fn pieces_of(events: [Event]) -> List<Piece> {
+  [Piece.main] + events.map(event => Piece.insert(event.id))
 }
 
 pub fn Piece.title(self, wedding: Wedding) -> Text {

@@ -42,7 +42,7 @@ test "a wrong date stops every card that prints it" {
 }
 
 fn mentioning(wedding: Wedding, event: Event) -> List<Piece> {
-  pieces_of(wedding).filter(piece => mentions(wedding, piece, event))
+  pieces_of(wedding.events).filter(piece => mentions(wedding, piece, event))
 }
 
 test "an event is mentioned by its insert, by the main card that gives it, and by name" {

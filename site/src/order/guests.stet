@@ -1,0 +1,58 @@
+// Who is invited to what, and so what goes in each envelope.
+import json { Json }
+import ../language { Language, is_written }
+import ./cards { Card }
+import ./wedding { Event, Id }
+
+// The limit catches a slip of the finger, and a larger crowd can be split into several groups.
+pub type Count = Int where 0 <= it <= 9999, "Enter a whole number from 0 to 9,999."
+
+// Households that read the same language and are invited to the same events.
+pub data Group is Json {
+  key id: Id,
+  name: Text = "",
+  language: Language = :english,
+  event_ids: List<Id> = [],
+  households: List<Text> = [],
+  unnamed: Count = 0,  // More households, whose envelopes will be addressed by hand.
+}
+
+pub data Envelope { addressee: Text?, cards: List<Card> }
+
+pub fn Group.size(self) -> Int { @households.size + @unnamed }
+
+// A household is owed the main card and the insert for each of its events, in its language.
+pub spec fn is_owed(group: Group, events: [Event], card: Card) -> Bool {
+  card.language == group.language and match card.piece {
+    :main => true
+    :insert(id) => group.event_ids.has(id) and events.any(event => event.id == id)
+  }
+}
+
+// The cards are in the order that they're stacked in.
+pub fn Group.cards(self, events: [Event]) -> List<Card> {
+  claim every card: Card { result.has(card) == is_owed(self, events, card) }
+  claim every card: Card { result.count(other => other == card) <= 1 }
+
+  var stack: List<Card> = [Card { piece: :main, language: @language }]
+  for event in events {
+    insert = Card { piece: :insert(event.id), language: @language }
+    if @event_ids.has(event.id) and not stack.has(insert) { stack.push(insert) }
+  }
+
+  stack
+}
+
+pub fn Group.envelopes(self, events: [Event]) -> List<Envelope> {
+  claim result.size == @households.size + @unnamed
+  claim every i in 0..result.size { result[i].addressee == @households.get(i) }
+  claim every envelope in result { envelope.cards == @cards(events) }
+
+  stack = @cards(events)
+  List.filled_by(@size(), i => Envelope { addressee: @households.get(i), cards: stack })
+}
+
+// Each line is a household. Only the blank lines are dropped, and the rest aren't even trimmed.
+pub fn households_in(text: Str) -> List<Text> {
+  text.lines().filter(line => is_written(line)).map(line => "{line}")
+}

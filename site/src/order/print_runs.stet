@@ -1,0 +1,72 @@
+// How many of each card to print.
+import json { Json }
+import ./cards { Card }
+import ./guests { Count, Group, is_owed }
+import ./wedding { Event }
+
+pub type Percent = Int where 0 <= it <= 100, "Enter a whole number from 0 to 100."
+pub type Batch = Int where 1 <= it <= 9999, "Enter a whole number from 1 to 9,999."
+
+// Each card gets a percentage and then some extras, and its run is rounded up to whole batches.
+pub data Spares is Json { percent: Percent = 10, extra: Count = 5, batch: Batch = 1 }
+
+pub data Run { key card: Card, needed: Int, spares: Int, quantity: Int }
+
+// There's a run for each card that goes in some envelope.
+pub fn runs_for(groups: [Group], events: [Event], spares: Spares) -> List<Run> {
+  claim every card: Card {
+    result.any(run => run.card == card) == (envelopes_with(card, groups, events) > 0)
+  }
+
+  claim every run in result { run.needed == envelopes_with(run.card, groups, events) }
+  claim every run in result { covers(run.quantity, run.needed, spares) }
+
+  // The family never pays for a batch that it could do without.
+  claim every run in result {
+    run.quantity % spares.batch == 0 and not covers(run.quantity - spares.batch, run.needed, spares)
+  }
+
+  every_card(events)
+    .map(card => run_of(card, count_needed(card, groups, events), spares))
+    .filter(run => run.needed > 0)
+}
+
+// `Group.envelopes` is proved to give each of these households one envelope, with what it's owed.
+pub spec fn envelopes_with(card: Card, groups: [Group], events: [Event]) -> Int {
+  groups.sum(group => if is_owed(group, events, card) {
+    group.households.size + group.unnamed
+  } else {
+    0
+  })
+}
+
+spec fn covers(quantity: Int, needed: Int, spares: Spares) -> Bool {
+  (quantity - needed - spares.extra) * 100 >= needed * spares.percent
+}
+
+fn every_card(events: [Event]) -> List<Card> {
+  claim every card: Card {
+    every group: Group {
+      if is_owed(group, events, card) { result.has(card) }
+    }
+  }
+
+  cards.pieces_of(events)
+    .flat_map(piece => [Card { piece, language: :english }, Card { piece, language: :hindi }])
+}
+
+fn count_needed(card: Card, groups: [Group], events: [Event]) -> Int {
+  claim result == envelopes_with(card, groups, events)
+
+  groups.sum(group => if group.cards(events).has(card) { group.size() } else { 0 })
+}
+
+fn run_of(card: Card, needed: Int, spares: Spares) -> Run {
+  requested = (needed * spares.percent).ceil_div(100) + spares.extra
+  Run {
+    card,
+    needed,
+    spares: requested,
+    quantity: (needed + requested).ceil_div(spares.batch) * spares.batch,
+  }
+}

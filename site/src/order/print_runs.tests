@@ -1,0 +1,32 @@
+import ./fixtures { insert, main_card, small_wedding }
+
+const groups: List<Group> = [
+  Group {
+    id: "kin",
+    language: :hindi,
+    event_ids: ["haldi", "pheras"],
+    households: ["क", "ख"],
+    unnamed: 9,
+  },
+  Group { id: "town", language: :hindi, event_ids: ["pheras"], unnamed: 89 },
+  Group { id: "office", event_ids: ["sangeet"], households: ["A"] },
+  Group { id: "nobody", event_ids: ["haldi"] },
+]
+
+test "each card is counted in its own language, and a part of a spare is a whole one" {
+  runs = runs_for(groups, small_wedding().events, Spares { percent: 10, extra: 2 })
+  expect runs == [
+    Run { card: main_card(:english), needed: 1, spares: 3, quantity: 4 },
+    Run { card: main_card(:hindi), needed: 100, spares: 12, quantity: 112 },
+    Run { card: insert("haldi", :hindi), needed: 11, spares: 4, quantity: 15 },
+    Run { card: insert("sangeet", :english), needed: 1, spares: 3, quantity: 4 },
+    Run { card: insert("pheras", :hindi), needed: 100, spares: 12, quantity: 112 },
+  ]
+}
+
+test "a run that fills its batches isn't rounded up further" {
+  runs = runs_for(groups, small_wedding().events, Spares { percent: 0, extra: 0, batch: 25 })
+  expect runs.map(run => run.quantity) == [25, 100, 25, 25, 100]
+}
+
+expect runs_for([], small_wedding().events, Spares {}) == []
