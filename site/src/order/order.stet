@@ -1,0 +1,128 @@
+// An order, and the approval of its cards.
+import json { Json }
+import time { Date }
+import ./cards { Card, Face, face_of, is_correct, mentions }
+import ./guests { Group }
+import ./print_runs { Run, Spares, envelopes_with }
+import ./wedding { Id, Wedding }
+
+pub type Withdrawal = event_changed(Id) | card_changed
+
+// An approval keeps the face that it was given for, and stays on record once it's withdrawn.
+pub data Approval is Json {
+  card: Card,
+  face: Face,
+  approver: Text,
+  day: Date,
+  withdrawal: Withdrawal? = none,
+}
+
+// Other files can only change the wedding through `revise`, so no handler can forget to withdraw
+// an approval.
+pub type Order {
+  pub readonly wedding: Wedding,
+  approvals: List<Approval> = [],
+  pub groups: List<Group> = [],
+  pub spares: Spares = Spares {},
+}
+
+pub Order is Json
+
+pub fn Order.new(take wedding: Wedding) -> Order { Order { wedding } }
+
+pub fn Order.revise(edit self, next: Wedding) {
+  claim @wedding == next and @groups == old @groups
+
+  // Changing or removing an event withdraws the approval of each card that mentions it.
+  claim every event in (old @wedding).events {
+    every card: Card {
+      if not next.events.has(event) and mentions(old @wedding, card.piece, event) {
+        not @has_standing_approval(card)
+      }
+    }
+  }
+
+  // No change brings an approval back, not even one that restores the old wording.
+  claim every card: Card {
+    if @has_standing_approval(card) { (old self).has_standing_approval(card) }
+  }
+
+  // Nobody has to approve a card again if the change had nothing to do with it.
+  claim every card: Card {
+    if (old self).is_approved(card) and is_untouched(card, old @wedding, next) {
+      @has_standing_approval(card)
+    }
+  }
+
+  @approvals = @approvals.map(approval => Approval {
+    ..approval,
+    withdrawal: approval.withdrawal_after(@wedding, next),
+  })
+
+  @wedding = next
+}
+
+spec fn Order.has_standing_approval(self, card: Card) -> Bool {
+  any approval in @approvals { approval.card == card and approval.withdrawal is none }
+}
+
+spec fn is_untouched(card: Card, before: Wedding, after: Wedding) -> Bool {
+  face_of(after, card) == face_of(before, card) and every event in before.events {
+    after.events.has(event) or not mentions(before, card.piece, event)
+  }
+}
+
+fn Approval.withdrawal_after(self, before: Wedding, after: Wedding) -> Withdrawal? {
+  if @withdrawal is not none { return @withdrawal }
+  for event in before.events {
+    if not after.events.has(event) and mentions(before, @card.piece, event) {
+      return :event_changed(event.id)
+    }
+  }
+
+  if face_of(after, @card) == @face { none } else { :card_changed }
+}
+
+// `seen` is the proof that the person was looking at, which another tab may have changed since.
+pub fn Order.approve(edit self, card: Card, seen: Face, approver: Str, day: Date) -> Bool {
+  claim result == (is_correct(@wedding, card) and seen == face_of(@wedding, card))
+  claim if result { @is_approved(card) } else { identical(self, old self) }
+  claim every other: Card {
+    other == card or @is_approved(other) == (old self).is_approved(other)
+  }
+
+  if not is_correct(@wedding, card) or seen != face_of(@wedding, card) { return false }
+  @take_back_approval(card)
+  @approvals.push(Approval { card, face: seen, approver, day })
+  true
+}
+
+pub fn Order.take_back_approval(edit self, card: Card) {
+  @approvals.retain(approval => approval.card != card)
+}
+
+pub fn Order.is_approved(self, card: Card) -> Bool {
+  claim if result { @has_standing_approval(card) and is_correct(@wedding, card) }
+
+  face = face_of(@wedding, card)
+  @approvals.any(
+    approval => approval.card == card and approval.withdrawal is none and approval.face == face
+  ) and is_correct(@wedding, card)
+}
+
+// The card's latest approval, whether or not it still stands.
+pub fn Order.last_approval(self, card: Card) -> Approval? {
+  @approvals.first_where(approval => approval.card == card)
+}
+
+pub fn Order.runs(self) -> List<Run> { print_runs.runs_for(@groups, @wedding.events, @spares) }
+
+pub fn Order.is_ready(self) -> Bool {
+  // No guest is sent a card that the family hasn't approved.
+  claim every card: Card {
+    if result and envelopes_with(card, @groups, @wedding.events) > 0 { @is_approved(card) }
+  }
+
+  runs = @runs()
+  not runs.is_empty() and runs.all(run => @is_approved(run.card))
+}

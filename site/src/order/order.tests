@@ -1,0 +1,79 @@
+import ../language { Language, both }
+import ./fixtures { insert, main_card, small_wedding }
+
+const today = Date { year: 2027, month: 1, day: 8 }
+
+fn sign(edit order: Order, card: Card) -> Bool {
+  order.approve(card, face_of(order.wedding, card), "Ma", today)
+}
+
+fn all_cards() -> List<Card> {
+  cards.pieces_of(small_wedding().events)
+    .flat_map(piece => Language.all.map(language => Card { piece, language }))
+}
+
+fn approved_order() -> Order {
+  var order = Order(small_wedding())
+  for card in all_cards() { expect sign(edit order, card) }
+
+  order
+}
+
+fn withdrawn_by(change: fn(edit Wedding)) -> List<Text> {
+  var order = approved_order(), next = small_wedding()
+  change(edit next)
+  order.revise(next)
+  all_cards().filter(card => not order.is_approved(card)).map(card => card.title(small_wedding()))
+}
+
+test "changing an event in one language withdraws both, and the main card if it gives the event" {
+  expect withdrawn_by(it => it.events[2].venue.english = "Hall")
+    == ["Main card in English", "Main card in Hindi", "Pheras in English", "Pheras in Hindi"]
+}
+
+test "a card that only names an event is withdrawn too" {
+  expected: List<Text> = [
+    "Haldi in English", "Haldi in Hindi", "Sangeet in English", "Sangeet in Hindi",
+  ]
+  expect withdrawn_by(it => it.events[1].time = both("8 pm", "रात ८ बजे")) == expected
+  expect withdrawn_by(it => it.events.retain(event => event.id != "sangeet")) == expected
+}
+
+test "respelling a host withdraws just the cards that print that spelling" {
+  expect withdrawn_by(it => it.hosts[1].name.hindi = "डॉ. हल्दी") == ["Sangeet in Hindi"]
+}
+
+expect withdrawn_by(it => it.events.swap(0, 1)) == []
+
+test "typing the old wording again doesn't restore an approval" {
+  var order = approved_order(), next = small_wedding()
+  next.events[0].paper = :henna
+  order.revise(next)
+  order.revise(small_wedding())
+  card = insert("haldi", :hindi)
+  expect not order.is_approved(card)
+  expect order.last_approval(card)?.withdrawal == :event_changed("haldi")
+  expect sign(edit order, card) and order.is_approved(card)
+}
+
+test "a proof that's out of date or wrong can't be approved" {
+  var wedding = small_wedding()
+  seen = face_of(wedding, main_card(:english))
+  wedding.wording.first_name.english = "Eera"
+  wedding.events[0].time.hindi = "प्रातः ७ बजे"
+  var order = Order(wedding)
+  expect not order.approve(main_card(:english), seen, "Ma", today)
+  expect not sign(edit order, insert("haldi", :english))
+}
+
+test "an order is ready when the cards that its guests get are approved" {
+  var order = Order(small_wedding())
+  expect not order.is_ready()
+  order.groups.push(Group { id: "a", event_ids: ["haldi"], unnamed: 3 })
+  expect sign(edit order, main_card(:english)) and not order.is_ready()
+  expect sign(edit order, insert("haldi", :english)) and order.is_ready()
+  order.groups[0].language = :hindi
+  expect not order.is_ready()
+}
+
+expect json.try_decode<Order>(json.encode(approved_order())) == approved_order()
