@@ -24,6 +24,7 @@ pub type Order {
   approvals: List<Approval> = [],
   pub groups: List<Group> = [],
   pub spares: Spares = Spares {},
+  pub is_sample: Bool = false,
 }
 
 pub Order is Json
