@@ -17,3 +17,58 @@
 .paper-vermilion { --paper: #961b24; --ink: #fff2df; --heading: #f9dc8f; --foil: #e0b85e; }
 .paper-indigo { --paper: #262a5e; --ink: #f3efe4; --heading: #f3d37f; --foil: #d5b25c; }
 .paper-rose { --paper: #f7d3d4; --ink: #4b1c29; --heading: #9c1c3a; --foil: #b0703f; }
+
+.swatch {
+  display: inline-block;
+  flex: none;
+  width: 1rem;
+  height: 1.35rem;
+  border-radius: 2px;
+  background: var(--paper);
+  outline: 1px solid var(--foil);
+  outline-offset: -3px;
+  box-shadow: 0 0 1px #0008;
+  print-color-adjust: exact;
+}
+
+/* A form, with its cards beside it. */
+.workbench { display: grid; grid-template-columns: minmax(0, 1fr) minmax(0, 1fr); gap: 2rem; align-items: start; }
+.fields { display: grid; grid-template-columns: minmax(0, 1fr); gap: 1.1rem; }
+
+.preview {
+  position: sticky;
+  top: 4.5rem;
+  display: grid;
+  grid-template-columns: 1fr 1fr;
+  gap: 1rem;
+  padding: 1.25rem;
+  border-radius: 14px;
+  background: #b8892f24;
+}
+
+.preview figure { display: grid; grid-template-rows: 1fr auto; gap: 0.75rem; margin: 0; }
+.preview figcaption { display: flex; flex-wrap: wrap; gap: 0.25rem 0.5rem; justify-content: space-between; align-items: center; margin: 0; color: var(--foreground); }
+
+.twin { display: grid; grid-template-columns: minmax(0, 1fr) minmax(0, 1fr); gap: 0.35rem 0.6rem; outline: none; }
+.twin > :not(textarea) { grid-column: 1 / -1; }
+.twin textarea { width: 100%; min-height: 0; resize: none; }
+.twin-label { display: flex; flex-wrap: wrap; gap: 0 0.5rem; align-items: baseline; }
+.offers { display: flex; flex-wrap: wrap; gap: 0.4rem; }
+.offers:not(:has(button)) { display: none; }
+.offers button { height: auto; white-space: normal; }
+
+.remark { display: flex; gap: 0.4rem; margin: 0; font-size: 0.85rem; line-height: 1.4; }
+.remark svg { flex: none; margin-top: 0.15em; }
+
+.choices { display: flex; flex-flow: row wrap; gap: 0.5rem 1rem; }
+.choices input.stock { width: 1.4rem; height: 1.4rem; appearance: none; border: 1px solid var(--foil); border-radius: 50%; background: var(--paper); }
+.choices input.stock:checked { box-shadow: 0 0 0 2px var(--background), 0 0 0 4px var(--foreground); }
+
+@media (max-width: 60rem) {
+  .workbench { grid-template-columns: minmax(0, 1fr); }
+  .preview { position: static; }
+}
+
+@media (max-width: 34rem) {
+  .twin, .preview { grid-template-columns: minmax(0, 1fr); }
+}

@@ -1,15 +1,30 @@
-import ./order/cards { face_of }
-import ./order/sample { sample_order }
-import ./views/face { CardFace }
+import icons { Icon }
+import ./desk
+import ./views/events_screen { EventsScreen }
 
-view Page() {
-  live order = sample_order()
-
-  <main class="flow">
-    <div class="columns">
-      for run in @order.runs() {
-        <CardFace face={face_of(@order.wedding, run.card)} language={run.card.language}/>
-      }
-    </div>
-  </main>
+view Page(edit open: Text = "") at "/" {
+  <div class="shell">
+    <header>
+      <a class="brand" href="/"><Icon name={icons.flower}/>"Nimantran"</a>
+      <div class="row">
+        <button
+          class="ghost icon"
+          aria-label="Undo"
+          disabled={not desk.can_undo}
+          on.click={desk.step_back()}
+        >
+          <Icon name={icons.undo_2}/>
+        </button>
+        <button
+          class="ghost icon"
+          aria-label="Redo"
+          disabled={not desk.can_redo}
+          on.click={desk.step_forward()}
+        >
+          <Icon name={icons.redo_2}/>
+        </button>
+      </div>
+    </header>
+    <main class="flow"><EventsScreen chosen={edit @open}/></main>
+  </div>
 }

@@ -1,0 +1,66 @@
+// The order that's open, which is saved in the browser at each change, and its history.
+import storage
+import uuid
+import extra/undo
+import ./order/order { Order }
+import ./order/sample { sample_order }
+import ./order/wedding { Event, Id, Wedding }
+
+live saved =
+  storage.slot("order", sample_order(), area: :unsent, on.outside_change: forget_history())
+
+var history = undo.History<Order>.new(max_steps: 200)
+var field_being_typed: Id? = none
+
+pub live current = @saved.value
+pub live wedding = @saved.value.wedding
+pub live can_undo = @history.can_undo()
+pub live can_redo = @history.can_redo()
+
+// A run of typing in one field is one step for Undo.
+pub fn change(make_change: pure fn(edit Order), typed_in: Id? = none) {
+  before = copy @saved.value
+  @saved.change(make_change)
+  if @saved.value == before { return }
+  if typed_in is none or typed_in != @field_being_typed { @history.record(before) }
+  @field_being_typed = typed_in
+}
+
+pub fn revise(make_change: pure fn(edit Wedding), typed_in: Id? = none) {
+  change(it => {
+    var next = copy it.wedding
+    make_change(edit next)
+    it.revise(next)
+  }, typed_in: typed_in)
+}
+
+pub fn revise_event(id: Id, make_change: pure fn(edit Event), typed_in: Id? = none) {
+  revise(
+    it => if edit it.events.first_where(each => each.id == id) is some(found) {
+      make_change(edit found)
+    },
+    typed_in: typed_in,
+  )
+}
+
+pub fn step_back() {
+  var shown = copy @saved.value
+  if @history.undo(edit shown) { restore(shown) }
+}
+
+pub fn step_forward() {
+  var shown = copy @saved.value
+  if @history.redo(edit shown) { restore(shown) }
+}
+
+fn restore(version: Order) {
+  @saved.set(version)
+  @field_being_typed = none
+}
+
+fn forget_history() {
+  @history.clear()
+  @field_being_typed = none
+}
+
+pub fn new_id() -> Id { "{uuid.v4(Random.bytes(16))}" }

@@ -1,0 +1,71 @@
+// The form for one event.
+import ../desk
+import ../language { Versions }
+import ../order/wedding { Event, Paper }
+import ./twin_field { Entry, TwinField }
+
+pub view EventForm(ceremony: Event) {
+  fn write(entry: Entry, put: pure fn(edit Event, Versions)) {
+    desk.revise_event(ceremony.id, it => put(edit it, entry.text), typed_in: entry.typed_in)
+  }
+
+  <TwinField
+    label="Name"
+    role={:title}
+    text={ceremony.name}
+    on.entry={write(value, (it, text) => it.name = text)}
+  />
+  <TwinField
+    label="Date"
+    role={:date}
+    text={ceremony.date}
+    on.entry={write(value, (it, text) => it.date = text)}
+  />
+  <TwinField
+    label="Time"
+    role={:time}
+    text={ceremony.time}
+    on.entry={write(value, (it, text) => it.time = text)}
+  />
+  <TwinField
+    label="Venue"
+    role={:venue}
+    text={ceremony.venue}
+    on.entry={write(value, (it, text) => it.venue = text)}
+  />
+  <TwinField
+    label="Wording"
+    hint="Optional"
+    role={:note}
+    text={ceremony.note}
+    on.entry={write(value, (it, text) => it.note = text)}
+  />
+  <PaperPicker ceremony={ceremony}/>
+  <label>
+    <input
+      type="checkbox"
+      role="switch"
+      checked={ceremony.is_on_main_card}
+      on.change={desk.revise_event(ceremony.id, it => it.is_on_main_card = checked)}
+    />
+    "Also print this event on the main card, which everyone gets"
+  </label>
+}
+
+view PaperPicker(ceremony: Event) {
+  <fieldset class="choices">
+    <legend>"Card stock"</legend>
+    for paper in Paper.all {
+      <label>
+        <input
+          type="radio"
+          name="paper"
+          class="stock paper-{paper.name}"
+          checked={ceremony.paper == paper}
+          on.change={desk.revise_event(ceremony.id, it => it.paper = paper)}
+        />
+        {paper.label}
+      </label>
+    }
+  </fieldset>
+}
