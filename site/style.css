@@ -31,6 +31,10 @@
   print-color-adjust: exact;
 }
 
+.event-list { margin-block: 1rem 1.5rem; }
+.event-list li:has([aria-current="true"]) { border-color: var(--primary); box-shadow: 0 0 0 1px var(--primary); }
+.event-button { display: flex; gap: 0.5rem; align-items: center; font-weight: 600; }
+
 /* A form, with its cards beside it. */
 .workbench { display: grid; grid-template-columns: minmax(0, 1fr) minmax(0, 1fr); gap: 2rem; align-items: start; }
 .fields { display: grid; grid-template-columns: minmax(0, 1fr); gap: 1.1rem; }
@@ -61,7 +65,9 @@
 .remark svg { flex: none; margin-top: 0.15em; }
 
 .choices { display: flex; flex-flow: row wrap; gap: 0.5rem 1rem; }
-.choices input.stock { width: 1.4rem; height: 1.4rem; appearance: none; border: 1px solid var(--foil); border-radius: 50%; background: var(--paper); }
+.choices legend { font-weight: 600; }
+.choices label { align-items: center; }
+.choices input.stock { margin-block: 0; width: 1.4rem; height: 1.4rem; appearance: none; border: 1px solid var(--foil); border-radius: 50%; background: var(--paper); }
 .choices input.stock:checked { box-shadow: 0 0 0 2px var(--background), 0 0 0 4px var(--foreground); }
 
 @media (max-width: 60rem) {

@@ -1,4 +1,5 @@
 import icons { Icon }
+import widgets/dialog
 import ./desk
 import ./views/events_screen { EventsScreen }
 
@@ -26,5 +27,6 @@ view Page(edit open: Text = "") at "/" {
       </div>
     </header>
     <main class="flow"><EventsScreen chosen={edit @open}/></main>
+    <dialog.ConfirmDialog/>
   </div>
 }

@@ -1,7 +1,7 @@
 // Explains the problems with a text, and offers lines that would put them right.
 import time
-import ../language { Language, Versions }
-import ./calendar { Weekday, weekday_of }
+import ../language { Language, Versions, both }
+import ./calendar { Minute, Weekday, weekday_of }
 import ./checks { Content, Fault, Problem, read_as }
 import ./reading { Reading, WrittenDate }
 import ./times { WrittenTime }
@@ -99,8 +99,22 @@ fn standard_line(said: Reading, content: Content, language: Language) -> Text? {
   none
 }
 
+pub fn date_line(date: time.Date, replaced: Versions) -> Versions {
+  both(
+    calendar.write_date(date, :english),
+    in_same_digits(calendar.write_date(date, :hindi), replaced, :hindi),
+  )
+}
+
+pub fn time_line(minute: Minute, replaced: Versions) -> Versions {
+  both(
+    calendar.write_time(minute, :english),
+    in_same_digits(calendar.write_time(minute, :hindi), replaced, :hindi),
+  )
+}
+
 // Hindi gets Devanagari digits, unless the family has been writing it with the other kind.
-pub fn in_same_digits(line: Str, text: Versions, language: Language) -> Text {
+fn in_same_digits(line: Str, text: Versions, language: Language) -> Text {
   keeps_digits = language == :english or text.hindi.bytes.any(byte => byte.is_digit())
   if keeps_digits { line } else { calendar.with_devanagari_digits(line) }
 }

@@ -1,5 +1,3 @@
-import ../language { both }
-
 fn said_of(english: Str, hindi: Str, content: Content) -> List<Text> {
   remarks = remarks_on(checks.problems_with(both(english, hindi), content, false))
   remarks.map(remark => if remark.must_be_fixed { "Fix: {remark.text}" } else { remark.text })

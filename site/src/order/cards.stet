@@ -146,6 +146,13 @@ pub fn is_correct(wedding: Wedding, card: Card) -> Bool {
     .all(each => not each.problems().any(problem => problem.blocks(card.language)))
 }
 
+// Whether a version that's been written has something wrong with it. What's only missing doesn't
+// count here, since a family may have no use for one of the languages.
+pub fn has_mistake(wedding: Wedding, piece: Piece) -> Bool {
+  problems = passages(wedding, piece).flat_map(each => each.problems())
+  problems.any(problem => problem.must_be_fixed() and problem is not :missing(_))
+}
+
 // A card mentions an event if it gives its details, or if its wording names it in either language.
 pub fn mentions(wedding: Wedding, piece: Piece, event: Event) -> Bool {
   claim if piece == :insert(event.id) or (piece == :main and event.is_on_main_card) { result }

@@ -63,6 +63,11 @@ pub fn Order.revise(edit self, next: Wedding) {
   @wedding = next
 }
 
+pub fn Order.remove_event(edit self, id: Id) {
+  @revise(Wedding { ..@wedding, events: @wedding.events.filter(event => event.id != id) })
+  for edit group in @groups { group.event_ids.retain(other => other != id) }
+}
+
 spec fn Order.has_standing_approval(self, card: Card) -> Bool {
   any approval in @approvals { approval.card == card and approval.withdrawal is none }
 }

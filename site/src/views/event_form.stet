@@ -2,6 +2,7 @@
 import ../desk
 import ../language { Versions }
 import ../order/wedding { Event, Paper }
+import ./calendar_button { CalendarButton }
 import ./twin_field { Entry, TwinField }
 
 pub view EventForm(ceremony: Event) {
@@ -27,6 +28,7 @@ pub view EventForm(ceremony: Event) {
     text={ceremony.time}
     on.entry={write(value, (it, text) => it.time = text)}
   />
+  <div><CalendarButton ceremony={ceremony}/></div>
   <TwinField
     label="Venue"
     role={:venue}
