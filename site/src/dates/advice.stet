@@ -72,19 +72,23 @@ pub fn agreed_facts(text: Versions, content: Content) -> Text? {
   if facts.is_empty() { none } else { facts.join(", ") }
 }
 
-// The page can't know which version is right, so it offers each line that would settle the matter.
+// The page can't know which version is right, so it offers to follow each one that's sound. If
+// neither is, it offers to put the right weekday to each date.
 pub fn suggestions_for(text: Versions, content: Content) -> List<Suggestion> {
   if agreed_facts(text, content) is not none { return [] }
-  var found = List<Suggestion>()
-  for source in Language.all {
-    said = read_as(content, text.get(source))
-    is_sound = checks.faults_in(said, content).is_empty()
-    target = if is_sound { source.other() } else { source }
-    line = standard_line(said, content, target) else continue
-    found.push(Suggestion { language: target, text: in_same_digits(line, text, target) })
+  sound = Language.all.filter(
+    each => checks.faults_in(read_as(content, text.get(each)), content).is_empty()
+  )
+  if sound.is_empty() {
+    Language.all.filter_map(each => rewriting(text, content, each, each))
+  } else {
+    sound.filter_map(each => rewriting(text, content, each, each.other()))
   }
+}
 
-  without_repeats(found.filter(offer => offer.text != text.get(offer.language)))
+fn rewriting(text: Versions, content: Content, source: Language, target: Language) -> Suggestion? {
+  line = try standard_line(read_as(content, text.get(source)), content, target)
+  Suggestion { language: target, text: in_same_digits(line, text, target) }
 }
 
 fn standard_line(said: Reading, content: Content, language: Language) -> Text? {

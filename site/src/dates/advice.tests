@@ -72,3 +72,8 @@ test "either version can be made to match the other" {
   expect offers("7 pm", "सायं ७ बजे", :time_line) == []
   expect offers("Dinner at 7 pm", "भोज सायं ८ बजे", :prose) == []
 }
+
+test "a version that contradicts itself isn't followed while the other is sound" {
+  expect offers("Friday 19 Feb 2027", "शुक्रवार, १६ फ़रवरी २०२७", :date_line)
+    == ["शुक्रवार, १९ फ़रवरी २०२७"]
+}
