@@ -39,6 +39,12 @@
 .workbench { display: grid; grid-template-columns: minmax(0, 1fr) minmax(0, 1fr); gap: 2rem; align-items: start; }
 .fields { display: grid; grid-template-columns: minmax(0, 1fr); gap: 1.1rem; }
 
+.fields h2 { font-size: 1.3rem; }
+.fields > :is(h2, hgroup):not(:first-child) { margin-top: 1rem; }
+.host { position: relative; }
+.host > button { position: absolute; top: 0.5rem; right: 0.5rem; }
+.next-step { margin-top: 2rem; }
+
 .preview {
   position: sticky;
   top: 4.5rem;

@@ -2,11 +2,14 @@ import icons { Icon }
 import widgets/dialog
 import ./desk
 import ./views/events_screen { EventsScreen }
+import ./views/steps { NextStep, Step, StepLinks }
+import ./views/wording_screen { WordingScreen }
 
-view Page(edit open: Text = "") at "/" {
+view Page(step: Step = :events, edit open: Text = "") at "/" {
   <div class="shell">
     <header>
       <a class="brand" href="/"><Icon name={icons.flower}/>"Nimantran"</a>
+      <StepLinks current={step}/>
       <div class="row">
         <button
           class="ghost icon"
@@ -26,7 +29,13 @@ view Page(edit open: Text = "") at "/" {
         </button>
       </div>
     </header>
-    <main class="flow"><EventsScreen chosen={edit @open}/></main>
+    <main class="flow">
+      match step {
+        :events => <EventsScreen chosen={edit @open}/>
+        :wording => <WordingScreen/>
+      }
+      <NextStep current={step}/>
+    </main>
     <dialog.ConfirmDialog/>
   </div>
 }

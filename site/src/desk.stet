@@ -4,7 +4,7 @@ import uuid
 import extra/undo
 import ./order/order { Order }
 import ./order/sample { sample_order }
-import ./order/wedding { Event, Id, Wedding }
+import ./order/wedding { Event, Host, Id, Wedding }
 
 live saved =
   storage.slot("order", sample_order(), area: :unsent, on.outside_change: forget_history())
@@ -37,6 +37,15 @@ pub fn revise(make_change: pure fn(edit Wedding), typed_in: Id? = none) {
 pub fn revise_event(id: Id, make_change: pure fn(edit Event), typed_in: Id? = none) {
   revise(
     it => if edit it.events.first_where(each => each.id == id) is some(found) {
+      make_change(edit found)
+    },
+    typed_in: typed_in,
+  )
+}
+
+pub fn revise_host(id: Id, make_change: pure fn(edit Host), typed_in: Id? = none) {
+  revise(
+    it => if edit it.hosts.first_where(each => each.id == id) is some(found) {
       make_change(edit found)
     },
     typed_in: typed_in,

@@ -1,8 +1,9 @@
 // The form for one event.
 import ../desk
 import ../language { Versions }
-import ../order/wedding { Event, Paper }
+import ../order/wedding { Event, Paper, set_member }
 import ./calendar_button { CalendarButton }
+import ./hosts { HostPicker }
 import ./twin_field { Entry, TwinField }
 
 pub view EventForm(ceremony: Event) {
@@ -41,6 +42,13 @@ pub view EventForm(ceremony: Event) {
     role={:note}
     text={ceremony.note}
     on.entry={write(value, (it, text) => it.note = text)}
+  />
+  <HostPicker
+    chosen={ceremony.host_ids}
+    on.choose={desk.revise_event(
+      ceremony.id,
+      it => set_member(edit it.host_ids, value.id, value.is_chosen),
+    )}
   />
   <PaperPicker ceremony={ceremony}/>
   <label>

@@ -1,0 +1,34 @@
+// The page's screens, in the order that a family goes through them.
+import icons { Icon }
+
+pub table Step | label: Str {
+  events       | "Events"
+  wording      | "Wording"
+}
+
+pub view StepLinks(current: Step) {
+  <nav aria-label="Steps">
+    for step in Step.all {
+      <a href="?step={step.name}" aria-current={if step == current { "page" }}>
+        <StepIcon step={step}/>{step.label}
+      </a>
+    }
+  </nav>
+}
+
+view StepIcon(step: Step) {
+  match step {
+    :events => <Icon name={icons.calendar_heart}/>
+    :wording => <Icon name={icons.feather}/>
+  }
+}
+
+pub view NextStep(current: Step) {
+  if Step.all.get(Int(current) + 1) is some(next) {
+    <footer class="row next-step screen-only">
+      <a class="button end" href="?step={next.name}">
+        "Next: {next.label}"<Icon name={icons.arrow_right}/>
+      </a>
+    </footer>
+  }
+}

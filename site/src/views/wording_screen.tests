@@ -1,0 +1,54 @@
+import test_tabs { css, open_tab }
+
+with test_tabs
+
+test "each field goes to its own line of the main card" {
+  tab = open_tab("/?step=wording")
+  for field in [
+    "Invocation", "Host 1", "Relation of host 1", "Request", "Named first", "First family line",
+    "Named second", "Second family line", "Closing",
+  ] {
+    tab.type("{field} in English", field)
+  }
+
+  expect tab.texts(css(".face[lang=en] p")).join(" / ")
+    == "Invocation / Host 1 / Relation of host 1 / Request / Named first / First family line / "
+      + "with / Named second / Second family line / "
+      + "Pheras / Sunday, 21 February 2027 / 9.45 pm / Gulab Mahal, Jaipur / Closing"
+}
+
+test "a name keeps its case, its stops and its code points, through a reload too" {
+  tab = open_tab("/?step=wording")
+  (english, hindi) =
+    ("smt.ZOYA d’souza-Agrawaal (Retd.)", "डॉ० \u{95b}\u{094b}या ज\u{93c}\u{0948}दी")
+  tab.type("Host 1 in English", english)
+  tab.type("Host 1 in Hindi", hindi)
+  tab.reload()
+  expect tab.texts(css(".line-host")) == [english, hindi]
+  expect tab.attribute("Host 1 in English", "autocorrect") == "off"
+}
+
+test "a new host is printed only on the cards that they're chosen for" {
+  tab = open_tab("/?step=wording")
+  tab.click("Add a host")
+  tab.type("Host 3 in English", "Bua ji")
+  expect tab.texts(css(".face[lang=en] .line-host")) == ["Smt. Sunita & Shri Rajesh Agarwal"]
+  tab.visit("/?open=mehndi")
+  tab.click("Bua ji")
+  expect tab.texts(css(".face[lang=en] .line-host")) == ["Smt. Kamla Devi Aggarwal", "Bua ji"]
+}
+
+test "a host who's removed leaves the card" {
+  tab = open_tab("/?step=wording")
+  tab.click("Smt. Kamla Devi Aggarwal")
+  tab.click("Remove host 1")
+  tab.click("Remove")
+  expect tab.texts(css(".face[lang=en] .line-host")) == ["Smt. Kamla Devi Aggarwal"]
+}
+
+test "the date for replies is checked too" {
+  tab = open_tab("/?step=wording")
+  tab.type("Closing in Hindi", "कृपया ७ फ़रवरी तक सूचित करें")
+  expect tab.texts(css(".twin .danger"))
+    == ["The dates differ: 1 February in English, but 7 February in Hindi."]
+}
