@@ -31,6 +31,9 @@
   print-color-adjust: exact;
 }
 
+.with-swatch { display: flex; gap: 0.5rem; align-items: center; }
+textarea.names { min-height: 6rem; max-height: 14rem; }
+
 .event-list { margin-block: 1rem 1.5rem; }
 .event-list li:has([aria-current="true"]) { border-color: var(--primary); box-shadow: 0 0 0 1px var(--primary); }
 .event-button { display: flex; gap: 0.5rem; align-items: center; font-weight: 600; }

@@ -2,6 +2,7 @@ import icons { Icon }
 import widgets/dialog
 import ./desk
 import ./views/events_screen { EventsScreen }
+import ./views/guests_screen { GuestsScreen }
 import ./views/steps { NextStep, Step, StepLinks }
 import ./views/wording_screen { WordingScreen }
 
@@ -33,6 +34,7 @@ view Page(step: Step = :events, edit open: Text = "") at "/" {
       match step {
         :events => <EventsScreen chosen={edit @open}/>
         :wording => <WordingScreen/>
+        :guests => <GuestsScreen/>
       }
       <NextStep current={step}/>
     </main>

@@ -2,6 +2,7 @@
 import storage
 import uuid
 import extra/undo
+import ./order/guests { Group }
 import ./order/order { Order }
 import ./order/sample { sample_order }
 import ./order/wedding { Event, Host, Id, Wedding }
@@ -50,6 +51,12 @@ pub fn revise_host(id: Id, make_change: pure fn(edit Host), typed_in: Id? = none
     },
     typed_in: typed_in,
   )
+}
+
+pub fn change_group(id: Id, make_change: pure fn(edit Group)) {
+  change(it => if edit it.groups.first_where(each => each.id == id) is some(found) {
+    make_change(edit found)
+  })
 }
 
 pub fn step_back() {

@@ -56,3 +56,9 @@ pub fn Group.envelopes(self, events: [Event]) -> List<Envelope> {
 pub fn households_in(text: Str) -> List<Text> {
   text.lines().filter(line => is_written(line)).map(line => "{line}")
 }
+
+pub fn count_households(groups: [Group]) -> Int { groups.sum(group => group.size()) }
+
+pub fn count_invited(groups: [Group], event_id: Id) -> Int {
+  groups.sum(group => if group.event_ids.has(event_id) { group.size() } else { 0 })
+}

@@ -121,6 +121,14 @@ pub fn Order.last_approval(self, card: Card) -> Approval? {
   @approvals.first_where(approval => approval.card == card)
 }
 
+pub fn Order.put_group(edit self, group: Group) {
+  if @groups.find_where(other => other.id == group.id) is some(at) {
+    @groups[at] = group
+  } else {
+    @groups.push(group)
+  }
+}
+
 pub fn Order.runs(self) -> List<Run> { print_runs.runs_for(@groups, @wedding.events, @spares) }
 
 pub fn Order.is_ready(self) -> Bool {

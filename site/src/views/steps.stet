@@ -4,6 +4,7 @@ import icons { Icon }
 pub table Step | label: Str {
   events       | "Events"
   wording      | "Wording"
+  guests       | "Guests"
 }
 
 pub view StepLinks(current: Step) {
@@ -20,6 +21,7 @@ view StepIcon(step: Step) {
   match step {
     :events => <Icon name={icons.calendar_heart}/>
     :wording => <Icon name={icons.feather}/>
+    :guests => <Icon name={icons.users}/>
   }
 }
 

@@ -1,0 +1,98 @@
+// The guest groups, and a tick for each event that each is invited to.
+import fields
+import icons { Icon }
+import extra/data_table { Column, column }
+import ../desk
+import ../order/guests { Group }
+import ../order/wedding { Event, Id, set_member }
+import ./group_dialog { GroupDialog }
+
+data GroupRow { id: Id, name: Text, language: Text, size: Int }
+pub GroupRow is fields.Fields
+
+pub view GuestsScreen() {
+  var editing: Group? = none
+
+  <header>
+    <hgroup>
+      <h1>"Guests"</h1>
+      <p>
+        "Group households by their language and invitations. Every household gets an envelope."
+      </p>
+    </hgroup>
+    <button class="primary" on.click={@editing = Group { id: desk.new_id() }}>
+      <Icon name={icons.plus}/>"Add a group"
+    </button>
+  </header>
+  <dl class="stats">
+    <div>
+      <dt>"Households"</dt><dd>{guests.count_households(desk.current.groups).with_commas()}</dd>
+    </div>
+    for ceremony in desk.wedding.events {
+      <div>
+        <dt class="with-swatch">
+          <span class="swatch paper-{ceremony.paper.name}"></span>{ceremony.title()}
+        </dt>
+        <dd>{guests.count_invited(desk.current.groups, ceremony.id).with_commas()}</dd>
+      </div>
+    }
+  </dl>
+  <GroupTable on.open={@editing = value}/>
+  if @editing is some(group) {
+    <GroupDialog key={group.id} group={group} on.close={@editing = none}/>
+  }
+}
+
+view GroupTable(on.open: Group) {
+  live rows = desk.current.groups.map(group => GroupRow {
+    id: group.id,
+    name: group.name,
+    language: group.language.label,
+    size: group.size(),
+  })
+
+  live columns = columns_for(desk.wedding.events)
+  live table = data_table.table(@rows, row => row.id, @columns, is_paged: false)
+
+  <data_table.Table
+    table={@table}
+    label="Guest groups"
+    empty="There are no guests yet. Add a group, such as close family or neighbours."
+  >
+    view cell(row, field) {
+      group = desk.current.groups.first_where(each => each.id == row.id) else return
+      if field == "actions" {
+        <button class="ghost icon" aria-label="Edit {group.name}" on.click={on.open(group)}>
+          <Icon name={icons.pencil}/>
+        </button>
+      } else if field.strip_prefix("event-") is some(id) {
+        ceremony = desk.wedding.event(id) else return
+        <Invitation group={group} ceremony={ceremony}/>
+      } else {
+        "{@table.cell_text(row, field)}"
+      }
+    }
+  </data_table.Table>
+}
+
+fn columns_for(events: [Event]) -> List<Column> {
+  var columns: List<Column> = [
+    column("name", "Group", cell_class: "wrap"),
+    column("language", "Language"),
+    column("size", "Households"),
+  ]
+  columns += events.map(each => column("event-{each.id}", each.title(), has_data: false))
+  columns + [data_table.actions_column("Edit")]
+}
+
+view Invitation(group: Group, ceremony: Event) {
+  <input
+    type="checkbox"
+    aria-label="Invite {group.name} to {ceremony.title()}"
+    checked={group.event_ids.has(ceremony.id)}
+    on.change={desk.change_group(
+      group.id,
+      it => set_member(edit it.event_ids, ceremony.id, checked),
+    )}
+  />
+}

@@ -1,0 +1,47 @@
+import test_tabs { css, open_tab }
+
+with test_tabs
+
+test "the totals follow the ticks" {
+  tab = open_tab("/?step=guests")
+  expect tab.texts(css(".stats dt")) == ["Households", "Mehndi", "Sangeet", "Haldi", "Pheras"]
+  expect tab.texts(css(".stats dd")) == ["142", "42", "102", "24", "142"]
+  tab.click("Invite College friends to Haldi")
+  tab.click("Invite Neighbours to Sangeet")
+  expect tab.texts(css(".stats dd")) == ["142", "42", "42", "42", "142"]
+}
+
+test "a new group counts its lines and its unnamed households" {
+  tab = open_tab("/?step=guests")
+  tab.click("Add a group")
+  expect tab.is_disabled("Save group")
+  tab.type("Group name", "Temple")
+  tab.click("Haldi")
+  tab.type("Households, one to a line", "Pt. Joshi\n\nSmt. Vyas\n")
+  tab.type("More households, to address by hand", "3")
+  expect tab.is_visible("That makes 5 envelopes.")
+  tab.click("Save group")
+  expect tab.texts(css(".stats dd")) == ["147", "42", "102", "29", "142"]
+  tab.click("Edit Temple")
+  expect tab.value("Households, one to a line") == "Pt. Joshi\nSmt. Vyas"
+}
+
+test "a count that isn't one stops the form, and Cancel changes nothing" {
+  tab = open_tab("/?step=guests")
+  tab.click("Edit Neighbours")
+  tab.type("More households, to address by hand", each("-1", "many"))
+  tab.click("Save group")
+  tab.click("Cancel")
+  expect tab.is_disabled("Undo")
+}
+
+test "a group is changed in place, and can be removed" {
+  tab = open_tab("/?step=guests")
+  tab.click("Edit Neighbours")
+  tab.type("More households, to address by hand", "")
+  tab.click("Save group")
+  expect tab.texts(css(".stats dd")) == ["84", "42", "44", "24", "84"]
+  tab.click("Edit Close family")
+  tab.click("Remove group")
+  expect tab.texts(css(".stats dd")) == ["60", "18", "20", "0", "60"]
+}
