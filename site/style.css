@@ -32,6 +32,9 @@
 }
 
 .with-swatch { display: flex; gap: 0.5rem; align-items: center; }
+.stats dt { min-height: 1.35rem; }
+.cautions { display: grid; gap: 0.4rem; }
+.cautions:not(:has(p)) { display: none; }
 textarea.names { min-height: 6rem; max-height: 14rem; }
 
 .event-list { margin-block: 1rem 1.5rem; }
@@ -42,7 +45,7 @@ textarea.names { min-height: 6rem; max-height: 14rem; }
 .workbench { display: grid; grid-template-columns: minmax(0, 1fr) minmax(0, 1fr); gap: 2rem; align-items: start; }
 .fields { display: grid; grid-template-columns: minmax(0, 1fr); gap: 1.1rem; }
 
-.fields h2 { font-size: 1.3rem; }
+.fields h2 { margin-bottom: 0; font-family: var(--font-heading); font-size: 1.3rem; }
 .fields > :is(h2, hgroup):not(:first-child) { margin-top: 1rem; }
 .host { position: relative; }
 .host > button { position: absolute; top: 0.5rem; right: 0.5rem; }

@@ -3,6 +3,7 @@ import fields
 import icons { Icon }
 import extra/data_table { Column, column }
 import ../desk
+import ../order/cautions { cautions_about }
 import ../order/guests { Group }
 import ../order/wedding { Event, Id, set_member }
 import ./group_dialog { GroupDialog }
@@ -16,9 +17,7 @@ pub view GuestsScreen() {
   <header>
     <hgroup>
       <h1>"Guests"</h1>
-      <p>
-        "Group households by their language and invitations. Every household gets an envelope."
-      </p>
+      <p>"Group households by their language and invitations. Every household gets an envelope."</p>
     </hgroup>
     <button class="primary" on.click={@editing = Group { id: desk.new_id() }}>
       <Icon name={icons.plus}/>"Add a group"
@@ -38,6 +37,7 @@ pub view GuestsScreen() {
     }
   </dl>
   <GroupTable on.open={@editing = value}/>
+  <Cautions/>
   if @editing is some(group) {
     <GroupDialog key={group.id} group={group} on.close={@editing = none}/>
   }
@@ -95,4 +95,12 @@ view Invitation(group: Group, ceremony: Event) {
       it => set_member(edit it.event_ids, ceremony.id, checked),
     )}
   />
+}
+
+pub view Cautions() {
+  <div class="cautions">
+    for i, caution in cautions_about(desk.current.groups, desk.wedding) key i {
+      <p class="remark warning"><Icon name={icons.info}/>{caution}</p>
+    }
+  </div>
 }

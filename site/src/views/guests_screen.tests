@@ -45,3 +45,12 @@ test "a group is changed in place, and can be removed" {
   tab.click("Remove group")
   expect tab.texts(css(".stats dd")) == ["60", "18", "20", "0", "60"]
 }
+
+test "unticking an event that's on the main card brings a caution" {
+  tab = open_tab("/?step=guests")
+  expect tab.count(css(".cautions p")) == 0
+  tab.click("Invite Neighbours to Pheras")
+  expect tab.texts(css(".cautions p")) == [
+    "The group “Neighbours” isn't invited to Pheras, but gets a card that mentions it (Main card).",
+  ]
+}

@@ -1,0 +1,45 @@
+// Things about the guest list that may be meant, but are more often slips. None of them stops an
+// order.
+import unicode
+import ./cards { mentions }
+import ./guests { Group, count_invited }
+import ./wedding { Wedding }
+
+pub fn cautions_about(groups: [Group], wedding: Wedding) -> List<Text> {
+  if groups.is_empty() { return [] }
+  unattended = wedding.events.filter(event => count_invited(groups, event.id) == 0)
+  unattended.map(event => "Nobody is invited to {event.title()}, so its insert won't be printed.")
+    + groups.flat_map(group => cautions_about_group(group, wedding))
+    + repeated_households(groups)
+      .map(name => "{name} is listed more than once, and gets an envelope each time.")
+}
+
+fn cautions_about_group(group: Group, wedding: Wedding) -> List<Text> {
+  if group.size() == 0 { return ["The group “{group.name}” has no households."] }
+  stack = group.cards(wedding.events)
+  var found = List<Text>()
+  if stack.size == 1 {
+    found.push("The group “{group.name}” has no invitations, and gets only the main card.")
+  }
+
+  for event in wedding.events {
+    if group.event_ids.has(event.id) { continue }
+    card = stack.first_where(each => mentions(wedding, each.piece, event)) else continue
+    found.push(
+      "The group “{group.name}” isn't invited to {event.title()}, but gets a card that mentions it ({card.piece.title(wedding)})."
+    )
+  }
+
+  found
+}
+
+fn repeated_households(groups: [Group]) -> List<Text> {
+  var times_seen = Map<Text, Int>(), repeated = List<Text>()
+  for name in groups.flat_map(group => group.households) {
+    edit times = times_seen.get_or_insert(unicode.name_key(name), 0)
+    times += 1
+    if times == 2 { repeated.push(name) }
+  }
+
+  repeated
+}
