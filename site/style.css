@@ -82,6 +82,21 @@ textarea.names { min-height: 6rem; max-height: 14rem; }
 .choices input.stock { margin-block: 0; width: 1.4rem; height: 1.4rem; appearance: none; border: 1px solid var(--foil); border-radius: 50%; background: var(--paper); }
 .choices input.stock:checked { box-shadow: 0 0 0 2px var(--background), 0 0 0 4px var(--foreground); }
 
+.tally { min-width: 12rem; font-weight: 600; }
+
+.gallery { display: grid; grid-template-columns: repeat(auto-fill, minmax(min(12.5rem, 45%), 1fr)); gap: 1.75rem 1.25rem; }
+.proof { display: grid; grid-template: 1fr auto auto / minmax(0, 1fr); gap: 0.3rem; align-items: stretch; transition: translate 0.15s; }
+.proof:hover { translate: 0 -3px; }
+.proof strong { margin-top: 0.4rem; }
+.proof .badge { justify-self: start; }
+
+dialog.proof-dialog { width: min(58rem, 100vw - 1rem); max-width: none; }
+.proof-layout { display: grid; grid-template-columns: repeat(auto-fit, minmax(min(19rem, 100%), 1fr)); gap: 2rem; outline: none; }
+.proof-layout > .face { align-self: start; }
+.proof-layout h2 { font-family: var(--font-heading); font-size: 1.6rem; }
+.proof-turns { margin-top: auto; }
+.changes { padding: 0.5rem; border: 1px solid var(--border); border-radius: var(--radius); font-size: 0.85rem; }
+
 @media (max-width: 60rem) {
   .workbench { grid-template-columns: minmax(0, 1fr); }
   .preview { position: static; }

@@ -1,8 +1,10 @@
 import icons { Icon }
 import widgets/dialog
+import widgets/toasts
 import ./desk
 import ./views/events_screen { EventsScreen }
 import ./views/guests_screen { GuestsScreen }
+import ./views/proofs_screen { ProofsScreen }
 import ./views/steps { NextStep, Step, StepLinks }
 import ./views/wording_screen { WordingScreen }
 
@@ -35,9 +37,11 @@ view Page(step: Step = :events, edit open: Text = "") at "/" {
         :events => <EventsScreen chosen={edit @open}/>
         :wording => <WordingScreen/>
         :guests => <GuestsScreen/>
+        :proofs => <ProofsScreen/>
       }
       <NextStep current={step}/>
     </main>
     <dialog.ConfirmDialog/>
+    <toasts.ToastList/>
   </div>
 }

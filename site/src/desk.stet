@@ -15,6 +15,8 @@ var field_being_typed: Id? = none
 
 pub live current = @saved.value
 pub live wedding = @saved.value.wedding
+pub live runs = @current.runs()
+pub live unapproved = @runs.filter(run => not @current.is_approved(run.card))
 pub live can_undo = @history.can_undo()
 pub live can_redo = @history.can_redo()
 

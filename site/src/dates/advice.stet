@@ -6,7 +6,7 @@ import ./checks { Content, Fault, Problem, read_as }
 import ./reading { Reading, WrittenDate }
 import ./times { WrittenTime }
 
-pub data Remark { key text: Text, must_be_fixed: Bool }
+pub data Remark { text: Text, must_be_fixed: Bool }
 
 // A line to put in place of one version.
 pub data Suggestion { language: Language, text: Text }

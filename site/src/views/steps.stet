@@ -5,6 +5,7 @@ pub table Step | label: Str {
   events       | "Events"
   wording      | "Wording"
   guests       | "Guests"
+  proofs       | "Proofs"
 }
 
 pub view StepLinks(current: Step) {
@@ -22,6 +23,7 @@ view StepIcon(step: Step) {
     :events => <Icon name={icons.calendar_heart}/>
     :wording => <Icon name={icons.feather}/>
     :guests => <Icon name={icons.users}/>
+    :proofs => <Icon name={icons.stamp}/>
   }
 }
 

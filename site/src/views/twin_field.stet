@@ -54,7 +54,7 @@ pub view TwinField(label: Str, role: Role, text: Versions, hint: Str = "", on.en
 }
 
 pub view Remarks(remarks: [Remark]) {
-  for remark in remarks {
+  for i, remark in remarks key i {
     if remark.must_be_fixed {
       <p class="remark danger"><Icon name={icons.circle_alert}/>{remark.text}</p>
     } else {

@@ -1,0 +1,34 @@
+// What someone who is reading a proof needs to be told about it.
+import ../dates/advice { Remark }
+import ./cards { Card, passages }
+import ./order { Order, Withdrawal }
+import ./wedding { Wedding }
+
+pub table Status | label: Str           | tone: Literal {
+  needs_fixing   | "Needs fixing"       | "danger"
+  waiting        | "To approve"         | ""
+  approved       | "Approved"           | "success"
+  withdrawn      | "Approval withdrawn" | "warning"
+}
+
+pub fn status_of(order: Order, card: Card) -> Status {
+  if order.is_approved(card) { return :approved }
+  if not cards.is_correct(order.wedding, card) { return :needs_fixing }
+  if order.last_approval(card) is none { :waiting } else { :withdrawn }
+}
+
+// A problem that only stops the other language's card is left to that card.
+pub fn remarks_about(wedding: Wedding, card: Card) -> List<Remark> {
+  passages(wedding, card.piece).flat_map(passage => {
+    problems = passage.problems()
+      .filter(problem => problem.blocks(card.language) or not problem.must_be_fixed())
+    advice.remarks_on(problems)
+      .map(remark => Remark { ..remark, text: "{passage.role.label}: {remark.text}" })
+  })
+}
+
+pub fn explain(withdrawal: Withdrawal, wedding: Wedding) -> Text {
+  :event_changed(id) = withdrawal else return "its wording was changed"
+  changed = wedding.event(id) else return "an event that it mentioned was removed"
+  "{changed.title()} was changed"
+}

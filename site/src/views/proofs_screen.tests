@@ -1,0 +1,72 @@
+import test_tabs { css, open_tab }
+import ./people { open_approved_order }
+
+with test_tabs
+
+test "there's a proof of each card that someone gets" {
+  tab = open_tab("/?step=proofs")
+  expect tab.texts(css(".proof strong")) == [
+    "Main card in English",
+    "Main card in Hindi",
+    "Mehndi in English",
+    "Mehndi in Hindi",
+    "Sangeet in English",
+    "Sangeet in Hindi",
+    "Haldi in Hindi",
+    "Pheras in English",
+    "Pheras in Hindi",
+  ]
+  expect tab.texts(css(".proof:has(.danger) strong")) == ["Sangeet in English", "Sangeet in Hindi"]
+}
+
+test "a card whose dates differ can't be approved, and says why" {
+  tab = open_tab("/?step=proofs")
+  tab.click("Read Sangeet in English")
+  tab.type("Your name", "Sunita")
+  tab.press("enter")
+  expect tab.is_disabled("Approve this card")
+  expect tab.texts(css("dialog .remark"))
+    == ["Date: The dates differ: 19 February 2027 in English, but 16 February 2027 in Hindi."]
+  tab.click("Edit this card")
+  expect tab.value("Name in English") == "Sangeet"
+}
+
+test "an approval needs a name, covers one card, and can be taken back" {
+  tab = open_tab("/?step=proofs")
+  tab.click("Read Mehndi in Hindi")
+  expect tab.is_disabled("Approve this card")
+  tab.type("Your name", "Sunita")
+  tab.click("Approve this card")
+  tab.reload()
+  expect tab.texts(css(".proof:has(.success) strong")) == ["Mehndi in Hindi"]
+  tab.click("Read Mehndi in Hindi")
+  tab.click("Take it back")
+  tab.click("Close")
+  expect tab.texts(css(".tally")) == ["0 of 9 approved"]
+}
+
+test "changing the Sangeet withdraws its inserts, and the Haldi's, which names it" {
+  set_time_limit(120s)
+  tab = open_approved_order()
+  expect tab.texts(css(".tally")) == ["9 of 9 approved"]
+  tab.visit("/?open=sangeet")
+  tab.type("Venue in English", "Moti Bagh\nAmer Road, Jaipur")
+  expect tab.texts(css(".preview .badge")) == ["Approval withdrawn", "Approval withdrawn"]
+  tab.click("Proofs")
+  expect tab.texts(css(".proof:has(.warning) strong"))
+    == ["Sangeet in English", "Sangeet in Hindi", "Haldi in Hindi"]
+  expect tab.texts(css(".tally")) == ["6 of 9 approved"]
+
+  tab.click("Read Sangeet in English")
+  expect tab.has_text(css(".history"), "That was withdrawn because Sangeet was changed.")
+  expect tab.has_text(css(".changes del"), "Chandni") and tab.has_text(css(".changes ins"), "Moti")
+}
+
+test "changing an event in another tab withdraws the main card that's open in this one" {
+  tab = open_tab("/?step=proofs")
+  tab.click("Read Main card in Hindi")
+  tab.type("Your name", "Sunita")
+  tab.click("Approve this card")
+  open_tab("/?open=pheras").type("Venue in English", "Moti Mahal")
+  expect tab.texts(css("dialog .badge")) == ["Approval withdrawn"]
+}
