@@ -97,6 +97,8 @@ dialog.proof-dialog { width: min(58rem, 100vw - 1rem); max-width: none; }
 .proof-turns { margin-top: auto; }
 .changes { padding: 0.5rem; border: 1px solid var(--border); border-radius: var(--radius); font-size: 0.85rem; }
 
+.spares { display: grid; grid-template-columns: repeat(auto-fit, minmax(12rem, 1fr)); gap: 1rem 2rem; }
+
 @media (max-width: 60rem) {
   .workbench { grid-template-columns: minmax(0, 1fr); }
   .preview { position: static; }
@@ -104,4 +106,14 @@ dialog.proof-dialog { width: min(58rem, 100vw - 1rem); max-width: none; }
 
 @media (max-width: 34rem) {
   .twin, .preview { grid-template-columns: minmax(0, 1fr); }
+}
+
+@media screen {
+  .paper-proof { display: none; }
+}
+
+@media print {
+  .screen-only, .shell > header { display: none; }
+  .paper-proof { width: 5in; margin-inline: auto; break-inside: avoid; }
+  .paper-proof .face { margin-block: 1rem; }
 }

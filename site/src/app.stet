@@ -5,6 +5,7 @@ import ./desk
 import ./views/events_screen { EventsScreen }
 import ./views/guests_screen { GuestsScreen }
 import ./views/proofs_screen { ProofsScreen }
+import ./views/quantities_screen { QuantitiesScreen }
 import ./views/steps { NextStep, Step, StepLinks }
 import ./views/wording_screen { WordingScreen }
 
@@ -38,6 +39,7 @@ view Page(step: Step = :events, edit open: Text = "") at "/" {
         :wording => <WordingScreen/>
         :guests => <GuestsScreen/>
         :proofs => <ProofsScreen/>
+        :quantities => <QuantitiesScreen/>
       }
       <NextStep current={step}/>
     </main>

@@ -62,11 +62,11 @@ fn count_needed(card: Card, groups: [Group], events: [Event]) -> Int {
 }
 
 fn run_of(card: Card, needed: Int, spares: Spares) -> Run {
-  requested = (needed * spares.percent).ceil_div(100) + spares.extra
-  Run {
-    card,
-    needed,
-    spares: requested,
-    quantity: (needed + requested).ceil_div(spares.batch) * spares.batch,
-  }
+  Run { card, needed, spares: spares.count_for(needed), quantity: spares.quantity_for(needed) }
+}
+
+pub fn Spares.count_for(self, needed: Int) -> Int { (needed * @percent).ceil_div(100) + @extra }
+
+pub fn Spares.quantity_for(self, needed: Int) -> Int {
+  (needed + @count_for(needed)).ceil_div(@batch) * @batch
 }

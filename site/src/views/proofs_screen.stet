@@ -1,7 +1,9 @@
 // A proof of each card that some envelope needs.
+import icons { Icon }
 import ../desk
 import ../order/cards { Card, face_of }
 import ./face { CardFace }
+import ./paper_proofs { PaperProofs }
 import ./preview { StatusBadge }
 import ./proof_dialog { ProofDialog }
 
@@ -10,7 +12,7 @@ pub view ProofsScreen() {
   live needed = desk.runs.map(run => run.card)
   live approved = @needed.size - desk.unapproved.size
 
-  <header>
+  <header class="screen-only">
     <hgroup>
       <h1>"Proofs"</h1>
       <p>
@@ -22,12 +24,13 @@ pub view ProofsScreen() {
         "{@approved} of {@needed.size} approved"
         <progress max={@needed.size} value={@approved}></progress>
       </label>
+      <button on.click={Window.print()}><Icon name={icons.printer}/>"Print the proofs"</button>
     }
   </header>
   if @needed.is_empty() {
     <p class="empty">"There's nothing to approve until you've added some guests."</p>
   }
-  <div class="gallery">
+  <div class="gallery screen-only">
     for card in @needed key card {
       <button
         class="plain proof"
@@ -40,6 +43,7 @@ pub view ProofsScreen() {
       </button>
     }
   </div>
+  <PaperProofs/>
   if @reading is some(card) and @needed.has(card) {
     <ProofDialog card={card} on.turn={@reading = value} on.close={@reading = none}/>
   }

@@ -70,3 +70,10 @@ test "changing an event in another tab withdraws the main card that's open in th
   open_tab("/?open=pheras").type("Venue in English", "Moti Mahal")
   expect tab.texts(css("dialog .badge")) == ["Approval withdrawn"]
 }
+
+test "a proof on paper says that it isn't approved" {
+  tab = open_tab("/?step=proofs")
+  tab.set_printing(true)
+  expect tab.texts(css(".verdict"))
+    == List.filled(9, "This is a proof, and isn't approved for printing.")
+}

@@ -6,6 +6,7 @@ pub table Step | label: Str {
   wording      | "Wording"
   guests       | "Guests"
   proofs       | "Proofs"
+  quantities   | "Print run"
 }
 
 pub view StepLinks(current: Step) {
@@ -24,6 +25,7 @@ view StepIcon(step: Step) {
     :wording => <Icon name={icons.feather}/>
     :guests => <Icon name={icons.users}/>
     :proofs => <Icon name={icons.stamp}/>
+    :quantities => <Icon name={icons.printer}/>
   }
 }
 
