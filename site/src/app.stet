@@ -6,6 +6,7 @@ import ./views/events_screen { EventsScreen }
 import ./views/guests_screen { GuestsScreen }
 import ./views/proofs_screen { ProofsScreen }
 import ./views/quantities_screen { QuantitiesScreen }
+import ./views/envelopes_screen { EnvelopesScreen }
 import ./views/steps { NextStep, Step, StepLinks }
 import ./views/wording_screen { WordingScreen }
 
@@ -40,6 +41,7 @@ view Page(step: Step = :events, edit open: Text = "") at "/" {
         :guests => <GuestsScreen/>
         :proofs => <ProofsScreen/>
         :quantities => <QuantitiesScreen/>
+        :envelopes => <EnvelopesScreen/>
       }
       <NextStep current={step}/>
     </main>

@@ -4,6 +4,7 @@ import time { Date }
 import ./cards { Card, Face, face_of, is_correct, mentions }
 import ./guests { Group }
 import ./print_runs { Run, Spares, envelopes_with }
+import ./stuffing { Chore }
 import ./wedding { Id, Wedding }
 
 pub type Withdrawal = event_changed(Id) | card_changed
@@ -24,6 +25,7 @@ pub type Order {
   approvals: List<Approval> = [],
   pub groups: List<Group> = [],
   pub spares: Spares = Spares {},
+  pub stuffed: Set<Chore> = Set(),
   pub is_sample: Bool = false,
 }
 
@@ -127,6 +129,10 @@ pub fn Order.put_group(edit self, group: Group) {
   } else {
     @groups.push(group)
   }
+}
+
+pub fn Order.set_stuffed(edit self, chore: Chore, is_stuffed: Bool) {
+  if is_stuffed { _ = @stuffed.add(chore) } else { _ = @stuffed.swap_remove(chore) }
 }
 
 pub fn Order.runs(self) -> List<Run> { print_runs.runs_for(@groups, @wedding.events, @spares) }

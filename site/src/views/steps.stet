@@ -7,6 +7,7 @@ pub table Step | label: Str {
   guests       | "Guests"
   proofs       | "Proofs"
   quantities   | "Print run"
+  envelopes    | "Envelopes"
 }
 
 pub view StepLinks(current: Step) {
@@ -26,6 +27,7 @@ view StepIcon(step: Step) {
     :guests => <Icon name={icons.users}/>
     :proofs => <Icon name={icons.stamp}/>
     :quantities => <Icon name={icons.printer}/>
+    :envelopes => <Icon name={icons.mail}/>
   }
 }
 

@@ -1,0 +1,115 @@
+// The guide to stuffing the envelopes.
+import browser
+import icons { Icon }
+import text_search
+import ../desk
+import ../order/cards { Card, face_of }
+import ../order/guests { Group, count_households }
+import ../order/stuffing { Chore, chores_for, envelope_list_csv }
+import ./quantities_screen { ApprovalReminder }
+
+pub view EnvelopesScreen() {
+  var search = ""
+  live groups = desk.current.groups.filter(group => group.size() > 0)
+  live found = @groups.filter(group => has_match(group, @search))
+  live total = count_households(@groups)
+  live stuffed = count_stuffed(@groups.flat_map(group => chores_for(group, desk.wedding.events)))
+
+  action print_guide() {
+    skip if running
+
+    @search = ""
+    await next_draw()
+    Window.print()
+  }
+
+  <header>
+    <hgroup>
+      <h1>"Stuffing the envelopes"</h1>
+      <p>"Work through one group at a time, with card 1 on top."</p>
+    </hgroup>
+    <div class="row screen-only">
+      <button disabled={@total == 0} on.click={download_list()}>
+        <Icon name={icons.download}/>"Download the list"
+      </button>
+      <button class="primary" disabled={@total == 0} on.click={print_guide()}>
+        <Icon name={icons.printer}/>"Print the guide"
+      </button>
+    </div>
+  </header>
+  <ApprovalReminder/>
+  if @total == 0 {
+    <p class="empty">"There are no envelopes until you've added some guests."</p>
+  } else {
+    <div class="row screen-only">
+      <input
+        type="search"
+        aria-label="Find a household"
+        placeholder="Find a household"
+        value={edit @search}
+      />
+      <label class="tally end">
+        "{@stuffed} of {@total} stuffed" <progress max={@total} value={@stuffed}></progress>
+      </label>
+    </div>
+    if @found.is_empty() { <p class="empty">"No household has that name."</p> }
+    <div class="piles">
+      for group in @found { <Pile group={group} search={@search}/> }
+    </div>
+  }
+}
+
+fn has_match(group: Group, search: Str) -> Bool {
+  search.is_blank() or group.households.any(name => text_search.contains(name, search))
+}
+
+fn count_stuffed(chores: [Chore]) -> Int {
+  chores.sum(chore => if desk.current.stuffed.has(chore) { chore.count } else { 0 })
+}
+
+fn download_list() {
+  Files.download(File([envelope_list_csv(desk.current.groups, desk.wedding)], "envelopes.csv"))
+}
+
+view Pile(group: Group, search: Str) {
+  live chores = chores_for(group, desk.wedding.events)
+
+  <section class="card pile" aria-label={group.name}>
+    <hgroup>
+      <h2>{group.name}</h2>
+      <p>"{group.size().with_noun("envelope", "envelopes")}, {count_stuffed(@chores)} stuffed"</p>
+    </hgroup>
+    <div class="envelope">
+      <ol>
+        for i, card in group.cards(desk.wedding.events) key card {
+          <Tier card={card} number={i + 1}/>
+        }
+      </ol>
+      <p class="pocket">"All in {group.language.label}"</p>
+    </div>
+    <div class="checklist" translate="no">
+      for chore in @chores key (chore.addressee, chore.namesakes_before) {
+        if search.is_blank() or text_search.contains(chore.addressee else "", search) {
+          <Tick chore={chore}/>
+        }
+      }
+    </div>
+  </section>
+}
+
+view Tier(card: Card, number: Int) {
+  <li class="paper-{face_of(desk.wedding, card).paper.name}">
+    "{number}. {card.piece.title(desk.wedding)}"
+  </li>
+}
+
+view Tick(chore: Chore) {
+  <label>
+    <input
+      type="checkbox"
+      checked={desk.current.stuffed.has(chore)}
+      on.change={desk.change(it => it.set_stuffed(chore, checked))}
+    />
+    {chore.addressee else "{chore.count} to address by hand"}
+  </label>
+}

@@ -1,0 +1,75 @@
+import csv
+import test_tabs { BrowserTab, css, open_tab }
+
+with test_tabs
+
+fn contents(tab: BrowserTab, group: Str) -> Text {
+  tab.texts(css("[aria-label=\"{group}\"] :is(li, .pocket)")).join(", ")
+}
+
+test "each group's envelope has its own inserts, in its own language" {
+  tab = open_tab("/?step=envelopes")
+  expect contents(tab, "Close family")
+    == "1. Main card, 2. Mehndi, 3. Sangeet, 4. Haldi, 5. Pheras, All in Hindi"
+  expect contents(tab, "College friends")
+    == "1. Main card, 2. Mehndi, 3. Sangeet, 4. Pheras, All in English"
+  expect contents(tab, "Neighbours") == "1. Main card, 2. Sangeet, 3. Pheras, All in Hindi"
+  expect contents(tab, "Papa's office") == "1. Main card, 2. Pheras, All in English"
+}
+
+test "a search shows what one household gets, and the guide is still printed whole" {
+  tab = open_tab("/?step=envelopes")
+  tab.type("Find a household", "Sherlock")
+  expect tab.is_visible("No household has that name.")
+  tab.type("Find a household", "menon")
+  expect tab.texts(css(".pile :is(h2, label)")) == ["Papa's office", "Justice (Retd.) Leela Menon"]
+  tab.click("Print the guide")
+  expect tab.count(css(".pile")) == 4
+}
+
+test "a tick lasts until its envelope needs other cards" {
+  tab = open_tab("/?step=envelopes")
+  tab.click("Dr. Priya Iyer")
+  tab.click("58 to address by hand")
+  tab.visit("/")
+  tab.press_in("Move Mehndi", "space")
+  tab.press("right")
+  tab.press("space")
+  tab.click("Envelopes")
+  expect tab.texts(css(".tally")) == ["59 of 142 stuffed"]
+
+  tab.click("Guests")
+  tab.click("Invite College friends to Haldi")
+  tab.click("Envelopes")
+  expect tab.texts(css(".tally")) == ["58 of 142 stuffed"] and not tab.is_checked("Dr. Priya Iyer")
+}
+
+test "two households with one name are ticked separately" {
+  tab = open_tab("/?step=guests")
+  tab.click("Edit Neighbours")
+  tab.type("Households, one to a line", "Sharma ji\nSharma ji")
+  tab.type("Their cards are in", "English")
+  tab.click("Save group")
+  tab.click("Envelopes")
+  tab.click(css("[aria-label=Neighbours] label:first-of-type input"))
+  expect tab.is_visible("60 envelopes, 1 stuffed")
+  expect contents(tab, "Neighbours").ends_with("All in English")
+}
+
+test "a removed event leaves every envelope" {
+  tab = open_tab("/?open=sangeet")
+  tab.click("Remove Sangeet")
+  tab.click("Remove")
+  tab.click("Envelopes")
+  expect contents(tab, "Neighbours") == "1. Main card, 2. Pheras, All in Hindi"
+}
+
+test "the list has a row for every envelope" {
+  tab = open_tab("/?step=envelopes")
+  tab.click("Download the list")
+  rows = csv.rows(tab.downloads()[0].text(), ',')
+  expect rows.size == 1 + 142
+  expect rows[26]
+    == ["Mr & Mrs D'Souza", "College friends", "English", "Main card + Mehndi + Sangeet + Pheras"]
+  expect rows[43] == ["श्री गोपाल जी शर्मा", "Neighbours", "Hindi", "Main card + Sangeet + Pheras"]
+}
