@@ -31,6 +31,9 @@
   print-color-adjust: exact;
 }
 
+.order-menu { --gap: 0.5rem; }
+.sample-notice { padding: 0.5rem 0.5rem 0.5rem 1rem; border-radius: var(--radius); background: #f5c54230; }
+
 .with-swatch { display: flex; gap: 0.5rem; align-items: center; }
 .stats dt { min-height: 1.35rem; }
 .cautions { display: grid; gap: 0.4rem; }

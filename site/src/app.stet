@@ -7,10 +7,12 @@ import ./views/guests_screen { GuestsScreen }
 import ./views/proofs_screen { ProofsScreen }
 import ./views/quantities_screen { QuantitiesScreen }
 import ./views/envelopes_screen { EnvelopesScreen }
+import ./views/order_menu { OrderMenu, SampleNotice }
 import ./views/steps { NextStep, Step, StepLinks }
 import ./views/wording_screen { WordingScreen }
 
 view Page(step: Step = :events, edit open: Text = "") at "/" {
+  <title>"{step.label} · {desk.wedding.title()} · Nimantran"</title>
   <div class="shell">
     <header>
       <a class="brand" href="/"><Icon name={icons.flower}/>"Nimantran"</a>
@@ -32,9 +34,16 @@ view Page(step: Step = :events, edit open: Text = "") at "/" {
         >
           <Icon name={icons.redo_2}/>
         </button>
+        <OrderMenu/>
       </div>
     </header>
     <main class="flow">
+      if desk.is_unreadable {
+        <p class="alert danger">
+          "The order that was saved in this browser couldn't be read. If you have its file, open that."
+        </p>
+      }
+      <SampleNotice/>
       match step {
         :events => <EventsScreen chosen={edit @open}/>
         :wording => <WordingScreen/>

@@ -1,4 +1,4 @@
-import test_tabs { css, open_tab }
+import test_tabs { css, open_tab, role }
 
 with test_tabs
 
@@ -28,4 +28,39 @@ test "two tabs share the order, and Undo can't erase the other's work" {
   second.type("Venue in Hindi", "छत")
   expect first.texts(css(".line-venue")) == ["The terrace", "छत"]
   expect first.is_disabled("Undo")
+}
+
+test "a family with only English cards takes a new order all the way to the press" {
+  set_time_limit(120s)
+  tab = open_tab("/")
+  tab.click("Start your own")
+  for step in ["Proofs", "Print run", "Envelopes"] {
+    tab.click(step)
+    expect tab.has_text(css("main"), "until you've added some guests.")
+  }
+
+  tab.click("Events")
+  tab.click("Add an event")
+  tab.click("Reception")
+  tab.type("Date in English", "Saturday 27 November 2027")
+  tab.type("Time in English", "8 pm")
+  tab.type("Venue in English", "The Club")
+  tab.click("Next: Wording")
+  tab.type("Named first in English", "Ira")
+  tab.type("Named second in English", "Dev")
+  tab.click("Next: Guests")
+  tab.click("Add a group")
+  tab.type("Group name", "Everyone")
+  tab.click(role(:checkbox, "Reception"))
+  tab.type("More households, to address by hand", "101")
+  tab.click("Save group")
+  tab.click("Next: Proofs")
+  tab.click("Read Main card in English")
+  tab.type("Your name", "Ira")
+  tab.click("Approve this card")
+  tab.click("Next proof")
+  tab.double_click("Approve this card")
+  tab.click("Close")
+  tab.click("Next: Print run")
+  expect tab.is_visible("Ira & Dev: 234 cards in all.") and tab.is_enabled("Print the job sheet")
 }

@@ -4,11 +4,17 @@ import uuid
 import extra/undo
 import ./order/guests { Group }
 import ./order/order { Order }
+import ./order/order_file { read_order }
 import ./order/sample { sample_order }
 import ./order/wedding { Event, Host, Id, Wedding }
 
-live saved =
-  storage.slot("order", sample_order(), area: :unsent, on.outside_change: forget_history())
+live saved = storage.slot(
+  "order",
+  sample_order(),
+  from_text: read_order,
+  area: :unsent,
+  on.outside_change: forget_history(),
+)
 
 var history = undo.History<Order>.new(max_steps: 200)
 var field_being_typed: Id? = none
@@ -17,6 +23,7 @@ pub live current = @saved.value
 pub live wedding = @saved.value.wedding
 pub live runs = @current.runs()
 pub live unapproved = @runs.filter(run => not @current.is_approved(run.card))
+pub live is_unreadable = @saved.is_unreadable
 pub live can_undo = @history.can_undo()
 pub live can_redo = @history.can_redo()
 

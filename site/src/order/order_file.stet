@@ -1,0 +1,16 @@
+// An order as a file, which the family and the printer can pass between them.
+import json
+import ./order { Order }
+import ./wedding { Id }
+
+pub fn write_order(order: Order) -> Text { json.encode(order) }
+
+pub fn read_order(text: Str) -> Order? {
+  order = try json.try_decode<Order>(text)
+  has_distinct_ids = are_distinct(order.wedding.events.map(event => event.id))
+    and are_distinct(order.wedding.hosts.map(host => host.id))
+    and are_distinct(order.groups.map(group => group.id))
+  if has_distinct_ids { order } else { none }
+}
+
+fn are_distinct(ids: [Id]) -> Bool { Set.of(ids).size == ids.size }
