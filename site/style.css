@@ -31,7 +31,9 @@
   print-color-adjust: exact;
 }
 
-.order-menu { --gap: 0.5rem; }
+.alert { max-width: none; }
+.order-menu { --gap: 0.5rem; white-space: normal; }
+.order-menu button { width: 100%; }
 .sample-notice { padding: 0.5rem 0.5rem 0.5rem 1rem; border-radius: var(--radius); background: #f5c54230; }
 
 .with-swatch { display: flex; gap: 0.5rem; align-items: center; }
@@ -105,6 +107,11 @@ dialog.proof-dialog { width: min(58rem, 100vw - 1rem); max-width: none; }
 @media (max-width: 60rem) {
   .workbench { grid-template-columns: minmax(0, 1fr); }
   .preview { position: static; }
+}
+
+/* On a tablet the steps are still in the top bar, which has no room for their icons. */
+@media (48rem <= width <= 60rem) {
+  .shell nav svg { display: none; }
 }
 
 @media (max-width: 34rem) {

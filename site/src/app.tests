@@ -64,3 +64,27 @@ test "a family with only English cards takes a new order all the way to the pres
   tab.click("Next: Print run")
   expect tab.is_visible("Ira & Dev: 234 cards in all.") and tab.is_enabled("Print the job sheet")
 }
+
+test "every step fits a phone and a tablet" {
+  set_time_limit(120s)
+  tab = open_tab("/")
+  tab.resize(each(360, 700, 768, 800), 800)
+  for step in Step.all {
+    tab.click(role(:link, step.label))
+    expect not tab.overflows_horizontally(css("html"))
+  }
+
+  tab.click("Order")
+  expect not tab.overflows_horizontally(css(".order-menu"))
+}
+
+test "the next step opens at its top" {
+  tab = open_tab("/")
+  tab.click("Next: Wording")
+  expect tab.bounding_box(css("h1")).y > 60.0
+}
+
+test "random use breaks nothing" {
+  set_time_limit(5m)
+  open_tab("/?step={Step.all[each(0..6)].name}").run_random_steps(40)
+}

@@ -26,7 +26,7 @@ pub view EnvelopesScreen() {
   <header>
     <hgroup>
       <h1>"Stuffing the envelopes"</h1>
-      <p>"Work through one group at a time, with card 1 on top."</p>
+      <p>"Work through one group at a time, with the main card in front."</p>
     </hgroup>
     <div class="row screen-only">
       <button disabled={@total == 0} on.click={download_list()}>

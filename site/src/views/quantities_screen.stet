@@ -19,7 +19,7 @@ pub view QuantitiesScreen() {
     </hgroup>
     <div class="row screen-only">
       <button disabled={not @is_ready} on.click={download_job_sheet()}>
-        <Icon name={icons.download}/>"Download as a spreadsheet"
+        <Icon name={icons.download}/>"Download as CSV"
       </button>
       <button class="primary" disabled={not @is_ready} on.click={Window.print()}>
         <Icon name={icons.printer}/>"Print the job sheet"

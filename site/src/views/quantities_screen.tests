@@ -38,14 +38,14 @@ test "the runs follow the spares, and a batch of none is refused" {
 test "nothing goes to the printer before it's approved" {
   tab = open_tab("/?step=quantities")
   expect tab.is_visible("9 cards still to approve")
-  expect tab.is_disabled("Print the job sheet") and tab.is_disabled("Download as a spreadsheet")
+  expect tab.is_disabled("Print the job sheet") and tab.is_disabled("Download as CSV")
 }
 
 test "an approved order has a job sheet, until a guest needs a card that nobody has read" {
   set_time_limit(120s)
   tab = open_approved_order()
   tab.click("Print run")
-  tab.click("Download as a spreadsheet")
+  tab.click("Download as CSV")
   lines = tab.downloads()[0].text().lines().map(line => "{line}")
   expect lines.size == 11 and lines[7] == "Haldi in Hindi,Turmeric,24,8,32"
   tab.set_printing(true)

@@ -10,7 +10,7 @@ pub view WordingScreen() {
   <header>
     <hgroup>
       <h1>"Wording and hosts"</h1>
-      <p>"The main card goes in every envelope, on top of the inserts."</p>
+      <p>"The main card goes in every envelope, in front of the inserts."</p>
     </hgroup>
   </header>
   <div class="workbench">
