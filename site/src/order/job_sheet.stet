@@ -6,7 +6,8 @@ import ./guests
 import ./order { Order }
 import ./wedding { Paper }
 
-pub data Job { item: Text, paper: Paper, needed: Int, spares: Int, quantity: Int, number: Int }
+// The spares include whatever fills out the last batch, so that each row adds up.
+pub data Job { number: Int, item: Text, paper: Paper, needed: Int, spares: Int, quantity: Int }
 pub Job is fields.Fields
 
 // The cards come first, and then the envelopes, which get spares in the same way.
@@ -18,7 +19,7 @@ pub fn jobs_for(order: Order) -> List<Job> {
       item: run.card.title(order.wedding),
       paper: face_of(order.wedding, run.card).paper,
       needed: run.needed,
-      spares: run.spares,
+      spares: run.quantity - run.needed,
       quantity: run.quantity,
     })
   }
@@ -29,8 +30,8 @@ pub fn jobs_for(order: Order) -> List<Job> {
 
 fn envelope_job(order: Order, number: Int) -> Job {
   needed = guests.count_households(order.groups)
-  (spares, quantity) = (order.spares.count_for(needed), order.spares.quantity_for(needed))
-  Job { number, item: "Envelopes", paper: :ivory, needed, spares, quantity }
+  quantity = order.spares.quantity_for(needed)
+  Job { number, item: "Envelopes", paper: :vermilion, needed, spares: quantity - needed, quantity }
 }
 
 // There's no sheet to send until every card on it is approved.

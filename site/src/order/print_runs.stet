@@ -10,7 +10,7 @@ pub type Batch = Int where 1 <= it <= 9999, "Enter a whole number from 1 to 9,99
 // Each card gets a percentage and then some extras, and its run is rounded up to whole batches.
 pub data Spares is Json { percent: Percent = 10, extra: Count = 5, batch: Batch = 1 }
 
-pub data Run { key card: Card, needed: Int, spares: Int, quantity: Int }
+pub data Run { key card: Card, needed: Int, quantity: Int }
 
 // There's a run for each card that goes in some envelope.
 pub fn runs_for(groups: [Group], events: [Event], spares: Spares) -> List<Run> {
@@ -62,11 +62,10 @@ fn count_needed(card: Card, groups: [Group], events: [Event]) -> Int {
 }
 
 fn run_of(card: Card, needed: Int, spares: Spares) -> Run {
-  Run { card, needed, spares: spares.count_for(needed), quantity: spares.quantity_for(needed) }
+  Run { card, needed, quantity: spares.quantity_for(needed) }
 }
 
-pub fn Spares.count_for(self, needed: Int) -> Int { (needed * @percent).ceil_div(100) + @extra }
-
 pub fn Spares.quantity_for(self, needed: Int) -> Int {
-  (needed + @count_for(needed)).ceil_div(@batch) * @batch
+  requested = (needed * @percent).ceil_div(100) + @extra
+  (needed + requested).ceil_div(@batch) * @batch
 }

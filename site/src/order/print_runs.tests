@@ -16,11 +16,11 @@ const groups: List<Group> = [
 test "each card is counted in its own language, and a part of a spare is a whole one" {
   runs = runs_for(groups, small_wedding().events, Spares { percent: 10, extra: 2 })
   expect runs == [
-    Run { card: main_card(:english), needed: 1, spares: 3, quantity: 4 },
-    Run { card: main_card(:hindi), needed: 100, spares: 12, quantity: 112 },
-    Run { card: insert("haldi", :hindi), needed: 11, spares: 4, quantity: 15 },
-    Run { card: insert("sangeet", :english), needed: 1, spares: 3, quantity: 4 },
-    Run { card: insert("pheras", :hindi), needed: 100, spares: 12, quantity: 112 },
+    Run { card: main_card(:english), needed: 1, quantity: 4 },
+    Run { card: main_card(:hindi), needed: 100, quantity: 112 },
+    Run { card: insert("haldi", :hindi), needed: 11, quantity: 15 },
+    Run { card: insert("sangeet", :english), needed: 1, quantity: 4 },
+    Run { card: insert("pheras", :hindi), needed: 100, quantity: 112 },
   ]
 }
 

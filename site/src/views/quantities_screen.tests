@@ -15,7 +15,7 @@ test "each card's run is its envelopes, a tenth more, and five extras" {
     "Haldi in Hindi Turmeric 24 8 32",
     "Pheras in English Vermilion 58 11 69",
     "Pheras in Hindi Vermilion 84 14 98",
-    "Envelopes Ivory 142 20 162",
+    "Envelopes Vermilion 142 20 162",
   ]
   expect tab.is_visible("Ananya & Rohan: 546 cards in all.")
 }
@@ -33,6 +33,7 @@ test "the runs follow the spares, and a batch of none is refused" {
   }
 
   expect tab.texts(css("td strong")).join(" ") == "80 110 30 30 30 110 30 80 110 180"
+  expect tab.texts(css("tbody td:not(:empty)"))[2..5] == ["58", "22", "80"]
 }
 
 test "nothing goes to the printer before it's approved" {
