@@ -53,7 +53,10 @@ test "a note may be in one language, unless it gives a time" {
   expect said_of("Lunch at 1 pm", "\u{a0}", :prose) == ["Fix: The Hindi is missing."]
 }
 
-test "names aren't read, and addresses only for their numbers" {
+test "names aren't read, and addresses only for their numbers and times" {
+  expect said_of("1/2/34 Friday Market", "१/२/३४ जुम्मा बाज़ार", :address) == []
+  expect said_of("Gate opens 6 pm", "द्वार प्रातः ६ बजे", :address)
+    == ["Fix: The times differ: 6:00 pm in English, but 6:00 am in Hindi."]
   expect said_of("May 2", "मे", :name) == []
   expect said_of("12 Shaniwar Peth", "१२ शनिवार पेठ", :address) == []
   expect said_of("12 Civil Lines", "२१ सिविल लाइंस", :address)

@@ -2,7 +2,7 @@
 import time { Date }
 import ../language { Language, Versions, is_written }
 import ./calendar { Minute, Weekday, weekday_of }
-import ./reading { Reading, WrittenDate, read_date_line, read_prose }
+import ./reading { Reading, WrittenDate, read_address, read_date_line, read_prose }
 import ./times { WrittenTime }
 
 // What a text is for, which decides how it's read.
@@ -38,12 +38,10 @@ pub fn Problem.blocks(self, language: Language) -> Bool {
 
 pub fn Problem.must_be_fixed(self) -> Bool { @blocks(:english) or @blocks(:hindi) }
 
-// A name is never read, and an address only for its numbers, since शनिवार वाड़ा is a place and not
-// a Saturday.
 pub fn read_as(content: Content, text: Str) -> Reading {
   match content {
     :name => Reading {}
-    :address => Reading { other_numbers: reading.numbers_in(text) }
+    :address => read_address(text)
     :prose | :time_line => read_prose(text)
     :date_line => read_date_line(text)
   }

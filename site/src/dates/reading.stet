@@ -31,8 +31,13 @@ pub fn read_date_line(text: Str) -> Reading {
   reading
 }
 
-pub fn numbers_in(text: Str) -> List<Text> {
-  tokens_of(text).filter_map(token => if token is :digits(digits) { some(digits) } else { none })
+// An address has no days in it, since Friday Market and 15 August Road are places.
+pub fn read_address(text: Str) -> Reading {
+  read_tokens(tokens_of(text).map(token => if token is :weekday(_) | :month(_) | :joint('/' | '-') {
+    Token.other
+  } else {
+    token
+  }))
 }
 
 fn read_tokens(tokens: [Token]) -> Reading {

@@ -74,8 +74,11 @@ const numbers = """
   """
 
 const other_words: List<(Text, Token)> = [
-  ("forty", :spelled(40)),
-  ("fifty", :spelled(50)),
+  ("पैंतीस", :spelled(35)),
+  ("forty चालीस", :spelled(40)),
+  ("पैंतालीस", :spelled(45)),
+  ("fifty पचास", :spelled(50)),
+  ("पचपन", :spelled(55)),
   ("thousand हजार", :spelled(1000)),
   ("am", :suffix(:am)),
   ("pm", :suffix(:pm)),

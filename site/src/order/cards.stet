@@ -19,7 +19,7 @@ pub table Role | label: Str   | content: Content | is_required: Bool {
   family       | "Family"     | :name            | false
   closing      | "Closing"    | :prose           | false
   caption      | "Caption"    | :name            | false
-  title        | "Event name" | :name            | true
+  title        | "Event name" | :prose           | true
   date         | "Date"       | :date_line       | true
   time         | "Time"       | :time_line       | true
   venue        | "Venue"      | :address         | true

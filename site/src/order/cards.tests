@@ -58,3 +58,9 @@ test "a mention is a whole name, in either language" {
   expect mentions(wedding, :main, wedding.events[0])
   expect not mentions(wedding, :main, each(wedding.events[1], Event { id: "unnamed" }))
 }
+
+test "a weekday in an event's name is checked" {
+  var wedding = small_wedding()
+  wedding.events[0].name = both("Sunday Brunch", "शनिवार भोज")
+  expect not is_correct(wedding, insert("haldi", :english))
+}
