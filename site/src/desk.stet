@@ -2,6 +2,8 @@
 import storage
 import uuid
 import extra/undo
+import widgets/toasts
+import ./order/cards { Card }
 import ./order/guests { Group }
 import ./order/order { Order }
 import ./order/order_file { read_order }
@@ -37,11 +39,24 @@ pub fn change(make_change: pure fn(edit Order), typed_in: Id? = none) {
 }
 
 pub fn revise(make_change: pure fn(edit Wedding), typed_in: Id? = none) {
+  signed = @current.signed_cards()
   change(it => {
     var next = copy it.wedding
     make_change(edit next)
     it.revise(next)
   }, typed_in: typed_in)
+
+  still_signed = @current.signed_cards()
+  announce_withdrawal(
+    @runs.map(run => run.card).filter(card => signed.has(card) and not still_signed.has(card))
+  )
+}
+
+// A change can reach cards that aren't on the screen, so the page names them.
+fn announce_withdrawal(withdrawn: [Card]) {
+  if withdrawn.is_empty() { return }
+  titles = withdrawn.map(card => card.title(@wedding)).join(", ")
+  toasts.show("To be approved again: {titles}.", kind: :warning)
 }
 
 pub fn revise_event(id: Id, make_change: pure fn(edit Event), typed_in: Id? = none) {

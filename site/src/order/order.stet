@@ -118,6 +118,11 @@ pub fn Order.is_approved(self, card: Card) -> Bool {
   ) and is_correct(@wedding, card)
 }
 
+// The cards whose approval hasn't been withdrawn.
+pub fn Order.signed_cards(self) -> List<Card> {
+  @approvals.filter(approval => approval.withdrawal is none).map(approval => approval.card)
+}
+
 // The card's latest approval, whether or not it still stands.
 pub fn Order.last_approval(self, card: Card) -> Approval? {
   @approvals.first_where(approval => approval.card == card)

@@ -51,6 +51,9 @@ test "changing the Sangeet withdraws its inserts, and the Haldi's, which names i
   expect tab.texts(css(".tally")) == ["9 of 9 approved"]
   tab.visit("/?open=sangeet")
   tab.type("Venue in English", "Moti Bagh\nAmer Road, Jaipur")
+  expect tab.is_visible(
+    "To be approved again: Sangeet in English, Sangeet in Hindi, Haldi in Hindi."
+  )
   expect tab.texts(css(".preview .badge")) == ["Approval withdrawn", "Approval withdrawn"]
   tab.click("Proofs")
   expect tab.texts(css(".proof:has(.warning) strong"))
@@ -76,4 +79,16 @@ test "a proof on paper says that it isn't approved" {
   tab.set_printing(true)
   expect tab.texts(css(".verdict"))
     == List.filled(9, "This is a proof, and isn't approved for printing.")
+}
+
+test "Undo takes back a change with its withdrawal, but changing it back doesn't" {
+  set_time_limit(120s)
+  tab = open_approved_order()
+  tab.click("Events")
+  tab.click("Rose")
+  tab.click("Henna")
+  expect tab.texts(css(".preview .badge")) == ["Approval withdrawn", "Approval withdrawn"]
+  tab.click("Undo")
+  tab.click("Undo")
+  expect tab.texts(css(".preview .badge")) == ["Approved", "Approved"]
 }
