@@ -58,9 +58,27 @@ pub fn problems_with(text: Versions, content: Content, is_required: Bool) -> Lis
     }
   }
 
+  // A version that may be approved is there if it's required, and has no fault of its own.
+  claim every language: Language {
+    if not result.any(problem => problem.blocks(language)) {
+      if is_written(text.get(language)) {
+        is_sound(text.get(language), content)
+      } else {
+        not is_required
+      }
+    }
+  }
+
+  // Sound versions that agree are never held up.
+  claim if is_sound(text.english, content)
+      and is_sound(text.hindi, content)
+      and agree(read_as(content, text.english), read_as(content, text.hindi)) {
+    not result.any(problem => problem.must_be_fixed())
+  }
+
   (english, hindi) = (read_as(content, text.english), read_as(content, text.hindi))
-  in_english = faults_in(english, content).map(fault => Problem.fault(:english, fault))
-  in_hindi = faults_in(hindi, content).map(fault => Problem.fault(:hindi, fault))
+  in_english = own_problems(:english, english, content)
+  in_hindi = own_problems(:hindi, hindi, content)
   match (is_written(text.english), is_written(text.hindi)) {
     (true, true) => differences(english, hindi) + in_english + in_hindi
     (true, false) => in_english + [absence(:hindi, english, is_required)]
@@ -69,10 +87,20 @@ pub fn problems_with(text: Versions, content: Content, is_required: Bool) -> Lis
   }
 }
 
+spec fn is_sound(version: Str, content: Content) -> Bool {
+  is_written(version) and faults_in(read_as(content, version), content).is_empty()
+}
+
 spec fn agree(english: Reading, hindi: Reading) -> Bool {
   english.weekdays == hindi.weekdays
     and english.dates == hindi.dates
     and english.times == hindi.times
+}
+
+fn own_problems(language: Language, found: Reading, content: Content) -> List<Problem> {
+  claim result.any(problem => problem.blocks(language)) == not faults_in(found, content).is_empty()
+
+  faults_in(found, content).map(fault => Problem.fault(language, fault))
 }
 
 // An optional line may be in one language alone, unless it tells guests when to come.

@@ -112,6 +112,13 @@ pub fn Order.take_back_approval(edit self, card: Card) {
 pub fn Order.is_approved(self, card: Card) -> Bool {
   claim if result { @has_standing_approval(card) and is_correct(@wedding, card) }
 
+  // What would be printed is just what someone approved.
+  claim if result {
+    any approval in @approvals {
+      approval.card == card and approval.face == face_of(@wedding, card)
+    }
+  }
+
   face = face_of(@wedding, card)
   @approvals.any(
     approval => approval.card == card and approval.withdrawal is none and approval.face == face
