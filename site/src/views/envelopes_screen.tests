@@ -73,3 +73,15 @@ test "the list has a row for every envelope" {
     == ["Mr & Mrs D'Souza", "College friends", "English", "Main card + Mehndi + Sangeet + Pheras"]
   expect rows[43] == ["श्री गोपाल जी शर्मा", "Neighbours", "Hindi", "Main card + Sangeet + Pheras"]
 }
+
+test "a tick can be taken off" {
+  tab = open_tab("/?step=envelopes")
+  for expected in ["37 of 142 stuffed", "0 of 142 stuffed"] {
+    tab.click("37 to address by hand")
+    expect tab.is_visible(expected)
+  }
+}
+
+test "each insert is drawn on its own stock" {
+  expect open_tab("/?step=envelopes").texts(css("li.paper-turmeric")) == ["4. Haldi"]
+}

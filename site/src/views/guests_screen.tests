@@ -54,3 +54,19 @@ test "unticking an event that's on the main card brings a caution" {
     "The group “Neighbours” isn't invited to Pheras, but gets a card that mentions it (Main card).",
   ]
 }
+
+test "each row has its group's language, households and ticks" {
+  tab = open_tab("/?step=guests")
+  expect tab.texts(css("tbody td"))
+      .filter(cell => not cell.is_blank())
+      .chunks(3)
+      .map(cells => cells.join(" "))
+    == [
+      "Close family Hindi 24",
+      "College friends English 18",
+      "Neighbours Hindi 60",
+      "Papa's office English 40",
+    ]
+  expect tab.is_checked("Invite Neighbours to Sangeet")
+    and not tab.is_checked("Invite Neighbours to Haldi")
+}

@@ -92,3 +92,18 @@ test "Undo takes back a change with its withdrawal, but changing it back doesn't
   tab.click("Undo")
   expect tab.texts(css(".preview .badge")) == ["Approved", "Approved"]
 }
+
+test "each proof draws its own card, in the gallery, at full size and on paper" {
+  times: List<Text> = [
+    "9.45 pm", "रात्रि पौने दस बजे", "3 to 6 pm", "दोपहर ३ से ६ बजे तक", "7.30 pm onwards",
+    "सायं साढ़े सात बजे से", "प्रातः सवा दस बजे", "9.45 pm", "रात्रि पौने दस बजे",
+  ]
+  tab = open_tab("/?step=proofs")
+  expect tab.texts(css(".proof .line-time")) == times
+  tab.click("Read Sangeet in Hindi")
+  tab.click("Next proof")
+  expect tab.texts(css("dialog .line-title")) == ["हल्दी"]
+  tab.click("Close")
+  tab.set_printing(true)
+  expect tab.texts(css(".paper-proof .line-time")) == times
+}

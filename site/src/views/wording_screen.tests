@@ -52,3 +52,19 @@ test "the date for replies is checked too" {
   expect tab.texts(css(".twin .danger"))
     == ["The dates differ: 1 February in English, but 7 February in Hindi."]
 }
+
+test "an event is put on the main card by its switch" {
+  tab = open_tab("/?open=haldi")
+  tab.click("Also print this event on the main card, which everyone gets")
+  tab.click("Wording")
+  expect tab.texts(css(".face[lang=en] .line-title")) == ["Haldi", "Pheras"]
+}
+
+test "an order's first host starts out on the main card" {
+  tab = open_tab("/?step=wording")
+  tab.click("Start your own")
+  tab.click("Wording")
+  tab.click("Add a host")
+  tab.type("Host 1 in English", "Smt. Rao")
+  expect tab.texts(css(".line-host")) == ["Smt. Rao"]
+}
