@@ -88,3 +88,8 @@ const fragments: [Str] = [
 test "no jumble of date words makes the reader panic" (picks: List<u8>, noise: Text) {
   _ = read_date_line(picks.map(pick => fragments[Int(pick) % fragments.size]).join("") + noise)
 }
+
+test "a weekday belongs to its date across a dash" {
+  found = read_prose("Ring Mr. Sharma.Monday – 19 February 2027")
+  expect found.named_days == [(:monday, nineteenth)]
+}

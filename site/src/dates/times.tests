@@ -9,6 +9,7 @@ test "half past seven in the evening, in English" {
   text = each(
     "7:30 pm",
     "7.30 P.M.",
+    "7 : 30 p. m.",
     "19:30",
     "19.30 hrs",
     "half past seven in the evening",
@@ -26,6 +27,8 @@ test "half past seven in the evening, in Hindi" {
     "रात्रि ७ बजकर ३० मिनट",
     "७.३० बजे सायं",
     "१९:३०",
+    "सायं - ७ : ३० बजे",
+    "शाम के साढ़े सात बजे",
   )
   expect times_in(text) == "7:30 pm"
 }

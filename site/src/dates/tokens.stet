@@ -24,8 +24,7 @@ pub type Token =
 
 // Phrases that are easier to read once they're rewritten.
 const phrases: List<(Text, Text)> = [
-  ("a.m", "am"),
-  ("p.m", "pm"),
+  (" : ", ":"),
   ("o'clock", "oclock"),
   ("o’clock", "oclock"),
   ("डेढ", "साढे एक"),
@@ -38,7 +37,7 @@ pub fn tokens_of(text: Str) -> List<Token> {
   while at < words.size {
     (token, size) = first_token(words[at..])
     at += size
-    if token != :filler and not is_hyphen_in_date(tokens.last(), token, words.get(at)) {
+    if token != :filler and not is_idle_dash(tokens.last(), token, words.get(at)) {
       tokens.push(token)
     }
   }
@@ -46,11 +45,15 @@ pub fn tokens_of(text: Str) -> List<Token> {
   tokens
 }
 
-// The hyphens of "19-Feb-2027" don't mark a range.
-fn is_hyphen_in_date(before: Token?, token: Token, after: Str?) -> Bool {
+// The dashes of "Friday – 19-Feb-2027" and "सायं - ७ बजे" don't mark a range.
+fn is_idle_dash(before: Token?, token: Token, after: Str?) -> Bool {
   next = after else return false
-  token == :joint('-')
-    and (meaning_of(next) is :month(_) or (before is some(:month(_)) and next.size == 4))
+  if token != :joint('-') { return false }
+  match before {
+    some(:weekday(_) | :short_weekday(_) | :period(_)) => true
+    some(:month(_)) => next.size == 4
+    else => meaning_of(next) is :month(_)
+  }
 }
 
 pub fn Token.number(self) -> Int? {
@@ -119,6 +122,8 @@ fn split_words(text: Str) -> List<Text> {
 fn first_token(words: [Text]) -> (Token, Int) {
   match words {
     ["in", "the", word, ..] if meaning_of(word) is :period(period) => (:suffix(period), 3)
+    ["a", "m", ..] => (:suffix(:am), 2)
+    ["p", "m", ..] => (:suffix(:pm), 2)
     ["at", "night", ..] => (:suffix(:night), 2)
     ["half", "past" | "after", ..] => (:fraction(30), 2)
     ["quarter", "past" | "after", ..] => (:fraction(15), 2)
@@ -137,7 +142,8 @@ fn first_token(words: [Text]) -> (Token, Int) {
 fn meaning_of(word: Str) -> Token {
   match word {
     ":" | "." | "/" | "-" => :joint(Char(word[0]))
-    "–" | "—" | "&" => :to
+    "–" | "—" => :joint('-')
+    "&" => :to
     _ if word[0].is_digit() => :digits(word)
     else => vocabulary.meanings.get(word) else :other
   }

@@ -94,7 +94,7 @@ const other_words: List<(Text, Token)> = [
   ("साढे", :fraction(30)),
   ("पौने", :fraction(-15)),
   ("to till until and से व एवं और", :to),
-  ("the of st nd rd th दिनांक सन् को काल", :filler),
+  ("the of st nd rd th दिनांक सन् को के काल", :filler),
 ]
 
 pub const meanings: Map<Text, Token> = collect_meanings()
