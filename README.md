@@ -39,7 +39,7 @@ The proofs are about calls that return. What the page draws is only tested.
 - A card mentions an event if it gives its details, or has its whole name in its wording in either language. A nickname isn't noticed.
 - Any change to an event counts, even to its card stock or to the other language. Changing it back doesn't restore an approval. Undo does, since it returns the whole order to how it was.
 - A numeric date has the day first. A date line needs a year, and a time has to say which half of the day it's in.
-- People's names are never read for dates, and a venue only for times. Tithis aren't converted, and words such as "tomorrow" aren't read. A date or time line that can't be read stops its card, but in other wording such a phrase is passed over. Each field says what it was read as.
+- People's names are never read for dates, and a venue only for times. Tithis aren't converted, and words such as "tomorrow" aren't read. A date or time line that can't be read stops its card, but in other wording such a phrase is passed over. Once both versions are written, a field says what they were read as.
 - Other numbers that differ, such as a house number, only bring a caution. So do a household that's listed twice, and a card that mentions an event that its readers aren't invited to.
 - An envelope's tick lapses while it needs a different set of cards.
 - An approval records a typed name and the day. It isn't a signature, and anyone who has the file can change it.
