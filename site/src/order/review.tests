@@ -1,0 +1,62 @@
+// Everyday wording, typed into the sample order.
+import ../language { Language, both }
+import ./cards { Piece, Role }
+import ./sample { sample_order }
+
+// Types the main card's closing or a line of the Mehndi's insert, and returns all that the English
+// proof and then the Hindi one says of it. No remark here is only a caution.
+fn remarks_after(role: Role, english: Str, hindi: Str) -> List<Text> {
+  var wedding = sample_order().wedding
+  text = both(english, hindi)
+  match role {
+    :closing => wedding.wording.closing = text
+    :date => wedding.events[0].date = text
+    :time => wedding.events[0].time = text
+    :note => wedding.events[0].note = text
+    else => panic("no test types this line")
+  }
+
+  piece = if role == :closing { Piece.main } else { Piece.insert("mehndi") }
+  var said = List<Text>()
+  for language in Language.all {
+    card = Card { piece, language }
+    remarks = remarks_about(wedding, card)
+    expect status_of(Order(wedding), card)
+      == if remarks.is_empty() { :waiting } else { :needs_fixing }
+    said += remarks.map(remark => remark.text)
+  }
+
+  said
+}
+
+test "a wrong weekday for the reply stops the main card" {
+  english = "Kindly reply by Sunday, 1 February 2027"
+  hindi =
+    each("कृपया १ फरवरी २०२७, दिन रविवार तक सूचित करें", "कृपया रविवार, दि. १ फरवरी २०२७ तक सूचित करें")
+  expect remarks_after(:closing, english, hindi) == [
+    "Closing: The English says Sunday, but 1 February 2027 is a Monday.",
+    "Closing: The Hindi says Sunday, but 1 February 2027 is a Monday.",
+  ]
+  expect remarks_after(:closing, english.replace("Sunday", "Monday"), hindi.replace("रवि", "सोम"))
+    == []
+}
+
+test "a wrong weekday in an event's wording stops its insert" {
+  expect remarks_after(
+    :note,
+    "Join us on Sunday evening, 22 February 2027",
+    "२२ फरवरी २०२७, दिन रविवार को पधारें",
+  )
+    == [
+      "Wording: The English says Sunday, but 22 February 2027 is a Monday.",
+      "Wording: The Hindi says Sunday, but 22 February 2027 is a Monday.",
+    ]
+}
+
+test "a weekday that's about something else isn't held to the date" {
+  expect remarks_after(
+    :note,
+    "Reply by 1 February 2027 for the lunch on Sunday",
+    "रविवार के भोज के लिए १ फरवरी २०२७ तक सूचित करें",
+  ) == []
+}
