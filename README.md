@@ -32,6 +32,12 @@ The browser keeps one order. **Order** saves it to a file, which the printer can
 
 The proofs are about calls that return. What the page draws is only tested.
 
+## How wording is read
+
+- **A weekday in wording** belongs to a date, before it or after, when nothing stands between them but commas, brackets, dashes, a part of the day, or a, the, on, दिन, दि., दि०, दिनांक or तदनुसार. Nor does a line break, a colon, a bar, "of", को or के part them, but a full stop does. Any other weekday is only compared with the other version.
+  - Between two dates, it goes the way of the others in its list, or else to the nearer date.
+  - A short one, such as Wed or मंगल, counts only beside a date, and not in "to be wed on 19 February" or "१९ फरवरी – मंगल परिणय".
+
 ## Where the brief was silent
 
 - Every envelope has a main card in front of its inserts. A household with its own invitations needs its own group.

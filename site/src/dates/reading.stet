@@ -1,8 +1,9 @@
 // Finds all the weekdays, dates and times in a piece of wording.
 import time { Date }
 import ./calendar { Weekday }
+import ./named_days
 import ./times { WrittenTime }
-import ./tokens { Token, tokens_of }
+import ./tokens { Token, Tokens, tokens_of }
 
 // A date as it was written, which may not be on the calendar.
 pub data WrittenDate { day: Int, month: Int, year: Int? }
@@ -14,6 +15,13 @@ pub data Reading {
   times: List<WrittenTime> = [],
   named_days: List<(Weekday, WrittenDate)> = [],  // The weekdays that were given for a date.
   other_numbers: List<Text> = [],
+}
+
+// A date, a time or a range of times, or a token that's in neither.
+pub type Part = date(WrittenDate) | times(List<WrittenTime>) | token(Token)
+
+pub fn Part.as_token(self) -> Token? {
+  if self is :token(token) { token } else { none }
 }
 
 pub fn read_prose(text: Str) -> Reading { read_tokens(tokens_of(text)) }
@@ -40,45 +48,48 @@ pub fn read_address(text: Str) -> Reading {
   }))
 }
 
-fn read_tokens(tokens: [Token]) -> Reading {
-  var reading = Reading {}, at = 0
-  while at < tokens.size { at += reading.add_first(tokens[at..]) }
+fn read_tokens(tokens: Tokens) -> Reading {
+  parts = parts_of(tokens)
+  named = named_days.dates_named(parts)
+  var reading = Reading {}
+  for at, part in parts {
+    match part {
+      :date(date) => reading.dates.push(date)
+      :times(found) => reading.times.extend(found)
+      :token(:weekday(weekday) | :short_weekday(weekday)) if named.get(at) is some(date) => {
+        reading.weekdays.push(weekday)
+        reading.named_days.push((weekday, date))
+      }
+      :token(:weekday(weekday)) => reading.weekdays.push(weekday)
+      :token(:digits(digits)) => reading.other_numbers.push(digits)
+      :token(_) => {}
+    }
+  }
 
   reading
 }
 
-// Adds whatever the tokens begin with, and returns how many of them that took.
-fn Reading.add_first(edit self, tokens: [Token]) -> Int {
-  if first_named_day(tokens) is some((weekday, date, size)) {
-    @weekdays.push(weekday)
-    @dates.push(date)
-    @named_days.push((weekday, date))
-    size
-  } else if (first_date(tokens) else start_of_range(tokens)) is some((date, size)) {
-    @dates.push(date)
-    size
-  } else if times.first_times(tokens) is some((found, size)) {
-    @times.extend(found)
-    size
-  } else {
-    if tokens[0] is :weekday(weekday) { @weekdays.push(weekday) }
-    if tokens[0] is :digits(digits) { @other_numbers.push(digits) }
-    1
-  }
-}
-
-// Reads a date that has a weekday just before it or just after.
-fn first_named_day(tokens: [Token]) -> (Weekday, WrittenDate, Int)? {
-  if first_weekday(tokens) is some(before) {
-    return first_date(tokens[1..]).map(((date, size)) => (before, date, size + 1))
+// A full stop between two parts becomes a part too, which keeps them apart.
+fn parts_of(tokens: Tokens) -> List<Part> {
+  var parts = List<Part>(), at = 0
+  while at < tokens.all.size {
+    if tokens.stops.has(at) { parts.push(:token(:other)) }
+    (part, size) = first_part(tokens.all[at..])
+    parts.push(part)
+    at += size
   }
 
-  (date, size) = try first_date(tokens)
-  (try first_weekday(tokens[size..]), date, size + 1)
+  parts
 }
 
-fn first_weekday(tokens: [Token]) -> Weekday? {
-  if tokens is [:weekday(weekday) | :short_weekday(weekday), ..] { weekday } else { none }
+// Returns whatever the tokens begin with, and how many of them that takes.
+fn first_part(tokens: [Token]) -> (Part, Int) {
+  if (first_date(tokens) else start_of_range(tokens)) is some((date, size)) {
+    return (:date(date), size)
+  }
+
+  (found, size) = times.first_times(tokens) else return (:token(tokens[0]), 1)
+  (:times(found), size)
 }
 
 fn first_date(tokens: [Token]) -> (WrittenDate, Int)? {

@@ -93,3 +93,42 @@ test "a weekday belongs to its date across a dash" {
   found = read_prose("Ring Mr. Sharma.Monday – 19 February 2027")
   expect found.named_days == [(:monday, nineteenth)]
 }
+
+test "a weekday belongs to its date across a colon or a bar" {
+  found = read_prose("Monday{each(":", " |", " ·")} 19 February 2027")
+  expect found.named_days == [(:monday, nineteenth)]
+}
+
+test "a short weekday belongs to its date too" {
+  text = each(
+    "Tue. evening, 19 Feb. 2027",
+    "19 February 2027 – Tue",
+    "मंगल, दि० १९ फरवरी २०२७",
+    "१९ फरवरी २०२७, दिन मंगल को पधारें",
+  )
+  expect read_prose(text)
+    == Reading { weekdays: [:tuesday], dates: [nineteenth], named_days: [(:tuesday, nineteenth)] }
+}
+
+test "an ordinary word near a date isn't a short weekday" {
+  text = each(
+    "Fun in the sun\n19 February 2027",
+    "19 February 2027, a sun-kissed day",
+    "इस मंगल दिन, १९ फरवरी २०२७",
+    "१९ फरवरी २०२७ – मंगल परिणय",
+    "१९ फरवरी २०२७ के दिन मंगल परिणय",
+    "१९ फरवरी २०२७, सायं रवि एवं सीमा का विवाह",
+  )
+  expect read_prose(text) == Reading { dates: [nineteenth] }
+  expect read_prose("शुक्रवार, १९ फरवरी २०२७ को मंगल परिणय").weekdays == [:friday]
+}
+
+test "a lone weekday between two dates belongs to the nearer" {
+  text = each(
+    "1 February 2027 – Friday evening, 19 February 2027",
+    "1 February 2027\nOn Friday, 19 February 2027",
+    "19 February 2027 – Friday\n20 February 2027",
+    "१९ फरवरी २०२७, दिन शुक्रवार, २० फरवरी २०२७",
+  )
+  expect read_prose(text).named_days == [(:friday, nineteenth)]
+}

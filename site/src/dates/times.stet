@@ -55,6 +55,8 @@ fn first_dial(tokens: [Token]) -> Phrase? {
       is_sure: true,
       size: 3,
     }
+    // "Evening, 22.02.2027" has a date in it, and no time.
+    [_, :joint('.'), _, :joint('.'), ..] if tokens.get(5) is not some(:oclock) => none
     [_, :joint('.'), :digits(minute), ..] if minute.size == 2 => Phrase {
       hour,
       minute: try minute.to_int(),

@@ -1,7 +1,7 @@
 import ../language { Language }
 
 fn times_in(text: Str) -> Text {
-  (found, _) = first_times(tokens.tokens_of(text)) else return "none"
+  (found, _) = first_times(tokens.tokens_of(text).all) else return "none"
   found.map(written => written.describe()).join(", ")
 }
 
@@ -63,6 +63,6 @@ test "every minute of the day reads back as it was written" {
   language = each(Language.english, Language.hindi)
   for minute in 0..2 * half_day {
     text = calendar.with_devanagari_digits(calendar.write_time(minute, language))
-    expect first_times(tokens.tokens_of(text))?.0 == [:exact(minute)]
+    expect first_times(tokens.tokens_of(text).all)?.0 == [:exact(minute)]
   }
 }

@@ -20,29 +20,46 @@ pub type Token =
   | and_minutes
   | to
   | filler
+  | link        // It may stand between a weekday and its date, as a bracket does.
+  | loose_link  // The same, but only if the weekday is written in full.
+  | line_break
+  | word  // It has nothing to do with dates or times.
   | other
+
+// A full stop isn't a token, since most things are read across one. `stops` has the place of each
+// token that follows one.
+pub data Tokens { all: List<Token>, stops: Set<Int> }
 
 // Phrases that are easier to read once they're rewritten.
 const phrases: List<(Text, Text)> = [
   (" : ", ":"),
   ("o'clock", "oclock"),
   ("o’clock", "oclock"),
+  ("दि0", "दि."),  // The zero of दि० marks an abbreviation.
   ("डेढ", "साढे एक"),
   ("ढाई", "साढे दो"),
 ]
 
-pub fn tokens_of(text: Str) -> List<Token> {
-  words = split_words(fold(text))
-  var tokens = List<Token>(), at = 0
+pub fn tokens_of(text: Str) -> Tokens {
+  (words, word_stops) = split_words(fold(text))
+  var tokens = List<Token>(), stops = Set<Int>(), at = 0
   while at < words.size {
     (token, size) = first_token(words[at..])
+    for taken in at..at + size {
+      if word_stops.has(taken) { _ = stops.add(tokens.size) }
+    }
+
     at += size
     if token != :filler and not is_idle_dash(tokens.last(), token, words.get(at)) {
       tokens.push(token)
     }
   }
 
-  tokens
+  Tokens { all: tokens, stops }
+}
+
+pub fn Tokens.map(self, change: fn(Token) -> Token) -> Tokens {
+  Tokens { all: @all.map(change), stops: @stops }
 }
 
 // The dashes of "Friday – 19-Feb-2027" and "सायं - ७ बजे" don't mark a range.
@@ -66,6 +83,11 @@ pub fn Token.number(self) -> Int? {
 
 // Whether this could stand between the two ends of a range.
 pub fn Token.is_dash(self) -> Bool { self is :to | :joint('-') }
+
+// Whether this could stand between a weekday and its date.
+pub fn Token.is_link(self) -> Bool {
+  self is :link | :loose_link | :line_break | :joint('-') | :period(_) | :suffix(_)
+}
 
 // Removes the differences in spelling that don't change a date. The result is only ever read, and
 // never goes on a card.
@@ -98,16 +120,24 @@ fn kind_of(character: Char) -> Kind {
   if unicode.is_word_char(character) { :letter } else { :mark }
 }
 
-// Gives each run of digits, each run of letters and each mark that matters.
-fn split_words(text: Str) -> List<Text> {
+// Gives each run of digits, each run of letters and each mark that matters, and the places of those
+// that follow a full stop.
+fn split_words(text: Str) -> (List<Text>, Set<Int>) {
   characters = text.chars.list()
-  var words = List<Text>()
+  var words = List<Text>(), stops = Set<Int>()
   for at, character in characters {
     (before, after) = (characters.get(at - 1) else ' ', characters.get(at + 1) else ' ')
     if kind_of(character) != :mark and kind_of(character) == kind_of(before) {
       words[words.size - 1].push_char(character)
     } else if character is ':' | '.' | '/' {
-      if before.is_digit() and after.is_digit() { words.push("{character}") }
+      if before.is_digit() and after.is_digit() {
+        words.push("{character}")
+      } else if character == '.'
+          and after != ','
+          and words.last() is some(last)
+          and not is_abbreviation(last) {
+        _ = stops.add(words.size)
+      }
     } else if character == '-' and kind_of(before) == :letter and kind_of(after) == :letter {
       continue
     } else if character is not ' ' | ',' | '(' | ')' | '|' | '·' | '•' {
@@ -115,7 +145,11 @@ fn split_words(text: Str) -> List<Text> {
     }
   }
 
-  words
+  (words, stops)
+}
+
+fn is_abbreviation(word: Str) -> Bool {
+  meaning_of(word) is :short_weekday(_) or vocabulary.abbreviations.has(word)
 }
 
 // Returns the token that the words begin with, and how many of them it takes.
@@ -125,6 +159,10 @@ fn first_token(words: [Text]) -> (Token, Int) {
     ["a", "m", ..] => (:suffix(:am), 2)
     ["p", "m", ..] => (:suffix(:pm), 2)
     ["at", "night", ..] => (:suffix(:night), 2)
+    // दिन is part of the weekday in "दिन मंगल", but not in "के दिन मंगल परिणय".
+    ["के", "दिन", word, ..] if meaning_of(word) is :short_weekday(_) => (:loose_link, 2)
+    ["दिन", word, ..] if meaning_of(word) is :weekday(_) | :short_weekday(_) =>
+      (meaning_of(word), 2)
     ["half", "past" | "after", ..] => (:fraction(30), 2)
     ["quarter", "past" | "after", ..] => (:fraction(15), 2)
     ["quarter", "to", ..] => (:fraction(-15), 2)
@@ -144,8 +182,11 @@ fn meaning_of(word: Str) -> Token {
     ":" | "." | "/" | "-" => :joint(Char(word[0]))
     "–" | "—" => :joint('-')
     "&" => :to
+    "[" | "]" | "\{" | "}" | "‐" | "‒" | "―" | "−" | "॰" | "\t" => :link
+    "\n" | "\r" => :line_break
+    _ if not word.chars.list().any(unicode.is_word_char) => :other
     _ if word[0].is_digit() => :digits(word)
-    else => vocabulary.meanings.get(word) else :other
+    else => vocabulary.meanings.get(word) else :word
   }
 }
 

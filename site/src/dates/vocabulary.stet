@@ -95,6 +95,15 @@ const other_words: List<(Text, Token)> = [
   ("पौने", :fraction(-15)),
   ("to till until and से व एवं और", :to),
   ("the of st nd rd th दिनांक सन् को के काल", :filler),
+  ("दि तदनुसार", :link),
+  ("a on दिन", :loose_link),
+  ("तक", :other),
+]
+
+// The dot after one of these, or after a short weekday, isn't a full stop.
+pub const abbreviations: List<Text> = [
+  "jan", "feb", "mar", "apr", "jun", "jul", "aug", "sep", "sept", "oct", "nov", "dec", "दि",
+  "दिनांक",
 ]
 
 pub const meanings: Map<Text, Token> = collect_meanings()
