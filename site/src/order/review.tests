@@ -60,3 +60,36 @@ test "a weekday that's about something else isn't held to the date" {
     "रविवार के भोज के लिए १ फरवरी २०२७ तक सूचित करें",
   ) == []
 }
+
+test "the wrong weekdays for two days stop the insert" {
+  expect remarks_after(
+    :date,
+    "Monday & Tuesday, 18 & 19 February 2027",
+    "सोमवार व मंगलवार, १८ व १९ फरवरी २०२७",
+  )
+    == [
+      "Date: The English says Monday, but 18 February 2027 is a Thursday.",
+      "Date: The English says Tuesday, but 19 February 2027 is a Friday.",
+      "Date: The Hindi says Monday, but 18 February 2027 is a Thursday.",
+      "Date: The Hindi says Tuesday, but 19 February 2027 is a Friday.",
+    ]
+  expect remarks_after(
+    :date,
+    "Friday & Thursday, 18 & 19 February 2027",
+    "शुक्रवार व गुरुवार, १८ व १९ फरवरी २०२७",
+  )
+    == [
+      "Date: The English says Friday, but 18 February 2027 is a Thursday.",
+      "Date: The English says Thursday, but 19 February 2027 is a Friday.",
+      "Date: The Hindi says Friday, but 18 February 2027 is a Thursday.",
+      "Date: The Hindi says Thursday, but 19 February 2027 is a Friday.",
+    ]
+}
+
+test "the right weekdays for two days may follow them" {
+  expect remarks_after(
+    :date,
+    "18 & 19 February 2027 (Thursday & Friday)",
+    "१८ व १९ फरवरी २०२७ (गुरुवार व शुक्रवार)",
+  ) == []
+}
