@@ -153,6 +153,25 @@ pub fn faults_in(found: Reading, content: Content) -> List<Fault> {
   faults
 }
 
+// No weekday that's read in a date line goes unchecked, wherever in the line it stands.
+pub proof fn date_lines_have_right_weekdays(text: Str) {
+  spec found = read_as(:date_line, text)
+
+  require faults_in(found, :date_line).is_empty()
+
+  claim every weekday in found.weekdays {
+    any date in found.dates { falls_on(date, weekday) }
+  }
+
+  claim if found.weekdays.size == found.dates.size {
+    every i in 0..found.dates.size { falls_on(found.dates[i], found.weekdays[i]) }
+  }
+}
+
+spec fn falls_on(written: WrittenDate, weekday: Weekday) -> Bool {
+  written.on_calendar() is some(date) and weekday_of(date) == weekday
+}
+
 fn date_fault(date: WrittenDate, content: Content) -> Fault? {
   if not date.exists() { return :no_such_date(date) }
   if content == :date_line and date.year is none { :no_year(date) } else { none }

@@ -81,3 +81,58 @@ test "any other word, or a full stop, parts a weekday from a date" (day: u16, sl
   expect passes("{any_weekday(day + slip)}{between}{any_date(day)}", :prose)
   expect passes("{any_date(day)}{between}{any_weekday(day + slip)}", :prose)
 }
+
+// The first of three days that are in the same month.
+fn early_in_month(day: Int) -> Int {
+  if Date.from_day_number(day).day > 26 { day - 5 } else { day }
+}
+
+// Writes days of one month with their weekdays, as in "Thursday & Friday, 18 & 19 February 2027".
+fn any_days(weekdays: [Int], days: [Int]) -> Text {
+  names = any_list(weekdays.map(any_weekday))
+  first = Date.from_day_number(days[0])
+  numbers = any_list(days.map(day => "{Date.from_day_number(day).day}"))
+  dates = "{numbers} {any_month(first)} {first.year}"
+  if Sim.below(2) == 0 { "{names}{any_link()}{dates}" } else { "{dates}{any_link()}{names}" }
+}
+
+fn any_list(items: [Text]) -> Text {
+  last = items.size - 1
+  if last == 0 { return items[0] }
+  items[..last].join(", ") + any_of(" & | and | व | एवं | to |–| - ") + items[last]
+}
+
+test "two days pass just if both weekdays are right, and in order" (any_day: u16, slip: Slip) {
+  (day, content) = (early_in_month(any_day), each(Content.date_line, Content.prose))
+  days = [day, day + 1]
+  expect passes(any_days(days, days), content)
+  for wrong in [[day + slip, day + 1], [day, day + 1 + slip], [day + 1, day]] {
+    expect not passes(any_days(wrong, days), content)
+  }
+}
+
+test "a date line's three days pair off too" (any_day: u16, slip: Slip) {
+  day = early_in_month(any_day)
+  days = [day, day + 1, day + 2]
+  expect passes(any_days(days, days), :date_line)
+
+  var wrong = copy days
+  wrong[Sim.below(3)] += slip
+  expect not passes(any_days(wrong, days), :date_line)
+}
+
+test "a date line's only weekday may be that of either day" (any_day: u16, slip: Slip) {
+  day = early_in_month(any_day)
+  expect passes(any_days([day], [day, day + 1]), :date_line)
+  expect passes(any_days([day + slip], [day, day + 1]), :date_line) == (slip == 1)
+}
+
+test "another date in the line doesn't excuse a date's own weekday" (
+  day: u16,
+  slip: Slip,
+  is_first: Bool,
+) {
+  other = any_date(day + slip)
+  expect passes("{any_named_day(day, day, is_first)} and {other}", :date_line)
+  expect not passes("{any_named_day(day + slip, day, is_first)} and {other}", :date_line)
+}
