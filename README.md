@@ -36,7 +36,9 @@ The proofs are about calls that return. What the page draws is only tested.
 
 - **A weekday in wording** belongs to a date, before it or after, when nothing stands between them but commas, brackets, dashes, a part of the day, or a, the, on, दिन, दि., दि०, दिनांक or तदनुसार. Nor does a line break, a colon, a bar, "of", को or के part them, but a full stop does. Any other weekday is only compared with the other version.
   - Between two dates, it goes the way of the others in its list, or else to the nearer date.
+  - Two weekdays beside two days, as in "Thursday & Friday, 18 & 19 February 2027", pair off in order.
   - A short one, such as Wed or मंगल, counts only beside a date, and not in "to be wed on 19 February" or "१९ फरवरी – मंगल परिणय".
+- **A date line** with as many weekdays as dates pairs them off in order. Otherwise each weekday must be that of one of its dates, and a lone weekday beside a single date must be that date's. The 18 of "18, 19 & 20 February" is a date only if the line has a weekday for it.
 
 ## Where the brief was silent
 

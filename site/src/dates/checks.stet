@@ -145,8 +145,19 @@ pub fn faults_in(found: Reading, content: Content) -> List<Fault> {
     every written in found.times { written is :exact(_) }
   }
 
+  claim if result.is_empty() and content == :date_line and found.weekdays.size != found.dates.size {
+    every weekday in found.weekdays {
+      any date in found.dates { falls_on(date, weekday) }
+    }
+  }
+
   var faults = found.dates.filter_map(date => date_fault(date, content))
   faults.append(found.named_days.filter_map(((weekday, date)) => weekday_fault(weekday, date)))
+  if content == :date_line and found.weekdays.size != found.dates.size {
+    given = Weekday.all.filter(weekday => found.weekdays.has(weekday))
+    faults.append(given.flat_map(weekday => faults_among(weekday, found.dates)))
+  }
+
   faults.append(found.times.filter_map(time_fault))
   if content == :date_line and found.dates.is_empty() { faults.push(:no_date) }
   if content == :time_line and found.times.is_empty() { faults.push(:no_time) }
@@ -181,6 +192,14 @@ fn weekday_fault(weekday: Weekday, written: WrittenDate) -> Fault? {
   if written.year is none { return :no_year(written) }
   date = written.on_calendar() else return :no_such_date(written)
   if weekday_of(date) == weekday { none } else { :wrong_weekday(weekday, date) }
+}
+
+// A weekday that could be meant for any of the dates only has to fit one of them.
+fn faults_among(weekday: Weekday, dates: [WrittenDate]) -> List<Fault> {
+  claim result.is_empty() == (dates.is_empty() or any date in dates { falls_on(date, weekday) })
+
+  if dates.any(date => weekday_fault(weekday, date) is none) { return [] }
+  dates.filter_map(date => weekday_fault(weekday, date))
 }
 
 fn time_fault(written: WrittenTime) -> Fault? {

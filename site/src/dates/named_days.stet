@@ -7,10 +7,30 @@ pub fn dates_named(parts: [Part]) -> Map<Int, WrittenDate> {
   var named = Map<Int, WrittenDate>()
   for at in 0..parts.size {
     step = side_of_date(parts, at) else continue
-    if parts[neighbour(parts, at, step)] is :date(date) { named[at] = date }
+    dates = dates_beside(parts, at, step)
+    if dates is [first, second] and partner(parts, at, -step) is some(other) {
+      named[min(at, other)] = first
+      named[max(at, other)] = second
+    } else {
+      named[at] = dates[if step == ahead { 0 } else { dates.size - 1 }]
+    }
   }
 
   named
+}
+
+// Whether there's one weekday here, beside one date, so that nobody could take it for another's.
+pub fn has_own_date(parts: [Part], at: Int) -> Bool {
+  [step] = sides_with_dates(parts, at) else return false
+  dates_beside(parts, at, step).size == 1 and partner(parts, at, -step) is none
+}
+
+// Finds the other weekday of "Thursday & Friday", unless it has a date of its own.
+fn partner(parts: [Part], at: Int, step: Int) -> Int? {
+  var other = neighbour(parts, at, step)
+  if token_at(parts, other) is some(:to) { other = neighbour(parts, other, step) }
+  is_weekday = token_at(parts, other) is some(:weekday(_) | :short_weekday(_))
+  if is_weekday and not has_date_beside(parts, other, step) { other } else { none }
 }
 
 // A step is a direction in the text.
@@ -19,9 +39,12 @@ const ahead = 1
 
 // A weekday between two dates goes the way of the others in its list, or else to the nearer date.
 fn side_of_date(parts: [Part], at: Int) -> Int? {
-  [back, ahead]
-    .filter(step => has_date_beside(parts, at, step))
+  sides_with_dates(parts, at)
     .min_by(step => (are_all_named(parts, at, step), distance(gap(parts, at, step)), step))
+}
+
+fn sides_with_dates(parts: [Part], at: Int) -> List<Int> {
+  [back, ahead].filter(step => has_date_beside(parts, at, step))
 }
 
 // Whether each date of the list on that side has a weekday of its own, beyond it.
@@ -42,9 +65,9 @@ fn distance(links: [Token]) -> (Bool, Bool, Int) {
 // Whether there's a weekday here, with nothing but links between it and a date on that side.
 fn has_date_beside(parts: [Part], at: Int, step: Int) -> Bool {
   match token_at(parts, at) {
-    some(:weekday(_)) => is_date(parts, neighbour(parts, at, step))
+    some(:weekday(_)) => not dates_beside(parts, at, step).is_empty()
     some(:short_weekday(_)) =>
-      is_date(parts, neighbour(parts, at, step)) and not is_plain_word(parts, at, step)
+      not dates_beside(parts, at, step).is_empty() and not is_plain_word(parts, at, step)
     else => false
   }
 }
@@ -72,4 +95,6 @@ fn gap(parts: [Part], at: Int, step: Int) -> List<Token> {
 
 fn token_at(parts: [Part], at: Int) -> Token? { (try parts.get(at)).as_token() }
 
-fn is_date(parts: [Part], at: Int) -> Bool { parts.get(at) is some(:date(_)) }
+fn dates_beside(parts: [Part], at: Int, step: Int) -> List<WrittenDate> {
+  if parts.get(neighbour(parts, at, step)) is some(:dates(dates)) { dates } else { [] }
+}

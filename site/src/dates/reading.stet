@@ -17,8 +17,8 @@ pub data Reading {
   other_numbers: List<Text> = [],
 }
 
-// A date, a time or a range of times, or a token that's in neither.
-pub type Part = date(WrittenDate) | times(List<WrittenTime>) | token(Token)
+// A date or a time, or both ends of a range of them, or a token that's in neither.
+pub type Part = dates(List<WrittenDate>) | times(List<WrittenTime>) | token(Token)
 
 pub fn Part.as_token(self) -> Token? {
   if self is :token(token) { token } else { none }
@@ -26,17 +26,36 @@ pub fn Part.as_token(self) -> Token? {
 
 pub fn read_prose(text: Str) -> Reading { read_tokens(tokens_of(text)) }
 
-// A date line has nothing else to talk about, so there "Sun" is always Sunday, and a weekday
-// belongs to the date wherever it stands.
+// A date line has nothing else to talk about, so there "Sun" is always Sunday, and its weekdays
+// pair off with as many dates wherever they stand.
 pub fn read_date_line(text: Str) -> Reading {
   spelled_out = tokens_of(text)
     .map(token => if token is :short_weekday(day) { Token.weekday(day) } else { token })
-  var reading = read_tokens(spelled_out)
-  if reading.dates is [date] {
-    reading.named_days = reading.weekdays.map(weekday => (weekday, date))
+  parts = with_listed_days(parts_of(spelled_out))
+  var named = named_days.dates_named(parts)
+  named.retain((at, _) => named_days.has_own_date(parts, at))
+  var reading = read_parts(parts, named)
+  if reading.weekdays.size == reading.dates.size {
+    reading.named_days =
+      List.filled_by(reading.dates.size, i => (reading.weekdays[i], reading.dates[i]))
   }
 
   reading
+}
+
+// The 18 of "18, 19 & 20 February" could be a tithi, so it's a day only if it has a weekday.
+fn with_listed_days(take parts: List<Part>) -> List<Part> {
+  found = read_parts(parts, Map())
+  spare = found.weekdays.size - found.dates.size
+  start = parts.find_where(part => part is :dates(_)) else return parts
+  :dates([next, _]) = copy parts[start] else return parts
+  for at in reverse start - spare..start {
+    some(:token(token)) = parts.get(at) else break
+    day = day_of(token) else break
+    parts[at] = :dates([WrittenDate { ..next, day }])
+  }
+
+  parts
 }
 
 // An address has no days in it, since Friday Market and 15 August Road are places.
@@ -50,11 +69,14 @@ pub fn read_address(text: Str) -> Reading {
 
 fn read_tokens(tokens: Tokens) -> Reading {
   parts = parts_of(tokens)
-  named = named_days.dates_named(parts)
+  read_parts(parts, named_days.dates_named(parts))
+}
+
+fn read_parts(parts: [Part], named: Map<Int, WrittenDate>) -> Reading {
   var reading = Reading {}
   for at, part in parts {
     match part {
-      :date(date) => reading.dates.push(date)
+      :dates(found) => reading.dates.extend(found)
       :times(found) => reading.times.extend(found)
       :token(:weekday(weekday) | :short_weekday(weekday)) if named.get(at) is some(date) => {
         reading.weekdays.push(weekday)
@@ -84,12 +106,18 @@ fn parts_of(tokens: Tokens) -> List<Part> {
 
 // Returns whatever the tokens begin with, and how many of them that takes.
 fn first_part(tokens: [Token]) -> (Part, Int) {
-  if (first_date(tokens) else start_of_range(tokens)) is some((date, size)) {
-    return (:date(date), size)
-  }
-
+  if first_dates(tokens) is some((found, size)) { return (:dates(found), size) }
   (found, size) = times.first_times(tokens) else return (:token(tokens[0]), 1)
   (:times(found), size)
+}
+
+// Reads a date, or both of those in "18–20 February".
+fn first_dates(tokens: [Token]) -> (List<WrittenDate>, Int)? {
+  if first_date(tokens) is some((date, size)) { return ([date], size) }
+  [day, dash, _, :month(_), ..] = tokens else return none
+  if not dash.is_dash() { return none }
+  (end, size) = try first_date(tokens[2..])
+  ([WrittenDate { ..end, day: try day_of(day) }, end], 2 + size)
 }
 
 fn first_date(tokens: [Token]) -> (WrittenDate, Int)? {
@@ -104,14 +132,6 @@ fn first_date(tokens: [Token]) -> (WrittenDate, Int)? {
     }
     else => none
   }
-}
-
-// Reads the "18–" of "18–20 February".
-fn start_of_range(tokens: [Token]) -> (WrittenDate, Int)? {
-  [day, dash, _, :month(_), ..] = tokens else return none
-  if not dash.is_dash() { return none }
-  (end, _) = try first_date(tokens[2..])
-  (WrittenDate { ..end, day: try day_of(day) }, 2)
 }
 
 // A day such as 32 is kept, so that it's reported and not passed over.

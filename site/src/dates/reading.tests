@@ -132,3 +132,15 @@ test "a lone weekday between two dates belongs to the nearer" {
   )
   expect read_prose(text).named_days == [(:friday, nineteenth)]
 }
+
+test "a number before two days is a third only if it has a weekday" {
+  expect read_date_line("गुरुवार व शुक्रवार, माघ शुक्ल १३, १८ व १९ फ़रवरी २०२७").dates.size == 2
+  expect read_date_line("Wed, Thu & Fri, 17, 18 & 19 February 2027").dates.map(date => date.day)
+    == [17, 18, 19]
+}
+
+expect read_prose("Thu & Fri, 18 & 19 February 2027").named_days
+  == [(:thursday, WrittenDate { ..nineteenth, day: 18 }), (:friday, nineteenth)]
+
+expect read_prose(each("Sunday, 19–20 February 2027", "18–19 February 2027, Sunday")).named_days
+  == [(:sunday, nineteenth)]
