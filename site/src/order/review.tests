@@ -93,3 +93,13 @@ test "the right weekdays for two days may follow them" {
     "१८ व १९ फरवरी २०२७ (गुरुवार व शुक्रवार)",
   ) == []
 }
+
+test "a blessing isn't a date" {
+  blessing = each("May the two families be blessed", "Two hearts become one. May they be blessed.")
+  expect remarks_after(:closing, blessing, "दोनों परिवारों पर कृपा बनी रहे") == []
+}
+
+test "the second of May is a date" {
+  expect remarks_after(:closing, "Reply by the second of May", "३ मई तक सूचित करें")
+    == List.filled(2, "Closing: The dates differ: 2 May in English, but 3 May in Hindi.")
+}
