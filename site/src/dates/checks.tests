@@ -136,3 +136,38 @@ test "another date in the line doesn't excuse a date's own weekday" (
   expect passes("{any_named_day(day, day, is_first)} and {other}", :date_line)
   expect not passes("{any_named_day(day + slip, day, is_first)} and {other}", :date_line)
 }
+
+const spellings: List<(Int, Text)> = [
+  (1, "one|first"), (2, "two|second"), (7, "seven|seventh"), (12, "twelve|twelfth"),
+  (20, "twenty|twentieth"), (21, "twenty-one|twenty first"), (31, "thirty one|thirty-first"),
+]
+
+fn dates_in(text: Str, content: Content) -> Text {
+  read_as(content, in_any_digits(text)).dates.map(date => date.describe()).join(", ")
+}
+
+test "May with a spelled day needs an 'of', a year or a date line" (is_day_first: Bool) {
+  (day, words) = sim.one_of(spellings)
+  (number, may) = (any_of(words), any_of("May|may|MAY"))
+  phrase = if is_day_first {
+    "{number}{any_of(" |, | – ")}{may}"
+  } else {
+    "{may} {any_of("|the ")}{number}"
+  }
+
+  content = sim.one_of([Content.prose, Content.time_line])
+  expect dates_in("As {phrase} be blessed", content) == ""
+  expect dates_in("By {phrase}, 2027", content) == "{day} May 2027"
+  expect dates_in("By the {number} of {may}", content) == "{day} May"
+  expect dates_in(phrase, :date_line) == "{day} May"
+  expect dates_in(phrase.replace(may, "मई"), content) == "{day} May"
+}
+
+test "May joins no number across a full stop" (is_spelled: Bool) {
+  (day, words) = sim.one_of(spellings)
+  (number, stop) = (if is_spelled { any_of(words) } else { "{day}" }, any_of(". |.|... |. The "))
+  expect dates_in("We are {number}{stop}May {any_of("we|2027")} be blessed", :prose) == ""
+  expect dates_in("Come in May{stop}{number} buses will run", :prose) == ""
+  date = any_of("{day} May|May {day}th|{number} of May")
+  expect dates_in("Gate 5{stop}{date}{stop}1500 lamps", :prose) == "{day} May"
+}
