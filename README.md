@@ -39,6 +39,7 @@ The proofs are about calls that return. What the page draws is only tested.
   - Two weekdays beside two days, as in "Thursday & Friday, 18 & 19 February 2027", pair off in order.
   - A short one, such as Wed or मंगल, counts only beside a date, and not in "to be wed on 19 February" or "१९ फरवरी – मंगल परिणय".
 - **A date line** with as many weekdays as dates pairs them off in order. Otherwise each weekday must be that of one of its dates, and a lone weekday beside a single date must be that date's. The 18 of "18, 19 & 20 February" is a date only if the line has a weekday for it.
+- **"May",** outside a date line, never joins a number across a full stop. With a day in words, it's a date there only as "second of May", or when a year follows.
 
 ## Where the brief was silent
 

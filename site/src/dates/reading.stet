@@ -26,11 +26,15 @@ pub fn Part.as_token(self) -> Token? {
 
 pub fn read_prose(text: Str) -> Reading { read_tokens(tokens_of(text)) }
 
-// A date line has nothing else to talk about, so there "Sun" is always Sunday, and its weekdays
-// pair off with as many dates wherever they stand.
+// A date line has nothing else to talk about, so there "Sun" is always Sunday, "May" is always a
+// month, and weekdays pair off with as many dates wherever they stand.
 pub fn read_date_line(text: Str) -> Reading {
-  spelled_out = tokens_of(text)
-    .map(token => if token is :short_weekday(day) { Token.weekday(day) } else { token })
+  spelled_out = tokens_of(text).map(token => match token {
+    :short_weekday(day) => Token.weekday(day)
+    :may | :of_may => Token.month(5)
+    else => token
+  })
+
   parts = with_listed_days(parts_of(spelled_out))
   var named = named_days.dates_named(parts)
   named.retain((at, _) => named_days.has_own_date(parts, at))
@@ -60,11 +64,14 @@ fn with_listed_days(take parts: List<Part>) -> List<Part> {
 
 // An address has no days in it, since Friday Market and 15 August Road are places.
 pub fn read_address(text: Str) -> Reading {
-  read_tokens(tokens_of(text).map(token => if token is :weekday(_) | :month(_) | :joint('/' | '-') {
-    Token.other
-  } else {
-    token
-  }))
+  read_tokens(
+    tokens_of(text)
+      .map(token => if token is :weekday(_) | :month(_) | :may | :of_may | :joint('/' | '-') {
+        Token.other
+      } else {
+        token
+      })
+  )
 }
 
 fn read_tokens(tokens: Tokens) -> Reading {
@@ -96,7 +103,7 @@ fn parts_of(tokens: Tokens) -> List<Part> {
   var parts = List<Part>(), at = 0
   while at < tokens.all.size {
     if tokens.stops.has(at) { parts.push(:token(:other)) }
-    (part, size) = first_part(tokens.all[at..])
+    (part, size) = part_at(tokens, at)
     parts.push(part)
     at += size
   }
@@ -104,34 +111,54 @@ fn parts_of(tokens: Tokens) -> List<Part> {
   parts
 }
 
-// Returns whatever the tokens begin with, and how many of them that takes.
-fn first_part(tokens: [Token]) -> (Part, Int) {
-  if first_dates(tokens) is some((found, size)) { return (:dates(found), size) }
-  (found, size) = times.first_times(tokens) else return (:token(tokens[0]), 1)
+// Returns whatever begins there, and how many tokens that takes.
+fn part_at(tokens: Tokens, at: Int) -> (Part, Int) {
+  if dates_at(tokens, at) is some((found, size)) { return (:dates(found), size) }
+  (found, size) = times.first_times(tokens.all[at..]) else return (:token(tokens.all[at]), 1)
   (:times(found), size)
+}
+
+// "May" is also a verb, so its date ends at a full stop, and a day in words needs "of" or a year.
+fn dates_at(tokens: Tokens, at: Int) -> (List<WrittenDate>, Int)? {
+  found = try first_dates(tokens.all[at..])
+  if not tokens.all[at..at + found.1].any(token => token is :may | :of_may) { return found }
+
+  var end = at + 1
+  while end < at + found.1 and not tokens.stops.has(end) { end += 1 }
+
+  phrase = tokens.all[at..end]
+  (dates, size) = try first_dates(phrase)
+  is_spelled = phrase.any(token => token is :spelled(_))
+  if is_spelled and dates[0].year is none and not phrase.has(:of_may) { return none }
+  (dates, size)
 }
 
 // Reads a date, or both of those in "18–20 February".
 fn first_dates(tokens: [Token]) -> (List<WrittenDate>, Int)? {
   if first_date(tokens) is some((date, size)) { return ([date], size) }
-  [day, dash, _, :month(_), ..] = tokens else return none
-  if not dash.is_dash() { return none }
+  [day, dash, _, month, ..] = tokens else return none
+  if not dash.is_dash() or month.month_number() is none { return none }
   (end, size) = try first_date(tokens[2..])
   ([WrittenDate { ..end, day: try day_of(day) }, end], 2 + size)
 }
 
 fn first_date(tokens: [Token]) -> (WrittenDate, Int)? {
   match tokens {
-    [day, :month(month), ..] | [:month(month), day, ..] => {
-      year = first_year(tokens[2..])
-      (WrittenDate { day: try day_of(day), month, year: year?.0 }, 2 + (year?.1 else 0))
-    }
+    [day, month, ..] if month.month_number() is some(number) =>
+      worded_date(day, number, tokens[2..])
+    [month, day, ..] if month.month_number() is some(number) =>
+      worded_date(day, number, tokens[2..])
     [:digits(a), :joint(mark), :digits(b), :joint(same), :digits(c), ..]
         if mark == same and mark != ':' => {
       (try numeric_date(a, b, c), 5)
     }
     else => none
   }
+}
+
+fn worded_date(day: Token, month: Int, rest: [Token]) -> (WrittenDate, Int)? {
+  year = first_year(rest)
+  (WrittenDate { day: try day_of(day), month, year: year?.0 }, 2 + (year?.1 else 0))
 }
 
 // A day such as 32 is kept, so that it's reported and not passed over.

@@ -144,3 +144,8 @@ expect read_prose("Thu & Fri, 18 & 19 February 2027").named_days
 
 expect read_prose(each("Sunday, 19–20 February 2027", "18–19 February 2027, Sunday")).named_days
   == [(:sunday, nineteenth)]
+
+expect read_prose("On one of May’s finest days") == Reading {}
+expect read_address("2 May Road").dates == []
+expect read_prose("2-May-2027").dates == [WrittenDate { day: 2, month: 5, year: 2027 }]
+expect read_prose("the first and second of May").dates.map(date => date.day) == [1, 2]

@@ -13,6 +13,8 @@ pub type Token =
   | weekday(Weekday)
   | short_weekday(Weekday)
   | month(Int)
+  | may  // It's a month, or the start of a blessing.
+  | of_may
   | period(Period)
   | suffix(Period)  // A period that makes a time of the number before it, as "pm" does.
   | fraction(Int)   // Minutes to add to the hour that follows, as in "half past" or पौने.
@@ -68,8 +70,8 @@ fn is_idle_dash(before: Token?, token: Token, after: Str?) -> Bool {
   if token != :joint('-') { return false }
   match before {
     some(:weekday(_) | :short_weekday(_) | :period(_)) => true
-    some(:month(_)) => next.size == 4
-    else => meaning_of(next) is :month(_)
+    some(:month(_) | :may | :of_may) => next.size == 4
+    else => meaning_of(next).month_number() is not none
   }
 }
 
@@ -77,6 +79,14 @@ pub fn Token.number(self) -> Int? {
   match self {
     :digits(digits) => digits.to_int()
     :spelled(number) => number
+    else => none
+  }
+}
+
+pub fn Token.month_number(self) -> Int? {
+  match self {
+    :month(number) => number
+    :may | :of_may => 5
     else => none
   }
 }
@@ -163,6 +173,7 @@ fn first_token(words: [Text]) -> (Token, Int) {
     ["के", "दिन", word, ..] if meaning_of(word) is :short_weekday(_) => (:loose_link, 2)
     ["दिन", word, ..] if meaning_of(word) is :weekday(_) | :short_weekday(_) =>
       (meaning_of(word), 2)
+    ["of", "may", ..] if words[2..] is not ["'" | "’", "s", ..] => (:of_may, 2)
     ["half", "past" | "after", ..] => (:fraction(30), 2)
     ["quarter", "past" | "after", ..] => (:fraction(15), 2)
     ["quarter", "to", ..] => (:fraction(-15), 2)

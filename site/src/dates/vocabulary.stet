@@ -28,7 +28,7 @@ const months: [Str; 12] = [
   "february feb फरवरी",
   "march mar मार्च",
   "april apr अप्रैल अप्रेल",
-  "may मई",
+  "मई",
   "june jun जून",
   "july jul जुलाई",
   "august aug अगस्त",
@@ -80,6 +80,7 @@ const other_words: List<(Text, Token)> = [
   ("fifty पचास", :spelled(50)),
   ("पचपन", :spelled(55)),
   ("thousand हजार", :spelled(1000)),
+  ("may", :may),
   ("am", :suffix(:am)),
   ("pm", :suffix(:pm)),
   ("noon", :suffix(:afternoon)),
