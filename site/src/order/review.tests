@@ -103,3 +103,23 @@ test "the second of May is a date" {
   expect remarks_after(:closing, "Reply by the second of May", "३ मई तक सूचित करें")
     == List.filled(2, "Closing: The dates differ: 2 May in English, but 3 May in Hindi.")
 }
+
+test "everyday Hindi times agree with the English" {
+  (english, hindi) = each(
+    ("7 pm", "संध्या ७ बजे"),
+    ("8 pm", "रात्रि में ८ बजे"),
+    ("3 pm", "दोपहर बाद ३ बजे"),
+    ("1 pm", "दोप. १ बजे"),
+    ("11 am", "दिन में ११ बजे"),
+    ("1 pm", "दिन के १ बजे"),
+    ("11 am", "संगीत संध्या ११ बजे प्रातः"),
+  )
+  expect remarks_after(:time, english, hindi) == []
+}
+
+test "संध्या isn't the morning, and a bare hour is still refused" {
+  expect remarks_after(:time, "7 am", "संध्या ७ बजे")
+    == List.filled(2, "Time: The times differ: 7:00 am in English, but 7:00 pm in Hindi.")
+  expect remarks_after(:time, "7 pm", "७ बजे")
+    .has("Time: The Hindi doesn't say whether 7:00 is morning or evening, as सायं ७:३० बजे does.")
+}
