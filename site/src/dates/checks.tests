@@ -35,14 +35,28 @@ fn any_date(day: Int) -> Text {
   }
 }
 
+// What a Hindi speaker could call that hour.
+fn any_part_of_day(hour: Int) -> Text {
+  if 6 <= hour <= 17 and Sim.below(3) == 0 { return any_of("दिन में|दिन के") }
+  names = match hour {
+    4..=11 => "प्रातः|सुबह|प्रातः काल"
+    12..=15 => "दोपहर|दोप.|दोपहर बाद|अपराह्न"
+    16..=20 => "सायं|शाम|संध्या|सन्ध्या"
+    else => "रात्रि|रात"
+  }
+
+  any_of(names) + any_of("| में")
+}
+
 // What may stand between a weekday and its date.
 fn any_link() -> Text {
   var link = " "
   for _ in 0..Sim.below(4) {
-    link += match Sim.below(3) {
+    link += match Sim.below(4) {
       0 => any_of(", |(|) |[|] |- |– |— |\n")
       1 => any_of("a |the |on |दिन |दि. |दि.|दि० |दि०|दिनांक |तदनुसार ")
-      else => any_of("morning |evening |in the afternoon |at night |noon |प्रातः |सायं |रात्रि ")
+      2 => any_of("morning |evening |in the afternoon |at night |noon ")
+      else => "{any_part_of_day(Sim.below(24))} "
     }
   }
 
@@ -170,4 +184,33 @@ test "May joins no number across a full stop" (is_spelled: Bool) {
   expect dates_in("Come in May{stop}{number} buses will run", :prose) == ""
   date = any_of("{day} May|May {day}th|{number} of May")
   expect dates_in("Gate 5{stop}{date}{stop}1500 lamps", :prose) == "{day} May"
+}
+
+fn times_in(text: Str) -> List<WrittenTime> {
+  content = sim.one_of([Content.time_line, Content.prose, Content.address, Content.date_line])
+  read_as(content, in_any_digits(text)).times
+}
+
+fn any_dial(minute: Minute) -> Text {
+  dial = calendar.write_dial(minute)
+  any_of("{dial}|{dial.replace(":00", "")}|{dial.replace(":", ".")}")
+}
+
+fn any_hindi_time(minute: Minute, is_part_first: Bool) -> Text {
+  (part, dial) = (any_part_of_day(minute / 60), any_dial(minute))
+  if is_part_first { "{part} {dial} बजे" } else { "{dial} बजे {part}" }
+}
+
+test "Hindi times are read as they were meant" (minutes: List<Minute>, is_part_first: Bool) {
+  written = minutes.map(minute => any_hindi_time(minute, is_part_first))
+  text = any_of("|संगीत संध्या ") + written.join(any_of(", |। | भोज, "))
+  expect times_in(text) == minutes.map(minute => WrittenTime.exact(minute))
+}
+
+type Length = Int where 0 < it < calendar.half_day
+
+test "so are both ends of a range" (from: Minute, length: Length, is_part_first: Bool) {
+  to = (from + length) % (2 * calendar.half_day)
+  text = "{any_hindi_time(from, is_part_first)} से {any_hindi_time(to, is_part_first)} तक"
+  expect times_in(text) == [:exact(from), :exact(to)]
 }
