@@ -75,8 +75,11 @@ fn has_date_beside(parts: [Part], at: Int, step: Int) -> Bool {
 // There's no weekday in "to be wed on 19 February" or "१९ फरवरी – मंगल परिणय".
 fn is_plain_word(parts: [Part], at: Int, step: Int) -> Bool {
   links = gap(parts, at, step)
-  if links.has(:loose_link) or links.has(:line_break) { return true }
-  if step == ahead or token_at(parts, at + 1) is not some(:word | :to) { return false }
+  if links.any(link => link is :loose_link | :line_break | :during(:sandhya)) { return true }
+  if step == ahead or token_at(parts, at + 1) is not some(:word | :to | :during(:sandhya)) {
+    return false
+  }
+
   not links.is_empty() or has_date_beside(parts, neighbour(parts, at - 1, back), ahead)
 }
 

@@ -114,6 +114,7 @@ test "an ordinary word near a date isn't a short weekday" {
   text = each(
     "Fun in the sun\n19 February 2027",
     "19 February 2027, a sun-kissed day",
+    "मंगल संध्या, 19.02.2027",
     "इस मंगल दिन, १९ फरवरी २०२७",
     "१९ फरवरी २०२७ – मंगल परिणय",
     "१९ फरवरी २०२७ के दिन मंगल परिणय",

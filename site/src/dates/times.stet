@@ -20,25 +20,46 @@ data Phrase {
 // Returns the time that the tokens begin with, or both ends of a range, and how many tokens it
 // took.
 pub fn first_times(tokens: [Token]) -> (List<WrittenTime>, Int)? {
-  start = try first_phrase(tokens)
+  var start = try first_phrase(tokens)
   rest = tokens[start.size..]
   if rest is [dash, ..]
       and dash.is_dash()
-      and first_phrase(rest[1..]) is some(end)
+      and first_phrase(rest[1..], is_settled: start.period is not none) is some(end)
       and end.is_sure {
+    // "संगीत संध्या ११ से २ बजे दोपहर" starts in the morning, but "संध्या ७ से प्रातः ८ बजे" lasts all night.
+    if tokens[0] == :during(:sandhya)
+        and end.time() is :exact(_)
+        and period_of(rest[1]) != :morning {
+      start.period = none
+    }
+
     return (range(start.time(), end.time()), start.size + 1 + end.size)
   }
 
   if start.is_sure { ([start.time()], start.size) } else { none }
 }
 
-fn first_phrase(tokens: [Token]) -> Phrase? {
-  if tokens is [:period(period), ..] {
-    phrase = with_ending(try first_dial(tokens[1..]), tokens[1..], period)
-    return Phrase { ..phrase, size: phrase.size + 1 }
-  }
+// `is_settled` says that the start of a range has already given the half of the day.
+fn first_phrase(tokens: [Token], is_settled: Bool = false) -> Phrase? {
+  period_before = period_of(try tokens.first())
+  start = if period_before is none { 0 } else { 1 }
+  dial = try first_dial(tokens[start..])
+  var phrase = with_ending(
+    Phrase { ..dial, period: period_before, size: start + dial.size },
+    tokens,
+    is_settled,
+  )
 
-  with_ending(try first_dial(tokens), tokens, none)
+  // "Evening 7.30" is a time, but "one evening" isn't, and nor is "दिन में दो-तीन बार".
+  is_count = tokens[0] is :during(_)
+    and not tokens[..phrase.size].has(:joint('.'))
+    and tokens[phrase.size..] is [:word, ..]
+  if dial.size > 1 and phrase.period is not none and not is_count { phrase.is_sure = true }
+  phrase
+}
+
+fn period_of(token: Token) -> Period? {
+  if token is :period(period) | :during(period) { period } else { none }
 }
 
 // Reads the hour and the minutes.
@@ -68,31 +89,52 @@ fn first_dial(tokens: [Token]) -> Phrase? {
 }
 
 // Takes in the words after the number, such as "o'clock in the evening".
-fn with_ending(dial: Phrase, tokens: [Token], period_before: Period?) -> Phrase {
-  var phrase = Phrase { ..dial, period: period_before }
+fn with_ending(take phrase: Phrase, tokens: [Token], is_settled: Bool) -> Phrase {
   if tokens[phrase.size..] is [:oclock, ..] {
     phrase.is_sure = true
     phrase.size += 1
   }
 
-  match tokens[phrase.size..] {
-    [:suffix(period), ..] => phrase = Phrase {
-      ..phrase,
-      period,
-      is_sure: true,
-      size: phrase.size + 1,
-    }
-    [:period(period), ..] if period_before is none => phrase = Phrase {
-      ..phrase,
-      period,
-      size: phrase.size + 1,
-    }
-    else => {}
+  rest = tokens[phrase.size..]
+  if rest is [:suffix(period), ..] {
+    return Phrase { ..phrase, period, is_sure: true, size: phrase.size + 1 }
   }
 
-  // "Evening 7.30" is a time, but "one evening" isn't.
-  if dial.size > 1 and phrase.period is not none { phrase.is_sure = true }
-  phrase
+  is_ours = match (phrase.period, rest) {
+    (none, [:period(_), ..]) => true
+    (none, [:during(_), :word, ..]) => not is_settled
+    (none | some(:sandhya), [:period(_) | :during(_), ..]) => not is_needed_by_next_time(rest)
+    else => false
+  }
+
+  if is_ours {
+    Phrase { ..phrase, period: period_of(rest[0]), size: phrase.size + 1 }
+  } else {
+    phrase
+  }
+}
+
+// The tokens begin with a period. In a list of times, each period is for the time after it, unless
+// the list ends with one.
+fn is_needed_by_next_time(tokens: [Token]) -> Bool {
+  var rest = tokens
+  while rest is [:period(_) | :during(_), ..] {
+    rest = rest[1..]
+    dial = first_dial(rest) else return false
+    size = rest.find_where(
+      token => token is not :digits(_)
+        | :spelled(_)
+        | :joint(_)
+        | :fraction(_)
+        | :and_minutes
+        | :oclock
+        | :to
+    ) else rest.size
+    if dial.hour > 12 or (dial.size == 1 and not rest[..size].has(:oclock)) { return false }
+    rest = rest[size..]
+  }
+
+  rest is not [:suffix(_), ..]
 }
 
 fn Phrase.time(self) -> WrittenTime {
@@ -100,6 +142,7 @@ fn Phrase.time(self) -> WrittenTime {
   minute = (@hour * 60 + @minute + @offset).floor_mod(2 * half_day)
   is_24_hour = @hour == 0 or @hour > 12
   dial = minute % half_day
+  if is_24_hour and @period == :sandhya { return :exact(minute) }
   period = @period else return if is_24_hour { :exact(minute) } else { :either_half(dial) }
 
   readings: List<Int> = if is_24_hour { [minute] } else { [dial, dial + half_day] }
@@ -113,6 +156,8 @@ table is_during(period: Period, hour: Int) -> Bool {
   :morning   | 1..=11           => true
   :afternoon | 11..=18          => true
   :evening   | 15..=23          => true
+  :sandhya   | 15..=23          => true
+  :daytime   | 6..=17           => true
   :night     | 0..=5 or 18..=23 => true
   _          | _                => false
 }

@@ -66,3 +66,26 @@ test "every minute of the day reads back as it was written" {
     expect first_times(tokens.tokens_of(text).all)?.0 == [:exact(minute)]
   }
 }
+
+test "दिन में runs from six in the morning to six in the evening" {
+  expect times_in("दिन में ६ बजे") == "6:00 am"
+  expect times_in("दिन के ५:५९ बजे") == "5:59 pm"
+  expect times_in("दिन में १८:००") == "an impossible time"
+}
+
+test "संध्या gives way to another part of the day" {
+  expect times_in(each("संध्या ११ बजे दिन में", "संध्या 11 am", "प्रातः ११ बजे संध्या")) == "11:00 am"
+  expect times_in("संध्या १४:००") == "2:00 pm"
+  expect times_in(each("संध्या ११ से २ बजे दोपहर", "संध्या ११ बजे से दोपहर २ बजे")) == "11:00 am, 2:00 pm"
+  expect times_in("संध्या ७ से प्रातः ८ बजे") == "7:00 pm, 8:00 am"
+  expect times_in("संध्या ५ बजे, रात्रि ९ से १० बजे") == "5:00 pm"
+}
+
+expect times_in("सायं ६ से ७ बजे, दिन में हल्दी") == "6:00 pm, 7:00 pm"
+expect times_in(each("संध्या साढ़े सात तक", "संध्या - ७.३० पधारें")) == "7:30 pm"
+expect times_in(each("दिन में दो-तीन बार", "संध्या में सवा सौ दीप")) == "none"
+
+test "a range may last more than twelve hours" {
+  expect times_in("रात्रि में १२:०१ बजे से रात्रि १२ बजे तक") == "12:01 am, 12:00 am"
+  expect times_in(each("प्रातः ६ से संध्या ८ बजे", "६ बजे प्रातः से ८ बजे संध्या तक")) == "6:00 am, 8:00 pm"
+}

@@ -4,7 +4,8 @@ import unicode
 import ./calendar { Weekday }
 import ./vocabulary
 
-pub type Period = am | pm | morning | afternoon | evening | night
+// संध्या is the evening, but it's also in the names of events.
+pub type Period = am | pm | morning | afternoon | evening | sandhya | night | daytime
 
 pub type Token =
   | digits(Text)
@@ -16,6 +17,7 @@ pub type Token =
   | may  // It's a month, or the start of a blessing.
   | of_may
   | period(Period)
+  | during(Period)  // A period that often has no time with it, such as "दिन में".
   | suffix(Period)  // A period that makes a time of the number before it, as "pm" does.
   | fraction(Int)   // Minutes to add to the hour that follows, as in "half past" or पौने.
   | oclock
@@ -52,7 +54,11 @@ pub fn tokens_of(text: Str) -> Tokens {
     }
 
     at += size
-    if token != :filler and not is_idle_dash(tokens.last(), token, words.get(at)) {
+    if words[at - 1] == "में"
+        and size == 1
+        and tokens.last() is some(:period(period) | :during(period)) {
+      tokens[tokens.size - 1] = :during(period)
+    } else if token != :filler and not is_idle_dash(tokens.last(), token, words.get(at)) {
       tokens.push(token)
     }
   }
@@ -69,7 +75,7 @@ fn is_idle_dash(before: Token?, token: Token, after: Str?) -> Bool {
   next = after else return false
   if token != :joint('-') { return false }
   match before {
-    some(:weekday(_) | :short_weekday(_) | :period(_)) => true
+    some(:weekday(_) | :short_weekday(_) | :period(_) | :during(_)) => true
     some(:month(_) | :may | :of_may) => next.size == 4
     else => meaning_of(next).month_number() is not none
   }
@@ -96,7 +102,7 @@ pub fn Token.is_dash(self) -> Bool { self is :to | :joint('-') }
 
 // Whether this could stand between a weekday and its date.
 pub fn Token.is_link(self) -> Bool {
-  self is :link | :loose_link | :line_break | :joint('-') | :period(_) | :suffix(_)
+  self is :link | :loose_link | :line_break | :joint('-') | :period(_) | :during(_) | :suffix(_)
 }
 
 // Removes the differences in spelling that don't change a date. The result is only ever read, and
@@ -169,6 +175,8 @@ fn first_token(words: [Text]) -> (Token, Int) {
     ["a", "m", ..] => (:suffix(:am), 2)
     ["p", "m", ..] => (:suffix(:pm), 2)
     ["at", "night", ..] => (:suffix(:night), 2)
+    ["दोपहर" | "दोप", "बाद", ..] => (:during(:afternoon), 2)
+    ["दिन", "में" | "के", ..] => (:during(:daytime), 2)
     // दिन is part of the weekday in "दिन मंगल", but not in "के दिन मंगल परिणय".
     ["के", "दिन", word, ..] if meaning_of(word) is :short_weekday(_) => (:loose_link, 2)
     ["दिन", word, ..] if meaning_of(word) is :weekday(_) | :short_weekday(_) =>

@@ -86,8 +86,9 @@ const other_words: List<(Text, Token)> = [
   ("noon", :suffix(:afternoon)),
   ("midnight", :suffix(:night)),
   ("morning प्रात सुबह सवेरे भोर पूर्वाह्न पूर्वान्ह", :period(:morning)),
-  ("afternoon दोपहर अपराह्न अपरान्ह मध्याह्न मध्यान्ह", :period(:afternoon)),
+  ("afternoon दोपहर दोप अपराह्न अपरान्ह मध्याह्न मध्यान्ह", :period(:afternoon)),
   ("evening सायं सांय सायंकाल सांयकाल शाम", :period(:evening)),
+  ("संध्या सन्ध्या", :during(:sandhya)),
   ("night रात रात्रि रात्री मध्यरात्रि", :period(:night)),
   ("oclock hrs बजे", :oclock),
   ("बजकर", :and_minutes),
@@ -98,13 +99,13 @@ const other_words: List<(Text, Token)> = [
   ("the of st nd rd th दिनांक सन् को के काल", :filler),
   ("दि तदनुसार", :link),
   ("a on दिन", :loose_link),
-  ("तक", :other),
+  ("onwards तक पर", :other),
 ]
 
 // The dot after one of these, or after a short weekday, isn't a full stop.
 pub const abbreviations: List<Text> = [
   "jan", "feb", "mar", "apr", "jun", "jul", "aug", "sep", "sept", "oct", "nov", "dec", "दि",
-  "दिनांक",
+  "दिनांक", "दोप",
 ]
 
 pub const meanings: Map<Text, Token> = collect_meanings()
