@@ -123,3 +123,18 @@ test "संध्या isn't the morning, and a bare hour is still refused" {
   expect remarks_after(:time, "7 pm", "७ बजे")
     .has("Time: The Hindi doesn't say whether 7:00 is morning or evening, as सायं ७:३० बजे does.")
 }
+
+test "a hyphen may stand before the minutes" {
+  (english, hindi, agreed) = each(
+    ("7-30 p.m.", "सायं ७-३० बजे", "7:30 pm"),
+    ("7 pm", "सायं 7-00 बजे", "7:00 pm"),
+    ("7-10 pm", "सायं ७-१० बजे", "7:00 pm, 10:00 pm"),
+  )
+  expect remarks_after(:time, english, hindi) == []
+  expect advice.agreed_facts(both(english, hindi), :time_line) == agreed
+}
+
+test "minutes after a hyphen are compared" {
+  expect remarks_after(:time, "7:30 pm", "सायं ७-१५ बजे")
+    == List.filled(2, "Time: The times differ: 7:30 pm in English, but 7:15 pm in Hindi.")
+}
