@@ -193,6 +193,7 @@ fn times_in(text: Str) -> List<WrittenTime> {
 
 fn any_dial(minute: Minute) -> Text {
   dial = calendar.write_dial(minute)
+  if minute % 60 is 0 | 13..=59 and Sim.below(2) == 0 { return dial.replace(":", "-") }
   any_of("{dial}|{dial.replace(":00", "")}|{dial.replace(":", ".")}")
 }
 
@@ -213,4 +214,40 @@ test "so are both ends of a range" (from: Minute, length: Length, is_part_first:
   to = (from + length) % (2 * calendar.half_day)
   text = "{any_hindi_time(from, is_part_first)} से {any_hindi_time(to, is_part_first)} तक"
   expect times_in(text) == [:exact(from), :exact(to)]
+}
+
+fn any_english_time(minute: Minute) -> Text {
+  any_dial(minute) + any_of(if minute < calendar.half_day { "am| a.m." } else { "pm| P.M." })
+}
+
+test "English times and ranges are read as they were meant" (from: Minute, length: Length) {
+  to = (from + length) % (2 * calendar.half_day)
+  expect times_in(any_english_time(from)) == [:exact(from)]
+  start = any_of("{any_dial(from)}|{any_english_time(from)}")
+  text = start + any_of(" to |–| - ") + any_english_time(to)
+  expect read_as(:time_line, text) == Reading { times: [:exact(from), :exact(to)] }
+}
+
+test "a hyphen between two hours is a range" {
+  for from in 1..=11 {
+    for to in from + 1..=11 {
+      expect read_as(:time_line, "{from}-{to} pm").times
+        == [:exact((from + 12) * 60), :exact((to + 12) * 60)]
+    }
+
+    for to in 13..from + 12 {
+      expect read_as(:time_line, "{from}-{to} hrs").times == [:exact(from * 60), :exact(to * 60)]
+    }
+  }
+}
+
+test "a date's hyphens are never a time's" (days: u16, minute: Minute) {
+  date = Date.from_day_number(days)
+  year = (Int(date.year) % 100).zero_pad(2)
+  written = any_of(
+    "{date.day}-{date.month}-{year}|{date.day}-28 {any_month(date)}|20{year}-{Int(date.month).zero_pad(2)}-28"
+  )
+  found =
+    read_as(:prose, "{any_of("|Evening, |संगीत संध्या ")}{written}, {any_hindi_time(minute, true)}")
+  expect found == Reading { ..read_as(:prose, written), times: [:exact(minute)] }
 }
