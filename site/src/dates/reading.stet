@@ -64,14 +64,20 @@ fn with_listed_days(take parts: List<Part>) -> List<Part> {
 
 // An address has no days in it, since Friday Market and 15 August Road are places.
 pub fn read_address(text: Str) -> Reading {
-  read_tokens(
-    tokens_of(text)
-      .map(token => if token is :weekday(_) | :month(_) | :may | :of_may | :joint('/' | '-') {
-        Token.other
-      } else {
-        token
-      })
-  )
+  written = tokens_of(text)
+  kept = List.filled_by(written.all.size, at => match written.all[at] {
+    :joint('-') if at > 0 and could_be_time(written.all[at - 1..]) => written.all[at]
+    :weekday(_) | :month(_) | :may | :of_may | :joint('/' | '-' | '–') => Token.other
+    else => written.all[at]
+  })
+
+  read_tokens(Tokens { ..written, all: kept })
+}
+
+// "7-30, Morning Glory Lane" is a house.
+fn could_be_time(tokens: [Token]) -> Bool {
+  times.has_hyphened_minutes(tokens)
+    and tokens[3..] is not [:word, ..] | [:period(_) | :during(_), :word, ..]
 }
 
 fn read_tokens(tokens: Tokens) -> Reading {
@@ -113,9 +119,15 @@ fn parts_of(tokens: Tokens) -> List<Part> {
 
 // Returns whatever begins there, and how many tokens that takes.
 fn part_at(tokens: Tokens, at: Int) -> (Part, Int) {
-  if dates_at(tokens, at) is some((found, size)) { return (:dates(found), size) }
-  (found, size) = times.first_times(tokens.all[at..]) else return (:token(tokens.all[at]), 1)
-  (:times(found), size)
+  rest = tokens.all[at..]
+  match (dates_at(tokens, at), times.first_times(rest)) {
+    // The ranges "7-30 - 10 pm" and "7 - 10-30 pm" only begin like dates.
+    (some((dates, end)), some((found, size)))
+      if dates[0].month is not 1..=12 or times.ends_a_time(rest.get(end)) => (:times(found), size)
+    (some((dates, size)), _) => (:dates(dates), size)
+    (none, some((found, size))) => (:times(found), size)
+    (none, none) => (:token(rest[0]), 1)
+  }
 }
 
 // "May" is also a verb, so its date ends at a full stop, and a day in words needs "of" or a year.
@@ -148,8 +160,8 @@ fn first_date(tokens: [Token]) -> (WrittenDate, Int)? {
       worded_date(day, number, tokens[2..])
     [month, day, ..] if month.month_number() is some(number) =>
       worded_date(day, number, tokens[2..])
-    [:digits(a), :joint(mark), :digits(b), :joint(same), :digits(c), ..]
-        if mark == same and mark != ':' => {
+    [:digits(a), :joint(mark), :digits(b), :joint(next), :digits(c), ..]
+        if (mark, next) is ('.', '.') | ('/', '/') | ('-' | '–', '-' | '–') => {
       (try numeric_date(a, b, c), 5)
     }
     else => none

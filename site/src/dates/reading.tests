@@ -82,11 +82,18 @@ const fragments: [Str] = [
   " thousand ",
   " and ",
   " past ",
+  "30",
+  " of ",
+  " sunday ",
+  " दिन ",
+  " में ",
+  " संध्या ",
   "\u{200d}",
 ]
 
 test "no jumble of date words makes the reader panic" (picks: List<u8>, noise: Text) {
-  _ = read_date_line(picks.map(pick => fragments[Int(pick) % fragments.size]).join("") + noise)
+  text = picks.map(pick => fragments[Int(pick) % fragments.size]).join("") + noise
+  _ = (read_date_line(text), read_prose(text), read_address(text))
 }
 
 test "a weekday belongs to its date across a dash" {
@@ -150,3 +157,11 @@ expect read_prose("On one of May’s finest days") == Reading {}
 expect read_address("2 May Road").dates == []
 expect read_prose("2-May-2027").dates == [WrittenDate { day: 2, month: 5, year: 2027 }]
 expect read_prose("the first and second of May").dates.map(date => date.day) == [1, 2]
+
+test "a house's number isn't a time" {
+  expect read_address("7-30, Morning Glory Lane") == Reading { other_numbers: ["7", "30"] }
+  expect read_address("प्लॉट ७-३०, सायं ६ बजे")
+    == Reading { times: [:exact(18 * 60)], other_numbers: ["7", "30"] }
+}
+
+expect read_prose("7 - 10-30 pm") == Reading { times: [:exact(19 * 60), :exact(22 * 60 + 30)] }

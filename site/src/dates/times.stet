@@ -20,6 +20,15 @@ data Phrase {
 // Returns the time that the tokens begin with, or both ends of a range, and how many tokens it
 // took.
 pub fn first_times(tokens: [Token]) -> (List<WrittenTime>, Int)? {
+  found = try times_as_marked(tokens)
+  taken = tokens[..found.1]
+  if taken.any(token => token is :period(_) | :during(_) | :suffix(_)) { return found }
+
+  // With no half of the day, as in "10-13 hrs", a hyphen is only a dash.
+  times_as_marked(taken.map(token => if token == :joint('-') { Token.joint('–') } else { token }))
+}
+
+fn times_as_marked(tokens: [Token]) -> (List<WrittenTime>, Int)? {
   var start = try first_phrase(tokens)
   rest = tokens[start.size..]
   if rest is [dash, ..]
@@ -76,8 +85,14 @@ fn first_dial(tokens: [Token]) -> Phrase? {
       is_sure: true,
       size: 3,
     }
+    [_, _, minute, ..] if has_hyphened_minutes(tokens) => Phrase {
+      hour,
+      minute: try minute.number(),
+      size: 3,
+    }
     // "Evening, 22.02.2027" has a date in it, and no time.
-    [_, :joint('.'), _, :joint('.'), ..] if tokens.get(5) is not some(:oclock) => none
+    [_, :joint('.'), _, :joint('.'), ..] | [_, :joint('-'), _, :joint('-'), ..]
+      if not ends_a_time(tokens.get(5)) => none
     [_, :joint('.'), :digits(minute), ..] if minute.size == 2 => Phrase {
       hour,
       minute: try minute.to_int(),
@@ -86,6 +101,24 @@ fn first_dial(tokens: [Token]) -> Phrase? {
     [:spelled(_), :spelled(minute), ..] => Phrase { hour, minute, size: 2 }
     else => Phrase { hour, size: 1 }
   }
+}
+
+// A date can be followed by "evening" or "at night", but not by one of these.
+pub fn ends_a_time(token: Token?) -> Bool { token is some(:oclock | :suffix(:am | :pm)) }
+
+// Whether the tokens begin with something like "7-30", which can't be a range of hours.
+pub fn has_hyphened_minutes(tokens: [Token]) -> Bool {
+  [:digits(hour), :joint('-'), :digits(minute), ..] = tokens else return false
+  begins_something_else = match tokens[3..] {
+    [:month(_) | :may | :of_may | :joint(':' | '.' | '/') | :and_minutes, ..] => true
+    [:joint(_), :digits(year), ..] => year.size == 4
+    else => false
+  }
+
+  hour.to_int() is some(1..=12)
+    and minute.size == 2
+    and minute.to_int() is some(0 | 13..=59)
+    and not begins_something_else
 }
 
 // Takes in the words after the number, such as "o'clock in the evening".
@@ -101,7 +134,7 @@ fn with_ending(take phrase: Phrase, tokens: [Token], is_settled: Bool) -> Phrase
   }
 
   is_ours = match (phrase.period, rest) {
-    (none, [:period(_), ..]) => true
+    (none, [:period(_), ..]) if phrase.is_sure or not has_hyphened_minutes(tokens) => true
     (none, [:during(_), :word, ..]) => not is_settled
     (none | some(:sandhya), [:period(_) | :during(_), ..]) => not is_needed_by_next_time(rest)
     else => false

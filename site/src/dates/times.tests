@@ -89,3 +89,12 @@ test "a range may last more than twelve hours" {
   expect times_in("रात्रि में १२:०१ बजे से रात्रि १२ बजे तक") == "12:01 am, 12:00 am"
   expect times_in(each("प्रातः ६ से संध्या ८ बजे", "६ बजे प्रातः से ८ बजे संध्या तक")) == "6:00 am, 8:00 pm"
 }
+
+test "only 00 and 13 to 59 are minutes, and only after a hyphen" {
+  expect times_in(each("7-13 pm", "7\u{2011}13 pm")) == "7:13 pm"
+  expect times_in("7-12 at night") == "7:00 pm, 12:00 am"
+  expect times_in("प्रातः १०–१३ बजे") == "10:00 am, 1:00 pm"
+  expect times_in("सायं १९-२२ बजे") == "7:00 pm, 10:00 pm"
+}
+
+expect times_in(each("सायं ७-३० से १०-१५ बजे", "सायं ७-३० - १०-१५ बजे")) == "7:30 pm, 10:15 pm"

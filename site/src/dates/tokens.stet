@@ -73,7 +73,7 @@ pub fn Tokens.map(self, change: fn(Token) -> Token) -> Tokens {
 // The dashes of "Friday – 19-Feb-2027" and "सायं - ७ बजे" don't mark a range.
 fn is_idle_dash(before: Token?, token: Token, after: Str?) -> Bool {
   next = after else return false
-  if token != :joint('-') { return false }
+  if token is not :joint('-' | '–') { return false }
   match before {
     some(:weekday(_) | :short_weekday(_) | :period(_) | :during(_)) => true
     some(:month(_) | :may | :of_may) => next.size == 4
@@ -98,11 +98,17 @@ pub fn Token.month_number(self) -> Int? {
 }
 
 // Whether this could stand between the two ends of a range.
-pub fn Token.is_dash(self) -> Bool { self is :to | :joint('-') }
+pub fn Token.is_dash(self) -> Bool { self is :to | :joint('-' | '–') }
 
 // Whether this could stand between a weekday and its date.
 pub fn Token.is_link(self) -> Bool {
-  self is :link | :loose_link | :line_break | :joint('-') | :period(_) | :during(_) | :suffix(_)
+  self is :link
+    | :loose_link
+    | :line_break
+    | :joint('-' | '–')
+    | :period(_)
+    | :during(_)
+    | :suffix(_)
 }
 
 // Removes the differences in spelling that don't change a date. The result is only ever read, and
@@ -125,6 +131,7 @@ fn fold_character(character: Char) -> Char? {
     '\u{93c}' => none       // The nukta is optional, as in फ़रवरी and फरवरी.
     '\u{901}' => '\u{902}'  // A chandrabindu is often written as an anusvara.
     '\u{903}' => ':'        // A visarga looks like a colon, and people type each for the other.
+    '\u{2010}' => '-'       // This is the typesetter's hyphen.
     else => character
   }
 }
@@ -199,9 +206,9 @@ fn first_token(words: [Text]) -> (Token, Int) {
 fn meaning_of(word: Str) -> Token {
   match word {
     ":" | "." | "/" | "-" => :joint(Char(word[0]))
-    "–" | "—" => :joint('-')
+    "–" | "—" => :joint('–')
     "&" => :to
-    "[" | "]" | "\{" | "}" | "‐" | "‒" | "―" | "−" | "॰" | "\t" => :link
+    "[" | "]" | "\{" | "}" | "‒" | "―" | "−" | "॰" | "\t" => :link
     "\n" | "\r" => :line_break
     _ if not word.chars.list().any(unicode.is_word_char) => :other
     _ if word[0].is_digit() => :digits(word)
