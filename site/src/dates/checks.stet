@@ -2,7 +2,7 @@
 import time { Date }
 import ../language { Language, Versions, is_written }
 import ./calendar { Minute, Weekday, weekday_of }
-import ./reading { Reading, WrittenDate, read_address, read_date_line, read_prose }
+import ./reading { Reading, WrittenDate, read_address, read_date_line, read_prose, read_time_line }
 import ./times { WrittenTime }
 
 // What a text is for, which decides how it's read.
@@ -42,7 +42,8 @@ pub fn read_as(content: Content, text: Str) -> Reading {
   match content {
     :name => Reading {}
     :address => read_address(text)
-    :prose | :time_line => read_prose(text)
+    :prose => read_prose(text)
+    :time_line => read_time_line(text)
     :date_line => read_date_line(text)
   }
 }

@@ -26,6 +26,18 @@ pub fn Part.as_token(self) -> Token? {
 
 pub fn read_prose(text: Str) -> Reading { read_tokens(tokens_of(text)) }
 
+// A time line is about one event, so "प्रातः संगीत संध्या ११ बजे" is in the morning.
+pub fn read_time_line(text: Str) -> Reading {
+  var written = tokens_of(text)
+  if written.all is [:period(_) | :during(_), :word, ..]
+      and written.all[1..].find_where(token => token != :word) is some(words)
+      and written.all[1 + words] == :during(:sandhya) {
+    written.all[1 + words] = written.all[0]
+  }
+
+  read_tokens(written)
+}
+
 // A date line has nothing else to talk about, so there "Sun" is always Sunday, "May" is always a
 // month, and weekdays pair off with as many dates wherever they stand.
 pub fn read_date_line(text: Str) -> Reading {

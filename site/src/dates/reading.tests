@@ -93,7 +93,7 @@ const fragments: [Str] = [
 
 test "no jumble of date words makes the reader panic" (picks: List<u8>, noise: Text) {
   text = picks.map(pick => fragments[Int(pick) % fragments.size]).join("") + noise
-  _ = (read_date_line(text), read_prose(text), read_address(text))
+  _ = (read_date_line(text), read_time_line(text), read_prose(text), read_address(text))
 }
 
 test "a weekday belongs to its date across a dash" {
@@ -165,3 +165,9 @@ test "a house's number isn't a time" {
 }
 
 expect read_prose("7 - 10-30 pm") == Reading { times: [:exact(19 * 60), :exact(22 * 60 + 30)] }
+
+test "a time line may give its part of the day before an event's name" {
+  expect read_time_line("प्रातः संगीत संध्या ११ बजे").times == [:exact(11 * 60)]
+  expect read_time_line("दोपहर से संध्या ७ बजे तक").times == [:exact(19 * 60)]
+  expect read_prose("प्रातः हल्दी, संध्या ७ बजे संगीत").times == [:exact(19 * 60)]
+}
