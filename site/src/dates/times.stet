@@ -133,6 +133,7 @@ fn with_ending(take phrase: Phrase, tokens: [Token], is_settled: Bool) -> Phrase
     return Phrase { ..phrase, period, is_sure: true, size: phrase.size + 1 }
   }
 
+  // A period after the number may be about what comes next, as in "सायं ६ से ७ बजे, दिन में हल्दी".
   is_ours = match (phrase.period, rest) {
     (none, [:period(_), ..]) if phrase.is_sure or not has_hyphened_minutes(tokens) => true
     (none, [:during(_), :word, ..]) => not is_settled
@@ -154,20 +155,17 @@ fn is_needed_by_next_time(tokens: [Token]) -> Bool {
   while rest is [:period(_) | :during(_), ..] {
     rest = rest[1..]
     dial = first_dial(rest) else return false
-    size = rest.find_where(
-      token => token is not :digits(_)
-        | :spelled(_)
-        | :joint(_)
-        | :fraction(_)
-        | :and_minutes
-        | :oclock
-        | :to
-    ) else rest.size
+    size = rest.find_where(token => not is_in_dials(token)) else rest.size
     if dial.hour > 12 or (dial.size == 1 and not rest[..size].has(:oclock)) { return false }
     rest = rest[size..]
   }
 
   rest is not [:suffix(_), ..]
+}
+
+// Whether this could be part of "साढ़े सात से ९:३० बजे".
+fn is_in_dials(token: Token) -> Bool {
+  token is :digits(_) | :spelled(_) | :joint(_) | :fraction(_) | :and_minutes | :oclock | :to
 }
 
 fn Phrase.time(self) -> WrittenTime {
