@@ -26,3 +26,16 @@ test "each field goes to its own line of its own card" {
     == ["Name?", "Date?", "Time?", "Venue?", "Wording?"]
   expect tab.texts(css(".face[lang=en] .line-title")) == ["Haldi"]
 }
+
+test "everyday wording is confirmed, and goes on the cards as it was typed" {
+  tab = open_tab("/?open=mehndi")
+  tab.type("Date in English", "18 & 19 February 2027 (Thursday & Friday)")
+  tab.type("Date in Hindi", "१८ व १९ फरवरी २०२७ (गुरुवार व शुक्रवार)")
+  tab.type("Time in English", "7-30 p.m.")
+  tab.type("Time in Hindi", "संध्या ७-३० बजे")
+  tab.type("Wording in English", "May the two families be blessed")
+  expect tab.texts(css(".twin .remark"))
+    == ["Both say Thursday, Friday, 18 February 2027, 19 February 2027", "Both say 7:30 pm"]
+  expect tab.texts(css(".preview .badge")) == ["To approve", "To approve"]
+  expect tab.texts(css(".line-time")) == ["7-30 p.m.", "संध्या ७-३० बजे"]
+}

@@ -68,3 +68,19 @@ test "an order's first host starts out on the main card" {
   tab.type("Host 1 in English", "Smt. Rao")
   expect tab.texts(css(".line-host")) == ["Smt. Rao"]
 }
+
+test "a wrong weekday for replies is explained in each language, and holds up both cards" {
+  tab = open_tab("/?step=wording")
+  tab.type("Closing in English", "Kindly reply by Sunday, 1 February 2027")
+  tab.type("Closing in Hindi", "कृपया १ फरवरी २०२७, दिन रविवार तक सूचित करें")
+  expect tab.texts(css(".twin .danger")) == [
+    "The English says Sunday, but 1 February 2027 is a Monday.",
+    "The Hindi says Sunday, but 1 February 2027 is a Monday.",
+  ]
+  expect tab.texts(css(".preview .badge")) == ["Needs fixing", "Needs fixing"]
+
+  tab.type("Closing in English", "Kindly reply by Monday, 1 February 2027")
+  tab.type("Closing in Hindi", "कृपया सोमवार, दि० १ फरवरी २०२७ तक सूचित करें")
+  expect tab.texts(css(".twin .remark")) == ["Both say Monday, 1 February 2027"]
+  expect tab.texts(css(".preview .badge")) == ["To approve", "To approve"]
+}
