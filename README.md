@@ -28,7 +28,7 @@ The browser keeps one order. **Order** saves it to a file, which the printer can
 | Print runs cover the envelopes and the spares | Every card that's in some envelope has a run, and no other does. A run covers its envelopes, the percentage and the extras, in the fewest whole batches. | That no card is listed twice, the job sheet, and the number of envelopes to supply. |
 | Names are never respelled | The hosts, the couple and the family lines on a card are byte for byte what's in the order for that language. A host who's chosen for a card, and written in its language, is on it. | The fields, saving, and splitting a guest list into lines. |
 | Changing an event withdraws approval | Changing or removing an event withdraws the approval of every card that mentions it, which includes its insert, and the main card if it's printed there. No edit restores an approval, and one that doesn't touch a card leaves its approval standing. An approved card is just what was approved, and an order is ready only if every card that a guest gets is approved. | Finding an event's name in another card's wording, and holding back the job sheet until the order is ready. |
-| The versions agree | The check of a text stops both cards if its versions were read as different weekdays, dates or times. It stops one card if its version has the wrong weekday for a date, an impossible date, or a time that could be morning or evening. Sound versions that agree pass. | **Reading the weekdays, dates and times out of the words,** in either kind of digit, the weekday of a date, and running the check on each line of a card. |
+| The versions agree | The check of a text stops both cards if its versions were read as different weekdays, dates or times. It stops one card if its version has the wrong weekday for a date, an impossible date, or a time that could be morning or evening. In a date line that passes, each weekday that was read is that of one of its dates, and in order if there are as many of each. Sound versions that agree pass. | **Reading the weekdays, dates and times out of the words,** in either kind of digit, which date a weekday stands beside, the weekday of a date, and running the check on each line of a card. |
 
 The proofs are about calls that return. What the page draws is only tested.
 
@@ -38,7 +38,7 @@ The proofs are about calls that return. What the page draws is only tested.
   - Between two dates, it goes the way of the others in its list, or else to the nearer date.
   - Two weekdays beside two days, as in "Thursday & Friday, 18 & 19 February 2027", pair off in order.
   - A short one, such as Wed or मंगल, counts only beside a date, and not in "to be wed on 19 February" or "१९ फरवरी – मंगल परिणय".
-- **A date line** with as many weekdays as dates pairs them off in order. Otherwise each weekday must be that of one of its dates, and a lone weekday beside a single date must be that date's. The 18 of "18, 19 & 20 February" is a date only if the line has a weekday for it.
+- **A date line** with as many weekdays as dates pairs them off in order. Otherwise each weekday must be that of one of its dates, and a lone weekday beside a single date must be that date's. The 18 of "18, 19 & 20 February" is a date only if the line has three weekdays, and "18–20 February" is two dates.
 - **"May",** outside a date line, never joins a number across a full stop. With a day in words, it's a date there only as "second of May", or when a year follows.
 - **Hindi parts of the day.** संध्या and सन्ध्या mean evening, unless the time gives another part of the day. दोप. and दोपहर बाद mean afternoon. दिन में and दिन के mean from 6:00 am to 5:59 pm. Any part of the day may be followed by में.
 - **A hyphen before the minutes.** In a time that gives its half of the day, an hour from 1 to 12, a hyphen, and then 00 or 13 to 59 is one time. "7-10 pm" is a range, and so is anything with a longer dash.
