@@ -8,6 +8,8 @@ pub table Language | label: Str | tag: Literal {
 }
 
 pub fn Language.other(self) -> Language {
+  claim result != self
+
   if self == :english { :hindi } else { :english }
 }
 
@@ -17,6 +19,10 @@ pub data Versions is Json { english: Text = "", hindi: Text = "" }
 pub fn both(english: Str, hindi: Str) -> Versions { Versions { english, hindi } }
 
 pub fn Versions.get(self, language: Language) -> Text {
+  // Every claim about "its own language" rests on this. A blank isn't filled in from the other.
+  claim if language == :english { result == @english }
+  claim if language == :hindi { result == @hindi }
+
   if language == :english { @english } else { @hindi }
 }
 

@@ -23,7 +23,13 @@ pub const half_day = 12 * 60
 // Minutes since midnight.
 pub type Minute = Int where 0 <= it < 2 * half_day
 
-pub fn weekday_of(date: Date) -> Weekday { Weekday.all[date.weekday() - 1] }
+pub fn weekday_of(date: Date) -> Weekday {
+  // Days are numbered from 1 January 1970, which was a Thursday.
+  spec week = [Weekday.thursday, :friday, :saturday, :sunday, :monday, :tuesday, :wednesday]
+  claim result == week[Int(date.day_number()).floor_mod(7)]
+
+  Weekday.all[date.weekday() - 1]
+}
 
 pub fn write_date(date: Date, language: Language) -> Text {
   weekday = weekday_of(date)

@@ -49,6 +49,11 @@ pub fn read_as(content: Content, text: Str) -> Reading {
 }
 
 pub fn problems_with(text: Versions, content: Content, is_required: Bool) -> List<Problem> {
+  claim every language: Language {
+    result.any(problem => problem.blocks(language))
+      == not may_print(text, language, content, is_required)
+  }
+
   // If both versions are written and either card may be approved, they give the same weekdays,
   // dates and times.
   claim every language: Language {
@@ -86,6 +91,40 @@ pub fn problems_with(text: Versions, content: Content, is_required: Bool) -> Lis
     (false, true) => in_hindi + [absence(:english, hindi, is_required)]
     (false, false) => if is_required { [:missing(:english), :missing(:hindi)] } else { [] }
   }
+}
+
+// A version has to fit the calendar, and agree with the other if that's written. It may be left
+// blank only if it's optional, and the other version doesn't tell guests when to come.
+pub spec fn may_print(
+  text: Versions,
+  language: Language,
+  content: Content,
+  is_required: Bool,
+) -> Bool {
+  (own, other) = (text.get(language), text.get(language.other()))
+  if is_written(own) {
+    fits_calendar(read_as(content, own), content)
+      and (not is_written(other) or agree(read_as(content, own), read_as(content, other)))
+  } else {
+    not is_required and (not is_written(other) or agree(Reading {}, read_as(content, other)))
+  }
+}
+
+spec fn fits_calendar(found: Reading, content: Content) -> Bool {
+  found.dates.all(date => date.exists())
+    and found.named_days.all(((weekday, date)) => falls_on(date, weekday))
+    and found.times.all(written => written is :exact(_))
+    and (content != :date_line or gives_whole_dates(found))
+    and (content != :time_line or not found.times.is_empty())
+}
+
+// With as many weekdays as dates, a date line's reader has paired them off in `named_days`.
+spec fn gives_whole_dates(found: Reading) -> Bool {
+  not found.dates.is_empty()
+    and found.dates.all(date => date.year is not none)
+    and (found.weekdays.size == found.dates.size or every weekday in found.weekdays {
+      any date in found.dates { falls_on(date, weekday) }
+    })
 }
 
 spec fn is_sound(version: Str, content: Content) -> Bool {
@@ -130,6 +169,8 @@ fn differences(english: Reading, hindi: Reading) -> List<Problem> {
 }
 
 pub fn faults_in(found: Reading, content: Content) -> List<Fault> {
+  claim result.is_empty() == fits_calendar(found, content)
+
   // Two versions can agree and both be wrong, so nobody may be sent the wrong weekday for a date,
   // or a time that could be morning or evening.
   claim if result.is_empty() {

@@ -211,12 +211,26 @@ fn numeric_date(first: Str, middle: Str, last: Str) -> WrittenDate? {
   }
 }
 
-pub fn WrittenDate.on_calendar(self) -> Date? { Date.of(try @year, @month, @day) }
+pub fn WrittenDate.on_calendar(self) -> Date? {
+  claim every date: Date {
+    (result == date) == (@year == Int(date.year) and @month == date.month and @day == date.day)
+  }
+
+  Date.of(try @year, @month, @day)
+}
 
 const leap_year = 2000
 
 // With no year, a date only has to be possible in some year.
-pub fn WrittenDate.exists(self) -> Bool { Date.of(@year else leap_year, @month, @day) is not none }
+pub fn WrittenDate.exists(self) -> Bool {
+  claim if @year is none {
+    result == any year: Int { Date.of(year, @month, @day) is not none }
+  } else {
+    result == (@on_calendar() is not none)
+  }
+
+  Date.of(@year else leap_year, @month, @day) is not none
+}
 
 pub fn WrittenDate.describe(self) -> Text {
   name = time.month_names.get(@month - 1) else return "day {@day} of month {@month}"
