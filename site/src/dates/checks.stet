@@ -39,12 +39,20 @@ pub fn Problem.blocks(self, language: Language) -> Bool {
 pub fn Problem.must_be_fixed(self) -> Bool { @blocks(:english) or @blocks(:hindi) }
 
 pub fn read_as(content: Content, text: Str) -> Reading {
+  claim if content == :date_line { is_paired_off(result) }
+
   match content {
     :name => Reading {}
     :address => read_address(text)
     :prose => read_prose(text)
     :time_line => read_time_line(text)
     :date_line => read_date_line(text)
+  }
+}
+
+spec fn is_paired_off(found: Reading) -> Bool {
+  if found.weekdays.size == found.dates.size {
+    every i in 0..found.dates.size { found.named_days.has((found.weekdays[i], found.dates[i])) }
   }
 }
 
@@ -101,6 +109,12 @@ pub spec fn may_print(
   content: Content,
   is_required: Bool,
 ) -> Bool {
+  opaque
+
+  claim if content == :name {
+    result == (is_written(text.get(language)) or not is_required)
+  }
+
   (own, other) = (text.get(language), text.get(language.other()))
   if is_written(own) {
     fits_calendar(read_as(content, own), content)
@@ -118,13 +132,16 @@ spec fn fits_calendar(found: Reading, content: Content) -> Bool {
     and (content != :time_line or not found.times.is_empty())
 }
 
-// With as many weekdays as dates, a date line's reader has paired them off in `named_days`.
 spec fn gives_whole_dates(found: Reading) -> Bool {
   not found.dates.is_empty()
     and found.dates.all(date => date.year is not none)
-    and (found.weekdays.size == found.dates.size or every weekday in found.weekdays {
-      any date in found.dates { falls_on(date, weekday) }
-    })
+    and if found.weekdays.size == found.dates.size {
+      every i in 0..found.dates.size { falls_on(found.dates[i], found.weekdays[i]) }
+    } else {
+      every weekday in found.weekdays {
+        any date in found.dates { falls_on(date, weekday) }
+      }
+    }
 }
 
 spec fn is_sound(version: Str, content: Content) -> Bool {
@@ -169,7 +186,9 @@ fn differences(english: Reading, hindi: Reading) -> List<Problem> {
 }
 
 pub fn faults_in(found: Reading, content: Content) -> List<Fault> {
-  claim result.is_empty() == fits_calendar(found, content)
+  claim if content != :date_line or is_paired_off(found) {
+    result.is_empty() == fits_calendar(found, content)
+  }
 
   // Two versions can agree and both be wrong, so nobody may be sent the wrong weekday for a date,
   // or a time that could be morning or evening.
@@ -221,7 +240,7 @@ pub proof fn date_lines_have_right_weekdays(text: Str) {
   }
 }
 
-spec fn falls_on(written: WrittenDate, weekday: Weekday) -> Bool {
+pub spec fn falls_on(written: WrittenDate, weekday: Weekday) -> Bool {
   written.on_calendar() is some(date) and weekday_of(date) == weekday
 }
 

@@ -2,9 +2,9 @@
 // nothing is printed that hasn't been through them.
 import json { Json }
 import unicode
-import ../dates/checks { Content, Problem }
+import ../dates/checks { Content, Problem, may_print }
 import ../language { Language, Versions, both, is_written }
-import ./wedding { Event, Id, Paper, Wedding }
+import ./wedding { Event, Id, Paper, Wedding, Wording }
 
 pub type Piece = main | insert(Id)
 
@@ -29,7 +29,19 @@ pub table Role | label: Str   | content: Content | is_required: Bool {
 pub data Passage { role: Role, text: Versions }
 
 pub fn Passage.problems(self) -> List<Problem> {
+  claim every language: Language {
+    result.any(problem => problem.blocks(language)) == not @is_right(language)
+  }
+
   checks.problems_with(@text, @role.content, @role.is_required)
+}
+
+spec fn Passage.is_right(self, language: Language) -> Bool {
+  may_print(@text, language, @role.content, @role.is_required)
+}
+
+spec fn are_right(found: [Passage], language: Language) -> Bool {
+  every each in found { each.is_right(language) }
 }
 
 pub data Line is Json { role: Role, text: Text }
@@ -76,6 +88,13 @@ spec fn is_as_typed(wedding: Wedding, line: Line, language: Language) -> Bool {
   }
 }
 
+pub spec fn gives_details(wedding: Wedding, piece: Piece, event: Event) -> Bool {
+  match piece {
+    :main => wedding.events.has(event) and event.is_on_main_card
+    :insert(id) => wedding.event(id) == event
+  }
+}
+
 spec fn is_hosted_by(wedding: Wedding, piece: Piece, host_id: Id) -> Bool {
   match piece {
     :main => wedding.wording.host_ids.has(host_id)
@@ -91,6 +110,10 @@ pub fn passages(wedding: Wedding, piece: Piece) -> List<Passage> {
 
   claim every host in wedding.hosts {
     if is_hosted_by(wedding, piece, host.id) { result.has(passage(:host, host.name)) }
+  }
+
+  claim every language: Language {
+    are_right(result, language) == has_right_wording(wedding, Card { piece, language })
   }
 
   :insert(id) = piece else return main_passages(wedding)
@@ -121,6 +144,10 @@ fn insert_passages(wedding: Wedding, event: Event) -> List<Passage> {
 }
 
 fn event_passages(event: Event) -> List<Passage> {
+  claim every language: Language {
+    are_right(result, language) == has_right_details(event, language)
+  }
+
   [
     passage(:title, event.name),
     passage(:date, event.date),
@@ -134,6 +161,10 @@ fn host_passages(wedding: Wedding, ids: [Id]) -> List<Passage> {
     if ids.has(host.id) { result.has(passage(:host, host.name)) }
   }
 
+  claim every language: Language {
+    are_right(result, language) == has_named_hosts(wedding, ids, language)
+  }
+
   hosts = wedding.hosts.filter(host => ids.has(host.id))
   hosts.flat_map(host => [passage(:host, host.name), passage(:relation, host.relation)])
 }
@@ -142,8 +173,60 @@ fn passage(role: Role, text: Versions) -> Passage { Passage { role, text } }
 
 // Whether nothing on the card has to be fixed.
 pub fn is_correct(wedding: Wedding, card: Card) -> Bool {
+  claim result == has_right_wording(wedding, card)
+
+  // No line is printed without being checked, whatever comes to be put on a card.
+  claim if result { has_right_lines(wedding, card) }
+
   passages(wedding, card.piece)
     .all(each => not each.problems().any(problem => problem.blocks(card.language)))
+}
+
+pub spec fn has_right_lines(wedding: Wedding, card: Card) -> Bool {
+  every line in face_of(wedding, card).lines {
+    any each in passages(wedding, card.piece) {
+      line == Line { role: each.role, text: each.text.get(card.language) }
+        and each.is_right(card.language)
+    }
+  }
+}
+
+// This goes by the fields of the form, so a slip in `passages` or in Role's table can't fool it.
+pub spec fn has_right_wording(wedding: Wedding, card: Card) -> Bool {
+  language = card.language
+  match card.piece {
+    :main => has_right_main_wording(wedding.wording, language)
+      and has_named_hosts(wedding, wedding.wording.host_ids, language)
+      and every event in wedding.events {
+        if event.is_on_main_card { has_right_details(event, language) }
+      }
+    :insert(id) => if wedding.event(id) is some(event) {
+      has_right_details(event, language)
+        and may_print(event.note, language, :prose, is_required: false)
+        and has_named_hosts(wedding, event.host_ids, language)
+    }
+  }
+}
+
+spec fn has_right_main_wording(wording: Wording, language: Language) -> Bool {
+  may_print(wording.invocation, language, :prose, is_required: false)
+    and may_print(wording.request, language, :prose, is_required: true)
+    and is_written(wording.first_name.get(language))
+    and is_written(wording.second_name.get(language))
+    and may_print(wording.closing, language, :prose, is_required: false)
+}
+
+spec fn has_right_details(event: Event, language: Language) -> Bool {
+  may_print(event.name, language, :prose, is_required: true)
+    and may_print(event.date, language, :date_line, is_required: true)
+    and may_print(event.time, language, :time_line, is_required: true)
+    and may_print(event.venue, language, :address, is_required: true)
+}
+
+spec fn has_named_hosts(wedding: Wedding, ids: [Id], language: Language) -> Bool {
+  every host in wedding.hosts {
+    if ids.has(host.id) { is_written(host.name.get(language)) }
+  }
 }
 
 // Whether a version that's been written has something wrong with it. What's only missing doesn't

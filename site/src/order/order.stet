@@ -1,11 +1,12 @@
 // An order, and the approval of its cards.
 import json { Json }
 import time { Date }
-import ./cards { Card, Face, face_of, is_correct, mentions }
+import ../dates/checks { falls_on, may_print, read_as }
+import ./cards { Card, Face, face_of, gives_details, is_correct, mentions }
 import ./guests { Group }
 import ./print_runs { Run, Spares, envelopes_with }
 import ./stuffing { Chore }
-import ./wedding { Id, Wedding }
+import ./wedding { Event, Id, Wedding }
 
 pub type Withdrawal = event_changed(Id) | card_changed
 
@@ -112,6 +113,12 @@ pub fn Order.take_back_approval(edit self, card: Card) {
 pub fn Order.is_approved(self, card: Card) -> Bool {
   claim if result { @has_standing_approval(card) and is_correct(@wedding, card) }
 
+  // Every line of an approved card agrees with its other version and with the calendar, even if
+  // the approval came from a file.
+  claim if result {
+    cards.has_right_lines(@wedding, card) and cards.has_right_wording(@wedding, card)
+  }
+
   // What would be printed is just what someone approved.
   claim if result {
     any approval in @approvals {
@@ -123,6 +130,31 @@ pub fn Order.is_approved(self, card: Card) -> Bool {
   @approvals.any(
     approval => approval.card == card and approval.withdrawal is none and approval.face == face
   ) and is_correct(@wedding, card)
+}
+
+// Whichever approved card a guest reads an event on, and in whichever language, it names real days
+// with their right weekdays, and exact times, and these are what every other guest is told.
+pub proof fn guests_come_together(order: Order, event: Event, mine: Card, theirs: Card) {
+  spec days = read_as(:date_line, event.date.get(mine.language))
+  spec times = read_as(:time_line, event.time.get(mine.language)).times
+
+  require order.is_approved(mine) and gives_details(order.wedding, mine.piece, event)
+  require order.is_approved(theirs) and gives_details(order.wedding, theirs.piece, event)
+
+  claim days.dates == read_as(:date_line, event.date.get(theirs.language)).dates
+  claim times == read_as(:time_line, event.time.get(theirs.language)).times
+  claim not days.dates.is_empty() and days.dates.all(date => date.on_calendar() is not none)
+  claim not times.is_empty() and times.all(written => written is :exact(_))
+  claim every weekday in days.weekdays {
+    any date in days.dates { falls_on(date, weekday) }
+  }
+
+  prove cards.has_right_wording(order.wedding, mine)
+  prove cards.has_right_wording(order.wedding, theirs)
+  prove may_print(event.date, mine.language, :date_line, true)
+  prove may_print(event.date, theirs.language, :date_line, true)
+  prove may_print(event.time, mine.language, :time_line, true)
+  prove may_print(event.time, theirs.language, :time_line, true)
 }
 
 // The cards whose approval hasn't been withdrawn.

@@ -66,6 +66,26 @@ test "a proof that's out of date or wrong can't be approved" {
   expect not sign(edit order, insert("haldi", :english))
 }
 
+test "an approved card is held back while its other version disagrees" {
+  var wedding = small_wedding()
+  wedding.wording.closing = both("Reply by 1 February", "१ फ़रवरी तक")
+  var order = Order(wedding), next = copy wedding
+  expect sign(edit order, main_card(:english))
+  next.wording.closing.hindi = "९ फ़रवरी तक"
+  order.revise(next)
+  expect not order.is_approved(main_card(:english))
+  order.revise(wedding)
+  expect order.is_approved(main_card(:english))
+}
+
+test "a file can't approve a card that's wrong" {
+  edited = json.encode(approved_order()).replace("19 February", "30 February")
+  order = json.decode<Order>(edited)
+  card = insert("haldi", :english)
+  expect order.last_approval(card)?.face == face_of(order.wedding, card)
+  expect not order.is_approved(card)
+}
+
 test "an order is ready when the cards that its guests get are approved" {
   var order = Order(small_wedding())
   expect not order.is_ready()

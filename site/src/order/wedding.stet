@@ -51,7 +51,15 @@ pub data Wedding is Json {
   events: List<Event> = [],
 }
 
-pub fn Wedding.event(self, id: Id) -> Event? { @events.first_where(event => event.id == id) }
+pub fn Wedding.event(self, id: Id) -> Event? {
+  claim if result is some(found) {
+    found.id == id and @events.has(found)
+  } else {
+    every event in @events { event.id != id }
+  }
+
+  @events.first_where(event => event.id == id)
+}
 
 pub fn Wedding.remove_host(edit self, id: Id) {
   @hosts.retain(host => host.id != id)
