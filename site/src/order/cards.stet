@@ -6,6 +6,8 @@ import ../dates/checks { Content, Problem, may_print }
 import ../language { Language, Versions, both, is_written }
 import ./wedding { Event, Id, Paper, Wedding, Wording }
 
+part card_rules
+
 pub type Piece = main | insert(Id)
 
 pub data Card is Json { piece: Piece, language: Language }
@@ -36,14 +38,6 @@ pub fn Passage.problems(self) -> List<Problem> {
   checks.problems_with(@text, @role.content, @role.is_required)
 }
 
-spec fn Passage.is_right(self, language: Language) -> Bool {
-  may_print(@text, language, @role.content, @role.is_required)
-}
-
-spec fn are_right(found: [Passage], language: Language) -> Bool {
-  every each in found { each.is_right(language) }
-}
-
 pub data Line is Json { role: Role, text: Text }
 
 fn Passage.line(self, language: Language) -> Line {
@@ -65,49 +59,39 @@ pub fn face_of(wedding: Wedding, card: Card) -> Face {
     }
   }
 
+  // The main card has the couple, each followed by their own family line. It gives the events that
+  // were put on it, each with its own details, and no others.
+  claim if card.piece == :main {
+    couple_on(result.lines) == printed(couple_of(wedding.wording), card.language)
+  }
+
+  claim if card.piece == :main {
+    details_on(result.lines) == printed(details_on_main_card(wedding), card.language)
+  }
+
+  // An insert is on its event's stock, and gives that event's details and no other's.
+  claim if card.piece is :insert(id) and wedding.event(id) is some(event) {
+    result.paper == event.paper
+      and details_on(result.lines) == printed(details_of(event), card.language)
+  }
+
   paper = if card.piece is :insert(id) and wedding.event(id) is some(event) {
     event.paper
   } else {
     Paper.ivory
   }
 
-  lines = passages(wedding, card.piece).map(each => each.line(card.language))
+  found = passages(wedding, card.piece)
+  lines = found.map(each => each.line(card.language))
+  prove lines == found.map(each => Line { role: each.role, text: each.text.get(card.language) })
+  prove lines.filter(line => is_written(line.text)) == printed(found, card.language)
+  proof printing_keeps_roles(found, card.language)
   Face { paper, lines: lines.filter(line => is_written(line.text)) }
-}
-
-spec fn is_as_typed(wedding: Wedding, line: Line, language: Language) -> Bool {
-  wording = wedding.wording
-  match line.role {
-    :host => any host in wedding.hosts { line.text == host.name.get(language) }
-    :relation => any host in wedding.hosts { line.text == host.relation.get(language) }
-    :couple => line.text == wording.first_name.get(language)
-      or line.text == wording.second_name.get(language)
-    :family => line.text == wording.first_family.get(language)
-      or line.text == wording.second_family.get(language)
-    else => true
-  }
-}
-
-pub spec fn gives_details(wedding: Wedding, piece: Piece, event: Event) -> Bool {
-  match piece {
-    :main => wedding.events.has(event) and event.is_on_main_card
-    :insert(id) => wedding.event(id) == event
-  }
-}
-
-spec fn is_hosted_by(wedding: Wedding, piece: Piece, host_id: Id) -> Bool {
-  match piece {
-    :main => wedding.wording.host_ids.has(host_id)
-    :insert(id) => wedding.event(id) is some(event) and event.host_ids.has(host_id)
-  }
 }
 
 // An insert whose event has been removed has nothing on it.
 pub fn passages(wedding: Wedding, piece: Piece) -> List<Passage> {
-  claim every each in result {
-    every language: Language { is_as_typed(wedding, each.line(language), language) }
-  }
-
+  claim are_as_typed(wedding, result)
   claim every host in wedding.hosts {
     if is_hosted_by(wedding, piece, host.id) { result.has(passage(:host, host.name)) }
   }
@@ -116,14 +100,41 @@ pub fn passages(wedding: Wedding, piece: Piece) -> List<Passage> {
     are_right(result, language) == has_right_wording(wedding, Card { piece, language })
   }
 
+  claim if piece == :main { couple_in(result) == couple_of(wedding.wording) }
+  claim if piece == :main { details_in(result) == details_on_main_card(wedding) }
+  claim if piece is :insert(id) and wedding.event(id) is some(event) {
+    details_in(result) == details_of(event)
+  }
+
   :insert(id) = piece else return main_passages(wedding)
   insert_passages(wedding, wedding.event(id) else return [])
 }
 
 fn main_passages(wedding: Wedding) -> List<Passage> {
+  claim couple_in(result) == couple_of(wedding.wording)
+  claim details_in(result) == details_on_main_card(wedding)
+
+  claim are_as_typed(wedding, result) and has_hosts(result, wedding, wedding.wording.host_ids)
+  claim every language: Language {
+    are_right(result, language) == has_right_wording(wedding, Card { piece: :main, language })
+  }
+
   wording = wedding.wording
+  hosts = host_passages(wedding, wording.host_ids)
+  details = wedding.events.filter(event => event.is_on_main_card).flat_map(event_passages)
+  prove details == details_on_main_card(wedding)
+  prove every each in details { is_detail(each.role) }
+  prove couple_in(details).size == 0
+  prove details_in(details) == details
+  prove every language: Language {
+    are_right(details, language) == has_right_main_details(wedding, language)
+  } by {
+    details_are_right(wedding.events.filter(event => event.is_on_main_card), language)
+  }
+
   var found: List<Passage> = [passage(:invocation, wording.invocation)]
-  found += host_passages(wedding, wording.host_ids)
+  found += hosts
+  prove couple_in(found).size == 0 and details_in(found).size == 0
   found += [
     passage(:request, wording.request),
     passage(:couple, wording.first_name),
@@ -132,11 +143,18 @@ fn main_passages(wedding: Wedding) -> List<Passage> {
     passage(:couple, wording.second_name),
     passage(:family, wording.second_family),
   ]
-  found += wedding.events.filter(event => event.is_on_main_card).flat_map(event_passages)
+  prove couple_in(found) == couple_of(wording)
+  prove details_in(found).size == 0
+  found += details
+  prove couple_in(found) == couple_of(wording)
+  prove details_in(found) == details
   found + [passage(:closing, wording.closing)]
 }
 
 fn insert_passages(wedding: Wedding, event: Event) -> List<Passage> {
+  claim details_in(result) == details_of(event)
+  claim are_as_typed(wedding, result) and has_hosts(result, wedding, event.host_ids)
+
   hosts = host_passages(wedding, event.host_ids)
   var found = event_passages(event) + [passage(:note, event.note)]
   if not hosts.is_empty() { found.push(passage(:caption, both("Hosted by", "निमंत्रक"))) }
@@ -144,6 +162,7 @@ fn insert_passages(wedding: Wedding, event: Event) -> List<Passage> {
 }
 
 fn event_passages(event: Event) -> List<Passage> {
+  claim result == details_of(event)
   claim every language: Language {
     are_right(result, language) == has_right_details(event, language)
   }
@@ -157,13 +176,12 @@ fn event_passages(event: Event) -> List<Passage> {
 }
 
 fn host_passages(wedding: Wedding, ids: [Id]) -> List<Passage> {
-  claim every host in wedding.hosts {
-    if ids.has(host.id) { result.has(passage(:host, host.name)) }
-  }
-
+  claim are_as_typed(wedding, result) and has_hosts(result, wedding, ids)
   claim every language: Language {
     are_right(result, language) == has_named_hosts(wedding, ids, language)
   }
+
+  claim couple_in(result).is_empty() and details_in(result).is_empty()
 
   hosts = wedding.hosts.filter(host => ids.has(host.id))
   hosts.flat_map(host => [passage(:host, host.name), passage(:relation, host.relation)])
@@ -180,53 +198,6 @@ pub fn is_correct(wedding: Wedding, card: Card) -> Bool {
 
   passages(wedding, card.piece)
     .all(each => not each.problems().any(problem => problem.blocks(card.language)))
-}
-
-pub spec fn has_right_lines(wedding: Wedding, card: Card) -> Bool {
-  every line in face_of(wedding, card).lines {
-    any each in passages(wedding, card.piece) {
-      line == Line { role: each.role, text: each.text.get(card.language) }
-        and each.is_right(card.language)
-    }
-  }
-}
-
-// This goes by the fields of the form, so a slip in `passages` or in Role's table can't fool it.
-pub spec fn has_right_wording(wedding: Wedding, card: Card) -> Bool {
-  language = card.language
-  match card.piece {
-    :main => has_right_main_wording(wedding.wording, language)
-      and has_named_hosts(wedding, wedding.wording.host_ids, language)
-      and every event in wedding.events {
-        if event.is_on_main_card { has_right_details(event, language) }
-      }
-    :insert(id) => if wedding.event(id) is some(event) {
-      has_right_details(event, language)
-        and may_print(event.note, language, :prose, is_required: false)
-        and has_named_hosts(wedding, event.host_ids, language)
-    }
-  }
-}
-
-spec fn has_right_main_wording(wording: Wording, language: Language) -> Bool {
-  may_print(wording.invocation, language, :prose, is_required: false)
-    and may_print(wording.request, language, :prose, is_required: true)
-    and is_written(wording.first_name.get(language))
-    and is_written(wording.second_name.get(language))
-    and may_print(wording.closing, language, :prose, is_required: false)
-}
-
-spec fn has_right_details(event: Event, language: Language) -> Bool {
-  may_print(event.name, language, :prose, is_required: true)
-    and may_print(event.date, language, :date_line, is_required: true)
-    and may_print(event.time, language, :time_line, is_required: true)
-    and may_print(event.venue, language, :address, is_required: true)
-}
-
-spec fn has_named_hosts(wedding: Wedding, ids: [Id], language: Language) -> Bool {
-  every host in wedding.hosts {
-    if ids.has(host.id) { is_written(host.name.get(language)) }
-  }
 }
 
 // Whether a version that's been written has something wrong with it. What's only missing doesn't
