@@ -187,6 +187,12 @@ pub fn Order.is_ready(self) -> Bool {
     if result and envelopes_with(card, @groups, @wedding.events) > 0 { @is_approved(card) }
   }
 
+  // Nothing else holds an order up, so long as it has a guest.
+  claim result
+    == (@groups.any(group => group.size() > 0) and every card: Card {
+      if envelopes_with(card, @groups, @wedding.events) > 0 { @is_approved(card) }
+    })
+
   runs = @runs()
   not runs.is_empty() and runs.all(run => @is_approved(run.card))
 }

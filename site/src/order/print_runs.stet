@@ -1,6 +1,6 @@
 // How many of each card to print.
 import json { Json }
-import ./cards { Card }
+import ./cards { Card, Piece }
 import ./guests { Count, Group, is_owed }
 import ./wedding { Event }
 
@@ -18,12 +18,20 @@ pub fn runs_for(groups: [Group], events: [Event], spares: Spares) -> List<Run> {
     result.any(run => run.card == card) == (envelopes_with(card, groups, events) > 0)
   }
 
+  claim result.is_empty() == groups.all(group => group.size() == 0)
   claim every run in result { run.needed == envelopes_with(run.card, groups, events) }
   claim every run in result { covers(run.quantity, run.needed, spares) }
 
   // The family never pays for a batch that it could do without.
   claim every run in result {
     run.quantity % spares.batch == 0 and not covers(run.quantity - spares.batch, run.needed, spares)
+  }
+
+  // Nor for a card twice. Ids are random, and a file that repeats one is refused.
+  claim if events.all_distinct(event => event.id) { result.all_distinct(run => run.card) }
+
+  prove every group in groups {
+    envelopes_with(Card { piece: :main, language: group.language }, groups, events) >= group.size()
   }
 
   every_card(events)
@@ -51,8 +59,16 @@ fn every_card(events: [Event]) -> List<Card> {
     }
   }
 
-  cards.pieces_of(events)
-    .flat_map(piece => [Card { piece, language: :english }, Card { piece, language: :hindi }])
+  claim if events.all_distinct(event => event.id) { result.all_distinct(card => card) }
+
+  in_both_languages(cards.pieces_of(events))
+}
+
+fn in_both_languages(pieces: [Piece]) -> List<Card> {
+  claim every card: Card { result.has(card) == pieces.has(card.piece) }
+  claim if pieces.all_distinct(piece => piece) { result.all_distinct(card => card) }
+
+  pieces.flat_map(piece => [Card { piece, language: :english }, Card { piece, language: :hindi }])
 }
 
 fn count_needed(card: Card, groups: [Group], events: [Event]) -> Int {
