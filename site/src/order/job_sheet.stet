@@ -1,9 +1,10 @@
 // What the printer is asked to supply.
 import csv
 import fields
-import ./cards { face_of }
+import ./cards { Card, face_of }
 import ./guests
 import ./order { Order }
+import ./print_runs { envelopes_with, is_least_cover }
 import ./wedding { Paper }
 
 // The spares include whatever fills out the last batch, so that each row adds up.
@@ -12,6 +13,29 @@ pub Job is fields.Fields
 
 // The cards come first, and then the envelopes, which get spares in the same way.
 pub fn jobs_for(order: Order) -> List<Job> {
+  spec runs = order.runs()
+  spec households = order.groups.sum(group => group.households.size + group.unnamed)
+
+  // There's a job for each run and one for the envelopes, and no other.
+  claim result.size == if households == 0 { 0 } else { runs.size + 1 }
+  claim every i in 0..runs.size { is_job_for(result[i], runs[i].card, order) }
+  claim if result.last() is some(job) {
+    job.item == "Envelopes" and supplies(job, households, order)
+  }
+
+  // Nobody runs out of a card while they're stuffing the envelopes.
+  claim every card: Card {
+    needed = envelopes_with(card, order.groups, order.wedding.events)
+    if needed > 0 {
+      any job in result {
+        job.item == card.title(order.wedding) and job.quantity >= needed
+      }
+    }
+  }
+
+  // The table tells its rows apart by their numbers.
+  claim every i in 0..result.size { result[i].number == i + 1 }
+
   var jobs = List<Job>()
   for run in order.runs() {
     jobs.push(Job {
@@ -28,6 +52,18 @@ pub fn jobs_for(order: Order) -> List<Job> {
   jobs
 }
 
+spec fn is_job_for(job: Job, card: Card, order: Order) -> Bool {
+  job.item == card.title(order.wedding)
+    and job.paper == face_of(order.wedding, card).paper
+    and supplies(job, envelopes_with(card, order.groups, order.wedding.events), order)
+}
+
+spec fn supplies(job: Job, needed: Int, order: Order) -> Bool {
+  job.needed == needed
+    and job.needed + job.spares == job.quantity
+    and is_least_cover(job.quantity, needed, order.spares)
+}
+
 fn envelope_job(order: Order, number: Int) -> Job {
   needed = guests.count_households(order.groups)
   quantity = order.spares.quantity_for(needed)
@@ -36,16 +72,47 @@ fn envelope_job(order: Order, number: Int) -> Job {
 
 // There's no sheet to send until every card on it is approved.
 pub fn job_sheet_csv(order: Order) -> Text? {
-  if not order.is_ready() { return none }
+  claim (result is not none) == order.is_ready()
+  claim if result is some(sheet) { sheet == spreadsheet(job_rows(order)) }
+
+  // The press is never asked for a card that nobody approved, or that has a wrong date or time.
+  claim if result is not none {
+    every run in order.runs() {
+      order.is_approved(run.card) and cards.has_right_lines(order.wedding, run.card)
+    }
+  }
+
+  if order.is_ready() { spreadsheet(job_rows(order)) } else { none }
+}
+
+fn job_rows(order: Order) -> List<List<Text>> {
+  spec jobs = jobs_for(order)
+
+  // Each job has a row, with each of its figures under the right heading.
+  claim result.size == 1 + jobs.size
+  claim every i in 0..jobs.size {
+    (headings, row, job) = (result[0], result[1 + i], jobs[i])
+    is_under(headings, "Item", row, job.item)
+      and is_under(headings, "Stock", row, job.paper.label)
+      and is_under(headings, "For guests", row, signed_decimal(job.needed))
+      and is_under(headings, "Spares", row, signed_decimal(job.spares))
+      and is_under(headings, "To print", row, signed_decimal(job.quantity))
+  }
+
+  headings: List<Text> = ["Item", "Stock", "For guests", "Spares", "To print"]
   rows: List<List<Text>> = jobs_for(order)
     .map(job => [job.item, job.paper.label, "{job.needed}", "{job.spares}", "{job.quantity}"])
-  spreadsheet(["Item", "Stock", "For guests", "Spares", "To print"], rows)
+  [headings] + rows
+}
+
+pub spec fn is_under(headings: [Text], heading: Str, row: [Text], cell: [u8]) -> Bool {
+  row.size == headings.size
+    and any column in 0..row.size { headings[column] == heading and row[column] == cell }
 }
 
 // Without the byte-order mark, Excel garbles Devanagari.
-pub fn spreadsheet(headings: [Text], rows: [List<Text>]) -> Text {
+pub fn spreadsheet(rows: [List<Text>]) -> Text {
   var writer = csv.Writer.for_people(',')
-  writer.write_row(headings)
   for row in rows { writer.write_row(row) }
 
   "\u{feff}{writer.take_text()}"

@@ -52,6 +52,12 @@ spec fn covers(quantity: Int, needed: Int, spares: Spares) -> Bool {
   (quantity - needed - spares.extra) * 100 >= needed * spares.percent
 }
 
+pub spec fn is_least_cover(quantity: Int, needed: Int, spares: Spares) -> Bool {
+  covers(quantity, needed, spares)
+    and quantity % spares.batch == 0
+    and not covers(quantity - spares.batch, needed, spares)
+}
+
 fn every_card(events: [Event]) -> List<Card> {
   claim every card: Card {
     every group: Group {
@@ -82,6 +88,8 @@ fn run_of(card: Card, needed: Int, spares: Spares) -> Run {
 }
 
 pub fn Spares.quantity_for(self, needed: Int) -> Int {
+  claim is_least_cover(result, needed, self)
+
   requested = (needed * @percent).ceil_div(100) + @extra
   (needed + requested).ceil_div(@batch) * @batch
 }

@@ -42,7 +42,7 @@ fn chore_of(group: Group, envelope: Envelope) -> Chore {
 
 // Has a row for each envelope, which also suits a mail merge for the labels.
 pub fn envelope_list_csv(groups: [Group], wedding: Wedding) -> Text {
-  var rows = List<List<Text>>()
+  var rows: List<List<Text>> = [["Household", "Group", "Language", "Cards"]]
   for group in groups {
     for envelope in group.envelopes(wedding.events) {
       contents = envelope.cards.map(card => card.piece.title(wedding)).join(" + ")
@@ -50,5 +50,5 @@ pub fn envelope_list_csv(groups: [Group], wedding: Wedding) -> Text {
     }
   }
 
-  spreadsheet(["Household", "Group", "Language", "Cards"], rows)
+  spreadsheet(rows)
 }

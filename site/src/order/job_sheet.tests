@@ -1,0 +1,57 @@
+import time { Date }
+import ./fixtures { small_wedding }
+import ./guests { Group }
+import ./print_runs { Spares }
+
+// Reads a sheet as a person would, without the marks that stop a cell from running as a formula.
+fn cells_in(sheet: Str) -> List<List<Text>> {
+  csv.rows(sheet, ',').map(row => row.map(cell => csv.unescape_formula(cell)))
+}
+
+test "there's no sheet until the last card is approved, and then it has every job" {
+  var order = Order(small_wedding())
+  order.spares = Spares { percent: 10, extra: 2, batch: 5 }
+  order.groups = [
+    Group { id: "kin", language: :hindi, event_ids: ["haldi"], households: ["क"], unnamed: 1199 },
+    Group { id: "office", unnamed: 3 },
+  ]
+
+  for run in order.runs() {
+    expect job_sheet_csv(order) is none
+    seen = face_of(order.wedding, run.card)
+    expect order.approve(run.card, seen, "Ma", Date { year: 2027, month: 1, day: 8 })
+  }
+
+  sheet = job_sheet_csv(order) else panic("every card is approved")
+  expect sheet.starts_with("\u{feff}")
+  expect cells_in(sheet) == [
+    ["Item", "Stock", "For guests", "Spares", "To print"],
+    ["Main card in English", "Ivory", "3", "7", "10"],
+    ["Main card in Hindi", "Ivory", "1200", "125", "1325"],
+    ["Haldi in Hindi", "Rose", "1200", "125", "1325"],
+    ["Envelopes", "Vermilion", "1203", "127", "1330"],
+  ]
+}
+
+test "an order whose groups are empty has no jobs, not even spare envelopes" {
+  var order = Order(small_wedding())
+  order.groups = [Group { id: "nobody", event_ids: ["haldi"] }]
+  expect jobs_for(order) == [] and job_sheet_csv(order) is none
+}
+
+const fragments: List<Text> = [
+  "Rao", "श्री", "7", " ", ",", ";", "\"", "'", "\n", "\r", "\t", "=", "+", "-", "@",
+]
+
+type Fragment = Int where 0 <= it < 15
+
+test "every cell reads back as it was written" (drawn: List<[List<Fragment>; 3]>) {
+  rows: List<List<Text>> = drawn.map(row => row.map(cell => cell.map(at => fragments[at]).join("")))
+  expect cells_in(spreadsheet(rows)) == rows
+}
+
+test "only a cell that could run as a formula is marked" {
+  sheet = spreadsheet([["Mr \"Bunty\" D'Souza, Jr.", " श्री राव ", "Rao-Iyer + 2", "=1+1", "- Rao"]])
+  expect csv.rows(sheet, ',')
+    == [["Mr \"Bunty\" D'Souza, Jr.", " श्री राव ", "Rao-Iyer + 2", "'=1+1", "'- Rao"]]
+}
