@@ -1,8 +1,8 @@
 // The guide to stuffing the envelopes, with a checklist for each group.
 import json { Json }
 import ./cards { Card }
-import ./guests { Envelope, Group }
-import ./job_sheet { spreadsheet }
+import ./guests { Envelope, Group, is_owed }
+import ./job_sheet { is_under, spreadsheet }
 import ./wedding { Event, Id, Wedding }
 
 // A line of a checklist, which is one addressed envelope or all of a group's blank ones. A tick
@@ -16,9 +16,40 @@ pub data Chore is Json {
 }
 
 pub fn chores_for(group: Group, events: [Event]) -> List<Chore> {
+  spec named = group.households.size
+
+  // Each household has a line with its name as it was typed, and the blank envelopes share one.
+  claim result.size == named + if group.unnamed > 0 { 1 } else { 0 }
+  claim every i in 0..named {
+    result[i].addressee == group.households[i] and result[i].count == 1
+  }
+
+  claim if group.unnamed > 0 {
+    result[named].addressee is none and result[named].count == group.unnamed
+  }
+
+  // A tick is for just the cards that the envelope is owed.
+  claim every chore in result {
+    chore.group_id == group.id and are_owed(chore.cards, group, events)
+  }
+
+  // Ticking one envelope never ticks another, even if they have the same name.
+  claim result.all_distinct(chore => (chore.addressee, chore.namesakes_before))
+
   envelopes = group.envelopes(events)
   var chores = List<Chore>(), times_seen = Map<Text, Int>()
-  for envelope in envelopes {
+  for at, envelope in envelopes {
+    invariant chores.size == min(at, named)
+    invariant every i in 0..chores.size {
+      chores[i].addressee == group.households[i] and chores[i].count == 1
+    }
+
+    invariant every chore in chores {
+      chore.addressee is some(seen) and chore.namesakes_before < (times_seen.get(seen) else 0)
+    }
+
+    invariant chores.all_distinct(chore => (chore.addressee, chore.namesakes_before))
+
     name = envelope.addressee else continue
     edit times = times_seen.get_or_insert(name, 0)
     chores.push(Chore { ..chore_of(group, envelope), namesakes_before: times })
@@ -32,23 +63,86 @@ pub fn chores_for(group: Group, events: [Event]) -> List<Chore> {
   chores
 }
 
+// The stack has one of each card that the group's households are owed, and no other.
+spec fn are_owed(stack: [Card], group: Group, events: [Event]) -> Bool {
+  every card: Card {
+    stack.count(other => other == card) == if is_owed(group, events, card) { 1 } else { 0 }
+  }
+}
+
 fn is_blank(envelope: Envelope) -> Bool { envelope.addressee is none }
 
 // The cards are sorted, so that putting the events in another order doesn't lose any ticks.
 fn chore_of(group: Group, envelope: Envelope) -> Chore {
+  claim result == Chore { group_id: group.id, addressee: envelope.addressee, cards: result.cards }
+  claim every card: Card {
+    result.cards.count(other => other == card) == envelope.cards.count(other => other == card)
+  }
+
   sorted = envelope.cards.sorted_by(card => if card.piece is :insert(id) { id } else { "" })
   Chore { group_id: group.id, addressee: envelope.addressee, cards: sorted }
 }
 
 // Has a row for each envelope, which also suits a mail merge for the labels.
 pub fn envelope_list_csv(groups: [Group], wedding: Wedding) -> Text {
-  var rows: List<List<Text>> = [["Household", "Group", "Language", "Cards"]]
-  for group in groups {
-    for envelope in group.envelopes(wedding.events) {
-      contents = envelope.cards.map(card => card.piece.title(wedding)).join(" + ")
-      rows.push([envelope.addressee else "", group.name, group.language.label, contents])
+  claim result == spreadsheet(envelope_rows(groups, wedding))
+
+  spreadsheet(envelope_rows(groups, wedding))
+}
+
+const headings: List<Text> = ["Household", "Group", "Language", "Cards"]
+
+fn envelope_rows(groups: [Group], wedding: Wedding) -> List<List<Text>> {
+  // After the headings, each household has one row, group by group, and there are no others.
+  claim result.size == 1 + size_of(groups) and result[0] == headings
+  claim lists_groups(result, groups, wedding)
+
+  var rows: List<List<Text>> = [headings]
+  for at, group in groups {
+    invariant rows.size == 1 + size_of(groups[..at]) and rows[0] == headings
+    invariant every earlier in 0..at {
+      1 + size_of(groups[..earlier]) + groups[earlier].size() <= rows.size
     }
+
+    invariant lists_groups(rows, groups[..at], wedding)
+
+    rows += rows_for(group, wedding)
   }
 
-  spreadsheet(rows)
+  rows
+}
+
+fn rows_for(group: Group, wedding: Wedding) -> List<List<Text>> {
+  claim result.size == group.households.size + group.unnamed
+  claim every i in 0..result.size { is_row_for(result[i], group, i, wedding) }
+
+  group.envelopes(wedding.events).map(envelope => [
+    envelope.addressee else "",
+    group.name,
+    group.language.label,
+    envelope.cards.map(card => card.piece.title(wedding)).join(" + "),
+  ])
+}
+
+spec fn size_of(groups: [Group]) -> Int {
+  groups.sum(group => group.households.size + group.unnamed)
+}
+
+spec fn lists_groups(rows: [List<Text>], groups: [Group], wedding: Wedding) -> Bool {
+  every at in 0..groups.size {
+    every i in 0..groups[at].households.size + groups[at].unnamed {
+      is_row_for(rows[1 + size_of(groups[..at]) + i], groups[at], i, wedding)
+    }
+  }
+}
+
+// `Group.cards` is proved to give just the cards that are owed.
+spec fn is_row_for(row: [Text], group: Group, household: Int, wedding: Wedding) -> Bool {
+  opaque
+
+  titles = group.cards(wedding.events).map(card => card.piece.title(wedding))
+  is_under(headings, "Household", row, group.households.get(household) else "")
+    and is_under(headings, "Group", row, group.name)
+    and is_under(headings, "Language", row, group.language.label)
+    and is_under(headings, "Cards", row, titles.join(" + "))
 }
