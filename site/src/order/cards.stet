@@ -236,9 +236,16 @@ pub fn pieces_of(events: [Event]) -> List<Piece> {
   [Piece.main] + events.map(event => Piece.insert(event.id))
 }
 
+// The printer and whoever stuffs the envelopes know a card by its title, so two Receptions are
+// numbered, in the order of the events.
 pub fn Piece.title(self, wedding: Wedding) -> Text {
   :insert(id) = self else return "Main card"
-  wedding.event(id)?.title() else "Removed event"
+  name = wedding.event(id)?.title() else return "Removed event"
+  key = unicode.name_key(name)
+  namesakes = wedding.events.filter(event => unicode.name_key(event.title()) == key)
+  if namesakes.size == 1 { return name }
+  place = namesakes.find_where(event => event.id == id) else panic("an event has its own name")
+  "{name} ({place + 1} of {namesakes.size})"
 }
 
 pub fn Card.title(self, wedding: Wedding) -> Text { "{@piece.title(wedding)} in {@language.label}" }

@@ -116,12 +116,9 @@ fn rows_for(group: Group, wedding: Wedding) -> List<List<Text>> {
   claim result.size == group.households.size + group.unnamed
   claim every i in 0..result.size { is_row_for(result[i], group, i, wedding) }
 
-  group.envelopes(wedding.events).map(envelope => [
-    envelope.addressee else "",
-    group.name,
-    group.language.label,
-    envelope.cards.map(card => card.piece.title(wedding)).join(" + "),
-  ])
+  contents = group.cards(wedding.events).map(card => card.piece.title(wedding)).join(" + ")
+  group.envelopes(wedding.events)
+    .map(envelope => [envelope.addressee else "", group.name, group.language.label, contents])
 }
 
 spec fn size_of(groups: [Group]) -> Int {

@@ -1,5 +1,6 @@
 import csv
 import ./fixtures { small_wedding }
+import ./order { Order }
 
 const kin = Group {
   id: "kin",
@@ -36,4 +37,54 @@ test "the list has each envelope, and nothing for an empty group" {
     ["", "Kin, near", "Hindi", "Main card + Haldi + Pheras"],
     ["A", "Office", "English", "Main card"],
   ]
+}
+
+test "two events with one name are told apart" {
+  var wedding = small_wedding()
+  wedding.events[0].name.english = "Reception"
+  wedding.events[2].name.english = "reception"
+  groups = ["haldi", "sangeet", "pheras"].map(id => Group { id, event_ids: [id], unnamed: 1 })
+  expect envelope_rows(groups, wedding)[1..].map(row => row[3])
+    == ["Main card + Reception (1 of 2)", "Main card + Sangeet", "Main card + reception (2 of 2)"]
+}
+
+type Few = Int where 0 <= it < 3
+
+data Party { is_hindi: Bool, invitations: [Bool; 3], named: Few, unnamed: Few }
+
+// Whoever stuffs the envelopes has only the titles to go by.
+test "following the list uses up just the guests' cards from each of the printer's piles" (
+  parties: [Party; 3],
+  names: [Few; 3],
+) {
+  var wedding = small_wedding()
+  for i, name in names {
+    wedding.events[i].name.english = ["Puja", "Reception", ""][name]
+  }
+
+  var order = Order(wedding)
+  for i, party in parties {
+    var group = Group {
+      id: "{i}",
+      households: List.filled(party.named, "Rao"),
+      unnamed: party.unnamed,
+    }
+
+    if party.is_hindi { group.language = :hindi }
+    for at, event in wedding.events {
+      if party.invitations[at] { group.event_ids.push(event.id) }
+    }
+
+    order.put_group(group)
+  }
+
+  var taken = List<Text>()
+  for row in csv.rows(envelope_list_csv(order.groups, wedding), ',')[1..] {
+    taken.push("Envelopes")
+    for title in row[3].split_text(" + ") { taken.push("{title} in {row[2]}") }
+  }
+
+  jobs = job_sheet.jobs_for(order)
+  expect jobs.sum(job => job.needed) == taken.size
+  for job in jobs { expect taken.count(item => item == job.item) == job.needed }
 }
