@@ -3,7 +3,7 @@ import json { Json }
 import time { Date }
 import ../dates/checks { falls_on, may_print, read_as }
 import ./cards { Card, Face, face_of, gives_details, is_correct, mentions }
-import ./guests { Group }
+import ./guests { Group, is_owed }
 import ./print_runs { Run, Spares, envelopes_with }
 import ./stuffing { Chore }
 import ./wedding { Event, Id, Wedding }
@@ -35,7 +35,7 @@ pub Order is Json
 pub fn Order.new(take wedding: Wedding) -> Order { Order { wedding } }
 
 pub fn Order.revise(edit self, next: Wedding) {
-  claim @wedding == next and @groups == old @groups
+  claim identical(self, Order { ..old self, wedding: next, approvals: @approvals })
 
   // Changing or removing an event withdraws the approval of each card that mentions it.
   claim every event in (old @wedding).events {
@@ -67,8 +67,52 @@ pub fn Order.revise(edit self, next: Wedding) {
 }
 
 pub fn Order.remove_event(edit self, id: Id) {
+  // That event goes, and the rest of the wedding stays as it was.
+  claim @wedding.events == (old @wedding).events.filter(event => event.id != id)
+  claim @wedding == Wedding { ..old @wedding, events: @wedding.events }
+  claim identical(self, Order {
+    ..old self,
+    wedding: @wedding,
+    approvals: @approvals,
+    groups: @groups,
+  })
+
+  // Every household loses that insert, and keeps each of its other cards.
+  claim @groups.size == (old @groups).size
+  claim every i in 0..@groups.size {
+    @groups[i] == Group { ..(old @groups)[i], event_ids: @groups[i].event_ids }
+      and not @groups[i].event_ids.has(id)
+  }
+
+  claim every i in 0..@groups.size {
+    every card: Card {
+      is_owed(@groups[i], @wedding.events, card)
+        == (card.piece != :insert(id) and is_owed((old @groups)[i], (old @wedding).events, card))
+    }
+  }
+
+  // No card that mentions it stays approved, and no approval comes back.
+  claim every card: Card {
+    if @has_standing_approval(card) {
+      (old self).has_standing_approval(card) and not mentions_id(old @wedding, card, id)
+    }
+  }
+
+  // A card that doesn't mention it needn't be approved again.
+  claim every card: Card {
+    if (old self).is_approved(card)
+        and not mentions_id(old @wedding, card, id)
+        and face_of(@wedding, card) == face_of(old @wedding, card) {
+      @has_standing_approval(card)
+    }
+  }
+
   @revise(Wedding { ..@wedding, events: @wedding.events.filter(event => event.id != id) })
   for edit group in @groups { group.event_ids.retain(other => other != id) }
+}
+
+spec fn mentions_id(wedding: Wedding, card: Card, id: Id) -> Bool {
+  any event in wedding.events { event.id == id and mentions(wedding, card.piece, event) }
 }
 
 spec fn Order.has_standing_approval(self, card: Card) -> Bool {
@@ -96,6 +140,7 @@ fn Approval.withdrawal_after(self, before: Wedding, after: Wedding) -> Withdrawa
 pub fn Order.approve(edit self, card: Card, seen: Face, approver: Str, day: Date) -> Bool {
   claim result == (is_correct(@wedding, card) and seen == face_of(@wedding, card))
   claim if result { @is_approved(card) } else { identical(self, old self) }
+  claim identical(self, Order { ..old self, approvals: @approvals })
   claim every other: Card {
     other == card or @is_approved(other) == (old self).is_approved(other)
   }
@@ -107,6 +152,10 @@ pub fn Order.approve(edit self, card: Card, seen: Face, approver: Str, day: Date
 }
 
 pub fn Order.take_back_approval(edit self, card: Card) {
+  claim not @has_standing_approval(card)
+  claim @approvals == (old @approvals).filter(approval => approval.card != card)
+  claim identical(self, Order { ..old self, approvals: @approvals })
+
   @approvals.retain(approval => approval.card != card)
 }
 

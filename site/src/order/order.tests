@@ -39,6 +39,16 @@ test "a card that only names an event is withdrawn too" {
   expect withdrawn_by(it => it.events.retain(event => event.id != "sangeet")) == expected
 }
 
+test "removing an event withdraws just the cards that mention it" {
+  (id, withdrawn) =
+    each(("haldi", "Haldi"), ("sangeet", "Haldi, Sangeet"), ("pheras", "Main card, Pheras"))
+  var order = approved_order()
+  order.remove_event(id)
+  for card in all_cards() {
+    expect order.is_approved(card) == not withdrawn.contains(card.piece.title(small_wedding()))
+  }
+}
+
 test "respelling a host withdraws just the cards that print that spelling" {
   expect withdrawn_by(it => it.hosts[1].name.hindi = "डॉ. हल्दी") == ["Sangeet in Hindi"]
 }

@@ -12,6 +12,9 @@ pub table Status | label: Str           | tone: Literal {
 }
 
 pub fn status_of(order: Order, card: Card) -> Status {
+  claim (result == :approved) == order.is_approved(card)
+  claim (result == :needs_fixing) == not cards.has_right_wording(order.wedding, card)
+
   if order.is_approved(card) { return :approved }
   if not cards.is_correct(order.wedding, card) { return :needs_fixing }
   if order.last_approval(card) is none { :waiting } else { :withdrawn }
