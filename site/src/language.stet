@@ -38,3 +38,17 @@ pub fn is_written(text: Str) -> Bool { not unicode.trim(text).is_empty() }
 
 // What the page calls a thing in its own lists, which are in English where they can be.
 pub fn Versions.either(self) -> Text? { [@english, @hindi].first_where(text => is_written(text)) }
+
+// Gives the same character for those that people type for each other, and none for one that they may
+// leave out. It's only for reading and searching, and never changes what goes on a card.
+pub fn fold_character(character: Char) -> Char? {
+  if unicode.digit_value(character) is some(digit) { return Char(u8('0') + u8(digit)) }
+  if unicode.is_default_ignorable(character) { return none }
+  match character {
+    '\u{93c}' => none       // The nukta is optional, as in फ़रवरी and फरवरी.
+    '\u{901}' => '\u{902}'  // A chandrabindu is often written as an anusvara.
+    '\u{903}' => ':'        // A visarga looks like a colon, and people type each for the other.
+    '\u{2010}' => '-'       // This is the typesetter's hyphen.
+    else => character
+  }
+}

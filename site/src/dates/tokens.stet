@@ -1,6 +1,7 @@
 // Splits wording into the pieces that dates and times are made of. The same tokens come from either
 // language and either kind of digit, so the code that reads them needn't know which it was.
 import unicode
+import ../language { fold_character }
 import ./calendar { Weekday }
 import ./vocabulary
 
@@ -122,18 +123,6 @@ fn fold(text: Str) -> Text {
   for (phrase, plain) in phrases { folded = folded.replace(phrase, plain) }
 
   folded
-}
-
-fn fold_character(character: Char) -> Char? {
-  if unicode.digit_value(character) is some(digit) { return Char(u8('0') + u8(digit)) }
-  if unicode.is_default_ignorable(character) { return none }
-  match character {
-    '\u{93c}' => none       // The nukta is optional, as in फ़रवरी and फरवरी.
-    '\u{901}' => '\u{902}'  // A chandrabindu is often written as an anusvara.
-    '\u{903}' => ':'        // A visarga looks like a colon, and people type each for the other.
-    '\u{2010}' => '-'       // This is the typesetter's hyphen.
-    else => character
-  }
 }
 
 type Kind = digit | letter | mark

@@ -3,7 +3,7 @@
 import json { Json }
 import unicode
 import ../dates/checks { Content, Problem, may_print }
-import ../language { Language, Versions, both, is_written }
+import ../language { Language, Versions, both, fold_character, is_written }
 import ./wedding { Event, Id, Paper, Wedding, Wording }
 
 part card_rules
@@ -218,18 +218,35 @@ pub fn mentions(wedding: Wedding, piece: Piece, event: Event) -> Bool {
 // A host called Sangeeta, or a hall in Tilak Nagar, isn't a mention of a ceremony.
 fn Passage.names(self, event: Event) -> Bool {
   if @role.content is :name | :address { return false }
-  wording = spaced_words("{@text.english} {@text.hindi}")
-  Language.all.any(language => {
-    name = spaced_words(event.name.get(language))
-    not name.is_blank() and wording.contains(name)
-  })
+  has_name(@text, event.name)
 }
 
-// Gives the words in lower case with a space on each side, so that a search finds whole words.
-fn spaced_words(text: Str) -> Text {
-  folded = unicode.lower(unicode.nfd(text))
+// Cards mix the languages, so either version of the name counts in either version of the wording.
+fn has_name(wording: Versions, name: Versions) -> Bool {
+  phrases = [words_of(name.english), words_of(name.hindi)]
+  [words_of(wording.english), words_of(wording.hindi)].any(
+    words => phrases.any(phrase => has_phrase(words, phrase))
+  )
+}
+
+fn has_phrase(words: [Text], phrase: [Text]) -> Bool {
+  if phrase.is_empty() { return false }
+  for at in 0..words.size - phrase.size + 1 {
+    if words[at..at + phrase.size] == phrase { return true }
+  }
+
+  false
+}
+
+// A zero-width space is as invisible as a joiner, but it stands between two words.
+fn words_of(text: Str) -> List<Text> {
+  var folded = ""
+  for character in unicode.lower(unicode.nfd(text)).replace("\u{200b}", " ").chars {
+    if fold_character(character) is some(kept) { folded.push_char(kept) }
+  }
+
   words = unicode.split_where(folded, character => not unicode.is_word_char(character))
-  " {words.filter(word => not word.is_empty()).join(" ")} "
+  words.filter(word => not word.is_empty()).map(word => "{word}")
 }
 
 pub fn pieces_of(events: [Event]) -> List<Piece> {
