@@ -39,8 +39,8 @@ pub fn is_written(text: Str) -> Bool { not unicode.trim(text).is_empty() }
 // What the page calls a thing in its own lists, which are in English where they can be.
 pub fn Versions.either(self) -> Text? { [@english, @hindi].first_where(text => is_written(text)) }
 
-// Gives the same character for those that people type for each other, and none for one that they may
-// leave out. It's only for reading and searching, and never changes what goes on a card.
+// Gives the same character for those that people type for each other, and none for one that they
+// may leave out. It's only for reading and searching, and never changes what goes on a card.
 pub fn fold_character(character: Char) -> Char? {
   if unicode.digit_value(character) is some(digit) { return Char(u8('0') + u8(digit)) }
   if unicode.is_default_ignorable(character) { return none }

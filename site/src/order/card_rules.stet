@@ -141,6 +141,48 @@ spec fn has_named_hosts(wedding: Wedding, ids: [Id], language: Language) -> Bool
   }
 }
 
+// Whether any of the card's wording has the name. People's names and venues aren't wording.
+spec fn is_named_on(wedding: Wedding, piece: Piece, name: Versions) -> Bool {
+  match piece {
+    :main => says(wedding.wording.invocation, name)
+      or says(wedding.wording.request, name)
+      or says(wedding.wording.closing, name)
+      or any event in wedding.events { event.is_on_main_card and details_say(event, name) }
+    :insert(id) =>
+      wedding.event(id) is some(event) and (details_say(event, name) or says(event.note, name))
+  }
+}
+
+// A time line can name an event too, as in "9 pm, after the Sangeet".
+spec fn details_say(event: Event, name: Versions) -> Bool {
+  says(event.name, name) or says(event.date, name) or says(event.time, name)
+}
+
+spec fn any_says(found: [Passage], name: Versions) -> Bool {
+  any each in found { each.says(name) }
+}
+
+spec fn Passage.says(self, name: Versions) -> Bool {
+  @role.content is not :name | :address and says(@text, name)
+}
+
+spec fn says(wording: Versions, name: Versions) -> Bool {
+  opaque
+
+  any written_in: Language {
+    any named_in: Language {
+      is_among(words_of(name.get(named_in)), words_of(wording.get(written_in)))
+    }
+  }
+}
+
+// All of the phrase's words are there, together and in order. A blank name is never mentioned.
+spec fn is_among(phrase: [Text], words: [Text]) -> Bool {
+  phrase.size > 0 and any start in 0..words.size {
+    start + phrase.size <= words.size and words[start..start + phrase.size] == phrase
+  }
+}
+
 proof fn printing_keeps_roles(found: [Passage], language: Language) {
   claim couple_on(printed(found, language)) == printed(couple_in(found), language)
   claim details_on(printed(found, language)) == printed(details_in(found), language)
@@ -155,6 +197,18 @@ proof fn details_are_right(events: [Event], language: Language) {
   if events.last() is some(last) {
     details_are_right(events[..events.size - 1], language)
     prove are_right(details_of(last), language) == has_right_details(last, language)
+    prove events.flat_map(details_of)
+      == events[..events.size - 1].flat_map(details_of) + details_of(last)
+  }
+}
+
+proof fn details_have_names(events: [Event], name: Versions) {
+  claim any_says(events.flat_map(details_of), name)
+    == any event in events { details_say(event, name) }
+
+  if events.last() is some(last) {
+    details_have_names(events[..events.size - 1], name)
+    prove any_says(details_of(last), name) == details_say(last, name)
     prove events.flat_map(details_of)
       == events[..events.size - 1].flat_map(details_of) + details_of(last)
   }

@@ -106,6 +106,8 @@ pub fn passages(wedding: Wedding, piece: Piece) -> List<Passage> {
     details_in(result) == details_of(event)
   }
 
+  claim every name: Versions { any_says(result, name) == is_named_on(wedding, piece, name) }
+
   :insert(id) = piece else return main_passages(wedding)
   insert_passages(wedding, wedding.event(id) else return [])
 }
@@ -119,6 +121,8 @@ fn main_passages(wedding: Wedding) -> List<Passage> {
     are_right(result, language) == has_right_wording(wedding, Card { piece: :main, language })
   }
 
+  claim every name: Versions { any_says(result, name) == is_named_on(wedding, :main, name) }
+
   wording = wedding.wording
   hosts = host_passages(wedding, wording.host_ids)
   details = wedding.events.filter(event => event.is_on_main_card).flat_map(event_passages)
@@ -130,6 +134,13 @@ fn main_passages(wedding: Wedding) -> List<Passage> {
     are_right(details, language) == has_right_main_details(wedding, language)
   } by {
     details_are_right(wedding.events.filter(event => event.is_on_main_card), language)
+  }
+
+  prove every name: Versions {
+    any_says(details, name)
+      == any event in wedding.events { event.is_on_main_card and details_say(event, name) }
+  } by {
+    details_have_names(wedding.events.filter(event => event.is_on_main_card), name)
   }
 
   var found: List<Passage> = [passage(:invocation, wording.invocation)]
@@ -183,6 +194,8 @@ fn host_passages(wedding: Wedding, ids: [Id]) -> List<Passage> {
 
   claim couple_in(result).is_empty() and details_in(result).is_empty()
 
+  claim every each in result { each.role is :host | :relation }
+
   hosts = wedding.hosts.filter(host => ids.has(host.id))
   hosts.flat_map(host => [passage(:host, host.name), passage(:relation, host.relation)])
 }
@@ -209,7 +222,11 @@ pub fn has_mistake(wedding: Wedding, piece: Piece) -> Bool {
 
 // A card mentions an event if it gives its details, or if its wording names it in either language.
 pub fn mentions(wedding: Wedding, piece: Piece, event: Event) -> Bool {
-  claim if piece == :insert(event.id) or (piece == :main and event.is_on_main_card) { result }
+  claim if piece == :insert(event.id) or (piece == :main and event.is_on_main_card) {
+    result
+  } else {
+    result == is_named_on(wedding, piece, event.name)
+  }
 
   if piece == :insert(event.id) or (piece == :main and event.is_on_main_card) { return true }
   passages(wedding, piece).any(each => each.names(event))
@@ -217,12 +234,16 @@ pub fn mentions(wedding: Wedding, piece: Piece, event: Event) -> Bool {
 
 // A host called Sangeeta, or a hall in Tilak Nagar, isn't a mention of a ceremony.
 fn Passage.names(self, event: Event) -> Bool {
+  claim result == @says(event.name)
+
   if @role.content is :name | :address { return false }
   has_name(@text, event.name)
 }
 
 // Cards mix the languages, so either version of the name counts in either version of the wording.
 fn has_name(wording: Versions, name: Versions) -> Bool {
+  claim result == says(wording, name)
+
   phrases = [words_of(name.english), words_of(name.hindi)]
   [words_of(wording.english), words_of(wording.hindi)].any(
     words => phrases.any(phrase => has_phrase(words, phrase))
@@ -230,6 +251,8 @@ fn has_name(wording: Versions, name: Versions) -> Bool {
 }
 
 fn has_phrase(words: [Text], phrase: [Text]) -> Bool {
+  claim result == is_among(phrase, words)
+
   if phrase.is_empty() { return false }
   for at in 0..words.size - phrase.size + 1 {
     if words[at..at + phrase.size] == phrase { return true }
