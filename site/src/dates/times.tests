@@ -39,6 +39,9 @@ test "fractions of an hour" {
   expect times_in("रात पौने बारह बजे") == "11:45 pm"
   expect times_in("दोपहर डेढ़ बजे") == "1:30 pm"
   expect times_in("दोपहर ढाई बजे") == "2:30 pm"
+  expect times_in("quarter past seven in the evening") == "7:15 pm"
+  expect times_in("quarter to eight in the evening") == "7:45 pm"
+  expect times_in("ten minutes past seven in the morning") == "7:10 am"
   expect times_in("twenty past seven in the evening") == "7:20 pm"
 }
 

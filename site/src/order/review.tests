@@ -138,3 +138,14 @@ test "minutes after a hyphen are compared" {
   expect remarks_after(:time, "7:30 pm", "सायं ७-१५ बजे")
     == List.filled(2, "Time: The times differ: 7:30 pm in English, but 7:15 pm in Hindi.")
 }
+
+test "versions that agree on a time or a date that doesn't exist are both stopped" {
+  expect remarks_after(:time, "7:60 pm", "सायं ७:६० बजे") == [
+    "Time: The English has a time that isn't on the clock.",
+    "Time: The Hindi has a time that isn't on the clock.",
+  ]
+  expect remarks_after(:date, "2/19/2027", "२/१९/२०२७") == [
+    "Date: The English says day 2 of month 19, which isn't on the calendar.",
+    "Date: The Hindi says day 2 of month 19, which isn't on the calendar.",
+  ]
+}

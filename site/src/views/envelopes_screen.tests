@@ -56,6 +56,17 @@ test "two households with one name are ticked separately" {
   expect contents(tab, "Neighbours").ends_with("All in English")
 }
 
+test "two events with one name have the same numbers in the guide and the print run" {
+  tab = open_tab("/?open=sangeet")
+  tab.type("Name in English", "Pheras")
+  tab.click("Envelopes")
+  expect contents(tab, "Papa's office") == "1. Main card, 2. Pheras (2 of 2), All in English"
+  tab.click("Print run")
+  jobs = tab.texts(css("tbody td:not(:empty)")).chunks(5).map(cells => cells.join(" "))
+  expect jobs[4] == "Pheras (1 of 2) in English Indigo 18 7 25"
+  expect jobs[7] == "Pheras (2 of 2) in English Vermilion 58 11 69"
+}
+
 test "a removed event leaves every envelope" {
   tab = open_tab("/?open=sangeet")
   tab.click("Remove Sangeet")

@@ -65,6 +65,22 @@ test "changing the Sangeet withdraws its inserts, and the Haldi's, which names i
   expect tab.has_text(css(".changes del"), "Chandni") and tab.has_text(css(".changes ins"), "Moti")
 }
 
+test "removing the Mehndi withdraws a card that names it with a chandrabindu" {
+  tab = open_tab("/?open=haldi")
+  tab.type("Wording in Hindi", "मेहँदी के बाद पधारें")
+  tab.click("Proofs")
+  tab.click("Read Haldi in Hindi")
+  tab.type("Your name", "Sunita")
+  tab.click("Approve this card")
+  tab.visit("/?open=mehndi")
+  tab.click("Remove Mehndi")
+  tab.click("Remove")
+  tab.click("Proofs")
+  tab.click("Read Haldi in Hindi")
+  expect tab.texts(css("dialog .badge")) == ["Approval withdrawn"]
+  expect tab.has_text(css(".history"), "because an event that it mentioned was removed.")
+}
+
 test "changing an event in another tab withdraws the main card that's open in this one" {
   tab = open_tab("/?step=proofs")
   tab.click("Read Main card in Hindi")
