@@ -186,10 +186,6 @@ fn differences(english: Reading, hindi: Reading) -> List<Problem> {
 }
 
 pub fn faults_in(found: Reading, content: Content) -> List<Fault> {
-  claim if content != :date_line or is_paired_off(found) {
-    result.is_empty() == fits_calendar(found, content)
-  }
-
   // Two versions can agree and both be wrong, so nobody may be sent the wrong weekday for a date,
   // or a time that could be morning or evening.
   claim if result.is_empty() {
@@ -212,6 +208,10 @@ pub fn faults_in(found: Reading, content: Content) -> List<Fault> {
     }
   }
 
+  claim if content != :date_line or is_paired_off(found) {
+    result.is_empty() == fits_calendar(found, content)
+  }
+
   var faults = found.dates.filter_map(date => date_fault(date, content))
   faults.append(found.named_days.filter_map(((weekday, date)) => weekday_fault(weekday, date)))
   if content == :date_line and found.weekdays.size != found.dates.size {
@@ -222,6 +222,10 @@ pub fn faults_in(found: Reading, content: Content) -> List<Fault> {
   faults.append(found.times.filter_map(time_fault))
   if content == :date_line and found.dates.is_empty() { faults.push(:no_date) }
   if content == :time_line and found.times.is_empty() { faults.push(:no_time) }
+  prove if faults.is_empty() and is_paired_off(found) and found.weekdays.size == found.dates.size {
+    every i in 0..found.dates.size { falls_on(found.dates[i], found.weekdays[i]) }
+  }
+
   faults
 }
 
@@ -250,6 +254,8 @@ fn date_fault(date: WrittenDate, content: Content) -> Fault? {
 }
 
 fn weekday_fault(weekday: Weekday, written: WrittenDate) -> Fault? {
+  claim (result is none) == falls_on(written, weekday)
+
   if written.year is none { return :no_year(written) }
   date = written.on_calendar() else return :no_such_date(written)
   if weekday_of(date) == weekday { none } else { :wrong_weekday(weekday, date) }

@@ -194,22 +194,12 @@ proof fn details_are_right(events: [Event], language: Language) {
   claim are_right(events.flat_map(details_of), language)
     == every event in events { has_right_details(event, language) }
 
-  if events.last() is some(last) {
-    details_are_right(events[..events.size - 1], language)
-    prove are_right(details_of(last), language) == has_right_details(last, language)
-    prove events.flat_map(details_of)
-      == events[..events.size - 1].flat_map(details_of) + details_of(last)
-  }
+  if events.size > 0 { details_are_right(events[..events.size - 1], language) }
 }
 
 proof fn details_have_names(events: [Event], name: Versions) {
   claim any_says(events.flat_map(details_of), name)
     == any event in events { details_say(event, name) }
 
-  if events.last() is some(last) {
-    details_have_names(events[..events.size - 1], name)
-    prove any_says(details_of(last), name) == details_say(last, name)
-    prove events.flat_map(details_of)
-      == events[..events.size - 1].flat_map(details_of) + details_of(last)
-  }
+  if events.size > 0 { details_have_names(events[..events.size - 1], name) }
 }

@@ -75,6 +75,11 @@ pub fn face_of(wedding: Wedding, card: Card) -> Face {
       and details_on(result.lines) == printed(details_of(event), card.language)
   }
 
+  // Nothing is printed but the passages that are checked.
+  claim every line in result.lines {
+    any each in passages(wedding, card.piece) { line == each.line(card.language) }
+  }
+
   paper = if card.piece is :insert(id) and wedding.event(id) is some(event) {
     event.paper
   } else {
@@ -84,7 +89,6 @@ pub fn face_of(wedding: Wedding, card: Card) -> Face {
   found = passages(wedding, card.piece)
   lines = found.map(each => each.line(card.language))
   prove lines == found.map(each => Line { role: each.role, text: each.text.get(card.language) })
-  prove lines.filter(line => is_written(line.text)) == printed(found, card.language)
   proof printing_keeps_roles(found, card.language)
   Face { paper, lines: lines.filter(line => is_written(line.text)) }
 }
@@ -126,6 +130,9 @@ fn main_passages(wedding: Wedding) -> List<Passage> {
   wording = wedding.wording
   hosts = host_passages(wedding, wording.host_ids)
   details = wedding.events.filter(event => event.is_on_main_card).flat_map(event_passages)
+
+  // The proof settles each claim for the events' details first, and then follows `found` as it
+  // grows.
   prove details == details_on_main_card(wedding)
   prove every each in details { is_detail(each.role) }
   prove couple_in(details).size == 0

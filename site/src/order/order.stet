@@ -198,8 +198,6 @@ pub proof fn guests_come_together(order: Order, event: Event, mine: Card, theirs
     any date in days.dates { falls_on(date, weekday) }
   }
 
-  prove cards.has_right_wording(order.wedding, mine)
-  prove cards.has_right_wording(order.wedding, theirs)
   prove may_print(event.date, mine.language, :date_line, true)
   prove may_print(event.date, theirs.language, :date_line, true)
   prove may_print(event.time, mine.language, :time_line, true)
