@@ -22,15 +22,55 @@ The browser keeps one order. **Order** saves it to a file, which the printer can
 
 ## The rules
 
-| Rule | Proved | Only tested |
-|-|-|-|
-| Every envelope gets exactly its inserts | Each household has one envelope, with its name. That has the main card and the insert for each of its events, once each, in its language, and nothing else. | The checklist and the downloaded list. |
-| Print runs cover the envelopes and the spares | Every card that's in some envelope has a run, and no other does. A run covers its envelopes, the percentage and the extras, in the fewest whole batches. | That no card is listed twice, the job sheet, and the number of envelopes to supply. |
-| Names are never respelled | The hosts, the couple and the family lines on a card are byte for byte what's in the order for that language. A host who's chosen for a card, and written in its language, is on it. | The fields, saving, and splitting a guest list into lines. |
-| Changing an event withdraws approval | Changing or removing an event withdraws the approval of every card that mentions it, which includes its insert, and the main card if it's printed there. No edit restores an approval, and one that doesn't touch a card leaves its approval standing. An approved card is just what was approved, and an order is ready only if every card that a guest gets is approved. | Finding an event's name in another card's wording, and holding back the job sheet until the order is ready. |
-| The versions agree | The check of a text stops both cards if its versions were read as different weekdays, dates or times. It stops one card if its version has the wrong weekday for a date, an impossible date, or a time that could be morning or evening. In a date line that passes, each weekday that was read is that of one of its dates, and in order if there are as many of each. Sound versions that agree pass. | **Reading the weekdays, dates and times out of the words,** in either kind of digit, which date a weekday stands beside, the weekday of a date, and running the check on each line of a card. |
+The proofs are about calls that return. What the page draws, which rule each control calls, and Undo are only tested.
 
-The proofs are about calls that return. What the page draws is only tested.
+### Every envelope gets exactly its inserts
+
+Proved:
+- Each household has one envelope, with its name. That has the main card and the insert for each of its events, once each, in its language, and nothing else.
+- A group's checklist has a line for each named household, and one that counts its blank envelopes. Each line is for just those cards, and no two lines share a tick.
+- The envelope list has one row for each household, with its name, group, language and the titles of its cards under the right headings, and no other rows.
+- Removing an event takes its insert out of every envelope, and leaves every other card in.
+
+Only tested: that a card's title names it and tells it from the others, writing the rows as CSV, and that ticks outlast a new order of the events.
+
+### Print runs cover the envelopes and the spares
+
+Proved:
+- Every card that's in some envelope has a run, and no other does. A run covers its envelopes, the percentage and the extras, in the fewest whole batches.
+- No card has two runs, so long as no two events have the same id. A file that repeats one is refused, and new ids are random.
+- The job sheet has a row for each run, with its title, stock and figures under the right headings. Its only other job is the envelopes, which cover every household in the same way. Each row adds up.
+
+Only tested: the titles, and writing the rows as CSV. The limits on the spares and on a group's blank envelopes are checked at run time, as a number is typed or read from a file.
+
+### Names are never respelled
+
+Proved:
+- The hosts, the couple and the family lines on a card are byte for byte what's in the order for that language. A host who's chosen for a card, and written in its language, is on it.
+- The main card has the couple in order, each with their own family line. It has the name, date, time and venue of each event that was put on it, and an insert has those of its own event, on that event's stock. Neither has any other event's. Each is as it was typed in the card's language, and is left off only if it's blank there.
+
+Only tested: the fields, saving, splitting a guest list into lines, and what counts as blank. So are leaving off a host who wasn't chosen, and where the relations and the other wording go on a card.
+
+### Changing an event withdraws approval
+
+Proved:
+- Changing or removing an event withdraws the approval of every card that mentioned it.
+- The cards that mention an event are its insert, the main card if it's printed there, and just those others that have all the words of its name, together and in order. Both versions of the name are looked for in both versions of the invocation, the request, the closing, an insert's wording, and each event name, date and time on the card.
+- No edit restores an approval that was withdrawn, and one that doesn't touch a card doesn't withdraw its approval.
+- An approved card is just what was approved. There's a job sheet to download just when the order has a guest, and every card that a guest gets is approved.
+
+Only tested: splitting a text into words, and which typings count as the same word.
+
+### The versions agree
+
+Proved, of the weekdays, dates and times as they were read:
+- Every line of an approved card gives the same ones as its other version, if that's written. Its dates are on the calendar, a weekday that's given for a date is that date's, and no time is impossible or could be either morning or evening. That holds for an approval that came from a file too.
+- Its date lines have a date with a year, and its time lines a time. Each weekday in a date line is that of one of its dates, and in order if there are as many of each.
+- It leaves no line blank that's required, or whose other version gives a weekday, a date or a time.
+- A card that meets all of that can be approved.
+- Any two approved cards that give an event's details, in either language, give the same dates in its date line and the same times in its time line.
+
+Only tested: **reading the weekdays, dates and times out of the words,** in either kind of digit, and which date a weekday stands beside. Each line is checked by itself, so nothing compares the name "Sunday Brunch" with that event's date.
 
 ## How wording is read
 
@@ -47,7 +87,10 @@ The proofs are about calls that return. What the page draws is only tested.
 
 - Every envelope has a main card in front of its inserts. A household with its own invitations needs its own group.
 - A card that nobody gets isn't printed, has no spares and needs no approval. So a family can leave one language blank.
-- A card mentions an event if it gives its details, or has its whole name in its wording in either language. A nickname isn't noticed.
+- A card mentions an event if it gives its details, or has its whole name in its wording in either language. Case, punctuation, a nukta, a chandrabindu for an anusvara, invisible characters and the kind of digit make no difference. A nickname or another spelling, such as Mehendi for Mehndi or "and" for "&", isn't noticed. Nor is a name in a venue or in a person's name.
+- An approved card is held back, without being withdrawn, while an edit to the other language makes a line disagree. It counts as approved again once they agree.
+- Events that have the same name are numbered in their order, as in "Reception (2 of 2)", on the proofs, the job sheet, the guide and the envelope list. The number isn't printed on the card.
+- In a downloaded sheet, a cell that a spreadsheet could run as a formula, such as the household "- Rao", gets a ' in front.
 - Any change to an event counts, even to its card stock or to the other language. Changing it back doesn't restore an approval. Undo does, since it returns the whole order to how it was.
 - A numeric date has the day first. A date line needs a year, and a time has to say which half of the day it's in.
 - People's names are never read for dates, and a venue only for times. Tithis aren't converted, and words such as "tomorrow" aren't read. A date or time line that can't be read stops its card, but in other wording such a phrase is passed over. Once both versions are written, a field says what they were read as.
@@ -59,7 +102,7 @@ Hindi is drawn in the device's own Devanagari font. The page was built where the
 
 ## The code
 
-In site/src, dates/ reads and checks the wording, and order/ has the rest of the rules. Neither has vars or views. desk.stet holds the open order, and views/ draws it.
+In site/src, dates/ reads and checks the wording, and order/ has the rest of the rules. Neither has vars or views. order/card_rules.stet has the terms of the claims about cards. desk.stet holds the open order, and views/ draws it.
 
 The page uses Stet's look, data_table, sortable, diff_view, undo, uploads, icons, dialog, toasts and menus. It leaves these parts:
 
