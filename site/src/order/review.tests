@@ -149,3 +149,31 @@ test "versions that agree on a time or a date that doesn't exist are both stoppe
     "Date: The Hindi says day 2 of month 19, which isn't on the calendar.",
   ]
 }
+
+test "the first of three days is compared too" {
+  expect remarks_after(:date, "18, 19 & 20 February 2027", "१७, १९ व २० फरवरी २०२७") == List.filled(
+    2,
+    "Date: The dates differ: 18 February 2027 and 19 February 2027 and 20 February 2027 in English, but 17 February 2027 and 19 February 2027 and 20 February 2027 in Hindi.",
+  )
+}
+
+test "a day that shares its month has its weekday checked" {
+  expect remarks_after(
+    :note,
+    "Rooms on Monday 18 & Friday 19 February 2027",
+    "सोमवार १८ व शुक्रवार १९ फरवरी २०२७ को कमरे",
+  )
+    == [
+      "Wording: The English says Monday, but 18 February 2027 is a Thursday.",
+      "Wording: The Hindi says Monday, but 18 February 2027 is a Thursday.",
+    ]
+}
+
+test "correct days that share a month can be approved" {
+  (english, hindi) = each(
+    ("Thursday 18 & Friday 19 February 2027", "गुरुवार १८ व शुक्रवार १९ फरवरी २०२७"),
+    ("February 18 & 19, 2027", "१८ व १९ फरवरी २०२७"),
+    ("Thursday to Saturday, 18, 19 & 20 February 2027", "गुरुवार से शनिवार, १८-१९-२० फरवरी २०२७"),
+  )
+  expect remarks_after(:date, english, hindi) == []
+}
