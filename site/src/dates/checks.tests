@@ -151,6 +151,51 @@ test "another date in the line doesn't excuse a date's own weekday" (
   expect not passes("{any_named_day(day + slip, day, is_first)} and {other}", :date_line)
 }
 
+// Two to five days of one month, in order, which needn't follow each other.
+fn any_days_of_month(any_day: Int) -> List<Int> {
+  var days: List<Int> = [any_day - Date.from_day_number(any_day).day + 1 + Sim.below(12)]
+  for at in 0..1 + Sim.below(4) { days.push(days[at] + 1 + Sim.below(4)) }
+
+  days
+}
+
+// Writes the month and the year once, before or after all the days.
+fn with_shared_month(days: [Int]) -> Text {
+  first = Date.from_day_number(days[0])
+  numbers = any_list(days.map(day => "{Date.from_day_number(day).day}"))
+  any_of("{numbers} {any_month(first)} {first.year}|{any_month(first)} {numbers}, {first.year}")
+}
+
+// Puts the weekdays in a list of their own, or each in front of its day.
+fn with_weekdays(weekdays: [Int], days: [Int]) -> Text {
+  first = Date.from_day_number(days[0])
+  names = weekdays.map(any_weekday)
+  named = List.filled_by(days.size, i => "{names[i]} {Date.from_day_number(days[i]).day}")
+  match Sim.below(3) {
+    0 => "{any_list(names)}, {with_shared_month(days)}"
+    1 => "{with_shared_month(days)} ({any_list(names)})"
+    else => "{any_list(named)} {any_month(first)} {first.year}"
+  }
+}
+
+test "every day that shares a month is read, and no other number is taken for one" (any_day: u16) {
+  days = any_days_of_month(any_day)
+  lead = any_of("|On |उत्सव |माघ शुक्ल 1, |मिति फाल्गुन बदी 2, |7.05 pm, |Gate 2. ")
+  text = lead + with_shared_month(days) + any_of("|, 11 am| - 9 pm|, 25 rooms")
+  found = read_as(each(Content.date_line, Content.prose), in_any_digits(text))
+  expect found.dates.map(date => date.on_calendar())
+    == days.map(day => some(Date.from_day_number(day)))
+}
+
+test "days that share a month pass just if every weekday is right" (any_day: u16, slip: Slip) {
+  (days, content) = (any_days_of_month(any_day), each(Content.date_line, Content.prose))
+  expect passes(with_weekdays(days, days), content)
+
+  var wrong = copy days
+  wrong[Sim.below(days.size)] += slip
+  expect not passes(with_weekdays(wrong, days), content)
+}
+
 const spellings: List<(Int, Text)> = [
   (1, "one|first"), (2, "two|second"), (7, "seven|seventh"), (12, "twelve|twelfth"),
   (20, "twenty|twentieth"), (21, "twenty-one|twenty first"), (31, "thirty one|thirty-first"),
