@@ -76,9 +76,10 @@ Only tested: **reading the weekdays, dates and times out of the words,** in eith
 
 - **A weekday in wording** belongs to a date, before it or after, when nothing stands between them but commas, brackets, dashes, a part of the day, or a, the, on, दिन, दि., दि०, दिनांक or तदनुसार. Nor does a line break, a colon, a bar, "of", को or के part them, but a full stop does. Any other weekday is only compared with the other version.
   - Between two dates, it goes the way of the others in its list, or else to the nearer date.
-  - Two weekdays beside two days, as in "Thursday & Friday, 18 & 19 February 2027", pair off in order.
+  - Weekdays beside as many days, as in "Thursday & Friday, 18 & 19 February 2027", pair off in order. Beside more days, the first and the last do.
   - A short one, such as Wed or मंगल, counts only beside a date, and not in "to be wed on 19 February" or "१९ फरवरी – मंगल परिणय".
-- **A date line** with as many weekdays as dates pairs them off in order. Otherwise each weekday must be that of one of its dates, and a lone weekday beside a single date must be that date's. The 18 of "18, 19 & 20 February" is a date only if the line has three weekdays, and "18–20 February" is two dates.
+- **A date line** with as many weekdays as dates pairs them off in order. Otherwise each weekday must be that of one of its dates, and a lone weekday beside a single date must be that date's.
+- **Days that share a month** are each a date, as in "18, 19 & 20 February", "February 18 & 19" and "Thursday 18 & Friday 19 February". "18–20 February" is two dates. With only a comma before a single date, a number is a day just if it's the day before, so "Hall 2, 19 February" is one date. A number after शुक्ल, कृष्ण, सुदी or बदी is a tithi.
 - **"May",** outside a date line, never joins a number across a full stop. With a day in words, it's a date there only as "second of May", or when a year follows.
 - **Hindi parts of the day.** संध्या and सन्ध्या mean evening, unless the time gives another part of the day. दोप. and दोपहर बाद mean afternoon. दिन में and दिन के mean from 6:00 am to 5:59 pm. Any part of the day may be followed by में.
 - **A hyphen before the minutes.** In a time that gives its half of the day, an hour from 1 to 12, a hyphen, and then 00 or 13 to 59 is one time. "7-10 pm" is a range, and so is anything with a longer dash.

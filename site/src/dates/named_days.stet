@@ -1,5 +1,5 @@
 // Decides which date, if any, each weekday was given for.
-import ./reading { Part, WrittenDate }
+import ./reading { Part, WrittenDate, token_at }
 import ./tokens { Token }
 
 // Returns the date of each weekday that has one, by the weekday's place among the parts.
@@ -8,9 +8,13 @@ pub fn dates_named(parts: [Part]) -> Map<Int, WrittenDate> {
   for at in 0..parts.size {
     step = side_of_date(parts, at) else continue
     dates = dates_beside(parts, at, step)
-    if dates is [first, second] and partner(parts, at, -step) is some(other) {
-      named[min(at, other)] = first
-      named[max(at, other)] = second
+    weekdays = weekdays_from(parts, at, -step, dates.size)
+    if weekdays.size == dates.size {
+      for i, place in weekdays { named[place] = dates[i] }
+    } else if weekdays.size > 1 {
+      // "Thursday to Saturday, 18, 19 & 20 February" names the first day and the last.
+      named[weekdays[0]] = dates[0]
+      named[weekdays[weekdays.size - 1]] = dates[dates.size - 1]
     } else {
       named[at] = dates[if step == ahead { 0 } else { dates.size - 1 }]
     }
@@ -23,6 +27,16 @@ pub fn dates_named(parts: [Part]) -> Map<Int, WrittenDate> {
 pub fn has_own_date(parts: [Part], at: Int) -> Bool {
   [step] = sides_with_dates(parts, at) else return false
   dates_beside(parts, at, step).size == 1 and partner(parts, at, -step) is none
+}
+
+// The places of a list of weekdays that goes on from here, in the order of the text.
+fn weekdays_from(parts: [Part], at: Int, step: Int, most: Int) -> List<Int> {
+  var places: List<Int> = [at]
+  while places.size < most and partner(parts, places[places.size - 1], step) is some(next) {
+    places.push(next)
+  }
+
+  places.sorted()
 }
 
 // Finds the other weekday of "Thursday & Friday", unless it has a date of its own.
@@ -95,8 +109,6 @@ fn gap(parts: [Part], at: Int, step: Int) -> List<Token> {
   other = neighbour(parts, at, step)
   parts[min(at, other) + 1..max(at, other)].filter_map(part => part.as_token())
 }
-
-fn token_at(parts: [Part], at: Int) -> Token? { (try parts.get(at)).as_token() }
 
 fn dates_beside(parts: [Part], at: Int, step: Int) -> List<WrittenDate> {
   if parts.get(neighbour(parts, at, step)) is some(:dates(dates)) { dates } else { [] }

@@ -1,6 +1,7 @@
 // Finds all the weekdays, dates and times in a piece of wording.
 import time { Date }
 import ./calendar { Weekday }
+import ./listed_days
 import ./named_days
 import ./times { WrittenTime }
 import ./tokens { Token, Tokens, tokens_of }
@@ -17,8 +18,10 @@ pub data Reading {
   other_numbers: List<Text> = [],
 }
 
-// A date or a time, or both ends of a range of them, or a token that's in neither.
+// A date or a time, or a list or range of them, or a token that's in neither.
 pub type Part = dates(List<WrittenDate>) | times(List<WrittenTime>) | token(Token)
+
+pub fn token_at(parts: [Part], at: Int) -> Token? { (try parts.get(at)).as_token() }
 
 pub fn Part.as_token(self) -> Token? {
   if self is :token(token) { token } else { none }
@@ -47,7 +50,7 @@ pub fn read_date_line(text: Str) -> Reading {
     else => token
   })
 
-  parts = with_listed_days(parts_of(spelled_out))
+  parts = parts_of(spelled_out)
   var named = named_days.dates_named(parts)
   named.retain((at, _) => named_days.has_own_date(parts, at))
   var reading = read_parts(parts, named)
@@ -57,21 +60,6 @@ pub fn read_date_line(text: Str) -> Reading {
   }
 
   reading
-}
-
-// The 18 of "18, 19 & 20 February" could be a tithi, so it's a day only if it has a weekday.
-fn with_listed_days(take parts: List<Part>) -> List<Part> {
-  found = read_parts(parts, Map())
-  spare = found.weekdays.size - found.dates.size
-  start = parts.find_where(part => part is :dates(_)) else return parts
-  :dates([next, _]) = copy parts[start] else return parts
-  for at in reverse start - spare..start {
-    some(:token(token)) = parts.get(at) else break
-    day = day_of(token) else break
-    parts[at] = :dates([WrittenDate { ..next, day }])
-  }
-
-  parts
 }
 
 // An address has no days in it, since Friday Market and 15 August Road are places.
@@ -126,7 +114,7 @@ fn parts_of(tokens: Tokens) -> List<Part> {
     at += size
   }
 
-  parts
+  listed_days.with_days_before(parts)
 }
 
 // Returns whatever begins there, and how many tokens that takes.
@@ -157,21 +145,38 @@ fn dates_at(tokens: Tokens, at: Int) -> (List<WrittenDate>, Int)? {
   (dates, size)
 }
 
-// Reads a date, or both of those in "18–20 February".
+// Reads a date, or all of those in "18–20 February" or "February 18, 19 & 20".
 fn first_dates(tokens: [Token]) -> (List<WrittenDate>, Int)? {
-  if first_date(tokens) is some((date, size)) { return ([date], size) }
+  if month_first_dates(tokens) is some(found) { return found }
+  if first_date(tokens) is some((date, size)) {
+    // The 2 of "Gate 2, February 19, 2027" isn't the day.
+    is_stray = date.year is none
+      and month_first_dates(tokens[1..]) is some((dates, _))
+      and dates[0].year is not none
+    return if is_stray { none } else { ([date], size) }
+  }
+
   [day, dash, _, month, ..] = tokens else return none
   if not dash.is_dash() or month.month_number() is none { return none }
   (end, size) = try first_date(tokens[2..])
   ([WrittenDate { ..end, day: try day_of(day) }, end], 2 + size)
 }
 
+fn month_first_dates(tokens: [Token]) -> (List<WrittenDate>, Int)? {
+  [name, number, ..] = tokens else return none
+  (month, first_day) = (try name.month_number(), try day_of(number))
+  (later_days, size) = listed_days.days_after(first_day, tokens[2..])
+  year = first_year(tokens[2 + size..])
+  dates = ([first_day] + later_days).map(day => WrittenDate { day, month, year: year?.0 })
+  (dates, 2 + size + (year?.1 else 0))
+}
+
 fn first_date(tokens: [Token]) -> (WrittenDate, Int)? {
   match tokens {
     [day, month, ..] if month.month_number() is some(number) =>
       worded_date(day, number, tokens[2..])
-    [month, day, ..] if month.month_number() is some(number) =>
-      worded_date(day, number, tokens[2..])
+    // "18-19-20 February" is three days.
+    [a, _, b, _, c, month, ..] if month.month_number() is not none and are_in_a_row(a, b, c) => none
     [:digits(a), :joint(mark), :digits(b), :joint(next), :digits(c), ..]
         if (mark, next) is ('.', '.') | ('/', '/') | ('-' | '–', '-' | '–') => {
       (try numeric_date(a, b, c), 5)
@@ -180,18 +185,22 @@ fn first_date(tokens: [Token]) -> (WrittenDate, Int)? {
   }
 }
 
+fn are_in_a_row(first: Token, second: Token, third: Token) -> Bool {
+  day_of(first) is some(day) and day_of(second) == day + 1 and day_of(third) == day + 2
+}
+
 fn worded_date(day: Token, month: Int, rest: [Token]) -> (WrittenDate, Int)? {
   year = first_year(rest)
   (WrittenDate { day: try day_of(day), month, year: year?.0 }, 2 + (year?.1 else 0))
 }
 
 // A day such as 32 is kept, so that it's reported and not passed over.
-fn day_of(token: Token) -> Int? {
+pub fn day_of(token: Token) -> Int? {
   number = try token.number()
   if number < 100 { number } else { none }
 }
 
-fn first_year(tokens: [Token]) -> (Int, Int)? {
+pub fn first_year(tokens: [Token]) -> (Int, Int)? {
   match tokens {
     [:digits(digits), ..] if digits.size == 4 => (try digits.to_int(), 1)
     [:spelled(20), :spelled(rest), ..] if 10 <= rest < 100 => (2000 + rest, 2)

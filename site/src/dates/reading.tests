@@ -141,11 +141,22 @@ test "a lone weekday between two dates belongs to the nearer" {
   expect read_prose(text).named_days == [(:friday, nineteenth)]
 }
 
-test "a number before two days is a third only if it has a weekday" {
+test "a number before two days is a third, unless it's a tithi or a label" {
+  expect read_prose("Hall 2, 18 & 19 February").dates.size == 2
   expect read_date_line("गुरुवार व शुक्रवार, माघ शुक्ल १३, १८ व १९ फ़रवरी २०२७").dates.size == 2
   expect read_date_line("Wed, Thu & Fri, 17, 18 & 19 February 2027").dates.map(date => date.day)
     == [17, 18, 19]
 }
+
+test "a number beside one date is a day only if it's plainly one" {
+  expect read_prose(each("18, 19 February", "18/19 February", "February 18/19")).dates.size == 2
+  text = each("Hall 2, 19 February", "7.18, 19 February", "February 19, 25 rooms", "Feb 19 - 21.30")
+  expect read_prose(text).dates == [WrittenDate { ..nineteenth, year: none }]
+  expect read_prose("Gate 2, February 19, 2027").dates == [nineteenth]
+}
+
+expect read_prose("Thursday to Saturday, 17, 18 & 19 February 2027").named_days
+  == [(:thursday, WrittenDate { ..nineteenth, day: 17 }), (:saturday, nineteenth)]
 
 expect read_prose("Thu & Fri, 18 & 19 February 2027").named_days
   == [(:thursday, WrittenDate { ..nineteenth, day: 18 }), (:friday, nineteenth)]

@@ -21,6 +21,7 @@ pub type Token =
   | during(Period)  // A period that often has no time with it, such as "दिन में".
   | suffix(Period)  // A period that makes a time of the number before it, as "pm" does.
   | fraction(Int)   // Minutes to add to the hour that follows, as in "half past" or पौने.
+  | tithi           // A word such as शुक्ल, after which a number is a day of the lunar month.
   | oclock
   | and_minutes
   | to

@@ -95,6 +95,7 @@ const other_words: List<(Text, Token)> = [
   ("सवा", :fraction(15)),
   ("साढे", :fraction(30)),
   ("पौने", :fraction(-15)),
+  ("शुक्ल शुक्ला कृष्ण कृष्णा पक्ष सुदी सुदि बदी बदि वदी वदि तिथि shukla krishna paksha sudi badi", :tithi),
   ("to till until and से व एवं और", :to),
   ("the of st nd rd th दिनांक सन् को के काल", :filler),
   ("दि तदनुसार", :link),
