@@ -177,3 +177,19 @@ test "correct days that share a month can be approved" {
   )
   expect remarks_after(:date, english, hindi) == []
 }
+
+test "minutes that stand apart from their hour are still its minutes" {
+  expect advice.agreed_facts(both("7: 15 pm", "सायं ७: १५ बजे"), :time_line) == "7:15 pm"
+  expect remarks_after(:time, "7 pm", each("सायं ७ बजे ३० मिनट", "साड़े सात बजे सायं"))
+    == List.filled(2, "Time: The times differ: 7:00 pm in English, but 7:30 pm in Hindi.")
+}
+
+test "a correct time with minutes can be approved" {
+  (english, hindi) = each(
+    ("7.30 am", "७ बजकर ३० मिनट प्रातः"),
+    ("20 past 7 pm", "सायं ७ बज कर २० मिनट"),
+    ("7.30 pm", "संध्या ७-३० पधारें"),
+    ("Evening 7-30. May you be with us", "सायं ७:३० बजे"),
+  )
+  expect remarks_after(:time, english, hindi) == []
+}
