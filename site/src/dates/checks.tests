@@ -273,6 +273,34 @@ test "English times and ranges are read as they were meant" (from: Minute, lengt
   expect read_as(:time_line, text) == Reading { times: [:exact(from), :exact(to)] }
 }
 
+test "minutes are never dropped, or taken for the hour" (minute: Minute) {
+  (hour, minutes) = ((minute / 60 + 11) % 12 + 1, minute % 60)
+  (part, half) =
+    (any_part_of_day(minute / 60), if minute < calendar.half_day { "am" } else { "pm" })
+  hindi = "{hour} {any_of("बजे|बजकर|बज कर|बजके|बज के")} {minutes} मिनट"
+  var ways: List<Text> = [
+    "{part} {hindi}",
+    "{hindi} {any_of("|पर ")}{part}",
+    "{minutes} {any_of("|minutes ")}past {hour} {half}",
+  ]
+  if minutes is 0 | 13..=59 {
+    apart = "{hour}{any_of(" |: | :|. ")}{minutes.zero_pad(2)}"
+    joined = "{hour}-{minutes.zero_pad(2)}"
+    ways += [
+      "{apart} {half}",
+      "{part} {apart} बजे",
+      "{part} {joined}{any_of(" पधारें|. May you come")}",
+    ]
+  }
+
+  for way in ways { expect times_in(way) == [:exact(minute)] }
+}
+
+test "a label's number isn't the hour of the time after it" (minute: Minute) {
+  text = "Day {1 + Sim.below(12)}{any_of(": |. |, ")}{any_english_time(minute)}"
+  expect times_in(text) == [:exact(minute)]
+}
+
 test "a hyphen between two hours is a range" {
   for from in 1..=11 {
     for to in from + 1..=11 {
