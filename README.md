@@ -83,6 +83,7 @@ Only tested: **reading the weekdays, dates and times out of the words,** in eith
 - **"May",** outside a date line, never joins a number across a full stop. With a day in words, it's a date there only as "second of May", or when a year follows.
 - **Hindi parts of the day.** संध्या and सन्ध्या mean evening, unless the time gives another part of the day. दोप. and दोपहर बाद mean afternoon. दिन में and दिन के mean from 6:00 am to 5:59 pm. Any part of the day may be followed by में.
 - **A hyphen before the minutes.** In a time that gives its half of the day, an hour from 1 to 12, a hyphen, and then 00 or 13 to 59 is one time. "7-10 pm" is a range, and so is anything with a longer dash.
+- **Minutes that stand apart.** The same minutes may follow a space, as in "7: 15 pm". But "7: 10 pm" is read as 10 pm, since it looks like "Day 7: 10 pm". "20 past 7" and "७ बजे ३० मिनट" are read too.
 
 ## Where the brief was silent
 

@@ -66,7 +66,7 @@ pub fn read_date_line(text: Str) -> Reading {
 pub fn read_address(text: Str) -> Reading {
   written = tokens_of(text)
   kept = List.filled_by(written.all.size, at => match written.all[at] {
-    :joint('-') if at > 0 and could_be_time(written.all[at - 1..]) => written.all[at]
+    :joint('-') if at > 0 and could_be_time(written.all, at - 1) => written.all[at]
     :weekday(_) | :month(_) | :may | :of_may | :joint('/' | '-' | '–') => Token.other
     else => written.all[at]
   })
@@ -75,9 +75,10 @@ pub fn read_address(text: Str) -> Reading {
 }
 
 // "7-30, Morning Glory Lane" is a house.
-fn could_be_time(tokens: [Token]) -> Bool {
-  times.has_hyphened_minutes(tokens)
-    and tokens[3..] is not [:word, ..] | [:period(_) | :during(_), :word, ..]
+fn could_be_time(tokens: [Token], at: Int) -> Bool {
+  if not times.has_hyphened_minutes(tokens[at..]) { return false }
+  tokens.get(at - 1) is some(:period(_) | :during(_))
+    or tokens[at + 3..] is not [:word, ..] | [:period(_) | :during(_), :word, ..]
 }
 
 fn read_tokens(tokens: Tokens) -> Reading {

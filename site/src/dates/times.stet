@@ -61,7 +61,7 @@ fn first_phrase(tokens: [Token], is_settled: Bool = false) -> Phrase? {
 
   // "Evening 7.30" is a time, but "one evening" isn't, and nor is "दिन में दो-तीन बार".
   is_count = tokens[0] is :during(_)
-    and not tokens[..phrase.size].has(:joint('.'))
+    and not tokens[..phrase.size].any(token => token is :joint('.' | '-'))
     and tokens[phrase.size..] is [:word, ..]
   if dial.size > 1 and phrase.period is not none and not is_count { phrase.is_sure = true }
   phrase
@@ -79,6 +79,12 @@ fn first_dial(tokens: [Token]) -> Phrase? {
 
   hour = try (try tokens.first()).number()
   match tokens {
+    [_, :oclock | :and_minutes, minute, :minutes, ..] if minute.number() is some(number) => Phrase {
+      hour,
+      minute: number,
+      is_sure: true,
+      size: 4,
+    }
     [_, :joint(':') | :and_minutes, minute, ..] => Phrase {
       hour,
       minute: try minute.number(),
@@ -98,6 +104,13 @@ fn first_dial(tokens: [Token]) -> Phrase? {
       minute: try minute.to_int(),
       size: 3,
     }
+    // A mark with a space beside it, as in "7: 15 pm", isn't a token.
+    [:digits(first), :digits(minute), :oclock | :suffix(_), ..]
+      if are_hour_and_minutes(first, minute) => Phrase {
+        hour,
+        minute: try minute.to_int(),
+        size: 2,
+      }
     [:spelled(_), :spelled(minute), ..] => Phrase { hour, minute, size: 2 }
     else => Phrase { hour, size: 1 }
   }
@@ -115,10 +128,12 @@ pub fn has_hyphened_minutes(tokens: [Token]) -> Bool {
     else => false
   }
 
-  hour.to_int() is some(1..=12)
-    and minute.size == 2
-    and minute.to_int() is some(0 | 13..=59)
-    and not begins_something_else
+  are_hour_and_minutes(hour, minute) and not begins_something_else
+}
+
+// Whether the second number can only be minutes, and not another hour of a twelve-hour clock.
+fn are_hour_and_minutes(hour: Str, minute: Str) -> Bool {
+  hour.to_int() is some(1..=12) and minute.size == 2 and minute.to_int() is some(0 | 13..=59)
 }
 
 // Takes in the words after the number, such as "o'clock in the evening".
@@ -165,7 +180,8 @@ fn is_needed_by_next_time(tokens: [Token]) -> Bool {
 
 // Whether this could be part of "साढ़े सात से ९:३० बजे".
 fn is_in_dials(token: Token) -> Bool {
-  token is :digits(_) | :spelled(_) | :joint(_) | :fraction(_) | :and_minutes | :oclock | :to
+  token is :digits(_) | :spelled(_) | :joint(_) | :fraction(_) | :oclock | :to
+    or token is :and_minutes | :minutes
 }
 
 fn Phrase.time(self) -> WrittenTime {

@@ -101,3 +101,7 @@ test "only 00 and 13 to 59 are minutes, and only after a hyphen" {
 }
 
 expect times_in(each("सायं ७-३० से १०-१५ बजे", "सायं ७-३० - १०-१५ बजे")) == "7:30 pm, 10:15 pm"
+
+expect times_in(each("सायं ७ बजे, ३० मिनट की आरती", "सायं ७ बजे ३० दीप")) == "7:00 pm"
+expect times_in("सायं ७ बजकर ३० मिनट से ९ बजे") == "7:30 pm, 9:00 pm"
+expect times_in(each("70 past 7 pm", "सायं ७ बजे ७० मिनट")) == "an impossible time"

@@ -24,6 +24,7 @@ pub type Token =
   | tithi           // A word such as शुक्ल, after which a number is a day of the lunar month.
   | oclock
   | and_minutes
+  | minutes
   | to
   | filler
   | link        // It may stand between a weekday and its date, as a bracket does.
@@ -47,7 +48,7 @@ const phrases: List<(Text, Text)> = [
 ]
 
 pub fn tokens_of(text: Str) -> Tokens {
-  (words, word_stops) = split_words(fold(text))
+  (words, word_stops, commas) = split_words(fold(text))
   var tokens = List<Token>(), stops = Set<Int>(), at = 0
   while at < words.size {
     (token, size) = first_token(words[at..])
@@ -55,7 +56,12 @@ pub fn tokens_of(text: Str) -> Tokens {
       if word_stops.has(taken) { _ = stops.add(tokens.size) }
     }
 
+    mark = if word_stops.has(at) { '.' } else if commas.has(at) { ',' } else { ' ' }
     at += size
+    if mark != ' ' and starts_afresh(tokens.last(), mark, token, words[at..]) {
+      tokens.push(:other)
+    }
+
     if words[at - 1] == "में"
         and size == 1
         and tokens.last() is some(:period(period) | :during(period)) {
@@ -70,6 +76,18 @@ pub fn tokens_of(text: Str) -> Tokens {
 
 pub fn Tokens.map(self, change: fn(Token) -> Token) -> Tokens {
   Tokens { all: @all.map(change), stops: @stops }
+}
+
+// A time is read across most commas and full stops, but not one that begins another subject.
+fn starts_afresh(before: Token?, mark: Char, token: Token, after: [Text]) -> Bool {
+  next = after.first().map(word => meaning_of(word))
+  match (before, token) {
+    // "सायं ७ बजे, ३० मिनट की आरती"
+    (some(:oclock), :digits(_) | :spelled(_)) => next == :minutes
+    // "Evening 7-30. May you be with us"
+    (some(:digits(_)), :may) => mark == '.' and next is not some(:digits(_))
+    else => false
+  }
 }
 
 // The dashes of "Friday – 19-Feb-2027" and "सायं - ७ बजे" don't mark a range.
@@ -133,11 +151,11 @@ fn kind_of(character: Char) -> Kind {
   if unicode.is_word_char(character) { :letter } else { :mark }
 }
 
-// Gives each run of digits, each run of letters and each mark that matters, and the places of those
-// that follow a full stop.
-fn split_words(text: Str) -> (List<Text>, Set<Int>) {
+// Gives each run of digits, each run of letters and each mark that matters, and then the places of
+// those that follow a full stop, and of those that follow a comma.
+fn split_words(text: Str) -> (List<Text>, Set<Int>, Set<Int>) {
   characters = text.chars.list()
-  var words = List<Text>(), stops = Set<Int>()
+  var words = List<Text>(), stops = Set<Int>(), commas = Set<Int>()
   for at, character in characters {
     (before, after) = (characters.get(at - 1) else ' ', characters.get(at + 1) else ' ')
     if kind_of(character) != :mark and kind_of(character) == kind_of(before) {
@@ -153,12 +171,14 @@ fn split_words(text: Str) -> (List<Text>, Set<Int>) {
       }
     } else if character == '-' and kind_of(before) == :letter and kind_of(after) == :letter {
       continue
-    } else if character is not ' ' | ',' | '(' | ')' | '|' | '·' | '•' {
+    } else if character == ',' {
+      _ = commas.add(words.size)
+    } else if character is not ' ' | '(' | ')' | '|' | '·' | '•' {
       words.push("{character}")
     }
   }
 
-  (words, stops)
+  (words, stops, commas)
 }
 
 fn is_abbreviation(word: Str) -> Bool {
@@ -179,6 +199,12 @@ fn first_token(words: [Text]) -> (Token, Int) {
     ["दिन", word, ..] if meaning_of(word) is :weekday(_) | :short_weekday(_) =>
       (meaning_of(word), 2)
     ["of", "may", ..] if words[2..] is not ["'" | "’", "s", ..] => (:of_may, 2)
+    ["बज", "कर" | "के", ..] => (:and_minutes, 2)
+    ["मिनट", "पर", ..] => (:minutes, 2)
+    [minutes, "past", hour, ..] if minutes.to_int() is some(offset) and is_number(hour) =>
+      (:fraction(offset), 2)
+    [minutes, "minutes", "past", hour, ..]
+      if minutes.to_int() is some(offset) and is_number(hour) => (:fraction(offset), 3)
     ["half", "past" | "after", ..] => (:fraction(30), 2)
     ["quarter", "past" | "after", ..] => (:fraction(15), 2)
     ["quarter", "to", ..] => (:fraction(-15), 2)
@@ -192,6 +218,8 @@ fn first_token(words: [Text]) -> (Token, Int) {
     }
   }
 }
+
+fn is_number(word: Str) -> Bool { meaning_of(word).number() is not none }
 
 fn meaning_of(word: Str) -> Token {
   match word {

@@ -91,9 +91,10 @@ const other_words: List<(Text, Token)> = [
   ("संध्या सन्ध्या", :during(:sandhya)),
   ("night रात रात्रि रात्री मध्यरात्रि", :period(:night)),
   ("oclock hrs बजे", :oclock),
-  ("बजकर", :and_minutes),
+  ("बजकर बजके", :and_minutes),
+  ("मिनट", :minutes),
   ("सवा", :fraction(15)),
-  ("साढे", :fraction(30)),
+  ("साढे साडे", :fraction(30)),
   ("पौने", :fraction(-15)),
   ("शुक्ल शुक्ला कृष्ण कृष्णा पक्ष सुदी सुदि बदी बदि वदी वदि तिथि shukla krishna paksha sudi badi", :tithi),
   ("to till until and से व एवं और", :to),
