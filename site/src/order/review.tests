@@ -193,3 +193,9 @@ test "a correct time with minutes can be approved" {
   )
   expect remarks_after(:time, english, hindi) == []
 }
+
+test "the night of a dinner isn't the half of the day for the time before it" {
+  expect remarks_after(:time, "5 pm, dinner follows", "संध्या ५ बजे, रात्रि भोज") == []
+  expect remarks_after(:note, "Dinner at 8 o'clock. Morning tea follows", "भोज ८ बजे. प्रातः चाय")
+    .has("Wording: The English doesn't say whether 8:00 is morning or evening, as 7:30 pm does.")
+}
