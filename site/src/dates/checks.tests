@@ -296,6 +296,19 @@ test "minutes are never dropped, or taken for the hour" (minute: Minute) {
   for way in ways { expect times_in(way) == [:exact(minute)] }
 }
 
+test "the next phrase's part of the day changes no time" (from: Minute, to: Minute) {
+  time = match Sim.below(4) {
+    0 => any_hindi_time(from, is_part_first: true)
+    1 => "{any_hindi_time(from, is_part_first: true)} से {any_dial(to)} बजे"
+    2 => "{any_dial(from)} {any_of("बजे|o'clock")}"
+    else => calendar.write_dial(from)
+  }
+
+  part = any_of("{any_part_of_day(Sim.below(24))}|morning|evening|night")
+  text = "{time}{any_of(", |. |,")}{part} {any_of("भोज|tea")}"
+  expect read_as(:time_line, text).times == read_as(:time_line, time).times
+}
+
 test "a label's number isn't the hour of the time after it" (minute: Minute) {
   text = "Day {1 + Sim.below(12)}{any_of(": |. |, ")}{any_english_time(minute)}"
   expect times_in(text) == [:exact(minute)]
