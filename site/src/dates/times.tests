@@ -105,3 +105,5 @@ expect times_in(each("सायं ७-३० से १०-१५ बजे", "
 expect times_in(each("सायं ७ बजे, ३० मिनट की आरती", "सायं ७ बजे ३० दीप")) == "7:00 pm"
 expect times_in("सायं ७ बजकर ३० मिनट से ९ बजे") == "7:30 pm, 9:00 pm"
 expect times_in(each("70 past 7 pm", "सायं ७ बजे ७० मिनट")) == "an impossible time"
+
+expect times_in(each("७ बजे, सायं", "७ बजे, शाम में", "7 o'clock, evening onwards")) == "7:00 pm"

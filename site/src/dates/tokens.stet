@@ -80,14 +80,21 @@ pub fn Tokens.map(self, change: fn(Token) -> Token) -> Tokens {
 
 // A time is read across most commas and full stops, but not one that begins another subject.
 fn starts_afresh(before: Token?, mark: Char, token: Token, after: [Text]) -> Bool {
-  next = after.first().map(word => meaning_of(word))
   match (before, token) {
     // "सायं ७ बजे, ३० मिनट की आरती"
-    (some(:oclock), :digits(_) | :spelled(_)) => next == :minutes
+    (some(:oclock), :digits(_) | :spelled(_)) => next_token(after) == :minutes
+    // "संध्या ५ बजे, रात्रि भोज"
+    (some(:digits(_) | :spelled(_) | :oclock | :minutes), :period(_) | :during(_)) =>
+      next_token(after) == :word
     // "Evening 7-30. May you be with us"
-    (some(:digits(_)), :may) => mark == '.' and next is not some(:digits(_))
+    (some(:digits(_)), :may) => mark == '.' and next_token(after) is not some(:digits(_))
     else => false
   }
+}
+
+// Looks past the words that a part of the day may end with.
+fn next_token(words: [Text]) -> Token? {
+  first_token(words[try words.find_where(word => word is not "में" | "काल")..]).0
 }
 
 // The dashes of "Friday – 19-Feb-2027" and "सायं - ७ बजे" don't mark a range.
