@@ -12,6 +12,7 @@ fn remarks_after(role: Role, english: Str, hindi: Str) -> List<Text> {
     :closing => wedding.wording.closing = text
     :date => wedding.events[0].date = text
     :time => wedding.events[0].time = text
+    :venue => wedding.events[0].venue = text
     :note => wedding.events[0].note = text
     else => panic("no test types this line")
   }
@@ -198,4 +199,12 @@ test "the night of a dinner isn't the half of the day for the time before it" {
   expect remarks_after(:time, "5 pm, dinner follows", "संध्या ५ बजे, रात्रि भोज") == []
   expect remarks_after(:note, "Dinner at 8 o'clock. Morning tea follows", "भोज ८ बजे. प्रातः चाय")
     .has("Wording: The English doesn't say whether 8:00 is morning or evening, as 7:30 pm does.")
+}
+
+test "a street's initials aren't a.m. or p.m." {
+  (english, hindi) = each(
+    ("12A, M.G. Road, Jaipur", "१२ए, एम.जी. रोड, जयपुर"),
+    ("14 P.M. Road, Fort", "१४ पी.एम. रोड, फोर्ट"),
+  )
+  expect remarks_after(:venue, english, hindi) == []
 }
