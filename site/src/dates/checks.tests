@@ -309,6 +309,16 @@ test "the next phrase's part of the day changes no time" (from: Minute, to: Minu
   expect read_as(:time_line, text).times == read_as(:time_line, time).times
 }
 
+test "an address gives just the time that's written in it" (house: u8, minute: Minute) {
+  street =
+    any_of("M.G. Road|M.I. Road|M G Marg|M.B.S. Nagar|M Block|P.M. Road|A.M. Street|Mall Road")
+  address =
+    any_of("{house}{any_of("|A|-A| A|P|/A")}{any_of(", | ")}{street}|{house}, A.M. Jain Hall")
+  expect times_in(address) == []
+  text = "{address}, from {any_english_time(minute)}{any_of("| A bus will wait| I hope| Gate B")}"
+  expect times_in(text) == [:exact(minute)]
+}
+
 test "a label's number isn't the hour of the time after it" (minute: Minute) {
   text = "Day {1 + Sim.below(12)}{any_of(": |. |, ")}{any_english_time(minute)}"
   expect times_in(text) == [:exact(minute)]
