@@ -315,7 +315,7 @@ test "an address gives just the time that's written in it" (house: u8, minute: M
   address =
     any_of("{house}{any_of("|A|-A| A|P|/A")}{any_of(", | ")}{street}|{house}, A.M. Jain Hall")
   expect times_in(address) == []
-  text = "{address}, from {any_english_time(minute)}{any_of("| A bus will wait| I hope| Gate B")}"
+  text = "{address}, from {any_english_time(minute)}{any_of("| A bus will wait| I hope|, Block B|, {street}")}"
   expect times_in(text) == [:exact(minute)]
 }
 

@@ -48,15 +48,16 @@ const phrases: List<(Text, Text)> = [
 ]
 
 pub fn tokens_of(text: Str) -> Tokens {
-  (words, word_stops, commas) = split_words(fold(text))
+  split = split_words(fold(text))
+  words = split.all
   var tokens = List<Token>(), stops = Set<Int>(), at = 0
   while at < words.size {
-    (token, size) = first_token(words[at..])
+    (token, size) = if split.are_initials(at) { (Token.word, 2) } else { first_token(words[at..]) }
     for taken in at..at + size {
-      if word_stops.has(taken) { _ = stops.add(tokens.size) }
+      if split.stops.has(taken) { _ = stops.add(tokens.size) }
     }
 
-    mark = if word_stops.has(at) { '.' } else if commas.has(at) { ',' } else { ' ' }
+    mark = if split.stops.has(at) { '.' } else if split.commas.has(at) { ',' } else { ' ' }
     at += size
     if mark != ' ' and starts_afresh(tokens.last(), mark, token, words[at..]) {
       tokens.push(:other)
@@ -86,6 +87,8 @@ fn starts_afresh(before: Token?, mark: Char, token: Token, after: [Text]) -> Boo
     // "संध्या ५ बजे, रात्रि भोज"
     (some(:digits(_) | :spelled(_) | :oclock | :minutes), :period(_) | :during(_)) =>
       next_token(after) == :word
+    // "5, A.M. Jain Hall"
+    (some(:digits(_)), :suffix(:am | :pm)) => mark == ','
     // "Evening 7-30. May you be with us"
     (some(:digits(_)), :may) => mark == '.' and next_token(after) is not some(:digits(_))
     else => false
@@ -158,9 +161,11 @@ fn kind_of(character: Char) -> Kind {
   if unicode.is_word_char(character) { :letter } else { :mark }
 }
 
-// Gives each run of digits, each run of letters and each mark that matters, and then the places of
-// those that follow a full stop, and of those that follow a comma.
-fn split_words(text: Str) -> (List<Text>, Set<Int>, Set<Int>) {
+// Each run of digits, each run of letters and each mark that matters, with the places of those that
+// follow a full stop or a comma.
+data Words { all: List<Text>, stops: Set<Int>, commas: Set<Int> }
+
+fn split_words(text: Str) -> Words {
   characters = text.chars.list()
   var words = List<Text>(), stops = Set<Int>(), commas = Set<Int>()
   for at, character in characters {
@@ -185,7 +190,15 @@ fn split_words(text: Str) -> (List<Text>, Set<Int>, Set<Int>) {
     }
   }
 
-  (words, stops, commas)
+  Words { all: words, stops, commas }
+}
+
+// Whether these two letters are part of an address, as in "12A, M.G. Road" or "14 P.M. Road".
+fn Words.are_initials(self, at: Int) -> Bool {
+  ["a" | "p", "m", next, ..] = @all[at..] else return false
+  if @commas.has(at + 2) { return false }
+  is_letter = next.size == 1 and next[0] is 'a'..='z'
+  vocabulary.streets.has(next) or (is_letter and not @stops.has(at + 1))
 }
 
 fn is_abbreviation(word: Str) -> Bool {

@@ -110,6 +110,10 @@ pub const abbreviations: List<Text> = [
   "दिनांक", "दोप",
 ]
 
+pub const streets: List<Text> = [
+  "road", "rd", "marg", "street", "lane", "block", "nagar", "colony", "chowk", "layout",
+]
+
 pub const meanings: Map<Text, Token> = collect_meanings()
 
 fn collect_meanings() -> Map<Text, Token> {
