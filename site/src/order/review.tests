@@ -208,3 +208,9 @@ test "a street's initials aren't a.m. or p.m." {
   )
   expect remarks_after(:venue, english, hindi) == []
 }
+
+test "a wrong weekday is caught in the forms that Hindi cards use" {
+  date = "{each("रविवासरे", "रवीवार", "रवि वार")}, १९ फरवरी २०२७"
+  expect remarks_after(:note, "19 February 2027", date)
+    .has("Wording: The Hindi says Sunday, but 19 February 2027 is a Friday.")
+}
