@@ -18,8 +18,13 @@ fn any_of(choices: Str) -> Text { sim.one_of(choices.split('|').list()) }
 // Days are counted from 1 January 1970, which was a Thursday.
 fn any_weekday(day: Int) -> Text {
   weekday = Weekday.all[(day + 3) % 7]
-  any_of("{weekday.english}|{weekday.hindi}")
+  stem = any_of(hindi_stems[Int(weekday)])
+  any_of("{weekday.english}|{weekday.hindi}|{stem}{any_of("वार| वार|वासर|वासरे")}")
 }
+
+const hindi_stems: [Str; 7] = [
+  "सोम", "मंगल", "बुध|बुद्ध", "गुरु|गुरू|बृहस्पति|वृहस्पति|ब्रहस्पति|वीर", "शुक्र", "शनि|शनी|शनिचर", "रवि|रवी|इत",
+]
 
 fn any_month(date: Date) -> Text {
   any_of("{time.month_names[date.month - 1]}|{calendar.hindi_months[date.month - 1]}")
