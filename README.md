@@ -77,6 +77,7 @@ Only tested: **reading the weekdays, dates and times out of the words,** in eith
 - **A weekday in wording** belongs to a date, before it or after, when nothing stands between them but commas, brackets, dashes, a part of the day, or a, the, on, दिन, दि., दि०, दिनांक or तदनुसार. Nor does a line break, a colon, a bar, "of", को or के part them, but a full stop does. Any other weekday is only compared with the other version.
   - Between two dates, it goes the way of the others in its list, or else to the nearer date.
   - Weekdays beside as many days, as in "Thursday & Friday, 18 & 19 February 2027", pair off in order. Beside more days, the first and the last do.
+  - In Hindi it may end in वार, वासर or वासरे. A misspelling that the page doesn't know, such as "Thrusday", isn't read as a weekday.
   - A short one, such as Wed or मंगल, counts only beside a date, and not in "to be wed on 19 February" or "१९ फरवरी – मंगल परिणय".
 - **A date line** with as many weekdays as dates pairs them off in order. Otherwise each weekday must be that of one of its dates, and a lone weekday beside a single date must be that date's.
 - **Days that share a month** are each a date, as in "18, 19 & 20 February", "February 18 & 19" and "Thursday 18 & Friday 19 February". "18–20 February" is two dates. With only a comma before a single date, a number is a day just if it's the day before, so "Hall 2, 19 February" is one date. A number after शुक्ल, कृष्ण, सुदी or बदी is a tithi.

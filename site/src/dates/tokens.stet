@@ -216,6 +216,8 @@ fn first_token(words: [Text]) -> (Token, Int) {
     ["दिन", "में" | "के", ..] => (:during(:daytime), 2)
     // दिन is part of the weekday in "दिन मंगल", but not in "के दिन मंगल परिणय".
     ["के", "दिन", word, ..] if meaning_of(word) is :short_weekday(_) => (:loose_link, 2)
+    [stem, "वार", ..] if meaning_of("{stem}वार") is :weekday(day) => (:weekday(day), 2)
+    ["दिन", stem, "वार", ..] if meaning_of("{stem}वार") is :weekday(day) => (:weekday(day), 3)
     ["दिन", word, ..] if meaning_of(word) is :weekday(_) | :short_weekday(_) =>
       (meaning_of(word), 2)
     ["of", "may", ..] if words[2..] is not ["'" | "’", "s", ..] => (:of_may, 2)

@@ -3,15 +3,18 @@
 import ./calendar { Weekday }
 import ./tokens { Token }
 
-const weekdays: [Str; 7] = [
-  "monday सोमवार",
-  "tuesday मंगलवार",
-  "wednesday बुधवार",
-  "thursday गुरुवार गुरूवार बृहस्पतिवार वीरवार",
-  "friday शुक्रवार",
-  "saturday शनिवार",
-  "sunday रविवार इतवार",
+// A Hindi weekday is one of these, and then one of the endings.
+const weekday_stems: [Str; 7] = [
+  "सोम",
+  "मंगल",
+  "बुध बुद्ध",
+  "गुरु गुरू बृहस्पति वृहस्पति ब्रहस्पति वीर",
+  "शुक्र",
+  "शनि शनी शनिचर",
+  "रवि रवी इत",
 ]
+
+const weekday_endings = "वार वासर वासरे"
 
 const short_weekdays: [Str; 7] = [
   "mon सोम",
@@ -118,7 +121,13 @@ pub const meanings: Map<Text, Token> = collect_meanings()
 
 fn collect_meanings() -> Map<Text, Token> {
   var found = Map<Text, Token>()
-  for i, words in weekdays { define(edit found, words, :weekday(Weekday.all[i])) }
+  for i, weekday in Weekday.all {
+    found[weekday.name] = :weekday(weekday)
+    for stem in weekday_stems[i].words() {
+      for ending in weekday_endings.words() { found["{stem}{ending}"] = :weekday(weekday) }
+    }
+  }
+
   for i, words in short_weekdays { define(edit found, words, :short_weekday(Weekday.all[i])) }
   for i, words in months { define(edit found, words, :month(i + 1)) }
   for i, words in numbers.lines() { define(edit found, words, :spelled(i + 1)) }
