@@ -80,3 +80,7 @@ test "a version that contradicts itself isn't followed while the other is sound"
   expect offers("Friday 19 Feb 2027", "शुक्रवार, १६ फ़रवरी २०२७", :date_line)
     == ["शुक्रवार, १९ फ़रवरी २०२७"]
 }
+
+test "an offer adds no weekday that the other version lacks" {
+  expect offers("19 February 2027", "", :date_line) == ["१९ फ़रवरी २०२७"]
+}
