@@ -1,3 +1,5 @@
+import sim
+
 fn said_of(english: Str, hindi: Str, content: Content) -> List<Text> {
   remarks = remarks_on(checks.problems_with(both(english, hindi), content, false))
   remarks.map(remark => if remark.must_be_fixed { "Fix: {remark.text}" } else { remark.text })
@@ -83,4 +85,23 @@ test "a version that contradicts itself isn't followed while the other is sound"
 
 test "an offer adds no weekday that the other version lacks" {
   expect offers("19 February 2027", "", :date_line) == ["१९ फ़रवरी २०२७"]
+}
+
+// A line with any of a weekday, a date and a time, each of which may be the one that's meant.
+fn any_line() -> Text {
+  sim.one_of(["", "Friday, ", "शनिवार, "])
+    + sim.one_of(["", "19 February 2027 ", "२० फरवरी २०२७ ", "19 & 20 February 2027 "])
+    + sim.one_of(["", "7 pm", "सायं ८ बजे", "7 to 9 pm"])
+}
+
+test "taking an offer settles the field, unless the other version has a fault of its own" {
+  (text, content) = (both(any_line(), any_line()), each(Content.date_line, Content.time_line))
+  for offer in suggestions_for(text, content) {
+    var taken = copy text
+    taken.set(offer.language, offer.text)
+    expect checks.faults_in(read_as(content, offer.text), content) == []
+    if checks.faults_in(read_as(content, text.get(offer.language.other())), content) == [] {
+      expect agreed_facts(taken, content) is not none
+    }
+  }
 }
