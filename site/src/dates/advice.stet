@@ -42,7 +42,7 @@ fn explain_fault(fault: Fault, language: Language) -> Text {
     :no_date => "has no date that can be read, such as {date_example}"
     :no_year(date) => "needs a year for {date.describe()}"
     :no_such_date(date) => "says {date.describe()}, which isn't on the calendar"
-    :wrong_weekday(said, date) => "says {said.english}, but {date.day} {time.month_names[date.month - 1]} {date.year} is a {weekday_of(date).english}"
+    :wrong_weekday(said, date) => "says {said.english}, but {calendar.write_day(date, :english)} is a {weekday_of(date).english}"
     :no_time => "has no time that can be read, such as {time_example}"
     :either_half(minute) => "doesn't say whether {calendar.write_dial(minute)} is morning or evening, as {time_example} does"
     :no_such_time => "has a time that isn't on the clock"
@@ -91,16 +91,15 @@ fn rewriting(text: Versions, content: Content, source: Language, target: Languag
   Suggestion { language: target, text: in_same_digits(line, text, target) }
 }
 
+// There's no offer for a line that says more than one day or one time, since it would lose the
+// rest.
 fn standard_line(said: Reading, content: Content, language: Language) -> Text? {
-  if content == :date_line and said.dates is [date] {
-    return calendar.write_date(try date.on_calendar(), language)
+  match (content, said.weekdays.size, said.dates[..], said.times[..]) {
+    (:date_line, 0, [date], []) => calendar.write_day(try date.on_calendar(), language)
+    (:date_line, 1, [date], []) => calendar.write_date(try date.on_calendar(), language)
+    (:time_line, 0, [], [:exact(minute)]) => calendar.write_time(minute, language)
+    else => none
   }
-
-  if content == :time_line and said.times is [:exact(minute)] {
-    return calendar.write_time(minute, language)
-  }
-
-  none
 }
 
 pub fn date_line(date: time.Date, replaced: Versions) -> Versions {

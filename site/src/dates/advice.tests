@@ -1,5 +1,3 @@
-import sim
-
 fn said_of(english: Str, hindi: Str, content: Content) -> List<Text> {
   remarks = remarks_on(checks.problems_with(both(english, hindi), content, false))
   remarks.map(remark => if remark.must_be_fixed { "Fix: {remark.text}" } else { remark.text })
@@ -87,21 +85,24 @@ test "an offer adds no weekday that the other version lacks" {
   expect offers("19 February 2027", "", :date_line) == ["१९ फ़रवरी २०२७"]
 }
 
-// A line with any of a weekday, a date and a time, each of which may be the one that's meant.
-fn any_line() -> Text {
-  sim.one_of(["", "Friday, ", "शनिवार, "])
-    + sim.one_of(["", "19 February 2027 ", "२० फरवरी २०२७ ", "19 & 20 February 2027 "])
-    + sim.one_of(["", "7 pm", "सायं ८ बजे", "7 to 9 pm"])
+// Each line that has any of a weekday, a date and a time.
+fn all_lines() -> List<Text> {
+  weekdays = ["", "Friday, ", "शनिवार, "]
+  dates = ["", "19 February 2027 ", "२० फरवरी २०२७ ", "19 & 20 February 2027 "]
+  hours = ["", "7 pm", "सायं ८ बजे", "7 to 9 pm"]
+  weekdays.flat_map(weekday => dates.flat_map(date => hours.map(hour => "{weekday}{date}{hour}")))
 }
 
 test "taking an offer settles the field, unless the other version has a fault of its own" {
-  (text, content) = (both(any_line(), any_line()), each(Content.date_line, Content.time_line))
-  for offer in suggestions_for(text, content) {
-    var taken = copy text
-    taken.set(offer.language, offer.text)
-    expect checks.faults_in(read_as(content, offer.text), content) == []
-    if checks.faults_in(read_as(content, text.get(offer.language.other())), content) == [] {
-      expect agreed_facts(taken, content) is not none
+  content = each(Content.date_line, Content.time_line)
+  for text in all_lines().flat_map(english => all_lines().map(hindi => both(english, hindi))) {
+    for offer in suggestions_for(text, content) {
+      var taken = copy text
+      taken.set(offer.language, offer.text)
+      expect checks.faults_in(read_as(content, offer.text), content) == []
+      if checks.faults_in(read_as(content, text.get(offer.language.other())), content) == [] {
+        expect agreed_facts(taken, content) is not none
+      }
     }
   }
 }

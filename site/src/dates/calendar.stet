@@ -33,9 +33,15 @@ pub fn weekday_of(date: Date) -> Weekday {
 
 pub fn write_date(date: Date, language: Language) -> Text {
   weekday = weekday_of(date)
+  name = if language == :english { weekday.english } else { weekday.hindi }
+  "{name}, {write_day(date, language)}"
+}
+
+// Writes a date without its weekday.
+pub fn write_day(date: Date, language: Language) -> Text {
   match language {
-    :english => "{weekday.english}, {date.day} {time.month_names[date.month - 1]} {date.year}"
-    :hindi => "{weekday.hindi}, {date.day} {hindi_months[date.month - 1]} {date.year}"
+    :english => "{date.day} {time.month_names[date.month - 1]} {date.year}"
+    :hindi => "{date.day} {hindi_months[date.month - 1]} {date.year}"
   }
 }
 
