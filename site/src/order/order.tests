@@ -107,3 +107,13 @@ test "an order is ready when the cards that its guests get are approved" {
 }
 
 expect json.try_decode<Order>(json.encode(approved_order())) == approved_order()
+
+test "moving an event withdraws a card whose venue goes by it" {
+  var wedding = small_wedding()
+  wedding.events[2].venue = both("Same hall as the Sangeet", "संगीत वाले हॉल में")
+  var order = Order(wedding)
+  expect sign(edit order, insert("pheras", :english)) and sign(edit order, main_card(:hindi))
+  wedding.events[1].venue = both("The Club", "क्लब")
+  order.revise(wedding)
+  expect not order.is_approved(each(insert("pheras", :english), main_card(:hindi)))
+}
