@@ -141,7 +141,7 @@ spec fn has_named_hosts(wedding: Wedding, ids: [Id], language: Language) -> Bool
   }
 }
 
-// Whether any of the card's wording has the name. People's names and venues aren't wording.
+// Whether any of the card's wording has the name. Only people's names aren't wording.
 spec fn is_named_on(wedding: Wedding, piece: Piece, name: Versions) -> Bool {
   match piece {
     :main => says(wedding.wording.invocation, name)
@@ -153,9 +153,12 @@ spec fn is_named_on(wedding: Wedding, piece: Piece, name: Versions) -> Bool {
   }
 }
 
-// A time line can name an event too, as in "9 pm, after the Sangeet".
+// These can name an event too, as in "9 pm, after the Sangeet" or "Same hall as the Sangeet".
 spec fn details_say(event: Event, name: Versions) -> Bool {
-  says(event.name, name) or says(event.date, name) or says(event.time, name)
+  says(event.name, name)
+    or says(event.date, name)
+    or says(event.time, name)
+    or says(event.venue, name)
 }
 
 spec fn any_says(found: [Passage], name: Versions) -> Bool {
