@@ -165,9 +165,7 @@ spec fn any_says(found: [Passage], name: Versions) -> Bool {
   any each in found { each.says(name) }
 }
 
-spec fn Passage.says(self, name: Versions) -> Bool {
-  @role.content is not :name | :address and says(@text, name)
-}
+spec fn Passage.says(self, name: Versions) -> Bool { @role.content != :name and says(@text, name) }
 
 spec fn says(wording: Versions, name: Versions) -> Bool {
   opaque

@@ -239,11 +239,12 @@ pub fn mentions(wedding: Wedding, piece: Piece, event: Event) -> Bool {
   passages(wedding, piece).any(each => each.names(event))
 }
 
-// A host called Sangeeta, or a hall in Tilak Nagar, isn't a mention of a ceremony.
+// A host called Tilak isn't a mention of that ceremony. A hall in Tilak Nagar counts as one, since
+// reading a proof again costs less than missing "Same hall as the Tilak".
 fn Passage.names(self, event: Event) -> Bool {
   claim result == @says(event.name)
 
-  if @role.content is :name | :address { return false }
+  if @role.content == :name { return false }
   has_name(@text, event.name)
 }
 
