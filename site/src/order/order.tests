@@ -117,3 +117,19 @@ test "moving an event withdraws a card whose venue goes by it" {
   order.revise(wedding)
   expect not order.is_approved(each(insert("pheras", :english), main_card(:hindi)))
 }
+
+test "changing an event withdraws a card that spells its name another way" {
+  (name, closing) = each(
+    (both("Mehndi", ""), both("Come to the Mehendi", "")),
+    (both("Haldi & Mehndi", ""), both("Come to the Haldi and Mehndi", "")),
+    (both("", "संगीत संध्या"), both("", "संगीत सन्ध्या में पधारें")),
+  )
+  var wedding = small_wedding()
+  wedding.events[0].name = name
+  wedding.wording.closing = closing
+  var order = Order(wedding)
+  expect sign(edit order, main_card(:english))
+  wedding.events[0].time = both("8 pm", "रात ८ बजे")
+  order.revise(wedding)
+  expect not order.is_approved(main_card(:english))
+}
