@@ -65,21 +65,30 @@ fn is_named_in(closing: Versions, name: Versions) -> Bool {
   mentions(wedding, :main, Event { id: "a", name })
 }
 
-// Each row has ways of typing one word, which a reader would take for the same. No two rows are the
-// same word, though some are parts of others.
+// Each row has ways of typing or spelling one word, which a reader would take for the same. No two
+// rows are the same word, though some are parts of others.
 const typings: List<List<Text>> = [
-  ["Sangeet", "SANGEET", "sangeet", "San\u{ad}geet"],
+  ["Sangeet", "SANGEET", "sangeet", "San\u{ad}geet", "Sangit"],
   ["Sangeeta"],
   ["geet"],
   ["Soir\u{e9}e", "soire\u{301}e", "SOIR\u{c9}E"],
-  ["संगीत"],
+  ["संगीत", "सङ्गीत"],
   ["संगीता"],
-  ["मेहंदी", "मेहँदी"],
+  ["मेहंदी", "मेहँदी", "मेहन्दी", "मेंहदी", "मेहदी"],
   ["हल्दी", "हल्\u{200d}दी", "हल्\u{200c}दी"],
   ["फेरे", "फ\u{93c}\u{947}रे", "\u{95e}\u{947}रे"],
   ["प्रातः", "प्रात:"],
   ["2", "२"],
   ["25", "२५"],
+  ["Mehndi", "Mehendi", "Mehandi"],
+  ["Puja", "Pooja"],
+  ["Baraat", "Barat"],
+  ["Pheras", "Phere", "Phera"],
+  ["संध्या", "सन्ध्या"],
+  ["मंडप", "मण्डप"],
+  ["आरंभ", "आरम्भ"],
+  ["Haldi"],
+  ["Holi"],
 ]
 
 const gaps: List<Text> = [
@@ -94,6 +103,10 @@ const gaps: List<Text> = [
   "’",
   " (",
   " & ",
+  " and ",
+  " एवं ",
+  " व ",
+  " और ",
   "\u{2764}\u{fe0f}",
 ]
 
@@ -119,7 +132,7 @@ test "a name isn't pieced together from the two versions" {
   expect not is_named_in(both("With a DJ", "संध्या को पधारें"), both("", "DJ संध्या"))
 }
 
-type Word = Int where 0 <= it < 12
+type Word = Int where 0 <= it < 21
 
 fn any_typing(words: [Word]) -> Text {
   sim.one_of(gaps) + words.map(word => sim.one_of(typings[word]) + sim.one_of(gaps)).join("")
