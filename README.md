@@ -59,7 +59,7 @@ Proved:
 - No edit restores an approval that was withdrawn, and one that doesn't touch a card doesn't withdraw its approval.
 - An approved card is just what was approved. There's a job sheet to download just when the order has a guest, and every card that a guest gets is approved.
 
-Only tested: splitting a text into words, and which typings count as the same word.
+Only tested: splitting a text into words, and which typings and spellings count as the same word.
 
 ### The versions agree
 
@@ -92,7 +92,7 @@ Only tested: **reading the weekdays, dates and times out of the words,** in eith
 
 - Every envelope has a main card in front of its inserts. A household with its own invitations needs its own group.
 - A card that nobody gets isn't printed, has no spares and needs no approval. So a family can leave one language blank.
-- A card mentions an event if it gives its details, or has its whole name in its wording in either language. Case, punctuation, a nukta, a chandrabindu for an anusvara, invisible characters and the kind of digit make no difference. A nickname or another spelling, such as Mehendi for Mehndi or "and" for "&", isn't noticed. Nor is a name in a person's name, relation or family line. One in a venue counts, even in "Tilak Nagar".
+- A card mentions an event if it gives its details, or has its whole name in its wording in either language. Case, punctuation, "and" or एवं, a nukta, the way that a nasal is written, invisible characters and the kind of digit make no difference. Nor do the usual spellings of the usual ceremonies, such as Mehendi for Mehndi. A nickname, a part of the name or any other spelling isn't noticed. Nor is a name in a person's name, relation or family line. One in a venue counts, even in "Tilak Nagar".
 - An approved card is held back, without being withdrawn, while an edit to the other language makes a line disagree. It counts as approved again once they agree.
 - Events that have the same name are numbered in their order, as in "Reception (2 of 2)", on the proofs, the job sheet, the guide and the envelope list. The number isn't printed on the card.
 - In a downloaded sheet, a cell that a spreadsheet could run as a formula, such as the household "- Rao", gets a ' in front.

@@ -3,8 +3,9 @@
 import json { Json }
 import unicode
 import ../dates/checks { Content, Problem, may_print }
-import ../language { Language, Versions, both, fold_character, is_written }
+import ../language { Language, Versions, both, is_written }
 import ./wedding { Event, Id, Paper, Wedding, Wording }
+import ./words { words_of }
 
 part card_rules
 
@@ -267,17 +268,6 @@ fn has_phrase(words: [Text], phrase: [Text]) -> Bool {
   }
 
   false
-}
-
-// A zero-width space is as invisible as a joiner, but it stands between two words.
-fn words_of(text: Str) -> List<Text> {
-  var folded = ""
-  for character in unicode.lower(unicode.nfd(text)).replace("\u{200b}", " ").chars {
-    if fold_character(character) is some(kept) { folded.push_char(kept) }
-  }
-
-  words = unicode.split_where(folded, character => not unicode.is_word_char(character))
-  words.filter(word => not word.is_empty()).map(word => "{word}")
 }
 
 pub fn pieces_of(events: [Event]) -> List<Piece> {
