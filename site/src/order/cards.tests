@@ -165,3 +165,9 @@ test "a weekday in an event's name is checked" {
   wedding.events[0].name = both("Sunday Brunch", "शनिवार भोज")
   expect not is_correct(wedding, insert("haldi", :english))
 }
+
+test "a name with nothing to see in it is missing" {
+  var wedding = small_wedding()
+  wedding.wording.first_name.hindi = each("\u{200d}", "\u{200c} ", "\u{ad}")
+  expect not is_correct(wedding, main_card(:hindi))
+}

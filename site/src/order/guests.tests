@@ -18,3 +18,8 @@ expect Group { id: "a" }.cards(small_wedding().events) == [main_card(:english)]
 
 expect households_in("dr. AGRAWAL\r\n\n \u{a0}\nSmt  Agarwal ji \n")
   == ["dr. AGRAWAL", "Smt  Agarwal ji "]
+
+test "a line with nothing to see on it isn't a household" {
+  expect households_in("Rao\n{each("\u{200b}", " \u{200e}", "\u{202a}\u{202c}")}\n\u{200e}Iyer")
+    == ["Rao", "\u{200e}Iyer"]
+}
