@@ -33,8 +33,12 @@ pub fn Versions.set(edit self, language: Language, text: Str) {
   if language == :english { @english = text } else { @hindi = text }
 }
 
-// Pasted text often has spaces that aren't ASCII, which `is_blank` would take for writing.
-pub fn is_written(text: Str) -> Bool { not unicode.trim(text).is_empty() }
+// Pasted text often has characters that draw nothing, and `is_blank` only knows some of them.
+pub fn is_written(text: Str) -> Bool { not unicode.trim_where(text, is_invisible).is_empty() }
+
+fn is_invisible(character: Char) -> Bool {
+  character.is_space() or unicode.is_default_ignorable(character)
+}
 
 // What the page calls a thing in its own lists, which are in English where they can be.
 pub fn Versions.either(self) -> Text? { [@english, @hindi].first_where(text => is_written(text)) }
