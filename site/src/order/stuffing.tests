@@ -88,3 +88,12 @@ test "following the list uses up just the guests' cards from each of the printer
   expect jobs.sum(job => job.needed) == taken.size
   for job in jobs { expect taken.count(item => item == job.item) == job.needed }
 }
+
+test "an insert can't be taken for the main card, or for one whose name looks the same" {
+  var wedding = small_wedding()
+  wedding.events[0].name.english = "Main card"
+  wedding.events[1].name.english = "Pheras\u{200b}"
+  everyone = Group { id: "a", event_ids: ["haldi", "sangeet", "pheras"], unnamed: 1 }
+  expect envelope_rows([everyone], wedding)[1][3]
+    == "Main card (1 of 2) + Main card (2 of 2) + Pheras\u{200b} (1 of 2) + Pheras (2 of 2)"
+}

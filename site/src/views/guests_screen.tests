@@ -70,3 +70,13 @@ test "each row has its group's language, households and ticks" {
   expect tab.is_checked("Invite Neighbours to Sangeet")
     and not tab.is_checked("Invite Neighbours to Haldi")
 }
+
+test "two events with one name can be told apart where guests are invited" {
+  tab = open_tab("/?open=haldi")
+  tab.type("Name in English", "Sangeet")
+  tab.click("Guests")
+  expect tab.texts(css(".stats dt"))
+    == ["Households", "Mehndi", "Sangeet (1 of 2)", "Sangeet (2 of 2)", "Pheras"]
+  tab.click("Invite College friends to Sangeet (2 of 2)")
+  expect tab.texts(css(".stats dd")) == ["142", "42", "102", "42", "142"]
+}
