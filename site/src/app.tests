@@ -65,6 +65,21 @@ test "a family with only English cards takes a new order all the way to the pres
   expect tab.is_visible("Ira & Dev: 234 cards in all.") and tab.is_enabled("Print the job sheet")
 }
 
+test "no screen gives the bare name of an event that shares it" {
+  set_time_limit(120s)
+  tab = open_tab("/?open=haldi")
+  tab.type("Name in English", "Pheras")
+  for target in [
+    "Events", "Guests", "Edit Neighbours", "Cancel", "Proofs", "Print run", "Envelopes",
+  ] {
+    tab.click(target)
+    shown =
+      tab.texts(css(":is(button:not(.proof), strong, th, td, dt, label, .cautions p, .pile li)"))
+    expect shown.any(text => text.contains("Pheras (2 of 2)"))
+    for text in shown { expect not text.replace("Pheras (", "").contains("Pheras") }
+  }
+}
+
 test "every step fits a phone and a tablet" {
   set_time_limit(120s)
   tab = open_tab("/")

@@ -59,7 +59,7 @@ test "following the list uses up just the guests' cards from each of the printer
 ) {
   var wedding = small_wedding()
   for i, name in names {
-    wedding.events[i].name.english = ["Puja", "Reception", ""][name]
+    wedding.events[i].name.english = ["Puja", "Main card", ""][name]
   }
 
   var order = Order(wedding)
