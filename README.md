@@ -94,7 +94,7 @@ Only tested: **reading the weekdays, dates and times out of the words,** in eith
 - A card that nobody gets isn't printed, has no spares and needs no approval. So a family can leave one language blank.
 - A card mentions an event if it gives its details, or has its whole name in its wording in either language. Case, punctuation, "and" or एवं, a nukta, the way that a nasal is written, invisible characters and the kind of digit make no difference. Nor do the usual spellings of the usual ceremonies, such as Mehendi for Mehndi. A nickname, a part of the name or any other spelling isn't noticed. Nor is a name in a person's name, relation or family line. One in a venue counts, even in "Tilak Nagar".
 - An approved card is held back, without being withdrawn, while an edit to the other language makes a line disagree. It counts as approved again once they agree.
-- Events that have the same name are numbered in their order, as in "Reception (2 of 2)", on the proofs, the job sheet, the guide and the envelope list. The number isn't printed on the card.
+- Events that have the same name are numbered in their order, as in "Reception (2 of 2)", on every screen and sheet. The number isn't printed on the card, and changes if the events are put in another order.
 - In a downloaded sheet, a cell that a spreadsheet could run as a formula, such as the household "- Rao", gets a ' in front.
 - Any change to an event counts, even to its card stock or to the other language. Changing it back doesn't restore an approval. Undo does, since it returns the whole order to how it was.
 - A numeric date has the day first. A date line needs a year, and a time has to say which half of the day it's in.

@@ -103,4 +103,6 @@ fn forget_history() {
   @field_being_typed = none
 }
 
+pub fn title_of(ceremony: Event) -> Text { cards.title_of(ceremony, @wedding) }
+
 pub fn new_id() -> Id { "{uuid.v4(Random.bytes(16))}" }

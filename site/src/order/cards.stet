@@ -1,7 +1,6 @@
 // What goes on each card. The proofs, the checks and the approvals all start from `passages`, so
 // nothing is printed that hasn't been through them.
 import json { Json }
-import unicode
 import ../dates/checks { Content, Problem, may_print }
 import ../language { Language, Versions, both, is_written }
 import ./wedding { Event, Id, Paper, Wedding, Wording }
@@ -274,16 +273,23 @@ pub fn pieces_of(events: [Event]) -> List<Piece> {
   [Piece.main] + events.map(event => Piece.insert(event.id))
 }
 
-// The printer and whoever stuffs the envelopes know a card by its title, so two Receptions are
-// numbered, in the order of the events.
+// Everyone knows a card and its event by this title, so those that would read the same are
+// numbered, in the order that they're stacked.
 pub fn Piece.title(self, wedding: Wedding) -> Text {
-  :insert(id) = self else return "Main card"
-  name = wedding.event(id)?.title() else return "Removed event"
-  key = unicode.name_key(name)
-  namesakes = wedding.events.filter(event => unicode.name_key(event.title()) == key)
+  name = bare_name(self, wedding) else return "Removed event"
+  words = words_of(name)
+  namesakes = pieces_of(wedding.events)
+    .filter(other => bare_name(other, wedding).map(text => words_of(text)) == words)
   if namesakes.size == 1 { return name }
-  place = namesakes.find_where(event => event.id == id) else panic("an event has its own name")
+  place = namesakes.find(self) else panic("a piece has its own name")
   "{name} ({place + 1} of {namesakes.size})"
 }
+
+fn bare_name(piece: Piece, wedding: Wedding) -> Text? {
+  :insert(id) = piece else return "Main card"
+  (try wedding.event(id)).name.either() else "Unnamed event"
+}
+
+pub fn title_of(event: Event, wedding: Wedding) -> Text { Piece.insert(event.id).title(wedding) }
 
 pub fn Card.title(self, wedding: Wedding) -> Text { "{@piece.title(wedding)} in {@language.label}" }

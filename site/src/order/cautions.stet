@@ -1,14 +1,16 @@
 // Things about the guest list that may be meant, but are more often slips. None of them stops an
 // order.
 import unicode
-import ./cards { mentions }
+import ./cards { mentions, title_of }
 import ./guests { Group, count_invited }
 import ./wedding { Wedding }
 
 pub fn cautions_about(groups: [Group], wedding: Wedding) -> List<Text> {
   if groups.is_empty() { return [] }
   unattended = wedding.events.filter(event => count_invited(groups, event.id) == 0)
-  unattended.map(event => "Nobody is invited to {event.title()}, so its insert won't be printed.")
+  unattended.map(
+    event => "Nobody is invited to {title_of(event, wedding)}, so its insert won't be printed."
+  )
     + groups.flat_map(group => cautions_about_group(group, wedding))
     + repeated_households(groups)
       .map(name => "{name} is listed more than once, and gets an envelope each time.")
@@ -26,7 +28,7 @@ fn cautions_about_group(group: Group, wedding: Wedding) -> List<Text> {
     if group.event_ids.has(event.id) { continue }
     card = stack.first_where(each => mentions(wedding, each.piece, event)) else continue
     found.push(
-      "The group “{group.name}” isn't invited to {event.title()}, but gets a card that mentions it ({card.piece.title(wedding)})."
+      "The group “{group.name}” isn't invited to {title_of(event, wedding)}, but gets a card that mentions it ({card.piece.title(wedding)})."
     )
   }
 

@@ -1,6 +1,6 @@
 // What someone who is reading a proof needs to be told about it.
 import ../dates/advice { Remark }
-import ./cards { Card, passages }
+import ./cards { Card, passages, title_of }
 import ./order { Order, Withdrawal }
 import ./wedding { Wedding }
 
@@ -33,5 +33,5 @@ pub fn remarks_about(wedding: Wedding, card: Card) -> List<Remark> {
 pub fn explain(withdrawal: Withdrawal, wedding: Wedding) -> Text {
   :event_changed(id) = withdrawal else return "its wording was changed"
   changed = wedding.event(id) else return "an event that it mentioned was removed"
-  "{changed.title()} was changed"
+  "{title_of(changed, wedding)} was changed"
 }

@@ -72,8 +72,6 @@ pub fn Wedding.title(self) -> Text {
   if names.is_empty() { "New order" } else { names.join(" & ") }
 }
 
-pub fn Event.title(self) -> Text { @name.either() else "Unnamed event" }
-
 pub fn Host.title(self) -> Text { @name.either() else "Unnamed host" }
 
 // Puts the id in the list, or takes it out.

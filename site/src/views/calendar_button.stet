@@ -33,7 +33,7 @@ view CalendarDialog(ceremony: Event, on.close) {
 
   <dialog.Dialog aria-label="Date and time" on.close={on.close()}>
     <form on.submit={write()}>
-      <h2>"When is {ceremony.title()}?"</h2>
+      <h2>"When is {desk.title_of(ceremony)}?"</h2>
       <label>"Day" <input type="date" required min="2000-01-01" value={edit @day}/></label>
       <label>"Starts at" <input type="time" required value={edit @start}/></label>
       <footer>

@@ -40,7 +40,7 @@ pub view EventsScreen(edit chosen: Id) {
       class="event-list"
       items={desk.wedding.events}
       id={each => each.id}
-      name={each => each.title()}
+      name={each => desk.title_of(each)}
       label="Events, in the order that they're stacked"
       flow={:across}
       on.move={
@@ -57,7 +57,7 @@ pub view EventsScreen(edit chosen: Id) {
         <EventForm key={ceremony.id} ceremony={ceremony}/>
         <div>
           <button class="ghost danger" on.click={remove(ceremony)}>
-            <Icon name={icons.trash_2}/>"Remove {ceremony.title()}"
+            <Icon name={icons.trash_2}/>"Remove {desk.title_of(ceremony)}"
           </button>
         </div>
       </div>
@@ -73,7 +73,7 @@ action remove(ceremony: Event) {
 
   detail = "Its insert comes out of every envelope."
   if await dialog.confirm(
-    "Remove {ceremony.title()}?",
+    "Remove {desk.title_of(ceremony)}?",
     detail: detail,
     accept: "Remove",
     is_destructive: true,
@@ -85,7 +85,7 @@ action remove(ceremony: Event) {
 view EventButton(ceremony: Event, is_open: Bool, on.open) {
   <button class="plain event-button" aria-current={is_open} on.click={on.open()}>
     <span class="swatch paper-{ceremony.paper.name}"></span>
-    "{ceremony.title()} "
+    "{desk.title_of(ceremony)} "
     if cards.has_mistake(desk.wedding, :insert(ceremony.id)) {
       <span class="badge danger">"Check"</span>
     }

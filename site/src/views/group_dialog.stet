@@ -86,7 +86,7 @@ view EventPicker(edit chosen: List<Id>) {
           checked={@chosen.has(ceremony.id)}
           on.change={set_member(edit @chosen, ceremony.id, checked)}
         />
-        {ceremony.title()}
+        {desk.title_of(ceremony)}
       </label>
     }
     if desk.wedding.events.is_empty() { <span class="muted">"There are no events yet."</span> }

@@ -30,7 +30,7 @@ pub view GuestsScreen() {
     for ceremony in desk.wedding.events {
       <div>
         <dt class="with-swatch">
-          <span class="swatch paper-{ceremony.paper.name}"></span>{ceremony.title()}
+          <span class="swatch paper-{ceremony.paper.name}"></span>{desk.title_of(ceremony)}
         </dt>
         <dd>{guests.count_invited(desk.current.groups, ceremony.id).with_commas()}</dd>
       </div>
@@ -81,14 +81,14 @@ fn columns_for(events: [Event]) -> List<Column> {
     column("language", "Language"),
     column("size", "Households"),
   ]
-  columns += events.map(each => column("event-{each.id}", each.title(), has_data: false))
+  columns += events.map(each => column("event-{each.id}", desk.title_of(each), has_data: false))
   columns + [data_table.actions_column("Edit")]
 }
 
 view Invitation(group: Group, ceremony: Event) {
   <input
     type="checkbox"
-    aria-label="Invite {group.name} to {ceremony.title()}"
+    aria-label="Invite {group.name} to {desk.title_of(ceremony)}"
     checked={group.event_ids.has(ceremony.id)}
     on.change={desk.change_group(
       group.id,
