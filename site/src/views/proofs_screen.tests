@@ -123,3 +123,14 @@ test "each proof draws its own card, in the gallery, at full size and on paper" 
   tab.set_printing(true)
   expect tab.texts(css(".paper-proof .line-time")) == times
 }
+
+test "removing an event says which other cards have to be approved again" {
+  tab = open_tab("/?step=proofs")
+  tab.click("Read Haldi in Hindi")
+  tab.type("Your name", "Sunita")
+  tab.click("Approve this card")
+  tab.visit("/?open=sangeet")
+  tab.click("Remove Sangeet")
+  tab.click("Remove")
+  expect tab.is_visible("To be approved again: Haldi in Hindi.")
+}
