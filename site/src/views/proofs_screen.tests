@@ -134,3 +134,22 @@ test "removing an event says which other cards have to be approved again" {
   tab.click("Remove")
   expect tab.is_visible("To be approved again: Haldi in Hindi.")
 }
+
+test "every kind of change names the approval that it withdraws, and only then" {
+  set_time_limit(120s)
+  (address, clicks, is_withdrawn) = each(
+    ("/?open=pheras", ["Rose", "Henna"], true),
+    ("/?open=pheras", ["Remove Pheras", "Remove"], true),
+    ("/?step=wording", ["Remove host 1", "Remove"], true),
+    ("/?open=haldi", ["Remove Haldi", "Remove"], false),
+    ("/?step=proofs", ["Read Main card in Hindi", "Take it back"], false),
+  )
+  tab = open_tab("/?step=proofs")
+  tab.click("Read Main card in Hindi")
+  tab.type("Your name", "Sunita")
+  tab.click("Approve this card")
+  tab.visit(address)
+  for target in clicks { tab.click(target) }
+
+  expect tab.is_visible("To be approved again: Main card in Hindi.") == is_withdrawn
+}
