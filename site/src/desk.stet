@@ -3,7 +3,7 @@ import storage
 import uuid
 import extra/undo
 import widgets/toasts
-import ./order/cards { Card }
+import ./order/cards
 import ./order/guests { Group }
 import ./order/order { Order }
 import ./order/order_file { read_order }
@@ -36,24 +36,22 @@ pub fn change(make_change: pure fn(edit Order), typed_in: Id? = none) {
   if @saved.value == before { return }
   if typed_in is none or typed_in != @field_being_typed { @history.record(before) }
   @field_being_typed = typed_in
+  announce_withdrawals(before)
 }
 
 pub fn revise(make_change: pure fn(edit Wedding), typed_in: Id? = none) {
-  signed = @current.signed_cards()
   change(it => {
     var next = copy it.wedding
     make_change(edit next)
     it.revise(next)
   }, typed_in: typed_in)
-
-  still_signed = @current.signed_cards()
-  announce_withdrawal(
-    @runs.map(run => run.card).filter(card => signed.has(card) and not still_signed.has(card))
-  )
 }
 
 // A change can reach cards that aren't on the screen, so the page names them.
-fn announce_withdrawal(withdrawn: [Card]) {
+fn announce_withdrawals(before: Order) {
+  signed = before.signed_cards()
+  withdrawn = @runs.map(run => run.card)
+    .filter(card => signed.has(card) and @current.last_approval(card)?.withdrawal is not none)
   if withdrawn.is_empty() { return }
   titles = withdrawn.map(card => card.title(@wedding)).join(", ")
   toasts.show("To be approved again: {titles}.", kind: :warning)
