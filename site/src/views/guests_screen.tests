@@ -80,3 +80,12 @@ test "two events with one name can be told apart where guests are invited" {
   tab.click("Invite College friends to Sangeet (2 of 2)")
   expect tab.texts(css(".stats dd")) == ["142", "42", "102", "42", "142"]
 }
+
+test "Escape doesn't throw away a list of names" {
+  tab = open_tab("/?step=guests")
+  tab.click("Add a group")
+  tab.type("Households, one to a line", "Pt. Joshi\nSmt. Vyas")
+  tab.press("escape")
+  tab.click("Keep editing")
+  expect tab.value("Households, one to a line") == "Pt. Joshi\nSmt. Vyas"
+}
