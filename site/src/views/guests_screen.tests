@@ -89,3 +89,33 @@ test "Escape doesn't throw away a list of names" {
   tab.click("Keep editing")
   expect tab.value("Households, one to a line") == "Pt. Joshi\nSmt. Vyas"
 }
+
+test "whatever was changed in a group's form, only Cancel leaves it without asking" {
+  set_time_limit(120s)
+  tab = open_tab("/")
+  tab.click("Guests")
+  tab.click("Edit Neighbours")
+  (field, entry) = each(
+    ("Group name", "Padosi"),
+    ("Their cards are in", "English"),
+    ("Households, one to a line", "Pt. Joshi"),
+    ("More households, to address by hand", "7"),
+  )
+  tab.type(field, entry)
+  typed = tab.value(field)
+  tab.back()
+  tab.press("escape")
+  tab.click("Keep editing")
+  expect tab.value(field) == typed
+
+  tab.press("escape")
+  tab.click("Discard")
+  expect tab.count(css("dialog")) == 0 and tab.is_disabled("Undo")
+}
+
+test "a group's form that wasn't changed closes at once" {
+  tab = open_tab("/?step=guests")
+  tab.click(each("Add a group", "Edit Neighbours"))
+  tab.press("escape")
+  expect tab.count(css("dialog")) == 0
+}
