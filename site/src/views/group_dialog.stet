@@ -1,4 +1,5 @@
 // The form for a new guest group or an existing one. Nothing changes until it's saved.
+import router
 import widgets/dialog
 import ../desk
 import ../language { Language, is_written }
@@ -22,6 +23,30 @@ pub view GroupDialog(group: Group, on.close) {
 
   live is_new = not desk.current.groups.any(each => each.id == group.id)
 
+  live is_edited = @draft != group
+
+  task guard_draft {
+    run while @is_edited
+
+    await router.ask_before_leaving("Leave without saving this group?")
+  }
+
+  action dismiss() {
+    skip if running
+
+    if @is_edited {
+      is_sure = await dialog.confirm(
+        "Discard your changes?",
+        accept: "Discard",
+        decline: "Keep editing",
+        is_destructive: true,
+      )
+      if not is_sure { return }
+    }
+
+    await on.close()
+  }
+
   fn save() {
     saved = copy @draft
     desk.change(it => it.put_group(saved))
@@ -34,8 +59,8 @@ pub view GroupDialog(group: Group, on.close) {
     on.close()
   }
 
-  // A stray click outside mustn't throw away a long list of names.
-  <dialog.AlertDialog aria-label="Guest group" on.close={on.close()}>
+  // A stray key, or a click outside, mustn't throw away a long list of names.
+  <dialog.AlertDialog aria-label="Guest group" on.close={dismiss()}>
     <form on.submit={save()}>
       <h2>
         if @is_new { "New group" } else { "Edit group" }
