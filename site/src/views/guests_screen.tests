@@ -119,3 +119,18 @@ test "a group's form that wasn't changed closes at once" {
   tab.press("escape")
   expect tab.count(css("dialog")) == 0
 }
+
+test "saving a group keeps what another tab did to it meanwhile" {
+  set_time_limit(120s)
+  (first, second) = (open_tab("/?step=guests"), open_tab("/?step=guests"))
+  first.click("Edit Neighbours")
+  second.click("Invite Neighbours to Haldi")
+  second.click("Edit Neighbours")
+  for (tab, added) in [(second, "Rao"), (first, "Iyer")] {
+    tab.type("Households, one to a line", "{tab.value("Households, one to a line")}\n{added}")
+    tab.click("Save group")
+  }
+
+  expect second.is_checked("Invite Neighbours to Haldi")
+  expect second.texts(css(".stats dd")) == ["144", "42", "104", "86", "144"]
+}
