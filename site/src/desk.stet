@@ -50,7 +50,8 @@ pub fn revise(make_change: pure fn(edit Wedding), typed_in: Id? = none) {
 // A change can reach cards that aren't on the screen, so the page names them.
 fn announce_withdrawals(before: Order) {
   signed = before.signed_cards()
-  withdrawn = @runs.map(run => run.card)
+  withdrawn = @runs
+    .map(run => run.card)
     .filter(card => signed.has(card) and @current.last_approval(card)?.withdrawal is not none)
   if withdrawn.is_empty() { return }
   titles = withdrawn.map(card => card.title(@wedding)).join(", ")

@@ -52,6 +52,34 @@ pub fn Group.envelopes(self, events: [Event]) -> List<Envelope> {
   List.filled_by(@size(), i => Envelope { addressee: @households.get(i), cards: stack })
 }
 
+// Makes the edits of a form, which turned `opened` into `edited`. This group is the newest version,
+// which another tab may have changed since the form was opened.
+pub fn Group.with_edits(self, opened: Group, edited: Group) -> Group {
+  claim result.id == edited.id
+
+  // What the form changed is saved, and what it left alone stays as it is now.
+  claim result.name == if edited.name == opened.name { @name } else { edited.name }
+  claim result.language
+    == if edited.language == opened.language { @language } else { edited.language }
+  claim result.unnamed == if edited.unnamed == opened.unnamed { @unnamed } else { edited.unnamed }
+  claim every id: Id {
+    is_ticked = edited.event_ids.has(id)
+    result.event_ids.has(id)
+      == if is_ticked == opened.event_ids.has(id) { @event_ids.has(id) } else { is_ticked }
+  }
+
+  // Whoever added a household or took one off, that counts.
+  claim if @households == opened.households { result.households == edited.households }
+  claim every name: Text {
+    added = times(name, edited.households) - times(name, opened.households)
+    times(name, result.households) == max(0, times(name, @households) + added)
+  }
+
+  edited
+}
+
+spec fn times(name: Text, names: [Text]) -> Int { names.count(other => other == name) }
+
 // Each line is a household. Only the blank lines are dropped, and the rest aren't even trimmed.
 pub fn households_in(text: Str) -> List<Text> {
   text.lines().filter(line => is_written(line)).map(line => "{line}")

@@ -48,8 +48,12 @@ pub view GroupDialog(group: Group, on.close) {
   }
 
   fn save() {
-    saved = copy @draft
-    desk.change(it => it.put_group(saved))
+    (opened, edited) = (copy group, copy @draft)
+    desk.change(it => {
+      newest = it.groups.first_where(each => each.id == opened.id) else opened
+      it.put_group(newest.with_edits(opened, edited))
+    })
+
     on.close()
   }
 
