@@ -30,6 +30,7 @@ Proved:
 - Each household has one envelope, with its name. That has the main card and the insert for each of its events, once each, in its language, and nothing else.
 - A group's checklist has a line for each named household, and one that counts its blank envelopes. Each line is for just those cards, and no two lines share a tick.
 - The envelope list has one row for each household, with its name, group, language and the titles of its cards under the right headings, and no other rows.
+- Saving a group's form makes just the edits that were made in it, and keeps those that another tab has made since.
 - Removing an event takes its insert out of every envelope, and leaves every other card in.
 
 Only tested: that a card's title names it and tells it from the others, writing the rows as CSV, and that ticks outlast a new order of the events.

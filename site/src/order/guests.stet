@@ -75,7 +75,36 @@ pub fn Group.with_edits(self, opened: Group, edited: Group) -> Group {
     times(name, result.households) == max(0, times(name, @households) + added)
   }
 
-  edited
+  households = without(edited.households, without(opened.households, @households))
+    + without(@households, opened.households)
+  kept_ids = @event_ids.filter(id => edited.event_ids.has(id) or not opened.event_ids.has(id))
+  added_ids = edited.event_ids.filter(id => not opened.event_ids.has(id) and not @event_ids.has(id))
+  Group {
+    id: edited.id,
+    name: if edited.name == opened.name { @name } else { edited.name },
+    language: if edited.language == opened.language { @language } else { edited.language },
+    event_ids: kept_ids + added_ids,
+    households: if @households == opened.households { edited.households } else { households },
+    unnamed: if edited.unnamed == opened.unnamed { @unnamed } else { edited.unnamed },
+  }
+}
+
+// Households can share a name, so each that's taken off removes only one.
+fn without(names: [Text], taken_off: [Text]) -> List<Text> {
+  claim every name: Text {
+    times(name, result) == max(0, times(name, names) - times(name, taken_off))
+  }
+
+  var left: List<Text> = copy names
+  for done, gone in taken_off {
+    invariant every name: Text {
+      times(name, left) == max(0, times(name, names) - times(name, taken_off[..done]))
+    }
+
+    if left.find(gone) is some(at) { _ = left.remove(at) }
+  }
+
+  left
 }
 
 spec fn times(name: Text, names: [Text]) -> Int { names.count(other => other == name) }
