@@ -96,3 +96,9 @@ test "a tick can be taken off" {
 test "each insert is drawn on its own stock" {
   expect open_tab("/?step=envelopes").texts(css("li.paper-turmeric")) == ["4. Haldi"]
 }
+
+test "a search finds a household despite a space after its name" {
+  tab = open_tab("/?step=envelopes")
+  tab.type("Find a household", "Iyer ")
+  expect tab.texts(css(".checklist label")) == ["Dr. Priya Iyer"]
+}
