@@ -2,6 +2,7 @@
 import browser
 import icons { Icon }
 import text_search
+import unicode
 import ../desk
 import ../order/cards { Card, face_of }
 import ../order/guests { Group, count_households }
@@ -9,7 +10,8 @@ import ../order/stuffing { Chore, chores_for, envelope_list_csv }
 import ./quantities_screen { ApprovalReminder }
 
 pub view EnvelopesScreen() {
-  var search = ""
+  var typed = ""
+  live search = "{unicode.trim(@typed)}"
   live groups = desk.current.groups.filter(group => group.size() > 0)
   live found = @groups.filter(group => has_match(group, @search))
   live total = count_households(@groups)
@@ -18,7 +20,7 @@ pub view EnvelopesScreen() {
   action print_guide() {
     skip if running
 
-    @search = ""
+    @typed = ""
     await next_draw()
     Window.print()
   }
@@ -46,7 +48,7 @@ pub view EnvelopesScreen() {
         type="search"
         aria-label="Find a household"
         placeholder="Find a household"
-        value={edit @search}
+        value={edit @typed}
       />
       <label class="tally end">
         "{@stuffed} of {@total} stuffed" <progress max={@total} value={@stuffed}></progress>
