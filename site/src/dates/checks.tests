@@ -175,7 +175,10 @@ fn with_shared_month(days: [Int]) -> Text {
 fn with_weekdays(weekdays: [Int], days: [Int]) -> Text {
   first = Date.from_day_number(days[0])
   names = weekdays.map(any_weekday)
-  named = List.filled_by(days.size, i => "{names[i]} {Date.from_day_number(days[i]).day}")
+  named = List.filled_by(
+    days.size,
+    i => "{names[i]}{any_of(" |, | the |, दि. |, दिनांक ")}{Date.from_day_number(days[i]).day}",
+  )
   match Sim.below(3) {
     0 => "{any_list(names)}, {with_shared_month(days)}"
     1 => "{with_shared_month(days)} ({any_list(names)})"

@@ -1,4 +1,5 @@
 // Finds the days that borrow their month and year from a date beside them.
+import ./named_days { back, neighbour }
 import ./reading { Part, WrittenDate, day_of, token_at }
 import ./times
 import ./tokens { Token }
@@ -50,10 +51,11 @@ const days_in_a_week = 7
 
 // The same, for parts that end as "Thursday 18 & Friday" does.
 fn named_day(before: [Part], next_day: Int) -> (Int, Int)? {
-  weekday = before.size - 1
+  weekday = neighbour(before, before.size, back)
   if not is_weekday(token_at(before, weekday)) { return none }
   at = if is_between_days(token_at(before, weekday - 1)) { weekday - 2 } else { weekday - 1 }
-  if is_weekday(token_at(before, at - 1)) { (at, try day_at(before, at, next_day)) } else { none }
+  day = try day_at(before, at, next_day)
+  if is_weekday(token_at(before, neighbour(before, at, back))) { (at, day) } else { none }
 }
 
 // A number that's a tithi, or the end of something like 7.15, isn't a day.
@@ -71,12 +73,13 @@ pub fn days_after(first_day: Int, tokens: [Token]) -> (List<Int>, Int) {
     is_joined = is_between_days(tokens.get(at))
     if is_joined { at += 1 }
     day = bare_day(tokens[at..]) else break
-    if day <= (days.last() else first_day) { break }
+    gap = day - (days.last() else first_day)
+    if gap <= 0 { break }
     days.push(day)
     at += 1
 
-    // A comma alone doesn't end a list, since "February 5, 12 rooms" has one date.
-    if is_joined or reading.first_year(tokens[at..]) is not none {
+    // "February 5, 12 rooms" has one date, and so has "Reply by February 1 to 22 Civil Lines".
+    if (is_joined and gap <= days_in_a_week) or reading.first_year(tokens[at..]) is not none {
       listed = days.size
       size = at
     }

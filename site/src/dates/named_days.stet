@@ -48,7 +48,7 @@ fn partner(parts: [Part], at: Int, step: Int) -> Int? {
 }
 
 // A step is a direction in the text.
-const back = -1
+pub const back = -1
 const ahead = 1
 
 // A weekday between two dates goes the way of the others in its list, or else to the nearer date.
@@ -98,7 +98,7 @@ fn is_plain_word(parts: [Part], at: Int, step: Int) -> Bool {
 }
 
 // The nearest place on that side that isn't a link, which may be just off the end.
-fn neighbour(parts: [Part], from: Int, step: Int) -> Int {
+pub fn neighbour(parts: [Part], from: Int, step: Int) -> Int {
   var at = from + step
   while token_at(parts, at) is some(token) and token.is_link() { at += step }
 

@@ -182,3 +182,10 @@ test "a time line may give its part of the day before an event's name" {
   expect read_time_line("दोपहर से संध्या ७ बजे तक").times == [:exact(19 * 60)]
   expect read_prose("प्रातः हल्दी, संध्या ७ बजे संगीत").times == [:exact(19 * 60)]
 }
+
+test "what only looks like part of a list of days or of an address keeps its own meaning" {
+  expect read_prose("Reply by February 1 to 22 Civil Lines").dates.size == 1
+  expect read_prose("February 1 to 22, 2027").dates.size == 2
+  expect read_prose("१९ फरवरी २०२७ – मंगल कृष्ण लीला").weekdays == []
+  expect read_address("Baraat 6 p.m. Block C").times == [:exact(18 * 60)]
+}

@@ -197,8 +197,8 @@ fn split_words(text: Str) -> Words {
 fn Words.are_initials(self, at: Int) -> Bool {
   ["a" | "p", "m", next, ..] = @all[at..] else return false
   if @commas.has(at + 2) { return false }
-  is_letter = next.size == 1 and next[0] is 'a'..='z'
-  vocabulary.streets.has(next) or (is_letter and not @stops.has(at + 1))
+  if vocabulary.streets.has(next) { return true }
+  not @stops.has(at + 1) and (next == "block" or (next.size == 1 and next[0] is 'a'..='z'))
 }
 
 fn is_abbreviation(word: Str) -> Bool {
@@ -221,6 +221,7 @@ fn first_token(words: [Text]) -> (Token, Int) {
     ["दिन", word, ..] if meaning_of(word) is :weekday(_) | :short_weekday(_) =>
       (meaning_of(word), 2)
     ["of", "may", ..] if words[2..] is not ["'" | "’", "s", ..] => (:of_may, 2)
+    [word, day, ..] if vocabulary.fortnights.has(word) and is_number(day) => (:tithi, 1)
     ["बज", "कर" | "के", ..] => (:and_minutes, 2)
     ["मिनट", "पर", ..] => (:minutes, 2)
     [minutes, "past", hour, ..] if minutes.to_int() is some(offset) and is_number(hour) =>

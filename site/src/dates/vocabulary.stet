@@ -99,7 +99,6 @@ const other_words: List<(Text, Token)> = [
   ("सवा", :fraction(15)),
   ("साढे साडे", :fraction(30)),
   ("पौने", :fraction(-15)),
-  ("शुक्ल शुक्ला कृष्ण कृष्णा पक्ष सुदी सुदि बदी बदि वदी वदि तिथि shukla krishna paksha sudi badi", :tithi),
   ("to till until and से व एवं और", :to),
   ("the of st nd rd th दिनांक सन् को के काल", :filler),
   ("दि तदनुसार", :link),
@@ -113,8 +112,12 @@ pub const abbreviations: List<Text> = [
   "दिनांक", "दोप",
 ]
 
-pub const streets: List<Text> = [
-  "road", "rd", "marg", "street", "lane", "block", "nagar", "colony", "chowk", "layout",
+pub const streets: List<Text> = ["road", "rd", "marg", "street"]
+
+// A number after one of these is a tithi.
+pub const fortnights: List<Text> = [
+  "शुक्ल", "शुक्ला", "कृष्ण", "कृष्णा", "पक्ष", "सुदी", "सुदि", "बदी", "बदि", "वदी", "वदि", "तिथि", "shukla",
+  "krishna", "paksha", "sudi", "badi",
 ]
 
 pub const meanings: Map<Text, Token> = collect_meanings()
