@@ -214,3 +214,7 @@ test "a wrong weekday is caught in the forms that Hindi cards use" {
   expect remarks_after(:note, "19 February 2027", date)
     .has("Wording: The Hindi says Sunday, but 19 February 2027 is a Friday.")
 }
+
+test "an auspicious wedding isn't on a Tuesday" {
+  expect remarks_after(:note, "The wedding, 19 February 2027", "१९ फरवरी २०२७, मंगल परिणय") == []
+}
