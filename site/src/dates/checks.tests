@@ -101,6 +101,12 @@ test "any other word, or a full stop, parts a weekday from a date" (day: u16, sl
   expect passes("{any_date(day)}{between}{any_weekday(day + slip)}", :prose)
 }
 
+test "मंगल before an occasion is never Tuesday, however near a date it stands" (day: u16) {
+  occasion = "मंगल{any_of(" |-")}{any_of("परिणय|विवाह|बेला|अवसर|उत्सव|कार्यक्रम|गीत|फेरे")}"
+  text = any_of("{any_date(day)}{any_link()}{occasion}|{occasion}{any_link()}{any_date(day)}")
+  expect read_as(each(Content.date_line, Content.prose), text).weekdays == []
+}
+
 // The first of three days that are in the same month.
 fn early_in_month(day: Int) -> Int {
   if Date.from_day_number(day).day > 26 { day - 5 } else { day }
