@@ -79,7 +79,7 @@ Only tested: **reading the weekdays, dates and times out of the words,** in eith
   - Between two dates, it goes the way of the others in its list, or else to the nearer date.
   - Weekdays beside as many days, as in "Thursday & Friday, 18 & 19 February 2027", pair off in order. Beside more days, the first and the last do.
   - In Hindi it may end in वार, वासर or वासरे. A misspelling that the page doesn't know, such as "Thrusday", isn't read as a weekday.
-  - A short one, such as Wed or मंगल, counts only beside a date, and not in "to be wed on 19 February" or "१९ फरवरी – मंगल परिणय".
+  - A short one, such as Wed or मंगल, counts only beside a date, and not in "to be wed on 19 February" or "१९ फरवरी – मंगल परिणय". Before परिणय, विवाह, बेला and the like, मंगल is never Tuesday.
 - **A date line** with as many weekdays as dates pairs them off in order. Otherwise each weekday must be that of one of its dates, and a lone weekday beside a single date must be that date's.
 - **Days that share a month** are each a date, as in "18, 19 & 20 February", "February 18 & 19" and "Thursday 18 & Friday 19 February". "18–20 February" is two dates. With only a comma before a single date, a number is a day just if it's the day before, so "Hall 2, 19 February" is one date. A number after शुक्ल, कृष्ण, सुदी or बदी is a tithi.
 - **"May",** outside a date line, never joins a number across a full stop. With a day in words, it's a date there only as "second of May", or when a year follows.

@@ -189,3 +189,5 @@ test "what only looks like part of a list of days or of an address keeps its own
   expect read_prose("१९ फरवरी २०२७ – मंगल कृष्ण लीला").weekdays == []
   expect read_address("Baraat 6 p.m. Block C").times == [:exact(18 * 60)]
 }
+
+expect read_prose("१९ फरवरी २०२७, दिन मंगल, विवाह").named_days == [(:tuesday, nineteenth)]

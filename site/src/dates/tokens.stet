@@ -52,7 +52,7 @@ pub fn tokens_of(text: Str) -> Tokens {
   words = split.all
   var tokens = List<Token>(), stops = Set<Int>(), at = 0
   while at < words.size {
-    (token, size) = if split.are_initials(at) { (Token.word, 2) } else { first_token(words[at..]) }
+    (token, size) = split.token_at(at)
     for taken in at..at + size {
       if split.stops.has(taken) { _ = stops.add(tokens.size) }
     }
@@ -191,6 +191,19 @@ fn split_words(text: Str) -> Words {
   }
 
   Words { all: words, stops, commas }
+}
+
+// Returns the token that begins there, and how many words it takes.
+fn Words.token_at(self, at: Int) -> (Token, Int) {
+  if @are_initials(at) { return (:word, 2) }
+  if @means_auspicious(at) { return (:word, 1) }
+  if @all[at] == "दिन" and @means_auspicious(at + 1) { return (:loose_link, 1) }
+  first_token(@all[at..])
+}
+
+fn Words.means_auspicious(self, at: Int) -> Bool {
+  ["मंगल", next, ..] = @all[at..] else return false
+  vocabulary.occasions.has(next) and not @commas.has(at + 1)
 }
 
 // Whether these two letters are part of an address, as in "12A, M.G. Road" or "14 P.M. Road".

@@ -112,6 +112,9 @@ pub const abbreviations: List<Text> = [
   "दिनांक", "दोप",
 ]
 
+// Before one of these, मंगल means auspicious, and not Tuesday.
+pub const occasions: List<Text> = ["परिणय", "विवाह", "बेला", "अवसर", "उत्सव", "कार्यक्रम", "गीत", "फेरे"]
+
 pub const streets: List<Text> = ["road", "rd", "marg", "street"]
 
 // A number after one of these is a tithi.
