@@ -88,6 +88,15 @@ const fragments: [Str] = [
   " दिन ",
   " में ",
   " संध्या ",
+  ",",
+  " & ",
+  "18",
+  " feb ",
+  " a m ",
+  " मिनट ",
+  " मंगल ",
+  " वार ",
+  " शुक्ल ",
   "\u{200d}",
 ]
 
