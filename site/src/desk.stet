@@ -54,8 +54,8 @@ fn announce_withdrawals(before: Order) {
     .map(run => run.card)
     .filter(card => signed.has(card) and @current.last_approval(card)?.withdrawal is not none)
   if withdrawn.is_empty() { return }
-  titles = withdrawn.map(card => card.title(@wedding)).join(", ")
-  toasts.show("To be approved again: {titles}.", kind: :warning)
+  listed = withdrawn.map(card => card.title(@wedding)).join(", ")
+  toasts.show("To be approved again: {listed}.", kind: :warning)
 }
 
 pub fn revise_event(id: Id, make_change: pure fn(edit Event), typed_in: Id? = none) {
@@ -102,6 +102,9 @@ fn forget_history() {
   @field_being_typed = none
 }
 
-pub fn title_of(ceremony: Event) -> Text { cards.title_of(ceremony, @wedding) }
+// A title depends on the other events' names, and the table of guests needs one for every tick.
+live titles = Map.of(@wedding.events, each => (each.id, cards.title_of(each, @wedding)))
+
+pub fn title_of(ceremony: Event) -> Text { @titles.get(ceremony.id) else "Removed event" }
 
 pub fn new_id() -> Id { "{uuid.v4(Random.bytes(16))}" }
