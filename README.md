@@ -7,6 +7,22 @@ An order form for Indian wedding stationery, in English and Hindi. It checks tha
     stet test           # runs the tests, some of them in Chromium
     stet release        # writes the site to site/dist
 
+## Questions for the owner
+
+In each of these, the page lets something wrong through:
+
+1. **Should one line be checked against another?** "Sunday Brunch" can be approved above a Saturday's date, and so can "Mehndi on 17 February" on the main card when the Mehndi is on the 18th. Stopping those would also stop "Pheras at 1.30 am on Sunday" under a Saturday's date, so a caution may suit them better.
+2. **Should a tick lapse when a card in that envelope is changed?** It stays, so an envelope that holds the old card still shows as stuffed.
+3. **Should any number that differs stop a date or time line?** It only brings a caution, so that a tithi can be in Hindi alone. So "15, 18 February" passes beside "१६, १८ फरवरी", and "7 pm to 10" beside "सायं ७ बजे से ११ तक".
+4. **Should events that share a name be known by their dates?** Their numbers change if they're put in another order, so a guide can disagree with a job sheet that was printed earlier.
+5. **Is the envelope list for a spreadsheet or a mail merge?** The household "- Rao" is written "'- Rao" so that it can't run as a formula, and a label would show the mark.
+
+In these, it stops a card that's right:
+
+6. **Is a day inside a range one of its dates?** It isn't, so "Thursday, Friday & Saturday, 18 to 20 February 2027" is stopped for its Friday.
+7. **May the versions give their dates or times in different orders?** They may not, since the page couldn't tell that from two that had been swapped.
+8. **Should a verse be told from a time?** "Mark 10:9" is stopped for not saying morning or evening.
+
 ## Using it
 
 A first visit shows a sample order with one wrong Devanagari digit. Fix it, or press **Start your own**.
@@ -30,7 +46,7 @@ Proved:
 - Each household has one envelope, with its name. That has the main card and the insert for each of its events, once each, in its language, and nothing else.
 - A group's checklist has a line for each named household, and one that counts its blank envelopes. Each line is for just those cards, and no two lines share a tick.
 - The envelope list has one row for each household, with its name, group, language and the titles of its cards under the right headings, and no other rows.
-- Saving a group's form makes just the edits that were made in it, and keeps those that another tab has made since.
+- Saving a group's form makes the edits that were made in it, and keeps any that another tab has made to the rest of the group.
 - Removing an event takes its insert out of every envelope, and leaves every other card in.
 
 Only tested: that a card's title names it and tells it from the others, writing the rows as CSV, and that ticks outlast a new order of the events.
@@ -101,6 +117,8 @@ Only tested: **reading the weekdays, dates and times out of the words,** in eith
 - A numeric date has the day first. A date line needs a year, and a time has to say which half of the day it's in.
 - People's names are never read for dates, and a venue only for times. Tithis aren't converted, and words such as "tomorrow" aren't read. A date or time line that can't be read stops its card, but in other wording such a phrase is passed over. Once both versions are written, a field says what they were read as.
 - Other numbers that differ, such as a house number, only bring a caution. So do a household that's listed twice, and a card that mentions an event that its readers aren't invited to.
+- A group's form keeps nothing until it's saved, so Escape, Back and a reload ask first. Cancel doesn't.
+- The job sheet orders the envelopes in Vermilion, with the same spares as a card.
 - An envelope's tick lapses while it needs a different set of cards.
 - An approval records a typed name and the day. It isn't a signature, and anyone who has the file can change it.
 
