@@ -7,22 +7,6 @@ An order form for Indian wedding stationery, in English and Hindi. It checks tha
     stet test           # runs the tests, some of them in Chromium
     stet release        # writes the site to site/dist
 
-## Questions for the owner
-
-In each of these, the page lets something wrong through:
-
-1. **Should one line be checked against another?** "Sunday Brunch" can be approved above a Saturday's date, and so can "Mehndi on 17 February" on the main card when the Mehndi is on the 18th. Stopping those would also stop "Pheras at 1.30 am on Sunday" under a Saturday's date, so a caution may suit them better.
-2. **Should a tick lapse when a card in that envelope is changed?** It stays, so an envelope that holds the old card still shows as stuffed.
-3. **Should any number that differs stop a date or time line?** It only brings a caution, so that a tithi can be in Hindi alone. So "15, 18 February" passes beside "१६, १८ फरवरी", and "7 pm to 10" beside "सायं ७ बजे से ११ तक".
-4. **Should events that share a name be known by their dates?** Their numbers change if they're put in another order, so a guide can disagree with a job sheet that was printed earlier.
-5. **Is the envelope list for a spreadsheet or a mail merge?** The household "- Rao" is written "'- Rao" so that it can't run as a formula, and a label would show the mark.
-
-In these, it stops a card that's right:
-
-6. **Is a day inside a range one of its dates?** It isn't, so "Thursday, Friday & Saturday, 18 to 20 February 2027" is stopped for its Friday.
-7. **May the versions give their dates or times in different orders?** They may not, since the page couldn't tell that from two that had been swapped.
-8. **Should a verse be told from a time?** "Mark 10:9" is stopped for not saying morning or evening.
-
 ## Using it
 
 A first visit shows a sample order with one wrong Devanagari digit. Fix it, or press **Start your own**.
@@ -105,16 +89,20 @@ Only tested: **reading the weekdays, dates and times out of the words,** in eith
 - **A street's initials** aren't a.m. or p.m. in "12A, M.G. Road", "14 P.M. Road" or "5, A.M. Jain Hall". Without its comma, the last has a time in it.
 - **Minutes that stand apart.** The same minutes may follow a space, as in "7: 15 pm". But "7: 10 pm" is read as 10 pm, since it looks like "Day 7: 10 pm". "20 past 7" and "७ बजे ३० मिनट" are read too.
 
-## Where the brief was silent
+## Limits
+
+The owner has settled these, where the brief was silent.
 
 - Every envelope has a main card in front of its inserts. A household with its own invitations needs its own group.
 - A card that nobody gets isn't printed, has no spares and needs no approval. So a family can leave one language blank.
 - A card mentions an event if it gives its details, or has its whole name in its wording in either language. Case, punctuation, "and" or एवं, a nukta, the way that a nasal is written, invisible characters and the kind of digit make no difference. Nor do the usual spellings of the usual ceremonies, such as Mehendi for Mehndi. A nickname, a part of the name or any other spelling isn't noticed. Nor is a name in a person's name, relation or family line. One in a venue counts, even in "Tilak Nagar".
-- An approved card is held back, without being withdrawn, while an edit to the other language makes a line disagree. It counts as approved again once they agree.
-- Events that have the same name are numbered in their order, as in "Reception (2 of 2)", on every screen and sheet. The number isn't printed on the card, and changes if the events are put in another order.
-- In a downloaded sheet, a cell that a spreadsheet could run as a formula, such as the household "- Rao", gets a ' in front.
+- An approved card is held back, without being withdrawn, while an edit to the other language makes a line disagree. It counts as approved again once they agree. So is a saved approval held back if a newer page reads its card as wrong.
+- Events that have the same name are numbered in their order, as in "Reception (2 of 2)", on every screen and sheet. The number isn't printed on the card, and changes if the events are put in another order, so a guide can disagree with a job sheet that was printed before that.
+- In a downloaded sheet, a cell that a spreadsheet could run as a formula, such as the household "- Rao", gets a ' in front. A mail merge would print that mark on the label.
+- The two versions have to give their weekdays, dates and times in the same order, since the page couldn't tell another order from two that had been swapped.
 - Any change to an event counts, even to its card stock or to the other language. Changing it back doesn't restore an approval. Undo does, since it returns the whole order to how it was.
-- A numeric date has the day first. A date line needs a year, and a time has to say which half of the day it's in.
+- A numeric date has the day first. A date line needs a year, and a time has to say which half of the day it's in, so "८ बजे, रात्रि भोज" is refused.
+- A list of days needs no weekday for each of them, as in "Thursday to Saturday, 18, 19 & 20 February 2027".
 - People's names are never read for dates, and a venue only for times. Tithis aren't converted, and words such as "tomorrow" aren't read. A date or time line that can't be read stops its card, but in other wording such a phrase is passed over. Once both versions are written, a field says what they were read as.
 - Other numbers that differ, such as a house number, only bring a caution. So do a household that's listed twice, and a card that mentions an event that its readers aren't invited to.
 - A group's form keeps nothing until it's saved, so Escape, Back and a reload ask first. Cancel doesn't.
