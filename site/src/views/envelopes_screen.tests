@@ -1,5 +1,6 @@
 import csv
 import test_tabs { BrowserTab, css, open_tab }
+import ./people { open_corrected_order }
 
 with test_tabs
 
@@ -101,4 +102,55 @@ test "a search finds a household despite a space after its name" {
   tab = open_tab("/?step=envelopes")
   tab.type("Find a household", "Iyer ")
   expect tab.texts(css(".checklist label")) == ["Dr. Priya Iyer"]
+}
+
+// Types in a field, and returns the tally that the guide then shows.
+fn tally_after(tab: BrowserTab, address: Str, field: Str, text: Str) -> Text {
+  tab.visit(address)
+  tab.type(field, text)
+  tab.click("Envelopes")
+  tab.texts(css(".tally"))[0]
+}
+
+test "a tick counts only while the envelope's cards read as they did" {
+  set_time_limit(120s)
+  tab = open_corrected_order()
+  tab.click("Envelopes")
+  for line in ["Dr. Priya Iyer", "Justice (Retd.) Leela Menon", "58 to address by hand"] {
+    tab.click(line)
+  }
+
+  expect tab.is_visible("60 of 142 stuffed")
+  expect tally_after(tab, "/?open=mehndi", "Venue in Hindi", "छत") == "60 of 142 stuffed"
+  expect tally_after(tab, "/?open=mehndi", "Venue in English", "The terrace") == "59 of 142 stuffed"
+  tab.reload()
+  expect tab.is_visible("59 of 142 stuffed") and not tab.is_checked("Dr. Priya Iyer")
+  expect tab.texts(css(".checklist label:has(small)")) == ["Dr. Priya Iyer Replace: Mehndi"]
+
+  old_venue = "Agarwal Niwas\n14 Civil Lines, Jaipur"
+  expect tally_after(tab, "/?open=mehndi", "Venue in English", old_venue) == "60 of 142 stuffed"
+  expect tab.count(css(".checklist small")) == 0
+  expect tally_after(tab, "/?step=wording", "Closing in English", "Do come") == "58 of 142 stuffed"
+
+  tab.visit("/?open=pheras")
+  tab.click("Rose")
+  tab.click("Envelopes")
+  expect tab.is_visible("0 of 142 stuffed")
+  expect tab.texts(css(".checklist small"))
+    == ["Replace: Main card, Pheras", "Replace: Pheras", "Replace: Main card, Pheras"]
+
+  tab.click("Dr. Priya Iyer")
+  expect tab.is_visible("1 of 142 stuffed") and tab.count(css(".checklist small")) == 2
+}
+
+test "an envelope that was given another insert isn't stuffed once that's taken away again" {
+  tab = open_tab("/?step=envelopes")
+  for _ in 0..2 {
+    tab.click("Dr. Priya Iyer")
+    expect tab.is_visible("1 of 142 stuffed")
+    tab.click("Guests")
+    tab.click("Invite College friends to Haldi")
+    tab.click("Envelopes")
+    expect tab.is_visible("0 of 142 stuffed")
+  }
 }

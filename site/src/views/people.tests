@@ -2,8 +2,7 @@
 import test_tabs { BrowserTab, open_tab }
 
 pub fn open_approved_order() -> BrowserTab {
-  tab = open_tab("/?open=sangeet")
-  tab.click("Make the Hindi “शुक्रवार, १९ फ़रवरी २०२७”")
+  tab = open_corrected_order()
   tab.click("Proofs")
   tab.click("Read Main card in English")
   tab.type("Your name", "Sunita")
@@ -14,5 +13,12 @@ pub fn open_approved_order() -> BrowserTab {
   }
 
   tab.click("Close")
+  tab
+}
+
+// The sample, with the Sangeet's Hindi date put right.
+pub fn open_corrected_order() -> BrowserTab {
+  tab = open_tab("/?open=sangeet")
+  tab.click("Make the Hindi “शुक्रवार, १९ फ़रवरी २०२७”")
   tab
 }
