@@ -1,6 +1,9 @@
 import csv
+import ../language { Language }
+import ./cards { Face, face_of }
 import ./fixtures { small_wedding }
 import ./order { Order }
+import ./order_file { read_order, write_order }
 
 const kin = Group {
   id: "kin",
@@ -96,4 +99,91 @@ test "an insert can't be taken for the main card, or for one whose name looks th
   everyone = Group { id: "a", event_ids: ["haldi", "sangeet", "pheras"], unnamed: 1 }
   expect envelope_rows([everyone], wedding)[1][3]
     == "Main card (1 of 2) + Main card (2 of 2) + Pheras\u{200b} (1 of 2) + Pheras (2 of 2)"
+}
+
+// Each edit goes back and forth between two values, so that cards often return to how they were.
+type Step =
+  | tick(group: Few, line: Few)
+  | untick(group: Few, line: Few)
+  | reword(Few, Language)
+  | restock(Few)
+  | invite(group: Few, event: Few)
+  | translate(Few)
+  | add_blank(Few)
+  | reorder
+  | reload
+
+fn toggle(edit text: Text) {
+  text = if text.strip_suffix("!") is some(rest) { "{rest}" } else { "{text}!" }
+}
+
+fn take_step(edit order: Order, step: Step) {
+  var next = copy order.wedding
+  match step {
+    :tick(group, line) | :untick(group, line) =>
+      order.set_stuffed(chores_for(order.groups[group], next.events)[line], step is :tick(_, _))
+    :reword(field, language) => {
+      edit text = match field {
+        0 => next.wording.closing
+        1 => next.hosts[1].name
+        else => next.events[0].venue
+      }
+
+      if language == :english { toggle(edit text.english) } else { toggle(edit text.hindi) }
+    }
+    :restock(at) => next.events[at].paper = if next.events[at].paper == :rose {
+      :henna
+    } else {
+      :rose
+    }
+    :invite(group, at) => {
+      edit ids = order.groups[group].event_ids
+      wedding.set_member(edit ids, next.events[at].id, not ids.has(next.events[at].id))
+    }
+    :translate(group) => order.groups[group].language = order.groups[group].language.other()
+    :add_blank(group) => order.groups[group].unnamed = 3 - order.groups[group].unnamed
+    :reorder => next.events.swap(0, 2)
+    :reload => order = read_order(write_order(order)) else panic("a saved order opens")
+  }
+
+  order.revise(next)
+}
+
+// What someone who stuffed that line's envelopes now would put in them, and how many they'd fill.
+fn stuffing_for(order: Order, group: Group, line: Int) -> (Map<Card, Face>, Int) {
+  stack = Map.of(group.cards(order.wedding.events), card => (card, face_of(order.wedding, card)))
+  (stack, if line < group.households.size { 1 } else { group.unnamed })
+}
+
+test "an envelope shows as stuffed just if it holds its cards as they read now" (
+  steps: List<Step>,
+) {
+  var order = Order(small_wedding())
+  for i, language in [Language.english, :english, :hindi] {
+    event_ids: List<Id> = ["haldi", "sangeet"]
+    order.put_group(Group {
+      id: "{i}",
+      language,
+      event_ids,
+      households: ["Rao", "Rao"],
+      unnamed: 1,
+    })
+  }
+
+  var on_the_table = Map<(Int, Int), (Map<Card, Face>, Int)>()
+  for step in [Step.tick(0, 0), :tick(1, 2), :tick(2, 1)] + steps {
+    take_step(edit order, step)
+    match step {
+      :tick(at, line) => on_the_table[(at, line)] = stuffing_for(order, order.groups[at], line)
+      :untick(at, line) => _ = on_the_table.swap_remove((at, line))
+      else => {}
+    }
+
+    for at, group in order.groups {
+      for line, chore in chores_for(group, order.wedding.events) {
+        held = on_the_table.get((at, line))
+        expect order.stuffed.has(chore) == (held == stuffing_for(order, group, line))
+      }
+    }
+  }
 }
