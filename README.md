@@ -16,7 +16,7 @@ A first visit shows a sample order with one wrong Devanagari digit. Fix it, or p
 3. **Guests.** Make groups of households, each with a language, and tick their events.
 4. **Proofs.** Read and approve each card. If an approval is withdrawn, its proof shows what changed.
 5. **Print run.** Choose the spares. Once every card is approved, print or download the job sheet.
-6. **Envelopes.** See what each household gets, and tick off the envelopes as you stuff them.
+6. **Envelopes.** See what each household gets, and tick off the envelopes as you stuff them. If a card in a ticked envelope is changed, its line is unticked and names the cards to replace.
 
 The browser keeps one order. **Order** saves it to a file, which the printer can open on the same page.
 
@@ -33,7 +33,15 @@ Proved:
 - Saving a group's form makes the edits that were made in it, and keeps any that another tab has made to the rest of the group.
 - Removing an event takes its insert out of every envelope, and leaves every other card in.
 
-Only tested: that a card's title names it and tells it from the others, writing the rows as CSV, and that ticks outlast a new order of the events.
+Only tested: that a card's title names it and tells it from the others, and writing the rows as CSV.
+
+### A stuffed envelope holds its cards as they read now
+
+Proved:
+- Ticking a line records its cards' wording and stock, in place of any earlier record, and changes no other line's. Unticking it removes just its record.
+- A line shows as stuffed only if its record is for that many envelopes, with just the cards that they're owed, each with the wording and stock that it has now.
+
+Only tested: that it does show as stuffed then, even after the events are put in another order. So are which cards it names to replace, and the ticks of an order that an older page saved.
 
 ### Print runs cover the envelopes and the spares
 
@@ -107,7 +115,8 @@ The owner has settled these, where the brief was silent.
 - Other numbers that differ, such as a house number, only bring a caution. So do a household that's listed twice, and a card that mentions an event that its readers aren't invited to.
 - A group's form keeps nothing until it's saved, so Escape, Back and a reload ask first. Cancel doesn't.
 - The job sheet orders the envelopes in Vermilion, with the same spares as a card.
-- An envelope's tick lapses while it needs a different set of cards.
+- An envelope's tick lapses while it needs a different set of cards, or while one of them has other wording or stock than when it was ticked. Changing the cards back restores it. Only its latest tick is remembered.
+- In an order that was saved before ticks knew their cards' wording, a tick is for the cards as they are when it's first opened.
 - An approval records a typed name and the day. It isn't a signature, and anyone who has the file can change it.
 
 Hindi is drawn in the device's own Devanagari font. The page was built where there was none, so its Hindi has been tested as text but never seen in type. The page's own Hindi phrases haven't been read by a native speaker.

@@ -3,7 +3,7 @@ import storage
 import uuid
 import extra/undo
 import widgets/toasts
-import ./order/cards
+import ./order/cards { Piece }
 import ./order/guests { Group }
 import ./order/order { Order }
 import ./order/order_file { read_order }
@@ -103,8 +103,10 @@ fn forget_history() {
 }
 
 // A title depends on the other events' names, and the table of guests needs one for every tick.
-live titles = Map.of(@wedding.events, each => (each.id, cards.title_of(each, @wedding)))
+live titles = Map.of(cards.pieces_of(@wedding.events), piece => (piece, piece.title(@wedding)))
 
-pub fn title_of(ceremony: Event) -> Text { @titles.get(ceremony.id) else "Removed event" }
+pub fn title_of_piece(piece: Piece) -> Text { @titles.get(piece) else "Removed event" }
+
+pub fn title_of(ceremony: Event) -> Text { title_of_piece(:insert(ceremony.id)) }
 
 pub fn new_id() -> Id { "{uuid.v4(Random.bytes(16))}" }

@@ -36,3 +36,19 @@ fn event(id: Str, english: Str, hindi: Str) -> Event {
 pub fn insert(id: Str, language: Language) -> Card { Card { piece: :insert(id), language } }
 
 pub fn main_card(language: Language) -> Card { Card { piece: :main, language } }
+
+// An order as it was saved when a tick didn't know its cards' wording. Rao was ticked with the
+// Haldi's insert and later without it, and Iyer only without it. The blank envelopes were ticked
+// with it.
+pub const order_with_old_ticks = """
+  \{"wedding":\{"events":[\{"id":"haldi","name":\{"english":"Haldi"},"venue":\{"english":"Home"}}]},
+  "groups":[\{"id":"kin","name":"Kin","event_ids":["haldi"],"households":["Rao","Iyer"],"unnamed":3}],
+  "stuffed":[
+  \{"group_id":"kin","addressee":"Rao","namesakes_before":0,"count":1,"cards":[{old_main},{old_haldi}]},
+  \{"group_id":"kin","addressee":"Rao","namesakes_before":0,"count":1,"cards":[{old_main}]},
+  \{"group_id":"kin","addressee":"Iyer","namesakes_before":0,"count":1,"cards":[{old_main}]},
+  \{"group_id":"kin","namesakes_before":0,"count":3,"cards":[{old_main},{old_haldi}]}]}
+  """
+
+const old_main = `{"piece":"main","language":"english"}`
+const old_haldi = `{"piece":{"insert":"haldi"},"language":"english"}`

@@ -5,7 +5,8 @@ import ../dates/checks { falls_on, may_print, read_as }
 import ./cards { Card, Face, face_of, gives_details, is_correct, mentions }
 import ./guests { Group, is_owed }
 import ./print_runs { Run, Spares, envelopes_with }
-import ./stuffing { Chore }
+import ./stuffing { Chore, chores_for }
+import ./ticks { Progress, Ticks }
 import ./wedding { Event, Id, Wedding }
 
 pub type Withdrawal = event_changed(Id) | card_changed
@@ -26,11 +27,12 @@ pub type Order {
   approvals: List<Approval> = [],
   pub groups: List<Group> = [],
   pub spares: Spares = Spares {},
-  pub stuffed: Set<Chore> = Set(),
+  ticks: Ticks = Ticks(),
+  old_ticks: Set<Chore> = Set(),  // These were saved without their cards' wording and stock.
   pub is_sample: Bool = false,
 }
 
-pub Order is Json
+pub Order is Json { old_ticks as "stuffed" }
 
 pub fn Order.new(take wedding: Wedding) -> Order { Order { wedding } }
 
@@ -223,7 +225,19 @@ pub fn Order.put_group(edit self, group: Group) {
 }
 
 pub fn Order.set_stuffed(edit self, chore: Chore, is_stuffed: Bool) {
-  if is_stuffed { _ = @stuffed.add(chore) } else { _ = @stuffed.swap_remove(chore) }
+  if is_stuffed { @ticks.tick(chore, @wedding) } else { @ticks.untick(chore) }
+}
+
+pub fn Order.checklist(self, group: Group) -> List<Progress> { @ticks.checklist(group, @wedding) }
+
+// Takes each old tick to be for the cards as they are now. A line could have several of those, and
+// the one that was showing goes last, so that it's the one that stays.
+pub fn Order.adopt_old_ticks(edit self) {
+  if @old_ticks.is_empty() { return }
+  showing = Set.of(@groups.flat_map(group => chores_for(group, @wedding.events)))
+  for chore in @old_ticks.keys().sorted_by(each => showing.has(each)) { @set_stuffed(chore, true) }
+
+  @old_ticks = Set()
 }
 
 pub fn Order.runs(self) -> List<Run> { print_runs.runs_for(@groups, @wedding.events, @spares) }

@@ -8,7 +8,8 @@ pub fn write_order(order: Order) -> Text { json.encode(order) }
 pub fn read_order(text: Str) -> Order? {
   claim if result is some(opened) { opened.wedding.events.all_distinct(event => event.id) }
 
-  order = try json.try_decode<Order>(text)
+  var order = try json.try_decode<Order>(text)
+  order.adopt_old_ticks()
   has_distinct_ids = are_distinct(order.wedding.events.map(event => event.id))
     and are_distinct(order.wedding.hosts.map(host => host.id))
     and are_distinct(order.groups.map(group => group.id))

@@ -5,8 +5,7 @@ import ./guests { Envelope, Group, is_owed }
 import ./job_sheet { is_under, spreadsheet }
 import ./wedding { Event, Id, Wedding }
 
-// A line of a checklist, which is one addressed envelope or all of a group's blank ones. A tick
-// belongs to the whole value, so it lapses if the envelope comes to need other cards.
+// A line of a checklist, which is one addressed envelope or all of a group's blank ones.
 pub data Chore is Json {
   group_id: Id,
   addressee: Text?,
@@ -70,7 +69,7 @@ spec fn are_owed(stack: [Card], group: Group, events: [Event]) -> Bool {
 
 fn is_blank(envelope: Envelope) -> Bool { envelope.addressee is none }
 
-// The cards are sorted, so that putting the events in another order doesn't lose any ticks.
+// The cards are sorted, so that a chore is the same whatever order the events are in.
 fn chore_of(group: Group, envelope: Envelope) -> Chore {
   claim result == Chore { group_id: group.id, addressee: envelope.addressee, cards: result.cards }
   claim every card: Card {

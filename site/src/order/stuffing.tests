@@ -180,9 +180,14 @@ test "an envelope shows as stuffed just if it holds its cards as they read now" 
     }
 
     for at, group in order.groups {
-      for line, chore in chores_for(group, order.wedding.events) {
-        held = on_the_table.get((at, line))
-        expect order.stuffed.has(chore) == (held == stuffing_for(order, group, line))
+      for line, shown in order.checklist(group) {
+        (held, owed) = (on_the_table.get((at, line)), stuffing_for(order, group, line))
+        expect shown.is_stuffed == (held == owed)
+        expect shown.to_replace == owed.0.keys().filter(
+          card => held is some((faces, _))
+            and faces.get(card) is some(face)
+            and face != owed.0[card]
+        )
       }
     }
   }

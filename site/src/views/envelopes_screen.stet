@@ -6,7 +6,8 @@ import unicode
 import ../desk
 import ../order/cards { Card, face_of }
 import ../order/guests { Group, count_households }
-import ../order/stuffing { Chore, chores_for, envelope_list_csv }
+import ../order/stuffing { envelope_list_csv }
+import ../order/ticks { Progress }
 import ./quantities_screen { ApprovalReminder }
 
 pub view EnvelopesScreen() {
@@ -15,7 +16,7 @@ pub view EnvelopesScreen() {
   live groups = desk.current.groups.filter(group => group.size() > 0)
   live found = @groups.filter(group => has_match(group, @search))
   live total = count_households(@groups)
-  live stuffed = count_stuffed(@groups.flat_map(group => chores_for(group, desk.wedding.events)))
+  live stuffed = count_stuffed(@groups.flat_map(group => desk.current.checklist(group)))
 
   action print_guide() {
     skip if running
@@ -65,8 +66,8 @@ fn has_match(group: Group, search: Str) -> Bool {
   search.is_blank() or group.households.any(name => text_search.contains(name, search))
 }
 
-fn count_stuffed(chores: [Chore]) -> Int {
-  chores.sum(chore => if desk.current.stuffed.has(chore) { chore.count } else { 0 })
+fn count_stuffed(lines: [Progress]) -> Int {
+  lines.sum(line => if line.is_stuffed { line.chore.count } else { 0 })
 }
 
 fn download_list() {
@@ -74,12 +75,12 @@ fn download_list() {
 }
 
 view Pile(group: Group, search: Str) {
-  live chores = chores_for(group, desk.wedding.events)
+  live lines = desk.current.checklist(group)
 
   <section class="card pile" aria-label={group.name}>
     <hgroup>
       <h2>{group.name}</h2>
-      <p>"{group.size().with_noun("envelope", "envelopes")}, {count_stuffed(@chores)} stuffed"</p>
+      <p>"{group.size().with_noun("envelope", "envelopes")}, {count_stuffed(@lines)} stuffed"</p>
     </hgroup>
     <div class="envelope">
       <ol>
@@ -90,9 +91,9 @@ view Pile(group: Group, search: Str) {
       <p class="pocket">"All in {group.language.label}"</p>
     </div>
     <div class="checklist" translate="no">
-      for chore in @chores key (chore.addressee, chore.namesakes_before) {
-        if search.is_blank() or text_search.contains(chore.addressee else "", search) {
-          <Tick chore={chore}/>
+      for line in @lines key (line.chore.addressee, line.chore.namesakes_before) {
+        if search.is_blank() or text_search.contains(line.chore.addressee else "", search) {
+          <Tick line={line}/>
         }
       }
     </div>
@@ -105,13 +106,24 @@ view Tier(card: Card, number: Int) {
   </li>
 }
 
-view Tick(chore: Chore) {
+view Tick(line: Progress) {
+  live name = line.chore.addressee else "{line.chore.count} to address by hand"
+
   <label>
     <input
       type="checkbox"
-      checked={desk.current.stuffed.has(chore)}
-      on.change={desk.change(it => it.set_stuffed(chore, checked))}
+      aria-label={@name}
+      checked={line.is_stuffed}
+      on.change={desk.change(it => it.set_stuffed(line.chore, checked))}
     />
-    {chore.addressee else "{chore.count} to address by hand"}
+    <span>
+      {@name}
+      if not line.to_replace.is_empty() {
+        " "
+        <small class="warning">
+          "Replace: {line.to_replace.map(card => desk.title_of_piece(card.piece)).join(", ")}"
+        </small>
+      }
+    </span>
   </label>
 }

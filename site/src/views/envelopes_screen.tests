@@ -1,5 +1,6 @@
 import csv
 import test_tabs { BrowserTab, css, open_tab }
+import ../order/fixtures { order_with_old_ticks }
 import ./people { open_corrected_order }
 
 with test_tabs
@@ -153,4 +154,26 @@ test "an envelope that was given another insert isn't stuffed once that's taken 
     tab.click("Envelopes")
     expect tab.is_visible("0 of 142 stuffed")
   }
+}
+
+test "a tick that an older page saved lapses at the first change to its cards" {
+  tab = open_tab("/?step=envelopes")
+  tab.store(:unsent, "order", order_with_old_ticks)
+  tab.reload()
+  expect tab.is_visible("4 of 5 stuffed")
+  expect tally_after(tab, "/", "Venue in English", "The Club") == "0 of 5 stuffed"
+  tab.reload()
+  expect tab.texts(css(".checklist label"))
+    == ["Rao Replace: Haldi", "Iyer", "3 to address by hand Replace: Haldi"]
+  expect tally_after(tab, "/", "Venue in English", "Home") == "4 of 5 stuffed"
+}
+
+test "two tabs keep each other's ticks, and a change in one unticks a line in the other" {
+  (first, second) = (open_tab("/?step=envelopes"), open_tab("/?step=envelopes"))
+  first.click("Dr. Priya Iyer")
+  second.click("37 to address by hand")
+  expect first.is_visible("38 of 142 stuffed")
+  second.visit("/?open=mehndi")
+  second.click("Rose")
+  expect first.is_visible("37 of 142 stuffed")
 }
