@@ -1,4 +1,5 @@
 import test_tabs { css, open_tab }
+import ./people { open_corrected_order }
 
 with test_tabs
 
@@ -38,4 +39,34 @@ test "everyday wording is confirmed, and goes on the cards as it was typed" {
     == ["Both say Thursday, Friday, 18 February 2027, 19 February 2027", "Both say 7:30 pm"]
   expect tab.texts(css(".preview .badge")) == ["To approve", "To approve"]
   expect tab.texts(css(".line-time")) == ["7-30 p.m.", "संध्या ७-३० बजे"]
+}
+
+test "a name that gives another weekday than the event's brings a caution, and stops nothing" {
+  caution = "This says Sunday, but Sunday Brunch is on Saturday, 20 February 2027."
+  tab = open_corrected_order()
+  tab.visit("/?open=haldi")
+  tab.type("Name in English", "Sunday Brunch")
+  tab.type("Name in Hindi", "रविवार का भोज")
+  expect tab.texts(css("[aria-label=Name] .warning")) == [caution]
+
+  tab.click("Proofs")
+  tab.click("Read Sunday Brunch in Hindi")
+  expect tab.texts(css("dialog .remark.warning")) == ["Event name: {caution}"]
+  tab.type("Your name", "Sunita")
+  tab.click("Approve this card")
+  expect tab.texts(css("dialog .badge")) == ["Approved"]
+
+  tab.click("Edit this card")
+  tab.type("Name in English", "Saturday Brunch")
+  tab.type("Name in Hindi", "शनिवार का भोज")
+  expect tab.count(css(".twin .warning")) == 0
+}
+
+test "an event's wording is about it without naming it" {
+  tab = open_corrected_order()
+  tab.visit("/?open=mehndi")
+  tab.type("Wording in English", "Join us on 17 February")
+  tab.type("Wording in Hindi", "१७ फरवरी को पधारें")
+  expect tab.texts(css("[aria-label=Wording] .warning"))
+    == ["This says 17 February, but Mehndi is on Thursday, 18 February 2027."]
 }

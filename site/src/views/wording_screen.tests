@@ -1,4 +1,5 @@
 import test_tabs { css, open_tab }
+import ./people { open_corrected_order }
 
 with test_tabs
 
@@ -83,4 +84,24 @@ test "a wrong weekday for replies is explained in each language, and holds up bo
   tab.type("Closing in Hindi", "कृपया सोमवार, दि० १ फरवरी २०२७ तक सूचित करें")
   expect tab.texts(css(".twin .remark")) == ["Both say Monday, 1 February 2027"]
   expect tab.texts(css(".preview .badge")) == ["To approve", "To approve"]
+}
+
+test "a closing that names an event is compared with its date" {
+  caution = "This says 17 February, but Mehndi is on Thursday, 18 February 2027."
+  tab = open_corrected_order()
+  tab.click("Wording")
+  expect tab.count(css(".twin .warning")) == 0
+  tab.type("Closing in English", "Mehndi on 17 February")
+  tab.type("Closing in Hindi", "मेहंदी १७ फरवरी को")
+  expect tab.texts(css("[aria-label=Closing] .warning")) == [caution]
+  expect tab.texts(css(".preview .badge")) == ["To approve", "To approve"]
+
+  tab.click("Proofs")
+  tab.click("Read Main card in English")
+  expect tab.texts(css("dialog .remark.warning")) == ["Closing: {caution}"]
+
+  tab.click("Edit this card")
+  tab.type("Closing in English", "Mehndi on 18 February")
+  tab.type("Closing in Hindi", "मेहंदी १८ फरवरी को")
+  expect tab.texts(css(".twin .remark")) == ["Both say 18 February"]
 }
