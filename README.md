@@ -79,7 +79,13 @@ Proved, of the weekdays, dates and times as they were read:
 - A card that meets all of that can be approved.
 - Any two approved cards that give an event's details, in either language, give the same dates in its date line and the same times in its time line.
 
-Only tested: **reading the weekdays, dates and times out of the words,** in either kind of digit, and which date a weekday stands beside. Each line is checked by itself, so nothing compares the name "Sunday Brunch" with that event's date.
+Only tested: **reading the weekdays, dates and times out of the words,** in either kind of digit, and which date a weekday stands beside.
+
+### Wording that clashes with an event's date brings a caution
+
+An event's name and wording are about that event. They, the invocation, the request and the closing are also about each event that they name. If such a text gives a weekday or a date that's a day of none of its events, as "Sunday Brunch" does above a Saturday's date, there's a caution under its field and on its proof.
+
+It's proved that this never stops a card, since any card that meets the rules above can be approved. When the caution shows is only tested.
 
 ## How wording is read
 
@@ -112,6 +118,7 @@ The owner has settled these, where the brief was silent.
 - A numeric date has the day first. A date line needs a year, and a time has to say which half of the day it's in, so "८ बजे, रात्रि भोज" is refused.
 - A list of days needs no weekday for each of them, as in "Thursday to Saturday, 18, 19 & 20 February 2027".
 - People's names are never read for dates, and a venue only for times. Tithis aren't converted, and words such as "tomorrow" aren't read. A date or time line that can't be read stops its card, but in other wording such a phrase is passed over. Once both versions are written, a field says what they were read as.
+- An event's days run from the earliest date in its date line to the latest, and a date with no year is compared by its day and month. A text goes by the date line in its own language, or by the other if that can't be read. There's no caution if it's about no event, or about one with no date line whose dates are all on the calendar, with their years. A date for replies brings one if it's in a text that's about an event.
 - Other numbers that differ, such as a house number, only bring a caution. So do a household that's listed twice, and a card that mentions an event that its readers aren't invited to.
 - A group's form keeps nothing until it's saved, so Escape, Back and a reload ask first. Cancel doesn't.
 - The job sheet orders the envelopes in Vermilion, with the same spares as a card.

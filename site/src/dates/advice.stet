@@ -57,8 +57,11 @@ fn listed(items: [Text]) -> Text {
   if items.is_empty() { "none" } else { items.join(" and ") }
 }
 
-fn weekday_names(weekdays: [Weekday]) -> List<Text> { weekdays.map(weekday => "{weekday.english}") }
-fn date_names(dates: [WrittenDate]) -> List<Text> { dates.map(date => date.describe()) }
+pub fn weekday_names(weekdays: [Weekday]) -> List<Text> {
+  weekdays.map(weekday => "{weekday.english}")
+}
+
+pub fn date_names(dates: [WrittenDate]) -> List<Text> { dates.map(date => date.describe()) }
 fn time_names(written: [WrittenTime]) -> List<Text> { written.map(one => one.describe()) }
 
 // Says what both versions were read as, so that people can see what has been checked.
@@ -122,7 +125,7 @@ fn in_same_digits(line: Str, text: Versions, language: Language) -> Text {
   if keeps_digits { line } else { calendar.with_devanagari_digits(line) }
 }
 
-fn without_repeats<T: Equal + Copy + Owned>(items: [T]) -> List<T> {
+pub fn without_repeats<T: Equal + Copy + Owned>(items: [T]) -> List<T> {
   var kept = List<T>()
   for item in items {
     if not kept.has(item) { kept.push(item) }

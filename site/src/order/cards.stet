@@ -241,7 +241,7 @@ pub fn mentions(wedding: Wedding, piece: Piece, event: Event) -> Bool {
 
 // A host called Tilak isn't a mention of that ceremony. A hall in Tilak Nagar counts as one, since
 // reading a proof again costs less than missing "Same hall as the Tilak".
-fn Passage.names(self, event: Event) -> Bool {
+pub fn Passage.names(self, event: Event) -> Bool {
   claim result == @says(event.name)
 
   if @role.content == :name { return false }

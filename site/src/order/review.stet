@@ -1,6 +1,7 @@
 // What someone who is reading a proof needs to be told about it.
 import ../dates/advice { Remark }
 import ./cards { Card, passages, title_of }
+import ./clashes { clash_in }
 import ./order { Order, Withdrawal }
 import ./wedding { Wedding }
 
@@ -25,8 +26,9 @@ pub fn remarks_about(wedding: Wedding, card: Card) -> List<Remark> {
   passages(wedding, card.piece).flat_map(passage => {
     problems = passage.problems()
       .filter(problem => problem.blocks(card.language) or not problem.must_be_fixed())
-    advice.remarks_on(problems)
-      .map(remark => Remark { ..remark, text: "{passage.role.label}: {remark.text}" })
+    var remarks = advice.remarks_on(problems)
+    if clash_in(passage, card.piece, card.language, wedding) is some(clash) { remarks.push(clash) }
+    remarks.map(remark => Remark { ..remark, text: "{passage.role.label}: {remark.text}" })
   })
 }
 

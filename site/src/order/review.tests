@@ -8,7 +8,7 @@ import ./fixtures { small_wedding }
 import ./sample { sample_order }
 
 // Types the main card's closing or a line of the Mehndi's insert, and returns all that the English
-// proof and then the Hindi one says of it. No remark here is only a caution.
+// proof and then the Hindi one says of it. A remark that stops nothing begins with "Caution".
 fn remarks_after(role: Role, english: Str, hindi: Str) -> List<Text> {
   var wedding = sample_order().wedding
   text = both(english, hindi)
@@ -27,11 +27,19 @@ fn remarks_after(role: Role, english: Str, hindi: Str) -> List<Text> {
     card = Card { piece, language }
     remarks = remarks_about(wedding, card)
     expect status_of(Order(wedding), card)
-      == if remarks.is_empty() { :waiting } else { :needs_fixing }
-    said += remarks.map(remark => remark.text)
+      == if remarks.any(remark => remark.must_be_fixed) { :needs_fixing } else { :waiting }
+    said += remarks.map(remark => if remark.must_be_fixed {
+      remark.text
+    } else {
+      "Caution. {remark.text}"
+    })
   }
 
   said
+}
+
+fn clash(days: Str) -> Text {
+  "Caution. Wording: This says {days}, but Mehndi is on Thursday, 18 February 2027."
 }
 
 test "a wrong weekday for the reply stops the main card" {
@@ -54,7 +62,9 @@ test "a wrong weekday in an event's wording stops its insert" {
   )
     == [
       "Wording: The English says Sunday, but 22 February 2027 is a Monday.",
+      clash("Sunday and 22 February 2027"),
       "Wording: The Hindi says Sunday, but 22 February 2027 is a Monday.",
+      clash("Sunday and 22 February 2027"),
     ]
 }
 
@@ -63,7 +73,7 @@ test "a weekday that's about something else isn't held to the date" {
     :note,
     "Reply by 1 February 2027 for the lunch on Sunday",
     "रविवार के भोज के लिए १ फरवरी २०२७ तक सूचित करें",
-  ) == []
+  ) == List.filled(2, clash("Sunday and 1 February 2027"))
 }
 
 test "the wrong weekdays for two days stop the insert" {
@@ -170,7 +180,9 @@ test "a day that shares its month has its weekday checked" {
   )
     == [
       "Wording: The English says Monday, but 18 February 2027 is a Thursday.",
+      clash("Monday and Friday and 19 February 2027"),
       "Wording: The Hindi says Monday, but 18 February 2027 is a Thursday.",
+      clash("Monday and Friday and 19 February 2027"),
     ]
 }
 
@@ -220,7 +232,8 @@ test "a wrong weekday is caught in the forms that Hindi cards use" {
 }
 
 test "an auspicious wedding isn't on a Tuesday" {
-  expect remarks_after(:note, "The wedding, 19 February 2027", "१९ फरवरी २०२७, मंगल परिणय") == []
+  expect remarks_after(:note, "The wedding, 19 February 2027", "१९ फरवरी २०२७, मंगल परिणय")
+    == List.filled(2, clash("19 February 2027"))
 }
 
 // Days are counted from 20 December 2027, so they run over the end of a year.

@@ -30,11 +30,12 @@ pub fn Ticks.tick(edit self, chore: Chore, wedding: Wedding) {
   claim every other: Place {
     every count: Int {
       every held: Map<Card, Face> {
-        @records(other, count, held) == if other == place_of(chore) {
-          count == chore.count and held == faces_of(chore.cards, wedding)
-        } else {
-          (old self).records(other, count, held)
-        }
+        @records(other, count, held)
+          == if other == place_of(chore) {
+            count == chore.count and held == faces_of(chore.cards, wedding)
+          } else {
+            (old self).records(other, count, held)
+          }
       }
     }
   }

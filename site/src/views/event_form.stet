@@ -15,18 +15,21 @@ pub view EventForm(ceremony: Event) {
     label="Name"
     role={:title}
     text={ceremony.name}
+    piece={:insert(ceremony.id)}
     on.entry={write(value, (it, text) => it.name = text)}
   />
   <TwinField
     label="Date"
     role={:date}
     text={ceremony.date}
+    piece={:insert(ceremony.id)}
     on.entry={write(value, (it, text) => it.date = text)}
   />
   <TwinField
     label="Time"
     role={:time}
     text={ceremony.time}
+    piece={:insert(ceremony.id)}
     on.entry={write(value, (it, text) => it.time = text)}
   />
   <div><CalendarButton ceremony={ceremony}/></div>
@@ -34,6 +37,7 @@ pub view EventForm(ceremony: Event) {
     label="Venue"
     role={:venue}
     text={ceremony.venue}
+    piece={:insert(ceremony.id)}
     on.entry={write(value, (it, text) => it.venue = text)}
   />
   <TwinField
@@ -41,6 +45,7 @@ pub view EventForm(ceremony: Event) {
     hint="Optional"
     role={:note}
     text={ceremony.note}
+    piece={:insert(ceremony.id)}
     on.entry={write(value, (it, text) => it.note = text)}
   />
   <HostPicker

@@ -3,15 +3,25 @@ import icons { Icon }
 import ../dates/advice { Remark }
 import ../desk
 import ../language { Language, Versions }
-import ../order/cards { Passage, Role }
+import ../order/cards { Passage, Piece, Role }
+import ../order/clashes { clashes_in }
 import ../order/wedding { Id }
 
 // `typed_in` identifies the box that was typed in, and is none if a button made the change.
 pub data Entry { text: Versions, typed_in: Id? = none }
 
-pub view TwinField(label: Str, role: Role, text: Versions, hint: Str = "", on.entry: Entry) {
+// `piece` is the card that the text is written for.
+pub view TwinField(
+  label: Str,
+  role: Role,
+  text: Versions,
+  piece: Piece = :main,
+  hint: Str = "",
+  on.entry: Entry,
+) {
   var id = desk.new_id()
   live problems = Passage { role, text }.problems()
+  live clashing = clashes_in(Passage { role, text }, piece, desk.wedding)
 
   fn enter(language: Language, version: Str, typed_in: Id? = none) {
     var changed = text
@@ -42,7 +52,7 @@ pub view TwinField(label: Str, role: Role, text: Versions, hint: Str = "", on.en
     if advice.agreed_facts(text, role.content) is some(facts) {
       <p class="remark agreed success"><Icon name={icons.check}/>"Both say {facts}"</p>
     }
-    <Remarks remarks={advice.remarks_on(@problems)}/>
+    <Remarks remarks={advice.remarks_on(@problems) + @clashing}/>
     <div class="offers">
       for offer in advice.suggestions_for(text, role.content) key offer.text {
         <button class="small" on.click={enter(offer.language, offer.text)}>
