@@ -318,3 +318,28 @@ test "a text brings a caution just if it gives a day that none of its events has
 }
 
 expect date_of(0) == Date { year: 2027, month: 12, day: 20 }
+
+test "a number that each version of a date or time line has alone stops both inserts" {
+  expect remarks_after(:time, "7 pm to 10", "सायं ७ बजे से ११ तक")
+    == List.filled(2, "Time: The numbers differ: 10 in English, but 11 in Hindi.")
+  expect remarks_after(:time, "7 pm to 10", "सायं ७ बजे से १० तक") == []
+  expect remarks_after(:date, "15, 18 February 2027", "१६, १८ फरवरी २०२७")
+    == List.filled(2, "Date: The numbers differ: 15 in English, but 16 in Hindi.")
+}
+
+test "so does one that's written in words" {
+  expect remarks_after(:time, "7 pm to ten", each("सायं ७ बजे से ११ तक", "सायं सात बजे से ग्यारह तक"))
+    == List.filled(2, "Time: The numbers differ: 10 in English, but 11 in Hindi.")
+}
+
+test "a tithi in the Hindi alone is only a caution" {
+  expect remarks_after(
+    :date,
+    "Friday, 19 February 2027",
+    "शुक्रवार, माघ शुक्ल १३, संवत् २०८३, १९ फरवरी २०२७",
+  )
+    == List.filled(
+      2,
+      "Caution. Date: The numbers differ: none in English, but 13 and 2083 in Hindi.",
+    )
+}
