@@ -72,6 +72,15 @@ pub fn problems_with(text: Versions, content: Content, is_required: Bool) -> Lis
     }
   }
 
+  // Nor do they contradict each other in the rest of a date or time line, as in "7 pm to 10".
+  claim every language: Language {
+    if is_written(text.english)
+        and is_written(text.hindi)
+        and not result.any(problem => problem.blocks(language)) {
+      not numbers_conflict(read_as(content, text.english), read_as(content, text.hindi), content)
+    }
+  }
+
   // A version that may be approved is there if it's required, and has no fault of its own.
   claim every language: Language {
     if not result.any(problem => problem.blocks(language)) {
@@ -152,6 +161,20 @@ spec fn agree(english: Reading, hindi: Reading) -> Bool {
   english.weekdays == hindi.weekdays
     and english.dates == hindi.dates
     and english.times == hindi.times
+}
+
+// Only one version of a date or time line may have extra numbers, such as a tithi.
+pub spec fn numbers_conflict(one: Reading, other: Reading, content: Content) -> Bool {
+  content is :date_line | :time_line
+    and has_extra_number(one, other)
+    and has_extra_number(other, one)
+}
+
+spec fn has_extra_number(one: Reading, other: Reading) -> Bool {
+  any number in one.other_numbers {
+    one.other_numbers.count(each => each == number)
+      > other.other_numbers.count(each => each == number)
+  }
 }
 
 fn own_problems(language: Language, found: Reading, content: Content) -> List<Problem> {

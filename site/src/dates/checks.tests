@@ -361,3 +361,45 @@ test "a date's hyphens are never a time's" (days: u16, minute: Minute) {
     read_as(:prose, "{any_of("|Evening, |संगीत संध्या ")}{written}, {any_hindi_time(minute, true)}")
   expect found == Reading { ..read_as(:prose, written), times: [:exact(minute)] }
 }
+
+type Label = Int where 0 <= it < 3
+
+// Each row has the ways of writing one number.
+const labels: [Str; 3] = ["2|02|two|दो", "10|ten|दस", "21|twenty-one|इक्कीस"]
+
+fn with_labels(line: Str, numbers: [Label]) -> Text {
+  in_any_digits(line + numbers.map(number => ", Gate {any_of(labels[number])}").join(""))
+}
+
+test "other numbers stop a date or time line just if each version has one to spare" (
+  english: List<Label>,
+  hindi: List<Label>,
+) {
+  (content, line) = each(
+    (Content.date_line, "19 February 2027"),
+    (Content.time_line, "7 pm"),
+    (Content.prose, "Dinner at 7 pm"),
+    (Content.address, "Home"),
+  )
+
+  var only_english = copy english, only_hindi = List<Label>()
+  for number in hindi {
+    if only_english.find(number) is some(at) {
+      _ = only_english.remove(at)
+    } else {
+      only_hindi.push(number)
+    }
+  }
+
+  is_line = content is :date_line | :time_line
+  is_stopped = is_line and not only_english.is_empty() and not only_hindi.is_empty()
+  problems =
+    problems_with(both(with_labels(line, english), with_labels(line, hindi)), content, true)
+  for language in Language.all {
+    expect problems.any(problem => problem.blocks(language)) == is_stopped
+  }
+
+  if is_line {
+    expect problems.size == min(1, only_english.size + only_hindi.size)
+  }
+}
