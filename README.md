@@ -72,14 +72,15 @@ Only tested: splitting a text into words, and which typings and spellings count 
 
 ### The versions agree
 
-Proved, of the weekdays, dates and times as they were read:
-- Every line of an approved card gives the same ones as its other version, if that's written. Its dates are on the calendar, a weekday that's given for a date is that date's, and no time is impossible or could be either morning or evening. That holds for an approval that came from a file too.
+Proved, of the weekdays, dates, times and other numbers as they were read:
+- Every line of an approved card gives the same weekdays, dates and times as its other version, if that's written. Its dates are on the calendar, a weekday that's given for a date is that date's, and no time is impossible or could be either morning or evening. That holds for an approval that came from a file too.
 - Its date lines have a date with a year, and its time lines a time. Each weekday in a date line is that of one of its dates, and in order if there are as many of each.
+- The two versions of a date or time line don't each have a number that the other lacks, as "7 pm to 10" and "सायं ७ बजे से ११ तक" do.
 - It leaves no line blank that's required, or whose other version gives a weekday, a date or a time.
 - A card that meets all of that can be approved.
-- Any two approved cards that give an event's details, in either language, give the same dates in its date line and the same times in its time line.
+- Any two approved cards that give an event's details, in either language, give the same dates in its date line and the same times in its time line, and no other numbers in them conflict.
 
-Only tested: **reading the weekdays, dates and times out of the words,** in either kind of digit, and which date a weekday stands beside.
+Only tested: **reading the weekdays, dates, times and other numbers out of the words,** in either kind of digit, and which date a weekday stands beside.
 
 ### Wording that clashes with an event's date brings a caution
 
@@ -96,6 +97,7 @@ It's proved that this never stops a card, since any card that meets the rules ab
   - A short one, such as Wed or मंगल, counts only beside a date, and not in "to be wed on 19 February" or "१९ फरवरी – मंगल परिणय". Before परिणय, विवाह, बेला and the like, मंगल is never Tuesday.
 - **A date line** with as many weekdays as dates pairs them off in order. Otherwise each weekday must be that of one of its dates, and a lone weekday beside a single date must be that date's.
 - **Days that share a month** are each a date, as in "18, 19 & 20 February", "February 18 & 19" and "Thursday 18 & Friday 19 February". "18–20 February" is two dates. With only a comma before a single date, a number is a day just if it's the day before, so "Hall 2, 19 February" is one date. A number after शुक्ल, कृष्ण, सुदी or बदी is a tithi.
+- **The other numbers in a date or time line** go by their values, in digits or in words, so "ten" is 10 and "पौने ग्यारह" has the numbers of "10.45". One that's given twice counts twice. Elsewhere, only digits are compared.
 - **"May",** outside a date line, never joins a number across a full stop. With a day in words, it's a date there only as "second of May", or when a year follows.
 - **Hindi parts of the day.** संध्या and सन्ध्या mean evening, unless the time gives another part of the day. दोप. and दोपहर बाद mean afternoon. दिन में and दिन के mean from 6:00 am to 5:59 pm. Any part of the day may be followed by में.
 - **A part of the day after a comma or a full stop** is about the word that follows it, if there is one. So "संध्या ५ बजे, रात्रि भोज" is 5 pm, and "८ बजे, रात्रि भोज" is refused, since it doesn't give its half of the day.
@@ -119,7 +121,7 @@ The owner has settled these, where the brief was silent.
 - A list of days needs no weekday for each of them, as in "Thursday to Saturday, 18, 19 & 20 February 2027".
 - People's names are never read for dates, and a venue only for times. Tithis aren't converted, and words such as "tomorrow" aren't read. A date or time line that can't be read stops its card, but in other wording such a phrase is passed over. Once both versions are written, a field says what they were read as.
 - An event's days run from the earliest date in its date line to the latest, and a date with no year is compared by its day and month. A text goes by the date line in its own language, or by the other if that can't be read. There's no caution if it's about no event, or about one with no date line whose dates are all on the calendar, with their years. A date for replies brings one if it's in a text that's about an event.
-- Other numbers that differ, such as a house number, only bring a caution. So do a household that's listed twice, and a card that mentions an event that its readers aren't invited to.
+- Extra numbers in just one version of a date or time line, such as a tithi, only bring a caution. So do numbers that differ in any other line, such as a house number, a household that's listed twice, and a card that mentions an event that its readers aren't invited to.
 - A group's form keeps nothing until it's saved, so Escape, Back and a reload ask first. Cancel doesn't.
 - The job sheet orders the envelopes in Vermilion, with the same spares as a card.
 - An envelope's tick lapses while it needs a different set of cards, or while one of them has other wording or stock than when it was ticked. Changing the cards back restores it. Only its latest tick is remembered.

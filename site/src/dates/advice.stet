@@ -31,7 +31,8 @@ fn explain(problem: Problem) -> Text {
       contrast("weekdays", weekday_names(english), weekday_names(hindi))
     :dates_differ(english, hindi) => contrast("dates", date_names(english), date_names(hindi))
     :times_differ(english, hindi) => contrast("times", time_names(english), time_names(hindi))
-    :numbers_differ(english, hindi) => contrast("numbers", english, hindi)
+    :numbers_differ(english, hindi) | :numbers_conflict(english, hindi) =>
+      contrast("numbers", english, hindi)
   }
 }
 
@@ -79,6 +80,12 @@ pub fn agreed_facts(text: Versions, content: Content) -> Text? {
 // neither is, it offers to put the right weekday to each date.
 pub fn suggestions_for(text: Versions, content: Content) -> List<Suggestion> {
   if agreed_facts(text, content) is not none { return [] }
+
+  // An offer has no other numbers, so it would hide a conflict between them and not settle it.
+  if checks.problems_with(text, content, true).any(problem => problem is :numbers_conflict(_, _)) {
+    return []
+  }
+
   sound = Language.all.filter(
     each => checks.faults_in(read_as(content, text.get(each)), content).is_empty()
   )

@@ -106,3 +106,15 @@ test "taking an offer settles the field, unless the other version has a fault of
     }
   }
 }
+
+test "nothing is confirmed or offered while a line's other numbers conflict" {
+  expect agreed_facts(both("7 pm to 10", "सायं ७ बजे से ११ तक"), :time_line) is none
+  expect offers("7 pm to 10", "सायं ७ बजे से ११ तक", :time_line) == []
+  expect offers("15, 18 February 2027", "१६, १८ फरवरी २०२७", :date_line) == []
+}
+
+test "a fraction of an hour counts as its minutes" {
+  (english, hindi) = each(("10.45", "पौने ग्यारह"), ("12.45", "पौने एक"), ("half past ten", "साढ़े १०"))
+  expect said_of("7 pm to {english}", "सायं ७ बजे से {hindi} तक", :time_line) == []
+  expect said_of("7 pm to {english}", "सायं ७ बजे से सवा दस तक", :time_line)[0].starts_with("Fix")
+}

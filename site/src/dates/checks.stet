@@ -25,6 +25,7 @@ pub type Problem =
   | dates_differ(english: List<WrittenDate>, hindi: List<WrittenDate>)
   | times_differ(english: List<WrittenTime>, hindi: List<WrittenTime>)
   | numbers_differ(english: List<Text>, hindi: List<Text>)
+  | numbers_conflict(english: List<Text>, hindi: List<Text>)
   | only_in(Language)
 
 // Whether this keeps the card in that language from being approved.
@@ -32,6 +33,7 @@ pub fn Problem.blocks(self, language: Language) -> Bool {
   match self {
     :missing(at_fault) | :fault(at_fault, _) => at_fault == language
     :weekdays_differ(_, _) | :dates_differ(_, _) | :times_differ(_, _) => true
+    :numbers_conflict(_, _) => true
     :numbers_differ(_, _) | :only_in(_) => false
   }
 }
@@ -95,7 +97,7 @@ pub fn problems_with(text: Versions, content: Content, is_required: Bool) -> Lis
   // Sound versions that agree are never held up.
   claim if is_sound(text.english, content)
       and is_sound(text.hindi, content)
-      and agree(read_as(content, text.english), read_as(content, text.hindi)) {
+      and match_up(read_as(content, text.english), read_as(content, text.hindi), content) {
     not result.any(problem => problem.must_be_fixed())
   }
 
@@ -103,7 +105,7 @@ pub fn problems_with(text: Versions, content: Content, is_required: Bool) -> Lis
   in_english = own_problems(:english, english, content)
   in_hindi = own_problems(:hindi, hindi, content)
   match (is_written(text.english), is_written(text.hindi)) {
-    (true, true) => differences(english, hindi) + in_english + in_hindi
+    (true, true) => differences(english, hindi, content) + in_english + in_hindi
     (true, false) => in_english + [absence(:hindi, english, is_required)]
     (false, true) => in_hindi + [absence(:english, hindi, is_required)]
     (false, false) => if is_required { [:missing(:english), :missing(:hindi)] } else { [] }
@@ -127,7 +129,8 @@ pub spec fn may_print(
   (own, other) = (text.get(language), text.get(language.other()))
   if is_written(own) {
     fits_calendar(read_as(content, own), content)
-      and (not is_written(other) or agree(read_as(content, own), read_as(content, other)))
+      and (not is_written(other)
+        or match_up(read_as(content, own), read_as(content, other), content))
   } else {
     not is_required and (not is_written(other) or agree(Reading {}, read_as(content, other)))
   }
@@ -163,6 +166,10 @@ spec fn agree(english: Reading, hindi: Reading) -> Bool {
     and english.times == hindi.times
 }
 
+spec fn match_up(one: Reading, other: Reading, content: Content) -> Bool {
+  agree(one, other) and not numbers_conflict(one, other, content)
+}
+
 // Only one version of a date or time line may have extra numbers, such as a tithi.
 pub spec fn numbers_conflict(one: Reading, other: Reading, content: Content) -> Bool {
   content is :date_line | :time_line
@@ -189,9 +196,9 @@ fn absence(language: Language, other: Reading, is_required: Bool) -> Problem {
   if is_required or says_when { :missing(language) } else { :only_in(language.other()) }
 }
 
-fn differences(english: Reading, hindi: Reading) -> List<Problem> {
+fn differences(english: Reading, hindi: Reading, content: Content) -> List<Problem> {
   claim every language: Language {
-    result.any(problem => problem.blocks(language)) == not agree(english, hindi)
+    result.any(problem => problem.blocks(language)) == not match_up(english, hindi, content)
   }
 
   var found = List<Problem>()
@@ -201,11 +208,23 @@ fn differences(english: Reading, hindi: Reading) -> List<Problem> {
 
   if english.dates != hindi.dates { found.push(:dates_differ(english.dates, hindi.dates)) }
   if english.times != hindi.times { found.push(:times_differ(english.times, hindi.times)) }
-  if english.other_numbers.sorted() != hindi.other_numbers.sorted() {
-    found.push(:numbers_differ(english.other_numbers, hindi.other_numbers))
+  (ours, theirs) = (english.other_numbers, hindi.other_numbers)
+  if content is :date_line | :time_line
+      and not has_all(ours, theirs)
+      and not has_all(theirs, ours) {
+    found.push(:numbers_conflict(ours, theirs))
+  } else if ours.sorted() != theirs.sorted() {
+    found.push(:numbers_differ(ours, theirs))
   }
 
   found
+}
+
+// A number that's wanted twice has to be there twice.
+fn has_all(numbers: [Text], wanted: [Text]) -> Bool {
+  wanted.all(
+    number => wanted.count(each => each == number) <= numbers.count(each => each == number)
+  )
 }
 
 pub fn faults_in(found: Reading, content: Content) -> List<Fault> {

@@ -38,7 +38,8 @@ pub fn read_time_line(text: Str) -> Reading {
     written.all[1 + words] = written.all[0]
   }
 
-  read_tokens(written)
+  parts = parts_of(written)
+  Reading { ..read_parts(parts, named_days.dates_named(parts)), other_numbers: line_numbers(parts) }
 }
 
 // A date line has nothing else to talk about, so there "Sun" is always Sunday, "May" is always a
@@ -53,13 +54,31 @@ pub fn read_date_line(text: Str) -> Reading {
   parts = parts_of(spelled_out)
   var named = named_days.dates_named(parts)
   named.retain((at, _) => named_days.has_own_date(parts, at))
-  var reading = read_parts(parts, named)
+  var reading = Reading { ..read_parts(parts, named), other_numbers: line_numbers(parts) }
   if reading.weekdays.size == reading.dates.size {
     reading.named_days =
       List.filled_by(reading.dates.size, i => (reading.weekdays[i], reading.dates[i]))
   }
 
   reading
+}
+
+// The numbers that are left over in a date or time line can stop a card, so they go by their
+// values: "ten" is 10, and "पौने ग्यारह" has the numbers of "10.45".
+fn line_numbers(parts: [Part]) -> List<Text> {
+  var numbers = List<Text>()
+  for at, part in parts {
+    token = part.as_token() else continue
+    match (token_at(parts, at - 1), token.number()) {
+      (some(:fraction(offset)), some(hour)) if offset < 0 =>
+        numbers += ["{if hour == 1 { 12 } else { hour - 1 }}", "{60 + offset}"]
+      (some(:fraction(offset)), some(hour)) => numbers += ["{hour}", "{offset}"]
+      (_, some(number)) => numbers.push("{number}")
+      (_, none) => if token is :digits(too_long) { numbers.push(too_long) }
+    }
+  }
+
+  numbers
 }
 
 // An address has no days in it, since Friday Market and 15 August Road are places.

@@ -1,7 +1,7 @@
 // An order, and the approval of its cards.
 import json { Json }
 import time { Date }
-import ../dates/checks { falls_on, may_print, read_as }
+import ../dates/checks { falls_on, may_print, numbers_conflict, read_as }
 import ./cards { Card, Face, face_of, gives_details, is_correct, mentions }
 import ./guests { Group, is_owed }
 import ./print_runs { Run, Spares, envelopes_with }
@@ -187,13 +187,20 @@ pub fn Order.is_approved(self, card: Card) -> Bool {
 // with their right weekdays, and exact times, and these are what every other guest is told.
 pub proof fn guests_come_together(order: Order, event: Event, mine: Card, theirs: Card) {
   spec days = read_as(:date_line, event.date.get(mine.language))
-  spec times = read_as(:time_line, event.time.get(mine.language)).times
+  spec hours = read_as(:time_line, event.time.get(mine.language))
+  spec times = hours.times
 
   require order.is_approved(mine) and gives_details(order.wedding, mine.piece, event)
   require order.is_approved(theirs) and gives_details(order.wedding, theirs.piece, event)
 
   claim days.dates == read_as(:date_line, event.date.get(theirs.language)).dates
   claim times == read_as(:time_line, event.time.get(theirs.language)).times
+  claim not numbers_conflict(days, read_as(:date_line, event.date.get(theirs.language)), :date_line)
+  claim not numbers_conflict(
+    hours,
+    read_as(:time_line, event.time.get(theirs.language)),
+    :time_line,
+  )
   claim not days.dates.is_empty() and days.dates.all(date => date.on_calendar() is not none)
   claim not times.is_empty() and times.all(written => written is :exact(_))
   claim every weekday in days.weekdays {
