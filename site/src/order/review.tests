@@ -343,3 +343,22 @@ test "a tithi in the Hindi alone is only a caution" {
       "Caution. Date: The numbers differ: none in English, but 13 and 2083 in Hindi.",
     )
 }
+
+test "a range may have a weekday for each of its days" {
+  english = "Thursday, Friday & Saturday, 18 to 20 February 2027"
+  hindi = "गुरुवार, शुक्रवार व शनिवार, १८ से २० फरवरी २०२७"
+  expect remarks_after(:date, english, hindi) == []
+  expect remarks_after(:date, english.replace("Friday", "Monday"), hindi.replace("शुक्र", "सोम")) == [
+    "Date: The English says Monday, but 19 February 2027 is a Friday.",
+    "Date: The Hindi says Monday, but 19 February 2027 is a Friday.",
+  ]
+}
+
+test "a range with fewer weekdays is still just its two ends" {
+  expect remarks_after(:date, "Friday, 18 to 20 February 2027", "शुक्रवार, १८ से २० फरवरी २०२७") == [
+    "Date: The English says Friday, but 18 February 2027 is a Thursday.",
+    "Date: The English says Friday, but 20 February 2027 is a Saturday.",
+    "Date: The Hindi says Friday, but 18 February 2027 is a Thursday.",
+    "Date: The Hindi says Friday, but 20 February 2027 is a Saturday.",
+  ]
+}
