@@ -403,3 +403,88 @@ test "other numbers stop a date or time line just if each version has one to spa
     expect problems.size == min(1, only_english.size + only_hindi.size)
   }
 }
+
+// Writes the first and the last day, with as little as may be repeated or with all of it.
+fn any_ends(first_day: Int, last_day: Int, between: Str) -> Text {
+  (first, last) = (Date.from_day_number(first_day), Date.from_day_number(last_day))
+  var ways: List<Text> = [
+    "{any_date(first_day)} {between} {any_date(last_day)}",
+    "{first.day} {any_month(first)} {between} {last.day} {any_month(last)} {last.year}",
+    "{any_month(first)} {first.day} {between} {any_month(last)} {last.day}, {last.year}",
+  ]
+  if first.month == last.month {
+    days = "{first.day}{any_of(if between is "-" | "–" { "{between}| {between} " } else { " {between} " })}{last.day}"
+    ways += ["{days} {any_month(last)} {last.year}", "{any_month(last)} {days}, {last.year}"]
+  }
+
+  sim.one_of(ways)
+}
+
+fn any_range(first: Int, last: Int) -> Text {
+  any_ends(first, last, any_of("to|till|until|से|-|–")) + any_of("|| तक")
+}
+
+fn beside(weekdays: [Int], dates: Str, is_weekday_first: Bool) -> Text {
+  names = any_list(weekdays.map(any_weekday))
+  if is_weekday_first { "{names}{any_link()}{dates}" } else { "{dates}{any_link()}{names}" }
+}
+
+type RangeSize = Int where 2 <= it <= 9
+
+// Many of these run over the end of a month or a year.
+fn days_from(any_day: Int, size: Int) -> List<Int> {
+  first = sim.one_of([any_day, 21176 + any_day % 9])
+  List.filled_by(size, i => first + i)
+}
+
+test "a range beside a weekday for each day is those days, and passes just if each is right" (
+  any_day: u16,
+  size: RangeSize,
+  slip: Slip,
+  is_first: Bool,
+) {
+  (days, content) = (days_from(any_day, size), each(Content.date_line, Content.prose))
+  range = any_range(days[0], days[size - 1])
+  text = beside(days, range, is_first)
+  expect read_as(content, text).dates.map(date => date.on_calendar())
+    == days.map(day => some(Date.from_day_number(day)))
+  expect passes(text, content)
+
+  var wrong = copy days, swapped = copy days
+  wrong[Sim.below(size)] += slip
+  swapped.swap(0, 1)
+  other_date = any_of("|; {any_date(days[0] + 40)}")
+  expect not passes(beside(wrong, range, is_first) + other_date, content)
+  expect not passes(beside(swapped, range, is_first) + other_date, content)
+}
+
+test "each of two ranges has its own weekdays" (
+  any_day: u16,
+  sizes: [RangeSize; 2],
+  is_first: Bool,
+) {
+  written = sizes.map(size => {
+    days = days_from(any_day + 20 * size, size)
+    beside(days, any_range(days[0], days[size - 1]), is_first)
+  })
+
+  expect passes(written.join(any_of("; |। |. ")), each(Content.date_line, Content.prose))
+}
+
+test "any other range, or a pair of dates, is just its two ends" (
+  any_day: u16,
+  size: RangeSize,
+  weekdays: RangeSize,
+  is_first: Bool,
+) {
+  days = days_from(any_day, size)
+  dates = if weekdays == size {
+    any_ends(days[0], days[size - 1], any_of("&|and|व|एवं|और"))
+  } else {
+    any_range(days[0], days[size - 1])
+  }
+
+  text = beside(List.filled_by(weekdays, i => days[0] + i), dates, is_first)
+  found = read_as(each(Content.date_line, Content.prose), text)
+  expect found.dates == read_as(:date_line, dates).dates and found.dates.size == 2
+}
