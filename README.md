@@ -96,7 +96,8 @@ It's proved that this never stops a card, since any card that meets the rules ab
   - In Hindi it may end in वार, वासर or वासरे. A misspelling that the page doesn't know, such as "Thrusday", isn't read as a weekday.
   - A short one, such as Wed or मंगल, counts only beside a date, and not in "to be wed on 19 February" or "१९ फरवरी – मंगल परिणय". Before परिणय, विवाह, बेला and the like, मंगल is never Tuesday.
 - **A date line** with as many weekdays as dates pairs them off in order. Otherwise each weekday must be that of one of its dates, and a lone weekday beside a single date must be that date's.
-- **Days that share a month** are each a date, as in "18, 19 & 20 February", "February 18 & 19" and "Thursday 18 & Friday 19 February". "18–20 February" is two dates. With only a comma before a single date, a number is a day just if it's the day before, so "Hall 2, 19 February" is one date. A number after शुक्ल, कृष्ण, सुदी or बदी is a tithi.
+- **Days that share a month** are each a date, as in "18, 19 & 20 February", "February 18 & 19" and "Thursday 18 & Friday 19 February". With only a comma before a single date, a number is a day just if it's the day before, so "Hall 2, 19 February" is one date. A number after शुक्ल, कृष्ण, सुदी or बदी is a tithi.
+- **A range** that stands beside as many weekdays as it has days counts as each of those days, paired off in order, as in "Thursday, Friday & Saturday, 18 to 20 February 2027". It may cross a month, and its first date may then leave its year to the last. Any other range is just its two ends, so "Friday, 18 to 20 February 2027" is stopped. "18 & 20 February" isn't a range.
 - **The other numbers in a date or time line** go by their values, in digits or in words, so "ten" is 10 and "पौने ग्यारह" has the numbers of "10.45". One that's given twice counts twice. Elsewhere, only digits are compared.
 - **"May",** outside a date line, never joins a number across a full stop. With a day in words, it's a date there only as "second of May", or when a year follows.
 - **Hindi parts of the day.** संध्या and सन्ध्या mean evening, unless the time gives another part of the day. दोप. and दोपहर बाद mean afternoon. दिन में and दिन के mean from 6:00 am to 5:59 pm. Any part of the day may be followed by में.

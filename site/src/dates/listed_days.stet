@@ -1,5 +1,5 @@
 // Finds the days that borrow their month and year from a date beside them.
-import ./named_days { back, neighbour }
+import ./named_days { back, is_weekday, neighbour }
 import ./reading { Part, WrittenDate, day_of, token_at }
 import ./times
 import ./tokens { Token }
@@ -9,7 +9,7 @@ pub fn with_days_before(parts: [Part]) -> List<Part> {
   var backward = List<Part>(), end = parts.size
   while end > 0 {
     end -= 1
-    :dates(found) = parts[end] else {
+    :dates(found, is_range) = parts[end] else {
       backward.push(parts[end])
       continue
     }
@@ -20,7 +20,7 @@ pub fn with_days_before(parts: [Part]) -> List<Part> {
         dates.insert(0, WrittenDate { ..dates[0], day })
         end = at
       } else if named_day(parts[..end], dates[0].day) is some((at, day)) {
-        backward.push(:dates(dates))
+        backward.push(:dates(dates, is_range: false))
         backward.extend(parts[at + 1..end].reversed())
         dates = [WrittenDate { ..dates[0], day }]
         end = at
@@ -29,7 +29,7 @@ pub fn with_days_before(parts: [Part]) -> List<Part> {
       }
     }
 
-    backward.push(:dates(dates))
+    backward.push(:dates(dates, is_range: is_range and dates == found))
   }
 
   backward.reversed()
@@ -96,6 +96,4 @@ fn bare_day(tokens: [Token]) -> Int? {
   day_of(tokens[0])
 }
 
-fn is_between_days(token: Token?) -> Bool { token is some(:to | :joint('-' | '–' | '/')) }
-
-fn is_weekday(token: Token?) -> Bool { token is some(:weekday(_) | :short_weekday(_)) }
+fn is_between_days(token: Token?) -> Bool { token is some(:to | :also | :joint('-' | '–' | '/')) }

@@ -41,15 +41,41 @@ fn weekdays_from(parts: [Part], at: Int, step: Int, most: Int) -> List<Int> {
 
 // Finds the other weekday of "Thursday & Friday", unless it has a date of its own.
 fn partner(parts: [Part], at: Int, step: Int) -> Int? {
-  var other = neighbour(parts, at, step)
-  if token_at(parts, other) is some(:to) { other = neighbour(parts, other, step) }
-  is_weekday = token_at(parts, other) is some(:weekday(_) | :short_weekday(_))
-  if is_weekday and not has_date_beside(parts, other, step) { other } else { none }
+  other = next_in_list(parts, at, step)
+  if is_weekday(token_at(parts, other)) and not has_date_beside(parts, other, step) {
+    other
+  } else {
+    none
+  }
 }
+
+fn next_in_list(parts: [Part], at: Int, step: Int) -> Int {
+  next = neighbour(parts, at, step)
+  if token_at(parts, next) is some(:to | :also) { neighbour(parts, next, step) } else { next }
+}
+
+// The places of the whole list of weekdays on that side, in the order of the text. A list that
+// leads to a date with no other weekday is left to that date.
+pub fn weekdays_beside(parts: [Part], edge: Int, step: Int) -> List<Int> {
+  var places = List<Int>(), at = neighbour(parts, edge, step)
+  if token_at(parts, at) is some(:short_weekday(_)) and is_plain_word(parts, at, -step) {
+    return []
+  }
+
+  while is_weekday(token_at(parts, at)) {
+    if not are_all_named(parts, at, step) { return [] }
+    places.push(at)
+    at = next_in_list(parts, at, step)
+  }
+
+  places.sorted()
+}
+
+pub fn is_weekday(token: Token?) -> Bool { token is some(:weekday(_) | :short_weekday(_)) }
 
 // A step is a direction in the text.
 pub const back = -1
-const ahead = 1
+pub const ahead = 1
 
 // A weekday between two dates goes the way of the others in its list, or else to the nearer date.
 fn side_of_date(parts: [Part], at: Int) -> Int? {
@@ -90,7 +116,7 @@ fn has_date_beside(parts: [Part], at: Int, step: Int) -> Bool {
 fn is_plain_word(parts: [Part], at: Int, step: Int) -> Bool {
   links = gap(parts, at, step)
   if links.any(link => link is :loose_link | :line_break | :during(:sandhya)) { return true }
-  if step == ahead or token_at(parts, at + 1) is not some(:word | :to | :during(:sandhya)) {
+  if step == ahead or token_at(parts, at + 1) is not some(:word | :to | :also | :during(:sandhya)) {
     return false
   }
 
@@ -111,5 +137,5 @@ fn gap(parts: [Part], at: Int, step: Int) -> List<Token> {
 }
 
 fn dates_beside(parts: [Part], at: Int, step: Int) -> List<WrittenDate> {
-  if parts.get(neighbour(parts, at, step)) is some(:dates(dates)) { dates } else { [] }
+  if parts.get(neighbour(parts, at, step)) is some(:dates(dates, _)) { dates } else { [] }
 }

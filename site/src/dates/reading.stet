@@ -3,6 +3,7 @@ import time { Date }
 import ./calendar { Weekday }
 import ./listed_days
 import ./named_days
+import ./ranges
 import ./times { WrittenTime }
 import ./tokens { Token, Tokens, tokens_of }
 
@@ -19,7 +20,10 @@ pub data Reading {
 }
 
 // A date or a time, or a list or range of them, or a token that's in neither.
-pub type Part = dates(List<WrittenDate>) | times(List<WrittenTime>) | token(Token)
+pub type Part =
+  | dates(days: List<WrittenDate>, is_range: Bool)
+  | times(List<WrittenTime>)
+  | token(Token)
 
 pub fn token_at(parts: [Part], at: Int) -> Token? { (try parts.get(at)).as_token() }
 
@@ -105,11 +109,12 @@ fn read_tokens(tokens: Tokens) -> Reading {
   read_parts(parts, named_days.dates_named(parts))
 }
 
-fn read_parts(parts: [Part], named: Map<Int, WrittenDate>) -> Reading {
+fn read_parts(take parts: List<Part>, take named: Map<Int, WrittenDate>) -> Reading {
+  ranges.fill_in(edit parts, edit named)
   var reading = Reading {}
   for at, part in parts {
     match part {
-      :dates(found) => reading.dates.extend(found)
+      :dates(found, _) => reading.dates.extend(found)
       :times(found) => reading.times.extend(found)
       :token(:weekday(weekday) | :short_weekday(weekday)) if named.get(at) is some(date) => {
         reading.weekdays.push(weekday)
@@ -130,6 +135,12 @@ fn parts_of(tokens: Tokens) -> List<Part> {
   while at < tokens.all.size {
     if tokens.stops.has(at) { parts.push(:token(:other)) }
     (part, size) = part_at(tokens, at)
+
+    // A dash before a month isn't a token, but the one in "February 28 – March 2" makes a range.
+    if tokens.dashes.has(at) and parts[..] is [.., :dates(_, _)] and part is :dates(_, _) {
+      parts.push(:token(:joint('–')))
+    }
+
     parts.push(part)
     at += size
   }
@@ -144,7 +155,10 @@ fn part_at(tokens: Tokens, at: Int) -> (Part, Int) {
     // The ranges "7-30 - 10 pm" and "7 - 10-30 pm" only begin like dates.
     (some((dates, end)), some((found, size)))
       if dates[0].month is not 1..=12 or times.ends_a_time(rest.get(end)) => (:times(found), size)
-    (some((dates, size)), _) => (:dates(dates), size)
+    (some((dates, size)), _) => {
+      is_range = dates.size == 2 and rest[..size].any(token => token.marks_range())
+      (:dates(dates, is_range), size)
+    }
     (none, some((found, size))) => (:times(found), size)
     (none, none) => (:token(rest[0]), 1)
   }

@@ -90,6 +90,8 @@ const fragments: [Str] = [
   " संध्या ",
   ",",
   " & ",
+  " to ",
+  " तक ",
   "18",
   " feb ",
   " a m ",
@@ -200,3 +202,21 @@ test "what only looks like part of a list of days or of an address keeps its own
 }
 
 expect read_prose("१९ फरवरी २०२७, दिन मंगल, विवाह").named_days == [(:tuesday, nineteenth)]
+
+fn days_in(text: Str) -> List<Int> { read_prose(text).dates.map(date => date.day) }
+
+test "a range takes short weekdays, but not another date's, or those that stand apart" {
+  expect days_in(each("Thu, Fri & Sat, 18-20 Feb 2027", "18–20 Feb 2027 (Thu, Fri, Sat)"))
+    == [18, 19, 20]
+  expect days_in("Thu, Fri & Sat, 18-20 Feb 2027, Mon, Tue & Wed, 22-24 Feb 2027")
+    == [18, 19, 20, 22, 23, 24]
+  expect days_in("17 Feb 2027, Wednesday, Thursday & Friday, 18 to 20 Feb 2027") == [17, 18, 20]
+  expect days_in("Thursday to Saturday, 18–20 February 2027, with pheras on Saturday") == [18, 20]
+  expect days_in("15, 18 to 20 February 2027 (Monday, Thursday & Saturday)") == [15, 18, 20]
+}
+
+test "a range that runs backward, or to a day that doesn't exist, isn't filled in" {
+  expect days_in("Thursday, Friday & Saturday, 20 to 18 February 2027") == [20, 18]
+  expect days_in("Saturday, Sunday & Monday, 27 to 29 February 2027") == [27, 29]
+  expect days_in("Thursday, Friday & Saturday, 18 Feb 2026 to 20 Feb 2027") == [18, 20]
+}

@@ -180,7 +180,7 @@ fn is_needed_by_next_time(tokens: [Token]) -> Bool {
 
 // Whether this could be part of "साढ़े सात से ९:३० बजे".
 fn is_in_dials(token: Token) -> Bool {
-  token is :digits(_) | :spelled(_) | :joint(_) | :fraction(_) | :oclock | :to
+  token is :digits(_) | :spelled(_) | :joint(_) | :fraction(_) | :oclock | :to | :also
     or token is :and_minutes | :minutes
 }
 

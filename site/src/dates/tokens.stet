@@ -26,6 +26,8 @@ pub type Token =
   | and_minutes
   | minutes
   | to
+  | also   // "And" lists two days, where "to" makes a range of them.
+  | until  // The तक that closes a range.
   | filler
   | link        // It may stand between a weekday and its date, as a bracket does.
   | loose_link  // The same, but only if the weekday is written in full.
@@ -34,8 +36,8 @@ pub type Token =
   | other
 
 // A full stop isn't a token, since most things are read across one. `stops` has the place of each
-// token that follows one.
-pub data Tokens { all: List<Token>, stops: Set<Int> }
+// token that follows one, and `dashes` of each that follows a dash that isn't a token.
+pub data Tokens { all: List<Token>, stops: Set<Int>, dashes: Set<Int> }
 
 // Phrases that are easier to read once they're rewritten.
 const phrases: List<(Text, Text)> = [
@@ -50,7 +52,7 @@ const phrases: List<(Text, Text)> = [
 pub fn tokens_of(text: Str) -> Tokens {
   split = split_words(fold(text))
   words = split.all
-  var tokens = List<Token>(), stops = Set<Int>(), at = 0
+  var tokens = List<Token>(), stops = Set<Int>(), dashes = Set<Int>(), at = 0
   while at < words.size {
     (token, size) = split.token_at(at)
     for taken in at..at + size {
@@ -67,16 +69,18 @@ pub fn tokens_of(text: Str) -> Tokens {
         and size == 1
         and tokens.last() is some(:period(period) | :during(period)) {
       tokens[tokens.size - 1] = :during(period)
-    } else if token != :filler and not is_idle_dash(tokens.last(), token, words.get(at)) {
+    } else if is_idle_dash(tokens.last(), token, words.get(at)) {
+      _ = dashes.add(tokens.size)
+    } else if token != :filler {
       tokens.push(token)
     }
   }
 
-  Tokens { all: tokens, stops }
+  Tokens { all: tokens, stops, dashes }
 }
 
 pub fn Tokens.map(self, change: fn(Token) -> Token) -> Tokens {
-  Tokens { all: @all.map(change), stops: @stops }
+  Tokens { ..self, all: @all.map(change) }
 }
 
 // A time is read across most commas and full stops, but not one that begins another subject.
@@ -127,8 +131,10 @@ pub fn Token.month_number(self) -> Int? {
   }
 }
 
-// Whether this could stand between the two ends of a range.
-pub fn Token.is_dash(self) -> Bool { self is :to | :joint('-' | '–') }
+// Whether this could stand between two days or two times that share the rest of their words.
+pub fn Token.is_dash(self) -> Bool { self == :also or @marks_range() }
+
+pub fn Token.marks_range(self) -> Bool { self is :to | :joint('-' | '–') }
 
 // Whether this could stand between a weekday and its date.
 pub fn Token.is_link(self) -> Bool {
@@ -261,7 +267,7 @@ fn meaning_of(word: Str) -> Token {
   match word {
     ":" | "." | "/" | "-" => :joint(Char(word[0]))
     "–" | "—" => :joint('–')
-    "&" => :to
+    "&" => :also
     "[" | "]" | "\{" | "}" | "‒" | "―" | "−" | "॰" | "\t" => :link
     "\n" | "\r" => :line_break
     _ if not word.chars.list().any(unicode.is_word_char) => :other

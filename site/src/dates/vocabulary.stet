@@ -99,11 +99,13 @@ const other_words: List<(Text, Token)> = [
   ("सवा", :fraction(15)),
   ("साढे साडे", :fraction(30)),
   ("पौने", :fraction(-15)),
-  ("to till until and से व एवं और", :to),
+  ("to till until से", :to),
+  ("and व एवं और", :also),
+  ("तक", :until),
   ("the of st nd rd th दिनांक सन् को के काल", :filler),
   ("दि तदनुसार", :link),
   ("a on दिन", :loose_link),
-  ("onwards तक पर", :other),
+  ("onwards पर", :other),
 ]
 
 // The dot after one of these, or after a short weekday, isn't a full stop.
