@@ -7,12 +7,13 @@ import ./cards { Piece, Role }
 import ./fixtures { small_wedding }
 import ./sample { sample_order }
 
-// Types the main card's closing or a line of the Mehndi's insert, and returns all that the English
+// Types a line of the main card or of the Mehndi's insert, and returns all that the English
 // proof and then the Hindi one says of it. A remark that stops nothing begins with "Caution".
 fn remarks_after(role: Role, english: Str, hindi: Str) -> List<Text> {
   var wedding = sample_order().wedding
   text = both(english, hindi)
   match role {
+    :invocation => wedding.wording.invocation = text
     :closing => wedding.wording.closing = text
     :date => wedding.events[0].date = text
     :time => wedding.events[0].time = text
@@ -21,7 +22,7 @@ fn remarks_after(role: Role, english: Str, hindi: Str) -> List<Text> {
     else => panic("no test types this line")
   }
 
-  piece = if role == :closing { Piece.main } else { Piece.insert("mehndi") }
+  piece = if role is :invocation | :closing { Piece.main } else { Piece.insert("mehndi") }
   var said = List<Text>()
   for language in Language.all {
     card = Card { piece, language }
@@ -360,5 +361,26 @@ test "a range with fewer weekdays is still just its two ends" {
     "Date: The English says Friday, but 20 February 2027 is a Saturday.",
     "Date: The Hindi says Friday, but 18 February 2027 is a Thursday.",
     "Date: The Hindi says Friday, but 20 February 2027 is a Saturday.",
+  ]
+}
+
+test "a verse in the invocation is just numbers" {
+  expect remarks_after(
+    :invocation,
+    "And We created you in pairs. Quran 78:8",
+    "और हमने तुम्हें जोड़ों में बनाया। क़ुरआन ७८:८",
+  ) == []
+  expect remarks_after(:invocation, "Mark 10:9", "मरकुस १०:८") == List.filled(
+    2,
+    "Caution. Invocation: The numbers differ: 10 and 9 in English, but 10 and 8 in Hindi.",
+  )
+}
+
+test "a time is still a time in the invocation, and a colon makes one anywhere else" {
+  expect remarks_after(:invocation, "Puja at 7:30 am", "पूजा प्रातः ८:३० बजे")
+    == List.filled(2, "Invocation: The times differ: 7:30 am in English, but 8:30 am in Hindi.")
+  expect remarks_after(:closing, "Dinner at 8:30", "भोजन ८:३०") == [
+    "Closing: The English doesn't say whether 8:30 is morning or evening, as 7:30 pm does.",
+    "Closing: The Hindi doesn't say whether 8:30 is morning or evening, as सायं ७:३० बजे does.",
   ]
 }
