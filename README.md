@@ -12,7 +12,7 @@ An order form for Indian wedding stationery, in English and Hindi. It checks tha
 A first visit shows a sample order with one wrong Devanagari digit. Fix it, or press **Start your own**.
 
 1. **Events.** Write each ceremony in both languages, in your own words. "7.30 pm" and "सायं साढ़े सात बजे" are read as the same time.
-2. **Wording.** Write the main card and the hosts.
+2. **Wording.** Write the main card and the hosts. A verse such as "Mark 10:9" belongs in the invocation, since anywhere else its numbers are read as a time.
 3. **Guests.** Make groups of households, each with a language, and tick their events.
 4. **Proofs.** Read and approve each card. If an approval is withdrawn, its proof shows what changed.
 5. **Print run.** Choose the spares. Once every card is approved, print or download the job sheet.
@@ -103,6 +103,7 @@ It's proved that this never stops a card, since any card that meets the rules ab
 - **Hindi parts of the day.** संध्या and सन्ध्या mean evening, unless the time gives another part of the day. दोप. and दोपहर बाद mean afternoon. दिन में and दिन के mean from 6:00 am to 5:59 pm. Any part of the day may be followed by में.
 - **A part of the day after a comma or a full stop** is about the word that follows it, if there is one. So "संध्या ५ बजे, रात्रि भोज" is 5 pm, and "८ बजे, रात्रि भोज" is refused, since it doesn't give its half of the day.
 - **A hyphen before the minutes.** In a time that gives its half of the day, an hour from 1 to 12, a hyphen, and then 00 or 13 to 59 is one time. "7-10 pm" is a range, and so is anything with a longer dash.
+- **A verse.** In the invocation alone, two numbers joined by a colon are a time only with am, pm, a part of the day, or बजे, which in English is "o'clock" or "hrs". Otherwise they're just numbers, and only bring a caution if they differ.
 - **A street's initials** aren't a.m. or p.m. in "12A, M.G. Road", "14 P.M. Road" or "5, A.M. Jain Hall". Without its comma, the last has a time in it.
 - **Minutes that stand apart.** The same minutes may follow a space, as in "7: 15 pm". But "7: 10 pm" is read as 10 pm, since it looks like "Day 7: 10 pm". "20 past 7" and "७ बजे ३० मिनट" are read too.
 

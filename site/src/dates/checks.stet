@@ -2,11 +2,13 @@
 import time { Date }
 import ../language { Language, Versions, is_written }
 import ./calendar { Minute, Weekday, weekday_of }
-import ./reading { Reading, WrittenDate, read_address, read_date_line, read_prose, read_time_line }
+import ./reading {
+  Reading, WrittenDate, read_address, read_date_line, read_invocation, read_prose, read_time_line,
+}
 import ./times { WrittenTime }
 
 // What a text is for, which decides how it's read.
-pub type Content = name | address | prose | date_line | time_line
+pub type Content = name | address | prose | invocation | date_line | time_line
 
 // Something that's wrong with one version, whatever the other says.
 pub type Fault =
@@ -47,6 +49,7 @@ pub fn read_as(content: Content, text: Str) -> Reading {
     :name => Reading {}
     :address => read_address(text)
     :prose => read_prose(text)
+    :invocation => read_invocation(text)
     :time_line => read_time_line(text)
     :date_line => read_date_line(text)
   }

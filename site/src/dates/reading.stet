@@ -33,6 +33,25 @@ pub fn Part.as_token(self) -> Token? {
 
 pub fn read_prose(text: Str) -> Reading { read_tokens(tokens_of(text)) }
 
+// An invocation may quote a verse, so there a colon alone doesn't make a time.
+pub fn read_invocation(text: Str) -> Reading {
+  var written = tokens_of(text), at = 0
+  while at < written.all.size {
+    rest = written.all[at..]
+    if times.first_times(rest) is some((_, size))
+        and (times.gives_period(rest[..size]) or rest[..size].has(:oclock)) {
+      at += size
+      continue
+    }
+
+    is_by_colon = written.all.get(at - 1) == :joint(':') or rest.get(1) == :joint(':')
+    if is_by_colon and rest[0] is :digits(digits) { written.all[at] = :verse(digits) }
+    at += 1
+  }
+
+  read_tokens(written)
+}
+
 // A time line is about one event, so "प्रातः संगीत संध्या ११ बजे" is in the morning.
 pub fn read_time_line(text: Str) -> Reading {
   var written = tokens_of(text)
@@ -121,7 +140,7 @@ fn read_parts(take parts: List<Part>, take named: Map<Int, WrittenDate>) -> Read
         reading.named_days.push((weekday, date))
       }
       :token(:weekday(weekday)) => reading.weekdays.push(weekday)
-      :token(:digits(digits)) => reading.other_numbers.push(digits)
+      :token(:digits(digits) | :verse(digits)) => reading.other_numbers.push(digits)
       :token(_) => {}
     }
   }

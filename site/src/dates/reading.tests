@@ -105,6 +105,7 @@ const fragments: [Str] = [
 test "no jumble of date words makes the reader panic" (picks: List<u8>, noise: Text) {
   text = picks.map(pick => fragments[Int(pick) % fragments.size]).join("") + noise
   _ = (read_date_line(text), read_time_line(text), read_prose(text), read_address(text))
+  _ = read_invocation(text)
 }
 
 test "a weekday belongs to its date across a dash" {

@@ -22,10 +22,14 @@ data Phrase {
 pub fn first_times(tokens: [Token]) -> (List<WrittenTime>, Int)? {
   found = try times_as_marked(tokens)
   taken = tokens[..found.1]
-  if taken.any(token => token is :period(_) | :during(_) | :suffix(_)) { return found }
+  if gives_period(taken) { return found }
 
   // With no half of the day, as in "10-13 hrs", a hyphen is only a dash.
   times_as_marked(taken.map(token => if token == :joint('-') { Token.joint('–') } else { token }))
+}
+
+pub fn gives_period(tokens: [Token]) -> Bool {
+  tokens.any(token => token is :period(_) | :during(_) | :suffix(_))
 }
 
 fn times_as_marked(tokens: [Token]) -> (List<WrittenTime>, Int)? {

@@ -10,6 +10,7 @@ pub type Period = am | pm | morning | afternoon | evening | sandhya | night | da
 
 pub type Token =
   | digits(Text)
+  | verse(Text)  // Digits that are no part of a date or a time, as in "Mark 10:9".
   | spelled(Int)
   | joint(Char)  // The mark between the digits of 7:30 or 19/02/2027.
   | weekday(Weekday)

@@ -115,7 +115,7 @@ pub spec fn has_right_wording(wedding: Wedding, card: Card) -> Bool {
 }
 
 spec fn has_right_main_wording(wording: Wording, language: Language) -> Bool {
-  may_print(wording.invocation, language, :prose, is_required: false)
+  may_print(wording.invocation, language, :invocation, is_required: false)
     and may_print(wording.request, language, :prose, is_required: true)
     and is_written(wording.first_name.get(language))
     and is_written(wording.second_name.get(language))

@@ -13,7 +13,7 @@ pub type Piece = main | insert(Id)
 pub data Card is Json { piece: Piece, language: Language }
 
 pub table Role | label: Str   | content: Content | is_required: Bool {
-  invocation   | "Invocation" | :prose           | false
+  invocation   | "Invocation" | :invocation      | false
   host         | "Host"       | :name            | true
   relation     | "Relation"   | :name            | false
   request      | "Request"    | :prose           | true
