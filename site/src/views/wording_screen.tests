@@ -1,4 +1,4 @@
-import test_tabs { css, open_tab }
+import test_tabs { BrowserTab, css, open_tab }
 import ./people { open_corrected_order }
 
 with test_tabs
@@ -104,4 +104,46 @@ test "a closing that names an event is compared with its date" {
   tab.type("Closing in English", "Mehndi on 18 February")
   tab.type("Closing in Hindi", "मेहंदी १८ फरवरी को")
   expect tab.texts(css(".twin .remark")) == ["Both say 18 February"]
+}
+
+fn card_in(tab: BrowserTab, tag: Str) -> Text { tab.texts(css(".face[lang={tag}] p")).join(" / ") }
+
+test "each host is followed by their own relation, after the insert's wording" {
+  tab = open_corrected_order()
+  tab.click("Wording")
+  tab.type("Relation of host 1 in English", "the bride's parents")
+  tab.type("Relation of host 1 in Hindi", "वधू के माता-पिता")
+  tab.visit("/?open=mehndi")
+  tab.click("Smt. Sunita & Shri Rajesh Agarwal")
+  expect card_in(tab, "en").ends_with(
+    "Jaipur / Come with bare hands and stay for chai. / Hosted by / "
+      + "Smt. Sunita & Shri Rajesh Agarwal / the bride's parents / "
+      + "Smt. Kamla Devi Aggarwal / the bride's Nani"
+  )
+  expect card_in(tab, "hi").ends_with(
+    "जयपुर / मेहंदी की महक और चाय की चुस्कियों में आपका स्वागत है। / निमंत्रक / "
+      + "श्रीमती सुनीता एवं श्री राजेश अग्रवाल / वधू के माता-पिता / "
+      + "श्रीमती कमला देवी अग्रवाल / वधू की नानी"
+  )
+}
+
+test "the Hindi main card has its invocation, its request and its closing, in their places" {
+  tab = open_corrected_order()
+  tab.click("Wording")
+  expect card_in(tab, "hi").starts_with(
+    "॥ श्री गणेशाय नमः ॥ / श्रीमती सुनीता एवं श्री राजेश अग्रवाल / "
+      + "आपको इस मंगल परिणय में सपरिवार सादर आमंत्रित करते हैं / सौ. कां. अनन्या / "
+  )
+  expect card_in(tab, "hi").ends_with("गुलाब महल, जयपुर / कृपया १ फ़रवरी तक सूचित करें")
+}
+
+test "an event on the main card and the main card each keep their own hosts" {
+  tab = open_corrected_order()
+  tab.visit("/?open=pheras")
+  tab.click("Smt. Sunita & Shri Rajesh Agarwal")
+  tab.click("Smt. Kamla Devi Aggarwal")
+  expect tab.texts(css(".line-host")) == ["Smt. Kamla Devi Aggarwal", "श्रीमती कमला देवी अग्रवाल"]
+  tab.click("Wording")
+  expect tab.texts(css(".line-host"))
+    == ["Smt. Sunita & Shri Rajesh Agarwal", "श्रीमती सुनीता एवं श्री राजेश अग्रवाल"]
 }
