@@ -52,13 +52,15 @@ Proved:
 
 Only tested: the titles, and writing the rows as CSV. The limits on the spares and on a group's blank envelopes are checked at run time, as a number is typed or read from a file.
 
-### Names are never respelled
+### Names are never respelled, and a card has all its wording
 
 Proved:
 - The hosts, the couple and the family lines on a card are byte for byte what's in the order for that language. A host who's chosen for a card, and written in its language, is on it.
 - The main card has the couple in order, each with their own family line. It has the name, date, time and venue of each event that was put on it, and an insert has those of its own event, on that event's stock. Neither has any other event's. Each is as it was typed in the card's language, and is left off only if it's blank there.
+- A card has just the hosts who were chosen for it, each followed by their own relation.
+- Apart from its captions, the main card is the invocation, its hosts, the request, the couple, its events and the closing, in that order. An insert is its event's details, its wording and its hosts. All of that is as it was typed in the card's language, unless it's blank there, and there's nothing else.
 
-Only tested: the fields, saving, splitting a guest list into lines, and what counts as blank. So are leaving off a host who wasn't chosen, and where the relations and the other wording go on a card.
+Only tested: the fields, saving, splitting a guest list into lines, and what counts as blank. So are the page's own captions, "with" and "Hosted by", and where they go.
 
 ### Changing an event withdraws approval
 
@@ -134,7 +136,7 @@ Hindi is drawn in the device's own Devanagari font. The page was built where the
 
 ## The code
 
-In site/src, dates/ reads and checks the wording, and order/ has the rest of the rules. Neither has vars or views. order/card_rules.stet has the terms of the claims about cards. desk.stet holds the open order, and views/ draws it.
+In site/src, dates/ reads and checks the wording, and order/ has the rest of the rules. Neither has vars or views. order/card_rules.stet has the terms of the claims about cards. order/ticks.stet remembers what went into each envelope. desk.stet holds the open order, and views/ draws it.
 
 The page uses Stet's look, data_table, sortable, diff_view, undo, uploads, icons, dialog, toasts and menus. It leaves these parts:
 

@@ -41,6 +41,43 @@ spec fn has_hosts(found: [Passage], wedding: Wedding, ids: [Id]) -> Bool {
   }
 }
 
+// Just the hosts who were chosen, each followed by their own relation.
+spec fn hosts_of(wedding: Wedding, ids: [Id]) -> [Passage] {
+  wedding.hosts.filter(host => ids.has(host.id)).flat_map(host => [
+    Passage { role: :host, text: host.name },
+    Passage { role: :relation, text: host.relation },
+  ])
+}
+
+// All that the family wrote for a card, from top to bottom.
+spec fn written_for(wedding: Wedding, piece: Piece) -> [Passage] {
+  wording = wedding.wording
+  match piece {
+    :main => [Passage { role: :invocation, text: wording.invocation }]
+      + hosts_of(wedding, wording.host_ids)
+      + [Passage { role: :request, text: wording.request }]
+      + couple_of(wording)
+      + details_on_main_card(wedding)
+      + [Passage { role: :closing, text: wording.closing }]
+    :insert(id) => if wedding.event(id) is some(event) {
+      written_for_insert(wedding, event)
+    } else {
+      []
+    }
+  }
+}
+
+spec fn written_for_insert(wedding: Wedding, event: Event) -> [Passage] {
+  details_of(event)
+    + [Passage { role: :note, text: event.note }]
+    + hosts_of(wedding, event.host_ids)
+}
+
+// A caption, such as "Hosted by", is the page's own.
+spec fn written_on(lines: [Line]) -> [Line] { lines.filter(line => line.role != :caption) }
+
+spec fn written_in(found: [Passage]) -> [Passage] { found.filter(each => each.role != :caption) }
+
 spec fn couple_of(wording: Wording) -> [Passage] {
   [
     Passage { role: :couple, text: wording.first_name },
@@ -170,9 +207,9 @@ spec fn Passage.says(self, name: Versions) -> Bool { @role.content != :name and 
 spec fn says(wording: Versions, name: Versions) -> Bool {
   opaque
 
-  any written_in: Language {
+  any worded_in: Language {
     any named_in: Language {
-      is_among(words_of(name.get(named_in)), words_of(wording.get(written_in)))
+      is_among(words_of(name.get(named_in)), words_of(wording.get(worded_in)))
     }
   }
 }
@@ -187,6 +224,7 @@ spec fn is_among(phrase: [Text], words: [Text]) -> Bool {
 proof fn printing_keeps_roles(found: [Passage], language: Language) {
   claim couple_on(printed(found, language)) == printed(couple_in(found), language)
   claim details_on(printed(found, language)) == printed(details_in(found), language)
+  claim written_on(printed(found, language)) == printed(written_in(found), language)
 
   if found.size > 0 { printing_keeps_roles(found[..found.size - 1], language) }
 }

@@ -75,6 +75,10 @@ pub fn face_of(wedding: Wedding, card: Card) -> Face {
       and details_on(result.lines) == printed(details_of(event), card.language)
   }
 
+  // Apart from its captions, a card is all that was written for it and nothing else, each part in
+  // its place. So it has just the hosts who were chosen, each followed by their own relation.
+  claim written_on(result.lines) == printed(written_for(wedding, card.piece), card.language)
+
   // Nothing is printed but the passages that are checked.
   claim every line in result.lines {
     any each in passages(wedding, card.piece) { line == each.line(card.language) }
@@ -95,6 +99,7 @@ pub fn face_of(wedding: Wedding, card: Card) -> Face {
 
 // An insert whose event has been removed has nothing on it.
 pub fn passages(wedding: Wedding, piece: Piece) -> List<Passage> {
+  claim written_in(result) == written_for(wedding, piece)
   claim are_as_typed(wedding, result)
   claim every host in wedding.hosts {
     if is_hosted_by(wedding, piece, host.id) { result.has(passage(:host, host.name)) }
@@ -117,6 +122,7 @@ pub fn passages(wedding: Wedding, piece: Piece) -> List<Passage> {
 }
 
 fn main_passages(wedding: Wedding) -> List<Passage> {
+  claim written_in(result) == written_for(wedding, :main)
   claim couple_in(result) == couple_of(wedding.wording)
   claim details_in(result) == details_on_main_card(wedding)
 
@@ -137,6 +143,7 @@ fn main_passages(wedding: Wedding) -> List<Passage> {
   prove every each in details { is_detail(each.role) }
   prove couple_in(details).size == 0
   prove details_in(details) == details
+  prove written_in(details) == details and written_in(hosts) == hosts
   prove every language: Language {
     are_right(details, language) == has_right_main_details(wedding, language)
   } by {
@@ -153,6 +160,8 @@ fn main_passages(wedding: Wedding) -> List<Passage> {
   var found: List<Passage> = [passage(:invocation, wording.invocation)]
   found += hosts
   prove couple_in(found).size == 0 and details_in(found).size == 0
+  prove written_in(found) == found
+  spec opening = found
   found += [
     passage(:request, wording.request),
     passage(:couple, wording.first_name),
@@ -163,19 +172,33 @@ fn main_passages(wedding: Wedding) -> List<Passage> {
   ]
   prove couple_in(found) == couple_of(wording)
   prove details_in(found).size == 0
+  prove written_in(found) == opening + [passage(:request, wording.request)] + couple_of(wording)
+  prove every language: Language {
+    are_right(found, language)
+      == (are_right(opening, language)
+        and may_print(wording.request, language, :prose, is_required: true)
+        and is_written(wording.first_name.get(language))
+        and is_written(wording.second_name.get(language)))
+  }
+
+  spec top = written_in(found)
   found += details
+  prove written_in(found) == top + details
   prove couple_in(found) == couple_of(wording)
   prove details_in(found) == details
   found + [passage(:closing, wording.closing)]
 }
 
 fn insert_passages(wedding: Wedding, event: Event) -> List<Passage> {
+  claim written_in(result) == written_for_insert(wedding, event)
   claim details_in(result) == details_of(event)
   claim are_as_typed(wedding, result) and has_hosts(result, wedding, event.host_ids)
 
   hosts = host_passages(wedding, event.host_ids)
   var found = event_passages(event) + [passage(:note, event.note)]
   if not hosts.is_empty() { found.push(passage(:caption, both("Hosted by", "निमंत्रक"))) }
+  prove written_in(found) == details_of(event) + [passage(:note, event.note)]
+  prove written_in(hosts) == hosts
   found + hosts
 }
 
@@ -194,6 +217,7 @@ fn event_passages(event: Event) -> List<Passage> {
 }
 
 fn host_passages(wedding: Wedding, ids: [Id]) -> List<Passage> {
+  claim result == hosts_of(wedding, ids)
   claim are_as_typed(wedding, result) and has_hosts(result, wedding, ids)
   claim every language: Language {
     are_right(result, language) == has_named_hosts(wedding, ids, language)
