@@ -43,6 +43,7 @@ pub fn Ticks.tick(edit self, chore: Chore, wedding: Wedding) {
   (place, faces) = (place_of(chore), faces_of(chore.cards, wedding))
   @untick(chore)
   if edit @lots.first_where(lot => lot.faces == faces) is some(alike) {
+    prove every held: Map<Card, Face> { (alike.faces == held) == (held == faces) }
     alike.counts[place] = chore.count
   } else {
     @lots.push(Lot { faces, counts: Map.of_pairs([(place, chore.count)]) })
@@ -67,6 +68,10 @@ pub fn Ticks.untick(edit self, chore: Chore) {
 
 pub fn Ticks.checklist(self, group: Group, wedding: Wedding) -> List<Progress> {
   claim result.map(line => line.chore) == chores_for(group, wedding.events)
+
+  // No two lines share a record, in this group or with another.
+  claim result.all_distinct(line => place_of(line.chore))
+  claim every line in result { place_of(line.chore).group_id == group.id }
 
   // A line shows as stuffed only if it's on record with just the cards that it's owed, as they
   // read now.
