@@ -57,8 +57,8 @@ Only tested: the titles, and writing the rows as CSV. The limits on the spares a
 Proved:
 - The hosts, the couple and the family lines on a card are byte for byte what's in the order for that language. A host who's chosen for a card, and written in its language, is on it.
 - The main card has the couple in order, each with their own family line. It has the name, date, time and venue of each event that was put on it, and an insert has those of its own event, on that event's stock. Neither has any other event's. Each is as it was typed in the card's language, and is left off only if it's blank there.
-- A card has just the hosts who were chosen for it, each followed by their own relation.
-- Apart from its captions, the main card is the invocation, its hosts, the request, the couple, its events and the closing, in that order. An insert is its event's details, its wording and its hosts. All of that is as it was typed in the card's language, unless it's blank there, and there's nothing else.
+- Apart from its captions, a card has just the hosts who were chosen for it, each followed by their own relation.
+- Apart from them, the main card is the invocation, its hosts, the request, the couple, its events and the closing, in that order. An insert is its event's details, its wording and its hosts. All of that is as it was typed in the card's language, unless it's blank there, and there's nothing else.
 
 Only tested: the fields, saving, splitting a guest list into lines, and what counts as blank. So are the page's own captions, "with" and "Hosted by", and where they go.
 
@@ -111,7 +111,7 @@ It's proved that this never stops a card, since any card that meets the rules ab
 
 ## Limits
 
-The owner has settled these, where the brief was silent.
+These are the page's limits, and its decisions where the brief was silent.
 
 - Every envelope has a main card in front of its inserts. A household with its own invitations needs its own group.
 - A card that nobody gets isn't printed, has no spares and needs no approval. So a family can leave one language blank.
@@ -124,11 +124,11 @@ The owner has settled these, where the brief was silent.
 - A numeric date has the day first. A date line needs a year, and a time has to say which half of the day it's in, so "८ बजे, रात्रि भोज" is refused.
 - A list of days needs no weekday for each of them, as in "Thursday to Saturday, 18, 19 & 20 February 2027".
 - People's names are never read for dates, and a venue only for times. Tithis aren't converted, and words such as "tomorrow" aren't read. A date or time line that can't be read stops its card, but in other wording such a phrase is passed over. Once both versions are written, a field says what they were read as.
-- An event's days run from the earliest date in its date line to the latest, and a date with no year is compared by its day and month. A text goes by the date line in its own language, or by the other if that can't be read. There's no caution if it's about no event, or about one with no date line whose dates are all on the calendar, with their years. A date for replies brings one if it's in a text that's about an event.
-- Extra numbers in just one version of a date or time line, such as a tithi, only bring a caution. So do numbers that differ in any other line, such as a house number, a household that's listed twice, and a card that mentions an event that its readers aren't invited to.
+- An event's days run from the earliest date in its date line to the latest, and a date with no year is compared by its day and month. A text goes by the date line in its own language, or by the other if that can't be read. A date line can be read if it has dates, and they're all on the calendar, with their years. A text brings no caution if it's about no event, or about one whose date can't be read. A date for replies does bring one, if its text is about an event.
+- Extra numbers in just one version of a date or time line, such as a tithi, only bring a caution. So do numbers that differ in any other line, such as a house number. So do a household that's listed twice, and a card that mentions an event that its readers aren't invited to.
 - A group's form keeps nothing until it's saved, so Escape, Back and a reload ask first. Cancel doesn't.
 - The job sheet orders the envelopes in Vermilion, with the same spares as a card.
-- An envelope's tick lapses while it needs a different set of cards, or while one of them has other wording or stock than when it was ticked. Changing the cards back restores it. Only its latest tick is remembered.
+- An envelope's tick lapses while it needs a different set of cards, or while one of them has other wording or stock than when it was ticked. Changing the cards back restores it. Only its latest tick is remembered, and the line names the cards that have changed, but not those to add or take out.
 - In an order that was saved before ticks knew their cards' wording, a tick is for the cards as they are when it's first opened.
 - An approval records a typed name and the day. It isn't a signature, and anyone who has the file can change it.
 
