@@ -13,7 +13,7 @@ A first visit shows a sample order with one wrong Devanagari digit. Fix it, or p
 
 1. **Events.** Write each ceremony in both languages, in your own words. "7.30 pm" and "सायं साढ़े सात बजे" are read as the same time.
 2. **Wording.** Write the main card and the hosts. A verse such as "Mark 10:9" belongs in the invocation, since anywhere else its numbers are read as a time.
-3. **Guests.** Make groups of households, each with a language, and tick their events.
+3. **Guests.** Make groups of households, each with a language, and tick their events, or import a list from a spreadsheet. Any named household can have an address, and its own language and events.
 4. **Proofs.** Read and approve each card. If an approval is withdrawn, its proof shows what changed.
 5. **Print run.** Choose the spares. Once every card is approved, print or download the job sheet.
 6. **Envelopes.** See what each household gets, and tick off the envelopes as you stuff them. If a card in a ticked envelope is changed, its line is unticked and names the cards to replace.
@@ -109,11 +109,33 @@ It's proved that this never stops a card, since any card that meets the rules ab
 - **A street's initials** aren't a.m. or p.m. in "12A, M.G. Road", "14 P.M. Road" or "5, A.M. Jain Hall". Without its comma, the last has a time in it.
 - **Minutes that stand apart.** The same minutes may follow a space, as in "7: 15 pm". But "7: 10 pm" is read as 10 pm, since it looks like "Day 7: 10 pm". "20 past 7" and "७ बजे ३० मिनट" are read too.
 
+## Households
+
+- A named household has an optional address, and its own language and events, which start as its group's. Unnamed households follow their group.
+- Correcting a household's name or address keeps everything else, including its tick.
+- A group's box for an event, or its language, sets that one thing for all its households. Where they differ, the box shows how many are invited, and pressing it invites all.
+- Counts, proofs, runs, cautions and ticks go by each household's own cards. The guide gives a group one pile for each different set of cards, and shows addresses. So does the envelope list, in its last column.
+
+## Importing a list
+
+**Import a list** takes a UTF-8 CSV file, or cells pasted from a spreadsheet. **Download the guest list** gives every named household in the same form, and importing that unedited changes nothing.
+
+- **The first row has headings,** in any order: Household or Name (required), Group, Language, Address, and events, by their title on the page or their Hindi name, in the spellings that mentions allow. Any other column is ignored, unless its meaning is chosen in the preview.
+- **Under an event,** yes, y, ✓, हाँ, हां or a whole number above 0, in either digits, invites. Blank, no, n, 0, - or नहीं doesn't.
+- **A language** is English, Hindi, अंग्रेज़ी, हिंदी or हिन्दी, and blank means the group's.
+- Headings, groups and those words ignore case and surrounding spaces. Names and addresses are kept exactly. Blank rows are skipped.
+- **A row with no group** goes in "Guests". An unknown group is made, with the language and events of its first row, which must give a language.
+- **A row updates the household** in its group that has exactly its name, or else adds one. Namesakes pair off by equal address first, and then in order.
+- **A missing column** leaves that detail as it is, and a new household takes its group's.
+- **Nobody is removed** unless "Remove those who aren't in this list" is ticked. That removes the unmatched named households, only in groups that the list has rows for.
+- **The preview** shows who'd be added, changed and removed, the ignored columns, the events with no column, and each card's quantity before and after. Nothing changes until it's confirmed, and one Undo takes it all back.
+- **Any problem stops the whole import,** and each is listed with its row as the spreadsheet numbers it: an unknown language or answer, a name that's blank or only question marks and spaces, a group name that two groups share, or two columns for one thing. A file that can't be read is refused.
+
 ## Limits
 
 These are the page's limits, and its decisions where the brief was silent.
 
-- Every envelope has a main card in front of its inserts. A household with its own invitations needs its own group.
+- Every envelope has a main card in front of its inserts.
 - A card that nobody gets isn't printed, has no spares and needs no approval. So a family can leave one language blank.
 - A card mentions an event if it gives its details, or has its whole name in its wording in either language. Case, punctuation, "and" or एवं, a nukta, the way that a nasal is written, invisible characters and the kind of digit make no difference. Nor do the usual spellings of the usual ceremonies, such as Mehendi for Mehndi. A nickname, a part of the name or any other spelling isn't noticed. Nor is a name in a person's name, relation or family line. One in a venue counts, even in "Tilak Nagar".
 - An approved card is held back, without being withdrawn, while an edit to the other language makes a line disagree. It counts as approved again once they agree. So is a saved approval held back if a newer page reads its card as wrong.
