@@ -42,7 +42,7 @@ fn cautions_about_group(group: Group, wedding: Wedding, mentioning: [List<Piece>
 
 fn repeated_households(groups: [Group]) -> List<Text> {
   var times_seen = Map<Text, Int>(), repeated = List<Text>()
-  for name in groups.flat_map(group => group.households) {
+  for name in groups.flat_map(group => group.households.map(household => household.name)) {
     edit times = times_seen.get_or_insert(unicode.name_key(name), 0)
     times += 1
     if times == 2 { repeated.push(name) }

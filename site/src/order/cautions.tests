@@ -1,11 +1,8 @@
 import ./fixtures { small_wedding }
 
-const kin = Group {
-  id: "kin",
-  name: "Kin",
-  event_ids: ["haldi", "sangeet", "pheras"],
-  households: ["Shri Agarwal", "Shri Agrawal"],
-}
+const kin = Group { id: "kin", name: "Kin", event_ids: ["haldi", "sangeet", "pheras"] }.with_names([
+  "Shri Agarwal", "Shri Agrawal",
+])
 
 fn cautions_with(group: Group) -> List<Text> { cautions_about([kin, group], small_wedding()) }
 
@@ -21,7 +18,7 @@ test "a group is warned of when it would read about an event that it's left out 
 }
 
 test "a household in two groups is pointed out" {
-  expect cautions_with(Group { ..kin, households: ["shri agarwal"] })
+  expect cautions_with(Group { ..kin }.with_names(["shri agarwal"]))
     == ["shri agarwal is listed more than once, and gets an envelope each time."]
 }
 

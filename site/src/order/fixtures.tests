@@ -52,3 +52,27 @@ pub const order_with_old_ticks = """
 
 const old_main = `{"piece":"main","language":"english"}`
 const old_haldi = `{"piece":{"insert":"haldi"},"language":"english"}`
+
+// An order as it was saved when a household was only a name. The second Rao and the blank envelopes
+// are ticked, and so is Sen, who has since been removed.
+pub const order_with_bare_names = """
+  \{"wedding":\{"wording":\{"request":\{"english":"Come"},"first_name":\{"english":"Ira"},
+  "second_name":\{"english":"Dev"}},
+  "events":[\{"id":"haldi","name":\{"english":"Haldi"},"venue":\{"english":"Home"}}]},
+  "approvals":[\{"card":{old_main},"face":{old_main_face},"approver":"Ma","day":"2027-01-08"}],
+  "groups":[\{"id":"kin","name":"Kin","language":"english","event_ids":["haldi"],
+  "households":["Rao","Iyer","Rao"],"unnamed":3},
+  \{"id":"town","name":"Town","language":"hindi","event_ids":[],"households":["Rao"],"unnamed":0}],
+  "ticks":\{"lots":[\{"faces":[[{old_main},{old_main_face}],[{old_haldi},{old_haldi_face}]],
+  "counts":[[\{"group_id":"kin","addressee":"Rao","namesakes_before":1},1],
+  [\{"group_id":"kin","addressee":"Sen","namesakes_before":0},1],
+  [\{"group_id":"kin","namesakes_before":0},3]]}]},"stuffed":[],"is_sample":false}
+  """
+
+const old_main_face = """
+  \{"paper":"ivory","lines":[\{"role":"request","text":"Come"},\{"role":"couple","text":"Ira"},
+  \{"role":"caption","text":"with"},\{"role":"couple","text":"Dev"}]}
+  """
+
+const old_haldi_face =
+  `{"paper":"rose","lines":[{"role":"title","text":"Haldi"},{"role":"venue","text":"Home"}]}`

@@ -12,7 +12,7 @@ test "there's no sheet until the last card is approved, and then it has every jo
   var order = Order(small_wedding())
   order.spares = Spares { percent: 10, extra: 2, batch: 5 }
   order.groups = [
-    Group { id: "kin", language: :hindi, event_ids: ["haldi"], households: ["क"], unnamed: 1199 },
+    Group { id: "kin", language: :hindi, event_ids: ["haldi"], unnamed: 1199 }.with_names(["क"]),
     Group { id: "office", unnamed: 3 },
   ]
 

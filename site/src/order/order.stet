@@ -6,7 +6,7 @@ import ./cards { Card, Face, face_of, gives_details, is_correct, mentions }
 import ./guests { Group, is_owed }
 import ./print_runs { Run, Spares, envelopes_with }
 import ./stuffing { Chore, chores_for }
-import ./ticks { Progress, Ticks }
+import ./ticks { OldTick, Progress, Ticks, place_of }
 import ./wedding { Event, Id, Wedding }
 
 pub type Withdrawal = event_changed(Id) | card_changed
@@ -28,11 +28,14 @@ pub type Order {
   pub groups: List<Group> = [],
   pub spares: Spares = Spares {},
   ticks: Ticks = Ticks(),
-  old_ticks: Set<Chore> = Set(),  // These were saved without their cards' wording and stock.
+  old_ticks: Set<OldTick> = Set(),
   pub is_sample: Bool = false,
 }
 
-pub Order is Json { old_ticks as "stuffed" }
+pub Order is Json {
+  is_saved = true
+  old_ticks as "stuffed"
+}
 
 pub fn Order.new(take wedding: Wedding) -> Order { Order { wedding } }
 
@@ -232,7 +235,12 @@ pub fn Order.put_group(edit self, group: Group) {
 }
 
 pub fn Order.set_stuffed(edit self, chore: Chore, is_stuffed: Bool) {
-  if is_stuffed { @ticks.tick(chore, @wedding) } else { @ticks.untick(chore) }
+  place = place_of(chore)
+  if is_stuffed {
+    @ticks.tick(place, chore.count, chore.cards, @wedding)
+  } else {
+    @ticks.untick(place)
+  }
 }
 
 pub fn Order.checklist(self, group: Group) -> List<Progress> { @ticks.checklist(group, @wedding) }
@@ -241,8 +249,13 @@ pub fn Order.checklist(self, group: Group) -> List<Progress> { @ticks.checklist(
 // the one that was showing goes last, so that it's the one that stays.
 pub fn Order.adopt_old_ticks(edit self) {
   if @old_ticks.is_empty() { return }
-  showing = Set.of(@groups.flat_map(group => chores_for(group, @wedding.events)))
-  for chore in @old_ticks.keys().sorted_by(each => showing.has(each)) { @set_stuffed(chore, true) }
+  lines = Map.of(
+    @groups.flat_map(group => chores_for(group, @wedding.events)),
+    chore => (place_of(chore), (chore.count, Set.of(chore.cards))),
+  )
+  in_turn =
+    @old_ticks.keys().sorted_by(tick => lines.get(tick.place()) == (tick.count, Set.of(tick.cards)))
+  for tick in in_turn { @ticks.tick(tick.place(), tick.count, tick.cards, @wedding) }
 
   @old_ticks = Set()
 }

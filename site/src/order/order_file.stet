@@ -7,12 +7,16 @@ pub fn write_order(order: Order) -> Text { json.encode(order) }
 
 pub fn read_order(text: Str) -> Order? {
   claim if result is some(opened) { opened.wedding.events.all_distinct(event => event.id) }
+  claim if result is some(opened) {
+    every group in opened.groups { group.households.all_distinct(household => household.id) }
+  }
 
   var order = try json.try_decode<Order>(text)
   order.adopt_old_ticks()
   has_distinct_ids = are_distinct(order.wedding.events.map(event => event.id))
     and are_distinct(order.wedding.hosts.map(host => host.id))
     and are_distinct(order.groups.map(group => group.id))
+    and order.groups.all(group => are_distinct(group.households.map(household => household.id)))
   if has_distinct_ids { order } else { none }
 }
 

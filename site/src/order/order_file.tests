@@ -1,5 +1,5 @@
 import ../language { Versions }
-import ./fixtures { order_with_old_ticks }
+import ./fixtures { main_card, order_with_bare_names, order_with_old_ticks }
 import ./sample { sample_order }
 import ./stuffing
 
@@ -8,13 +8,18 @@ test "any name comes back from a file as it was typed" (name: Versions) {
   next.hosts[0].name = name
   next.wording.first_family = name
   order.revise(next)
-  order.groups[0].households = [name.english, name.hindi]
+  order.groups[0] = order.groups[0].with_names([name.english, name.hindi])
   order.set_stuffed(stuffing.chores_for(order.groups[0], next.events)[0], true)
   expect read_order(write_order(order)) == order
 }
 
-test "a file that repeats the id of an event, a host or a group is refused" {
-  (id, other) = each((`"haldi"`, `"mehndi"`), (`"nani"`, `"parents"`), (`"office"`, `"friends"`))
+test "a file that repeats the id of an event, a host, a group or a household is refused" {
+  (id, other) = each(
+    (`"haldi"`, `"mehndi"`),
+    (`"nani"`, `"parents"`),
+    (`"office"`, `"friends"`),
+    (`"0:Dr. Priya Iyer"`, `"0:Ms Neha Agrawal"`),
+  )
   written = write_order(sample_order())
   expect read_order(written.replace(id, `"unused"`)) is not none
   expect read_order(written.replace(id, other)) is none
@@ -38,9 +43,29 @@ test "an old order's ticks are for the cards as they are when it's first opened"
   expect read_order(write_order(order)).map(ticked) == [false, false, false]
 }
 
+test "an order whose households were only names has the same envelopes, ticks and approvals" {
+  var order = read_order(order_with_bare_names) else panic("an old order opens")
+  if each(false, true) {
+    order = read_order(write_order(order)) else panic("it opens again")
+  }
+
+  expect order.groups.flat_map(group => order.checklist(group)).map(line => {
+    titles = line.chore.cards.map(card => card.title(order.wedding)).join(" + ")
+    "{line.chore.household?.name else "{line.chore.count}"}: {titles}, {line.is_stuffed}"
+  })
+    == [
+      "Rao: Main card in English + Haldi in English, false",
+      "Iyer: Main card in English + Haldi in English, false",
+      "Rao: Main card in English + Haldi in English, true",
+      "3: Main card in English + Haldi in English, true",
+      "Rao: Main card in Hindi, false",
+    ]
+  expect order.is_approved(main_card(:english))
+}
+
 test "envelopes that are stuffed alike add little to a saved order" {
   var order = sample_order()
-  order.groups[0].households = List.filled_by(500, i => "Household {i}")
+  order.groups[0] = order.groups[0].with_names(List.filled_by(500, i => "Household {i}"))
   before = write_order(order).size
   for chore in stuffing.chores_for(order.groups[0], order.wedding.events) {
     order.set_stuffed(chore, true)

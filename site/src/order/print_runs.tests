@@ -1,15 +1,11 @@
 import ./fixtures { insert, main_card, small_wedding }
 
 const groups: List<Group> = [
-  Group {
-    id: "kin",
-    language: :hindi,
-    event_ids: ["haldi", "pheras"],
-    households: ["क", "ख"],
-    unnamed: 9,
-  },
+  Group { id: "kin", language: :hindi, event_ids: ["haldi", "pheras"], unnamed: 9 }.with_names([
+    "क", "ख",
+  ]),
   Group { id: "town", language: :hindi, event_ids: ["pheras"], unnamed: 89 },
-  Group { id: "office", event_ids: ["sangeet"], households: ["A"] },
+  Group { id: "office", event_ids: ["sangeet"] }.with_names(["A"]),
   Group { id: "nobody", event_ids: ["haldi"] },
 ]
 

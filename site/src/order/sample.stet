@@ -96,41 +96,36 @@ const groups: List<Group> = [
     name: "Close family",
     language: :hindi,
     event_ids: ["mehndi", "sangeet", "haldi", "pheras"],
-    households: [
-      "श्री सुरेश जी अग्रवाल सपरिवार",
-      "श्रीमती शांति देवी गोयल",
-      "पं. रामनाथ शास्त्री",
-      "डॉ. आलोक बंसल",
-    ],
     unnamed: 20,
-  },
+  }.with_names([
+    "श्री सुरेश जी अग्रवाल सपरिवार",
+    "श्रीमती शांति देवी गोयल",
+    "पं. रामनाथ शास्त्री",
+    "डॉ. आलोक बंसल",
+  ]),
   Group {
     id: "friends",
     name: "College friends",
     event_ids: ["mehndi", "sangeet", "pheras"],
-    households: [
-      "Ms Fatima Shaikh",
-      "Mr & Mrs D'Souza",
-      "Dr. Priya Iyer",
-      "Sardar Harpreet Singh Gill",
-      "Ms Neha Agrawal",
-      "Mr Arjun Chowdhury",
-    ],
     unnamed: 12,
-  },
+  }.with_names([
+    "Ms Fatima Shaikh",
+    "Mr & Mrs D'Souza",
+    "Dr. Priya Iyer",
+    "Sardar Harpreet Singh Gill",
+    "Ms Neha Agrawal",
+    "Mr Arjun Chowdhury",
+  ]),
   Group {
     id: "neighbours",
     name: "Neighbours",
     language: :hindi,
     event_ids: ["sangeet", "pheras"],
-    households: ["श्री गोपाल जी शर्मा", "ठाकुर भवानी सिंह राठौड़"],
     unnamed: 58,
-  },
-  Group {
-    id: "office",
-    name: "Papa's office",
-    event_ids: ["pheras"],
-    households: ["Shri K. R. Venkataraman", "Justice (Retd.) Leela Menon", "Adv. Farokh Daruwalla"],
-    unnamed: 37,
-  },
+  }.with_names(["श्री गोपाल जी शर्मा", "ठाकुर भवानी सिंह राठौड़"]),
+  Group { id: "office", name: "Papa's office", event_ids: ["pheras"], unnamed: 37 }.with_names([
+    "Shri K. R. Venkataraman",
+    "Justice (Retd.) Leela Menon",
+    "Adv. Farokh Daruwalla",
+  ]),
 ]

@@ -1,18 +1,12 @@
 // The guide to stuffing the envelopes, with a checklist for each group.
-import json { Json }
 import ./cards { Card }
-import ./guests { Envelope, Group, is_owed }
+import ./guests { Group, is_owed }
+import ./household { Household }
 import ./job_sheet { is_under, spreadsheet }
 import ./wedding { Event, Id, Wedding }
 
 // A line of a checklist, which is one addressed envelope or all of a group's blank ones.
-pub data Chore is Json {
-  group_id: Id,
-  addressee: Text?,
-  namesakes_before: Int = 0,
-  count: Int = 1,
-  cards: List<Card>,
-}
+pub data Chore { group_id: Id, household: Household?, count: Int = 1, cards: List<Card> }
 
 pub fn chores_for(group: Group, events: [Event]) -> List<Chore> {
   spec named = group.households.size
@@ -20,11 +14,11 @@ pub fn chores_for(group: Group, events: [Event]) -> List<Chore> {
   // Each household has a line with its name as it was typed, and the blank envelopes share one.
   claim result.size == named + if group.unnamed > 0 { 1 } else { 0 }
   claim every i in 0..named {
-    result[i].addressee == group.households[i] and result[i].count == 1
+    result[i].household == group.households[i] and result[i].count == 1
   }
 
   claim if group.unnamed > 0 {
-    result[named].addressee is none and result[named].count == group.unnamed
+    result[named].household is none and result[named].count == group.unnamed
   }
 
   // A tick is for just the cards that the envelope is owed.
@@ -32,29 +26,10 @@ pub fn chores_for(group: Group, events: [Event]) -> List<Chore> {
     chore.group_id == group.id and are_owed(chore.cards, group, events)
   }
 
-  // Ticking one envelope never ticks another, even if they have the same name.
-  claim result.all_distinct(chore => (chore.addressee, chore.namesakes_before))
-
-  envelopes = group.envelopes(events)
-  var chores = List<Chore>(), times_seen = Map<Text, Int>()
-  for at, envelope in envelopes {
-    invariant chores.size == min(at, named)
-    invariant every i in 0..chores.size {
-      chores[i].addressee == group.households[i] and chores[i].count == 1
-    }
-
-    invariant every chore in chores {
-      chore.addressee is some(seen) and chore.namesakes_before < (times_seen.get(seen) else 0)
-    }
-
-    name = envelope.addressee else continue
-    edit times = times_seen.get_or_insert(name, 0)
-    chores.push(Chore { ..chore_of(group, envelope), namesakes_before: times })
-    times += 1
-  }
-
-  if envelopes.first_where(is_blank) is some(blank) {
-    chores.push(Chore { ..chore_of(group, blank), count: envelopes.count(is_blank) })
+  cards = group.cards(events)
+  var chores = group.households.map(each => Chore { group_id: group.id, household: each, cards })
+  if group.unnamed > 0 {
+    chores.push(Chore { group_id: group.id, household: none, count: group.unnamed, cards })
   }
 
   chores
@@ -65,19 +40,6 @@ spec fn are_owed(stack: [Card], group: Group, events: [Event]) -> Bool {
   every card: Card {
     stack.count(other => other == card) == if is_owed(group, events, card) { 1 } else { 0 }
   }
-}
-
-fn is_blank(envelope: Envelope) -> Bool { envelope.addressee is none }
-
-// The cards are sorted, so that a chore is the same whatever order the events are in.
-fn chore_of(group: Group, envelope: Envelope) -> Chore {
-  claim result == Chore { group_id: group.id, addressee: envelope.addressee, cards: result.cards }
-  claim every card: Card {
-    result.cards.count(other => other == card) == envelope.cards.count(other => other == card)
-  }
-
-  sorted = envelope.cards.sorted_by(card => if card.piece is :insert(id) { id } else { "" })
-  Chore { group_id: group.id, addressee: envelope.addressee, cards: sorted }
 }
 
 // Has a row for each envelope, which also suits a mail merge for the labels.
@@ -126,7 +88,7 @@ spec fn is_row_for(row: [Text], group: Group, household: Int, wedding: Wedding) 
   opaque
 
   titles = group.cards(wedding.events).map(card => card.piece.title(wedding))
-  is_under(headings, "Household", row, group.households.get(household) else "")
+  is_under(headings, "Household", row, group.households.get(household)?.name else "")
     and is_under(headings, "Group", row, group.name)
     and is_under(headings, "Language", row, group.language.label)
     and is_under(headings, "Cards", row, titles.join(" + "))

@@ -4,33 +4,36 @@ import ./cards { Face, face_of }
 import ./fixtures { small_wedding }
 import ./order { Order }
 import ./order_file { read_order, write_order }
+import ./ticks
 
 const kin = Group {
   id: "kin",
   name: "Kin, near",
   language: :hindi,
   event_ids: ["pheras", "haldi"],
-  households: ["श्री राव", "Mr \"Bunty\" D'Souza, Jr.", "श्री राव"],
   unnamed: 2,
-}
+}.with_names(["श्री राव", "Mr \"Bunty\" D'Souza, Jr.", "श्री राव"])
 
 test "namesakes have a line each, and the blank envelopes share one" {
   chores = chores_for(kin, small_wedding().events)
-  expect chores.map(chore => (chore.namesakes_before, chore.count))
-    == [(0, 1), (0, 1), (1, 1), (0, 2)]
+  expect chores.map(chore => chore.count) == [1, 1, 1, 2]
+  expect Set.of(chores.map(chore => ticks.place_of(chore))).size == 4
 }
 
 expect chores_for(Group { id: "nobody" }, small_wedding().events) == []
 
 test "ticks outlast any new order of the events" {
-  var events = small_wedding().events
-  events.swap(0, each(0..3))
-  events.swap(1, each(1..3))
-  expect chores_for(kin, events) == chores_for(kin, small_wedding().events)
+  var order = Order(small_wedding()), next = small_wedding()
+  for chore in chores_for(kin, next.events) { order.set_stuffed(chore, true) }
+
+  next.events.swap(0, each(0..3))
+  next.events.swap(1, each(1..3))
+  order.revise(next)
+  expect order.checklist(kin).map(line => line.is_stuffed) == [true, true, true, true]
 }
 
 test "the list has each envelope, and nothing for an empty group" {
-  groups = [kin, Group { id: "nobody" }, Group { id: "office", name: "Office", households: ["A"] }]
+  groups = [kin, Group { id: "nobody" }, Group { id: "office", name: "Office" }.with_names(["A"])]
   expect csv.rows(envelope_list_csv(groups, small_wedding()), ',') == [
     ["Household", "Group", "Language", "Cards"],
     ["श्री राव", "Kin, near", "Hindi", "Main card + Haldi + Pheras"],
@@ -67,11 +70,8 @@ test "following the list uses up just the guests' cards from each of the printer
 
   var order = Order(wedding)
   for i, party in parties {
-    var group = Group {
-      id: "{i}",
-      households: List.filled(party.named, "Rao"),
-      unnamed: party.unnamed,
-    }
+    var group =
+      Group { id: "{i}", unnamed: party.unnamed }.with_names(List.filled(party.named, "Rao"))
 
     if party.is_hindi { group.language = :hindi }
     for at, event in wedding.events {
@@ -161,13 +161,7 @@ test "an envelope shows as stuffed just if it holds its cards as they read now" 
   var order = Order(small_wedding())
   for i, language in [Language.english, :english, :hindi] {
     event_ids: List<Id> = ["haldi", "sangeet"]
-    order.put_group(Group {
-      id: "{i}",
-      language,
-      event_ids,
-      households: ["Rao", "Rao"],
-      unnamed: 1,
-    })
+    order.put_group(Group { id: "{i}", language, event_ids, unnamed: 1 }.with_names(["Rao", "Rao"]))
   }
 
   var on_the_table = Map<(Int, Int), (Map<Card, Face>, Int)>()

@@ -2,15 +2,49 @@
 import json { Json }
 import ./cards { Card, Face, face_of }
 import ./guests { Group, is_owed }
+import ./household { id_by_name }
 import ./stuffing { Chore, chores_for }
 import ./wedding { Id, Wedding }
 
-// A line of a checklist, whatever its envelopes need.
-pub data Place is Json { group_id: Id, addressee: Text?, namesakes_before: Int = 0 }
+// A line of a checklist, whatever its envelopes need. That of the blank ones has no household.
+pub data Place is Json { group_id: Id, household_id: Id? }
 
 // The lines that were stuffed alike, with how many envelopes each had. They share one copy of the
 // cards, since a copy for each would soon fill the browser's storage.
-pub data Lot is Json { faces: Map<Card, Face>, counts: Map<Place, Int> }
+pub data Lot { faces: Map<Card, Face>, counts: Map<Place, Int> }
+
+pub Lot is Json {
+  version = 2
+  fn upgrade(take old: LotV1) -> Lot {
+    var counts = Map<Place, Int>()
+    for place, count in old.counts {
+      counts[place_by_name(place.group_id, place.addressee, place.namesakes_before)] = count
+    }
+
+    Lot { faces: old.faces, counts }
+  }
+}
+
+// These are as they were saved when a tick went by its household's name.
+data PlaceV1 { group_id: Id, addressee: Text?, namesakes_before: Int = 0 }
+data LotV1 { faces: Map<Card, Face>, counts: Map<PlaceV1, Int> }
+pub PlaceV1 is Json
+pub LotV1 is Json
+
+// A tick as it was saved before that, without its cards' wording and stock.
+pub data OldTick is Json {
+  group_id: Id,
+  addressee: Text?,
+  namesakes_before: Int = 0,
+  count: Int = 1,
+  cards: List<Card>,
+}
+
+pub fn OldTick.place(self) -> Place { place_by_name(@group_id, @addressee, @namesakes_before) }
+
+fn place_by_name(group_id: Id, addressee: Text?, namesakes_before: Int) -> Place {
+  Place { group_id, household_id: addressee.map(name => id_by_name(name, namesakes_before)) }
+}
 
 pub type Ticks { lots: List<Lot> = [] }
 pub Ticks is Json
@@ -24,15 +58,15 @@ spec fn Ticks.records(self, place: Place, count: Int, faces: Map<Card, Face>) ->
   any lot in @lots { lot.counts.get(place) == count and lot.faces == faces }
 }
 
-pub fn Ticks.tick(edit self, chore: Chore, wedding: Wedding) {
+pub fn Ticks.tick(edit self, place: Place, envelopes: Int, cards: [Card], wedding: Wedding) {
   // The line is on record with its cards as they read now, and with no others. No other line's
   // record changes.
   claim every other: Place {
     every count: Int {
       every held: Map<Card, Face> {
         @records(other, count, held)
-          == if other == place_of(chore) {
-            count == chore.count and held == faces_of(chore.cards, wedding)
+          == if other == place {
+            count == envelopes and held == faces_of(cards, wedding)
           } else {
             (old self).records(other, count, held)
           }
@@ -40,27 +74,25 @@ pub fn Ticks.tick(edit self, chore: Chore, wedding: Wedding) {
     }
   }
 
-  (place, faces) = (place_of(chore), faces_of(chore.cards, wedding))
-  @untick(chore)
+  faces = faces_of(cards, wedding)
+  @untick(place)
   if edit @lots.first_where(lot => lot.faces == faces) is some(alike) {
     prove every held: Map<Card, Face> { (alike.faces == held) == (held == faces) }
-    alike.counts[place] = chore.count
+    alike.counts[place] = envelopes
   } else {
-    @lots.push(Lot { faces, counts: Map.of_pairs([(place, chore.count)]) })
+    @lots.push(Lot { faces, counts: Map.of_pairs([(place, envelopes)]) })
   }
 }
 
-pub fn Ticks.untick(edit self, chore: Chore) {
+pub fn Ticks.untick(edit self, place: Place) {
   claim every other: Place {
     every count: Int {
       every held: Map<Card, Face> {
-        @records(other, count, held)
-          == (other != place_of(chore) and (old self).records(other, count, held))
+        @records(other, count, held) == (other != place and (old self).records(other, count, held))
       }
     }
   }
 
-  place = place_of(chore)
   for edit lot in @lots { lot.counts.swap_remove(place) }
 
   @lots.retain(lot => not lot.counts.is_empty())
@@ -69,8 +101,12 @@ pub fn Ticks.untick(edit self, chore: Chore) {
 pub fn Ticks.checklist(self, group: Group, wedding: Wedding) -> List<Progress> {
   claim result.map(line => line.chore) == chores_for(group, wedding.events)
 
-  // No two lines share a record, in this group or with another.
-  claim result.all_distinct(line => place_of(line.chore))
+  // No two lines share a record, in this group or with another, even if they have the same name.
+  // New ids are random, and a file that repeats one is refused.
+  claim if group.households.all_distinct(household => household.id) {
+    result.all_distinct(line => place_of(line.chore))
+  }
+
   claim every line in result { place_of(line.chore).group_id == group.id }
 
   // A line shows as stuffed only if it's on record with just the cards that it's owed, as they
@@ -110,12 +146,8 @@ fn Ticks.progress(self, chore: Chore, faces: Map<Card, Face>) -> Progress {
   }
 }
 
-fn place_of(chore: Chore) -> Place {
-  Place {
-    group_id: chore.group_id,
-    addressee: chore.addressee,
-    namesakes_before: chore.namesakes_before,
-  }
+pub fn place_of(chore: Chore) -> Place {
+  Place { group_id: chore.group_id, household_id: chore.household?.id }
 }
 
 fn faces_of(stack: [Card], wedding: Wedding) -> Map<Card, Face> {

@@ -63,7 +63,7 @@ pub view EnvelopesScreen() {
 }
 
 fn has_match(group: Group, search: Str) -> Bool {
-  search.is_blank() or group.households.any(name => text_search.contains(name, search))
+  search.is_blank() or group.households.any(each => text_search.contains(each.name, search))
 }
 
 fn count_stuffed(lines: [Progress]) -> Int {
@@ -91,8 +91,8 @@ view Pile(group: Group, search: Str) {
       <p class="pocket">"All in {group.language.label}"</p>
     </div>
     <div class="checklist" translate="no">
-      for line in @lines key (line.chore.addressee, line.chore.namesakes_before) {
-        if search.is_blank() or text_search.contains(line.chore.addressee else "", search) {
+      for line in @lines key line.chore.household?.id {
+        if search.is_blank() or text_search.contains(line.chore.household?.name else "", search) {
           <Tick line={line}/>
         }
       }
@@ -107,7 +107,7 @@ view Tier(card: Card, number: Int) {
 }
 
 view Tick(line: Progress) {
-  live name = line.chore.addressee else "{line.chore.count} to address by hand"
+  live name = line.chore.household?.name else "{line.chore.count} to address by hand"
 
   <label>
     <input

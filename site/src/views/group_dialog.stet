@@ -3,21 +3,26 @@ import router
 import widgets/dialog
 import ../desk
 import ../language { Language, is_written }
-import ../order/guests { Count, Group, households_in }
+import ../order/group_edits { households_listed, list_of, unclear_removal, with_edits }
+import ../order/guests { Count, Group }
+import ../order/household { Household, missing_from }
 import ../order/wedding { Id, set_member }
 
 pub view GroupDialog(group: Group, on.close) {
   var name = group.name
   var language = group.language
   var event_ids = group.event_ids
-  var names = group.households.join("\n")
+  var names = list_of(group.households)
   var unnamed: Count? = group.unnamed
+  var new_id = desk.new_id()
+  live listed = households_listed(@names, group, @new_id)
+  live unclear = unclear_removal(group.households, @listed)
   live draft = Group {
     id: group.id,
     name: @name,
     language: @language,
     event_ids: @event_ids,
-    households: households_in(@names),
+    households: @listed,
     unnamed: @unnamed else 0,
   }
 
@@ -51,7 +56,7 @@ pub view GroupDialog(group: Group, on.close) {
     (opened, edited) = (copy group, copy @draft)
     desk.change(it => {
       newest = it.groups.first_where(each => each.id == opened.id) else opened
-      it.put_group(newest.with_edits(opened, edited))
+      it.put_group(with_edits(newest, opened, edited))
     })
 
     on.close()
@@ -88,6 +93,7 @@ pub view GroupDialog(group: Group, on.close) {
           value={edit @names}
         ></textarea>
       </label>
+      <Removals removed={missing_from(group.households, @listed)} unclear={@unclear}/>
       <label>
         "More households, to address by hand" <input inputmode="numeric" value={edit @unnamed}/>
       </label>
@@ -99,10 +105,30 @@ pub view GroupDialog(group: Group, on.close) {
           <button type="button" class="ghost danger" on.click={remove()}>"Remove group"</button>
         }
         <button type="button" on.click={on.close()}>"Cancel"</button>
-        <button class="primary" disabled={not is_written(@name)}>"Save group"</button>
+        <button class="primary" disabled={not is_written(@name) or @unclear is not none}>
+          "Save group"
+        </button>
       </footer>
     </form>
   </dialog.AlertDialog>
+}
+
+// A line that's been changed is another household, so the form says who would go.
+view Removals(removed: [Household], unclear: Text?) {
+  if unclear is some(name) {
+    <p class="alert danger">
+      "Several households are called {name}, and this list can't tell them apart. Put the line back, and remove or correct the one that you mean under Households."
+    </p>
+  } else if removed.first() is some(first) {
+    others = if removed.size > 1 {
+      " and {(removed.size - 1).with_noun("other", "others")}"
+    } else {
+      ""
+    }
+    <p class="alert warning">
+      "Saving removes {first.name}{others}. To correct a name and keep everything else, edit it under Households instead."
+    </p>
+  }
 }
 
 view EventPicker(edit chosen: List<Id>) {

@@ -134,3 +134,16 @@ test "saving a group keeps what another tab did to it meanwhile" {
   expect second.is_checked("Invite Neighbours to Haldi")
   expect second.texts(css(".stats dd")) == ["144", "42", "104", "86", "144"]
 }
+
+test "a group's form says who a changed line removes, and won't guess between namesakes" {
+  tab = open_tab("/?step=guests")
+  tab.click("Edit Neighbours")
+  tab.type("Households, one to a line", "Sharma ji\nSharma ji")
+  expect tab.has_text(css("dialog .alert"), "Saving removes श्री गोपाल जी शर्मा and 1 other.")
+  tab.click("Save group")
+  tab.click("Edit Neighbours")
+  expect tab.count(css("dialog .alert")) == 0
+  tab.type("Households, one to a line", "Sharma ji")
+  expect tab.has_text(css("dialog .alert"), "Several households are called Sharma ji")
+  expect tab.is_disabled("Save group")
+}

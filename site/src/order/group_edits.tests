@@ -1,0 +1,40 @@
+expect households_in("dr. AGRAWAL\r\n\n \u{a0}\nSmt  Agarwal ji \n")
+  == ["dr. AGRAWAL", "Smt  Agarwal ji "]
+
+test "a line with nothing to see on it isn't a household" {
+  expect households_in("Rao\n{each("\u{200b}", " \u{200e}", "\u{202a}\u{202c}")}\n\u{200e}Iyer")
+    == ["Rao", "\u{200e}Iyer"]
+}
+
+const kin = Group { id: "kin" }.with_names(["Rao", "Iyer", "Rao"])
+
+fn relisted(text: Str) -> Group {
+  Group { ..kin, households: households_listed(text, kin, "new") }
+}
+
+test "each line keeps its household wherever it's moved, and a new line is a new household" {
+  saved = with_edits(kin, kin, relisted("Sen\nRao\nRao\nRao\nIyer"))
+  expect saved.households.map(each => each.id) == ["new-0", "0:Rao", "1:Rao", "new-3", "0:Iyer"]
+}
+
+test "a list that isn't touched is the same households, whatever is in their names" (
+  names: List<Text>,
+) {
+  group = Group { id: "a" }.with_names(
+    [Text("\u{feff}Rao\r\nand family")] + names.filter(name => is_written(name))
+  )
+  expect households_listed(list_of(group.households), group, "new") == group.households
+}
+
+test "a list can't take off just some of the households that share a name" {
+  (text, unclear) = each(("Iyer\nRao", some("Rao")), ("Iyer", none), ("Rao\nRao\nRao", none))
+  expect unclear_removal(kin.households, relisted(text).households) == unclear
+}
+
+test "a form keeps what another tab added, removed and corrected" {
+  var newest = relisted("Rao\nRao\nDas")
+  newest.households[1].name = "Rau"
+  edited = Group { ..kin, households: households_listed("Sen\nRao\nIyer\nRao", kin, "mine") }
+  expect with_edits(newest, kin, edited).households.map(each => each.name)
+    == ["Sen", "Rao", "Rau", "Das"]
+}
