@@ -38,6 +38,7 @@
 
 .with-swatch { display: flex; gap: 0.5rem; align-items: center; }
 .stats dt { min-height: 1.35rem; }
+.invitation small { white-space: nowrap; }
 .cautions { display: grid; gap: 0.4rem; }
 .cautions:not(:has(p)) { display: none; }
 textarea.names { min-height: 6rem; max-height: 14rem; }

@@ -23,7 +23,7 @@ pub fn cautions_about(groups: [Group], wedding: Wedding) -> List<Text> {
 // `mentioning` has the pieces that mention each event.
 fn cautions_about_group(group: Group, wedding: Wedding, mentioning: [List<Piece>]) -> List<Text> {
   if group.size() == 0 { return ["The group “{group.name}” has no households."] }
-  stack = group.cards(wedding.events)
+  stack = group.anyone().cards(wedding.events)
   var found = List<Text>()
   if stack.size == 1 {
     found.push("The group “{group.name}” has no invitations, and gets only the main card.")

@@ -23,7 +23,7 @@ test "a household in two groups is pointed out" {
 }
 
 test "a group with no invitations and an event with no guests are pointed out" {
-  found = cautions_about([Group { ..kin, event_ids: [] }], small_wedding())
+  found = cautions_about([Group { ..kin, event_ids: [] }.with_names(["Rao"])], small_wedding())
   expect found.has("Nobody is invited to Haldi, so its insert won't be printed.")
   expect found.has("The group “Kin” has no invitations, and gets only the main card.")
 }

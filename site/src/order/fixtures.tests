@@ -1,6 +1,7 @@
 // A small wedding for the rules' tests.
 import ../language { Language, both }
 import ./cards { Card }
+import ./guests { Group }
 import ./wedding { Event, Host, Wedding, Wording }
 
 // The main card gives the Pheras, and the Haldi's wording names the Sangeet.
@@ -36,6 +37,21 @@ fn event(id: Str, english: Str, hindi: Str) -> Event {
 pub fn insert(id: Str, language: Language) -> Card { Card { piece: :insert(id), language } }
 
 pub fn main_card(language: Language) -> Card { Card { piece: :main, language } }
+
+// Iyer has Hindi. The second Rao has an address, and the Haldi in place of the Sangeet.
+pub fn mixed_group() -> Group {
+  var group = Group {
+    id: "club",
+    name: "Club",
+    event_ids: ["sangeet", "pheras"],
+    unnamed: 2,
+  }.with_names(["Rao", "Iyer", "Rao"])
+
+  group.households[1].language = :hindi
+  group.households[2].address = "12 Bani Park\nJaipur"
+  group.households[2].event_ids = ["pheras", "haldi"]
+  group
+}
 
 // An order as it was saved when a tick didn't know its cards' wording. Rao was ticked with the
 // Haldi's insert and later without it, and Iyer only without it. The blank envelopes were ticked

@@ -1,54 +1,63 @@
 // What a group's form does to its group.
-import ../language { is_written }
-import ./guests { Group }
-import ./household { Household, missing_from }
+import ../language { Language, is_written }
+import ./guests { Count, Group }
+import ./household { Answer, Household, has_choices, missing_from }
 import ./wedding { Id }
 
-// Makes the edits of a form, which turned `opened` into `edited`. `newest` is the group as it is
-// now, which another tab may have changed since the form was opened.
-pub fn with_edits(newest: Group, opened: Group, edited: Group) -> Group {
-  claim result.id == edited.id
+// What a group's form holds. It has a language, or an answer for an event, only if one was chosen
+// in it, since that's then set for every household.
+pub data Edits {
+  name: Text,
+  language: Language? = none,
+  answers: List<Answer> = [],
+  households: List<Household>,
+  unnamed: Count,
+}
+
+// Makes the edits of a form that was opened on `opened`. `newest` is the group as it is now, which
+// another tab may have changed since.
+pub fn with_edits(newest: Group, opened: Group, edits: Edits) -> Group {
+  spec listed = merged(newest, opened.households, edits.households)
+
+  claim result.id == newest.id
 
   // What the form changed is saved, and what it left alone stays as it is now.
-  claim result.name == if edited.name == opened.name { newest.name } else { edited.name }
-  claim result.language
-    == if edited.language == opened.language { newest.language } else { edited.language }
+  claim result.name == if edits.name == opened.name { newest.name } else { edits.name }
   claim result.unnamed
-    == if edited.unnamed == opened.unnamed { newest.unnamed } else { edited.unnamed }
-  claim every id: Id {
-    is_ticked = edited.event_ids.has(id)
-    result.event_ids.has(id)
-      == if is_ticked == opened.event_ids.has(id) { newest.event_ids.has(id) } else { is_ticked }
+    == if edits.unnamed == opened.unnamed { newest.unnamed } else { edits.unnamed }
+  claim has_choices(newest.anyone(), result.anyone(), edits.language, edits.answers)
+  claim result.households.size == listed.size
+  claim every i in 0..listed.size {
+    has_choices(listed[i], result.households[i], edits.language, edits.answers)
   }
 
-  claim result.households == merged(newest.households, opened.households, edited.households)
-
-  kept_ids = newest.event_ids.filter(id => edited.event_ids.has(id) or not opened.event_ids.has(id))
-  added_ids =
-    edited.event_ids.filter(id => not opened.event_ids.has(id) and not newest.event_ids.has(id))
+  anyone = newest.anyone().with_choices(edits.language, edits.answers)
   Group {
-    id: edited.id,
-    name: if edited.name == opened.name { newest.name } else { edited.name },
-    language: if edited.language == opened.language { newest.language } else { edited.language },
-    event_ids: kept_ids + added_ids,
-    households: merged(newest.households, opened.households, edited.households),
-    unnamed: if edited.unnamed == opened.unnamed { newest.unnamed } else { edited.unnamed },
+    id: newest.id,
+    name: if edits.name == opened.name { newest.name } else { edits.name },
+    language: anyone.language,
+    event_ids: anyone.event_ids,
+    households: merged(newest, opened.households, edits.households)
+      .map(household => household.with_choices(edits.language, edits.answers)),
+    unnamed: if edits.unnamed == opened.unnamed { newest.unnamed } else { edits.unnamed },
   }
 }
 
 // They're in the order of the form's list, followed by any that another tab has added.
-fn merged(newest: [Household], opened: [Household], listed: [Household]) -> List<Household> {
-  // Whoever added a household or took one off, that counts.
+fn merged(newest: Group, opened: [Household], listed: [Household]) -> List<Household> {
+  // Whoever added a household or took one off, that counts. A new one starts as its group.
   claim is_permutation(
     result,
-    missing_from(newest, missing_from(opened, listed)) + missing_from(listed, opened),
+    missing_from(newest.households, missing_from(opened, listed))
+      + missing_from(listed, opened).map(each => newest.newcomer(each.id, each.name)),
   )
 
   var places = Map<Id, Int>()
   for at, household in listed { places[household.id] = at }
 
-  kept = missing_from(newest, missing_from(opened, listed))
-  (kept + missing_from(listed, opened)).sorted_by(each => places.get(each.id) else listed.size)
+  kept = missing_from(newest.households, missing_from(opened, listed))
+  added = missing_from(listed, opened).map(each => newest.newcomer(each.id, each.name))
+  (kept + added).sorted_by(each => places.get(each.id) else listed.size)
 }
 
 // The households in a form's list. A line is the next of the group's households that has that
@@ -58,7 +67,7 @@ pub fn households_listed(text: Str, group: Group, new_id: Id) -> List<Household>
   var listed = List<Household>()
   for at, name in households_in(text) {
     known = waiting.get_or_insert(on_one_line(name), []).pop()
-    listed.push(known else Household { id: "{new_id}-{at}", name })
+    listed.push(known else group.newcomer("{new_id}-{at}", name))
   }
 
   listed

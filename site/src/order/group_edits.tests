@@ -1,3 +1,5 @@
+import ./fixtures { mixed_group }
+
 expect households_in("dr. AGRAWAL\r\n\n \u{a0}\nSmt  Agarwal ji \n")
   == ["dr. AGRAWAL", "Smt  Agarwal ji "]
 
@@ -8,8 +10,8 @@ test "a line with nothing to see on it isn't a household" {
 
 const kin = Group { id: "kin" }.with_names(["Rao", "Iyer", "Rao"])
 
-fn relisted(text: Str) -> Group {
-  Group { ..kin, households: households_listed(text, kin, "new") }
+fn relisted(text: Str, new_id: Id = "new") -> Edits {
+  Edits { name: "", households: households_listed(text, kin, new_id), unnamed: 0 }
 }
 
 test "each line keeps its household wherever it's moved, and a new line is a new household" {
@@ -32,9 +34,23 @@ test "a list can't take off just some of the households that share a name" {
 }
 
 test "a form keeps what another tab added, removed and corrected" {
-  var newest = relisted("Rao\nRao\nDas")
+  var newest = with_edits(kin, kin, relisted("Rao\nRao\nDas"))
   newest.households[1].name = "Rau"
-  edited = Group { ..kin, households: households_listed("Sen\nRao\nIyer\nRao", kin, "mine") }
+  edited = relisted("Sen\nRao\nIyer\nRao", new_id: "mine")
   expect with_edits(newest, kin, edited).households.map(each => each.name)
     == ["Sen", "Rao", "Rau", "Das"]
+}
+
+test "a form sets just what was chosen in it, for every household" {
+  club = mixed_group()
+  untouched = Edits { name: club.name, households: club.households, unnamed: club.unnamed }
+  expect with_edits(club, club, untouched) == club
+
+  english = with_edits(club, club, Edits { ..untouched, language: :english })
+  expect not english.has_own_languages() and english.count_invited("haldi") == 1
+
+  answers: List<Answer> = [Answer { event_id: "haldi", is_invited: true }]
+  invited = with_edits(club, club, Edits { ..untouched, answers })
+  expect invited.count_invited("haldi") == 5 and invited.count_invited("sangeet") == 4
+  expect invited.has_own_languages()
 }

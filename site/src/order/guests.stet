@@ -3,12 +3,13 @@ import json { Json }
 import ../language { Language }
 import ./cards { Card }
 import ./household { Household, id_by_name }
-import ./wedding { Event, Id }
+import ./wedding { Event, Id, set_member }
 
 // The limit catches a slip of the finger, and a larger crowd can be split into several groups.
 pub type Count = Int where 0 <= it <= 9999, "Enter a whole number from 0 to 9,999."
 
-// Households that read the same language and are invited to the same events.
+// Its language and events are those of its unnamed households, and those that a named one starts
+// with.
 pub data Group {
   key id: Id,
   name: Text = "",
@@ -47,49 +48,89 @@ pub GroupV1 is Json
 pub fn Group.with_names(self, names: [Text]) -> Group {
   households = List.filled_by(names.size, at => {
     name = names[at]
-    Household { id: id_by_name(name, names[..at].count(other => other == name)), name }
+    @newcomer(id_by_name(name, names[..at].count(other => other == name)), name)
   })
 
   Group { ..self, households }
 }
 
-pub data Envelope { addressee: Text?, cards: List<Card> }
+pub fn Group.newcomer(self, id: Id, name: Str) -> Household {
+  Household { id, name, language: @language, event_ids: @event_ids }
+}
+
+// Stands for each of the unnamed households.
+pub fn Group.anyone(self) -> Household {
+  claim result.name == "" and result.address == ""
+  claim result.language == @language and result.event_ids == @event_ids
+
+  @newcomer("", "")
+}
 
 pub fn Group.size(self) -> Int { @households.size + @unnamed }
 
-// A household is owed the main card and the insert for each of its events, in its language.
-pub spec fn is_owed(group: Group, events: [Event], card: Card) -> Bool {
-  card.language == group.language and match card.piece {
-    :main => true
-    :insert(id) => group.event_ids.has(id) and events.any(event => event.id == id)
+// Counts the unnamed households too.
+pub fn Group.count(self, is_counted: fn(Household) -> Bool) -> Int {
+  @households.count(is_counted) + if is_counted(@anyone()) { @unnamed } else { 0 }
+}
+
+pub fn Group.count_invited(self, event_id: Id) -> Int {
+  @count(household => household.event_ids.has(event_id))
+}
+
+pub fn Group.has_own_languages(self) -> Bool {
+  @households.any(household => household.language != @language)
+}
+
+// Whether all of its households are invited, or none if they differ.
+pub fn Group.shared_answer(self, event_id: Id) -> Bool? {
+  if @size() == 0 { return @event_ids.has(event_id) }
+  invited = @count_invited(event_id)
+  if 0 < invited < @size() { none } else { invited > 0 }
+}
+
+pub fn Group.set_invited(edit self, event_id: Id, is_invited: Bool) {
+  claim has_set_invited(old self, self, event_id, is_invited)
+
+  set_member(edit @event_ids, event_id, is_invited)
+  for edit household in @households { set_member(edit household.event_ids, event_id, is_invited) }
+}
+
+// That one thing is set for the group and all of its households, and nothing else changes.
+pub spec fn has_set_invited(before: Group, after: Group, id: Id, is_invited: Bool) -> Bool {
+  after == Group { ..before, event_ids: after.event_ids, households: after.households }
+    and has_set(before.event_ids, after.event_ids, id, is_invited)
+    and after.households.size == before.households.size
+    and every i in 0..after.households.size {
+      (was, now) = (before.households[i], after.households[i])
+      now == Household { ..was, event_ids: now.event_ids }
+        and has_set(was.event_ids, now.event_ids, id, is_invited)
+    }
+}
+
+spec fn has_set(before: [Id], after: [Id], id: Id, is_member: Bool) -> Bool {
+  every other: Id {
+    after.has(other) == if other == id { is_member } else { before.has(other) }
   }
 }
 
-// The cards are in the order that they're stacked in.
-pub fn Group.cards(self, events: [Event]) -> List<Card> {
-  claim every card: Card { result.has(card) == is_owed(self, events, card) }
-  claim every card: Card { result.count(other => other == card) <= 1 }
+// The named households come first.
+pub spec fn Group.household_at(self, at: Int) -> Household { @households.get(at) else @anyone() }
 
-  var stack: List<Card> = [Card { piece: :main, language: @language }]
-  for event in events {
-    insert = Card { piece: :insert(event.id), language: @language }
-    if @event_ids.has(event.id) and not stack.has(insert) { stack.push(insert) }
-  }
-
-  stack
-}
+pub data Envelope { household: Household, cards: List<Card> }
 
 pub fn Group.envelopes(self, events: [Event]) -> List<Envelope> {
   claim result.size == @households.size + @unnamed
-  claim every i in 0..result.size { result[i].addressee == @households.get(i)?.name }
-  claim every envelope in result { envelope.cards == @cards(events) }
+  claim every i in 0..result.size { result[i].household == @household_at(i) }
+  claim every envelope in result { envelope.cards == envelope.household.cards(events) }
 
-  stack = @cards(events)
-  List.filled_by(@size(), i => Envelope { addressee: @households.get(i)?.name, cards: stack })
+  (@households + List.filled(@unnamed, @anyone())).map(household => Envelope {
+    household,
+    cards: household.cards(events),
+  })
 }
 
 pub fn count_households(groups: [Group]) -> Int { groups.sum(group => group.size()) }
 
 pub fn count_invited(groups: [Group], event_id: Id) -> Int {
-  groups.sum(group => if group.event_ids.has(event_id) { group.size() } else { 0 })
+  groups.sum(group => group.count_invited(event_id))
 }

@@ -1,9 +1,82 @@
-// A household that has its name on its envelope.
+// A household, and the cards that go in its envelope.
 import json { Json }
-import ./wedding { Id }
+import ../language { Language }
+import ./cards { Card }
+import ./wedding { Event, Id, set_member }
 
 // The id tells it from the others in its group, whatever their names are or come to be.
-pub data Household is Json { key id: Id, name: Text }
+pub data Household is Json {
+  key id: Id,
+  name: Text,
+  address: Text = "",
+  language: Language,
+  event_ids: List<Id>,
+}
+
+// A household is owed the main card and the insert for each of its events, in its language.
+pub spec fn is_owed(household: Household, events: [Event], card: Card) -> Bool {
+  card.language == household.language and match card.piece {
+    :main => true
+    :insert(id) => household.event_ids.has(id) and events.any(event => event.id == id)
+  }
+}
+
+// The cards are in the order that they're stacked in.
+pub fn Household.cards(self, events: [Event]) -> List<Card> {
+  claim every card: Card { result.has(card) == is_owed(self, events, card) }
+  claim every card: Card { result.count(other => other == card) <= 1 }
+
+  var stack: List<Card> = [Card { piece: :main, language: @language }]
+  for event in events {
+    insert = Card { piece: :insert(event.id), language: @language }
+    if @event_ids.has(event.id) and not stack.has(insert) { stack.push(insert) }
+  }
+
+  stack
+}
+
+// This is quicker than building the stack, for counting thousands of households.
+pub fn Household.gets(self, card: Card, events: [Event]) -> Bool {
+  claim result == is_owed(self, events, card)
+
+  if card.language != @language { return false }
+  :insert(id) = card.piece else return true
+  @event_ids.has(id) and events.any(event => event.id == id)
+}
+
+pub data Answer { event_id: Id, is_invited: Bool }
+
+// Sets the language if there's one, and each invitation that has an answer.
+pub fn Household.with_choices(self, language: Language?, answers: [Answer]) -> Household {
+  claim has_choices(self, result, language, answers)
+
+  var event_ids = copy @event_ids
+  for answer in answers {
+    set_member(edit event_ids, answer.event_id, answer.is_invited)
+  }
+
+  Household { ..self, language: language else @language, event_ids }
+}
+
+// What was chosen is set, and all else is as it was.
+pub spec fn has_choices(
+  before: Household,
+  after: Household,
+  language: Language?,
+  answers: [Answer],
+) -> Bool {
+  after
+      == Household { ..before, language: language else before.language, event_ids: after.event_ids }
+    and every id: Id {
+      after.event_ids.has(id) == (answer_for(id, answers) else before.event_ids.has(id))
+    }
+}
+
+// The latest answer counts.
+pub spec fn answer_for(id: Id, answers: [Answer]) -> Bool? {
+  last = try answers.last()
+  if last.event_id == id { last.is_invited } else { answer_for(id, answers[..answers.size - 1]) }
+}
 
 // The households of `these` that aren't among `those`.
 pub fn missing_from(these: [Household], those: [Household]) -> List<Household> {

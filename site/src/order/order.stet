@@ -3,7 +3,8 @@ import json { Json }
 import time { Date }
 import ../dates/checks { falls_on, may_print, numbers_conflict, read_as }
 import ./cards { Card, Face, face_of, gives_details, is_correct, mentions }
-import ./guests { Group, is_owed }
+import ./guests { Group, has_set_invited }
+import ./household { is_owed }
 import ./print_runs { Run, Spares, envelopes_with }
 import ./stuffing { Chore, chores_for }
 import ./ticks { OldTick, Progress, Ticks, place_of }
@@ -84,15 +85,14 @@ pub fn Order.remove_event(edit self, id: Id) {
 
   // Every household loses that insert, and keeps each of its other cards.
   claim @groups.size == (old @groups).size
+  claim every i in 0..@groups.size { has_set_invited((old @groups)[i], @groups[i], id, false) }
   claim every i in 0..@groups.size {
-    @groups[i] == Group { ..(old @groups)[i], event_ids: @groups[i].event_ids }
-      and not @groups[i].event_ids.has(id)
-  }
-
-  claim every i in 0..@groups.size {
-    every card: Card {
-      is_owed(@groups[i], @wedding.events, card)
-        == (card.piece != :insert(id) and is_owed((old @groups)[i], (old @wedding).events, card))
+    every at in 0..@groups[i].size() {
+      (was, now) = ((old @groups)[i].household_at(at), @groups[i].household_at(at))
+      every card: Card {
+        is_owed(now, @wedding.events, card)
+          == (card.piece != :insert(id) and is_owed(was, (old @wedding).events, card))
+      }
     }
   }
 
@@ -113,7 +113,7 @@ pub fn Order.remove_event(edit self, id: Id) {
   }
 
   @revise(Wedding { ..@wedding, events: @wedding.events.filter(event => event.id != id) })
-  for edit group in @groups { group.event_ids.retain(other => other != id) }
+  for edit group in @groups { group.set_invited(id, false) }
 }
 
 spec fn mentions_id(wedding: Wedding, card: Card, id: Id) -> Bool {

@@ -34,7 +34,7 @@ test "an old order's ticks are for the cards as they are when it's first opened"
   expect ticked(order) == [true, false, true]
 
   var uninvited = copy order
-  uninvited.groups[0].event_ids = []
+  uninvited.groups[0].set_invited("haldi", false)
   expect ticked(uninvited) == [false, true, false]
 
   var next = copy order.wedding

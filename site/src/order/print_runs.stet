@@ -1,7 +1,8 @@
 // How many of each card to print.
 import json { Json }
 import ./cards { Card, Piece }
-import ./guests { Count, Group, is_owed }
+import ./guests { Count, Group }
+import ./household { Household, is_owed }
 import ./wedding { Event }
 
 pub type Percent = Int where 0 <= it <= 100, "Enter a whole number from 0 to 100."
@@ -31,7 +32,9 @@ pub fn runs_for(groups: [Group], events: [Event], spares: Spares) -> List<Run> {
   claim if events.all_distinct(event => event.id) { result.all_distinct(run => run.card) }
 
   prove every group in groups {
-    envelopes_with(Card { piece: :main, language: group.language }, groups, events) >= group.size()
+    envelopes_with(Card { piece: :main, language: :english }, groups, events)
+        + envelopes_with(Card { piece: :main, language: :hindi }, groups, events)
+      >= group.size()
   }
 
   every_card(events)
@@ -41,11 +44,12 @@ pub fn runs_for(groups: [Group], events: [Event], spares: Spares) -> List<Run> {
 
 // `Group.envelopes` is proved to give each of these households one envelope, with what it's owed.
 pub spec fn envelopes_with(card: Card, groups: [Group], events: [Event]) -> Int {
-  groups.sum(group => if is_owed(group, events, card) {
-    group.households.size + group.unnamed
-  } else {
-    0
-  })
+  groups.sum(group => group_envelopes_with(card, group, events))
+}
+
+spec fn group_envelopes_with(card: Card, group: Group, events: [Event]) -> Int {
+  group.households.count(household => is_owed(household, events, card))
+    + if is_owed(group.anyone(), events, card) { group.unnamed } else { 0 }
 }
 
 spec fn covers(quantity: Int, needed: Int, spares: Spares) -> Bool {
@@ -60,8 +64,8 @@ pub spec fn is_least_cover(quantity: Int, needed: Int, spares: Spares) -> Bool {
 
 fn every_card(events: [Event]) -> List<Card> {
   claim every card: Card {
-    every group: Group {
-      if is_owed(group, events, card) { result.has(card) }
+    every household: Household {
+      if is_owed(household, events, card) { result.has(card) }
     }
   }
 
@@ -80,7 +84,7 @@ fn in_both_languages(pieces: [Piece]) -> List<Card> {
 fn count_needed(card: Card, groups: [Group], events: [Event]) -> Int {
   claim result == envelopes_with(card, groups, events)
 
-  groups.sum(group => if group.cards(events).has(card) { group.size() } else { 0 })
+  groups.sum(group => group.count(household => household.gets(card, events)))
 }
 
 fn run_of(card: Card, needed: Int, spares: Spares) -> Run {

@@ -1,4 +1,4 @@
-import ./fixtures { insert, main_card, small_wedding }
+import ./fixtures { insert, main_card, mixed_group, small_wedding }
 
 const groups: List<Group> = [
   Group { id: "kin", language: :hindi, event_ids: ["haldi", "pheras"], unnamed: 9 }.with_names([
@@ -26,3 +26,13 @@ test "a run that fills its batches isn't rounded up further" {
 }
 
 expect runs_for([], small_wedding().events, Spares {}) == []
+
+test "a household is counted for its own cards" {
+  expect runs_for([mixed_group()], small_wedding().events, Spares {})
+      .map(run => (run.card, run.needed))
+    == [
+      (main_card(:english), 4), (main_card(:hindi), 1), (insert("haldi", :english), 1),
+      (insert("sangeet", :english), 3), (insert("sangeet", :hindi), 1),
+      (insert("pheras", :english), 4), (insert("pheras", :hindi), 1),
+    ]
+}

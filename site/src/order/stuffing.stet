@@ -1,7 +1,7 @@
 // The guide to stuffing the envelopes, with a checklist for each group.
-import ./cards { Card }
-import ./guests { Group, is_owed }
-import ./household { Household }
+import ./cards { Card, pieces_of }
+import ./guests { Group }
+import ./household { Household, is_owed }
 import ./job_sheet { is_under, spreadsheet }
 import ./wedding { Event, Id, Wedding }
 
@@ -21,24 +21,30 @@ pub fn chores_for(group: Group, events: [Event]) -> List<Chore> {
     result[named].household is none and result[named].count == group.unnamed
   }
 
-  // A tick is for just the cards that the envelope is owed.
+  // A tick is for just the cards that its own household is owed.
   claim every chore in result {
-    chore.group_id == group.id and are_owed(chore.cards, group, events)
+    chore.group_id == group.id
+      and are_owed(chore.cards, chore.household else group.anyone(), events)
   }
 
-  cards = group.cards(events)
-  var chores = group.households.map(each => Chore { group_id: group.id, household: each, cards })
+  var chores = group.households.map(household => Chore {
+    group_id: group.id,
+    household,
+    cards: household.cards(events),
+  })
+
   if group.unnamed > 0 {
+    cards = group.anyone().cards(events)
     chores.push(Chore { group_id: group.id, household: none, count: group.unnamed, cards })
   }
 
   chores
 }
 
-// The stack has one of each card that the group's households are owed, and no other.
-spec fn are_owed(stack: [Card], group: Group, events: [Event]) -> Bool {
+// The stack has one of each card that the household is owed, and no other.
+spec fn are_owed(stack: [Card], household: Household, events: [Event]) -> Bool {
   every card: Card {
-    stack.count(other => other == card) == if is_owed(group, events, card) { 1 } else { 0 }
+    stack.count(other => other == card) == if is_owed(household, events, card) { 1 } else { 0 }
   }
 }
 
@@ -49,7 +55,7 @@ pub fn envelope_list_csv(groups: [Group], wedding: Wedding) -> Text {
   spreadsheet(envelope_rows(groups, wedding))
 }
 
-const headings: List<Text> = ["Household", "Group", "Language", "Cards"]
+const headings: List<Text> = ["Household", "Group", "Language", "Cards", "Address"]
 
 fn envelope_rows(groups: [Group], wedding: Wedding) -> List<List<Text>> {
   // After the headings, each household has one row, group by group, and there are no others.
@@ -66,9 +72,15 @@ fn rows_for(group: Group, wedding: Wedding) -> List<List<Text>> {
   claim result.size == group.households.size + group.unnamed
   claim every i in 0..result.size { is_row_for(result[i], group, i, wedding) }
 
-  contents = group.cards(wedding.events).map(card => card.piece.title(wedding)).join(" + ")
-  group.envelopes(wedding.events)
-    .map(envelope => [envelope.addressee else "", group.name, group.language.label, contents])
+  // A title is slow to work out.
+  titles = Map.of(pieces_of(wedding.events), piece => (piece, piece.title(wedding)))
+  group.envelopes(wedding.events).map(envelope => [
+    envelope.household.name,
+    group.name,
+    envelope.household.language.label,
+    envelope.cards.map(card => titles[card.piece]).join(" + "),
+    envelope.household.address,
+  ])
 }
 
 spec fn size_of(groups: [Group]) -> Int {
@@ -83,13 +95,15 @@ spec fn lists_groups(rows: [List<Text>], groups: [Group], wedding: Wedding) -> B
   }
 }
 
-// `Group.cards` is proved to give just the cards that are owed.
-spec fn is_row_for(row: [Text], group: Group, household: Int, wedding: Wedding) -> Bool {
+// `Household.cards` is proved to give just the cards that are owed.
+spec fn is_row_for(row: [Text], group: Group, at: Int, wedding: Wedding) -> Bool {
   opaque
 
-  titles = group.cards(wedding.events).map(card => card.piece.title(wedding))
-  is_under(headings, "Household", row, group.households.get(household)?.name else "")
+  household = group.household_at(at)
+  titles = household.cards(wedding.events).map(card => card.piece.title(wedding))
+  is_under(headings, "Household", row, household.name)
     and is_under(headings, "Group", row, group.name)
-    and is_under(headings, "Language", row, group.language.label)
+    and is_under(headings, "Language", row, household.language.label)
     and is_under(headings, "Cards", row, titles.join(" + "))
+    and is_under(headings, "Address", row, household.address)
 }

@@ -1,7 +1,8 @@
 import csv
 import ../language { Language }
 import ./cards { Face, face_of }
-import ./fixtures { small_wedding }
+import ./fixtures { mixed_group, small_wedding }
+import ./group_edits { Edits, with_edits }
 import ./order { Order }
 import ./order_file { read_order, write_order }
 import ./ticks
@@ -35,13 +36,22 @@ test "ticks outlast any new order of the events" {
 test "the list has each envelope, and nothing for an empty group" {
   groups = [kin, Group { id: "nobody" }, Group { id: "office", name: "Office" }.with_names(["A"])]
   expect csv.rows(envelope_list_csv(groups, small_wedding()), ',') == [
-    ["Household", "Group", "Language", "Cards"],
-    ["श्री राव", "Kin, near", "Hindi", "Main card + Haldi + Pheras"],
-    ["Mr \"Bunty\" D'Souza, Jr.", "Kin, near", "Hindi", "Main card + Haldi + Pheras"],
-    ["श्री राव", "Kin, near", "Hindi", "Main card + Haldi + Pheras"],
-    ["", "Kin, near", "Hindi", "Main card + Haldi + Pheras"],
-    ["", "Kin, near", "Hindi", "Main card + Haldi + Pheras"],
-    ["A", "Office", "English", "Main card"],
+    ["Household", "Group", "Language", "Cards", "Address"],
+    ["श्री राव", "Kin, near", "Hindi", "Main card + Haldi + Pheras", ""],
+    ["Mr \"Bunty\" D'Souza, Jr.", "Kin, near", "Hindi", "Main card + Haldi + Pheras", ""],
+    ["श्री राव", "Kin, near", "Hindi", "Main card + Haldi + Pheras", ""],
+    ["", "Kin, near", "Hindi", "Main card + Haldi + Pheras", ""],
+    ["", "Kin, near", "Hindi", "Main card + Haldi + Pheras", ""],
+    ["A", "Office", "English", "Main card", ""],
+  ]
+}
+
+test "the list gives each household's own language, cards and address" {
+  expect csv.rows(envelope_list_csv([mixed_group()], small_wedding()), ',')[1..5] == [
+    ["Rao", "Club", "English", "Main card + Sangeet + Pheras", ""],
+    ["Iyer", "Club", "Hindi", "Main card + Sangeet + Pheras", ""],
+    ["Rao", "Club", "English", "Main card + Haldi + Pheras", "12 Bani Park\nJaipur"],
+    ["", "Club", "English", "Main card + Sangeet + Pheras", ""],
   ]
 }
 
@@ -78,6 +88,14 @@ test "following the list uses up just the guests' cards from each of the printer
       if party.invitations[at] { group.event_ids.push(event.id) }
     }
 
+    for at, edit household in group.households {
+      own = parties[(i + at) % 3]
+      household.language = if own.is_hindi { :hindi } else { :english }
+      for j, event in wedding.events {
+        if own.invitations[j] { household.event_ids.push(event.id) }
+      }
+    }
+
     order.put_group(group)
   }
 
@@ -109,6 +127,9 @@ type Step =
   | restock(Few)
   | invite(group: Few, event: Few)
   | translate(Few)
+  | invite_one(group: Few, event: Few)
+  | translate_one(Few)
+  | correct(Few)
   | add_blank(Few)
   | reorder
   | reload
@@ -137,10 +158,32 @@ fn take_step(edit order: Order, step: Step) {
       :rose
     }
     :invite(group, at) => {
-      edit ids = order.groups[group].event_ids
+      id = next.events[at].id
+      order.groups[group].set_invited(id, not order.groups[group].event_ids.has(id))
+    }
+    :translate(group) => {
+      was = copy order.groups[group]
+      edits = Edits {
+        name: was.name,
+        language: was.language.other(),
+        households: was.households,
+        unnamed: was.unnamed,
+      }
+
+      order.put_group(with_edits(was, was, edits))
+    }
+    :invite_one(group, at) => {
+      edit ids = order.groups[group].households[0].event_ids
       wedding.set_member(edit ids, next.events[at].id, not ids.has(next.events[at].id))
     }
-    :translate(group) => order.groups[group].language = order.groups[group].language.other()
+    :translate_one(group) => {
+      edit household = order.groups[group].households[1]
+      household.language = household.language.other()
+    }
+    :correct(group) => {
+      toggle(edit order.groups[group].households[0].name)
+      toggle(edit order.groups[group].households[1].address)
+    }
     :add_blank(group) => order.groups[group].unnamed = 3 - order.groups[group].unnamed
     :reorder => next.events.swap(0, 2)
     :reload => order = read_order(write_order(order)) else panic("a saved order opens")
@@ -151,7 +194,9 @@ fn take_step(edit order: Order, step: Step) {
 
 // What someone who stuffed that line's envelopes now would put in them, and how many they'd fill.
 fn stuffing_for(order: Order, group: Group, line: Int) -> (Map<Card, Face>, Int) {
-  stack = Map.of(group.cards(order.wedding.events), card => (card, face_of(order.wedding, card)))
+  household = group.households.get(line) else group.anyone()
+  stack =
+    Map.of(household.cards(order.wedding.events), card => (card, face_of(order.wedding, card)))
   (stack, if line < group.households.size { 1 } else { group.unnamed })
 }
 

@@ -1,8 +1,8 @@
 // Remembers what went into each envelope, so that one with an old card isn't taken for stuffed.
 import json { Json }
 import ./cards { Card, Face, face_of }
-import ./guests { Group, is_owed }
-import ./household { id_by_name }
+import ./guests { Group }
+import ./household { Household, id_by_name, is_owed }
 import ./stuffing { Chore, chores_for }
 import ./wedding { Id, Wedding }
 
@@ -115,18 +115,24 @@ pub fn Ticks.checklist(self, group: Group, wedding: Wedding) -> List<Progress> {
     if line.is_stuffed {
       any lot in @lots {
         lot.counts.get(place_of(line.chore)) == line.chore.count
-          and are_current(lot.faces, group, wedding)
+          and are_current(lot.faces, line.chore.household else group.anyone(), wedding)
       }
     }
   }
 
-  faces = faces_of(group.cards(wedding.events), wedding)
-  chores_for(group, wedding.events).map(chore => @progress(chore, faces))
+  // A face is slow to work out, so that's done once for each different stack.
+  var faces = Map<List<Card>, Map<Card, Face>>(), lines = List<Progress>()
+  for chore in chores_for(group, wedding.events) {
+    if not faces.has(chore.cards) { faces[chore.cards] = faces_of(chore.cards, wedding) }
+    lines.push(@progress(chore, faces[chore.cards]))
+  }
+
+  lines
 }
 
-spec fn are_current(faces: Map<Card, Face>, group: Group, wedding: Wedding) -> Bool {
+spec fn are_current(faces: Map<Card, Face>, household: Household, wedding: Wedding) -> Bool {
   every card: Card {
-    if is_owed(group, wedding.events, card) {
+    if is_owed(household, wedding.events, card) {
       faces.get(card) == face_of(wedding, card)
     } else {
       not faces.has(card)

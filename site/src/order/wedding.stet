@@ -78,7 +78,9 @@ pub fn Host.title(self) -> Text { @name.either() else "Unnamed host" }
 pub fn set_member(edit ids: List<Id>, id: Id, is_member: Bool) {
   claim ids.has(id) == is_member
   claim every other: Id { other == id or ids.has(other) == (old ids).has(other) }
+  claim if (old ids).has(id) == is_member { ids == old ids }
 
+  if ids.has(id) == is_member { return }
   ids.retain(other => other != id)
   if is_member { ids.push(id) }
 }

@@ -84,7 +84,7 @@ view Pile(group: Group, search: Str) {
     </hgroup>
     <div class="envelope">
       <ol>
-        for i, card in group.cards(desk.wedding.events) key card {
+        for i, card in group.anyone().cards(desk.wedding.events) key card {
           <Tier card={card} number={i + 1}/>
         }
       </ol>

@@ -82,9 +82,15 @@ test "the list has a row for every envelope" {
   tab.click("Download the list")
   rows = csv.rows(tab.downloads()[0].text(), ',')
   expect rows.size == 1 + 142
-  expect rows[26]
-    == ["Mr & Mrs D'Souza", "College friends", "English", "Main card + Mehndi + Sangeet + Pheras"]
-  expect rows[43] == ["श्री गोपाल जी शर्मा", "Neighbours", "Hindi", "Main card + Sangeet + Pheras"]
+  expect rows[26] == [
+    "Mr & Mrs D'Souza",
+    "College friends",
+    "English",
+    "Main card + Mehndi + Sangeet + Pheras",
+    "",
+  ]
+  expect rows[43]
+    == ["श्री गोपाल जी शर्मा", "Neighbours", "Hindi", "Main card + Sangeet + Pheras", ""]
 }
 
 test "a tick can be taken off" {

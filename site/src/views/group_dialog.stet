@@ -3,29 +3,29 @@ import router
 import widgets/dialog
 import ../desk
 import ../language { Language, is_written }
-import ../order/group_edits { households_listed, list_of, unclear_removal, with_edits }
+import ../order/group_edits { Edits, households_listed, list_of, unclear_removal, with_edits }
 import ../order/guests { Count, Group }
-import ../order/household { Household, missing_from }
-import ../order/wedding { Id, set_member }
+import ../order/household { Answer, Household, missing_from }
+import ./invitation_box { InvitationBox }
 
 pub view GroupDialog(group: Group, on.close) {
   var name = group.name
-  var language = group.language
-  var event_ids = group.event_ids
+  var language: Language? = none
+  var answers = List<Answer>()
   var names = list_of(group.households)
   var unnamed: Count? = group.unnamed
   var new_id = desk.new_id()
   live listed = households_listed(@names, group, @new_id)
   live unclear = unclear_removal(group.households, @listed)
-  live draft = Group {
-    id: group.id,
+  live edits = Edits {
     name: @name,
     language: @language,
-    event_ids: @event_ids,
+    answers: @answers,
     households: @listed,
     unnamed: @unnamed else 0,
   }
 
+  live draft = with_edits(group, group, @edits)
   live is_new = not desk.current.groups.any(each => each.id == group.id)
 
   live is_edited = @draft != group
@@ -52,11 +52,24 @@ pub view GroupDialog(group: Group, on.close) {
     await on.close()
   }
 
+  // A choice that's been taken back mustn't undo another tab's.
+  fn choose_language(chosen: Language?) {
+    @language = chosen
+    if chosen == group.language and not group.has_own_languages() { @language = none }
+  }
+
+  fn answer(given: Answer) {
+    var answered = copy group
+    answered.set_invited(given.event_id, given.is_invited)
+    @answers.retain(other => other.event_id != given.event_id)
+    if answered != group { @answers.push(given) }
+  }
+
   fn save() {
-    (opened, edited) = (copy group, copy @draft)
+    (opened, made) = (copy group, copy @edits)
     desk.change(it => {
       newest = it.groups.first_where(each => each.id == opened.id) else opened
-      it.put_group(with_edits(newest, opened, edited))
+      it.put_group(with_edits(newest, opened, made))
     })
 
     on.close()
@@ -75,13 +88,8 @@ pub view GroupDialog(group: Group, on.close) {
         if @is_new { "New group" } else { "Edit group" }
       </h2>
       <label>"Group name" <input required autofocus value={edit @name}/></label>
-      <label>
-        "Their cards are in"
-        <select value={edit @language}>
-          for each in Language.all { <option value={each.name}>{each.label}</option> }
-        </select>
-      </label>
-      <EventPicker chosen={edit @event_ids}/>
+      <LanguagePicker group={group} chosen={@language} on.choose={choose_language(value)}/>
+      <EventPicker group={@draft} on.answer={answer(value)}/>
       <label>
         "Households, one to a line"
         <textarea
@@ -131,18 +139,36 @@ view Removals(removed: [Household], unclear: Text?) {
   }
 }
 
-view EventPicker(edit chosen: List<Id>) {
+view LanguagePicker(group: Group, chosen: Language?, on.choose: Language?) {
+  live shown = if chosen is none and group.has_own_languages() {
+    "own"
+  } else {
+    (chosen else group.language).name
+  }
+
+  <label>
+    "Their cards are in"
+    <select value={@shown} on.change={on.choose(Language.from_name(value))}>
+      if group.has_own_languages() {
+        <option value="own">"{group.language.label}, unless a household has its own"</option>
+      }
+      for each in Language.all { <option value={each.name}>{each.label}</option> }
+    </select>
+  </label>
+}
+
+view EventPicker(group: Group, on.answer: Answer) {
   <fieldset class="choices">
     <legend>"Invited to"</legend>
     for ceremony in desk.wedding.events {
-      <label>
-        <input
-          type="checkbox"
-          checked={@chosen.has(ceremony.id)}
-          on.change={set_member(edit @chosen, ceremony.id, checked)}
-        />
-        {desk.title_of(ceremony)}
-      </label>
+      title = desk.title_of(ceremony)
+      <InvitationBox
+        group={group}
+        event_id={ceremony.id}
+        label={title}
+        caption={title}
+        on.press={on.answer(Answer { event_id: ceremony.id, is_invited: value })}
+      />
     }
     if desk.wedding.events.is_empty() { <span class="muted">"There are no events yet."</span> }
   </fieldset>

@@ -3,10 +3,12 @@ import fields
 import icons { Icon }
 import extra/data_table { Column, column }
 import ../desk
+import ../language { Language }
 import ../order/cautions { cautions_about }
 import ../order/guests { Group }
-import ../order/wedding { Event, Id, set_member }
+import ../order/wedding { Event, Id }
 import ./group_dialog { GroupDialog }
+import ./invitation_box { InvitationBox }
 
 data GroupRow { id: Id, name: Text, language: Text, size: Int }
 pub GroupRow is fields.Fields
@@ -47,7 +49,7 @@ view GroupTable(on.open: Group) {
   live rows = desk.current.groups.map(group => GroupRow {
     id: group.id,
     name: group.name,
-    language: group.language.label,
+    language: languages_of(group),
     size: group.size(),
   })
 
@@ -75,6 +77,14 @@ view GroupTable(on.open: Group) {
   </data_table.Table>
 }
 
+fn languages_of(group: Group) -> Text {
+  counts = Language.all
+    .map(language => (language, group.count(household => household.language == language)))
+    .filter(((_, count)) => count > 0)
+  if counts.size < 2 { return (counts.first()?.0 else group.language).label }
+  counts.map(((language, count)) => "{count.with_commas()} {language.label}").join(", ")
+}
+
 fn columns_for(events: [Event]) -> List<Column> {
   var columns: List<Column> = [
     column("name", "Group", cell_class: "wrap"),
@@ -86,14 +96,11 @@ fn columns_for(events: [Event]) -> List<Column> {
 }
 
 view Invitation(group: Group, ceremony: Event) {
-  <input
-    type="checkbox"
-    aria-label="Invite {group.name} to {desk.title_of(ceremony)}"
-    checked={group.event_ids.has(ceremony.id)}
-    on.change={desk.change_group(
-      group.id,
-      it => set_member(edit it.event_ids, ceremony.id, checked),
-    )}
+  <InvitationBox
+    group={group}
+    event_id={ceremony.id}
+    label="Invite {group.name} to {desk.title_of(ceremony)}"
+    on.press={desk.change_group(group.id, it => it.set_invited(ceremony.id, value))}
   />
 }
 
