@@ -38,6 +38,8 @@
 
 .with-swatch { display: flex; gap: 0.5rem; align-items: center; }
 .stats dt { min-height: 1.35rem; }
+.as-typed { white-space: pre-line; }
+.households h2 { margin: 0 auto 0 0; font-family: var(--font-heading); font-size: 1.3rem; }
 .invitation small { white-space: nowrap; }
 .cautions { display: grid; gap: 0.4rem; }
 .cautions:not(:has(p)) { display: none; }

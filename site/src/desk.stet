@@ -109,4 +109,9 @@ pub fn title_of_piece(piece: Piece) -> Text { @titles.get(piece) else "Removed e
 
 pub fn title_of(ceremony: Event) -> Text { title_of_piece(:insert(ceremony.id)) }
 
+// In the order of the events.
+pub fn titles_of(event_ids: [Id]) -> Text {
+  @wedding.events.filter(each => event_ids.has(each.id)).map(each => title_of(each)).join(", ")
+}
+
 pub fn new_id() -> Id { "{uuid.v4(Random.bytes(16))}" }

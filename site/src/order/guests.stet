@@ -113,6 +113,24 @@ spec fn has_set(before: [Id], after: [Id], id: Id, is_member: Bool) -> Bool {
   }
 }
 
+pub fn Group.save_household(edit self, opened: Household, edited: Household) {
+  claim self == Group { ..old self, households: @households }
+  claim @households.size == (old @households).size
+  claim every i, was in old @households {
+    @households[i] == if was.id == opened.id { was.with_edits(opened, edited) } else { was }
+  }
+
+  for edit household in @households {
+    if household.id == opened.id { household = household.with_edits(opened, edited) }
+  }
+}
+
+pub fn Group.remove_household(edit self, id: Id) {
+  claim self == Group { ..old self, households: (old @households).filter(each => each.id != id) }
+
+  @households.retain(household => household.id != id)
+}
+
 // The named households come first.
 pub spec fn Group.household_at(self, at: Int) -> Household { @households.get(at) else @anyone() }
 

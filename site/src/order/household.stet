@@ -1,6 +1,6 @@
 // A household, and the cards that go in its envelope.
 import json { Json }
-import ../language { Language }
+import ../language { Language, is_written }
 import ./cards { Card }
 import ./wedding { Event, Id, set_member }
 
@@ -76,6 +76,39 @@ pub spec fn has_choices(
 pub spec fn answer_for(id: Id, answers: [Answer]) -> Bool? {
   last = try answers.last()
   if last.event_id == id { last.is_invited } else { answer_for(id, answers[..answers.size - 1]) }
+}
+
+// Makes the edits of a form, which turned `opened` into `edited`. This household is the newest
+// version, which another tab may have changed since the form was opened.
+pub fn Household.with_edits(self, opened: Household, edited: Household) -> Household {
+  // It keeps its id, and so its tick.
+  claim result.id == @id
+
+  // What the form changed is saved, and what it left alone stays as it is now.
+  claim result.name == if edited.name == opened.name { @name } else { edited.name }
+  claim result.address == if edited.address == opened.address { @address } else { edited.address }
+  claim result.language
+    == if edited.language == opened.language { @language } else { edited.language }
+  claim every id: Id {
+    is_ticked = edited.event_ids.has(id)
+    result.event_ids.has(id)
+      == if is_ticked == opened.event_ids.has(id) { @event_ids.has(id) } else { is_ticked }
+  }
+
+  kept_ids = @event_ids.filter(id => edited.event_ids.has(id) or not opened.event_ids.has(id))
+  added_ids = edited.event_ids.filter(id => not opened.event_ids.has(id) and not @event_ids.has(id))
+  Household {
+    id: @id,
+    name: if edited.name == opened.name { @name } else { edited.name },
+    address: if edited.address == opened.address { @address } else { edited.address },
+    language: if edited.language == opened.language { @language } else { edited.language },
+    event_ids: kept_ids + added_ids,
+  }
+}
+
+// A name, with the address that tells it from its namesakes.
+pub fn addressed(name: Str, address: Str) -> Text {
+  if is_written(address) { "{name}, {address.lines().map(line => "{line}").join(", ")}" } else { name }
 }
 
 // The households of `these` that aren't among `those`.

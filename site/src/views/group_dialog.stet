@@ -1,11 +1,10 @@
 // The form for a new guest group or an existing one. Nothing changes until it's saved.
-import router
-import widgets/dialog
 import ../desk
 import ../language { Language, is_written }
 import ../order/group_edits { Edits, households_listed, list_of, unclear_removal, with_edits }
 import ../order/guests { Count, Group }
 import ../order/household { Answer, Household, missing_from }
+import ./draft_dialog { DraftDialog }
 import ./invitation_box { InvitationBox }
 
 pub view GroupDialog(group: Group, on.close) {
@@ -27,30 +26,6 @@ pub view GroupDialog(group: Group, on.close) {
 
   live draft = with_edits(group, group, @edits)
   live is_new = not desk.current.groups.any(each => each.id == group.id)
-
-  live is_edited = @draft != group
-
-  task guard_draft {
-    run while @is_edited
-
-    await router.ask_before_leaving("Leave without saving this group?")
-  }
-
-  action dismiss() {
-    skip if running
-
-    if @is_edited {
-      is_sure = await dialog.confirm(
-        "Discard your changes?",
-        accept: "Discard",
-        decline: "Keep editing",
-        is_destructive: true,
-      )
-      if not is_sure { return }
-    }
-
-    await on.close()
-  }
 
   // A choice that's been taken back mustn't undo another tab's.
   fn choose_language(chosen: Language?) {
@@ -81,8 +56,7 @@ pub view GroupDialog(group: Group, on.close) {
     on.close()
   }
 
-  // A stray key, or a click outside, mustn't throw away a long list of names.
-  <dialog.AlertDialog aria-label="Guest group" on.close={dismiss()}>
+  <DraftDialog label="Guest group" noun="group" is_edited={@draft != group} on.close={on.close()}>
     <form on.submit={save()}>
       <h2>
         if @is_new { "New group" } else { "Edit group" }
@@ -118,7 +92,7 @@ pub view GroupDialog(group: Group, on.close) {
         </button>
       </footer>
     </form>
-  </dialog.AlertDialog>
+  </DraftDialog>
 }
 
 // A line that's been changed is another household, so the form says who would go.

@@ -8,6 +8,7 @@ import ../order/cautions { cautions_about }
 import ../order/guests { Group }
 import ../order/wedding { Event, Id }
 import ./group_dialog { GroupDialog }
+import ./household_table { HouseholdTable }
 import ./invitation_box { InvitationBox }
 
 data GroupRow { id: Id, name: Text, language: Text, size: Int }
@@ -19,7 +20,7 @@ pub view GuestsScreen() {
   <header>
     <hgroup>
       <h1>"Guests"</h1>
-      <p>"Group households by their language and invitations. Every household gets an envelope."</p>
+      <p>"Every household gets an envelope. It follows its group, unless you edit it."</p>
     </hgroup>
     <button class="primary" on.click={@editing = Group { id: desk.new_id() }}>
       <Icon name={icons.plus}/>"Add a group"
@@ -40,6 +41,7 @@ pub view GuestsScreen() {
   </dl>
   <GroupTable on.open={@editing = value}/>
   <Cautions/>
+  <HouseholdTable/>
   if @editing is some(group) {
     <GroupDialog key={group.id} group={group} on.close={@editing = none}/>
   }
@@ -58,6 +60,7 @@ view GroupTable(on.open: Group) {
 
   <data_table.Table
     table={@table}
+    class="groups"
     label="Guest groups"
     empty="There are no guests yet. Add a group, such as close family or neighbours."
   >

@@ -57,7 +57,7 @@ test "unticking an event that's on the main card brings a caution" {
 
 test "each row has its group's language, households and ticks" {
   tab = open_tab("/?step=guests")
-  expect tab.texts(css("tbody td"))
+  expect tab.texts(css(".groups tbody td"))
       .filter(cell => not cell.is_blank())
       .chunks(3)
       .map(cells => cells.join(" "))

@@ -1,5 +1,5 @@
 // Things that a person does with the sample order, which several page tests begin with.
-import test_tabs { BrowserTab, open_tab }
+import test_tabs { BrowserTab, css, open_tab, role }
 
 pub fn open_approved_order() -> BrowserTab {
   tab = open_corrected_order()
@@ -21,4 +21,39 @@ pub fn open_corrected_order() -> BrowserTab {
   tab = open_tab("/?open=sangeet")
   tab.click("Make the Hindi “शुक्रवार, १९ फ़रवरी २०२७”")
   tab
+}
+
+// On Guests, gives a household an invitation, or takes it away.
+pub fn toggle_invitation(tab: BrowserTab, household: Str, event: Str) {
+  tab.click("Guests")
+  tab.click("Edit {household}")
+  tab.click(role(:checkbox, event))
+  tab.click("Save household")
+}
+
+pub fn add_households(tab: BrowserTab, group: Str, names: Str) {
+  tab.click("Guests")
+  tab.click("Edit {group}")
+  tab.type("Households, one to a line", "{tab.value("Households, one to a line")}\n{names}")
+  tab.click("Save group")
+}
+
+pub fn tally(tab: BrowserTab) -> Text {
+  tab.click("Envelopes")
+  tab.texts(css(".tally"))[0]
+}
+
+// Each card's "For guests", in the order of the print run, and then that of the envelopes.
+pub fn counts(tab: BrowserTab) -> Text {
+  tab.click("Print run")
+  jobs = tab.texts(css("tbody td:not(:empty)")).chunks(5)
+  jobs.map(cells => "{cells[0].replace(" in English", "").replace(" in Hindi", "/")} {cells[2]}").join(", ")
+}
+
+// The rows of a table, with a bar between the cells that have anything in them.
+pub fn rows_in(tab: BrowserTab, table: Str) -> List<Text> {
+  List.filled_by(tab.count(css("{table} tbody tr:has(td:not(:empty))")), at => {
+    cells = tab.texts(css("{table} tbody tr:nth-child({at + 1} of :has(td:not(:empty))) td"))
+    cells.filter(cell => not cell.is_blank()).join(" | ")
+  })
 }
