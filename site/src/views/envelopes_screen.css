@@ -6,7 +6,8 @@ input[type="search"] { width: min(20rem, 100%); }
 .pile { display: grid; grid-row: span 3; grid-template: subgrid / minmax(0, 1fr); gap: 1rem; margin: 0; }
 .pile h2 { font-family: var(--font-heading); font-size: 1.3rem; }
 .checklist { display: grid; gap: 0.5rem; align-content: start; }
-.checklist small { display: block; }
+.checklist :is(small, .address) { display: block; }
+.checklist .address { font-size: 0.85em; }
 
 .envelope { align-self: end; font-family: var(--font-card); text-align: center; print-color-adjust: exact; }
 .envelope ol { display: flex; flex-direction: column-reverse; margin: 0 0.7rem; padding: 0; list-style: none; }

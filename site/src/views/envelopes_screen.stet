@@ -4,8 +4,11 @@ import icons { Icon }
 import text_search
 import unicode
 import ../desk
+import ../language { is_written }
 import ../order/cards { Card, face_of }
 import ../order/guests { Group, count_households }
+import ../order/household { addressed }
+import ../order/piles { Pile, piles_of }
 import ../order/stuffing { envelope_list_csv }
 import ../order/ticks { Progress }
 import ./quantities_screen { ApprovalReminder }
@@ -29,7 +32,7 @@ pub view EnvelopesScreen() {
   <header>
     <hgroup>
       <h1>"Stuffing the envelopes"</h1>
-      <p>"Work through one group at a time, with the main card in front."</p>
+      <p>"Work through one pile at a time, with the main card in front."</p>
     </hgroup>
     <div class="row screen-only">
       <button disabled={@total == 0} on.click={download_list()}>
@@ -57,7 +60,7 @@ pub view EnvelopesScreen() {
     </div>
     if @found.is_empty() { <p class="empty">"No household has that name."</p> }
     <div class="piles">
-      for group in @found { <Pile group={group} search={@search}/> }
+      for group in @found { <GroupPiles group={group} search={@search}/> }
     </div>
   }
 }
@@ -74,27 +77,40 @@ fn download_list() {
   Files.download(File([envelope_list_csv(desk.current.groups, desk.wedding)], "envelopes.csv"))
 }
 
-view Pile(group: Group, search: Str) {
-  live lines = desk.current.checklist(group)
+view GroupPiles(group: Group, search: Str) {
+  live piles = piles_of(desk.current.checklist(group))
 
-  <section class="card pile" aria-label={group.name}>
+  for i, pile in @piles key pile.cards {
+    if pile.lines.any(line => is_found(line, search)) {
+      title = if @piles.size == 1 {
+        group.name
+      } else {
+        "{group.name}, pile {i + 1} of {@piles.size}"
+      }
+      <PileCard title={title} pile={pile} search={search}/>
+    }
+  }
+}
+
+fn is_found(line: Progress, search: Str) -> Bool {
+  search.is_blank() or text_search.contains(line.chore.household?.name else "", search)
+}
+
+view PileCard(title: Str, pile: Pile, search: Str) {
+  <section class="card pile" aria-label={title}>
     <hgroup>
-      <h2>{group.name}</h2>
-      <p>"{group.size().with_noun("envelope", "envelopes")}, {count_stuffed(@lines)} stuffed"</p>
+      <h2>{title}</h2>
+      <p>"{pile.size().with_noun("envelope", "envelopes")}, {count_stuffed(pile.lines)} stuffed"</p>
     </hgroup>
     <div class="envelope">
       <ol>
-        for i, card in group.anyone().cards(desk.wedding.events) key card {
-          <Tier card={card} number={i + 1}/>
-        }
+        for i, card in pile.cards key card { <Tier card={card} number={i + 1}/> }
       </ol>
-      <p class="pocket">"All in {group.language.label}"</p>
+      <p class="pocket">"All in {pile.cards[0].language.label}"</p>
     </div>
     <div class="checklist" translate="no">
-      for line in @lines key line.chore.household?.id {
-        if search.is_blank() or text_search.contains(line.chore.household?.name else "", search) {
-          <Tick line={line}/>
-        }
+      for line in pile.lines key line.chore.household?.id {
+        if is_found(line, search) { <Tick line={line}/> }
       }
     </div>
   </section>
@@ -102,22 +118,24 @@ view Pile(group: Group, search: Str) {
 
 view Tier(card: Card, number: Int) {
   <li class="paper-{face_of(desk.wedding, card).paper.name}">
-    "{number}. {card.piece.title(desk.wedding)}"
+    "{number}. {desk.title_of_piece(card.piece)}"
   </li>
 }
 
 view Tick(line: Progress) {
   live name = line.chore.household?.name else "{line.chore.count} to address by hand"
+  live address = line.chore.household?.address else ""
 
   <label>
     <input
       type="checkbox"
-      aria-label={@name}
+      aria-label={addressed(@name, @address)}
       checked={line.is_stuffed}
       on.change={desk.change(it => it.set_stuffed(line.chore, checked))}
     />
-    <span>
+    <span class="as-typed">
       {@name}
+      if is_written(@address) { " " <span class="address muted">{@address}</span> }
       if not line.to_replace.is_empty() {
         " "
         <small class="warning">

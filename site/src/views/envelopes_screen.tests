@@ -1,7 +1,7 @@
 import csv
 import test_tabs { BrowserTab, css, open_tab }
 import ../order/fixtures { order_with_old_ticks }
-import ./people { open_corrected_order }
+import ./people { counts, open_approved_order, open_corrected_order, rows_in, toggle_invitation }
 
 with test_tabs
 
@@ -182,4 +182,36 @@ test "two tabs keep each other's ticks, and a change in one unticks a line in th
   second.visit("/?open=mehndi")
   second.click("Rose")
   expect first.is_visible("37 of 142 stuffed")
+}
+
+test "two households' exceptions reach the counts, the proofs, the piles and their group's box" {
+  set_time_limit(180s)
+  tab = open_approved_order()
+  toggle_invitation(tab, "Dr. Priya Iyer", "Haldi")
+  tab.click("Edit Mr Arjun Chowdhury")
+  tab.type("Their cards are in", "Hindi")
+  tab.click("Save household")
+  expect counts(tab)
+    == ["Main card 57 / 85", "Mehndi 17 / 25", "Sangeet 17 / 85", "Haldi 1 / 24", "Pheras 57 / 85"]
+  expect rows_in(tab, "main").has("Haldi in English | Turmeric | 1 | 6 | 7")
+  expect tab.is_visible("1 card still to approve") and tab.is_disabled("Print the job sheet")
+  tab.click("Proofs")
+  expect tab.texts(css(".tally")) == ["9 of 10 approved"]
+
+  tab.click("Envelopes")
+  expect tab.texts(css("[aria-label^=College] hgroup p"))
+    == ["16 envelopes, 0 stuffed", "1 envelope, 0 stuffed", "1 envelope, 0 stuffed"]
+  expect contents(tab, "College friends, pile 2 of 3")
+    == "1. Main card, 2. Mehndi, 3. Sangeet, 4. Haldi, 5. Pheras, All in English"
+  tab.type("Find a household", "Arjun")
+  expect tab.texts(css(".pile :is(h2, .pocket, label)"))
+    == ["College friends, pile 3 of 3", "All in Hindi", "Mr Arjun Chowdhury"]
+
+  tab.click("Guests")
+  expect rows_in(tab, ".groups")[1] == "College friends | 17 English, 1 Hindi | 18 | 1 of 18"
+  tab.click("Invite College friends to Haldi")
+  expect rows_in(tab, ".groups")[1] == "College friends | 17 English, 1 Hindi | 18"
+  expect rows_in(tab, ".households")[9]
+    == "Mr Arjun Chowdhury | College friends | Hindi | Mehndi, Sangeet, Haldi, Pheras"
+  expect counts(tab)[3] == "Haldi 17 / 25"
 }

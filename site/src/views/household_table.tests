@@ -42,7 +42,7 @@ test "removing a household leaves its namesake with its own details, and without
   tab.click(role(:checkbox, "Sangeet"))
   tab.click("Save household")
   tab.click("Envelopes")
-  tab.click(css(`[aria-label="Papa's office"] label:nth-of-type(4) input`))
+  tab.click(role(:checkbox, "Ramesh Gupta"))
   expect tally(tab) == "1 of 144 stuffed"
 
   tab.click("Guests")

@@ -43,11 +43,14 @@ pub fn tally(tab: BrowserTab) -> Text {
   tab.texts(css(".tally"))[0]
 }
 
-// Each card's "For guests", in the order of the print run, and then that of the envelopes.
-pub fn counts(tab: BrowserTab) -> Text {
+// Each card's "For guests" in the print run, as in "Haldi 1 / 24" for English and Hindi.
+pub fn counts(tab: BrowserTab) -> List<Text> {
   tab.click("Print run")
-  jobs = tab.texts(css("tbody td:not(:empty)")).chunks(5)
-  jobs.map(cells => "{cells[0].replace(" in English", "").replace(" in Hindi", "/")} {cells[2]}").join(", ")
+  cells = tab.texts(css("tbody td:not(:empty)"))
+  needed = Map.of_pairs(cells.chunks(5).map(job => (Text(job[0]), Text(job[2]))))
+  ["Main card", "Mehndi", "Sangeet", "Haldi", "Pheras"].map(card => {
+    "{card} {needed.get("{card} in English") else "0"} / {needed.get("{card} in Hindi") else "0"}"
+  })
 }
 
 // The rows of a table, with a bar between the cells that have anything in them.
