@@ -122,6 +122,7 @@ dialog.proof-dialog { width: min(58rem, 100vw - 1rem); max-width: none; }
 }
 
 @media screen {
+  .cautions { max-height: 14rem; overflow-y: auto; }
   .paper-proof { display: none; }
 }
 

@@ -1,4 +1,4 @@
-import ./fixtures { small_wedding }
+import ./fixtures { mixed_group, small_wedding }
 
 const kin = Group { id: "kin", name: "Kin", event_ids: ["haldi", "sangeet", "pheras"] }.with_names([
   "Shri Agarwal", "Shri Agrawal",
@@ -26,4 +26,24 @@ test "a group with no invitations and an event with no guests are pointed out" {
   found = cautions_about([Group { ..kin, event_ids: [] }.with_names(["Rao"])], small_wedding())
   expect found.has("Nobody is invited to Haldi, so its insert won't be printed.")
   expect found.has("The group “Kin” has no invitations, and gets only the main card.")
+}
+
+test "a caution that isn't about a whole group names the households that it's about" {
+  var club = mixed_group()
+  expect cautions_about([club], small_wedding()) == [
+    "In “Club”, Rao isn't invited to Sangeet, but gets a card that mentions it (Haldi).",
+    "Rao is listed more than once, and gets an envelope each time.",
+  ]
+
+  club.set_invited("sangeet", true)
+  club.event_ids = []
+  club.households[1].event_ids = ["sangeet"]
+  expect cautions_about([club], small_wedding())[..2] == [
+    "In “Club”, 2 unnamed households have no invitations, and get only the main card.",
+    "In “Club”, Iyer; 2 unnamed households aren't invited to Pheras, but get a card that mentions it (Main card).",
+  ]
+}
+
+test "a group's own invitations bring no caution if nobody has them" {
+  expect cautions_about([Group { ..kin, event_ids: [] }], small_wedding()) == []
 }

@@ -32,6 +32,14 @@ test "a correction keeps a tick, and another set of cards suspends it" {
   expect tally(tab) == "2 of 142 stuffed"
 }
 
+test "a household that would read about an event that it's left out of is named" {
+  tab = open_corrected_order()
+  toggle_invitation(tab, "श्रीमती शांति देवी गोयल", "Sangeet")
+  expect tab.texts(css(".cautions p")) == [
+    "In “Close family”, श्रीमती शांति देवी गोयल isn't invited to Sangeet, but gets a card that mentions it (Haldi).",
+  ]
+}
+
 test "removing a household leaves its namesake with its own details, and without its tick" {
   set_time_limit(120s)
   tab = open_corrected_order()
