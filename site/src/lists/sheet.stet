@@ -1,0 +1,54 @@
+// The cells of a spreadsheet, from a CSV file or from the clipboard.
+import csv
+import unicode
+import ../language { is_written }
+import ../order/job_sheet { spreadsheet }
+
+// Its number is the one that the spreadsheet shows beside it.
+pub data Row { number: Int, cells: List<Text> }
+
+// A row may leave off its last cells, which are then blank.
+pub fn Row.cell(self, column: Int) -> Text { @cells.get(column) else "" }
+
+// It has no blank rows, and a heading for every column, though that may be blank.
+pub data Sheet { headings: Row, rows: List<Row> }
+
+// Excel's separator depends on the country, so this goes by what splits the headings.
+pub fn read_file(text: Str) -> Sheet? {
+  first =
+    try unicode.split_where(text, each => each is '\r' | '\n').first_where(line => is_written(line))
+  if first.has(',') { return read_cells(text, ',') }
+  if first.has('\t') { return read_cells(text, '\t') }
+  read_cells(text, if first.has(';') { ';' } else { ',' })
+}
+
+pub fn read_pasted(text: Str) -> Sheet? { read_cells(text, '\t') }
+
+fn read_cells(text: Str, separator: csv.Separator) -> Sheet? {
+  // UTF-16 can pass for UTF-8, but for its zero bytes.
+  if text.has(0) { return none }
+
+  // A spreadsheet doesn't quote a copied cell just because it has quotes, as a nickname does.
+  strict = csv.repair(text, separator, csv.Leniency { quotes: :allow_stray })
+  var reader = csv.reader(strict, separator), rows = List<Row>()
+  while reader.next() catch _ { return none } {
+    cells = reader.row.map(cell => unmarked(cell))
+    if cells.any(cell => is_written(cell)) { rows.push(Row { number: reader.row_number, cells }) }
+  }
+
+  top = try rows.first()
+  width = try rows.map(row => row.cells.size).max()
+  Sheet {
+    headings: Row { ..top, cells: List.filled_by(width, at => top.cell(at)) },
+    rows: rows[1..],
+  }
+}
+
+// Takes off the marks that keep a downloaded cell from running as a formula. An apostrophe that
+// this page wouldn't have put there, as in '89 Batch, is the family's own.
+fn unmarked(cell: Str) -> Text {
+  if not cell.has('\'') { return cell }
+  plain = csv.unescape_formula(cell)
+  written = csv.rows(spreadsheet([[plain]]), ',') catch _ { panic("a written sheet can be read") }
+  if written[0][0] == cell { plain } else { cell }
+}

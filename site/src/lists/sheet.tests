@@ -1,0 +1,47 @@
+fn numbered(sheet: Sheet?) -> List<Text> {
+  found = sheet else return []
+  ([found.headings] + found.rows).map(row => "{row.number}: {row.cells.join("|")}")
+}
+
+test "rows are numbered as a spreadsheet has them, and blank ones are skipped" {
+  text = "\u{feff}\nName,Address\nSen,\"12 Bani Park\nJaipur\"\n\n , \n Das ,\n"
+  expect numbered(read_file(text))
+    == ["2: Name|Address", "3: Sen|12 Bani Park\nJaipur", "6:  Das |"]
+}
+
+test "a file may have any of the usual separators and line endings" {
+  (gap, end) = (each(",", ";", "\t"), each("\n", "\r\n", "\r"))
+  expect numbered(read_file("Name{gap}Group{end}\"Sen, Jr.\"{gap}Kin{end}"))
+    == ["1: Name|Group", "2: Sen, Jr.|Kin"]
+}
+
+expect numbered(read_file("Name\nSen; Das\nRao; Iyer"))
+  == ["1: Name", "2: Sen; Das", "3: Rao; Iyer"]
+
+expect numbered(read_file("Name\nCol. Rathore, VSM")) == ["1: Name|", "2: Col. Rathore| VSM"]
+expect numbered(read_pasted("Name\nCol. Rathore, VSM")) == ["1: Name", "2: Col. Rathore, VSM"]
+
+test "pasted cells may have nicknames in quotes beside addresses of several lines" {
+  text = "Name\tAddress\n\"Bunty\" Sen\t\"4 Hill Road\nPune\"\nMr \"Babli\" Das\t\n"
+  expect numbered(read_pasted(text))
+    == ["1: Name|Address", "2: \"Bunty\" Sen|4 Hill Road\nPune", "3: Mr \"Babli\" Das|"]
+}
+
+expect read_file(each("", " \n,,\n", "Name\n\"Sen\nDas", "N\u{0}a\u{0}m\u{0}e\u{0}")) is none
+
+test "only the marks of a downloaded sheet are taken off" {
+  expect numbered(read_file("'- Rao,'=Flat 2,'Chintu' Bhaiya,'89 Batch,'007,D'Souza"))
+    == ["1: - Rao|=Flat 2|'Chintu' Bhaiya|'89 Batch|'007|D'Souza"]
+}
+
+const fragments: List<Text> = [
+  "Rao", "श्री", "07", " ", ",", ";", "\"", "'", "\n", "\r", "\t", "=", "+", "-", "@", "true",
+]
+
+type Fragment = Int where 0 <= it < 16
+
+test "every cell of a downloaded sheet reads back as it was" (drawn: List<[List<Fragment>; 2]>) {
+  rows: List<List<Text>> = drawn.map(row => row.map(cell => cell.map(at => fragments[at]).join("")))
+  sheet = read_file(spreadsheet([["Name", "Address"]] + rows)) else panic("it can be read")
+  expect sheet.rows.map(row => row.cells) == rows.filter(row => row.any(cell => is_written(cell)))
+}
