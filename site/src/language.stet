@@ -34,7 +34,9 @@ pub fn Versions.set(edit self, language: Language, text: Str) {
 }
 
 // Pasted text often has characters that draw nothing, and `is_blank` only knows some of them.
-pub fn is_written(text: Str) -> Bool { not unicode.trim_where(text, is_invisible).is_empty() }
+pub fn is_written(text: Str) -> Bool { not visible_part(text).is_empty() }
+
+pub fn visible_part(text: Str) -> Str { unicode.trim_where(text, is_invisible) }
 
 fn is_invisible(character: Char) -> Bool {
   character.is_space() or unicode.is_default_ignorable(character)
