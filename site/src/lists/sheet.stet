@@ -1,7 +1,7 @@
 // The cells of a spreadsheet, from a CSV file or from the clipboard.
 import csv
 import unicode
-import ../language { is_written }
+import ../language { is_written, visible_part }
 import ../order/job_sheet { spreadsheet }
 
 // Its number is the one that the spreadsheet shows beside it.
@@ -12,6 +12,11 @@ pub fn Row.cell(self, column: Int) -> Text { @cells.get(column) else "" }
 
 // It has no blank rows, and a heading for every column, though that may be blank.
 pub data Sheet { headings: Row, rows: List<Row> }
+
+pub fn Sheet.label(self, column: Int) -> Text {
+  heading = @headings.cell(column)
+  if is_written(heading) { visible_part(heading) } else { "Column {column + 1}" }
+}
 
 // Excel's separator depends on the country, so this goes by what splits the headings.
 pub fn read_file(text: Str) -> Sheet? {
