@@ -2,6 +2,10 @@
 import json { Json }
 import time { Date }
 import ../dates/checks { falls_on, may_print, numbers_conflict, read_as }
+import ../lists/columns { Meaning }
+import ../lists/entries { Refusal, read_list }
+import ../lists/merge { with_list }
+import ../lists/sheet { Sheet }
 import ./cards { Card, Face, face_of, gives_details, is_correct, mentions }
 import ./guests { Group, has_set_invited }
 import ./household { is_owed }
@@ -232,6 +236,17 @@ pub fn Order.put_group(edit self, group: Group) {
   } else {
     @groups.push(group)
   }
+}
+
+pub fn Order.import_list(edit self, sheet: Sheet, meanings: [Meaning], removes: Bool, new_id: Id) fails Refusal {
+  // A refused import changes nothing, and no import touches a card, an approval or a tick.
+  claim if fails { identical(self, old self) }
+  claim identical(self, Order { ..old self, groups: @groups })
+  claim if succeeds {
+    @groups == with_list(old @groups, read_list(sheet, meanings, old @groups, new_id), removes)
+  }
+
+  @groups = with_list(@groups, read_list(sheet, meanings, @groups, new_id), removes)
 }
 
 pub fn Order.set_stuffed(edit self, chore: Chore, is_stuffed: Bool) {
