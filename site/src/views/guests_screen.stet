@@ -1,9 +1,11 @@
 // The guest groups, and a tick for each event that each is invited to.
+import browser
 import fields
 import icons { Icon }
 import extra/data_table { Column, column }
 import ../desk
 import ../language { Language }
+import ../lists/download { guest_list_csv }
 import ../order/cautions { cautions_about }
 import ../order/guests { Group }
 import ../order/wedding { Event, Id }
@@ -22,9 +24,14 @@ pub view GuestsScreen() {
       <h1>"Guests"</h1>
       <p>"Every household gets an envelope. It follows its group, unless you edit it."</p>
     </hgroup>
-    <button class="primary" on.click={@editing = Group { id: desk.new_id() }}>
-      <Icon name={icons.plus}/>"Add a group"
-    </button>
+    <div class="row">
+      <button on.click={download_guest_list()}>
+        <Icon name={icons.download}/>"Download the guest list"
+      </button>
+      <button class="primary" on.click={@editing = Group { id: desk.new_id() }}>
+        <Icon name={icons.plus}/>"Add a group"
+      </button>
+    </div>
   </header>
   <dl class="stats">
     <div>
@@ -45,6 +52,10 @@ pub view GuestsScreen() {
   if @editing is some(group) {
     <GroupDialog key={group.id} group={group} on.close={@editing = none}/>
   }
+}
+
+fn download_guest_list() {
+  Files.download(File([guest_list_csv(desk.current.groups, desk.wedding)], "guest-list.csv"))
 }
 
 view GroupTable(on.open: Group) {

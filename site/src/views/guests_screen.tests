@@ -1,3 +1,4 @@
+import csv
 import test_tabs { css, open_tab }
 
 with test_tabs
@@ -146,4 +147,12 @@ test "a group's form says who a changed line removes, and won't guess between na
   tab.type("Households, one to a line", "Sharma ji")
   expect tab.has_text(css("dialog .alert"), "Several households are called Sharma ji")
   expect tab.is_disabled("Save group")
+}
+
+test "the guest list is downloaded with every named household" {
+  tab = open_tab("/?step=guests")
+  tab.click("Download the guest list")
+  rows = csv.rows(tab.downloads()[0].text(), ',')
+  expect rows.size == 1 + 15
+  expect rows[7] == ["Dr. Priya Iyer", "College friends", "English", "", "yes", "yes", "no", "yes"]
 }
