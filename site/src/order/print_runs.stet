@@ -62,7 +62,7 @@ pub spec fn is_least_cover(quantity: Int, needed: Int, spares: Spares) -> Bool {
     and not covers(quantity - spares.batch, needed, spares)
 }
 
-fn every_card(events: [Event]) -> List<Card> {
+pub fn every_card(events: [Event]) -> List<Card> {
   claim every card: Card {
     every household: Household {
       if is_owed(household, events, card) { result.has(card) }

@@ -1,0 +1,41 @@
+import ../order/fixtures { mixed_group, small_wedding }
+
+fn orders() -> (Order, Order) {
+  var before = Order(small_wedding())
+  before.groups = [mixed_group()]
+  var after = copy before
+  after.groups[0].households[0].language = :hindi
+  after.groups[0].households[0].event_ids = ["pheras"]
+  after.groups[0].households[0].address = "Kota"
+  _ = after.groups[0].households.pop()
+  after.groups.push(Group { id: "new", name: "Temple" }.with_names(["Rao"]))
+  (before, after)
+}
+
+test "each household that's removed, changed or added is described" {
+  (before, after) = orders()
+  changes = changes_between(before, after)
+  expect changes.map(each => "{each.kind.label} {each.name} of {each.group}. {each.details}") == [
+    "Removed Rao of Club. English: Haldi, Pheras\n12 Bani Park\nJaipur",
+    "Changed Rao of Club. Now in Hindi\nTaken off Sangeet\nAddress: Kota (was none)",
+    "Added Rao of Temple. English: no events",
+  ]
+  expect summary_of(changes[1..]) == "1 added, 1 changed, 0 removed"
+  expect changes_between(before, before) == []
+}
+
+test "a card that gains or loses its run is among the quantities" {
+  (before, after) = orders()
+  expect quantities_between(before, after).map(each => "{each.card} {each.before} {each.after}")
+    == [
+      "Main card in English 10 9",
+      "Main card in Hindi 7 8",
+      "Haldi in English 7 0",
+      "Sangeet in English 9 8",
+      "Sangeet in Hindi 7 7",
+      "Pheras in English 10 8",
+      "Pheras in Hindi 7 8",
+    ]
+  expect quantities_between(after, before)[2]
+    == Quantity { card: "Haldi in English", before: 0, after: 7 }
+}
