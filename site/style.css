@@ -105,6 +105,11 @@ dialog.proof-dialog { width: min(58rem, 100vw - 1rem); max-width: none; }
 .proof-turns { margin-top: auto; }
 .changes { padding: 0.5rem; border: 1px solid var(--border); border-radius: var(--radius); font-size: 0.85rem; }
 
+.import-dialog h3, .import-dialog .note { margin: 0; }
+dialog.import-dialog { width: min(58rem, 100vw - 1rem); max-width: none; }
+textarea.cells { min-height: 4rem; max-height: 8rem; white-space: pre; }
+.meanings { display: grid; grid-template-columns: repeat(auto-fill, minmax(8.5rem, 1fr)); gap: 0.75rem; align-items: end; }
+
 .spares { display: grid; grid-template-columns: repeat(auto-fit, minmax(12rem, 1fr)); gap: 1rem 2rem; }
 
 @media (max-width: 60rem) {

@@ -64,6 +64,8 @@ fn compare(was: Household, now: Household, titles: [(Id, Text)]) -> Text {
 
   if was.address != now.address {
     parts.push("Address: {or_none(now.address)} (was {or_none(was.address)})")
+  } else if is_written(now.address) {
+    parts.push("Still at {now.address}")  // This tells it from its namesakes.
   }
 
   parts.join("\n")

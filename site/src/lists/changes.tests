@@ -24,6 +24,14 @@ test "each household that's removed, changed or added is described" {
   expect changes_between(before, before) == []
 }
 
+test "a namesake that's changed is known by its address" {
+  before = orders().0
+  var after = copy before
+  after.groups[0].households[2].event_ids.push("sangeet")
+  expect changes_between(before, after).map(each => each.details)
+    == ["Invited to Sangeet\nStill at 12 Bani Park\nJaipur"]
+}
+
 test "a card that gains or loses its run is among the quantities" {
   (before, after) = orders()
   expect quantities_between(before, after).map(each => "{each.card} {each.before} {each.after}")

@@ -26,7 +26,22 @@ pub fn download_headings(wedding: Wedding) -> List<Text> {
   every_meaning(wedding).map(meaning => meaning.heading(wedding))
 }
 
-pub fn meanings_of(headings: [Text], wedding: Wedding) -> List<Meaning> {
+// A meaning that's been chosen for a column comes before its heading, unless its event has gone.
+pub fn meanings_of(
+  headings: [Text],
+  wedding: Wedding,
+  chosen: Map<Int, Meaning> = Map(),
+) -> List<Meaning> {
+  var meanings = meanings_by_heading(headings, wedding)
+  for column, edit meaning in meanings {
+    choice = chosen.get(column) else continue
+    meaning = if every_meaning(wedding).has(choice) { choice } else { :ignored }
+  }
+
+  meanings
+}
+
+fn meanings_by_heading(headings: [Text], wedding: Wedding) -> List<Meaning> {
   // A downloaded list has to read back, even if an event is called "Address".
   if headings == download_headings(wedding) { return every_meaning(wedding) }
   headings.map(heading => match key_of(heading) {

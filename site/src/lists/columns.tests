@@ -25,3 +25,9 @@ test "a heading with no words isn't taken for an event with no Hindi name" {
   wedding.events[0].name = both("🌼", "")
   expect meanings_of(["#", " ", "🌼"], wedding) == [:ignored, :ignored, :event("haldi")]
 }
+
+test "a choice takes the place of a heading" {
+  chosen: Map<Int, Meaning> = Map.of_pairs([(0, Meaning.name), (1, :ignored), (2, :event("gone"))])
+  expect meanings_of(["Guest", "Name", "Haldi", "Group"], small_wedding(), chosen: chosen)
+    == [:name, :ignored, :ignored, :group]
+}

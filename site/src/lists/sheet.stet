@@ -18,6 +18,15 @@ pub fn Sheet.label(self, column: Int) -> Text {
   if is_written(heading) { visible_part(heading) } else { "Column {column + 1}" }
 }
 
+// A spreadsheet may save many empty columns after the last that has anything in it.
+pub fn Sheet.used_columns(self) -> List<Int> {
+  List
+    .filled_by(@headings.cells.size, column => column)
+    .filter(
+      column => is_written(@headings.cell(column)) or @rows.any(row => is_written(row.cell(column)))
+    )
+}
+
 // Excel's separator depends on the country, so this goes by what splits the headings.
 pub fn read_file(text: Str) -> Sheet? {
   first =

@@ -27,6 +27,11 @@ test "pasted cells may have nicknames in quotes beside addresses of several line
     == ["1: Name|Address", "2: \"Bunty\" Sen|4 Hill Road\nPune", "3: Mr \"Babli\" Das|"]
 }
 
+test "a column with no heading is offered only if it has something in it" {
+  found = read_file("Name,,,Phone,\nSen,,VIP,,") else panic("it can be read")
+  expect found.used_columns().map(column => found.label(column)) == ["Name", "Column 3", "Phone"]
+}
+
 expect read_file(each("", " \n,,\n", "Name\n\"Sen\nDas", "N\u{0}a\u{0}m\u{0}e\u{0}")) is none
 
 test "only the marks of a downloaded sheet are taken off" {

@@ -108,7 +108,11 @@ pub fn Household.with_edits(self, opened: Household, edited: Household) -> House
 
 // A name, with the address that tells it from its namesakes.
 pub fn addressed(name: Str, address: Str) -> Text {
-  if is_written(address) { "{name}, {address.lines().map(line => "{line}").join(", ")}" } else { name }
+  if is_written(address) {
+    "{name}, {address.lines().map(line => "{line}").join(", ")}"
+  } else {
+    name
+  }
 }
 
 // The households of `these` that aren't among `those`.

@@ -238,7 +238,8 @@ pub fn Order.put_group(edit self, group: Group) {
   }
 }
 
-pub fn Order.import_list(edit self, sheet: Sheet, meanings: [Meaning], removes: Bool, new_id: Id) fails Refusal {
+pub fn Order.import_list(edit self, sheet: Sheet, meanings: [Meaning], removes: Bool, new_id: Id)
+    fails Refusal {
   // A refused import changes nothing, and no import touches a card, an approval or a tick.
   claim if fails { identical(self, old self) }
   claim identical(self, Order { ..old self, groups: @groups })

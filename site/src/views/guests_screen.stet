@@ -11,6 +11,7 @@ import ../order/guests { Group }
 import ../order/wedding { Event, Id }
 import ./group_dialog { GroupDialog }
 import ./household_table { HouseholdTable }
+import ./import_dialog { ImportDialog }
 import ./invitation_box { InvitationBox }
 
 data GroupRow { id: Id, name: Text, language: Text, size: Int }
@@ -18,6 +19,7 @@ pub GroupRow is fields.Fields
 
 pub view GuestsScreen() {
   var editing: Group? = none
+  var is_importing = false
 
   <header>
     <hgroup>
@@ -25,6 +27,7 @@ pub view GuestsScreen() {
       <p>"Every household gets an envelope. It follows its group, unless you edit it."</p>
     </hgroup>
     <div class="row">
+      <button on.click={@is_importing = true}><Icon name={icons.upload}/>"Import a list"</button>
       <button on.click={download_guest_list()}>
         <Icon name={icons.download}/>"Download the guest list"
       </button>
@@ -49,6 +52,7 @@ pub view GuestsScreen() {
   <GroupTable on.open={@editing = value}/>
   <Cautions/>
   <HouseholdTable/>
+  if @is_importing { <ImportDialog on.close={@is_importing = false}/> }
   if @editing is some(group) {
     <GroupDialog key={group.id} group={group} on.close={@editing = none}/>
   }

@@ -15,7 +15,10 @@ pub view HouseholdDialog(group_id: Id, household: Household, on.close) {
     if not desk.current.groups.any(
       group => group.id == group_id and group.households.any(each => each.id == opened.id)
     ) {
-      toasts.show("{opened.name} has been removed in another tab, so nothing was saved.", kind: :warning)
+      toasts.show(
+        "{opened.name} has been removed in another tab, so nothing was saved.",
+        kind: :warning,
+      )
     }
 
     on.close()
@@ -27,21 +30,43 @@ pub view HouseholdDialog(group_id: Id, household: Household, on.close) {
     on.close()
   }
 
-  <DraftDialog label="Household" noun="household" is_edited={@draft != household} on.close={on.close()}>
+  <DraftDialog
+    label="Household"
+    noun="household"
+    is_edited={@draft != household}
+    on.close={on.close()}
+  >
     <form on.submit={save()}>
       <h2>"Edit household"</h2>
       <label>
         "Name on the envelope"
         // An imported name may have several lines, which an input would run together.
         if household.name.has('\n') {
-          <textarea autofocus spellcheck="false" autocorrect="off" autocapitalize="off" value={edit @draft.name}></textarea>
+          <textarea
+            autofocus
+            spellcheck="false"
+            autocorrect="off"
+            autocapitalize="off"
+            value={edit @draft.name}
+          ></textarea>
         } else {
-          <input autofocus spellcheck="false" autocorrect="off" autocapitalize="off" value={edit @draft.name}/>
+          <input
+            autofocus
+            spellcheck="false"
+            autocorrect="off"
+            autocapitalize="off"
+            value={edit @draft.name}
+          />
         }
       </label>
       <label>
         "Postal address"
-        <textarea spellcheck="false" autocorrect="off" placeholder="Optional" value={edit @draft.address}></textarea>
+        <textarea
+          spellcheck="false"
+          autocorrect="off"
+          placeholder="Optional"
+          value={edit @draft.address}
+        ></textarea>
       </label>
       <label>
         "Their cards are in"
