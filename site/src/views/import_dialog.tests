@@ -166,3 +166,25 @@ test "a preview follows another tab's changes, and the import keeps them" {
   expect households(second) == "144"
   expect found(second, "Mr Sen") == ["Mr Sen | Pune | Neighbours | Hindi | Sangeet, Pheras"]
 }
+
+test "a list of 3,000 rows is imported, saved and found in the guide" {
+  set_time_limit(5m)
+  rows = List.filled_by(3000, i => {
+    language = if i % 3 == 0 { "English" } else { "हिंदी" }
+    "श्री रमेश गुप्ता {i % 2000},Side {i % 4},{language},\"{i} Bani Park\nJaipur\",{i % 2},yes"
+  })
+
+  tab = open_tab("/")
+  preview_file(tab, "Name,Group,Language,Address,Haldi,Pheras\n{rows.join("\n")}")
+  expect summary(tab) == "3,000 added, 0 changed, 0 removed"
+  tab.click("Confirm the import")
+  tab.reload()
+  expect counts(tab) == [
+    "Main card 1058 / 2084",
+    "Mehndi 18 / 24",
+    "Sangeet 18 / 84",
+    "Haldi 500 / 1024",
+    "Pheras 1058 / 2084",
+  ]
+  expect tally(tab) == "0 of 3142 stuffed"
+}
