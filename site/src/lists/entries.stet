@@ -28,6 +28,25 @@ data Layout { name: Int, group: Int?, language: Int?, address: Int?, events: Lis
 // The ids of what's added are made from `new_id`.
 pub fn read_list(sheet: Sheet, meanings: [Meaning], groups: [Group], new_id: Id) -> GuestList
     fails Refusal {
+  // Each row is one entry, which says just what its cells do. So none has a cell that isn't clear.
+  claim if succeeds {
+    result.entries.size == sheet.rows.size and every i, row in sheet.rows {
+      any group in groups + result.new_groups {
+        is_entry_for(result.entries[i], row, meanings, group)
+      }
+    }
+  }
+
+  // No two columns are for one thing.
+  claim if succeeds {
+    every column, meaning in meanings { meaning == :ignored or not meanings[..column].has(meaning) }
+  }
+
+  // A group that's made has no households but those of its rows.
+  claim if succeeds {
+    every group in result.new_groups { group.households.is_empty() and group.unnamed == 0 }
+  }
+
   layout = layout_of(meanings) else fail Refusal {
     problems: [
       Problem { row: sheet.headings.number, text: "No column is headed Household or Name." },
@@ -54,9 +73,62 @@ pub fn read_list(sheet: Sheet, meanings: [Meaning], groups: [Group], new_id: Id)
   GuestList { new_groups, entries }
 }
 
+spec fn is_entry_for(entry: Entry, row: Row, meanings: [Meaning], group: Group) -> Bool {
+  entry.name == cell_under(:name, row, meanings)
+    and is_name(entry.name)
+    and entry.group_id == group.id
+    and group_key(group.name) == group_key(cell_in(row, meanings.find(:group)))
+    and entry.address == cell_under(:address, row, meanings)
+    and match cell_under(:language, row, meanings) {
+      none => entry.language is none
+      some(cell) => entry.language is not none
+        and entry.language
+          == if is_written(cell) { read_language(cell) } else { some(group.language) }
+    }
+    and has_answers(entry.answers, row, meanings)
+}
+
+spec fn has_answers(answers: [Answer], row: Row, meanings: [Meaning]) -> Bool {
+  (every answer in answers {
+    any column, meaning in meanings {
+      meaning == :event(answer.event_id) and read_answer(row.cell(column)) == answer.is_invited
+    }
+  })
+    and every meaning in meanings {
+      if meaning is :event(id) {
+        any answer in answers { answer.event_id == id }
+      }
+    }
+}
+
+spec fn cell_under(meaning: Meaning, row: Row, meanings: [Meaning]) -> Text? {
+  row.cell(try meanings.find(meaning))
+}
+
+spec fn is_layout_of(layout: Layout, meanings: [Meaning]) -> Bool {
+  layout.name == meanings.find(:name)
+    and layout.group == meanings.find(:group)
+    and layout.language == meanings.find(:language)
+    and layout.address == meanings.find(:address)
+    and has_events(layout.events, meanings)
+}
+
+spec fn has_events(events: [(Id, Int)], meanings: [Meaning]) -> Bool {
+  (every each in events { meanings.get(each.1) == Meaning.event(each.0) })
+    and every meaning in meanings {
+      if meaning is :event(id) {
+        any each in events { each.0 == id }
+      }
+    }
+}
+
 fn layout_of(meanings: [Meaning]) -> Layout? {
+  claim if result is some(layout) { is_layout_of(layout, meanings) }
+
   var events = List<(Id, Int)>()
   for column, meaning in meanings {
+    invariant has_events(events, meanings[..column])
+
     if meaning is :event(id) { events.push((id, column)) }
   }
 
@@ -91,6 +163,10 @@ fn shared_names(groups: [Group]) -> Set<Text> {
 }
 
 fn repeated_columns(sheet: Sheet, meanings: [Meaning]) -> List<Problem> {
+  claim result.is_empty() == every column, meaning in meanings {
+    meaning == :ignored or not meanings[..column].has(meaning)
+  }
+
   var found = List<Problem>()
   for column, meaning in meanings {
     if meaning == :ignored { continue }
@@ -105,6 +181,8 @@ fn repeated_columns(sheet: Sheet, meanings: [Meaning]) -> List<Problem> {
 }
 
 fn problems_in(row: Row, layout: Layout, sheet: Sheet, shared: Set<Text>) -> List<Problem> {
+  claim if result.is_empty() { is_name(row.cell(layout.name)) }
+
   var found = List<Text>()
   name = row.cell(layout.name)
   if not is_written(name) {
@@ -158,6 +236,14 @@ fn group_from(founder: Row, layout: Layout, new_id: Id) -> Group {
 }
 
 fn entry_from(row: Row, layout: Layout, group: Group, new_id: Id) -> Entry {
+  claim every meanings: List<Meaning> {
+    if is_layout_of(layout, meanings)
+        and is_name(row.cell(layout.name))
+        and group_key(group.name) == group_key(cell_in(row, layout.group)) {
+      is_entry_for(result, row, meanings, group)
+    }
+  }
+
   Entry {
     new_id: "{new_id}-{row.number}",
     group_id: group.id,
@@ -174,6 +260,11 @@ fn language_in(cell: Str, group: Group) -> Language {
 }
 
 fn answers_in(row: Row, layout: Layout) -> List<Answer> {
+  claim result.size == layout.events.size
+  claim every i, each in layout.events {
+    result[i].event_id == each.0 and read_answer(row.cell(each.1)) == result[i].is_invited
+  }
+
   layout.events.map(((event_id, column)) => Answer {
     event_id,
     is_invited: read_answer(row.cell(column)) else panic("it has been checked"),

@@ -43,7 +43,6 @@ pub fn with_edits(newest: Group, opened: Group, edits: Edits) -> Group {
   }
 }
 
-// They're in the order of the form's list, followed by any that another tab has added.
 fn merged(newest: Group, opened: [Household], listed: [Household]) -> List<Household> {
   // Whoever added a household or took one off, that counts. A new one starts as its group.
   claim is_permutation(
@@ -52,12 +51,27 @@ fn merged(newest: Group, opened: [Household], listed: [Household]) -> List<House
       + missing_from(listed, opened).map(each => newest.newcomer(each.id, each.name)),
   )
 
+  // They're in the order of the form's list, followed by any that another tab has added.
+  claim every i in 1..result.size {
+    place_in(listed, result[i - 1].id) <= place_in(listed, result[i].id)
+  }
+
   var places = Map<Id, Int>()
-  for at, household in listed { places[household.id] = at }
+  for at, household in listed {
+    invariant every id: Id {
+      places.get(id) == listed[..at].find_last_where(each => each.id == id)
+    }
+
+    places[household.id] = at
+  }
 
   kept = missing_from(newest.households, missing_from(opened, listed))
   added = missing_from(listed, opened).map(each => newest.newcomer(each.id, each.name))
   (kept + added).sorted_by(each => places.get(each.id) else listed.size)
+}
+
+spec fn place_in(listed: [Household], id: Id) -> Int {
+  listed.find_last_where(each => each.id == id) else listed.size
 }
 
 // The households in a form's list. A line is the next of the group's households that has that

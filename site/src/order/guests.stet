@@ -55,6 +55,9 @@ pub fn Group.with_names(self, names: [Text]) -> Group {
 }
 
 pub fn Group.newcomer(self, id: Id, name: Str) -> Household {
+  claim result.id == id and result.name == name and result.address == ""
+  claim result.language == @language and result.event_ids == @event_ids
+
   Household { id, name, language: @language, event_ids: @event_ids }
 }
 

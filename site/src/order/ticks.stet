@@ -123,6 +123,16 @@ pub fn Ticks.checklist(self, group: Group, wedding: Wedding) -> List<Progress> {
   // A face is slow to work out, so that's done once for each different stack.
   var faces = Map<List<Card>, Map<Card, Face>>(), lines = List<Progress>()
   for chore in chores_for(group, wedding.events) {
+    invariant every stack, held in faces { are_faces_of(held, stack, wedding) }
+    invariant every line in lines {
+      if line.is_stuffed {
+        any lot in @lots {
+          lot.counts.get(place_of(line.chore)) == line.chore.count
+            and are_current(lot.faces, line.chore.household else group.anyone(), wedding)
+        }
+      }
+    }
+
     if not faces.has(chore.cards) { faces[chore.cards] = faces_of(chore.cards, wedding) }
     lines.push(@progress(chore, faces[chore.cards]))
   }
@@ -157,9 +167,13 @@ pub fn place_of(chore: Chore) -> Place {
 }
 
 fn faces_of(stack: [Card], wedding: Wedding) -> Map<Card, Face> {
-  claim every card: Card {
-    if stack.has(card) { result.get(card) == face_of(wedding, card) } else { not result.has(card) }
-  }
+  claim are_faces_of(result, stack, wedding)
 
   Map.of(stack, card => (card, face_of(wedding, card)))
+}
+
+spec fn are_faces_of(faces: Map<Card, Face>, stack: [Card], wedding: Wedding) -> Bool {
+  every card: Card {
+    if stack.has(card) { faces.get(card) == face_of(wedding, card) } else { not faces.has(card) }
+  }
 }
