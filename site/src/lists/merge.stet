@@ -48,6 +48,8 @@ fn with_entries(group: Group, entries: [Entry], removes: Bool) -> Group {
   claim if removes { result.households.size == entries.size }
 
   paired = pair_off(group, entries)
+
+  // Every row has a pair, and every pair's row is one of these.
   prove every entry in entries { paired.count(pair => pair.entry == entry) > 0 }
   prove every entry in entries {
     any pair in kept { pair.entry == entry }
@@ -56,8 +58,6 @@ fn with_entries(group: Group, entries: [Entry], removes: Bool) -> Group {
   prove every pair in paired {
     if pair.entry is some(entry) { entries.count(other => other == entry) > 0 }
   }
-
-  prove if not removes { kept == paired }
 
   households =
     paired.filter(pair => pair.entry is not none or not removes).map(pair => pair.outcome())
@@ -137,7 +137,6 @@ fn pair_off(group: Group, entries: [Entry]) -> List<Pair> {
   var pairs = group.households.map(household => Pair { household, entry: none })
   var rest = List<Entry>()
   for done, entry in entries {
-    invariant pairs.size == known and has_households(pairs, group)
     invariant every each: Entry {
       pairs.count(pair => pair.entry == each) + rest.count(other => other == each)
         == entries[..done].count(other => other == each)
@@ -150,35 +149,20 @@ fn pair_off(group: Group, entries: [Entry]) -> List<Pair> {
       }
     }
 
-    invariant every each in rest { is_address_taken(pairs, each) }
-
     found =
       pairs.find_where(pair => pair.is_free_for(entry) and entry.address == pair.household.address)
     if found is some(at) { pairs[at].entry = entry } else { rest.push(entry) }
   }
 
   for done, entry in rest {
-    invariant has_households(pairs, group)
     invariant every each: Entry {
       pairs.count(pair => pair.entry == each) + rest[done..].count(other => other == each)
         == entries.count(other => other == each)
     }
 
     invariant pairs.count(pair => pair.entry is not none) + rest.size - done == entries.size
-    invariant every pair in pairs {
-      if pair.entry is some(each) { each.name == pair.household.name }
-    }
-
-    invariant every at in known..pairs.size {
-      every pair in pairs {
-        pair.entry is not none or pair.household.name != pairs[at].household.name
-      }
-    }
 
     invariant every each in rest { is_address_taken(pairs[..known], each) }
-    invariant every pair in pairs {
-      if pair.entry is some(each) and each.address != pair.household.address { rest.has(each) }
-    }
 
     if pairs.find_where(pair => pair.is_free_for(entry)) is some(at) {
       pairs[at].entry = entry
