@@ -1,5 +1,6 @@
 import csv
-import test_tabs { css, open_tab }
+import test_tabs { css, open_tab, role }
+import ./people { rows_in }
 
 with test_tabs
 
@@ -155,4 +156,21 @@ test "the guest list is downloaded with every named household" {
   rows = csv.rows(tab.downloads()[0].text(), ',')
   expect rows.size == 1 + 15
   expect rows[7] == ["Dr. Priya Iyer", "College friends", "English", "", "yes", "yes", "no", "yes"]
+}
+
+test "a choice that's taken back in a group's form doesn't undo another tab's" {
+  set_time_limit(120s)
+  (first, second) = (open_tab("/?step=guests"), open_tab("/?step=guests"))
+  first.click("Edit Neighbours")
+  for language in ["English", "Hindi"] {
+    first.type("Their cards are in", language)
+    first.click(role(:checkbox, "Haldi"))
+  }
+
+  second.click("Edit श्री गोपाल जी शर्मा")
+  second.type("Their cards are in", "English")
+  second.click(role(:checkbox, "Haldi"))
+  second.click("Save household")
+  first.click("Save group")
+  expect rows_in(first, ".groups")[2] == "Neighbours | 1 English, 59 Hindi | 60 | 1 of 60"
 }
