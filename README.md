@@ -27,21 +27,34 @@ The proofs are about calls that return. What the page draws, which rule each con
 ### Every envelope gets exactly its inserts
 
 Proved:
-- Each household has one envelope, with its name. That has the main card and the insert for each of its events, once each, in its language, and nothing else.
-- A group's checklist has a line for each named household, and one that counts its blank envelopes. Each line is for just those cards, and no two lines share a tick.
-- The envelope list has one row for each household, with its name, group, language and the titles of its cards under the right headings, and no other rows.
-- Saving a group's form makes the edits that were made in it, and keeps any that another tab has made to the rest of the group.
+- Each household has one envelope, with its name and address. That has the main card and the insert for each of its own events, once each, in its own language, and nothing else. An unnamed household's are its group's.
+- A group's checklist has a line for each named household, and one that counts its blank envelopes. Each line is for just its own household's cards, and is in one pile, with the group's other lines that have the same stack.
+- The envelope list has one row for each household, with its name, group, language, the titles of its cards and its address under the right headings, and no other rows.
+- Setting a group's invitation to an event sets it for all its households, and changes nothing else.
+- Saving a group's form makes the edits that were made in it, and keeps any that another tab has made to the rest of the group. A language or an invitation that's chosen there is set for every household, and a new household starts as its group.
+- Saving a household's form does likewise for that household, and removing one takes away just that one. Neither changes a household with another id.
 - Removing an event takes its insert out of every envelope, and leaves every other card in.
 
-Only tested: that a card's title names it and tells it from the others, and writing the rows as CSV.
+Only tested: that a card's title names it and tells it from the others, and writing the rows as CSV. So are what a group's box shows, what counts as chosen in its form, which household each line there stands for, and the cautions.
 
 ### A stuffed envelope holds its cards as they read now
 
 Proved:
 - Ticking a line records its cards' wording and stock, in place of any earlier record, and changes no other line's. Unticking it removes just its record.
+- No two lines share a record, even if they have the same name, so long as no two households in a group have the same id. A file that repeats one is refused, and new ids are random. Neither a household's form nor an import changes its id.
 - A line shows as stuffed only if its record is for that many envelopes, with just the cards that they're owed, each with the wording and stock that it has now.
 
 Only tested: that it does show as stuffed then, even after the events are put in another order. So are which cards it names to replace, and the ticks of an order that an older page saved.
+
+### After an import, each row is one household
+
+Proved, of the cells and the columns' meanings as they were read, so long as no two groups have the same id:
+- Each row is exactly one household, in a group of that row's name. It has the row's name and address byte for byte, and its language and invitations. A detail that has no column stays as it was, or is the group's for a new household.
+- A row only updates a household that has exactly its name, and no two rows update the same one. Nobody is added while a namesake in that group has no row. A row goes to a household at another address only if each namesake at its own has a row with that address.
+- Every other household stays as it was, unless removal is ticked and the list has rows for its group, when it's removed. A group that was there keeps its name, language, events and unnamed households.
+- A list isn't imported if it has an answer or a language that can't be read, a name that isn't one, or two columns for one thing. A refused import changes nothing, and no import changes a card, an approval or a tick's record.
+
+Only tested: reading the file, the headings and the words, that a sound list is accepted, and which problems are listed, among them a group name that's shared. So are what a new group starts with, that the remaining namesakes pair off in order, the preview, and that a downloaded list changes nothing. The whole import is also compared with a slow model.
 
 ### Print runs cover the envelopes and the spares
 
@@ -112,9 +125,11 @@ It's proved that this never stops a card, since any card that meets the rules ab
 ## Households
 
 - A named household has an optional address, and its own language and events, which start as its group's. Unnamed households follow their group.
-- Correcting a household's name or address keeps everything else, including its tick.
-- A group's box for an event, or its language, sets that one thing for all its households. Where they differ, the box shows how many are invited, and pressing it invites all.
+- The list under **Households** finds one by its name, address or group, and opens its form. Correcting its name or address there keeps everything else, including its tick.
+- A group's form lists its households by name, to add, reorder or take off several at once. A line that's changed there is another household, so the form says who would be removed. It won't take off only some of the households that share a name, since it can't tell which are meant.
+- A group's box for an event, or its language, sets that one thing for all its households. Where they differ, the box shows how many are invited, and pressing it invites all. The box goes by the households that are there, so inviting each of them in turn ticks it, but doesn't change what the next one starts with.
 - Counts, proofs, runs, cautions and ticks go by each household's own cards. The guide gives a group one pile for each different set of cards, and shows addresses. So does the envelope list, in its last column.
+- A group's largest pile comes first. A caution that isn't about a whole group names the households that it's about.
 
 ## Importing a list
 
@@ -130,6 +145,16 @@ It's proved that this never stops a card, since any card that meets the rules ab
 - **Nobody is removed** unless "Remove those who aren't in this list" is ticked. That removes the unmatched named households, only in groups that the list has rows for.
 - **The preview** shows who'd be added, changed and removed, the ignored columns, the events with no column, and each card's quantity before and after. Nothing changes until it's confirmed, and one Undo takes it all back.
 - **Any problem stops the whole import,** and each is listed with its row as the spreadsheet numbers it: an unknown language or answer, a name that's blank or only question marks and spaces, a group name that two groups share, or two columns for one thing. A file that can't be read is refused.
+
+Where those rules are silent:
+
+- A file's cells may be parted by commas, tabs or semicolons, whichever its headings have first in that order. Pasted cells are parted by tabs alone. In both, quotes around a whole cell aren't part of it. The headings are the first row that isn't blank.
+- Any column's meaning can be chosen, which also settles two columns for one thing. A heading that could be either of two events is ignored until then, and so are cells beyond the last heading.
+- A list with no Group column puts every row in "Guests". A blank under Address clears the address, and ० is 0.
+- A shared group name is a problem only in the rows that use it. So a downloaded list is refused while two groups with named households share a name, or a household's name is only question marks.
+- The ' that a download puts before a formula is taken off again. Any other stays, as in "'89 Batch".
+- Only their order tells apart rows with the same name, group and address. If an import has just given namesakes the same address, importing it again may swap their rows, as the preview then shows.
+- The preview's quantities are those to print, with their spares.
 
 ## Limits
 
@@ -148,21 +173,24 @@ These are the page's limits, and its decisions where the brief was silent.
 - People's names are never read for dates, and a venue only for times. Tithis aren't converted, and words such as "tomorrow" aren't read. A date or time line that can't be read stops its card, but in other wording such a phrase is passed over. Once both versions are written, a field says what they were read as.
 - An event's days run from the earliest date in its date line to the latest, and a date with no year is compared by its day and month. A text goes by the date line in its own language, or by the other if that can't be read. A date line can be read if it has dates, and they're all on the calendar, with their years. A text brings no caution if it's about no event, or about one whose date can't be read. A date for replies does bring one, if its text is about an event.
 - Extra numbers in just one version of a date or time line, such as a tithi, only bring a caution. So do numbers that differ in any other line, such as a house number. So do a household that's listed twice, and a card that mentions an event that its readers aren't invited to.
-- A group's form keeps nothing until it's saved, so Escape, Back and a reload ask first. Cancel doesn't.
+- A household can't be moved to another group. A row that gives it one adds a new household there.
+- A group's or a household's form keeps nothing until it's saved, so Escape, Back and a reload ask first. Cancel doesn't.
 - The job sheet orders the envelopes in Vermilion, with the same spares as a card.
 - An envelope's tick lapses while it needs a different set of cards, or while one of them has other wording or stock than when it was ticked. Changing the cards back restores it. Only its latest tick is remembered, and the line names the cards that have changed, but not those to add or take out.
 - In an order that was saved before ticks knew their cards' wording, a tick is for the cards as they are when it's first opened.
+- An order that this page has saved can't be opened by a page from before households had their own details.
 - An approval records a typed name and the day. It isn't a signature, and anyone who has the file can change it.
 
 Hindi is drawn in the device's own Devanagari font. The page was built where there was none, so its Hindi has been tested as text but never seen in type. The page's own Hindi phrases haven't been read by a native speaker.
 
 ## The code
 
-In site/src, dates/ reads and checks the wording, and order/ has the rest of the rules. Neither has vars or views. order/card_rules.stet has the terms of the claims about cards. order/ticks.stet remembers what went into each envelope. desk.stet holds the open order, and views/ draws it.
+In site/src, dates/ reads and checks the wording, lists/ imports and downloads guest lists, and order/ has the rest of the rules. None of them has vars or views. order/card_rules.stet has the terms of the claims about cards. order/ticks.stet remembers what went into each envelope. desk.stet holds the open order, and views/ draws it.
 
 The page uses Stet's look, data_table, sortable, diff_view, undo, uploads, icons, dialog, toasts and menus. It leaves these parts:
 
 - **tabs:** the steps are links, so that Back and reload work, and the events have to be dragged.
 - **combobox's MultiSelect:** there are few hosts and events, and checkboxes show them all at once.
+- **data_table's grid and clipboard_text:** a household is edited in a form, and pasted cells are read as CSV is, since clipboard_text splits an address into rows if any name starts with a quote.
 - **zoomable and panes:** a proof opens at full size, and the form has no need to be resized.
 - **shortcuts and tooltips:** there are few commands, and Ctrl+Z is left to the field that's being typed in.
