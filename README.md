@@ -15,7 +15,7 @@ A first visit shows a sample order with one wrong Devanagari digit. Fix it, or p
 2. **Wording.** Write the main card and the hosts. A verse such as "Mark 10:9" belongs in the invocation, since anywhere else its numbers are read as a time.
 3. **Guests.** Make groups of households, each with a language, and tick their events, or import a list from a spreadsheet. Any named household can have an address, and its own language and events.
 4. **Proofs.** Read and approve each card. If an approval is withdrawn, its proof shows what changed.
-5. **Print run.** Choose the spares. Once every card is approved, print or download the job sheet.
+5. **Print run.** Choose the spares. Once every card is approved, print or download the job sheet. Mark what's been printed, and a later sheet asks only for what's still missing.
 6. **Envelopes.** See what each household gets, and tick off the envelopes as you stuff them. If a card in a ticked envelope is changed, its line is unticked and names the cards to replace.
 
 The browser keeps one order. **Order** saves it to a file, which the printer can open on the same page.
@@ -122,9 +122,23 @@ It's proved that this never stops a card, since any card that meets the rules ab
 - **A street's initials** aren't a.m. or p.m. in "12A, M.G. Road", "14 P.M. Road" or "5, A.M. Jain Hall". Without its comma, the last has a time in it.
 - **Minutes that stand apart.** The same minutes may follow a space, as in "7: 15 pm". But "7: 10 pm" is read as 10 pm, since it looks like "Day 7: 10 pm". "20 past 7" and "७ बजे ३० मिनट" are read too.
 
+## Top-ups
+
+- Each card and the envelopes have a figure, **Already printed,** which starts at 0, in an older order too. Any whole number can be typed there, and anything else is refused.
+- **To print** is For guests and the spares that were asked for, less Already printed, rounded up to whole batches, and never below 0. **Spares** is what will be left over once that's printed. So For guests plus Spares is always Already printed plus To print.
+- **Mark all as printed** adds each row's To print to its Already printed. It's available just when the job sheet is.
+- A row with nothing missing stays, with 0 to print, on the screen, on both job sheets and in an import's preview. The heading's total, the preview and the paper proofs go by To print.
+- Guests and spares never change a figure. A card that nobody gets has no row, but its figure is there again when someone does.
+- The figures are saved with the order, and Undo takes back a typed one or a press of the button.
+
+Where those rules are silent:
+
+- **A card's figure is for the wording and stock that it had when the figure was given.** While it has others, the copies on the shelf can't go in an envelope, so its figure is 0 and its row says how many were left out. If they'll do, type the number again. Changing the card back restores the figure, and only the latest is remembered.
+
 ## Households
 
 - A named household has an optional address, and its own language and events, which start as its group's. Unnamed households follow their group.
+- No two lines of the guide share a tick, however their households were added.
 - The list under **Households** finds one by its name, address or group, and opens its form. Correcting its name or address there keeps everything else, including its tick.
 - A group's form lists its households by name, to add, reorder or take off several at once. A line that's changed there is another household, so the form says who would be removed. It won't take off only some of the households that share a name, since it can't tell which are meant.
 - A group's box for an event, or its language, sets that one thing for all its households. Where they differ, the box shows how many are invited, and pressing it invites all. The box goes by the households that are there, so inviting each of them in turn ticks it, but doesn't change what the next one starts with.
@@ -154,7 +168,7 @@ Where those rules are silent:
 - A shared group name is a problem only in the rows that use it. So a downloaded list is refused while two groups with named households share a name, or a household's name is only question marks.
 - The ' that a download puts before a formula is taken off again. Any other stays, as in "'89 Batch".
 - Only their order tells apart rows with the same name, group and address. If an import has just given namesakes the same address, importing it again may swap their rows, as the preview then shows.
-- The preview's quantities are those to print, with their spares.
+- The preview's quantities are those still to print, with their spares.
 
 ## Limits
 
