@@ -4,11 +4,23 @@ import fields
 import ./cards { Card, face_of }
 import ./guests
 import ./order { Order }
-import ./print_runs { envelopes_with, is_least_cover }
+import ./print_runs { envelopes_with, is_least_top_up }
+import ./shelf { Printed, Supply }
 import ./wedding { Paper }
 
-// The spares include whatever fills out the last batch, so that each row adds up.
-pub data Job { number: Int, item: Text, paper: Paper, needed: Int, spares: Int, quantity: Int }
+// The spares are all that will be left over, with whatever fills out the last batch, so that each
+// row adds up.
+pub data Job {
+  number: Int,
+  supply: Supply,
+  item: Text,
+  paper: Paper,
+  needed: Int,
+  spares: Int,
+  printed: Printed,
+  quantity: Int,
+}
+
 pub Job is fields.Fields
 
 // The cards come first, and then the envelopes, which get spares in the same way.
@@ -20,7 +32,7 @@ pub fn jobs_for(order: Order) -> List<Job> {
   claim result.size == if households == 0 { 0 } else { runs.size + 1 }
   claim every i in 0..runs.size { is_job_for(result[i], runs[i].card, order) }
   claim if result.last() is some(job) {
-    job.item == "Envelopes" and supplies(job, households, order)
+    job.item == "Envelopes" and supplies(job, :envelopes, households, order)
   }
 
   // Nobody runs out of a card while they're stuffing the envelopes.
@@ -28,7 +40,7 @@ pub fn jobs_for(order: Order) -> List<Job> {
     needed = envelopes_with(card, order.groups, order.wedding.events)
     if needed > 0 {
       any job in result {
-        job.item == card.title(order.wedding) and job.quantity >= needed
+        job.item == card.title(order.wedding) and job.printed + job.quantity >= needed
       }
     }
   }
@@ -40,10 +52,12 @@ pub fn jobs_for(order: Order) -> List<Job> {
   for run in order.runs() {
     jobs.push(Job {
       number: jobs.size + 1,
+      supply: :card(run.card),
       item: run.card.title(order.wedding),
       paper: face_of(order.wedding, run.card).paper,
       needed: run.needed,
-      spares: run.quantity - run.needed,
+      spares: run.printed + run.quantity - run.needed,
+      printed: run.printed,
       quantity: run.quantity,
     })
   }
@@ -55,19 +69,31 @@ pub fn jobs_for(order: Order) -> List<Job> {
 spec fn is_job_for(job: Job, card: Card, order: Order) -> Bool {
   job.item == card.title(order.wedding)
     and job.paper == face_of(order.wedding, card).paper
-    and supplies(job, envelopes_with(card, order.groups, order.wedding.events), order)
+    and supplies(job, :card(card), envelopes_with(card, order.groups, order.wedding.events), order)
 }
 
-spec fn supplies(job: Job, needed: Int, order: Order) -> Bool {
-  job.needed == needed
-    and job.needed + job.spares == job.quantity
-    and is_least_cover(job.quantity, needed, order.spares)
+spec fn supplies(job: Job, supply: Supply, needed: Int, order: Order) -> Bool {
+  job.supply == supply
+    and job.needed == needed
+    and job.printed == order.printed(supply)
+    and job.needed + job.spares == job.printed + job.quantity
+    and is_least_top_up(job.quantity, needed, job.printed, order.spares)
 }
 
 fn envelope_job(order: Order, number: Int) -> Job {
   needed = guests.count_households(order.groups)
-  quantity = order.spares.quantity_for(needed)
-  Job { number, item: "Envelopes", paper: :vermilion, needed, spares: quantity - needed, quantity }
+  printed = order.printed(:envelopes)
+  quantity = order.spares.quantity_for(needed, printed)
+  Job {
+    number,
+    supply: :envelopes,
+    item: "Envelopes",
+    paper: :vermilion,
+    needed,
+    spares: printed + quantity - needed,
+    printed,
+    quantity,
+  }
 }
 
 // There's no sheet to send until every card on it is approved.
@@ -96,12 +122,19 @@ fn job_rows(order: Order) -> List<List<Text>> {
       and is_under(headings, "Stock", row, job.paper.label)
       and is_under(headings, "For guests", row, signed_decimal(job.needed))
       and is_under(headings, "Spares", row, signed_decimal(job.spares))
+      and is_under(headings, "Already printed", row, signed_decimal(job.printed))
       and is_under(headings, "To print", row, signed_decimal(job.quantity))
   }
 
-  headings: List<Text> = ["Item", "Stock", "For guests", "Spares", "To print"]
-  rows: List<List<Text>> = jobs_for(order)
-    .map(job => [job.item, job.paper.label, "{job.needed}", "{job.spares}", "{job.quantity}"])
+  headings: List<Text> = ["Item", "Stock", "For guests", "Spares", "Already printed", "To print"]
+  rows: List<List<Text>> = jobs_for(order).map(job => [
+    job.item,
+    job.paper.label,
+    "{job.needed}",
+    "{job.spares}",
+    "{job.printed}",
+    "{job.quantity}",
+  ])
   [headings] + rows
 }
 

@@ -1,5 +1,5 @@
 import time { Date }
-import ./fixtures { small_wedding }
+import ./fixtures { main_card, small_wedding }
 import ./guests { Group }
 import ./print_runs { Spares }
 
@@ -16,6 +16,9 @@ test "there's no sheet until the last card is approved, and then it has every jo
     Group { id: "office", unnamed: 3 },
   ]
 
+  order.set_printed(:card(main_card(:english)), 30)
+  order.set_printed(:card(main_card(:hindi)), 1001)
+  order.set_printed(:envelopes, 1300)
   for run in order.runs() {
     expect job_sheet_csv(order) is none
     seen = face_of(order.wedding, run.card)
@@ -25,11 +28,11 @@ test "there's no sheet until the last card is approved, and then it has every jo
   sheet = job_sheet_csv(order) else panic("every card is approved")
   expect sheet.starts_with("\u{feff}")
   expect cells_in(sheet) == [
-    ["Item", "Stock", "For guests", "Spares", "To print"],
-    ["Main card in English", "Ivory", "3", "7", "10"],
-    ["Main card in Hindi", "Ivory", "1200", "125", "1325"],
-    ["Haldi in Hindi", "Rose", "1200", "125", "1325"],
-    ["Envelopes", "Vermilion", "1203", "127", "1330"],
+    ["Item", "Stock", "For guests", "Spares", "Already printed", "To print"],
+    ["Main card in English", "Ivory", "3", "27", "30", "0"],
+    ["Main card in Hindi", "Ivory", "1200", "126", "1001", "325"],
+    ["Haldi in Hindi", "Rose", "1200", "125", "0", "1325"],
+    ["Envelopes", "Vermilion", "1203", "127", "1300", "30"],
   ]
 }
 

@@ -10,6 +10,7 @@ import ./cards { Card, Face, face_of, gives_details, is_correct, mentions }
 import ./guests { Group, has_set_invited }
 import ./household { is_owed }
 import ./print_runs { Run, Spares, envelopes_with }
+import ./shelf { Printed, Shelf, Supply }
 import ./stuffing { Chore, chores_for }
 import ./ticks { OldTick, Progress, Ticks, place_of }
 import ./wedding { Event, Id, Wedding }
@@ -32,6 +33,7 @@ pub type Order {
   approvals: List<Approval> = [],
   pub groups: List<Group> = [],
   pub spares: Spares = Spares {},
+  shelf: Shelf = Shelf(),
   ticks: Ticks = Ticks(),
   old_ticks: Set<OldTick> = Set(),
   pub is_sample: Bool = false,
@@ -276,7 +278,19 @@ pub fn Order.adopt_old_ticks(edit self) {
   @old_ticks = Set()
 }
 
-pub fn Order.runs(self) -> List<Run> { print_runs.runs_for(@groups, @wedding.events, @spares) }
+pub fn Order.runs(self) -> List<Run> { print_runs.runs_for(@groups, @wedding.events, @spares, @shelf) }
+
+pub fn Order.printed(self, supply: Supply) -> Printed { @shelf.count(supply) }
+
+pub fn Order.set_printed(edit self, supply: Supply, count: Printed) {
+  // That one figure is set. No other changes, and nor does an approval or anything else.
+  claim identical(self, Order { ..old self, shelf: @shelf })
+  claim every other: Supply {
+    @printed(other) == if other == supply { count } else { (old self).printed(other) }
+  }
+
+  @shelf.set(supply, count)
+}
 
 pub fn Order.is_ready(self) -> Bool {
   // No guest is sent a card that the family hasn't approved.

@@ -1,6 +1,8 @@
 import ../language { Versions }
 import ./fixtures { main_card, order_with_bare_names, order_with_old_ticks }
+import ./job_sheet
 import ./sample { sample_order }
+import ./shelf { Supply }
 import ./stuffing
 
 test "any name comes back from a file as it was typed" (name: Versions) {
@@ -61,6 +63,27 @@ test "an order whose households were only names has the same envelopes, ticks an
       "Rao: Main card in Hindi, false",
     ]
   expect order.is_approved(main_card(:english))
+}
+
+test "an older order has nothing printed" {
+  order = read_order(each(order_with_old_ticks, order_with_bare_names)) else panic("it opens")
+  jobs = job_sheet.jobs_for(order)
+  expect jobs.size > 2 and jobs.all(job => job.printed == 0)
+}
+
+test "any figure comes back from a file, and adds up" {
+  var order = sample_order()
+  count = each(0, 60, Int.max_value())
+  order.set_printed(:card(main_card(:english)), count)
+  order.set_printed(:envelopes, count)
+  expect read_order(write_order(order)) == order
+  expect job_sheet.jobs_for(order)[0].spares == max(count, 69) - 58
+}
+
+test "a file with a figure below 0 is refused" {
+  var order = sample_order()
+  order.set_printed(each(Supply.envelopes, :card(main_card(:english))), 4321)
+  expect read_order(write_order(order).replace("4321", "-1")) is none
 }
 
 test "envelopes that are stuffed alike add little to a saved order" {

@@ -3,6 +3,7 @@ import json { Json }
 import ./cards { Card, Piece }
 import ./guests { Count, Group }
 import ./household { Household, is_owed }
+import ./shelf { Printed, Shelf }
 import ./wedding { Event }
 
 pub type Percent = Int where 0 <= it <= 100, "Enter a whole number from 0 to 100."
@@ -11,21 +12,23 @@ pub type Batch = Int where 1 <= it <= 9999, "Enter a whole number from 1 to 9,99
 // Each card gets a percentage and then some extras, and its run is rounded up to whole batches.
 pub data Spares is Json { percent: Percent = 10, extra: Count = 5, batch: Batch = 1 }
 
-pub data Run { key card: Card, needed: Int, quantity: Int }
+// The quantity is what's still to print.
+pub data Run { key card: Card, needed: Int, printed: Printed = 0, quantity: Int }
 
 // There's a run for each card that goes in some envelope.
-pub fn runs_for(groups: [Group], events: [Event], spares: Spares) -> List<Run> {
+pub fn runs_for(groups: [Group], events: [Event], spares: Spares, shelf: Shelf) -> List<Run> {
   claim every card: Card {
     result.any(run => run.card == card) == (envelopes_with(card, groups, events) > 0)
   }
 
   claim result.is_empty() == groups.all(group => group.size() == 0)
   claim every run in result { run.needed == envelopes_with(run.card, groups, events) }
-  claim every run in result { covers(run.quantity, run.needed, spares) }
+  claim every run in result { run.printed == shelf.count(:card(run.card)) }
+  claim every run in result { covers(run.printed + run.quantity, run.needed, spares) }
 
   // The family never pays for a batch that it could do without.
   claim every run in result {
-    run.quantity % spares.batch == 0 and not covers(run.quantity - spares.batch, run.needed, spares)
+    is_least_top_up(run.quantity, run.needed, run.printed, spares)
   }
 
   // Nor for a card twice. Ids are random, and a file that repeats one is refused.
@@ -38,7 +41,7 @@ pub fn runs_for(groups: [Group], events: [Event], spares: Spares) -> List<Run> {
   }
 
   every_card(events)
-    .map(card => run_of(card, count_needed(card, groups, events), spares))
+    .map(card => run_of(card, count_needed(card, groups, events), shelf.count(:card(card)), spares))
     .filter(run => run.needed > 0)
 }
 
@@ -56,10 +59,17 @@ spec fn covers(quantity: Int, needed: Int, spares: Spares) -> Bool {
   (quantity - needed - spares.extra) * 100 >= needed * spares.percent
 }
 
-pub spec fn is_least_cover(quantity: Int, needed: Int, spares: Spares) -> Bool {
+spec fn is_least_cover(quantity: Int, needed: Int, spares: Spares) -> Bool {
   covers(quantity, needed, spares)
     and quantity % spares.batch == 0
     and not covers(quantity - spares.batch, needed, spares)
+}
+
+pub spec fn is_least_top_up(quantity: Int, needed: Int, printed: Int, spares: Spares) -> Bool {
+  quantity >= 0
+    and covers(printed + quantity, needed, spares)
+    and quantity % spares.batch == 0
+    and (quantity == 0 or not covers(printed + quantity - spares.batch, needed, spares))
 }
 
 pub fn every_card(events: [Event]) -> List<Card> {
@@ -87,13 +97,20 @@ fn count_needed(card: Card, groups: [Group], events: [Event]) -> Int {
   groups.sum(group => group.count(household => household.gets(card, events)))
 }
 
-fn run_of(card: Card, needed: Int, spares: Spares) -> Run {
-  Run { card, needed, quantity: spares.quantity_for(needed) }
+fn run_of(card: Card, needed: Int, printed: Printed, spares: Spares) -> Run {
+  Run { card, needed, printed, quantity: spares.quantity_for(needed, printed) }
 }
 
-pub fn Spares.quantity_for(self, needed: Int) -> Int {
-  claim is_least_cover(result, needed, self)
+pub fn Spares.quantity_for(self, needed: Int, printed: Printed) -> Int {
+  claim is_least_top_up(result, needed, printed, self)
+
+  // With nothing printed, it's the whole run.
+  claim if printed == 0 and needed >= 0 { is_least_cover(result, needed, self) }
+
+  // The press isn't run at all for something that there's enough of.
+  claim (result == 0) == covers(printed, needed, self)
 
   requested = (needed * @percent).ceil_div(100) + @extra
-  (needed + requested).ceil_div(@batch) * @batch
+  missing = max(needed + requested - printed, 0)
+  missing.ceil_div(@batch) * @batch
 }

@@ -48,7 +48,7 @@ test "an approved order has a job sheet, until a guest needs a card that nobody 
   tab.click("Print run")
   tab.click("Download as CSV")
   lines = tab.downloads()[0].text().lines().map(line => "{line}")
-  expect lines.size == 11 and lines[7] == "Haldi in Hindi,Turmeric,24,8,32"
+  expect lines.size == 11 and lines[7] == "Haldi in Hindi,Turmeric,24,8,0,32"
   tab.set_printing(true)
   expect tab.is_visible("Haldi in Hindi: 32 to print")
   expect tab.texts(css(".verdict")).count(verdict => verdict.starts_with("Approved by Sunita")) == 9
