@@ -1,7 +1,9 @@
 import csv
 import test_tabs { BrowserTab, css, open_tab }
 import ../order/fixtures { order_with_old_ticks }
-import ./people { counts, open_approved_order, open_corrected_order, rows_in, toggle_invitation }
+import ./people {
+  job_cells, counts, open_approved_order, open_corrected_order, rows_in, toggle_invitation,
+}
 
 with test_tabs
 
@@ -64,7 +66,7 @@ test "two events with one name have the same numbers in the guide and the print 
   tab.click("Envelopes")
   expect contents(tab, "Papa's office") == "1. Main card, 2. Pheras (2 of 2), All in English"
   tab.click("Print run")
-  jobs = tab.texts(css("tbody td:not(:empty)")).chunks(5).map(cells => cells.join(" "))
+  jobs = job_cells(tab).chunks(5).map(cells => cells.join(" "))
   expect jobs[4] == "Pheras (1 of 2) in English Indigo 18 7 25"
   expect jobs[7] == "Pheras (2 of 2) in English Vermilion 58 11 69"
 }

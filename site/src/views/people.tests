@@ -46,12 +46,14 @@ pub fn tally(tab: BrowserTab) -> Text {
 // Each card's "For guests" in the print run, as in "Haldi 1 / 24" for English and Hindi.
 pub fn counts(tab: BrowserTab) -> List<Text> {
   tab.click("Print run")
-  cells = tab.texts(css("tbody td:not(:empty)"))
-  needed = Map.of_pairs(cells.chunks(5).map(job => (Text(job[0]), Text(job[2]))))
+  needed = Map.of_pairs(job_cells(tab).chunks(5).map(job => (Text(job[0]), Text(job[2]))))
   ["Main card", "Mehndi", "Sangeet", "Haldi", "Pheras"].map(card => {
     "{card} {needed.get("{card} in English") else "0"} / {needed.get("{card} in Hindi") else "0"}"
   })
 }
+
+// The print run's cells, five to a row, without the fields for what's already printed.
+pub fn job_cells(tab: BrowserTab) -> List<Text> { tab.texts(css("tbody td:not(:empty, :has(input))")) }
 
 // The rows of a table, with a bar between the cells that have anything in them.
 pub fn rows_in(tab: BrowserTab, table: Str) -> List<Text> {

@@ -3,7 +3,7 @@ import browser
 import icons { Icon }
 import extra/data_table { column }
 import ../desk
-import ../order/job_sheet { job_sheet_csv, jobs_for }
+import ../order/job_sheet { Job, job_sheet_csv, jobs_for }
 import ./guests_screen { Cautions }
 import ./paper_proofs { PaperProofs }
 
@@ -99,6 +99,7 @@ view JobTable() {
     column("paper", "Stock"),
     column("needed", "For guests"),
     column("spares", "Spares"),
+    column("printed", "Already printed"),
     column("quantity", "To print"),
   ]
   live table = data_table.table(@jobs, job => "{job.number}", @columns, is_paged: false)
@@ -114,9 +115,21 @@ view JobTable() {
           <span class="swatch paper-{job.paper.name}"></span>{job.item}
         </span>
         "paper" => "{job.paper.label}"
+        "printed" => <PrintedField key={job.supply} job={job}/>
         "quantity" => <strong>{job.quantity.with_commas()}</strong>
         else => "{@table.cell_text(job, field)}"
       }
     }
   </data_table.Table>
+}
+
+view PrintedField(job: Job) {
+  <input
+    class="printed screen-only"
+    aria-label="Already printed: {job.item}"
+    inputmode="numeric"
+    value={job.printed}
+    on.change={desk.change(it => it.set_printed(job.supply, value))}
+  />
+  <span class="paper-only">{job.printed.with_commas()}</span>
 }
