@@ -1,5 +1,5 @@
 import time { Date }
-import ./fixtures { main_card, small_wedding }
+import ./fixtures { insert, main_card, small_wedding }
 import ./guests { Group }
 import ./print_runs { Spares }
 
@@ -40,6 +40,27 @@ test "an order whose groups are empty has no jobs, not even spare envelopes" {
   var order = Order(small_wedding())
   order.groups = [Group { id: "nobody", event_ids: ["haldi"] }]
   expect jobs_for(order) == [] and job_sheet_csv(order) is none
+}
+
+test "marking waits for the job sheet, and passes over a card that nobody gets" {
+  var order = Order(small_wedding())
+  order.groups = [Group { id: "office", unnamed: 10 }]
+  (main, haldi) = (main_card(:english), insert("haldi", :english))
+  order.set_printed(:card(main), 4)
+  order.set_printed(:card(haldi), 3)
+  unapproved = copy order
+  order.mark_all_printed()
+  expect order == unapproved
+
+  expect order.approve(main, face_of(order.wedding, main), "Ma", Date {
+    year: 2027,
+    month: 1,
+    day: 8,
+  })
+
+  order.mark_all_printed()
+  expect [Supply.card(main), :card(haldi), :envelopes].map(each => order.printed(each))
+    == [16, 3, 16]
 }
 
 const fragments: List<Text> = [

@@ -9,6 +9,7 @@ import ../lists/sheet { Sheet }
 import ./cards { Card, Face, face_of, gives_details, is_correct, mentions }
 import ./guests { Group, has_set_invited }
 import ./household { is_owed }
+import ./job_sheet { jobs_for }
 import ./print_runs { Run, Spares, envelopes_with }
 import ./shelf { Printed, Shelf, Supply }
 import ./stuffing { Chore, chores_for }
@@ -290,6 +291,29 @@ pub fn Order.set_printed(edit self, supply: Supply, count: Printed) {
   }
 
   @shelf.set(supply, count)
+}
+
+pub fn Order.mark_all_printed(edit self) {
+  spec jobs = jobs_for(old self)
+
+  // Without a job sheet, nothing can have gone to the press.
+  claim if not (old self).is_ready() { identical(self, old self) }
+  claim identical(self, Order { ..old self, shelf: @shelf })
+
+  // Each row's To print is added to its figure, and a card that has no row keeps the one it had.
+  claim if (old self).is_ready() {
+    every job in jobs { @printed(job.supply) == (old self).printed(job.supply) + job.quantity }
+  }
+
+  claim every supply: Supply {
+    jobs.any(job => job.supply == supply) or @printed(supply) == (old self).printed(supply)
+  }
+
+  // The family isn't asked to pay for any of it again.
+  claim if (old self).is_ready() { jobs_for(self).all(job => job.quantity == 0) }
+
+  if not @is_ready() { return }
+  for job in jobs_for(self) { @set_printed(job.supply, job.printed + job.quantity) }
 }
 
 pub fn Order.is_ready(self) -> Bool {

@@ -16,6 +16,13 @@ pub fn open_approved_order() -> BrowserTab {
   tab
 }
 
+pub fn open_printed_order() -> BrowserTab {
+  tab = open_approved_order()
+  tab.click("Print run")
+  tab.click("Mark all as printed")
+  tab
+}
+
 // The sample, with the Sangeet's Hindi date put right.
 pub fn open_corrected_order() -> BrowserTab {
   tab = open_tab("/?open=sangeet")

@@ -18,6 +18,9 @@ pub view QuantitiesScreen() {
       </p>
     </hgroup>
     <div class="row screen-only">
+      <button disabled={not @is_ready} on.click={desk.change(it => it.mark_all_printed())}>
+        <Icon name={icons.check}/>"Mark all as printed"
+      </button>
       <button disabled={not @is_ready} on.click={download_job_sheet()}>
         <Icon name={icons.download}/>"Download as CSV"
       </button>

@@ -1,5 +1,5 @@
 import test_tabs { BrowserTab, css, open_tab }
-import ./people { job_cells, open_approved_order }
+import ./people { job_cells, open_approved_order, open_printed_order, toggle_invitation }
 
 with test_tabs
 
@@ -40,6 +40,7 @@ test "nothing goes to the printer before it's approved" {
   tab = open_tab("/?step=quantities")
   expect tab.is_visible("9 cards still to approve")
   expect tab.is_disabled("Print the job sheet") and tab.is_disabled("Download as CSV")
+  expect tab.is_disabled("Mark all as printed")
 }
 
 test "an approved order has a job sheet, until a guest needs a card that nobody has read" {
@@ -120,4 +121,72 @@ test "a figure that's being typed doesn't go to another card when another tab mo
   family.click("Invite College friends to Mehndi")
   shop.click(css("h1"))
   expect printed(shop) == "0 0 0 0 0 0 0 0 0"
+}
+
+const first_run = "69 98 25 32 25 98 32 69 98 162"
+
+test "marking all as printed leaves nothing to print, however often it's pressed" {
+  set_time_limit(180s)
+  tab = open_printed_order()
+  expect printed(tab) == first_run and to_print(tab) == "0 0 0 0 0 0 0 0 0 0"
+  expect tab.is_visible("Ananya & Rohan: 0 cards in all.")
+  tab.click("Undo")
+  expect tab.is_visible("Ananya & Rohan: 546 cards in all.") and to_print(tab) == first_run
+  tab.click("Mark all as printed")
+  tab.click("Mark all as printed")
+  tab.reload()
+  expect printed(tab) == first_run and to_print(tab) == "0 0 0 0 0 0 0 0 0 0"
+}
+
+test "more guests need only a top-up, in whole batches, on the screen and on both sheets" {
+  set_time_limit(180s)
+  tab = open_printed_order()
+  tab.click("Guests")
+  tab.click("Edit Neighbours")
+  tab.type("More households, to address by hand", "78")
+  tab.click("Save group")
+  tab.click("Print run")
+  expect printed(tab) == first_run and to_print(tab) == "0 22 0 0 0 22 0 0 22 22"
+  expect tab.is_visible("Ananya & Rohan: 66 cards in all.")
+
+  tab.click("Download as CSV")
+  lines = tab.downloads()[0].text().lines().map(line => "{line}")
+  expect lines.size == 11 and lines[0].ends_with("For guests,Spares,Already printed,To print")
+  expect lines[2] == "Main card in Hindi,Ivory,104,16,98,22"
+  expect lines[10] == "Envelopes,Vermilion,162,22,162,22"
+
+  tab.set_printing(true)
+  expect tab.texts(css("th"))[3..6] == ["Spares", "Already printed", "To print"]
+  expect tab.texts(css("td:has(input)")).join(" ") == first_run
+  expect tab.is_visible("Main card in Hindi: 22 to print")
+  tab.set_printing(false)
+
+  enter(tab, "Round up to batches of", "25")
+  expect to_print(tab) == "0 25 0 0 0 25 0 0 25 25" and job_cells(tab)[7..10] == ["104", "19", "25"]
+  enter(tab, "Round up to batches of", "1")
+  enter(tab, "Spares, in percent", "0")
+  enter(tab, "Extras of each card", "0")
+  expect printed(tab) == first_run and to_print(tab) == "0 6 0 0 0 6 0 0 6 0"
+  tab.click("Mark all as printed")
+  expect printed(tab) == "69 104 25 32 25 104 32 69 104 162"
+}
+
+test "a new card starts at 0 and waits for approval, and one that comes back has its figure" {
+  set_time_limit(180s)
+  tab = open_printed_order()
+  toggle_invitation(tab, "Dr. Priya Iyer", "Haldi")
+  tab.click("Print run")
+  expect job_cells(tab)[30..35] == ["Haldi in English", "Turmeric", "1", "6", "7"]
+  expect tab.value("Already printed: Haldi in English") == "0"
+  expect tab.is_disabled("Mark all as printed") and tab.is_disabled("Print the job sheet")
+
+  for is_invited in [false, true] {
+    tab.click("Guests")
+    tab.click("Invite College friends to Mehndi")
+    tab.click("Print run")
+    expect tab.is_visible("Mehndi in English") == is_invited
+  }
+
+  expect printed(tab) == "69 98 25 32 25 98 0 32 69 98 162"
+  expect to_print(tab) == "0 0 0 0 0 0 7 0 0 0 0"
 }
