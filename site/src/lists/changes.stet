@@ -85,14 +85,14 @@ pub fn summary_of(changes: [Change]) -> Text {
 pub data Quantity { key card: Text, before: Int, after: Int }
 pub Quantity is fields.Fields
 
-// How many of each card would be printed, for those that have a run before or after.
+// How many of each card are still to print, for those that have a run before or after.
 pub fn quantities_between(before: Order, after: Order) -> List<Quantity> {
   (was, now) = (before.runs(), after.runs())
   print_runs.every_card(after.wedding.events)
+    .filter(card => was.any(run => run.card == card) or now.any(run => run.card == card))
     .map(card => Quantity {
       card: card.title(after.wedding),
       before: was.first_where(run => run.card == card)?.quantity else 0,
       after: now.first_where(run => run.card == card)?.quantity else 0,
     })
-    .filter(each => each.before + each.after > 0)
 }

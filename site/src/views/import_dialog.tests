@@ -1,7 +1,7 @@
 import csv
 import test_tabs { BrowserTab, css, open_tab, role }
 import ../lists/examples { ajmer_row, faulty, mamas_side }
-import ./people { add_households, counts, open_corrected_order, rows_in, tally }
+import ./people { add_households, counts, open_corrected_order, open_printed_order, rows_in, tally }
 
 with test_tabs
 
@@ -165,6 +165,26 @@ test "a preview follows another tab's changes, and the import keeps them" {
   first.click("Confirm the import")
   expect households(second) == "144"
   expect found(second, "Mr Sen") == ["Mr Sen | Pune | Neighbours | Hindi | Sangeet, Pheras"]
+}
+
+test "a preview goes by what's still to print, and keeps the cards that have enough" {
+  set_time_limit(180s)
+  tab = open_printed_order()
+  preview_file(tab, "Name,Group\nMr Sen,Papa's office")
+  expect rows_in(tab, ".quantities") == [
+    "Main card in English | 0 | 1",
+    "Main card in Hindi | 0 | 0",
+    "Mehndi in English | 0 | 0",
+    "Mehndi in Hindi | 0 | 0",
+    "Sangeet in English | 0 | 0",
+    "Sangeet in Hindi | 0 | 0",
+    "Haldi in Hindi | 0 | 0",
+    "Pheras in English | 0 | 1",
+    "Pheras in Hindi | 0 | 0",
+  ]
+  tab.click("Confirm the import")
+  tab.click("Print run")
+  expect tab.is_visible("Ananya & Rohan: 2 cards in all.")
 }
 
 test "a list of 3,000 rows is imported, saved and found in the guide" {
