@@ -133,7 +133,7 @@ It's proved that this never stops a card, since any card that meets the rules ab
 
 Where those rules are silent:
 
-- **A card's figure is for the wording and stock that it had when the figure was given.** While it has others, the copies on the shelf can't go in an envelope, so its figure is 0 and its row says how many were left out. If they'll do, type the number again. Changing the card back restores the figure, and only the latest is remembered.
+- **A card's figure is for the wording and stock that it had when the figure was given.** While it has others, the copies on the shelf can't go in an envelope, so its figure is 0 and Print run says how many were left out. If they'll do, type the number again. Changing the card back restores the figure, and only the latest is remembered.
 
 ## Households
 

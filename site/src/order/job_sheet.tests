@@ -63,6 +63,24 @@ test "marking waits for the job sheet, and passes over a card that nobody gets" 
     == [16, 3, 16]
 }
 
+test "copies count only while they have the card's wording and stock" {
+  var order = Order(small_wedding())
+  supplies: List<Supply> = [
+    :card(insert("haldi", :english)), :card(insert("haldi", :hindi)), :card(main_card(:english)),
+    :envelopes,
+  ]
+  for supply in supplies { order.set_printed(supply, 9) }
+
+  var next = small_wedding()
+  is_restocked = each(false, true)
+  if is_restocked { next.events[0].paper = :henna } else { next.events[0].venue.english = "Club" }
+  order.revise(next)
+  expect supplies.map(supply => order.printed(supply))
+    == [0, if is_restocked { 0 } else { 9 }, 9, 9]
+  order.revise(small_wedding())
+  expect supplies.map(supply => order.printed(supply)) == [9, 9, 9, 9]
+}
+
 const fragments: List<Text> = [
   "Rao", "श्री", "7", " ", ",", ";", "\"", "'", "\n", "\r", "\t", "=", "+", "-", "@",
 ]

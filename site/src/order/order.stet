@@ -279,9 +279,11 @@ pub fn Order.adopt_old_ticks(edit self) {
   @old_ticks = Set()
 }
 
-pub fn Order.runs(self) -> List<Run> { print_runs.runs_for(@groups, @wedding.events, @spares, @shelf) }
+pub fn Order.runs(self) -> List<Run> { print_runs.runs_for(@groups, @wedding, @spares, @shelf) }
 
-pub fn Order.printed(self, supply: Supply) -> Printed { @shelf.count(supply) }
+pub fn Order.printed(self, supply: Supply) -> Printed { @shelf.count(supply, @wedding) }
+
+pub fn Order.outdated(self, card: Card) -> Int { @shelf.count_outdated(card, @wedding) }
 
 pub fn Order.set_printed(edit self, supply: Supply, count: Printed) {
   // That one figure is set. No other changes, and nor does an approval or anything else.
@@ -290,7 +292,7 @@ pub fn Order.set_printed(edit self, supply: Supply, count: Printed) {
     @printed(other) == if other == supply { count } else { (old self).printed(other) }
   }
 
-  @shelf.set(supply, count)
+  @shelf.set(supply, count, @wedding)
 }
 
 pub fn Order.mark_all_printed(edit self) {

@@ -4,7 +4,7 @@ import ./cards { Card, Piece }
 import ./guests { Count, Group }
 import ./household { Household, is_owed }
 import ./shelf { Printed, Shelf }
-import ./wedding { Event }
+import ./wedding { Event, Wedding }
 
 pub type Percent = Int where 0 <= it <= 100, "Enter a whole number from 0 to 100."
 pub type Batch = Int where 1 <= it <= 9999, "Enter a whole number from 1 to 9,999."
@@ -16,14 +16,16 @@ pub data Spares is Json { percent: Percent = 10, extra: Count = 5, batch: Batch 
 pub data Run { key card: Card, needed: Int, printed: Printed = 0, quantity: Int }
 
 // There's a run for each card that goes in some envelope.
-pub fn runs_for(groups: [Group], events: [Event], spares: Spares, shelf: Shelf) -> List<Run> {
+pub fn runs_for(groups: [Group], wedding: Wedding, spares: Spares, shelf: Shelf) -> List<Run> {
+  spec events = wedding.events
+
   claim every card: Card {
     result.any(run => run.card == card) == (envelopes_with(card, groups, events) > 0)
   }
 
   claim result.is_empty() == groups.all(group => group.size() == 0)
   claim every run in result { run.needed == envelopes_with(run.card, groups, events) }
-  claim every run in result { run.printed == shelf.count(:card(run.card)) }
+  claim every run in result { run.printed == shelf.count(:card(run.card), wedding) }
   claim every run in result { covers(run.printed + run.quantity, run.needed, spares) }
 
   // The family never pays for a batch that it could do without.
@@ -40,8 +42,15 @@ pub fn runs_for(groups: [Group], events: [Event], spares: Spares, shelf: Shelf) 
       >= group.size()
   }
 
-  every_card(events)
-    .map(card => run_of(card, count_needed(card, groups, events), shelf.count(:card(card)), spares))
+  every_card(wedding.events)
+    .map(
+      card => run_of(
+        card,
+        count_needed(card, groups, wedding.events),
+        shelf.count(:card(card), wedding),
+        spares,
+      )
+    )
     .filter(run => run.needed > 0)
 }
 

@@ -10,7 +10,7 @@ const groups: List<Group> = [
 ]
 
 test "each card is counted in its own language, and a part of a spare is a whole one" {
-  runs = runs_for(groups, small_wedding().events, Spares { percent: 10, extra: 2 }, Shelf())
+  runs = runs_for(groups, small_wedding(), Spares { percent: 10, extra: 2 }, Shelf())
   expect runs == [
     Run { card: main_card(:english), needed: 1, quantity: 4 },
     Run { card: main_card(:hindi), needed: 100, quantity: 112 },
@@ -21,15 +21,14 @@ test "each card is counted in its own language, and a part of a spare is a whole
 }
 
 test "a run that fills its batches isn't rounded up further" {
-  runs =
-    runs_for(groups, small_wedding().events, Spares { percent: 0, extra: 0, batch: 25 }, Shelf())
+  runs = runs_for(groups, small_wedding(), Spares { percent: 0, extra: 0, batch: 25 }, Shelf())
   expect runs.map(run => run.quantity) == [25, 100, 25, 25, 100]
 }
 
-expect runs_for([], small_wedding().events, Spares {}, Shelf()) == []
+expect runs_for([], small_wedding(), Spares {}, Shelf()) == []
 
 test "a household is counted for its own cards" {
-  expect runs_for([mixed_group()], small_wedding().events, Spares {}, Shelf())
+  expect runs_for([mixed_group()], small_wedding(), Spares {}, Shelf())
       .map(run => (run.card, run.needed))
     == [
       (main_card(:english), 4), (main_card(:hindi), 1), (insert("haldi", :english), 1),
@@ -40,12 +39,11 @@ test "a household is counted for its own cards" {
 
 test "a top-up is what's missing, and only that is rounded up to batches" {
   var shelf = Shelf()
-  shelf.set(:card(main_card(:english)), 200)
-  shelf.set(:card(main_card(:hindi)), 98)
-  shelf.set(:card(insert("haldi", :hindi)), 15)
-  shelf.set(:card(insert("pheras", :hindi)), 86)
-  runs =
-    runs_for(groups, small_wedding().events, Spares { percent: 10, extra: 2, batch: 25 }, shelf)
+  shelf.set(:card(main_card(:english)), 200, small_wedding())
+  shelf.set(:card(main_card(:hindi)), 98, small_wedding())
+  shelf.set(:card(insert("haldi", :hindi)), 15, small_wedding())
+  shelf.set(:card(insert("pheras", :hindi)), 86, small_wedding())
+  runs = runs_for(groups, small_wedding(), Spares { percent: 10, extra: 2, batch: 25 }, shelf)
   expect runs.map(run => (run.printed, run.quantity))
     == [(200, 0), (98, 25), (15, 0), (0, 25), (86, 50)]
 }

@@ -33,6 +33,7 @@ pub view QuantitiesScreen() {
     <p class="alert success">"Every card is approved. This order is ready for the press."</p>
   }
   <ApprovalReminder/>
+  <OutdatedCopies/>
   <Cautions/>
   <SparesForm/>
   <JobTable/>
@@ -50,6 +51,18 @@ pub view ApprovalReminder() {
         "."
       </span>
     </p>
+  }
+}
+
+view OutdatedCopies() {
+  for run in desk.runs {
+    count = desk.current.outdated(run.card)
+    if count > 0 {
+      <p class="remark warning outdated">
+        <Icon name={icons.info}/>
+        "{run.card.title(desk.wedding)} has changed since it was printed, so Already printed leaves out {count.with_noun("old copy", "old copies")}."
+      </p>
+    }
   }
 }
 

@@ -190,3 +190,18 @@ test "a new card starts at 0 and waits for approval, and one that comes back has
   expect printed(tab) == "69 98 25 32 25 98 0 32 69 98 162"
   expect to_print(tab) == "0 0 0 0 0 0 7 0 0 0 0"
 }
+
+test "a card that's changed after it was printed is asked for again, unless its old copies will do" {
+  set_time_limit(180s)
+  tab = open_printed_order()
+  tab.visit("/?open=mehndi")
+  tab.type("Venue in English", "The terrace")
+  tab.click("Print run")
+  expect printed(tab) == "69 98 0 32 25 98 32 69 98 162" and to_print(tab) == "0 0 25 0 0 0 0 0 0 0"
+  expect tab.texts(css(".outdated")) == [
+    "Mehndi in English has changed since it was printed, so Already printed leaves out 25 old copies.",
+  ]
+
+  enter(tab, "Already printed: Mehndi in English", "25")
+  expect to_print(tab) == "0 0 0 0 0 0 0 0 0 0" and tab.count(css(".outdated")) == 0
+}
