@@ -77,9 +77,7 @@ pub fn revise_host(id: Id, make_change: pure fn(edit Host), typed_in: Id? = none
 }
 
 pub fn change_group(id: Id, make_change: pure fn(edit Group)) {
-  change(it => if edit it.groups.first_where(each => each.id == id) is some(found) {
-    make_change(edit found)
-  })
+  change(it => it.change_group(id, make_change))
 }
 
 pub fn step_back() {

@@ -2,13 +2,16 @@ import ../order/fixtures { mixed_group, small_wedding }
 
 fn orders() -> (Order, Order) {
   var before = Order(small_wedding())
-  before.groups = [mixed_group()]
+  before.put_group(mixed_group())
   var after = copy before
-  after.groups[0].households[0].language = :hindi
-  after.groups[0].households[0].event_ids = ["pheras"]
-  after.groups[0].households[0].address = "Kota"
-  _ = after.groups[0].households.pop()
-  after.groups.push(Group { id: "new", name: "Temple" }.with_names(["Rao"]))
+  after.change_group("club", it => {
+    it.households[0].language = :hindi
+    it.households[0].event_ids = ["pheras"]
+    it.households[0].address = "Kota"
+    _ = it.households.pop()
+  })
+
+  after.put_group(Group { id: "new", name: "Temple" }.with_names(["Rao"]))
   (before, after)
 }
 
@@ -27,7 +30,7 @@ test "each household that's removed, changed or added is described" {
 test "a namesake that's changed is known by its address" {
   before = orders().0
   var after = copy before
-  after.groups[0].households[2].event_ids.push("sangeet")
+  after.change_group("club", it => it.households[2].event_ids.push("sangeet"))
   expect changes_between(before, after).map(each => each.details)
     == ["Invited to Sangeet\nStill at 12 Bani Park\nJaipur"]
 }

@@ -2,7 +2,7 @@
 import ../language { Language, is_written, visible_part }
 import ../order/guests { Group }
 import ../order/household { Answer }
-import ../order/wedding { Id }
+import ../order/wedding { Id, reserve_id }
 import ./columns { Meaning }
 import ./sheet { Row, Sheet }
 import ./terms { group_key, group_name_in, is_name, read_answer, read_language }
@@ -47,6 +47,11 @@ pub fn read_list(sheet: Sheet, meanings: [Meaning], groups: [Group], new_id: Id)
     every group in result.new_groups { group.households.is_empty() and group.unnamed == 0 }
   }
 
+  // It has an id of its own, whatever `new_id` is.
+  claim if succeeds and groups.all_distinct(group => group.id) {
+    (groups + result.new_groups).all_distinct(group => group.id)
+  }
+
   layout = layout_of(meanings) else fail Refusal {
     problems: [
       Problem { row: sheet.headings.number, text: "No column is headed Household or Name." },
@@ -62,7 +67,11 @@ pub fn read_list(sheet: Sheet, meanings: [Meaning], groups: [Group], new_id: Id)
     fail Refusal { problems: problems.sorted_by(each => each.row) }
   }
 
-  new_groups = founders.map(row => group_from(row, layout, new_id))
+  var taken = Set.of(groups.map(group => group.id)), new_groups = List<Group>()
+  for row in founders {
+    new_groups.push(group_from(row, layout, reserve_id(edit taken, "{new_id}-{row.number}")))
+  }
+
   known = groups.list() + new_groups
   keys = known.map(group => group_key(group.name))
   entries = sheet.rows.map(row => {
@@ -224,9 +233,9 @@ fn missing_language(founder: Row, layout: Layout) -> Problem? {
   }
 }
 
-fn group_from(founder: Row, layout: Layout, new_id: Id) -> Group {
+fn group_from(founder: Row, layout: Layout, id: Id) -> Group {
   Group {
-    id: "{new_id}-{founder.number}",
+    id,
     name: group_name_in(cell_in(founder, layout.group)),
     language: read_language(cell_in(founder, layout.language)) else panic("it has been checked"),
     event_ids: answers_in(founder, layout)

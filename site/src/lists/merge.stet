@@ -1,7 +1,7 @@
 // What a guest list does to the groups.
 import ../order/guests { Group }
-import ../order/household { Household, answer_for }
-import ../order/wedding { Id }
+import ../order/household { Household, answer_for, ids_of }
+import ../order/wedding { Id, reserve_id }
 import ./entries { Entry, GuestList }
 
 // With `removes`, a group that the list has rows for loses the named households that aren't in it.
@@ -109,6 +109,9 @@ fn pair_off(group: Group, entries: [Entry]) -> List<Pair> {
 
   // Each household is in one pair. Any other is a row's new household, which starts as its group.
   claim has_households(result, group)
+  claim if group.households.all_distinct(each => each.id) {
+    result.all_distinct(pair => pair.household.id)
+  }
 
   // Each row is in one pair, with a household that has exactly its name.
   claim every entry: Entry {
@@ -154,6 +157,7 @@ fn pair_off(group: Group, entries: [Entry]) -> List<Pair> {
     if found is some(at) { pairs[at].entry = entry } else { rest.push(entry) }
   }
 
+  var taken = ids_of(group.households)
   for done, entry in rest {
     invariant every each: Entry {
       pairs.count(pair => pair.entry == each) + rest[done..].count(other => other == each)
@@ -167,7 +171,8 @@ fn pair_off(group: Group, entries: [Entry]) -> List<Pair> {
     if pairs.find_where(pair => pair.is_free_for(entry)) is some(at) {
       pairs[at].entry = entry
     } else {
-      pairs.push(Pair { household: group.newcomer(entry.new_id, entry.name), entry })
+      id = reserve_id(edit taken, entry.new_id)
+      pairs.push(Pair { household: group.newcomer(id, entry.name), entry })
     }
   }
 
@@ -181,7 +186,7 @@ spec fn has_households(pairs: [Pair], group: Group) -> Bool {
     } else {
       pair.entry is some(entry)
         and pair.household == Household {
-          id: entry.new_id,
+          id: pair.household.id,
           name: entry.name,
           language: group.language,
           event_ids: group.event_ids,

@@ -18,6 +18,28 @@ test "a list with a problem changes nothing, though its other rows are sound" {
   expect order == sample.sample_order()
 }
 
+test "an imported household has a tick of its own, even if the random id has been used" {
+  var order = order_with([], [])
+  import_text(edit order, "Name,Group\nRao,Kin", false)
+  order.set_stuffed(order.checklist(order.groups[0])[0].chore, true)
+  removes = each(false, true)
+  import_text(edit order, "Name,Group\nSen,Kin", removes)
+  lines = order.checklist(order.groups[0])
+  expect lines
+      .filter_map(line => line.chore.household.map(each => "{each.name} {line.is_stuffed}"))
+      .join(", ")
+    == if removes { "Sen false" } else { "Rao true, Sen false" }
+}
+
+test "an imported group has ticks of its own, even if the random id has been used" {
+  var order = Order(small_wedding())
+  import_text(edit order, "Name,Group,Language\nRao,Kin,Hindi", false)
+  order.set_stuffed(order.checklist(order.groups[0])[0].chore, true)
+  import_text(edit order, "Name,Group,Language\nRao,Club,Hindi", false)
+  expect order.groups.flat_map(group => order.checklist(group)).map(line => line.is_stuffed)
+    == [true, false]
+}
+
 // With so few of each thing, namesakes and shared addresses are common.
 data Drawn { is_rao: Bool, place: Place, is_hindi: Bool, has_haldi: Bool, has_pheras: Bool }
 type Place = nowhere | kota | ajmer
@@ -39,10 +61,15 @@ fn Drawn.language(self) -> Language {
 
 fn order_with(kin: [Drawn], club: [Drawn]) -> Order {
   var order = Order(small_wedding())
-  order.groups = [
-    Group { id: "kin", name: "Kin", language: :hindi, event_ids: ["haldi", "sangeet"], unnamed: 2 },
-    Group { id: "club", name: "Club" },
-  ]
+  order.put_group(Group {
+    id: "kin",
+    name: "Kin",
+    language: :hindi,
+    event_ids: ["haldi", "sangeet"],
+    unnamed: 2,
+  })
+
+  order.put_group(Group { id: "club", name: "Club" })
   for at, members in [kin, club] {
     for i, drawn in members {
       var household = Household {
@@ -55,7 +82,7 @@ fn order_with(kin: [Drawn], club: [Drawn]) -> Order {
 
       if drawn.has_haldi { household.event_ids.push("haldi") }
       if drawn.has_pheras { household.event_ids.push("pheras") }
-      order.groups[at].households.push(household)
+      order.change_group(["kin", "club"][at], it => it.households.push(household))
     }
   }
 
@@ -178,8 +205,8 @@ test "an import agrees with a plain model, and a second one changes nothing" (
 
 test "namesakes pair off in order once they have the same address" {
   var order = Order(small_wedding())
-  order.groups = [Group { id: "kin", name: "Kin" }.with_names(["Rao", "Rao"])]
-  order.groups[0].households[1].address = "Ajmer"
+  order.put_group(Group { id: "kin", name: "Kin" }.with_names(["Rao", "Rao"]))
+  order.change_group("kin", it => it.households[1].address = "Ajmer")
   for invitations in [[1, 0], [0, 1], [0, 1]] {
     import_text(edit order, "Name,Group,Address,Haldi\nRao,Kin,Ajmer,no\nRao,Kin,Ajmer,yes", false)
     expect order.groups[0].households.map(each => each.event_ids.size) == invitations

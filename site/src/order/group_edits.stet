@@ -1,8 +1,8 @@
 // What a group's form does to its group.
 import ../language { Language, is_written }
 import ./guests { Count, Group }
-import ./household { Answer, Household, has_choices, missing_from }
-import ./wedding { Id }
+import ./household { Answer, Household, has_choices, ids_of, missing_from }
+import ./wedding { Id, reserve_id }
 
 // What a group's form holds. It has a language, or an answer for an event, only if one was chosen
 // in it, since that's then set for every household.
@@ -78,10 +78,10 @@ spec fn place_in(listed: [Household], id: Id) -> Int {
 // name, or else a new one, whose id is made from `new_id`.
 pub fn households_listed(text: Str, group: Group, new_id: Id) -> List<Household> {
   var waiting = group.households.reversed().group_by(each => on_one_line(each.name))
-  var listed = List<Household>()
+  var listed = List<Household>(), taken = ids_of(group.households)
   for at, name in households_in(text) {
     known = waiting.get_or_insert(on_one_line(name), []).pop()
-    listed.push(known else group.newcomer("{new_id}-{at}", name))
+    listed.push(known else group.newcomer(reserve_id(edit taken, "{new_id}-{at}"), name))
   }
 
   listed

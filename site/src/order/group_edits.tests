@@ -1,4 +1,5 @@
-import ./fixtures { mixed_group }
+import ./fixtures { mixed_group, small_wedding }
+import ./order { Order }
 
 expect households_in("dr. AGRAWAL\r\n\n \u{a0}\nSmt  Agarwal ji \n")
   == ["dr. AGRAWAL", "Smt  Agarwal ji "]
@@ -53,4 +54,21 @@ test "a form sets just what was chosen in it, for every household" {
   invited = with_edits(club, club, Edits { ..untouched, answers })
   expect invited.count_invited("haldi") == 5 and invited.count_invited("sangeet") == 4
   expect invited.has_own_languages()
+}
+
+test "a form's new household has a tick of its own, even if the random id has been used" {
+  var order = Order(small_wedding())
+  order.put_group(with_edits(kin, kin, relisted("Sen\nRao\nIyer\nRao")))
+  first = copy order.groups[0]
+  order.set_stuffed(order.checklist(first)[0].chore, true)
+
+  // This form was opened either after the first was saved, or before that in another tab.
+  (opened, text) = each((first, "Das\nSen\nRao\nIyer\nRao"), (kin, "Das\nRao\nIyer\nRao"))
+  edits = Edits { name: "", households: households_listed(text, opened, "new"), unnamed: 0 }
+  order.put_group(with_edits(first, opened, edits))
+  lines = order.checklist(order.groups[0])
+  expect lines.filter_map(line => line.chore.household?.name).sorted()
+    == ["Das", "Iyer", "Rao", "Rao", "Sen"]
+  expect lines.filter(line => line.is_stuffed).filter_map(line => line.chore.household?.name)
+    == ["Sen"]
 }

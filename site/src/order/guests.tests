@@ -28,3 +28,9 @@ test "an empty group's box shows what its households will start with" {
   group = Group { id: "a", event_ids: ["haldi"] }
   expect group.shared_answer("haldi") == true and group.shared_answer("pheras") == false
 }
+
+test "a repeated id is replaced by one that no other household has" {
+  households = ["a", "a", "a+", "b", "a"].map(id => mixed_group().newcomer(id, "Rao"))
+  expect household.with_distinct_ids(households).map(each => each.id)
+    == ["a", "a++", "a+", "b", "a+++"]
+}

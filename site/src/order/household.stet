@@ -2,7 +2,7 @@
 import json { Json }
 import ../language { Language, is_written }
 import ./cards { Card }
-import ./wedding { Event, Id, set_member }
+import ./wedding { Event, Id, reserve_id, set_member }
 
 // The id tells it from the others in its group, whatever their names are or come to be.
 pub data Household is Json {
@@ -115,11 +115,38 @@ pub fn addressed(name: Str, address: Str) -> Text {
   }
 }
 
+pub fn ids_of(households: [Household]) -> Set<Id> {
+  claim every id: Id {
+    result.has(id) == households.any(household => household.id == id)
+  }
+
+  Set.of(households.map(household => household.id))
+}
+
+pub fn with_distinct_ids(households: [Household]) -> List<Household> {
+  claim result.all_distinct(household => household.id)
+
+  // Only an id changes, and only if an earlier household has it. So that one keeps its tick.
+  claim result.size == households.size
+  claim every i, was in households {
+    result[i] == Household { ..was, id: result[i].id }
+      and (result[i].id == was.id or households[..i].any(earlier => earlier.id == was.id))
+  }
+
+  var taken = ids_of(households), seen = Set<Id>(), distinct = List<Household>()
+  for household in households {
+    id = if seen.add(household.id) { household.id } else { reserve_id(edit taken, household.id) }
+    distinct.push(Household { ..household, id })
+  }
+
+  distinct
+}
+
 // The households of `these` that aren't among `those`.
 pub fn missing_from(these: [Household], those: [Household]) -> List<Household> {
   claim result == these.filter(household => not those.any(other => other.id == household.id))
 
-  ids = Set.of(those.map(household => household.id))
+  ids = ids_of(those)
   these.filter(household => not ids.has(household.id))
 }
 

@@ -11,10 +11,10 @@ fn cells_in(sheet: Str) -> List<List<Text>> {
 test "there's no sheet until the last card is approved, and then it has every job" {
   var order = Order(small_wedding())
   order.spares = Spares { percent: 10, extra: 2, batch: 5 }
-  order.groups = [
-    Group { id: "kin", language: :hindi, event_ids: ["haldi"], unnamed: 1199 }.with_names(["क"]),
-    Group { id: "office", unnamed: 3 },
-  ]
+  order.put_group(
+    Group { id: "kin", language: :hindi, event_ids: ["haldi"], unnamed: 1199 }.with_names(["क"])
+  )
+  order.put_group(Group { id: "office", unnamed: 3 })
 
   order.set_printed(:card(main_card(:english)), 30)
   order.set_printed(:card(main_card(:hindi)), 1001)
@@ -38,13 +38,13 @@ test "there's no sheet until the last card is approved, and then it has every jo
 
 test "an order whose groups are empty has no jobs, not even spare envelopes" {
   var order = Order(small_wedding())
-  order.groups = [Group { id: "nobody", event_ids: ["haldi"] }]
+  order.put_group(Group { id: "nobody", event_ids: ["haldi"] })
   expect jobs_for(order) == [] and job_sheet_csv(order) is none
 }
 
 test "marking waits for the job sheet, and passes over a card that nobody gets" {
   var order = Order(small_wedding())
-  order.groups = [Group { id: "office", unnamed: 10 }]
+  order.put_group(Group { id: "office", unnamed: 10 })
   (main, haldi) = (main_card(:english), insert("haldi", :english))
   order.set_printed(:card(main), 4)
   order.set_printed(:card(haldi), 3)

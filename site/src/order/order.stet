@@ -8,13 +8,13 @@ import ../lists/merge { with_list }
 import ../lists/sheet { Sheet }
 import ./cards { Card, Face, face_of, gives_details, is_correct, mentions }
 import ./guests { Group, has_set_invited }
-import ./household { is_owed }
+import ./household { is_owed, with_distinct_ids }
 import ./job_sheet { jobs_for }
 import ./print_runs { Run, Spares, envelopes_with }
 import ./shelf { Printed, Shelf, Supply }
 import ./stuffing { Chore, chores_for }
 import ./ticks { OldTick, Progress, Ticks, place_of }
-import ./wedding { Event, Id, Wedding }
+import ./wedding { Event, Id, Wedding, are_distinct }
 
 pub type Withdrawal = event_changed(Id) | card_changed
 
@@ -32,13 +32,19 @@ pub data Approval is Json {
 pub type Order {
   pub readonly wedding: Wedding,
   approvals: List<Approval> = [],
-  pub groups: List<Group> = [],
+  pub readonly groups: List<Group> = [],
   pub spares: Spares = Spares {},
   shelf: Shelf = Shelf(),
   ticks: Ticks = Ticks(),
   old_ticks: Set<OldTick> = Set(),
   pub is_sample: Bool = false,
 }
+  // A tick is kept under its group's id and its household's, so neither is ever repeated. A file
+  // that repeats one is refused.
+  claim are_distinct(@groups.map(group => group.id))
+  claim every group in @groups {
+    are_distinct(group.households.map(household => household.id))
+  }
 
 pub Order is Json {
   is_saved = true
@@ -233,13 +239,27 @@ pub fn Order.last_approval(self, card: Card) -> Approval? {
   @approvals.first_where(approval => approval.card == card)
 }
 
+// Replaces the group that has its id, or else adds it.
 pub fn Order.put_group(edit self, group: Group) {
+  claim identical(self, Order { ..old self, groups: @groups })
+  claim @groups.has(Group { ..group, households: with_distinct_ids(group.households) })
+  claim every i, was in old @groups { was.id == group.id or @groups[i] == was }
+
+  saved = Group { ..group, households: with_distinct_ids(group.households) }
   if @groups.find_where(other => other.id == group.id) is some(at) {
-    @groups[at] = group
+    @groups[at] = saved
   } else {
-    @groups.push(group)
+    @groups.push(saved)
   }
 }
+
+pub fn Order.change_group(edit self, id: Id, make_change: fn(edit Group)) {
+  var group = copy (@groups.first_where(each => each.id == id) else return)
+  make_change(edit group)
+  @put_group(group)
+}
+
+pub fn Order.remove_group(edit self, id: Id) { @groups.retain(group => group.id != id) }
 
 pub fn Order.import_list(edit self, sheet: Sheet, meanings: [Meaning], removes: Bool, new_id: Id)
     fails Refusal {
@@ -263,6 +283,23 @@ pub fn Order.set_stuffed(edit self, chore: Chore, is_stuffed: Bool) {
 }
 
 pub fn Order.checklist(self, group: Group) -> List<Progress> { @ticks.checklist(group, @wedding) }
+
+// No two lines of the guide share a tick, in any order, however their households got there.
+pub proof fn no_lines_share_a_tick(
+  order: Order,
+  group: Int,
+  line: Int,
+  other_group: Int,
+  other_line: Int,
+) {
+  require 0 <= group < order.groups.size and 0 <= other_group < order.groups.size
+  require 0 <= line < order.checklist(order.groups[group]).size
+  require 0 <= other_line < order.checklist(order.groups[other_group]).size
+
+  claim (place_of(order.checklist(order.groups[group])[line].chore)
+      == place_of(order.checklist(order.groups[other_group])[other_line].chore))
+    == (group == other_group and line == other_line)
+}
 
 // Takes each old tick to be for the cards as they are now. A line could have several of those, and
 // the one that was showing goes last, so that it's the one that stays.
@@ -304,7 +341,9 @@ pub fn Order.mark_all_printed(edit self) {
 
   // Each row's To print is added to its figure, and a card that has no row keeps the one it had.
   claim if (old self).is_ready() {
-    every job in jobs { @printed(job.supply) == (old self).printed(job.supply) + job.quantity }
+    every job in jobs {
+      @printed(job.supply) == (old self).printed(job.supply) + job.quantity
+    }
   }
 
   claim every supply: Supply {

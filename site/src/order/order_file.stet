@@ -1,7 +1,7 @@
 // An order as a file, which the family and the printer can pass between them.
 import json
 import ./order { Order }
-import ./wedding { Id }
+import ./wedding { are_distinct }
 
 pub fn write_order(order: Order) -> Text { json.encode(order) }
 
@@ -15,9 +15,5 @@ pub fn read_order(text: Str) -> Order? {
   order.adopt_old_ticks()
   has_distinct_ids = are_distinct(order.wedding.events.map(event => event.id))
     and are_distinct(order.wedding.hosts.map(host => host.id))
-    and are_distinct(order.groups.map(group => group.id))
-    and order.groups.all(group => are_distinct(group.households.map(household => household.id)))
   if has_distinct_ids { order } else { none }
 }
-
-fn are_distinct(ids: [Id]) -> Bool { Set.of(ids).size == ids.size }

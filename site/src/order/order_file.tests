@@ -10,7 +10,7 @@ test "any name comes back from a file as it was typed" (name: Versions) {
   next.hosts[0].name = name
   next.wording.first_family = name
   order.revise(next)
-  order.groups[0] = order.groups[0].with_names([name.english, name.hindi])
+  order.put_group(order.groups[0].with_names([name.english, name.hindi]))
   order.set_stuffed(stuffing.chores_for(order.groups[0], next.events)[0], true)
   expect read_order(write_order(order)) == order
 }
@@ -36,7 +36,7 @@ test "an old order's ticks are for the cards as they are when it's first opened"
   expect ticked(order) == [true, false, true]
 
   var uninvited = copy order
-  uninvited.groups[0].set_invited("haldi", false)
+  uninvited.change_group("kin", it => it.set_invited("haldi", false))
   expect ticked(uninvited) == [false, true, false]
 
   var next = copy order.wedding
@@ -88,7 +88,7 @@ test "a file with a figure below 0 is refused" {
 
 test "envelopes that are stuffed alike add little to a saved order" {
   var order = sample_order()
-  order.groups[0] = order.groups[0].with_names(List.filled_by(500, i => "Household {i}"))
+  order.put_group(order.groups[0].with_names(List.filled_by(500, i => "Household {i}")))
   before = write_order(order).size
   for chore in stuffing.chores_for(order.groups[0], order.wedding.events) {
     order.set_stuffed(chore, true)

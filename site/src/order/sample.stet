@@ -6,7 +6,8 @@ import ./wedding { Event, Host, Wedding, Wording }
 
 pub fn sample_order() -> Order {
   var order = Order(Wedding { wording, hosts, events })
-  order.groups = groups
+  for group in groups { order.put_group(group) }
+
   order.is_sample = true
   order
 }

@@ -39,7 +39,9 @@ pub fn Shelf.set(edit self, supply: Supply, count: Printed, wedding: Wedding) {
   }
 
   // Nor are another card's outdated copies forgotten.
-  claim every card: Card { supply == :card(card) or @packs.get(card) == (old @packs).get(card) }
+  claim every card: Card {
+    supply == :card(card) or @packs.get(card) == (old @packs).get(card)
+  }
 
   match supply {
     :card(card) => @packs[card] = Pack { face: face_of(wedding, card), count }

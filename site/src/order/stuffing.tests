@@ -159,7 +159,7 @@ fn take_step(edit order: Order, step: Step) {
     }
     :invite(group, at) => {
       id = next.events[at].id
-      order.groups[group].set_invited(id, not order.groups[group].event_ids.has(id))
+      order.change_group("{group}", it => it.set_invited(id, not it.event_ids.has(id)))
     }
     :translate(group) => {
       was = copy order.groups[group]
@@ -172,19 +172,19 @@ fn take_step(edit order: Order, step: Step) {
 
       order.put_group(with_edits(was, was, edits))
     }
-    :invite_one(group, at) => {
-      edit ids = order.groups[group].households[0].event_ids
+    :invite_one(group, at) => order.change_group("{group}", it => {
+      edit ids = it.households[0].event_ids
       wedding.set_member(edit ids, next.events[at].id, not ids.has(next.events[at].id))
-    }
-    :translate_one(group) => {
-      edit household = order.groups[group].households[1]
+    })
+    :translate_one(group) => order.change_group("{group}", it => {
+      edit household = it.households[1]
       household.language = household.language.other()
-    }
-    :correct(group) => {
-      toggle(edit order.groups[group].households[0].name)
-      toggle(edit order.groups[group].households[1].address)
-    }
-    :add_blank(group) => order.groups[group].unnamed = 3 - order.groups[group].unnamed
+    })
+    :correct(group) => order.change_group("{group}", it => {
+      toggle(edit it.households[0].name)
+      toggle(edit it.households[1].address)
+    })
+    :add_blank(group) => order.change_group("{group}", it => it.unnamed = 3 - it.unnamed)
     :reorder => next.events.swap(0, 2)
     :reload => order = read_order(write_order(order)) else panic("a saved order opens")
   }

@@ -102,7 +102,7 @@ pub fn Ticks.checklist(self, group: Group, wedding: Wedding) -> List<Progress> {
   claim result.map(line => line.chore) == chores_for(group, wedding.events)
 
   // No two lines share a record, in this group or with another, even if they have the same name.
-  // New ids are random, and a file that repeats one is refused.
+  // No Order has a group that repeats an id, so `no_lines_share_a_tick` needs no such condition.
   claim if group.households.all_distinct(household => household.id) {
     result.all_distinct(line => place_of(line.chore))
   }

@@ -5,6 +5,25 @@ import ../language { Versions, both }
 // Ids are random, so one is never used again after its event, host or group has gone.
 pub type Id = Text
 
+pub fn are_distinct(ids: [Id]) -> Bool {
+  claim result == ids.all_distinct(id => id)
+
+  Set.of(ids).size == ids.size
+}
+
+// Takes an id that's free, so that nothing rests on two random ones never being the same.
+pub fn reserve_id(edit taken: Set<Id>, wanted: Id) -> Id {
+  claim not (old taken).has(result)
+  claim (old taken).has(wanted) or result == wanted
+  claim every id: Id { taken.has(id) == (id == result or (old taken).has(id)) }
+
+  var id = copy wanted
+  while taken.has(id) { id += "+" }
+
+  taken.add(id)
+  id
+}
+
 pub table Paper | label: Str {
   ivory         | "Ivory"
   turmeric      | "Turmeric"

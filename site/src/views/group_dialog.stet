@@ -52,7 +52,7 @@ pub view GroupDialog(group: Group, on.close) {
 
   fn remove() {
     id = group.id
-    desk.change(it => it.groups.retain(each => each.id != id))
+    desk.change(it => it.remove_group(id))
     on.close()
   }
 

@@ -60,7 +60,9 @@ pub fn counts(tab: BrowserTab) -> List<Text> {
 }
 
 // The print run's cells, five to a row, without the fields for what's already printed.
-pub fn job_cells(tab: BrowserTab) -> List<Text> { tab.texts(css("tbody td:not(:empty, :has(input))")) }
+pub fn job_cells(tab: BrowserTab) -> List<Text> {
+  tab.texts(css("tbody td:not(:empty, :has(input))"))
+}
 
 // The rows of a table, with a bar between the cells that have anything in them.
 pub fn rows_in(tab: BrowserTab, table: Str) -> List<Text> {
