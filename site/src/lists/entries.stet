@@ -69,6 +69,11 @@ pub fn read_list(sheet: Sheet, meanings: [Meaning], groups: [Group], new_id: Id)
 
   var taken = Set.of(groups.map(group => group.id)), new_groups = List<Group>()
   for row in founders {
+    invariant every group in groups + new_groups { taken.has(group.id) }
+    invariant if groups.all_distinct(group => group.id) {
+      (groups + new_groups).all_distinct(group => group.id)
+    }
+
     new_groups.push(group_from(row, layout, reserve_id(edit taken, "{new_id}-{row.number}")))
   }
 

@@ -15,6 +15,14 @@ pub fn with_list(groups: [Group], list: GuestList, removes: Bool) -> List<Group>
     result[i] == if own.is_empty() { known[i] } else { with_entries(known[i], own, removes) }
   }
 
+  // No id comes to be repeated.
+  claim every i in 0..known.size {
+    result[i].id == known[i].id
+      and if known[i].households.all_distinct(each => each.id) {
+        result[i].households.all_distinct(each => each.id)
+      }
+  }
+
   (groups.list() + list.new_groups).map(group => {
     own = list.entries.filter(entry => entry.group_id == group.id)
     if own.is_empty() { group } else { with_entries(group, own, removes) }
@@ -46,6 +54,9 @@ fn with_entries(group: Group, entries: [Entry], removes: Bool) -> Group {
   }
 
   claim if removes { result.households.size == entries.size }
+  claim if group.households.all_distinct(each => each.id) {
+    result.households.all_distinct(each => each.id)
+  }
 
   paired = pair_off(group, entries)
 
@@ -167,6 +178,10 @@ fn pair_off(group: Group, entries: [Entry]) -> List<Pair> {
     invariant pairs.count(pair => pair.entry is not none) + rest.size - done == entries.size
 
     invariant every each in rest { is_address_taken(pairs[..known], each) }
+    invariant every pair in pairs { taken.has(pair.household.id) }
+    invariant if group.households.all_distinct(each => each.id) {
+      pairs.all_distinct(pair => pair.household.id)
+    }
 
     if pairs.find_where(pair => pair.is_free_for(entry)) is some(at) {
       pairs[at].entry = entry

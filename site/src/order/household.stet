@@ -134,7 +134,21 @@ pub fn with_distinct_ids(households: [Household]) -> List<Household> {
   }
 
   var taken = ids_of(households), seen = Set<Id>(), distinct = List<Household>()
-  for household in households {
+  for done, household in households {
+    invariant distinct.size == done and distinct.all_distinct(each => each.id)
+    invariant every id: Id {
+      seen.has(id) == households[..done].any(each => each.id == id)
+    }
+
+    invariant every each in households { taken.has(each.id) }
+    invariant every i, now in distinct {
+      now == Household { ..households[i], id: now.id }
+        and taken.has(now.id)
+        and (now.id == households[i].id
+          or (households[..i].any(earlier => earlier.id == households[i].id)
+            and not households.any(each => each.id == now.id)))
+    }
+
     id = if seen.add(household.id) { household.id } else { reserve_id(edit taken, household.id) }
     distinct.push(Household { ..household, id })
   }

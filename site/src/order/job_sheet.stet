@@ -45,6 +45,16 @@ pub fn jobs_for(order: Order) -> List<Job> {
     }
   }
 
+  // Every row adds up, and none has a batch that the family could do without.
+  claim every job in result {
+    supplies(job, job.supply, needed_of(job.supply, order), order)
+  }
+
+  // Whatever a guest needs has a row, even if none of it is missing.
+  claim every supply: Supply {
+    result.any(job => job.supply == supply) == (needed_of(supply, order) > 0)
+  }
+
   // The table tells its rows apart by their numbers.
   claim every i in 0..result.size { result[i].number == i + 1 }
 
@@ -66,6 +76,11 @@ pub fn jobs_for(order: Order) -> List<Job> {
   jobs
 }
 
+spec fn needed_of(supply: Supply, order: Order) -> Int {
+  :card(card) = supply else return order.groups.sum(group => group.households.size + group.unnamed)
+  envelopes_with(card, order.groups, order.wedding.events)
+}
+
 spec fn is_job_for(job: Job, card: Card, order: Order) -> Bool {
   job.item == card.title(order.wedding)
     and job.paper == face_of(order.wedding, card).paper
@@ -78,6 +93,31 @@ spec fn supplies(job: Job, supply: Supply, needed: Int, order: Order) -> Bool {
     and job.printed == order.printed(supply)
     and job.needed + job.spares == job.printed + job.quantity
     and is_least_top_up(job.quantity, needed, job.printed, order.spares)
+}
+
+// A card would have two rows only if two events had one id, and even then they'd be alike.
+pub proof fn rows_for_one_thing_agree(order: Order) {
+  spec jobs = jobs_for(order)
+
+  claim every one in jobs {
+    every other in jobs {
+      if one.supply == other.supply {
+        one.printed == other.printed and one.quantity == other.quantity
+      }
+    }
+  }
+}
+
+pub proof fn nothing_is_asked_for_twice(before: Order, after: Order) {
+  require after.groups == before.groups
+    and after.wedding == before.wedding
+    and after.spares == before.spares
+  require every job in jobs_for(before) { after.printed(job.supply) == job.printed + job.quantity }
+
+  claim jobs_for(after).all(job => job.quantity == 0)
+
+  prove every job in jobs_for(after) { needed_of(job.supply, after) > 0 }
+  prove every job in jobs_for(after) { jobs_for(before).any(was => was.supply == job.supply) }
 }
 
 fn envelope_job(order: Order, number: Int) -> Job {

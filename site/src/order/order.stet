@@ -354,7 +354,18 @@ pub fn Order.mark_all_printed(edit self) {
   claim if (old self).is_ready() { jobs_for(self).all(job => job.quantity == 0) }
 
   if not @is_ready() { return }
-  for job in jobs_for(self) { @set_printed(job.supply, job.printed + job.quantity) }
+  proof job_sheet.rows_for_one_thing_agree(self)
+  for done, job in jobs_for(self) {
+    invariant identical(self, Order { ..old self, shelf: @shelf })
+    invariant every each in jobs[..done] { @printed(each.supply) == each.printed + each.quantity }
+    invariant every supply: Supply {
+      jobs.any(each => each.supply == supply) or @printed(supply) == (old self).printed(supply)
+    }
+
+    @set_printed(job.supply, job.printed + job.quantity)
+  }
+
+  proof job_sheet.nothing_is_asked_for_twice(old self, self)
 }
 
 pub fn Order.is_ready(self) -> Bool {

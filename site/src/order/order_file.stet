@@ -7,9 +7,6 @@ pub fn write_order(order: Order) -> Text { json.encode(order) }
 
 pub fn read_order(text: Str) -> Order? {
   claim if result is some(opened) { opened.wedding.events.all_distinct(event => event.id) }
-  claim if result is some(opened) {
-    every group in opened.groups { group.households.all_distinct(household => household.id) }
-  }
 
   var order = try json.try_decode<Order>(text)
   order.adopt_old_ticks()

@@ -5,10 +5,18 @@ import ../language { Versions, both }
 // Ids are random, so one is never used again after its event, host or group has gone.
 pub type Id = Text
 
+// This sorts, since a type's claim can't rely on a Set, which could be too small for its ids.
 pub fn are_distinct(ids: [Id]) -> Bool {
   claim result == ids.all_distinct(id => id)
 
-  Set.of(ids).size == ids.size
+  in_order = ids.sorted()
+  for at in 1..in_order.size {
+    invariant in_order[..min(at, in_order.size)].all_distinct(id => id)
+
+    if in_order[at - 1] == in_order[at] { return false }
+  }
+
+  true
 }
 
 // Takes an id that's free, so that nothing rests on two random ones never being the same.
