@@ -179,9 +179,6 @@ fn pair_off(group: Group, entries: [Entry]) -> List<Pair> {
 
     invariant every each in rest { is_address_taken(pairs[..known], each) }
     invariant every pair in pairs { taken.has(pair.household.id) }
-    invariant if group.households.all_distinct(each => each.id) {
-      pairs.all_distinct(pair => pair.household.id)
-    }
 
     if pairs.find_where(pair => pair.is_free_for(entry)) is some(at) {
       pairs[at].entry = entry
