@@ -111,7 +111,7 @@ textarea.cells { min-height: 4rem; max-height: 8rem; white-space: pre; }
 .meanings { display: grid; grid-template-columns: repeat(auto-fill, minmax(8.5rem, 1fr)); gap: 0.75rem; align-items: end; }
 
 .spares { display: grid; grid-template-columns: repeat(auto-fit, minmax(12rem, 1fr)); gap: 1rem 2rem; }
-input.printed { width: 6rem; text-align: end; font-variant-numeric: tabular-nums; }
+input.printed { width: 6rem; text-align: inherit; font-variant-numeric: tabular-nums; }
 
 @media (max-width: 60rem) {
   .workbench { grid-template-columns: minmax(0, 1fr); }

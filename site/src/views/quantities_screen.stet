@@ -55,15 +55,17 @@ pub view ApprovalReminder() {
 }
 
 view OutdatedCopies() {
-  for run in desk.runs {
-    count = desk.current.outdated(run.card)
-    if count > 0 {
-      <p class="remark warning outdated">
-        <Icon name={icons.info}/>
-        "{run.card.title(desk.wedding)} has changed since it was printed, so Already printed leaves out {count.with_noun("old copy", "old copies")}."
-      </p>
+  <div class="cautions">
+    for run in desk.runs {
+      count = desk.current.outdated(run.card)
+      if count > 0 {
+        <p class="remark warning outdated">
+          <Icon name={icons.info}/>
+          "{run.card.title(desk.wedding)} has changed since it was printed, so Already printed leaves out {count.with_noun("old copy", "old copies")}."
+        </p>
+      }
     }
-  }
+  </div>
 }
 
 fn download_job_sheet() {
