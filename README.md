@@ -41,29 +41,32 @@ Only tested: that a card's title names it and tells it from the others, and writ
 
 Proved:
 - Ticking a line records its cards' wording and stock, in place of any earlier record, and changes no other line's. Unticking it removes just its record.
-- No two lines share a record, even if they have the same name, so long as no two households in a group have the same id. A file that repeats one is refused, and new ids are random. Neither a household's form nor an import changes its id.
+- No two lines of the guide share a record, in any order, however their households were added. That's because no order can repeat a group's id, or a household's within its group: a newcomer whose id is taken gets another, and a file that repeats one is refused. Neither a household's form nor an import changes its id.
 - A line shows as stuffed only if its record is for that many envelopes, with just the cards that they're owed, each with the wording and stock that it has now.
 
 Only tested: that it does show as stuffed then, even after the events are put in another order. So are which cards it names to replace, and the ticks of an order that an older page saved.
 
 ### After an import, each row is one household
 
-Proved, of the cells and the columns' meanings as they were read, so long as no two groups have the same id:
+Proved, of the cells and the columns' meanings as they were read:
 - Each row is exactly one household, in a group of that row's name. It has the row's name and address byte for byte, and its language and invitations. A detail that has no column stays as it was, or is the group's for a new household.
 - A row only updates a household that has exactly its name, and no two rows update the same one. Nobody is added while a namesake in that group has no row. A row goes to a household at another address only if each namesake at its own has a row with that address.
 - Every other household stays as it was, unless removal is ticked and the list has rows for its group, when it's removed. A group that was there keeps its name, language, events and unnamed households.
-- A list isn't imported if it has an answer or a language that can't be read, a name that isn't one, or two columns for one thing. A refused import changes nothing, and no import changes a card, an approval or a tick's record.
+- A list isn't imported if it has an answer or a language that can't be read, a name that isn't one, or two columns for one thing. A refused import changes nothing, and no import changes a card, an approval, a tick's record or what's already printed.
 
 Only tested: reading the file, the headings and the words, that a sound list is accepted, and which problems are listed, among them a group name that's shared. So are what a new group starts with, that the remaining namesakes pair off in order, the preview, and that a downloaded list changes nothing. The whole import is also compared with a slow model.
 
 ### Print runs cover the envelopes and the spares
 
 Proved:
-- Every card that's in some envelope has a run, and no other does. A run covers its envelopes, the percentage and the extras, in the fewest whole batches.
+- Every card that's in some envelope has a run, and no other does. With what's already printed, a run covers its envelopes, the percentage and the extras, in the fewest whole batches, which may be none. With nothing printed, it's the whole run.
 - No card has two runs, so long as no two events have the same id. A file that repeats one is refused, and new ids are random.
-- The job sheet has a row for each run, with its title, stock and figures under the right headings. Its only other job is the envelopes, which cover every household in the same way. Each row adds up.
+- The job sheet has a row for each run, with its title, stock and figures under the right headings. Its only other job is the envelopes, which cover every household in the same way. In each row, For guests plus Spares is Already printed plus To print.
+- Printed copies of a card count only if they were counted with the wording and stock that it has now.
+- Setting a figure changes no other, and nothing else in the order.
+- Marking all as printed adds each row's To print to its figure, leaves nothing to print, and changes nothing else, not even the figure of a card that has no row. Without a job sheet it does nothing.
 
-Only tested: the titles, and writing the rows as CSV. The limits on the spares and on a group's blank envelopes are checked at run time, as a number is typed or read from a file.
+Only tested: the titles, writing the rows as CSV, the heading's total and the note about old copies. So is that the figures are saved, start at 0 in an older order, outlast a change of guests or spares, and come back when a card is changed back. The limits on a figure, on the spares and on a group's blank envelopes are checked at run time, as a number is typed or read from a file.
 
 ### Names are never respelled, and a card has all its wording
 
@@ -133,7 +136,8 @@ It's proved that this never stops a card, since any card that meets the rules ab
 
 Where those rules are silent:
 
-- **A card's figure is for the wording and stock that it had when the figure was given.** While it has others, the copies on the shelf can't go in an envelope, so its figure is 0 and Print run says how many were left out. If they'll do, type the number again. Changing the card back restores the figure, and only the latest is remembered.
+- **A card's figure is for the wording and stock that it had when the figure was given.** While it has others, the copies on the shelf can't go in an envelope, so its figure is 0 and Print run says how many were left out. If they'll do, type the number again. Changing the card back restores the figure, and only the latest is remembered. A change that withdraws a card's approval but leaves it as it was, such as one to the other language, leaves its figure too.
+- A figure can be typed before its card is approved. A blank is refused, and so is a number above 9,223,372,036,854,775,807, which the page can't hold.
 
 ## Households
 
@@ -192,19 +196,19 @@ These are the page's limits, and its decisions where the brief was silent.
 - The job sheet orders the envelopes in Vermilion, with the same spares as a card.
 - An envelope's tick lapses while it needs a different set of cards, or while one of them has other wording or stock than when it was ticked. Changing the cards back restores it. Only its latest tick is remembered, and the line names the cards that have changed, but not those to add or take out.
 - In an order that was saved before ticks knew their cards' wording, a tick is for the cards as they are when it's first opened.
-- An order that this page has saved can't be opened by a page from before households had their own details.
+- An order that this page has saved can't be opened by a page from before households had their own details. A page from before top-ups opens it, but without its figures, which are lost if that page saves it.
 - An approval records a typed name and the day. It isn't a signature, and anyone who has the file can change it.
 
 Hindi is drawn in the device's own Devanagari font. The page was built where there was none, so its Hindi has been tested as text but never seen in type. The page's own Hindi phrases haven't been read by a native speaker.
 
 ## The code
 
-In site/src, dates/ reads and checks the wording, lists/ imports and downloads guest lists, and order/ has the rest of the rules. None of them has vars or views. order/card_rules.stet has the terms of the claims about cards. order/ticks.stet remembers what went into each envelope. desk.stet holds the open order, and views/ draws it.
+In site/src, dates/ reads and checks the wording, lists/ imports and downloads guest lists, and order/ has the rest of the rules. None of them has vars or views. order/card_rules.stet has the terms of the claims about cards. order/ticks.stet remembers what went into each envelope, and order/shelf.stet what's been printed. desk.stet holds the open order, and views/ draws it.
 
 The page uses Stet's look, data_table, sortable, diff_view, undo, uploads, icons, dialog, toasts and menus. It leaves these parts:
 
 - **tabs:** the steps are links, so that Back and reload work, and the events have to be dragged.
 - **combobox's MultiSelect:** there are few hosts and events, and checkboxes show them all at once.
-- **data_table's grid and clipboard_text:** a household is edited in a form, and pasted cells are read as CSV is, since clipboard_text splits an address into rows if any name starts with a quote.
+- **data_table's grid and clipboard_text:** a household is edited in a form, Already printed is a plain field that refuses an entry as the spares do, and pasted cells are read as CSV is, since clipboard_text splits an address into rows if any name starts with a quote.
 - **zoomable and panes:** a proof opens at full size, and the form has no need to be resized.
 - **shortcuts and tooltips:** there are few commands, and Ctrl+Z is left to the field that's being typed in.
