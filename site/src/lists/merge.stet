@@ -178,7 +178,7 @@ fn pair_off(group: Group, entries: [Entry]) -> List<Pair> {
     invariant pairs.count(pair => pair.entry is not none) + rest.size - done == entries.size
 
     invariant every each in rest { is_address_taken(pairs[..known], each) }
-    invariant every pair in pairs { taken.has(pair.household.id) }
+    invariant every id: Id { taken.has(id) == pairs.any(pair => pair.household.id == id) }
 
     if pairs.find_where(pair => pair.is_free_for(entry)) is some(at) {
       pairs[at].entry = entry
@@ -203,6 +203,8 @@ spec fn has_households(pairs: [Pair], group: Group) -> Bool {
           language: group.language,
           event_ids: group.event_ids,
         }
+        and (pair.household.id == entry.new_id
+          or pairs[..at].any(each => each.household.id == entry.new_id))
     }
   }
 }
