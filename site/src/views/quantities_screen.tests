@@ -82,7 +82,7 @@ test "a typed figure changes just its own row, and goes into the order's file" {
   others = job_cells(tab)[5..].list()
   enter(tab, english_main, "200")
   expect job_cells(tab)[2..5] == ["58", "142", "0"]
-  for entry in ["60", "-1", "2.5", "sixty", ""] {
+  for entry in ["60", "-1", "2.5", "sixty", "", "9223372036854775808"] {
     enter(tab, english_main, entry)
     tab.click(css("h1"))
     expect job_cells(tab)[2..5] == ["58", "11", "9"] and job_cells(tab)[5..] == others
