@@ -22,17 +22,17 @@ The browser keeps one order. **Order** saves it to a file, which the printer can
 
 ## The rules
 
-The proofs are about calls that return. What the page draws, which rule each control calls, and Undo are only tested.
+The proofs cover the rules, and not the page around them. These are only tested: what the page shows and prints, that each control applies the right rule to the right group, household or line, saving and opening an order, and Undo. No proof rules out a crash or a hang.
 
 ### Every envelope gets exactly its inserts
 
 Proved:
-- Each household has one envelope, with its name and address. That has the main card and the insert for each of its own events, once each, in its own language, and nothing else. An unnamed household's are its group's.
-- A group's checklist has a line for each named household, and one that counts its blank envelopes. Each line is for just its own household's cards, and is in one pile, with the group's other lines that have the same stack.
+- Each household has one envelope, with its name and address. That has the main card and the insert for each of its own events, once each, in its own language, and nothing else. An unnamed household has its group's language and events.
+- A group's checklist has a line for each named household, and one that counts its blank envelopes. Each line is for just its own household's cards. It's in one pile, with the group's other lines that get the same cards.
 - The envelope list has one row for each household, with its name, group, language, the titles of its cards and its address under the right headings, and no other rows.
 - Setting a group's invitation to an event sets it for all its households, and changes nothing else.
 - Saving a group's form makes the edits that were made in it, and keeps any that another tab has made to the rest of the group. A language or an invitation that's chosen there is set for every household, and a new household starts as its group.
-- Saving a household's form does likewise for that household, and removing one takes away just that one. Neither changes a household with another id.
+- Saving a household's form makes the edits that were made in it, and keeps any that another tab has made to its other details. Saving or removing a household changes no other in its group.
 - Removing an event takes its insert out of every envelope, and leaves every other card in.
 
 Only tested: that a card's title names it and tells it from the others, and writing the rows as CSV. So are what a group's box shows, what counts as chosen in its form, which household each line there stands for, and the cautions.
@@ -40,65 +40,70 @@ Only tested: that a card's title names it and tells it from the others, and writ
 ### A stuffed envelope holds its cards as they read now
 
 Proved:
-- Ticking a line records its cards' wording and stock, in place of any earlier record, and changes no other line's. Unticking it removes just its record.
-- No two lines of the guide share a record, in any order, however their households were added. That's because no order can repeat a group's id, or a household's within its group: a newcomer whose id is taken gets another, and a file that repeats one is refused. Neither a household's form nor an import changes its id.
-- A line shows as stuffed only if its record is for that many envelopes, with just the cards that they're owed, each with the wording and stock that it has now.
+- A tick records the wording and stock of its line's cards, in place of that line's earlier tick. Ticking or unticking a line changes no other.
+- No two lines of the guide ever share a tick, however their households were added. A tick is kept under its group's id and its household's, and no order can repeat that pair. Editing a household, in its own form or by an import, keeps its id.
+- A line shows as stuffed only if its tick is for that many envelopes, with just the cards that they're owed, each with the wording and stock that it has now.
 
 Only tested: that it does show as stuffed then, even after the events are put in another order. So are which cards it names to replace, and the ticks of an order that an older page saved.
 
 ### After an import, each row is one household
 
-Proved, of the cells and the columns' meanings as they were read:
-- Each row is exactly one household, in a group of that row's name. It has the row's name and address byte for byte, and its language and invitations. A detail that has no column stays as it was, or is the group's for a new household.
-- A row only updates a household that has exactly its name, and no two rows update the same one. Nobody is added while a namesake in that group has no row. A row goes to a household at another address only if each namesake at its own has a row with that address.
+Proved, once the list has been split into rows and its columns have their meanings:
+- Each row is exactly one household, in the group that it names. It has the row's name and address byte for byte, and its language and invitations. A detail that has no column stays as it was, or is the group's for a new household.
+- A row only updates a household that has exactly its name, and no two rows update the same one. Among namesakes in a group, a row goes first to one at its own address. It adds a household only if they all have rows already.
 - Every other household stays as it was, unless removal is ticked and the list has rows for its group, when it's removed. A group that was there keeps its name, language, events and unnamed households.
-- A list isn't imported if it has an answer or a language that can't be read, a name that isn't one, or two columns for one thing. A refused import changes nothing, and no import changes a card, an approval, a tick's record or what's already printed.
+- A list isn't imported if it has an answer or a language that can't be read, a name that's blank or only question marks, or two columns for one thing. A refused import changes nothing, and no import changes a card, an approval, a tick or what's already printed.
 
-Only tested: reading the file, the headings and the words, that a sound list is accepted, and which problems are listed, among them a group name that's shared. So are what a new group starts with, that the remaining namesakes pair off in order, the preview, and that a downloaded list changes nothing. The whole import is also compared with a slow model.
+Only tested: **splitting a file or pasted cells into rows,** where a stray quote can lose a row ([REVIEWS.md](REVIEWS.md)), so check the preview's counts. So is reading the headings, answers, languages and group names, and telling that a name is blank.
+
+Also only tested: that a sound list is accepted, which problems are listed, refusing a group name that's shared, what a new group starts with, that the remaining namesakes pair off in order, the preview, and that a downloaded list changes nothing. The whole import is also compared with a slow model.
 
 ### Print runs cover the envelopes and the spares
 
 Proved:
-- Every card that's in some envelope has a run, and no other does. With what's already printed, a run covers its envelopes, the percentage and the extras, in the fewest whole batches, which may be none. With nothing printed, it's the whole run.
+- Every card that's in some envelope has a run, and no other does. With what's already printed, a run covers its envelopes, the percentage and the extras, in the fewest whole batches, which may be none. That holds with nothing printed too.
 - No card has two runs, so long as no two events have the same id. A file that repeats one is refused, and new ids are random.
 - The job sheet has a row for each run, with its title, stock and figures under the right headings. Its only other job is the envelopes, which cover every household in the same way. In each row, For guests plus Spares is Already printed plus To print.
 - Printed copies of a card count only if they were counted with the wording and stock that it has now.
-- Setting a figure changes no other, and nothing else in the order.
-- Marking all as printed adds each row's To print to its figure, leaves nothing to print, and changes nothing else, not even the figure of a card that has no row. Without a job sheet it does nothing.
+- Setting one row's Already printed changes no other, and nothing else in the order.
+- Marking all as printed adds each row's To print to its Already printed, and leaves nothing to print. A card that has no row keeps its figure, and the rest of the order stays as it was. Without a job sheet it does nothing.
 
-Only tested: the titles, writing the rows as CSV, the heading's total and the note about old copies. So is that the figures are saved, start at 0 in an older order, outlast a change of guests or spares, and come back when a card is changed back. The limits on a figure, on the spares and on a group's blank envelopes are checked at run time, as a number is typed or read from a file.
+Only tested: the titles, writing the rows as CSV, the heading's total and the note about old copies. So is that Already printed starts at 0 in an older order, outlasts a change of guests or spares, and comes back when a card is changed back. It doesn't come back once the changed card has been marked as printed or given a figure. The limits on a figure, on the spares and on a group's blank envelopes are checked at run time, as a number is typed or read from a file.
 
 ### Names are never respelled, and a card has all its wording
 
 Proved:
 - The hosts, the couple and the family lines on a card are byte for byte what's in the order for that language. A host who's chosen for a card, and written in its language, is on it.
 - The main card has the couple in order, each with their own family line. It has the name, date, time and venue of each event that was put on it, and an insert has those of its own event, on that event's stock. Neither has any other event's. Each is as it was typed in the card's language, and is left off only if it's blank there.
-- Apart from its captions, a card has just the hosts who were chosen for it, each followed by their own relation.
-- Apart from them, the main card is the invocation, its hosts, the request, the couple, its events and the closing, in that order. An insert is its event's details, its wording and its hosts. All of that is as it was typed in the card's language, unless it's blank there, and there's nothing else.
+- A card has just the hosts who were chosen for it, each followed by their own relation.
+- Apart from the page's own captions, the main card is the invocation, its hosts, the request, the couple, its events and the closing, in that order. An insert is its event's details, its wording and its hosts. All of that is as it was typed in the card's language, unless it's blank there, and there's nothing else.
 
-Only tested: the fields, saving, splitting a guest list into lines, and what counts as blank. So are the page's own captions, "with" and "Hosted by", and where they go.
+Only tested: splitting a group's list of names into lines, and what counts as blank. So are the captions, "with" and "Hosted by", and where they go.
 
 ### Changing an event withdraws approval
 
 Proved:
 - Changing or removing an event withdraws the approval of every card that mentioned it.
 - The cards that mention an event are its insert, the main card if it's printed there, and just those others that have all the words of its name, together and in order. Both versions of the name are looked for in both versions of the invocation, the request, the closing, an insert's wording, and each event name, date, time and venue on the card.
-- No edit restores an approval that was withdrawn, and one that doesn't touch a card doesn't withdraw its approval.
+- An edit withdraws an approved card's approval only if it changes that card, or an event that it mentions.
+- No edit restores an approval that was withdrawn. Undo can, since it goes back to an earlier order.
 - An approved card is just what was approved. There's a job sheet to download just when the order has a guest, and every card that a guest gets is approved.
 
 Only tested: splitting a text into words, and which typings and spellings count as the same word.
 
 ### The versions agree
 
-Proved, of the weekdays, dates, times and other numbers as they were read:
+The page first reads the weekdays, dates, times and other numbers out of the words. **That reading is only tested,** in either kind of digit, and so is which date a weekday stands beside. Words that it doesn't know are passed over, so it can pass a wrong card or stop a right one ([REVIEWS.md](REVIEWS.md)). Check the "Both say" line under each field. Names, relations and family lines aren't read, and a venue only for times.
+
+Proved, of what was read:
 - Every line of an approved card gives the same weekdays, dates and times as its other version, if that's written. Its dates are on the calendar, a weekday that's given for a date is that date's, and no time is impossible or could be either morning or evening. That holds for an approval that came from a file too.
 - Its date lines have a date with a year, and its time lines a time. Each weekday in a date line is that of one of its dates, and in order if there are as many of each.
-- The two versions of a date or time line don't each have a number that the other lacks, as "7 pm to 10" and "सायं ७ बजे से ११ तक" do.
-- It leaves no line blank that's required, or whose other version gives a weekday, a date or a time.
+- Only one version of a date or time line may have extra numbers. So "7 pm to 10" beside "सायं ७ बजे से ११ तक" is stopped.
+- An approved card leaves no line blank that's required, or whose other version gives a weekday, a date or a time.
 - A card that meets all of that can be approved.
 - Any two approved cards that give an event's details, in either language, give the same dates in its date line and the same times in its time line, and no other numbers in them conflict.
 
-Only tested: **reading the weekdays, dates, times and other numbers out of the words,** in either kind of digit, and which date a weekday stands beside.
+These rules compare a line with its other version and with the calendar, and not with the card's other lines.
 
 ### Wording that clashes with an event's date brings a caution
 
