@@ -384,3 +384,41 @@ test "a time is still a time in the invocation, and a colon makes one anywhere e
     "Closing: The Hindi doesn't say whether 8:30 is morning or evening, as सायं ७:३० बजे does.",
   ]
 }
+
+test "a line break doesn't hide a date" {
+  (year, hindi_year) = each((" 2027", " २०२७"), ("", ""))
+  english = "Lunch follows on 18\nFebruary{year}"
+  differ = "Wording: The dates differ: 18 February{year} in English, but 18 March{year} in Hindi."
+  expect remarks_after(:note, english, "भोजन १८\nमार्च{hindi_year} को")
+    == [differ, differ, clash("18 March{year}")]
+  expect advice.agreed_facts(both(english, "भोजन १८\nफरवरी{hindi_year} को"), :prose)
+    == "18 February{year}"
+}
+
+test "a date line's year may have a line of its own" {
+  english = each(
+    "Thursday, 18 February\n2027",
+    "Thursday, the eighteenth of February\ntwo thousand twenty-seven",
+  )
+  expect remarks_after(:date, english, "गुरुवार, १८ फरवरी २०२७") == []
+}
+
+test "a hall, a blessing or a telephone number on the next line isn't part of a date" {
+  (role, english, hindi, agreed) = each<(Role, Text, Text, Text?)>(
+    (Role.note, "Hall 2\nFebruary 18, 2027", "हॉल २\n१८ फरवरी २०२७", "18 February 2027"),
+    (
+      Role.note,
+      "Meet at Gate 14\nMay God bless the couple",
+      "गेट १४ पर मिलें\nईश्वर वर-वधू पर कृपा करें",
+      none,
+    ),
+    (
+      Role.closing,
+      "Kindly reply by 1 February\n0141-2345678",
+      "कृपया १ फ़रवरी तक सूचित करें\n०१४१-२३४५६७८",
+      "1 February",
+    ),
+  )
+  expect remarks_after(role, english, hindi) == []
+  expect advice.agreed_facts(both(english, hindi), role.content) == agreed
+}
