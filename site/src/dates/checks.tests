@@ -488,3 +488,109 @@ test "any other range, or a pair of dates, is just its two ends" (
   found = read_as(each(Content.date_line, Content.prose), text)
   expect found.dates == read_as(:date_line, dates).dates and found.dates.size == 2
 }
+
+// From 1 January 2000 to the last days of 2099.
+type DayOfCentury = Int where 10957 <= it < 47470
+
+const read_for_dates: List<Content> = [:date_line, :time_line, :prose, :invocation]
+
+// Each _ is a place where the line may be broken.
+fn with_any_breaks(text: Str) -> Text {
+  pieces = text.split('_').list()
+  Text(pieces[0]) + pieces[1..].map(piece => any_of(" |\n|\n| \n |\r\n|\n\n") + piece).join("")
+}
+
+fn any_breakable_date(date: Date, has_year: Bool) -> Text {
+  (day, month) = (date.day, any_month(date))
+  in_words = spellings.first_where(row => row.0 == day).map(row => any_of(row.1)) else "{day}th"
+  if not has_year {
+    return any_of("{day}_{month}|{day}th_of_{month}|{month}_{day}")
+  }
+
+  year = if date.year == 2027 {
+    any_of("2027|two thousand and twenty-seven|twenty twenty-seven|दो हज़ार सत्ताईस")
+  } else {
+    "{date.year}"
+  }
+
+  sim.one_of([
+    "{day}_{month}{any_of("_|,_|_सन्_")}{year}",
+    "the_{in_words}_of_{month},_{year}",
+    "{month}_{any_of("{day}|{in_words}")},_{date.year}",
+    "{day}-_{month}-_{date.year}",
+    "{day}_-_{date.month}_-_{date.year}",
+  ])
+}
+
+test "a date says the same wherever its line is broken" (any_day: DayOfCentury, has_year: Bool) {
+  day = sim.one_of([any_day, 20819 + any_day % 365])  // Half of them are in 2027.
+  date = Date.from_day_number(day)
+  weekday = any_weekday(day + Sim.below(2))
+  before = any_of("|Lunch follows on |भोजन |Gate 2\n|7 pm, |{weekday}, ")
+  after = any_of(
+    "| को ११ पंडित|, 25 rooms| 7 pm|, 7:30 pm| 3 to 6 pm|, सायं ७ बजे| ({weekday})|\n25 rooms|\n0141-2345678"
+  )
+  written = any_breakable_date(date, has_year or date.month == 5)
+  text = in_any_digits(before + written + after)
+  unbroken = text.replace("_", " ")
+
+  // With neither a year nor a day on its own line, the month could as well be the gate's.
+  if before == "Gate 2\n" and not has_year and not written[0].is_digit() { return }
+  for content in read_for_dates {
+    found = read_as(content, with_any_breaks(text))
+    expect found.dates.map(one => (one.day, one.month)) == [(Int(date.day), Int(date.month))]
+    expect found == read_as(content, unbroken)
+  }
+}
+
+test "so do days that share a month" (any_day: DayOfCentury, slip: Slip) {
+  days = any_days_of_month(any_day)
+  var weekdays = copy days
+  weekdays[0] += Sim.below(2) * slip
+  dates = any_of("{with_shared_month(days)}|{with_weekdays(weekdays, days)}")
+
+  // No line is broken inside "मंगल वार", which is one word.
+  text = dates.replace(" वार", "वार").replace(" ", "_")
+  for content in read_for_dates {
+    expect read_as(content, with_any_breaks(text)) == read_as(content, text.replace("_", " "))
+  }
+}
+
+test "a line break adds nothing that a date has on its own line, nor a year that's far off" (
+  any_day: DayOfCentury,
+  number: u8,
+  year: u16,
+) {
+  date = Date.from_day_number(any_day)
+  (day, month) = (date.day, any_month(date))
+  whole = any_of("{day} {month} {date.year}|{month} {day}, {date.year}")
+  short = any_of("{day} {month}|{month} {day}")
+  far_year = (if 2000 <= year <= 2099 { year + 100 } else { year }).zero_pad(4)
+  (above, below) = each(
+    (
+      "Hall {any_of("{number}|{day - 1}")}",
+      any_of("{whole}|{short}|{short} in the evening|- {day} {month}"),
+    ),
+    (
+      any_of("{whole}|{short}"),
+      any_of("{number} rooms|- {day + 1} rooms|March with us|7 pm|{whole}|2027-02-19"),
+    ),
+    (whole, "2028"),
+    (short, "{far_year}-2345678"),
+    ("Come in {month}", any_of("{day} March|7 pm|7:30 pm|19.02.2027")),
+  )
+  for content in read_for_dates {
+    expect read_as(content, "{above}\n{below}").dates
+      == read_as(content, above).dates + read_as(content, below).dates
+  }
+}
+
+test "May on the next line is a month only in a date line, or before a year" (day: Slip) {
+  blessing = "Gate {day}{any_of("\n|,\n|\nof ")}May{any_of("| God bless you| 1500 lamps shine")}"
+  for content in [Content.time_line, :prose, :invocation] {
+    expect dates_in(blessing, content) == ""
+    expect dates_in(with_any_breaks("On {day}\nMay_2027"), content) == "{day} May 2027"
+  }
+
+  expect dates_in("{day}\nMay", :date_line) == "{day} May"
+}
