@@ -118,6 +118,11 @@ It's proved that this never stops a card, since any card that meets the rules ab
   - Weekdays beside as many days, as in "Thursday & Friday, 18 & 19 February 2027", pair off in order. Beside more days, the first and the last do.
   - In Hindi it may end in वार, वासर or वासरे. A misspelling that the page doesn't know, such as "Thrusday", isn't read as a weekday.
   - A short one, such as Wed or मंगल, counts only beside a date, and not in "to be wed on 19 February" or "१९ फरवरी – मंगल परिणय". Before परिणय, विवाह, बेला and the like, मंगल is never Tuesday.
+- **A line break** between a date's day, month and year counts as a space, with three exceptions.
+  - It adds no part that the date already has on its own line. So "Hall 2" above "February 18" isn't 2 February. A number after the month isn't its day if it begins a time, or if a comma, a full stop or को sets it off and no year follows.
+  - A year that begins the next line has to be from 2000 to 2099, so a telephone number there isn't one.
+  - Outside a date line, "May" on the next line is a month only when such a year follows.
+- **A list of days** goes on across a line break that has "and", "to", a comma, a dash or a weekday beside it. But a comma or a dash doesn't make a day of a label, as in "Day 1 –" above "18 February", or of a count, as in "– 20 rooms" under "February 18". A line break still ends a time, or a number that's written in words.
 - **A date line** with as many weekdays as dates pairs them off in order. Otherwise each weekday must be that of one of its dates, and a lone weekday beside a single date must be that date's.
 - **Days that share a month** are each a date, as in "18, 19 & 20 February", "February 18 & 19" and "Thursday 18 & Friday 19 February". With only a comma before a single date, a number is a day just if it's the day before, so "Hall 2, 19 February" is one date. A number after शुक्ल, कृष्ण, सुदी or बदी is a tithi.
 - **A range** that stands beside as many weekdays as it has days counts as each of those days, paired off in order, as in "Thursday, Friday & Saturday, 18 to 20 February 2027". It may cross a month, and its first date may then leave its year to the last. Any other range is just its two ends, so "Friday, 18 to 20 February 2027" is stopped. "18 & 20 February" isn't a range.

@@ -59,7 +59,7 @@ fn named_day(before: [Part], next_day: Int) -> (Int, Int)? {
 }
 
 // A number that's a tithi, or the end of something like 7.15, isn't a day.
-fn day_at(parts: [Part], at: Int, next_day: Int) -> Int? {
+pub fn day_at(parts: [Part], at: Int, next_day: Int = Int.max_value()) -> Int? {
   if token_at(parts, at - 1) is some(:tithi | :joint('.' | ':')) { return none }
   day = try day_of(try token_at(parts, at))
   if 0 < day < next_day { day } else { none }

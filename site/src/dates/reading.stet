@@ -1,6 +1,7 @@
 // Finds all the weekdays, dates and times in a piece of wording.
 import time { Date }
 import ./calendar { Weekday }
+import ./line_breaks { with_dates_rejoined }
 import ./listed_days
 import ./named_days
 import ./ranges
@@ -31,11 +32,11 @@ pub fn Part.as_token(self) -> Token? {
   if self is :token(token) { token } else { none }
 }
 
-pub fn read_prose(text: Str) -> Reading { read_tokens(tokens_of(text)) }
+pub fn read_prose(text: Str) -> Reading { read_tokens(with_dates_rejoined(text, tokens_of)) }
 
 // An invocation may quote a verse, so there a colon alone doesn't make a time.
 pub fn read_invocation(text: Str) -> Reading {
-  var written = tokens_of(text), at = 0
+  var written = with_dates_rejoined(text, tokens_of), at = 0
   while at < written.all.size {
     rest = written.all[at..]
     if times.first_times(rest) is some((_, size))
@@ -54,7 +55,7 @@ pub fn read_invocation(text: Str) -> Reading {
 
 // A time line is about one event, so "प्रातः संगीत संध्या ११ बजे" is in the morning.
 pub fn read_time_line(text: Str) -> Reading {
-  var written = tokens_of(text)
+  var written = with_dates_rejoined(text, tokens_of)
   if written.all is [:period(_) | :during(_), :word, ..]
       and written.all[1..].find_where(token => token != :word) is some(words)
       and written.all[1 + words] == :during(:sandhya) {
@@ -68,11 +69,11 @@ pub fn read_time_line(text: Str) -> Reading {
 // A date line has nothing else to talk about, so there "Sun" is always Sunday, "May" is always a
 // month, and weekdays pair off with as many dates wherever they stand.
 pub fn read_date_line(text: Str) -> Reading {
-  spelled_out = tokens_of(text).map(token => match token {
+  spelled_out = with_dates_rejoined(text, line => tokens_of(line).map(token => match token {
     :short_weekday(day) => Token.weekday(day)
     :may | :of_may => Token.month(5)
     else => token
-  })
+  }))
 
   parts = parts_of(spelled_out)
   var named = named_days.dates_named(parts)
@@ -149,7 +150,7 @@ fn read_parts(take parts: List<Part>, take named: Map<Int, WrittenDate>) -> Read
 }
 
 // A full stop between two parts becomes a part too, which keeps them apart.
-fn parts_of(tokens: Tokens) -> List<Part> {
+pub fn parts_of(tokens: Tokens) -> List<Part> {
   var parts = List<Part>(), at = 0
   while at < tokens.all.size {
     if tokens.stops.has(at) { parts.push(:token(:other)) }

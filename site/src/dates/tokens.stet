@@ -37,8 +37,14 @@ pub type Token =
   | other
 
 // A full stop isn't a token, since most things are read across one. `stops` has the place of each
-// token that follows one, and `dashes` of each that follows a dash that isn't a token.
-pub data Tokens { all: List<Token>, stops: Set<Int>, dashes: Set<Int> }
+// token that follows one, `pauses` of each that follows one or a comma or को, and `dashes` of each
+// that follows a dash that isn't a token.
+pub data Tokens {
+  all: List<Token>,
+  stops: Set<Int> = Set(),
+  pauses: Set<Int> = Set(),
+  dashes: Set<Int> = Set(),
+}
 
 // Phrases that are easier to read once they're rewritten.
 const phrases: List<(Text, Text)> = [
@@ -53,7 +59,7 @@ const phrases: List<(Text, Text)> = [
 pub fn tokens_of(text: Str) -> Tokens {
   split = split_words(fold(text))
   words = split.all
-  var tokens = List<Token>(), stops = Set<Int>(), dashes = Set<Int>(), at = 0
+  var tokens = List<Token>(), stops = Set<Int>(), pauses = Set<Int>(), dashes = Set<Int>(), at = 0
   while at < words.size {
     (token, size) = split.token_at(at)
     for taken in at..at + size {
@@ -61,6 +67,7 @@ pub fn tokens_of(text: Str) -> Tokens {
     }
 
     mark = if split.stops.has(at) { '.' } else if split.commas.has(at) { ',' } else { ' ' }
+    if mark != ' ' or words[at] == "को" { _ = pauses.add(tokens.size) }
     at += size
     if mark != ' ' and starts_afresh(tokens.last(), mark, token, words[at..]) {
       tokens.push(:other)
@@ -77,7 +84,7 @@ pub fn tokens_of(text: Str) -> Tokens {
     }
   }
 
-  Tokens { all: tokens, stops, dashes }
+  Tokens { all: tokens, stops, pauses, dashes }
 }
 
 pub fn Tokens.map(self, change: fn(Token) -> Token) -> Tokens {
