@@ -208,3 +208,48 @@ test "a list of 3,000 rows is imported, saved and found in the guide" {
   ]
   expect tally(tab) == "0 of 3142 stuffed"
 }
+
+fn preview_pasted(tab: BrowserTab, rows: [Text]) {
+  tab.click("Guests")
+  tab.click("Import a list")
+  tab.paste("Or paste cells from a spreadsheet", rows.join("\n").replace("|", "\t"))
+}
+
+fn neighbours_at(address: Str) -> List<Text> {
+  [
+    "Name|Group|Address",
+    "Mr Sen|Neighbours|12 Bani Park",
+    "Mr Das|Neighbours|{address}",
+    "Mr Rao|Neighbours|{address}",
+    "Mr Pal|Neighbours|Kota",
+  ]
+}
+
+test "pasted ditto marks are refused, and the first one's row is named" {
+  tab = open_corrected_order()
+  preview_pasted(tab, neighbours_at("\""))
+  expect not tab.is_visible("Confirm the import")
+  expect tab.has_text(role(:alert), "in row 3 ")
+  tab.click("Cancel")
+  expect households(tab) == "142"
+
+  preview_pasted(tab, neighbours_at("Ajmer"))
+  expect summary(tab) == "4 added, 0 changed, 0 removed"
+  tab.click("Confirm the import")
+  expect households(tab) == "146"
+}
+
+test "a pasted address may have two lines, and a name its own quotes" {
+  tab = open_corrected_order()
+  preview_pasted(tab, [
+    "Name|Group|Address",
+    "Mr Sen|Neighbours|\"12 Bani Park\nJaipur\"",
+    "\"Bunty\" Das|Neighbours|Kota",
+  ])
+  tab.click("Confirm the import")
+  expect households(tab) == "144"
+  tab.click("Edit Mr Sen, 12 Bani Park, Jaipur")
+  expect tab.value("Postal address") == "12 Bani Park\nJaipur"
+  tab.click("Cancel")
+  expect found(tab, "Bunty") == ["\"Bunty\" Das | Kota | Neighbours | Hindi | Sangeet, Pheras"]
+}
