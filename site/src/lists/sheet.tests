@@ -50,3 +50,44 @@ test "every cell of a downloaded sheet reads back as it was" (drawn: List<[List<
   sheet = read_file(spreadsheet([["Name", "Address"]] + rows)) else panic("it can be read")
   expect sheet.rows.map(row => row.cells) == rows.filter(row => row.any(cell => is_written(cell)))
 }
+
+const typed_cells: List<Text> = [
+  "Mr Rao", "Kota", "12 Bani Park\nJaipur", "\nFlat \"A\"\n", "\"Bunty\" Das", "Mr \"Babli\"",
+  "\"", "\" ", "\"Bunty", "Das\"",
+]
+
+type TypedCell = Int where 0 <= it < 10
+type Width = Int where 1 <= it <= 3
+
+// A spreadsheet quotes a cell that it copies only if that has a line break.
+fn copied(rows: [List<Text>]) -> Text {
+  rows
+    .map(row => row.map(cell => if cell.has('\n') {
+      "\"{cell.replace("\"", "\"\"")}\""
+    } else {
+      cell
+    }))
+    .map(cells => cells.join("\t") + "\n")
+    .join("")
+}
+
+test "pasted cells are refused for a quote, or else every row is as it was typed" (
+  drawn: List<[TypedCell; 3]>,
+  width: Width,
+) {
+  rows: List<List<Text>> = [List.filled(width, Text("Heading"))]
+    + drawn.map(row => row[..width].map(at => typed_cells[at]))
+  is_doubtful = rows.map(row => row.any(cell => if cell.has('\n') {
+    width == 1
+  } else {
+    cell.starts_with("\"") and cell != "\"Bunty\" Das"
+  }))
+
+  sheet = read_pasted(copied(rows))
+  if sheet is none {
+    expect is_doubtful.has(true)
+    return
+  }
+
+  expect numbered(sheet) == List.filled_by(rows.size, at => "{at + 1}: {rows[at].join("|")}")
+}
