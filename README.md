@@ -54,7 +54,7 @@ Proved, once the list has been split into rows and its columns have their meanin
 - Every other household stays as it was, unless removal is ticked and the list has rows for its group, when it's removed. A group that was there keeps its name, language, events and unnamed households.
 - A list isn't imported if it has an answer or a language that can't be read, a name that's blank or only question marks, or two columns for one thing. A refused import changes nothing, and no import changes a card, an approval, a tick or what's already printed.
 
-Only tested: **splitting a file or pasted cells into rows,** where a stray quote can lose a row ([REVIEWS.md](REVIEWS.md)), so check the preview's counts. So is reading the headings, answers, languages and group names, and telling that a name is blank.
+Only tested: **splitting a file or pasted cells into rows,** and so that a pasted list is either refused or keeps every row. So is reading the headings, answers, languages and group names, and telling that a name is blank.
 
 Also only tested: that a sound list is accepted, which problems are listed, refusing a group name that's shared, what a new group starts with, that the remaining namesakes pair off in order, the preview, and that a downloaded list changes nothing. The whole import is also compared with a slow model.
 
@@ -173,10 +173,12 @@ Where those rules are silent:
 - **Nobody is removed** unless "Remove those who aren't in this list" is ticked. That removes the unmatched named households, only in groups that the list has rows for.
 - **The preview** shows who'd be added, changed and removed, the ignored columns, the events with no column, and each card's quantity before and after. Nothing changes until it's confirmed, and one Undo takes it all back.
 - **Any problem stops the whole import,** and each is listed with its row as the spreadsheet numbers it: an unknown language or answer, a name that's blank or only question marks and spaces, a group name that two groups share, or two columns for one thing. A file that can't be read is refused.
+- **A pasted list is refused if a cell's quotes would take in a tab,** as two ditto marks do, and the row where they open is named. A quoted address of several lines still imports.
 
 Where those rules are silent:
 
 - A file's cells may be parted by commas, tabs or semicolons, whichever its headings have first in that order. Pasted cells are parted by tabs alone. In both, quotes around a whole cell aren't part of it. The headings are the first row that isn't blank.
+- Quotes can run two pasted rows together without taking in a tab. So a pasted cell of several lines is refused in the same way if its row is wider than the headings, or if the list has only one column. Such a list can be imported as a file, where quotes may take in anything.
 - Any column's meaning can be chosen, which also settles two columns for one thing. A heading that could be either of two events is ignored until then, and so are cells beyond the last heading.
 - A list with no Group column puts every row in "Guests". A blank under Address clears the address, and ० is 0.
 - A shared group name is a problem only in the rows that use it. So a downloaded list is refused while two groups with named households share a name, or a household's name is only question marks.

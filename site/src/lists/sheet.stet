@@ -27,26 +27,50 @@ pub fn Sheet.used_columns(self) -> List<Int> {
     )
 }
 
+// The quotes that open in this row don't just go around one cell.
+pub data StrayQuote { row: Int }
+
 // Excel's separator depends on the country, so this goes by what splits the headings.
 pub fn read_file(text: Str) -> Sheet? {
   first =
     try unicode.split_where(text, each => each is '\r' | '\n').first_where(line => is_written(line))
-  if first.has(',') { return read_cells(text, ',') }
-  if first.has('\t') { return read_cells(text, '\t') }
-  read_cells(text, if first.has(';') { ';' } else { ',' })
+  read_cells(text, separator_in(first), is_pasted: false) catch _ { none }
 }
 
-pub fn read_pasted(text: Str) -> Sheet? { read_cells(text, '\t') }
+fn separator_in(headings: Str) -> csv.Separator {
+  if headings.has(',') { return ',' }
+  if headings.has('\t') { return '\t' }
+  if headings.has(';') { ';' } else { ',' }
+}
 
-fn read_cells(text: Str, separator: csv.Separator) -> Sheet? {
+pub fn read_pasted(text: Str) -> Sheet? { read_cells(text, '\t', is_pasted: true) }
+
+// A spreadsheet copies a cell such as a ditto mark just as it is, so its quote can take in the
+// cells after it. It then takes in a tab, unless it goes straight from the end of one row to the
+// start of the next. That makes a row too wide, or in a list of one column leaves no sign at all.
+fn runs_cells_together(cells: [Text], width: Int) -> Bool {
+  cells.any(cell => cell.has('\t') or (cell.has('\n') and (cells.size > width or width == 1)))
+}
+
+fn read_cells(text: Str, separator: csv.Separator, is_pasted: Bool) -> Sheet? {
   // UTF-16 can pass for UTF-8, but for its zero bytes.
   if text.has(0) { return none }
 
   // A spreadsheet doesn't quote a copied cell just because it has quotes, as a nickname does.
   strict = csv.repair(text, separator, csv.Leniency { quotes: :allow_stray })
   var reader = csv.reader(strict, separator), rows = List<Row>()
-  while reader.next() catch _ { return none } {
+  loop {
+    has_row = reader.next() catch error {
+      if error.kind == :bare_cr { return none }
+      fail StrayQuote { row: reader.row_number }
+    }
+
+    if not has_row { break }
     cells = reader.row.map(cell => unmarked(cell))
+    if is_pasted and runs_cells_together(cells, rows.first()?.cells.size else cells.size) {
+      fail StrayQuote { row: reader.row_number }
+    }
+
     if cells.any(cell => is_written(cell)) { rows.push(Row { number: reader.row_number, cells }) }
   }
 

@@ -83,11 +83,28 @@ test "pasted cells are refused for a quote, or else every row is as it was typed
     cell.starts_with("\"") and cell != "\"Bunty\" Das"
   }))
 
-  sheet = read_pasted(copied(rows))
-  if sheet is none {
-    expect is_doubtful.has(true)
+  sheet = read_pasted(copied(rows)) catch stray {
+    first = is_doubtful.find(true) else panic("a list with no doubtful quote was refused")
+
+    // The quote may be closed by the one that opens the next row, and then a later one takes in a
+    // tab.
+    is_closed = rows.get(first + 1) is some(next) and next[0].starts_with("\n")
+    expect stray.row == first + 1 or (is_closed and stray.row > first + 1)
     return
   }
 
   expect numbered(sheet) == List.filled_by(rows.size, at => "{at + 1}: {rows[at].join("|")}")
+}
+
+test "a stray quote's row is numbered as a spreadsheet has it, whether or not it's ever closed" {
+  rest = each("Rao\t\"", "Rao\tKota", "Rao\t\"4 Hill Road\nPune\"", "\"\tKota")
+  expect read_pasted(
+    "\nName\tAddress\nSen\t\"12 Bani Park\nJaipur\"\n\n\t\nDas\t\"\n{rest}"
+  ) fails StrayQuote { row: 6 }
+}
+
+test "a file's quotes may take in a tab, or a line break in its only column" {
+  expect numbered(read_file("Name\tAddress\nSen\t\"Flat 2\tKota\""))
+    == ["1: Name|Address", "2: Sen|Flat 2\tKota"]
+  expect numbered(read_file("Name\n\"Sen\nand family\"")) == ["1: Name", "2: Sen\nand family"]
 }

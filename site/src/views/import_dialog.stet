@@ -7,12 +7,22 @@ import ../language { is_written }
 import ../lists/sheet { Sheet, read_file, read_pasted }
 import ./import_preview { ImportPreview }
 
-data Chosen { name: Text, sheet: Sheet? }
+type Source = sheet(Sheet) | stray_quote(row: Int) | unreadable
+
+data Chosen { name: Text, source: Source }
+
+fn source_of(sheet: Sheet?) -> Source {
+  if sheet is some(found) { :sheet(found) } else { :unreadable }
+}
+
+fn pasted_source(text: Str) -> Source {
+  source_of(read_pasted(text)) catch stray { Source.stray_quote(stray.row) }
+}
 
 pub view ImportDialog(on.close) {
   var pasted = ""
   var chosen: Chosen? = none
-  live list = if @chosen is some(file) { file.sheet } else { read_pasted(@pasted) }
+  live list = if @chosen is some(file) { file.source } else { pasted_source(@pasted) }
 
   action open_file(file: File) {
     restart if running
@@ -20,7 +30,7 @@ pub view ImportDialog(on.close) {
     text = await Files.read_text(file)
     @chosen = Chosen {
       name: Files.name(file),
-      sheet: if text is some(found) { read_file(found) } else { none },
+      source: if text is some(found) { source_of(read_file(found)) } else { :unreadable },
     }
 
     @pasted = ""
@@ -58,10 +68,14 @@ pub view ImportDialog(on.close) {
           }
         ></textarea>
       </label>
-      if @list is some(found) {
+      if @list is :sheet(found) {
         <ImportPreview key={found.headings.cells} sheet={found} on.close={on.close()}/>
       } else {
-        if @chosen is not none or is_written(@pasted) {
+        if @list is :stray_quote(row) {
+          <p class="alert danger" role="alert">
+            "That couldn't be read as a list, since a quotation mark in row {row} could run cells together. If it's a ditto mark, write out what it stands for. Otherwise, in your spreadsheet, save it as CSV UTF-8, and choose that file."
+          </p>
+        } else if @chosen is not none or is_written(@pasted) {
           <p class="alert danger" role="alert">
             "That couldn't be read as a list. In your spreadsheet, save it as CSV UTF-8, and choose that file."
           </p>
