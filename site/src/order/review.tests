@@ -422,3 +422,27 @@ test "a hall, a blessing or a telephone number on the next line isn't part of a 
   expect remarks_after(role, english, hindi) == []
   expect advice.agreed_facts(both(english, hindi), role.content) == agreed
 }
+
+test "noon isn't midnight" {
+  expect remarks_after(:time, "10 am to noon", "प्रातः १० बजे से मध्यरात्रि तक") == List.filled(
+    2,
+    "Time: The times differ: 10:00 am and 12:00 pm in English, but 10:00 am and 12:00 am in Hindi.",
+  )
+}
+
+test "noon and midnight are times in a time line, unless they have an hour of their own" {
+  (english, hindi, agreed) = each(
+    ("10 am to noon", "प्रातः १० बजे से दोपहर १२ बजे तक", "10:00 am, 12:00 pm"),
+    ("10 am to noon", "प्रातः १० बजे से दोपहर तक", "10:00 am, 12:00 pm"),
+    ("7 pm till midnight", "सायं ७ बजे से रात्रि १२ बजे तक", "7:00 pm, 12:00 am"),
+    ("Noon", "दोपहर १२ बजे", "12:00 pm"),
+    ("12 noon", "दोपहर १२ बजे", "12:00 pm"),
+    ("1 am", "मध्यरात्रि १ बजे", "1:00 am"),
+  )
+  expect remarks_after(:time, english, hindi) == []
+  expect advice.agreed_facts(both(english, hindi), :time_line) == agreed
+}
+
+test "in other wording they're passed over" {
+  expect remarks_after(:note, "Dance till midnight", "देर रात तक नृत्य") == []
+}
