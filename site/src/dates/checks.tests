@@ -594,3 +594,80 @@ test "May on the next line is a month only in a date line, or before a year" (da
 
   expect dates_in("{day}\nMay", :date_line) == "{day} May"
 }
+
+fn any_name_for(twelve: Minute) -> Text {
+  if twelve == 0 {
+    any_of("midnight|Mid-night|मध्यरात्रि|मध्य रात्रि|आधी रात")
+  } else {
+    any_of("noon|Midday|mid-day|मध्याह्न|मध्यान्ह")
+  }
+}
+
+fn times_in_line(text: Str) -> List<WrittenTime> {
+  found = read_as(:time_line, in_any_digits(text))
+  expect found.other_numbers == []
+  found.times
+}
+
+test "a time line may name noon or midnight wherever it could give a time" (length: Length) {
+  twelve = each(0, calendar.half_day)
+  (from, to) = ((twelve - length).floor_mod(2 * calendar.half_day), twelve + length)
+  (name, end) = (any_name_for(twelve), if twelve == 0 { "आधी रात" } else { "दोपहर" })
+  expect times_in_line("{any_of("|At |18 February 2027, ")}{name}{any_of("| onwards| से| को")}")
+    == [:exact(twelve)]
+  expect times_in_line("{any_name_for(calendar.half_day - twelve)}{any_of("-| to ")}{name}")
+    == [:exact(calendar.half_day - twelve), :exact(twelve)]
+
+  for text in [
+    "{any_of("{any_dial(from)}|{any_english_time(from)}")}{any_of(" to | till |–| - ")}{name}",
+    "{any_english_time(from)}{any_of("-|, |, lunch at |\n")}{name}",
+    "{any_hindi_time(from, Sim.below(2) == 0)} से {any_of("{name}|{end}")} तक",
+  ] {
+    expect times_in_line(text) == [:exact(from), :exact(twelve)]
+  }
+
+  for text in [
+    "{name}{any_of(" to | till |, tea at ")}{any_english_time(to)}",
+    "{any_of(if twelve == 0 { "midnight" } else { "noon" })}{any_of(", |-| – ")}{any_english_time(to)}",
+    "{name} से {any_of("{any_hindi_time(to, true)}|{any_dial(to)} बजे")} तक",
+  ] {
+    expect times_in_line(text) == [:exact(twelve), :exact(to)]
+  }
+}
+
+type Soon = Int where 0 <= it < 180
+
+test "beside an hour of its own, noon or midnight only gives the half of the day" (soon: Soon) {
+  twelve = each(0, calendar.half_day)
+  (minute, name) = (twelve + soon, any_name_for(twelve))
+  hindi = any_of(if twelve == 0 { "मध्यरात्रि|आधी रात|आधी रात को" } else { "मध्याह्न" })
+  for text in [
+    "{any_dial(minute)} {any_of("o'clock|बजे")} {name}",
+    "{any_dial(minute)} {if twelve == 0 { "midnight" } else { any_of("noon|midday") }}",
+    "{any_english_time(minute)} {any_of("{name}|({name})")}",
+    "{name} {any_english_time(minute)}",
+    "{hindi} {any_dial(minute)} बजे",
+    "{any_hindi_time(minute, true)} {hindi}",
+  ] {
+    expect times_in_line(text) == [:exact(minute)]
+  }
+
+  expect times_in_line("{any_english_time(minute)}, {any_of("|after ")}{name}") == [:exact(minute)]
+  earlier = (twelve - 1 - soon % 60).floor_mod(2 * calendar.half_day)
+  expect times_in_line("{any_english_time(earlier)} ({name})") == [:exact(earlier)]
+  expect times_in_line("{any_dial(calendar.half_day + soon)} बजे दोपहर तक")
+    == [:exact(calendar.half_day + soon)]
+
+  // A Hindi hour with no बजे isn't read, but nor is it taken for twelve.
+  hour = 1 + soon % 11
+  expect read_as(:time_line, any_of("{hindi} {hour}|{hour} {hindi}")).times == []
+}
+
+expect read_as(:time_line, each("Day 1, noon", "Gate 2 at noon")).times == [:exact(12 * 60)]
+
+test "only a time line reads them as times" (minute: Minute) {
+  name = any_of("{any_name_for(0)}|{any_name_for(calendar.half_day)}|दोपहर तक")
+  for content in [Content.date_line, :prose, :invocation, :address] {
+    expect read_as(content, "{any_english_time(minute)} till {name}").times == [:exact(minute)]
+  }
+}
