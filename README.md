@@ -129,6 +129,7 @@ It's proved that this never stops a card, since any card that meets the rules ab
 - **The other numbers in a date or time line** go by their values, in digits or in words, so "ten" is 10 and "पौने ग्यारह" has the numbers of "10.45". One that's given twice counts twice. Elsewhere, only digits are compared.
 - **"May",** outside a date line, never joins a number across a full stop. With a day in words, it's a date there only as "second of May", or when a year follows.
 - **Hindi parts of the day.** संध्या and सन्ध्या mean evening, unless the time gives another part of the day. दोप. and दोपहर बाद mean afternoon. दिन में and दिन के mean from 6:00 am to 5:59 pm. Any part of the day may be followed by में.
+- **Noon and midnight.** In a time line, when they have no hour of their own, "noon", "midday", मध्याह्न and "दोपहर तक" are 12:00 pm, and "midnight", मध्यरात्रि and "आधी रात" are 12:00 am. In other wording they're passed over. "12 noon" and "मध्यरात्रि १ बजे" are each one time. So are "11.45 pm (midnight)" and "1 am, after midnight", since the word can also describe a time from an hour before it to three after. "11am-noon" and "noon, 1 pm" are each two.
 - **A part of the day after a comma or a full stop** is about the word that follows it, if there is one. So "संध्या ५ बजे, रात्रि भोज" is 5 pm, and "८ बजे, रात्रि भोज" is refused, since it doesn't give its half of the day.
 - **A hyphen before the minutes.** In a time that gives its half of the day, an hour from 1 to 12, a hyphen, and then 00 or 13 to 59 is one time. "7-10 pm" is a range, and so is anything with a longer dash.
 - **A verse.** In the invocation alone, two numbers joined by a colon are a time only with am, pm, a part of the day, or बजे, which in English is "o'clock" or "hrs". Otherwise they're just numbers, and only bring a caution if they differ.

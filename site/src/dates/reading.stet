@@ -7,6 +7,7 @@ import ./named_days
 import ./ranges
 import ./times { WrittenTime }
 import ./tokens { Token, Tokens, tokens_of }
+import ./twelves { mark_twelves }
 
 // A date as it was written, which may not be on the calendar.
 pub data WrittenDate { day: Int, month: Int, year: Int? }
@@ -55,13 +56,15 @@ pub fn read_invocation(text: Str) -> Reading {
 
 // A time line is about one event, so "प्रातः संगीत संध्या ११ बजे" is in the morning.
 pub fn read_time_line(text: Str) -> Reading {
-  var written = with_dates_rejoined(text, tokens_of)
+  var written = with_dates_rejoined(text, line => tokens_of(line, is_time_line: true))
   if written.all is [:period(_) | :during(_), :word, ..]
       and written.all[1..].find_where(token => token != :word) is some(words)
       and written.all[1 + words] == :during(:sandhya) {
     written.all[1 + words] = written.all[0]
+    written.all[0] = :other
   }
 
+  mark_twelves(edit written)
   parts = parts_of(written)
   Reading { ..read_parts(parts, named_days.dates_named(parts)), other_numbers: line_numbers(parts) }
 }
@@ -169,7 +172,7 @@ pub fn parts_of(tokens: Tokens) -> List<Part> {
 }
 
 // Returns whatever begins there, and how many tokens that takes.
-fn part_at(tokens: Tokens, at: Int) -> (Part, Int) {
+pub fn part_at(tokens: Tokens, at: Int) -> (Part, Int) {
   rest = tokens.all[at..]
   match (dates_at(tokens, at), times.first_times(rest)) {
     // The ranges "7-30 - 10 pm" and "7 - 10-30 pm" only begin like dates.

@@ -29,7 +29,7 @@ pub fn first_times(tokens: [Token]) -> (List<WrittenTime>, Int)? {
 }
 
 pub fn gives_period(tokens: [Token]) -> Bool {
-  tokens.any(token => token is :period(_) | :during(_) | :suffix(_))
+  tokens.any(token => token is :period(_) | :during(_) | :suffix(_) | :twelve(_))
 }
 
 fn times_as_marked(tokens: [Token]) -> (List<WrittenTime>, Int)? {
@@ -57,6 +57,7 @@ fn first_phrase(tokens: [Token], is_settled: Bool = false) -> Phrase? {
   period_before = period_of(try tokens.first())
   start = if period_before is none { 0 } else { 1 }
   dial = try first_dial(tokens[start..])
+  if dial.period is not none { return Phrase { ..dial, size: start + dial.size } }
   var phrase = with_ending(
     Phrase { ..dial, period: period_before, size: start + dial.size },
     tokens,
@@ -75,13 +76,14 @@ fn period_of(token: Token) -> Period? {
   if token is :period(period) | :during(period) { period } else { none }
 }
 
-// Reads the hour and the minutes.
+// Reads the hour and the minutes. Only noon and midnight come with their period.
 fn first_dial(tokens: [Token]) -> Phrase? {
   if tokens is [:fraction(offset), next, ..] {
-    return Phrase { hour: try next.number(), offset, size: 2 }
+    return Phrase { ..(try whole_hour(next)), offset, size: 2 }
   }
 
-  hour = try (try tokens.first()).number()
+  first = try tokens.first()
+  hour = first.number() else return whole_hour(first)
   match tokens {
     [_, :oclock | :and_minutes, minute, :minutes, ..] if minute.number() is some(number) => Phrase {
       hour,
@@ -109,8 +111,8 @@ fn first_dial(tokens: [Token]) -> Phrase? {
       size: 3,
     }
     // A mark with a space beside it, as in "7: 15 pm", isn't a token.
-    [:digits(first), :digits(minute), :oclock | :suffix(_), ..]
-      if are_hour_and_minutes(first, minute) => Phrase {
+    [:digits(digits), :digits(minute), :oclock | :suffix(_), ..]
+      if are_hour_and_minutes(digits, minute) => Phrase {
         hour,
         minute: try minute.to_int(),
         size: 2,
@@ -118,6 +120,11 @@ fn first_dial(tokens: [Token]) -> Phrase? {
     [:spelled(_), :spelled(minute), ..] => Phrase { hour, minute, size: 2 }
     else => Phrase { hour, size: 1 }
   }
+}
+
+fn whole_hour(token: Token) -> Phrase? {
+  if token is :twelve(period) { return Phrase { hour: 12, period, is_sure: true, size: 1 } }
+  Phrase { hour: try token.number(), size: 1 }
 }
 
 // A date can be followed by "evening" or "at night", but not by one of these.
@@ -205,11 +212,13 @@ table is_during(period: Period, hour: Int) -> Bool {
   :am        | 0..=11           => true
   :pm        | 12..=23          => true
   :morning   | 1..=11           => true
+  :noon      | 11..=18          => true
   :afternoon | 11..=18          => true
   :evening   | 15..=23          => true
   :sandhya   | 15..=23          => true
   :daytime   | 6..=17           => true
   :night     | 0..=5 or 18..=23 => true
+  :midnight  | 0..=5 or 18..=23 => true
   _          | _                => false
 }
 

@@ -6,7 +6,17 @@ import ./calendar { Weekday }
 import ./vocabulary
 
 // संध्या is the evening, but it's also in the names of events.
-pub type Period = am | pm | morning | afternoon | evening | sandhya | night | daytime
+pub type Period =
+  | am
+  | pm
+  | morning
+  | noon
+  | afternoon
+  | evening
+  | sandhya
+  | night
+  | midnight
+  | daytime
 
 pub type Token =
   | digits(Text)
@@ -21,6 +31,7 @@ pub type Token =
   | period(Period)
   | during(Period)  // A period that often has no time with it, such as "दिन में".
   | suffix(Period)  // A period that makes a time of the number before it, as "pm" does.
+  | twelve(Period)  // Noon or midnight, where that's a time by itself.
   | fraction(Int)   // Minutes to add to the hour that follows, as in "half past" or पौने.
   | tithi           // A word such as शुक्ल, after which a number is a day of the lunar month.
   | oclock
@@ -37,8 +48,8 @@ pub type Token =
   | other
 
 // A full stop isn't a token, since most things are read across one. `stops` has the place of each
-// token that follows one, `pauses` of each that follows one or a comma or को, and `dashes` of each
-// that follows a dash that isn't a token.
+// token that follows one, and `dashes` of each that follows a dash that isn't a token. `pauses` has
+// each that follows a full stop, a comma, a hyphen between letters, or the को after a month.
 pub data Tokens {
   all: List<Token>,
   stops: Set<Int> = Set(),
@@ -56,18 +67,20 @@ const phrases: List<(Text, Text)> = [
   ("ढाई", "साढे दो"),
 ]
 
-pub fn tokens_of(text: Str) -> Tokens {
+pub fn tokens_of(text: Str, is_time_line: Bool = false) -> Tokens {
   split = split_words(fold(text))
   words = split.all
   var tokens = List<Token>(), stops = Set<Int>(), pauses = Set<Int>(), dashes = Set<Int>(), at = 0
   while at < words.size {
-    (token, size) = split.token_at(at)
+    twelve = if is_time_line { name_for_twelve(words[at..]) } else { none }
+    (token, size) = twelve else split.token_at(at)
     for taken in at..at + size {
       if split.stops.has(taken) { _ = stops.add(tokens.size) }
     }
 
     mark = if split.stops.has(at) { '.' } else if split.commas.has(at) { ',' } else { ' ' }
-    if mark != ' ' or words[at] == "को" { _ = pauses.add(tokens.size) }
+    closes_date = words[at] == "को" and tokens.last() is some(:month(_))
+    if mark != ' ' or split.hyphens.has(at) or closes_date { _ = pauses.add(tokens.size) }
     at += size
     if mark != ' ' and starts_afresh(tokens.last(), mark, token, words[at..]) {
       tokens.push(:other)
@@ -101,6 +114,8 @@ fn starts_afresh(before: Token?, mark: Char, token: Token, after: [Text]) -> Boo
       next_token(after) == :word
     // "5, A.M. Jain Hall"
     (some(:digits(_)), :suffix(:am | :pm)) => mark == ','
+    // "Day 1, noon"
+    (some(:digits(digits)), :suffix(:noon | :midnight)) => mark == ',' and digits.size == 1
     // "Evening 7-30. May you be with us"
     (some(:digits(_)), :may) => mark == '.' and next_token(after) is not some(:digits(_))
     else => false
@@ -176,12 +191,12 @@ fn kind_of(character: Char) -> Kind {
 }
 
 // Each run of digits, each run of letters and each mark that matters, with the places of those that
-// follow a full stop or a comma.
-data Words { all: List<Text>, stops: Set<Int>, commas: Set<Int> }
+// follow a full stop, a comma, or a hyphen between letters.
+data Words { all: List<Text>, stops: Set<Int>, commas: Set<Int>, hyphens: Set<Int> }
 
 fn split_words(text: Str) -> Words {
   characters = text.chars.list()
-  var words = List<Text>(), stops = Set<Int>(), commas = Set<Int>()
+  var words = List<Text>(), stops = Set<Int>(), commas = Set<Int>(), hyphens = Set<Int>()
   for at, character in characters {
     (before, after) = (characters.get(at - 1) else ' ', characters.get(at + 1) else ' ')
     if kind_of(character) != :mark and kind_of(character) == kind_of(before) {
@@ -196,7 +211,7 @@ fn split_words(text: Str) -> Words {
         _ = stops.add(words.size)
       }
     } else if character == '-' and kind_of(before) == :letter and kind_of(after) == :letter {
-      continue
+      _ = hyphens.add(words.size)
     } else if character == ',' {
       _ = commas.add(words.size)
     } else if character is not ' ' | '(' | ')' | '|' | '·' | '•' {
@@ -204,7 +219,20 @@ fn split_words(text: Str) -> Words {
     }
   }
 
-  Words { all: words, stops, commas }
+  Words { all: words, stops, commas, hyphens }
+}
+
+// More names for noon and midnight, which are ordinary words anywhere but in a time line.
+fn name_for_twelve(words: [Text]) -> (Token, Int)? {
+  match words {
+    ["midday", ..] => (:suffix(:noon), 1)
+    ["mid", "day", ..] => (:suffix(:noon), 2)
+    ["in", "the", "noon", ..] => (:suffix(:noon), 3)
+    ["mid", "night", ..] => (:suffix(:midnight), 2)
+    ["दोपहर", "तक", ..] => (:period(:noon), 1)
+    ["आधी" | "मध्य", "रात" | "रात्रि" | "रात्री", ..] => (:period(:midnight), 2)
+    else => none
+  }
 }
 
 // Returns the token that begins there, and how many words it takes.

@@ -86,13 +86,15 @@ const other_words: List<(Text, Token)> = [
   ("may", :may),
   ("am", :suffix(:am)),
   ("pm", :suffix(:pm)),
-  ("noon", :suffix(:afternoon)),
-  ("midnight", :suffix(:night)),
+  ("noon", :suffix(:noon)),
+  ("midnight", :suffix(:midnight)),
+  ("मध्याह्न मध्यान्ह", :period(:noon)),
+  ("मध्यरात्रि", :period(:midnight)),
   ("morning प्रात सुबह सवेरे भोर पूर्वाह्न पूर्वान्ह", :period(:morning)),
-  ("afternoon दोपहर दोप अपराह्न अपरान्ह मध्याह्न मध्यान्ह", :period(:afternoon)),
+  ("afternoon दोपहर दोप अपराह्न अपरान्ह", :period(:afternoon)),
   ("evening सायं सांय सायंकाल सांयकाल शाम", :period(:evening)),
   ("संध्या सन्ध्या", :during(:sandhya)),
-  ("night रात रात्रि रात्री मध्यरात्रि", :period(:night)),
+  ("night रात रात्रि रात्री", :period(:night)),
   ("oclock hrs बजे", :oclock),
   ("बजकर बजके", :and_minutes),
   ("मिनट", :minutes),

@@ -1,0 +1,62 @@
+// In a time line, noon and midnight are times, unless they have an hour of their own.
+import ./calendar { half_day }
+import ./reading { Part, part_at }
+import ./times { WrittenTime }
+import ./tokens { Period, Token, Tokens }
+
+// Marks each that's a time. One that gives an hour its half of the day, as in "12 noon" or
+// "मध्यरात्रि १ बजे", is inside that hour's part, and so is never looked at.
+pub fn mark_twelves(edit written: Tokens) {
+  var at = 0, before = Part.token(:other)
+  while at < written.all.size {
+    if part_at(written, at).0 is :token(:period(period) | :during(period) | :suffix(period))
+        and period is :noon | :midnight
+        and not follows_own_hour(written, at, period, before)
+        and not leads_own_hour(written, at, period) {
+      written.all[at] = :twelve(period)
+    }
+
+    (part, size) = part_at(written, at)
+    if part != :token(:word) { before = part }
+    at += size
+  }
+}
+
+// "11.45 pm (midnight)" and "1 am, after midnight" are each one time, but "11am-noon" is two.
+fn follows_own_hour(written: Tokens, at: Int, period: Period, before: Part) -> Bool {
+  // The dot of "p.m." doesn't set it off.
+  is_apart =
+    written.all.get(at - 1) == :word or (is_set_off(written, at) and not written.stops.has(at))
+  match before {
+    :times([.., time]) =>
+      minutes_from(period, time) is some(minutes) and (minutes >= 0 or not is_apart)
+    :token(token) => is_other_hour(token) and not is_apart
+    else => false
+  }
+}
+
+// "Noon 1 pm" is one time, but "noon, 1 pm" is two.
+fn leads_own_hour(written: Tokens, at: Int, period: Period) -> Bool {
+  if at + 1 == written.all.size { return false }
+  is_apart = is_set_off(written, at + 1)
+  match part_at(written, at + 1).0 {
+    :times([time, ..]) =>
+      minutes_from(period, time) is some(minutes) and (minutes == 0 or not is_apart)
+    :token(token) => is_other_hour(token) and not is_apart
+    else => false
+  }
+}
+
+// "मध्यरात्रि १" can't be read without its बजे, but it isn't twelve o'clock.
+fn is_other_hour(token: Token) -> Bool { token.number() is some(1..=11) }
+
+fn is_set_off(written: Tokens, at: Int) -> Bool { written.pauses.has(at) or written.dashes.has(at) }
+
+// People call the hour before it and the three after it noon or midnight too. Any other time is
+// none.
+fn minutes_from(period: Period, time: WrittenTime) -> Int? {
+  :exact(minute) = time else return none
+  twelve = if period == :noon { half_day } else { 0 }
+  minutes = (minute - twelve + 60).floor_mod(2 * half_day) - 60
+  if minutes < 3 * 60 { minutes } else { none }
+}
