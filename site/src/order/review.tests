@@ -446,3 +446,42 @@ test "noon and midnight are times in a time line, unless they have an hour of th
 test "in other wording they're passed over" {
   expect remarks_after(:note, "Dance till midnight", "देर रात तक नृत्य") == []
 }
+
+test "minutes are read before the hour, in short, and in any Hindi number" {
+  (english, hindi, agreed) = each(
+    ("a quarter before seven in the evening", "सायं पौने सात बजे", "6:45 pm"),
+    ("6:45 pm", "पौन सात बजे सायं", "6:45 pm"),
+    ("7:30 pm", "सायं ७ बजे ३० मि.", "7:30 pm"),
+    ("7:42 pm", "सायं ७ बजे बयालीस मिनट", "7:42 pm"),
+    ("10 minutes to 7 pm", "सायं ६:५० बजे", "6:50 pm"),
+  )
+  expect remarks_after(:time, english, hindi) == []
+  expect advice.agreed_facts(both(english, hindi), :time_line) == agreed
+  expect remarks_after(:time, "7 pm", hindi)
+    == List.filled(2, "Time: The times differ: 7:00 pm in English, but {agreed} in Hindi.")
+  expect remarks_after(:time, english, "सायं ७ बजे")
+    == List.filled(2, "Time: The times differ: {agreed} in English, but 7:00 pm in Hindi.")
+}
+
+test "minutes that can't be read stop the card, and no offer is made from them" {
+  hindi = "सायं ७ बजे कुछ मिनट"
+  differ = "Time: The times differ: 7:00 pm in English, but a time that can't be read in Hindi."
+  expect remarks_after(:time, "7 pm", hindi) == [
+    differ,
+    differ,
+    "Time: The Hindi has a time whose minutes can't be read, as those of सायं ७:३० बजे can.",
+  ]
+  expect advice.suggestions_for(both("7 pm", hindi), :time_line).map(offer => offer.language)
+    == [:hindi]
+}
+
+test "a range, or a request to come early, has no minutes in it" {
+  (english, hindi, agreed) = each(
+    ("10 to 7 pm", "प्रातः १० से सायं ७ बजे", "10:00 am, 7:00 pm"),
+    ("7 pm, please come 15 minutes early", "सायं ७ बजे, १५ मिनट पहले पधारें", "7:00 pm"),
+    ("7 pm, please come a little early", "सायं ७ बजे, कुछ मिनट पहले पधारें", "7:00 pm"),
+    ("Come 15 minutes before 7 pm", "सायं ७ बजे से १५ मिनट पहले पधारें", "7:00 pm"),
+  )
+  expect remarks_after(:time, english, hindi) == []
+  expect advice.agreed_facts(both(english, hindi), :time_line) == agreed
+}
