@@ -1,6 +1,7 @@
 // Draws wording whose meaning is known, and sees whether it would stop a card.
 import sim
 import ../language { both }
+import ./advice
 
 // Whether the text passes on its own merits, in a kind of digit that's drawn.
 fn passes(text: Str, content: Content) -> Bool {
@@ -670,4 +671,99 @@ test "only a time line reads them as times" (minute: Minute) {
   for content in [Content.date_line, :prose, :invocation, :address] {
     expect read_as(content, "{any_english_time(minute)} till {name}").times == [:exact(minute)]
   }
+}
+
+// The numbers from 1 to 59, written out apart from the page's own vocabulary.
+const hindi_numbers = """
+  एक दो तीन चार पाँच छह सात आठ नौ दस ग्यारह बारह तेरह चौदह पंद्रह सोलह सत्रह अठारह उन्नीस बीस
+  इक्कीस बाईस तेईस चौबीस पच्चीस छब्बीस सत्ताईस अट्ठाईस उनतीस तीस इकतीस बत्तीस तैंतीस चौंतीस पैंतीस
+  छत्तीस सैंतीस अड़तीस उनतालीस चालीस इकतालीस बयालीस तैंतालीस चौवालीस पैंतालीस छियालीस सैंतालीस
+  अड़तालीस उनचास पचास इक्यावन बावन तिरपन चौवन पचपन छप्पन सत्तावन अट्ठावन उनसठ
+  """
+
+const english_numbers = """
+  one two three four five six seven eight nine ten eleven twelve thirteen fourteen fifteen sixteen
+  seventeen eighteen nineteen
+  """
+
+fn any_hindi_number(number: Int) -> Text {
+  any_of("{number}|{hindi_numbers.words().list()[number - 1]}")
+}
+
+fn any_english_number(number: Int) -> Text {
+  small = english_numbers.words().list()
+  if number < 20 { return any_of("{number}|{small[number - 1]}") }
+  tens = ["twenty", "thirty", "forty", "fifty"][number / 10 - 2]
+  any_of("{number}|{tens}{if number % 10 == 0 { "" } else { "-{small[number % 10 - 1]}" }}")
+}
+
+fn on_dial(hour: Int) -> Int { (hour + 11) % 12 + 1 }
+
+fn any_english_hour(hour: Int) -> Text {
+  half = if hour % 24 < 12 { "am" } else { "pm" }
+  any_of("{any_english_number(on_dial(hour))}|{on_dial(hour)}") + " {half}"
+}
+
+// A Hindi time with anything at all for its minutes.
+fn with_hindi_minutes(hour: Int, minutes: Str) -> Text {
+  part = any_part_of_day(hour)
+  dial = "{any_hindi_number(on_dial(hour))} {any_of("बजे|बजकर|बज कर")} {minutes} "
+    + any_of("मिनट|मिनिट|मि.|मि|मि०|मि॰")
+  any_of("{part} {dial}|{part} {dial} पर पधारें|{dial} {part}")
+}
+
+type Hour = Int where 0 <= it < 24
+
+test "each minute of an hour is read, from either side and in words or digits" (hour: Hour) {
+  for minutes in 1..60 {
+    (past, to) = (any_english_number(minutes), any_english_number(60 - minutes))
+    var ways: List<Text> = [
+      with_hindi_minutes(hour, any_hindi_number(minutes)),
+      "{past} {any_of("past|minutes past|minutes after")} {any_english_hour(hour)}",
+      "{to} {any_of("minutes|mins")} {any_of("to|till|before")} {any_english_hour(hour + 1)}",
+    ]
+    if minutes == 45 {
+      ways += [
+        "a quarter {any_of("to|till|before")} {any_english_hour(hour + 1)}",
+        "{any_part_of_day(hour)} {any_of("पौने|पौन")} {any_hindi_number(on_dial(hour + 1))} बजे",
+      ]
+    }
+
+    for way in ways {
+      expect times_in(any_of("|Pheras at ") + way) == [:exact(hour * 60 + minutes)]
+    }
+  }
+}
+
+test "so are the minutes to or past noon and midnight" {
+  twelve = each(0, calendar.half_day)
+  name = each(
+    if twelve == 0 { "midnight" } else { "noon" },
+    "12:00 {if twelve == 0 { "am" } else { "pm" }}",
+  )
+  for minutes in 1..60 {
+    expect read_as(:time_line, "{minutes} past {name}").times == [:exact(twelve + minutes)]
+    expect read_as(:time_line, "{minutes} minutes to {name}").times
+      == [:exact((twelve - minutes).floor_mod(2 * calendar.half_day))]
+  }
+}
+
+// No word that the page knows begins with ङ.
+fn any_unknown_word() -> Text { any_of("कुछ|चंद|साठ|few|ङ{any_of("क|ात|ीस")}") }
+
+test "an unknown word for the minutes stops its card, whatever the other says" (minute: Minute) {
+  hindi = in_any_digits(with_hindi_minutes(minute / 60, any_unknown_word()))
+  other = any_of("|{hindi}|{any_english_hour(minute / 60)}|{any_english_time(minute)}")
+  for content in [Content.time_line, :prose, :invocation, :address] {
+    text = both(other, any_of("|प्रातः ६ बजे से ") + hindi)
+    expect problems_with(text, content, false).any(problem => problem.blocks(:hindi))
+    expect advice.suggestions_for(text, content).all(offer => offer.language == :hindi)
+  }
+}
+
+test "minutes that are set off from a time, or a Mr after it, leave it as it is" (hour: Hour) {
+  count = any_of("{any_hindi_number(1 + Sim.below(59))}|{any_unknown_word()}")
+  early = "{count} {any_of("मिनट|मि.")} पहले पधारें"
+  aside = any_of(", {early}|. {early}|। {early}| ({early})| से {early}|\n{early}| संयोजक मि. शर्मा")
+  expect times_in("{any_part_of_day(hour)} {on_dial(hour)} बजे{aside}") == [:exact(hour * 60)]
 }
