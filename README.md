@@ -96,7 +96,7 @@ Only tested: splitting a text into words, and which typings and spellings count 
 The page first reads the weekdays, dates, times and other numbers out of the words. **That reading is only tested,** in either kind of digit, and so is which date a weekday stands beside. Words that it doesn't know are passed over, so it can pass a wrong card or stop a right one ([REVIEWS.md](REVIEWS.md)). Check the "Both say" line under each field. Names, relations and family lines aren't read, and a venue only for times.
 
 Proved, of what was read:
-- Every line of an approved card gives the same weekdays, dates and times as its other version, if that's written. Its dates are on the calendar, a weekday that's given for a date is that date's, and no time is impossible or could be either morning or evening. That holds for an approval that came from a file too.
+- Every line of an approved card gives the same weekdays, dates and times as its other version, if that's written. Its dates are on the calendar, a weekday that's given for a date is that date's, and no time is impossible, has minutes that can't be read, or could be either morning or evening. That holds for an approval that came from a file too.
 - Its date lines have a date with a year, and its time lines a time. Each weekday in a date line is that of one of its dates, and in order if there are as many of each.
 - Only one version of a date or time line may have extra numbers. So "7 pm to 10" beside "सायं ७ बजे से ११ तक" is stopped.
 - An approved card leaves no line blank that's required, or whose other version gives a weekday, a date or a time.
@@ -134,7 +134,10 @@ It's proved that this never stops a card, since any card that meets the rules ab
 - **A hyphen before the minutes.** In a time that gives its half of the day, an hour from 1 to 12, a hyphen, and then 00 or 13 to 59 is one time. "7-10 pm" is a range, and so is anything with a longer dash.
 - **A verse.** In the invocation alone, two numbers joined by a colon are a time only with am, pm, a part of the day, or बजे, which in English is "o'clock" or "hrs". Otherwise they're just numbers, and only bring a caution if they differ.
 - **A street's initials** aren't a.m. or p.m. in "12A, M.G. Road", "14 P.M. Road" or "5, A.M. Jain Hall". Without its comma, the last has a time in it.
-- **Minutes that stand apart.** The same minutes may follow a space, as in "7: 15 pm". But "7: 10 pm" is read as 10 pm, since it looks like "Day 7: 10 pm". "20 past 7" and "७ बजे ३० मिनट" are read too.
+- **Minutes that stand apart.** The same minutes may follow a space, as in "7: 15 pm". But "7: 10 pm" is read as 10 pm, since it looks like "Day 7: 10 pm". "20 past 7", "10 minutes to 7", "a quarter before seven", "पौन सात", "७ बजे ३० मिनट" and "७ बजे ३० मि." are read too, with any number of minutes in digits or in words. "10 to 7 pm" is a range.
+  - Minutes that a comma, a full stop, a bracket or a bar sets off from बजे aren't the time's, as in "सायं ७ बजे, १५ मिनट पहले पधारें". Nor are those of "come 15 minutes before 7 pm", though those of "at 15 minutes before 7 pm" are.
+  - am and pm go with the hour that's named, so "10 minutes to 12 pm" is 11:50 am.
+  - Where a word that the page doesn't know stands alone between बजे or बजकर and मिनट, the time can't be read. That stops its card, in other wording too, and no offer is made from it.
 
 ## Top-ups
 
@@ -201,7 +204,7 @@ These are the page's limits, and its decisions where the brief was silent.
 - Any change to an event counts, even to its card stock or to the other language. Changing it back doesn't restore an approval. Undo does, since it returns the whole order to how it was.
 - A numeric date has the day first. A date line needs a year, and a time has to say which half of the day it's in, so "८ बजे, रात्रि भोज" is refused.
 - A list of days needs no weekday for each of them, as in "Thursday to Saturday, 18, 19 & 20 February 2027".
-- People's names are never read for dates, and a venue only for times. Tithis aren't converted, and words such as "tomorrow" aren't read. A date or time line that can't be read stops its card, but in other wording such a phrase is passed over. Once both versions are written, a field says what they were read as.
+- People's names are never read for dates, and a venue only for times. Tithis aren't converted, and words such as "tomorrow" aren't read. A date or time line that can't be read stops its card, but in other wording such a phrase is passed over, unless it's a time with an unknown word for its minutes. Once both versions are written, a field says what they were read as.
 - An event's days run from the earliest date in its date line to the latest, and a date with no year is compared by its day and month. A text goes by the date line in its own language, or by the other if that can't be read. A date line can be read if it has dates, and they're all on the calendar, with their years. A text brings no caution if it's about no event, or about one whose date can't be read. A date for replies does bring one, if its text is about an event.
 - Extra numbers in just one version of a date or time line, such as a tithi, only bring a caution. So do numbers that differ in any other line, such as a house number. So do a household that's listed twice, and a card that mentions an event that its readers aren't invited to.
 - A household can't be moved to another group. A row that gives it one adds a new household there.

@@ -47,6 +47,7 @@ fn explain_fault(fault: Fault, language: Language) -> Text {
     :no_time => "has no time that can be read, such as {time_example}"
     :either_half(minute) => "doesn't say whether {calendar.write_dial(minute)} is morning or evening, as {time_example} does"
     :no_such_time => "has a time that isn't on the clock"
+    :unread_minutes => "has a time whose minutes can't be read, as those of {time_example} can"
   }
 }
 

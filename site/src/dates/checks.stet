@@ -19,6 +19,7 @@ pub type Fault =
   | no_time
   | either_half(Minute)
   | no_such_time
+  | unread_minutes
 
 pub type Problem =
   | missing(Language)
@@ -319,5 +320,6 @@ fn time_fault(written: WrittenTime) -> Fault? {
     :exact(_) => none
     :either_half(minute) => :either_half(minute)
     :impossible => :no_such_time
+    :unread => :unread_minutes
   }
 }

@@ -6,6 +6,7 @@ pub type WrittenTime =
   | exact(Minute)
   | either_half(Minute)  // It doesn't say whether it's before noon or after.
   | impossible
+  | unread  // It has minutes, in a word that isn't known.
 
 // What may be a time, and how many tokens it takes. A bare number isn't sure to be one.
 data Phrase {
@@ -14,6 +15,7 @@ data Phrase {
   offset: Int = 0,
   period: Period? = none,
   is_sure: Bool = false,
+  is_unread: Bool = false,
   size: Int,
 }
 
@@ -82,6 +84,16 @@ fn first_dial(tokens: [Token]) -> Phrase? {
     return Phrase { ..(try whole_hour(next)), offset, size: 2 }
   }
 
+  if tokens is [count, :minutes_from(sign), ..]
+      and count.number() is some(minutes)
+      and hour_first_dial(tokens[2..]) is some(dial) {
+    return Phrase { ..dial, offset: sign * minutes, size: 2 + dial.size }
+  }
+
+  hour_first_dial(tokens)
+}
+
+fn hour_first_dial(tokens: [Token]) -> Phrase? {
   first = try tokens.first()
   hour = first.number() else return whole_hour(first)
   match tokens {
@@ -91,6 +103,7 @@ fn first_dial(tokens: [Token]) -> Phrase? {
       is_sure: true,
       size: 4,
     }
+    [_, :and_minutes, :unread_minutes, ..] => Phrase { hour, is_sure: true, size: 2 }
     [_, :joint(':') | :and_minutes, minute, ..] => Phrase {
       hour,
       minute: try minute.number(),
@@ -154,6 +167,11 @@ fn with_ending(take phrase: Phrase, tokens: [Token], is_settled: Bool) -> Phrase
     phrase.size += 1
   }
 
+  if tokens[phrase.size..] is [:unread_minutes, ..] {
+    phrase.is_unread = true
+    phrase.size += 1
+  }
+
   rest = tokens[phrase.size..]
   if rest is [:suffix(period), ..] {
     return Phrase { ..phrase, period, is_sure: true, size: phrase.size + 1 }
@@ -192,11 +210,12 @@ fn is_needed_by_next_time(tokens: [Token]) -> Bool {
 // Whether this could be part of "साढ़े सात से ९:३० बजे".
 fn is_in_dials(token: Token) -> Bool {
   token is :digits(_) | :spelled(_) | :joint(_) | :fraction(_) | :oclock | :to | :also
-    or token is :and_minutes | :minutes
+    or token is :and_minutes | :minutes | :unread_minutes | :minutes_from(_)
 }
 
 fn Phrase.time(self) -> WrittenTime {
-  if @hour > 23 or @minute > 59 or @offset > 59 { return :impossible }
+  if @is_unread { return :unread }
+  if @hour > 23 or @minute > 59 or @offset.abs() > 59 { return :impossible }
   minute = (@hour * 60 + @minute + @offset).floor_mod(2 * half_day)
   is_24_hour = @hour == 0 or @hour > 12
   dial = minute % half_day
@@ -204,7 +223,13 @@ fn Phrase.time(self) -> WrittenTime {
   period = @period else return if is_24_hour { :exact(minute) } else { :either_half(dial) }
 
   readings: List<Int> = if is_24_hour { [minute] } else { [dial, dial + half_day] }
-  :exact(readings.first_where(reading => is_during(period, reading / 60)) else return :impossible)
+
+  // "10 minutes to 12 pm" is before noon, since am and pm go with the hour that's named.
+  shift = if period is :am | :pm { @offset } else { 0 }
+  meant = readings.first_where(
+    reading => is_during(period, (reading - shift).floor_mod(2 * half_day) / 60)
+  )
+  :exact(meant else return :impossible)
 }
 
 // No period lasts more than twelve hours, so only one reading of a dial can fall in it.
@@ -238,5 +263,6 @@ pub fn WrittenTime.describe(self) -> Text {
     :exact(minute) => calendar.write_time(minute, :english)
     :either_half(minute) => calendar.write_dial(minute)
     :impossible => "an impossible time"
+    :unread => "a time that can't be read"
   }
 }

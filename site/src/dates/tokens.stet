@@ -37,6 +37,8 @@ pub type Token =
   | oclock
   | and_minutes
   | minutes
+  | unread_minutes           // A word that isn't known stands where their number should.
+  | minutes_from(sign: Int)  // It stands between the minutes and the hour, as "minutes to" does.
   | to
   | also   // "And" lists two days, where "to" makes a range of them.
   | until  // The तक that closes a range.
@@ -63,6 +65,8 @@ const phrases: List<(Text, Text)> = [
   ("o'clock", "oclock"),
   ("o’clock", "oclock"),
   ("दि0", "दि."),  // The zero of दि० marks an abbreviation.
+  ("मि0", "मि."),
+  ("मि॰", "मि."),
   ("डेढ", "साढे एक"),
   ("ढाई", "साढे दो"),
 ]
@@ -81,8 +85,10 @@ pub fn tokens_of(text: Str, is_time_line: Bool = false) -> Tokens {
     mark = if split.stops.has(at) { '.' } else if split.commas.has(at) { ',' } else { ' ' }
     closes_date = words[at] == "को" and tokens.last() is some(:month(_))
     if mark != ' ' or split.hyphens.has(at) or closes_date { _ = pauses.add(tokens.size) }
+    is_aside = mark != ' ' or split.brackets.has(at)
     at += size
-    if mark != ' ' and starts_afresh(tokens.last(), mark, token, words[at..]) {
+    if (is_aside and are_other_minutes(tokens.last(), token, words[at..]))
+        or (mark != ' ' and starts_afresh(tokens.last(), mark, token, words[at..])) {
       tokens.push(:other)
     }
 
@@ -104,11 +110,15 @@ pub fn Tokens.map(self, change: fn(Token) -> Token) -> Tokens {
   Tokens { ..self, all: @all.map(change) }
 }
 
+// "सायं ७ बजे, ३० मिनट की आरती" and "सायं ७ बजे (कुछ मिनट पहले पधारें)" are both on the hour.
+fn are_other_minutes(before: Token?, token: Token, after: [Text]) -> Bool {
+  before == :oclock
+    and (token == :unread_minutes or (token.number() is not none and next_token(after) == :minutes))
+}
+
 // A time is read across most commas and full stops, but not one that begins another subject.
 fn starts_afresh(before: Token?, mark: Char, token: Token, after: [Text]) -> Bool {
   match (before, token) {
-    // "सायं ७ बजे, ३० मिनट की आरती"
-    (some(:oclock), :digits(_) | :spelled(_)) => next_token(after) == :minutes
     // "संध्या ५ बजे, रात्रि भोज"
     (some(:digits(_) | :spelled(_) | :oclock | :minutes), :period(_) | :during(_)) =>
       next_token(after) == :word
@@ -191,12 +201,19 @@ fn kind_of(character: Char) -> Kind {
 }
 
 // Each run of digits, each run of letters and each mark that matters, with the places of those that
-// follow a full stop, a comma, or a hyphen between letters.
-data Words { all: List<Text>, stops: Set<Int>, commas: Set<Int>, hyphens: Set<Int> }
+// follow a full stop, a comma, a hyphen between letters, or a bracket or a bar.
+data Words {
+  all: List<Text>,
+  stops: Set<Int>,
+  commas: Set<Int>,
+  hyphens: Set<Int>,
+  brackets: Set<Int>,
+}
 
 fn split_words(text: Str) -> Words {
   characters = text.chars.list()
-  var words = List<Text>(), stops = Set<Int>(), commas = Set<Int>(), hyphens = Set<Int>()
+  var words = List<Text>(), stops = Set<Int>(), commas = Set<Int>()
+  var hyphens = Set<Int>(), brackets = Set<Int>()
   for at, character in characters {
     (before, after) = (characters.get(at - 1) else ' ', characters.get(at + 1) else ' ')
     if kind_of(character) != :mark and kind_of(character) == kind_of(before) {
@@ -214,12 +231,14 @@ fn split_words(text: Str) -> Words {
       _ = hyphens.add(words.size)
     } else if character == ',' {
       _ = commas.add(words.size)
-    } else if character is not ' ' | '(' | ')' | '|' | '·' | '•' {
+    } else if character is '(' | ')' | '|' | '·' | '•' {
+      _ = brackets.add(words.size)
+    } else if character != ' ' {
       words.push("{character}")
     }
   }
 
-  Words { all: words, stops, commas, hyphens }
+  Words { all: words, stops, commas, hyphens, brackets }
 }
 
 // More names for noon and midnight, which are ordinary words anywhere but in a time line.
@@ -240,7 +259,34 @@ fn Words.token_at(self, at: Int) -> (Token, Int) {
   if @are_initials(at) { return (:word, 2) }
   if @means_auspicious(at) { return (:word, 1) }
   if @all[at] == "दिन" and @means_auspicious(at + 1) { return (:loose_link, 1) }
+  if @means_mister(at) or @is_relative_time(at) { return (:word, 1) }
+  if @hides_minutes(at) { return (:unread_minutes, 1 + first_token(@all[at + 1..]).1) }
   first_token(@all[at..])
+}
+
+// मि. is short for मिनट, but not in "संयोजक मि. शर्मा".
+fn Words.means_mister(self, at: Int) -> Bool {
+  ["मि", next, ..] = @all[at..] else return false
+  meaning_of(next) == :word and not (at > 0 and is_number(@all[at - 1]))
+}
+
+// "Come 15 minutes before 7 pm" gives the event's time, as the Hindi for it does. But "Pheras at 15
+// minutes before 7 pm" gives 6:45.
+fn Words.is_relative_time(self, at: Int) -> Bool {
+  [unit, "before" | "after", ..] = @all[at..] else return false
+  vocabulary.english_minutes.has(unit)
+    and @all[..at].last_where(word => not is_number(word)) is some(lead)
+    and lead != "at"
+    and meaning_of(lead) == :word
+}
+
+// Whether this is the unknown word of "७ बजे कुछ मिनट".
+fn Words.hides_minutes(self, at: Int) -> Bool {
+  [word, unit, ..] = @all[at..] else return false
+  meaning_of(unit) == :minutes
+    and not @means_mister(at + 1)
+    and meaning_of(word) == :word
+    and @all[..at] is [.., "बजे" | "बजकर" | "बजके"] | [.., "बज", "कर" | "के"]
 }
 
 fn Words.means_auspicious(self, at: Int) -> Bool {
@@ -278,21 +324,16 @@ fn first_token(words: [Text]) -> (Token, Int) {
     ["of", "may", ..] if words[2..] is not ["'" | "’", "s", ..] => (:of_may, 2)
     [word, day, ..] if vocabulary.fortnights.has(word) and is_number(day) => (:tithi, 1)
     ["बज", "कर" | "के", ..] => (:and_minutes, 2)
-    ["मिनट", "पर", ..] => (:minutes, 2)
-    [minutes, "past", hour, ..] if minutes.to_int() is some(offset) and is_number(hour) =>
-      (:fraction(offset), 2)
-    [minutes, "minutes", "past", hour, ..]
-      if minutes.to_int() is some(offset) and is_number(hour) => (:fraction(offset), 3)
+    [unit, "पर", ..] if meaning_of(unit) == :minutes => (:minutes, 2)
+    [unit, "past" | "after", ..] if vocabulary.english_minutes.has(unit) => (:minutes_from(1), 2)
+    [unit, "to" | "till" | "before", ..] if vocabulary.english_minutes.has(unit) =>
+      (:minutes_from(-1), 2)
     ["half", "past" | "after", ..] => (:fraction(30), 2)
     ["quarter", "past" | "after", ..] => (:fraction(15), 2)
-    ["quarter", "to", ..] => (:fraction(-15), 2)
+    ["quarter", "to" | "till" | "before", ..] => (:fraction(-15), 2)
     else => {
       (number, size) = spelled_number(words) else return (meaning_of(words[0]), 1)
-      match words[size..] {
-        ["past", ..] => (:fraction(number), size + 1)
-        ["minutes", "past", ..] => (:fraction(number), size + 2)
-        else => (:spelled(number), size)
-      }
+      (:spelled(number), size)
     }
   }
 }

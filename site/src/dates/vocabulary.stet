@@ -41,7 +41,7 @@ const months: [Str; 12] = [
   "december dec दिसंबर दिसम्बर",
 ]
 
-// The numbers from 1 to 31. English builds those above twenty from two words.
+// The numbers from 1 to 59. English builds those above twenty from two words.
 const numbers = """
   one first एक पहली
   two second दो
@@ -74,14 +74,37 @@ const numbers = """
   उनतीस उन्तीस
   thirty thirtieth तीस
   इकतीस इकत्तीस
+  बत्तीस
+  तैंतीस तेंतीस तैतीस
+  चौंतीस चौतीस
+  पैंतीस
+  छत्तीस
+  सैंतीस
+  अडतीस
+  उनतालीस उन्तालीस उनचालीस
+  forty चालीस
+  इकतालीस
+  बयालीस बियालीस
+  तैंतालीस तिरालीस
+  चौवालीस चौंवालीस चवालीस
+  पैंतालीस
+  छियालीस छयालीस
+  सैंतालीस
+  अडतालीस
+  उनचास उन्चास
+  fifty पचास
+  इक्यावन
+  बावन
+  तिरपन तिरेपन
+  चौवन चौअन
+  पचपन
+  छप्पन
+  सत्तावन
+  अट्ठावन अठावन
+  उनसठ
   """
 
 const other_words: List<(Text, Token)> = [
-  ("पैंतीस", :spelled(35)),
-  ("forty चालीस", :spelled(40)),
-  ("पैंतालीस", :spelled(45)),
-  ("fifty पचास", :spelled(50)),
-  ("पचपन", :spelled(55)),
   ("thousand हजार", :spelled(1000)),
   ("may", :may),
   ("am", :suffix(:am)),
@@ -97,10 +120,11 @@ const other_words: List<(Text, Token)> = [
   ("night रात रात्रि रात्री", :period(:night)),
   ("oclock hrs बजे", :oclock),
   ("बजकर बजके", :and_minutes),
-  ("मिनट", :minutes),
+  ("मिनट मिनिट मि", :minutes),
+  ("past", :minutes_from(1)),
   ("सवा", :fraction(15)),
   ("साढे साडे", :fraction(30)),
-  ("पौने", :fraction(-15)),
+  ("पौने पौन", :fraction(-15)),
   ("to till until से", :to),
   ("and व एवं और", :also),
   ("तक", :until),
@@ -113,11 +137,13 @@ const other_words: List<(Text, Token)> = [
 // The dot after one of these, or after a short weekday, isn't a full stop.
 pub const abbreviations: List<Text> = [
   "jan", "feb", "mar", "apr", "jun", "jul", "aug", "sep", "sept", "oct", "nov", "dec", "दि",
-  "दिनांक", "दोप",
+  "दिनांक", "दोप", "मि",
 ]
 
 // Before one of these, मंगल means auspicious, and not Tuesday.
 pub const occasions: List<Text> = ["परिणय", "विवाह", "बेला", "अवसर", "उत्सव", "कार्यक्रम", "गीत", "फेरे"]
+
+pub const english_minutes: List<Text> = ["minutes", "minute", "mins", "min"]
 
 pub const streets: List<Text> = ["road", "rd", "marg", "street"]
 
