@@ -1,5 +1,5 @@
-import test_tabs { css, open_tab }
-import ./people { open_corrected_order }
+import test_tabs { BrowserTab, css, open_tab }
+import ./people { open_approved_order, open_corrected_order }
 
 with test_tabs
 
@@ -69,4 +69,48 @@ test "an event's wording is about it without naming it" {
   tab.type("Wording in Hindi", "१७ फरवरी को पधारें")
   expect tab.texts(css("[aria-label=Wording] .warning"))
     == ["This says 17 February, but Mehndi is on Thursday, 18 February 2027."]
+}
+
+fn add_blank_event(tab: BrowserTab) {
+  tab.click("Events")
+  tab.click("Add an event")
+  tab.click("Something else")
+}
+
+// Returns the tally on Proofs, and then the cards whose approval was withdrawn.
+fn approvals(tab: BrowserTab) -> List<Text> {
+  tab.click("Proofs")
+  tab.texts(css(".tally")) + tab.texts(css(".proof:has(.warning) strong"))
+}
+
+test "typing a new event's names withdraws no approval" {
+  set_time_limit(180s)
+  tab = open_approved_order()
+  add_blank_event(tab)
+  tab.type("Name in English", each("Wedding Lunch", "The Reception"))
+  tab.type("Name in Hindi", "सेहरा बंदी")
+  expect approvals(tab) == ["9 of 9 approved"]
+  tab.reload()
+  expect approvals(tab) == ["9 of 9 approved"]
+}
+
+test "typing over a name withdraws just the cards that mentioned its event" {
+  set_time_limit(120s)
+  tab = open_approved_order()
+  tab.visit("/?open=sangeet")
+  tab.type("Name in English", "Musical Night")
+  expect approvals(tab)
+    == ["6 of 9 approved", "Musical Night in English", "Musical Night in Hindi", "Haldi in Hindi"]
+}
+
+test "a finished name is mentioned, so the event's next change withdraws those cards" {
+  set_time_limit(180s)
+  tab = open_approved_order()
+  add_blank_event(tab)
+  tab.type("Name in English", "Baraat")
+  expect approvals(tab) == ["9 of 9 approved"]
+  tab.click("Events")
+  tab.click("Baraat")
+  tab.type("Time in English", "6 pm")
+  expect approvals(tab) == ["7 of 9 approved", "Pheras in English", "Pheras in Hindi"]
 }
