@@ -1,4 +1,10 @@
 import test_tabs { BrowserTab, css, open_tab }
+import time { Date }
+import ../language { Language }
+import ../order/cards { Card, face_of, pieces_of }
+import ../order/order { Order }
+import ../order/order_file { read_order, write_order }
+import ../order/sample { sample_order }
 import ./people { open_approved_order, open_corrected_order }
 
 with test_tabs
@@ -113,4 +119,68 @@ test "a finished name is mentioned, so the event's next change withdraws those c
   tab.click("Baraat")
   tab.type("Time in English", "6 pm")
   expect approvals(tab) == ["7 of 9 approved", "Pheras in English", "Pheras in Hindi"]
+}
+
+// The sample with one more event, and every card approved that can be.
+fn signed_order() -> Order {
+  var order = sample_order(), next = copy order.wedding
+  next.events[1].date.hindi = "शुक्रवार, १९ फ़रवरी २०२७"
+  next.events.push(Event { id: "new" })
+  order.revise(next)
+  for piece in pieces_of(next.events) {
+    for language in Language.all {
+      card = Card { piece, language }
+      _ = order.approve(card, face_of(next, card), "Ma", Date { year: 2027, month: 1, day: 8 })
+    }
+  }
+
+  order
+}
+
+fn saved_order(tab: BrowserTab) -> Order {
+  read_order(tab.stored(:unsent, "order") else "") else panic("an order was saved")
+}
+
+test "typing a name leaves the approvals that pasting it would, whichever card has its start" {
+  set_time_limit(5m)
+  (at, language) = (each(1, 4), each(Language.english, Language.hindi))
+  order = signed_order()
+  tab = open_tab("/?open={order.wedding.events[at].id}")
+  for piece in pieces_of(sample_order().wedding.events) {
+    last_line = face_of(order.wedding, Card { piece, language }).lines
+        .last_where(line => line.role is :note | :closing)
+      else panic("each card has wording")
+    name = "{last_line.text.words().list()[0]} Rasm"
+    var pasted = copy order, next = copy order.wedding
+    next.events[at].name.set(language, name)
+    pasted.revise(next)
+
+    tab.store(:unsent, "order", write_order(order))
+    tab.type("Name in {language.label}", name)
+    tab.focus("Date in English")
+    expect saved_order(tab).signed_cards() == pasted.signed_cards()
+  }
+}
+
+test "a name is finished once its field is left, even if it's typed in again" {
+  tab = open_tab("/?open=new")
+  tab.store(:unsent, "order", write_order(signed_order()))
+  tab.type("Name in English", "Baraat")
+  tab.focus(each("Name in Hindi", "Date in English"))
+  expect saved_order(tab).signed_cards() == signed_order().signed_cards()
+  tab.type("Name in English", "Procession")
+  expect saved_order(tab).signed_cards()
+    == signed_order().signed_cards().filter(card => card.piece != :insert("pheras"))
+}
+
+test "typing a name keeps what another tab does meanwhile, and still spares the other cards" {
+  tab = open_tab("/?open=new")
+  tab.store(:unsent, "order", write_order(signed_order()))
+  tab.type("Name in English", "We")
+  var elsewhere = saved_order(tab)
+  elsewhere.take_back_approval(Card { piece: :main, language: :hindi })
+  tab.store(:unsent, "order", write_order(elsewhere))
+  tab.press("d")
+  expect tab.value("Name in English") == "Wed"
+  expect saved_order(tab).signed_cards() == elsewhere.signed_cards()
 }
