@@ -83,13 +83,13 @@ Only tested: splitting a group's list of names into lines, and what counts as bl
 ### Changing an event withdraws approval
 
 Proved:
-- Changing or removing an event withdraws the approval of every card that mentioned it.
+- Changing or removing an event withdraws the approval of every card that mentioned it. When its name is typed, the first key does that, and a later key does it for any card that has been approved since.
 - The cards that mention an event are its insert, the main card if it's printed there, and just those others that have all the words of its name, together and in order. Both versions of the name are looked for in both versions of the invocation, the request, the closing, an insert's wording, and each event name, date, time and venue on the card.
-- An edit withdraws an approved card's approval only if it changes that card, or an event that it mentions.
+- An edit withdraws an approved card's approval only if it changes that card, or an event that it mentions. While an event's name is being typed, that goes by the name that it had when the typing began, so a half-typed name costs no approval.
 - No edit restores an approval that was withdrawn. Undo can, since it goes back to an earlier order.
 - An approved card is just what was approved. There's a job sheet to download just when the order has a guest, and every card that a guest gets is approved.
 
-Only tested: splitting a text into words, and which typings and spellings count as the same word.
+Only tested: splitting a text into words, and which typings and spellings count as the same word. So is keeping track of when the typing began, and so that from entering a name's field to leaving it, typing leaves the same approvals as pasting the finished name.
 
 ### The versions agree
 
@@ -201,7 +201,8 @@ These are the page's limits, and its decisions where the brief was silent.
 - Events that have the same name are numbered in their order, as in "Reception (2 of 2)", on every screen and sheet. The number isn't printed on the card, and changes if the events are put in another order, so a guide can disagree with a job sheet that was printed before that.
 - In a downloaded sheet, a cell that a spreadsheet could run as a formula, such as the household "- Rao", gets a ' in front. A mail merge would print that mark on the label.
 - The two versions have to give their weekdays, dates and times in the same order, since the page couldn't tell another order from two that had been swapped.
-- Any change to an event counts, even to its card stock or to the other language. Changing it back doesn't restore an approval. Undo does, since it returns the whole order to how it was.
+- Any change to an event counts, even to its card stock or to the other language. Changing it back doesn't restore an approval. Undo does, since it returns the whole order to how it was. That holds for a name that's typed over with itself too.
+- An event's name is finished when its field is left, even for another window. The next change then withdraws the cards that have that name, so finish a name before you leave it.
 - A numeric date has the day first. A date line needs a year, and a time has to say which half of the day it's in, so "८ बजे, रात्रि भोज" is refused.
 - A list of days needs no weekday for each of them, as in "Thursday to Saturday, 18, 19 & 20 February 2027".
 - People's names are never read for dates, and a venue only for times. Tithis aren't converted, and words such as "tomorrow" aren't read. A date or time line that can't be read stops its card, but in other wording such a phrase is passed over, unless it's a time with an unknown word for its minutes. Once both versions are written, a field says what they were read as.

@@ -133,3 +133,54 @@ test "changing an event withdraws a card that spells its name another way" {
   order.revise(wedding)
   expect not order.is_approved(main_card(:english))
 }
+
+const names: List<Text> = ["", "Stay", "Home", "Haldi", "Sangeet", "संगीत", "Lunch"]
+
+type Name = Int where 0 <= it < 7
+type Place = Int where 0 <= it < 3
+
+fn type_key(edit order: Order, edit renaming: Renaming, english: Str) {
+  order.type_name(renaming, both(english, ""))
+  renaming = renaming.after_typing(both(english, ""))
+}
+
+test "whatever a name is on the way, it leaves the approvals that pasting it would" (
+  place: Place,
+  on_the_way: List<Name>,
+  last: Name,
+) {
+  var typed = approved_order(), pasted = approved_order(), next = small_wedding()
+  next.events[place].name = both(names[last], "")
+  pasted.revise(next)
+
+  var renaming = typed.begin_renaming(next.events[place].id) else panic("the event is there")
+  for name in on_the_way + [last] { type_key(edit typed, edit renaming, names[name]) }
+
+  expect typed == pasted
+}
+
+test "typing a name and then the old one again doesn't restore an approval" {
+  var order = approved_order()
+  var renaming = order.begin_renaming("sangeet") else panic("the event is there")
+  type_key(edit order, edit renaming, "Sangee")
+  order.type_name(renaming, small_wedding().events[1].name)
+  expect order.wedding == small_wedding()
+  expect order.signed_cards().all(card => card.piece is :main | :insert("pheras"))
+}
+
+test "a name that another tab has given, or approved a card under, isn't half typed" {
+  var order = approved_order()
+  var renaming = order.begin_renaming("sangeet") else panic("the event is there")
+  card = insert("pheras", :english)
+  if each(true, false) {
+    type_key(edit order, edit renaming, "Lunch")
+    order.revise(order.wedding.with_event_name("sangeet", both("Home", "")))
+  } else {
+    type_key(edit order, edit renaming, "Home")
+    expect order.approve(card, face_of(order.wedding, card), "Papa", today)
+  }
+
+  expect order.is_approved(card)
+  type_key(edit order, edit renaming, "Homecoming")
+  expect not order.is_approved(card)
+}

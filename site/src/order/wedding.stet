@@ -88,6 +88,13 @@ pub fn Wedding.event(self, id: Id) -> Event? {
   @events.first_where(event => event.id == id)
 }
 
+pub fn Wedding.with_event_name(self, id: Id, name: Versions) -> Wedding {
+  Wedding {
+    ..self,
+    events: @events.map(event => if event.id == id { Event { ..event, name } } else { event }),
+  }
+}
+
 pub fn Wedding.remove_host(edit self, id: Id) {
   @hosts.retain(host => host.id != id)
   @wording.host_ids.retain(other => other != id)

@@ -1,12 +1,21 @@
 // The form for one event.
 import ../desk
 import ../language { Versions }
+import ../order/order { Renaming }
 import ../order/wedding { Event, Paper, set_member }
 import ./calendar_button { CalendarButton }
 import ./hosts { HostPicker }
 import ./twin_field { Entry, TwinField }
 
 pub view EventForm(ceremony: Event) {
+  var renaming: Renaming? = none
+
+  fn type_name(entry: Entry) {
+    so_far = copy (@renaming else desk.current.begin_renaming(ceremony.id) else return)
+    desk.change(it => it.type_name(so_far, entry.text), typed_in: entry.typed_in)
+    @renaming = so_far.after_typing(entry.text)
+  }
+
   fn write(entry: Entry, put: pure fn(edit Event, Versions)) {
     desk.revise_event(ceremony.id, it => put(edit it, entry.text), typed_in: entry.typed_in)
   }
@@ -16,7 +25,8 @@ pub view EventForm(ceremony: Event) {
     role={:title}
     text={ceremony.name}
     piece={:insert(ceremony.id)}
-    on.entry={write(value, (it, text) => it.name = text)}
+    on.entry={type_name(value)}
+    on.leave={@renaming = none}
   />
   <TwinField
     label="Date"

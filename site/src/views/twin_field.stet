@@ -10,7 +10,7 @@ import ../order/wedding { Id }
 // `typed_in` identifies the box that was typed in, and is none if a button made the change.
 pub data Entry { text: Versions, typed_in: Id? = none }
 
-// `piece` is the card that the text is written for.
+// `piece` is the card that the text is written for. `on.leave` hears the focus leave either box.
 pub view TwinField(
   label: Str,
   role: Role,
@@ -18,6 +18,7 @@ pub view TwinField(
   piece: Piece = :main,
   hint: Str = "",
   on.entry: Entry,
+  on.leave,
 ) {
   var id = desk.new_id()
   live problems = Passage { role, text }.problems()
@@ -47,6 +48,7 @@ pub view TwinField(
         autocapitalize="off"
         value={text.get(language)}
         on.input={enter(language, value, typed_in: "{@id} {language.name}")}
+        on.blur={on.leave()}
       ></textarea>
     }
     if advice.agreed_facts(text, role.content) is some(facts) {
