@@ -134,7 +134,7 @@ It's proved that this never stops a card, since any card that meets the rules ab
 - **A hyphen before the minutes.** In a time that gives its half of the day, an hour from 1 to 12, a hyphen, and then 00 or 13 to 59 is one time. "7-10 pm" is a range, and so is anything with a longer dash.
 - **A verse.** In the invocation alone, two numbers joined by a colon are a time only with am, pm, a part of the day, or बजे, which in English is "o'clock" or "hrs". Otherwise they're just numbers, and only bring a caution if they differ.
 - **A street's initials** aren't a.m. or p.m. in "12A, M.G. Road", "14 P.M. Road" or "5, A.M. Jain Hall". Without its comma, the last has a time in it.
-- **Minutes that stand apart.** The same minutes may follow a space, as in "7: 15 pm". But "7: 10 pm" is read as 10 pm, since it looks like "Day 7: 10 pm". "20 past 7", "10 minutes to 7", "a quarter before seven", "पौन सात", "७ बजे ३० मिनट" and "७ बजे ३० मि." are read too, with any number of minutes in digits or in words. "10 to 7 pm" is a range.
+- **Minutes that stand apart.** The same minutes may follow a space, as in "7: 15 pm". But "7: 10 pm" is read as 10 pm, since it looks like "Day 7: 10 pm". "20 past 7", "10 minutes to 7", "a quarter before seven", "पौन सात", "७ बजे ३० मिनट", "७ बजे और ३० मिनट" and "७ बजे ३० मि." are read too, with any number of minutes in digits or in words. "10 to 7 pm" is a range.
   - Minutes that a comma, a full stop, a bracket or a bar sets off from बजे aren't the time's, as in "सायं ७ बजे, १५ मिनट पहले पधारें". Nor are those of "come 15 minutes before 7 pm", though those of "at 15 minutes before 7 pm" are.
   - am and pm go with the hour that's named, so "10 minutes to 12 pm" is 11:50 am.
   - Where a word that the page doesn't know stands alone between बजे or बजकर and मिनट, the time can't be read. That stops its card, in other wording too, and no offer is made from it.

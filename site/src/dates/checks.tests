@@ -719,6 +719,7 @@ test "each minute of an hour is read, from either side and in words or digits" (
     (past, to) = (any_english_number(minutes), any_english_number(60 - minutes))
     var ways: List<Text> = [
       with_hindi_minutes(hour, any_hindi_number(minutes)),
+      "{any_part_of_day(hour)} {on_dial(hour)} बजे और {any_hindi_number(minutes)} मिनट",
       "{past} {any_of("past|minutes past|minutes after")} {any_english_hour(hour)}",
       "{to} {any_of("minutes|mins")} {any_of("to|till|before")} {any_english_hour(hour + 1)}",
     ]

@@ -324,6 +324,8 @@ fn first_token(words: [Text]) -> (Token, Int) {
     ["of", "may", ..] if words[2..] is not ["'" | "’", "s", ..] => (:of_may, 2)
     [word, day, ..] if vocabulary.fortnights.has(word) and is_number(day) => (:tithi, 1)
     ["बज", "कर" | "के", ..] => (:and_minutes, 2)
+    ["बजे", "और", count, unit, ..] if is_number(count) and meaning_of(unit) == :minutes =>
+      (:and_minutes, 2)
     [unit, "पर", ..] if meaning_of(unit) == :minutes => (:minutes, 2)
     [unit, "past" | "after", ..] if vocabulary.english_minutes.has(unit) => (:minutes_from(1), 2)
     [unit, "to" | "till" | "before", ..] if vocabulary.english_minutes.has(unit) =>
