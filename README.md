@@ -93,7 +93,7 @@ Only tested: splitting a text into words, and which typings and spellings count 
 
 ### The versions agree
 
-The page first reads the weekdays, dates, times and other numbers out of the words. **That reading is only tested,** in either kind of digit, and so is which date a weekday stands beside. Words that it doesn't know are passed over, so it can pass a wrong card or stop a right one ([REVIEWS.md](REVIEWS.md)). Check the "Both say" line under each field. Names, relations and family lines aren't read, and a venue only for times.
+The page first reads the weekdays, dates, times and other numbers out of the words. **That reading is only tested,** in either kind of digit, and so is which date a weekday stands beside. Words that it doesn't know are passed over, so it can pass a wrong card or stop a right one, as under [Known faults](#known-faults). Check the "Both say" line under each field. Names, relations and family lines aren't read, and a venue only for times.
 
 Proved, of what was read:
 - Every line of an approved card gives the same weekdays, dates and times as its other version, if that's written. Its dates are on the calendar, a weekday that's given for a date is that date's, and no time is impossible, has minutes that can't be read, or could be either morning or evening. That holds for an approval that came from a file too.
@@ -194,6 +194,7 @@ Where those rules are silent:
 
 These are the page's limits, and its decisions where the brief was silent.
 
+- Nobody may approve a card that the page has stopped, even if the page has misread it. Its wording has to be changed.
 - Every envelope has a main card in front of its inserts.
 - A card that nobody gets isn't printed, has no spares and needs no approval. So a family can leave one language blank.
 - A card mentions an event if it gives its details, or has its whole name in its wording in either language. Case, punctuation, "and" or एवं, a nukta, the way that a nasal is written, invisible characters and the kind of digit make no difference. Nor do the usual spellings of the usual ceremonies, such as Mehendi for Mehndi. A nickname, a part of the name or any other spelling isn't noticed. Nor is a name in a person's name, relation or family line. One in a venue counts, even in "Tilak Nagar".
@@ -217,6 +218,20 @@ These are the page's limits, and its decisions where the brief was silent.
 - An approval records a typed name and the day. It isn't a signature, and anyone who has the file can change it.
 
 Hindi is drawn in the device's own Devanagari font. The page was built where there was none, so its Hindi has been tested as text but never seen in type. The page's own Hindi phrases haven't been read by a native speaker.
+
+### Known faults
+
+The reviews found these nine ([REVIEWS.md](REVIEWS.md)), and they aren't fixed. The first two can pass a wrong card.
+
+- **A day before तथा is lost,** so "१८ तथा १९ फरवरी" is only the 19th. Write व, एवं or और, and don't take the offer to drop the day from the English.
+- **The first time in a list of three is lost,** as in "4, 6 and 7 pm". Give each its own half of the day, as in "4 pm, 6 pm and 7 pm" and "सायं ४ बजे, सायं ६ बजे और सायं ७ बजे".
+- **A place's number before से is read as an hour or a day,** as in "सेक्टर १४ से सायं ६ बजे". Put the time or the date first, as in "सायं ६ बजे सेक्टर १४ से".
+- **A telephone number after a date is read as its year,** as in "1 February. 0141-2345678". Put it on the next line, or put a word such as "Phone" before it.
+- **The verb "may" after a number is read as the month,** as in "Children under 12 may attend". Write "can".
+- **A label's number before a colon can become an hour,** as in "Day 1 : 7 pm" and "Day 1: noon". Write a comma in place of the colon.
+- **A hall or a person after a date is read as its weekday,** as in "१८ फरवरी २०२७ को मंगल भवन में" and "18 February 2027, Sun City Club". Put the name before the date, or write "at" before it.
+- **A long main card's proof runs on to the next sheet,** which puts its "Approved by" above another card. Print at a smaller scale, or go by the Proofs screen.
+- **A name that's wider than the card is cut in two,** as LAKSHMINARAYANAN is. Write it with small letters, or break the line yourself where the name divides.
 
 ## The code
 

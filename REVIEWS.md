@@ -1,5 +1,7 @@
 # Reviews
 
+Of the bugs below, the first review's 1 and 2 and the second's 1, 2 and 3 are fixed. README.md lists the other nine under Known faults. The owner has answered all the questions: the page's behavior stands, and nobody may approve a card that it has stopped.
+
 ## 8 January 2027, at b480f65
 
 I read the rules and the views, gave the checks some 130 pairs of wordings, and drove the page in the simulated browser and in Chromium. Each bug below was seen on the page, starting from the sample order.
