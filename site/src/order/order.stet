@@ -126,8 +126,14 @@ pub fn Order.type_name(edit self, renaming: Renaming, name: Versions) {
     if @has_standing_approval(card) { (old self).has_standing_approval(card) }
   }
 
-  // Whatever has been typed so far, it costs no card its approval that didn't mention the event
-  // when the typing began.
+  // Nobody has to approve a card again if the key had nothing to do with it.
+  claim every card: Card {
+    if (old self).is_approved(card) and is_untouched(card, old @wedding, @wedding) {
+      @has_standing_approval(card)
+    }
+  }
+
+  // Nor, whatever has been typed so far, if it didn't mention the event when the typing began.
   claim if found is some(event) and event.name == renaming.latest {
     every approval in old @approvals {
       if renaming.approvals.has(approval)
