@@ -216,12 +216,16 @@ These are the page's limits, and its decisions where the brief was silent.
 - In an order that was saved before ticks knew their cards' wording, a tick is for the cards as they are when it's first opened.
 - An order that this page has saved can't be opened by a page from before households had their own details. A page from before top-ups opens it, but without its figures, which are lost if that page saves it.
 - An approval records a typed name and the day. It isn't a signature, and anyone who has the file can change it.
+- In a time line, मध्याह्न भोज and "Midnight Pheras" count as twelve o'clock, which stops a right card. Write भोजन or "Pheras" there, and keep the longer name for the event's name or its wording.
+- "Gate 2" above "March with the baraat" is a date, and a house number from 2000 to 2099 under "1 February" is its year. Begin the lower line with another word, as in "Then march with the baraat" or "House 2045".
+- "सायं ७ बजे तीस" and "सायं ७ बजे कुछ ही मिनट" pass beside "7 pm". Give the minutes in digits, as in "सायं ७:३० बजे".
+- "Sunday at 7 pm on 22 February 2027" passes in wording, though that's a Monday. Put the weekday beside its date, as in "Sunday, 22 February 2027 at 7 pm", and it's checked.
 
 Hindi is drawn in the device's own Devanagari font. The page was built where there was none, so its Hindi has been tested as text but never seen in type. The page's own Hindi phrases haven't been read by a native speaker.
 
 ### Known faults
 
-The reviews found these nine ([REVIEWS.md](REVIEWS.md)), and they aren't fixed. The first two can pass a wrong card.
+These nine aren't fixed. The first two can pass a wrong card.
 
 - **A day before तथा is lost,** so "१८ तथा १९ फरवरी" is only the 19th. Write व, एवं or और, and don't take the offer to drop the day from the English.
 - **The first time in a list of three is lost,** as in "4, 6 and 7 pm". Give each its own half of the day, as in "4 pm, 6 pm and 7 pm" and "सायं ४ बजे, सायं ६ बजे और सायं ७ बजे".
