@@ -1,4 +1,5 @@
 import test_tabs { css, open_tab, role }
+import ./views/page_helpers { approve }
 
 with test_tabs
 
@@ -55,9 +56,7 @@ test "a family with only English cards takes a new order all the way to the pres
   tab.type("More households, to address by hand", "101")
   tab.click("Save group")
   tab.click("Next: Proofs")
-  tab.click("Read Main card in English")
-  tab.type("Your name", "Ira")
-  tab.click("Approve this card")
+  approve(tab, "Main card in English")
   tab.click("Next proof")
   tab.double_click("Approve this card")
   tab.click("Close")

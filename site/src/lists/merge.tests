@@ -103,7 +103,8 @@ fn file_of(lines: [Line], columns: Columns) -> Text {
   text
 }
 
-// A slow and plain import, from the ticket's words. It's none if the list has to be refused.
+// A slow and plain import, written from README.md's rules for importing a list, and not from the
+// code. It's none if the list has to be refused.
 fn model(before: [Group], lines: [Line], columns: Columns, removes: Bool) -> List<Group>? {
   var groups = before.list()
   is_known = groups.any(group => group.name == "temple")

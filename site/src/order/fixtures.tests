@@ -1,7 +1,10 @@
 // A small wedding for the rules' tests.
+import time { Date }
 import ../language { Language, both }
-import ./cards { Card }
+import ./cards { Card, face_of }
 import ./guests { Group }
+import ./order { Order }
+import ./print_runs { every_card }
 import ./wedding { Event, Host, Wedding, Wording }
 
 // The main card gives the Pheras, and the Haldi's wording names the Sangeet.
@@ -37,6 +40,18 @@ fn event(id: Str, english: Str, hindi: Str) -> Event {
 pub fn insert(id: Str, language: Language) -> Card { Card { piece: :insert(id), language } }
 
 pub fn main_card(language: Language) -> Card { Card { piece: :main, language } }
+
+pub const today = Date { year: 2027, month: 1, day: 8 }
+
+// Approves the card as it reads now. Returns false if it has to be fixed first.
+pub fn sign(edit order: Order, card: Card, approver: Str = "Ma") -> Bool {
+  order.approve(card, face_of(order.wedding, card), approver, today)
+}
+
+// Approves each card that needs no fixing, whether or not anyone gets it.
+pub fn sign_all(edit order: Order) {
+  for card in every_card(order.wedding.events) { _ = sign(edit order, card) }
+}
 
 // Iyer has Hindi. The second Rao has an address, and the Haldi in place of the Sangeet.
 pub fn mixed_group() -> Group {

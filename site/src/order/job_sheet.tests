@@ -1,5 +1,4 @@
-import time { Date }
-import ./fixtures { insert, main_card, small_wedding }
+import ./fixtures { insert, main_card, sign, small_wedding }
 import ./guests { Group }
 import ./print_runs { Spares }
 
@@ -21,8 +20,7 @@ test "there's no sheet until the last card is approved, and then it has every jo
   order.set_printed(:envelopes, 1300)
   for run in order.runs() {
     expect job_sheet_csv(order) is none
-    seen = face_of(order.wedding, run.card)
-    expect order.approve(run.card, seen, "Ma", Date { year: 2027, month: 1, day: 8 })
+    expect sign(edit order, run.card)
   }
 
   sheet = job_sheet_csv(order) else panic("every card is approved")
@@ -52,12 +50,7 @@ test "marking waits for the job sheet, and passes over a card that nobody gets" 
   order.mark_all_printed()
   expect order == unapproved
 
-  expect order.approve(main, face_of(order.wedding, main), "Ma", Date {
-    year: 2027,
-    month: 1,
-    day: 8,
-  })
-
+  expect sign(edit order, main)
   order.mark_all_printed()
   expect [Supply.card(main), :card(haldi), :envelopes].map(each => order.printed(each))
     == [16, 3, 16]

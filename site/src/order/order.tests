@@ -1,11 +1,5 @@
 import ../language { Language, both }
-import ./fixtures { insert, main_card, small_wedding }
-
-const today = Date { year: 2027, month: 1, day: 8 }
-
-fn sign(edit order: Order, card: Card) -> Bool {
-  order.approve(card, face_of(order.wedding, card), "Ma", today)
-}
+import ./fixtures { insert, main_card, sign, sign_all, small_wedding, today }
 
 fn all_cards() -> List<Card> {
   cards.pieces_of(small_wedding().events)
@@ -14,8 +8,8 @@ fn all_cards() -> List<Card> {
 
 fn approved_order() -> Order {
   var order = Order(small_wedding())
-  for card in all_cards() { expect sign(edit order, card) }
-
+  sign_all(edit order)
+  expect order.signed_cards() == all_cards()
   order
 }
 
@@ -177,7 +171,7 @@ test "a name that another tab has given, or approved a card under, isn't half ty
     order.revise(order.wedding.with_event_name("sangeet", both("Home", "")))
   } else {
     type_key(edit order, edit renaming, "Home")
-    expect order.approve(card, face_of(order.wedding, card), "Papa", today)
+    expect sign(edit order, card, approver: "Papa")
   }
 
   expect order.is_approved(card)

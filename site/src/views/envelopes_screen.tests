@@ -1,7 +1,7 @@
 import csv
 import test_tabs { BrowserTab, css, open_tab }
 import ../order/fixtures { order_with_old_ticks }
-import ./people {
+import ./page_helpers {
   job_cells, counts, open_approved_order, open_corrected_order, rows_in, toggle_invitation,
 }
 

@@ -1,11 +1,11 @@
 import test_tabs { BrowserTab, css, open_tab }
-import time { Date }
 import ../language { Language }
 import ../order/cards { Card, face_of, pieces_of }
+import ../order/fixtures { sign_all }
 import ../order/order { Order }
 import ../order/order_file { read_order, write_order }
 import ../order/sample { sample_order }
-import ./people { open_approved_order, open_corrected_order }
+import ./page_helpers { approve_open_proof, open_approved_order, open_corrected_order }
 
 with test_tabs
 
@@ -58,8 +58,7 @@ test "a name that gives another weekday than the event's brings a caution, and s
   tab.click("Proofs")
   tab.click("Read Sunday Brunch in Hindi")
   expect tab.texts(css("dialog .remark.warning")) == ["Event name: {caution}"]
-  tab.type("Your name", "Sunita")
-  tab.click("Approve this card")
+  approve_open_proof(tab)
   expect tab.texts(css("dialog .badge")) == ["Approved"]
 
   tab.click("Edit this card")
@@ -127,13 +126,7 @@ fn signed_order() -> Order {
   next.events[1].date.hindi = "शुक्रवार, १९ फ़रवरी २०२७"
   next.events.push(Event { id: "new" })
   order.revise(next)
-  for piece in pieces_of(next.events) {
-    for language in Language.all {
-      card = Card { piece, language }
-      _ = order.approve(card, face_of(next, card), "Ma", Date { year: 2027, month: 1, day: 8 })
-    }
-  }
-
+  sign_all(edit order)
   order
 }
 

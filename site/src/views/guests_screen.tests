@@ -1,6 +1,6 @@
 import csv
 import test_tabs { css, open_tab, role }
-import ./people { rows_in }
+import ./page_helpers { rows_in }
 
 with test_tabs
 

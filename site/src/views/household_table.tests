@@ -1,5 +1,5 @@
 import test_tabs { css, open_tab, role }
-import ./people { add_households, open_corrected_order, rows_in, tally, toggle_invitation }
+import ./page_helpers { add_households, open_corrected_order, rows_in, tally, toggle_invitation }
 
 with test_tabs
 

@@ -1,7 +1,9 @@
 import csv
 import test_tabs { BrowserTab, css, open_tab, role }
 import ../lists/examples { ajmer_row, faulty, mamas_side }
-import ./people { add_households, counts, open_corrected_order, open_printed_order, rows_in, tally }
+import ./page_helpers {
+  add_households, counts, open_corrected_order, open_printed_order, rows_in, tally,
+}
 
 with test_tabs
 

@@ -1,4 +1,5 @@
 import test_tabs { BrowserTab, css, open_tab }
+import ./page_helpers { approve }
 
 with test_tabs
 
@@ -10,9 +11,7 @@ fn open_text(tab: BrowserTab, text: Str) {
 
 test "the printer opens the family's file, with its approvals" {
   family = open_tab("/?step=proofs")
-  family.click("Read Haldi in Hindi")
-  family.type("Your name", "Sunita")
-  family.click("Approve this card")
+  approve(family, "Haldi in Hindi")
   family.click("Close")
   family.click("Order")
   family.click("Save to a file")

@@ -1,5 +1,5 @@
 import test_tabs { css, open_tab }
-import ./people { open_approved_order }
+import ./page_helpers { approve, approve_open_proof, open_approved_order }
 
 with test_tabs
 
@@ -35,8 +35,7 @@ test "an approval needs a name, covers one card, and can be taken back" {
   tab = open_tab("/?step=proofs")
   tab.click("Read Mehndi in Hindi")
   expect tab.is_disabled("Approve this card")
-  tab.type("Your name", "Sunita")
-  tab.click("Approve this card")
+  approve_open_proof(tab)
   tab.reload()
   expect tab.texts(css(".proof:has(.success) strong")) == ["Mehndi in Hindi"]
   tab.click("Read Mehndi in Hindi")
@@ -69,9 +68,7 @@ test "removing the Mehndi withdraws a card that names it with a chandrabindu" {
   tab = open_tab("/?open=haldi")
   tab.type("Wording in Hindi", "मेहँदी के बाद पधारें")
   tab.click("Proofs")
-  tab.click("Read Haldi in Hindi")
-  tab.type("Your name", "Sunita")
-  tab.click("Approve this card")
+  approve(tab, "Haldi in Hindi")
   tab.visit("/?open=mehndi")
   tab.click("Remove Mehndi")
   tab.click("Remove")
@@ -83,9 +80,7 @@ test "removing the Mehndi withdraws a card that names it with a chandrabindu" {
 
 test "changing an event in another tab withdraws the main card that's open in this one" {
   tab = open_tab("/?step=proofs")
-  tab.click("Read Main card in Hindi")
-  tab.type("Your name", "Sunita")
-  tab.click("Approve this card")
+  approve(tab, "Main card in Hindi")
   open_tab("/?open=pheras").type("Venue in English", "Moti Mahal")
   expect tab.texts(css("dialog .badge")) == ["Approval withdrawn"]
 }
@@ -126,9 +121,7 @@ test "each proof draws its own card, in the gallery, at full size and on paper" 
 
 test "removing an event says which other cards have to be approved again" {
   tab = open_tab("/?step=proofs")
-  tab.click("Read Haldi in Hindi")
-  tab.type("Your name", "Sunita")
-  tab.click("Approve this card")
+  approve(tab, "Haldi in Hindi")
   tab.visit("/?open=sangeet")
   tab.click("Remove Sangeet")
   tab.click("Remove")
@@ -145,9 +138,7 @@ test "every kind of change names the approval that it withdraws, and only then" 
     ("/?step=proofs", ["Read Main card in Hindi", "Take it back"], false),
   )
   tab = open_tab("/?step=proofs")
-  tab.click("Read Main card in Hindi")
-  tab.type("Your name", "Sunita")
-  tab.click("Approve this card")
+  approve(tab, "Main card in Hindi")
   tab.visit(address)
   for target in clicks { tab.click(target) }
 

@@ -1,5 +1,5 @@
 import test_tabs { BrowserTab, css, open_tab }
-import ./people { job_cells, open_approved_order, open_printed_order, toggle_invitation }
+import ./page_helpers { job_cells, open_approved_order, open_printed_order, toggle_invitation }
 
 with test_tabs
 

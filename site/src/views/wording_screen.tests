@@ -1,5 +1,5 @@
 import test_tabs { BrowserTab, css, open_tab }
-import ./people { open_corrected_order }
+import ./page_helpers { open_corrected_order }
 
 with test_tabs
 

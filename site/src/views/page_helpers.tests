@@ -1,18 +1,9 @@
-// Things that a person does with the sample order, which several page tests begin with.
+// The steps that several page tests take, and the ways that they read a screen back.
 import test_tabs { BrowserTab, css, open_tab, role }
 
 pub fn open_approved_order() -> BrowserTab {
   tab = open_corrected_order()
-  tab.click("Proofs")
-  tab.click("Read Main card in English")
-  tab.type("Your name", "Sunita")
-  tab.click("Approve this card")
-  for _ in 1..9 {
-    tab.click("Next proof")
-    tab.click("Approve this card")
-  }
-
-  tab.click("Close")
+  approve_all(tab)
   tab
 }
 
@@ -28,6 +19,29 @@ pub fn open_corrected_order() -> BrowserTab {
   tab = open_tab("/?open=sangeet")
   tab.click("Make the Hindi “शुक्रवार, १९ फ़रवरी २०२७”")
   tab
+}
+
+// On Proofs, opens the card's proof and approves it. The proof stays open.
+pub fn approve(tab: BrowserTab, card: Str) {
+  tab.click("Read {card}")
+  approve_open_proof(tab)
+}
+
+pub fn approve_open_proof(tab: BrowserTab) {
+  tab.type("Your name", "Sunita")
+  tab.click("Approve this card")
+}
+
+// Goes through the sample's nine proofs. The page remembers the name from one to the next.
+pub fn approve_all(tab: BrowserTab) {
+  tab.click("Proofs")
+  approve(tab, "Main card in English")
+  for _ in 1..9 {
+    tab.click("Next proof")
+    tab.click("Approve this card")
+  }
+
+  tab.click("Close")
 }
 
 // On Guests, gives a household an invitation, or takes it away.
