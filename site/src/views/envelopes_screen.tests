@@ -2,7 +2,8 @@ import csv
 import test_tabs { BrowserTab, css, open_tab }
 import ../order/fixtures { order_with_old_ticks }
 import ./page_helpers {
-  job_cells, counts, open_approved_order, open_corrected_order, rows_in, toggle_invitation,
+  counts, job_rows, open_approved_order, open_corrected_order, rows_in, tally, toggle_invitation,
+  type_at,
 }
 
 with test_tabs
@@ -66,9 +67,9 @@ test "two events with one name have the same numbers in the guide and the print 
   tab.click("Envelopes")
   expect contents(tab, "Papa's office") == "1. Main card, 2. Pheras (2 of 2), All in English"
   tab.click("Print run")
-  jobs = job_cells(tab).chunks(5).map(cells => cells.join(" "))
-  expect jobs[4] == "Pheras (1 of 2) in English Indigo 18 7 25"
-  expect jobs[7] == "Pheras (2 of 2) in English Vermilion 58 11 69"
+  jobs = job_rows(tab).map(row => row.line())
+  expect jobs[4] == "Pheras (1 of 2) in English | Indigo | 18 | 7 | 0 | 25"
+  expect jobs[7] == "Pheras (2 of 2) in English | Vermilion | 58 | 11 | 0 | 69"
 }
 
 test "a removed event leaves every envelope" {
@@ -113,14 +114,6 @@ test "a search finds a household despite a space after its name" {
   expect tab.texts(css(".checklist label")) == ["Dr. Priya Iyer"]
 }
 
-// Types in a field, and returns the tally that the guide then shows.
-fn tally_after(tab: BrowserTab, address: Str, field: Str, text: Str) -> Text {
-  tab.visit(address)
-  tab.type(field, text)
-  tab.click("Envelopes")
-  tab.texts(css(".tally"))[0]
-}
-
 test "a tick counts only while the envelope's cards read as they did" {
   set_time_limit(120s)
   tab = open_corrected_order()
@@ -130,16 +123,20 @@ test "a tick counts only while the envelope's cards read as they did" {
   }
 
   expect tab.is_visible("60 of 142 stuffed")
-  expect tally_after(tab, "/?open=mehndi", "Venue in Hindi", "छत") == "60 of 142 stuffed"
-  expect tally_after(tab, "/?open=mehndi", "Venue in English", "The terrace") == "59 of 142 stuffed"
+  type_at(tab, "/?open=mehndi", "Venue in Hindi", "छत")
+  expect tally(tab) == "60 of 142 stuffed"
+  type_at(tab, "/?open=mehndi", "Venue in English", "The terrace")
+  expect tally(tab) == "59 of 142 stuffed"
   tab.reload()
   expect tab.is_visible("59 of 142 stuffed") and not tab.is_checked("Dr. Priya Iyer")
   expect tab.texts(css(".checklist label:has(small)")) == ["Dr. Priya Iyer Replace: Mehndi"]
 
   old_venue = "Agarwal Niwas\n14 Civil Lines, Jaipur"
-  expect tally_after(tab, "/?open=mehndi", "Venue in English", old_venue) == "60 of 142 stuffed"
+  type_at(tab, "/?open=mehndi", "Venue in English", old_venue)
+  expect tally(tab) == "60 of 142 stuffed"
   expect tab.count(css(".checklist small")) == 0
-  expect tally_after(tab, "/?step=wording", "Closing in English", "Do come") == "58 of 142 stuffed"
+  type_at(tab, "/?step=wording", "Closing in English", "Do come")
+  expect tally(tab) == "58 of 142 stuffed"
 
   tab.visit("/?open=pheras")
   tab.click("Rose")
@@ -169,11 +166,13 @@ test "a tick that an older page saved lapses at the first change to its cards" {
   tab.store(:unsent, "order", order_with_old_ticks)
   tab.reload()
   expect tab.is_visible("4 of 5 stuffed")
-  expect tally_after(tab, "/", "Venue in English", "The Club") == "0 of 5 stuffed"
+  type_at(tab, "/", "Venue in English", "The Club")
+  expect tally(tab) == "0 of 5 stuffed"
   tab.reload()
   expect tab.texts(css(".checklist label"))
     == ["Rao Replace: Haldi", "Iyer", "3 to address by hand Replace: Haldi"]
-  expect tally_after(tab, "/", "Venue in English", "Home") == "4 of 5 stuffed"
+  type_at(tab, "/", "Venue in English", "Home")
+  expect tally(tab) == "4 of 5 stuffed"
 }
 
 test "two tabs keep each other's ticks, and a change in one unticks a line in the other" {
@@ -195,7 +194,7 @@ test "two households' exceptions reach the counts, the proofs, the piles and the
   tab.click("Save household")
   expect counts(tab)
     == ["Main card 57 / 85", "Mehndi 17 / 25", "Sangeet 17 / 85", "Haldi 1 / 24", "Pheras 57 / 85"]
-  expect rows_in(tab, "main").has("Haldi in English | Turmeric | 1 | 6 | 7")
+  expect job_rows(tab).any(row => row.line() == "Haldi in English | Turmeric | 1 | 6 | 0 | 7")
   expect tab.is_visible("1 card still to approve") and tab.is_disabled("Print the job sheet")
   tab.click("Proofs")
   expect tab.texts(css(".tally")) == ["9 of 10 approved"]

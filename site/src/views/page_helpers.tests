@@ -59,6 +59,13 @@ pub fn add_households(tab: BrowserTab, group: Str, names: Str) {
   tab.click("Save group")
 }
 
+// Goes to the address, and types in a field there.
+pub fn type_at(tab: BrowserTab, address: Str, field: Str, text: Str) {
+  tab.visit(address)
+  tab.type(field, text)
+}
+
+// Goes to Envelopes, and returns how many are stuffed.
 pub fn tally(tab: BrowserTab) -> Text {
   tab.click("Envelopes")
   tab.texts(css(".tally"))[0]
@@ -67,15 +74,34 @@ pub fn tally(tab: BrowserTab) -> Text {
 // Each card's "For guests" in the print run, as in "Haldi 1 / 24" for English and Hindi.
 pub fn counts(tab: BrowserTab) -> List<Text> {
   tab.click("Print run")
-  needed = Map.of_pairs(job_cells(tab).chunks(5).map(job => (Text(job[0]), Text(job[2]))))
+  needed = Map.of(job_rows(tab), row => (row.item, row.for_guests))
   ["Main card", "Mehndi", "Sangeet", "Haldi", "Pheras"].map(card => {
     "{card} {needed.get("{card} in English") else "0"} / {needed.get("{card} in Hindi") else "0"}"
   })
 }
 
-// The print run's cells, five to a row, without the fields for what's already printed.
-pub fn job_cells(tab: BrowserTab) -> List<Text> {
-  tab.texts(css("tbody td:not(:empty, :has(input))"))
+// A row of the table on Print run.
+pub data JobRow {
+  item: Text,
+  stock: Text,
+  for_guests: Text,
+  spares: Text,
+  printed: Text,
+  to_print: Text,
+}
+
+pub fn JobRow.line(self) -> Text {
+  "{@item} | {@stock} | {@for_guests} | {@spares} | {@printed} | {@to_print}"
+}
+
+pub fn job_rows(tab: BrowserTab) -> List<JobRow> {
+  tab.texts(css("tbody td:not(:empty)")).chunks(6).map(cells => {
+    [item, stock, for_guests, spares, _, to_print] = cells else panic("a row has six cells")
+
+    // A field's figure isn't part of its cell's text.
+    printed = tab.value("Already printed: {item}")
+    JobRow { item, stock, for_guests, spares, printed, to_print }
+  })
 }
 
 // The rows of a table, with a bar between the cells that have anything in them.

@@ -1,21 +1,32 @@
 import test_tabs { BrowserTab, css, open_tab }
-import ./page_helpers { job_cells, open_approved_order, open_printed_order, toggle_invitation }
+import ./page_helpers { job_rows, open_approved_order, open_printed_order, toggle_invitation }
 
 with test_tabs
 
+fn enter(tab: BrowserTab, field: Str, entry: Str) {
+  tab.type(field, entry)
+  tab.press("enter")
+}
+
+// Each row's Already printed.
+fn printed(tab: BrowserTab) -> Text { job_rows(tab).map(row => row.printed).join(" ") }
+
+// Each row's To print.
+fn to_print(tab: BrowserTab) -> Text { job_rows(tab).map(row => row.to_print).join(" ") }
+
 test "each card's run is its envelopes, a tenth more, and five extras" {
   tab = open_tab("/?step=quantities")
-  expect job_cells(tab).chunks(5).map(cells => cells.join(" ")) == [
-    "Main card in English Ivory 58 11 69",
-    "Main card in Hindi Ivory 84 14 98",
-    "Mehndi in English Henna 18 7 25",
-    "Mehndi in Hindi Henna 24 8 32",
-    "Sangeet in English Indigo 18 7 25",
-    "Sangeet in Hindi Indigo 84 14 98",
-    "Haldi in Hindi Turmeric 24 8 32",
-    "Pheras in English Vermilion 58 11 69",
-    "Pheras in Hindi Vermilion 84 14 98",
-    "Envelopes Vermilion 142 20 162",
+  expect job_rows(tab).map(row => row.line()) == [
+    "Main card in English | Ivory | 58 | 11 | 0 | 69",
+    "Main card in Hindi | Ivory | 84 | 14 | 0 | 98",
+    "Mehndi in English | Henna | 18 | 7 | 0 | 25",
+    "Mehndi in Hindi | Henna | 24 | 8 | 0 | 32",
+    "Sangeet in English | Indigo | 18 | 7 | 0 | 25",
+    "Sangeet in Hindi | Indigo | 84 | 14 | 0 | 98",
+    "Haldi in Hindi | Turmeric | 24 | 8 | 0 | 32",
+    "Pheras in English | Vermilion | 58 | 11 | 0 | 69",
+    "Pheras in Hindi | Vermilion | 84 | 14 | 0 | 98",
+    "Envelopes | Vermilion | 142 | 20 | 0 | 162",
   ]
   expect tab.is_visible("Ananya & Rohan: 546 cards in all.")
 }
@@ -28,12 +39,11 @@ test "the runs follow the spares, and a batch of none is refused" {
     ("Round up to batches of", "10"),
     ("Round up to batches of", "0"),
   ] {
-    tab.type(field, entry)
-    tab.press("enter")
+    enter(tab, field, entry)
   }
 
-  expect tab.texts(css("td strong")).join(" ") == "80 110 30 30 30 110 30 80 110 180"
-  expect job_cells(tab)[2..5] == ["58", "22", "80"]
+  expect to_print(tab) == "80 110 30 30 30 110 30 80 110 180"
+  expect job_rows(tab)[0].line() == "Main card in English | Ivory | 58 | 22 | 0 | 80"
 }
 
 test "nothing goes to the printer before it's approved" {
@@ -61,31 +71,20 @@ test "an approved order has a job sheet, until a guest needs a card that nobody 
   expect tab.is_visible("1 card still to approve") and tab.is_disabled("Print the job sheet")
 }
 
-fn enter(tab: BrowserTab, field: Str, entry: Str) {
-  tab.type(field, entry)
-  tab.press("enter")
-}
-
-// Each row's Already printed.
-fn printed(tab: BrowserTab) -> Text {
-  job_cells(tab).chunks(5).map(job => tab.value("Already printed: {job[0]}")).join(" ")
-}
-
-fn to_print(tab: BrowserTab) -> Text { tab.texts(css("td strong")).join(" ") }
-
 const english_main = "Already printed: Main card in English"
 
 test "a typed figure changes just its own row, and goes into the order's file" {
   set_time_limit(180s)
   tab = open_approved_order()
   tab.click("Print run")
-  others = job_cells(tab)[5..].list()
+  others = job_rows(tab)[1..].list()
   enter(tab, english_main, "200")
-  expect job_cells(tab)[2..5] == ["58", "142", "0"]
+  expect job_rows(tab)[0].line() == "Main card in English | Ivory | 58 | 142 | 200 | 0"
   for entry in ["60", "-1", "2.5", "sixty", "", "9223372036854775808"] {
     enter(tab, english_main, entry)
     tab.click(css("h1"))
-    expect job_cells(tab)[2..5] == ["58", "11", "9"] and job_cells(tab)[5..] == others
+    expect job_rows(tab)[0].line() == "Main card in English | Ivory | 58 | 11 | 60 | 9"
+    expect job_rows(tab)[1..] == others
     expect printed(tab) == "60 0 0 0 0 0 0 0 0 0"
   }
 
@@ -162,7 +161,8 @@ test "more guests need only a top-up, in whole batches, on the screen and on bot
   tab.set_printing(false)
 
   enter(tab, "Round up to batches of", "25")
-  expect to_print(tab) == "0 25 0 0 0 25 0 0 25 25" and job_cells(tab)[7..10] == ["104", "19", "25"]
+  expect to_print(tab) == "0 25 0 0 0 25 0 0 25 25"
+  expect job_rows(tab)[1].line() == "Main card in Hindi | Ivory | 104 | 19 | 98 | 25"
   enter(tab, "Round up to batches of", "1")
   enter(tab, "Spares, in percent", "0")
   enter(tab, "Extras of each card", "0")
@@ -176,8 +176,7 @@ test "a new card starts at 0 and waits for approval, and one that comes back has
   tab = open_printed_order()
   toggle_invitation(tab, "Dr. Priya Iyer", "Haldi")
   tab.click("Print run")
-  expect job_cells(tab)[30..35] == ["Haldi in English", "Turmeric", "1", "6", "7"]
-  expect tab.value("Already printed: Haldi in English") == "0"
+  expect job_rows(tab)[6].line() == "Haldi in English | Turmeric | 1 | 6 | 0 | 7"
   expect tab.is_disabled("Mark all as printed") and tab.is_disabled("Print the job sheet")
 
   for is_invited in [false, true] {
