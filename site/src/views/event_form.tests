@@ -5,7 +5,7 @@ import ../order/fixtures { sign_all }
 import ../order/order { Order }
 import ../order/order_file { read_order, write_order }
 import ../order/sample { sample_order }
-import ./page_helpers { approve_open_proof, open_approved_order, open_corrected_order }
+import ./page_helpers { approve_open_proof, approved, open_approved_order, open_corrected_order }
 
 with test_tabs
 
@@ -47,6 +47,24 @@ test "everyday wording is confirmed, and goes on the cards as it was typed" {
   expect tab.texts(css(".line-time")) == ["7-30 p.m.", "संध्या ७-३० बजे"]
 }
 
+test "a time line's noon is twelve o'clock, even in the name of a meal" {
+  set_time_limit(180s)
+  tab = open_approved_order()
+  tab.visit("/?open=mehndi")
+  differ = "The times differ: 1:00 pm in English, but 12:00 pm and 1:00 pm in Hindi."
+  for (english, hindi, remark, is_stopped) in [
+    ("Noon to 3 pm", "दोपहर १२ से ३ बजे तक", "Both say 12:00 pm, 3:00 pm", false),
+    ("Lunch: 1 pm", "मध्याह्न भोज: दोपहर १ बजे", differ, true),
+    ("Lunch: 1 pm", "भोजन: दोपहर १ बजे", "Both say 1:00 pm", false),
+  ] {
+    tab.type("Time in English", english)
+    tab.type("Time in Hindi", hindi)
+    expect tab.texts(css("[aria-label=Time] .remark")) == [remark]
+    status = if is_stopped { "Needs fixing" } else { "Approval withdrawn" }
+    expect tab.texts(css(".preview .badge")) == [status, status]
+  }
+}
+
 test "a name that gives another weekday than the event's brings a caution, and stops nothing" {
   caution = "This says Sunday, but Sunday Brunch is on Saturday, 20 February 2027."
   tab = open_corrected_order()
@@ -84,8 +102,7 @@ fn add_blank_event(tab: BrowserTab) {
 
 // Returns the tally on Proofs, and then the cards whose approval was withdrawn.
 fn approvals(tab: BrowserTab) -> List<Text> {
-  tab.click("Proofs")
-  tab.texts(css(".tally")) + tab.texts(css(".proof:has(.warning) strong"))
+  [approved(tab)] + tab.texts(css(".proof:has(.warning) strong"))
 }
 
 test "typing a new event's names withdraws no approval" {
@@ -106,6 +123,18 @@ test "typing over a name withdraws just the cards that mentioned its event" {
   tab.type("Name in English", "Musical Night")
   expect approvals(tab)
     == ["6 of 9 approved", "Musical Night in English", "Musical Night in Hindi", "Haldi in Hindi"]
+}
+
+test "one Undo takes back a typed name with its withdrawals, and Redo makes them again" {
+  set_time_limit(180s)
+  tab = open_approved_order()
+  tab.visit("/?open=sangeet")
+  tab.type("Name in English", "Musical Night")
+  expect approved(tab) == "6 of 9 approved"
+  tab.click("Undo")
+  expect approved(tab) == "9 of 9 approved" and tab.is_visible("Sangeet in English")
+  tab.click("Redo")
+  expect approved(tab) == "6 of 9 approved" and tab.is_visible("Musical Night in English")
 }
 
 test "a finished name is mentioned, so the event's next change withdraws those cards" {

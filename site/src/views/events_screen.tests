@@ -1,4 +1,5 @@
 import test_tabs { css, open_tab }
+import ./page_helpers { open_approved_order, type_at }
 
 with test_tabs
 
@@ -26,6 +27,18 @@ test "a new event opens with its names, and the calendar writes when it is" {
     "सोमवार, २२ फ़रवरी २०२७",
     "रात्रि ८:३० बजे",
   ]
+}
+
+test "the calendar keeps each Hindi line's own kind of digit" {
+  set_time_limit(180s)
+  tab = open_approved_order()
+  type_at(tab, "/?open=mehndi", "Date in Hindi", "गुरुवार, 18 फरवरी 2027")
+  tab.click("Pick the date and time")
+  tab.type("Day", "2027-02-17")
+  tab.type("Starts at", "00:30")
+  tab.click("Write it in both languages")
+  expect tab.texts(css(".line-date")) == ["Wednesday, 17 February 2027", "बुधवार, 17 फ़रवरी 2027"]
+  expect tab.texts(css(".line-time")) == ["12:30 am", "रात्रि १२:३० बजे"]
 }
 
 test "a calendar that's canceled changes nothing" {

@@ -2,7 +2,8 @@ import csv
 import test_tabs { BrowserTab, css, open_tab, role }
 import ../lists/examples { ajmer_row, faulty, mamas_side }
 import ./page_helpers {
-  add_households, counts, open_corrected_order, open_printed_order, rows_in, tally,
+  add_households, counts, open_approved_order, open_corrected_order, open_printed_order, rows_in,
+  tally,
 }
 
 with test_tabs
@@ -254,4 +255,20 @@ test "a pasted address may have two lines, and a name its own quotes" {
   expect tab.value("Postal address") == "12 Bani Park\nJaipur"
   tab.click("Cancel")
   expect found(tab, "Bunty") == ["\"Bunty\" Das | Kota | Neighbours | Hindi | Sangeet, Pheras"]
+}
+
+test "two columns for one thing are settled by ignoring one, and the import is undone and redone" {
+  set_time_limit(180s)
+  tab = open_approved_order()
+  preview_pasted(tab, ["Name|Household|Group", "Mr Sen|Sen family|Neighbours"])
+  expect rows_in(tab, ".problems")
+    == ["1 | “Name” and “Household” are two columns for one thing. Ignore one of them."]
+  expect tab.is_disabled("Confirm the import")
+
+  tab.type("Meaning of Name", "Ignored")
+  expect rows_in(tab, ".people") == ["Added | Sen family | Neighbours | Hindi: Sangeet, Pheras"]
+  for (button, count) in [("Confirm the import", "143"), ("Undo", "142"), ("Redo", "143")] {
+    tab.click(button)
+    expect households(tab) == count
+  }
 }

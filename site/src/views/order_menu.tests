@@ -1,5 +1,5 @@
 import test_tabs { BrowserTab, css, open_tab }
-import ./page_helpers { approve }
+import ./page_helpers { approve, approved, open_approved_order }
 
 with test_tabs
 
@@ -45,4 +45,30 @@ test "a saved order that can't be read is reported" {
   tab = open_tab("/?step=wording")
   tab.store(:unsent, "order", "damaged")
   expect tab.has_text(css(".alert.danger"), "couldn't be read")
+}
+
+test "the sample is adapted, replaced and seen again, and Undo brings the adapted one back" {
+  set_time_limit(180s)
+  notice = css(".sample-notice")
+  tab = open_approved_order()
+  expect tab.is_visible(notice)
+  tab.click("Adapt this one")
+  expect not tab.is_visible(notice) and approved(tab) == "9 of 9 approved"
+
+  tab.click("Order")
+  tab.click("Start a new order")
+  expect tab.is_visible("Replace this order?")
+  tab.click("Replace")
+  expect tab.has_text(css(".empty"), "There are no events yet.")
+
+  tab.click("Order")
+  tab.click("See the sample")
+  expect not tab.is_visible("Replace this order?")
+  tab.click("a slip on its Sangeet card")
+  expect tab.value("Date in Hindi") == "शुक्रवार, १६ फ़रवरी २०२७"
+  expect approved(tab) == "0 of 9 approved"
+
+  tab.click("Undo")
+  tab.click("Undo")
+  expect approved(tab) == "9 of 9 approved" and not tab.is_visible(notice)
 }

@@ -65,6 +65,12 @@ pub fn type_at(tab: BrowserTab, address: Str, field: Str, text: Str) {
   tab.type(field, text)
 }
 
+// Goes to Proofs, and returns how many are approved.
+pub fn approved(tab: BrowserTab) -> Text {
+  tab.click("Proofs")
+  tab.texts(css(".tally"))[0]
+}
+
 // Goes to Envelopes, and returns how many are stuffed.
 pub fn tally(tab: BrowserTab) -> Text {
   tab.click("Envelopes")

@@ -1,5 +1,7 @@
 import test_tabs { BrowserTab, css, open_tab }
-import ./page_helpers { job_rows, open_approved_order, open_printed_order, toggle_invitation }
+import ./page_helpers {
+  approved, job_rows, open_approved_order, open_printed_order, toggle_invitation,
+}
 
 with test_tabs
 
@@ -44,6 +46,26 @@ test "the runs follow the spares, and a batch of none is refused" {
 
   expect to_print(tab) == "80 110 30 30 30 110 30 80 110 180"
   expect job_rows(tab)[0].line() == "Main card in English | Ivory | 58 | 22 | 0 | 80"
+}
+
+test "spares beyond their limits are refused, and 100 percent doubles each run" {
+  set_time_limit(180s)
+  tab = open_approved_order()
+  tab.click("Print run")
+  for (field, entry, kept) in [
+    ("Spares, in percent", "101", "10"),
+    ("Extras of each card", "10000", "5"),
+    ("Round up to batches of", "10000", "1"),
+  ] {
+    enter(tab, field, entry)
+    tab.click(css("h1"))
+    expect tab.value(field) == kept and tab.is_visible("Ananya & Rohan: 546 cards in all.")
+  }
+
+  enter(tab, "Spares, in percent", "100")
+  enter(tab, "Extras of each card", "0")
+  expect to_print(tab) == "116 168 36 48 36 168 48 116 168 284"
+  expect tab.is_visible("Ananya & Rohan: 904 cards in all.")
 }
 
 test "nothing goes to the printer before it's approved" {
@@ -203,4 +225,26 @@ test "a card that's changed after it was printed is asked for again, unless its 
 
   enter(tab, "Already printed: Mehndi in English", "25")
   expect to_print(tab) == "0 0 0 0 0 0 0 0 0 0" and tab.count(css(".outdated")) == 0
+}
+
+test "removing an event that's on the printed main card asks for that again, until it's undone" {
+  set_time_limit(180s)
+  tab = open_printed_order()
+  tab.visit("/?open=pheras")
+  tab.click("Remove Pheras")
+  tab.click("Remove")
+  expect approved(tab) == "5 of 7 approved"
+  tab.click("Print run")
+  expect job_rows(tab).filter(row => row.to_print != "0").map(row => "{row.item}: {row.to_print}")
+    == ["Main card in English: 69", "Main card in Hindi: 98"]
+  expect job_rows(tab).last()?.line() == "Envelopes | Vermilion | 142 | 20 | 162 | 0"
+  expect tab.is_visible("Ananya & Rohan: 167 cards in all.")
+  expect tab.texts(css(".outdated")) == [
+    "Main card in English has changed since it was printed, so Already printed leaves out 69 old copies.",
+    "Main card in Hindi has changed since it was printed, so Already printed leaves out 98 old copies.",
+  ]
+
+  tab.click("Undo")
+  expect tab.is_visible("Ananya & Rohan: 0 cards in all.") and tab.count(css(".outdated")) == 0
+  expect approved(tab) == "9 of 9 approved"
 }
