@@ -2,79 +2,17 @@
 import sim
 import ../language { both }
 import ./advice
-
-// Whether the text passes on its own merits, in a kind of digit that's drawn.
-fn passes(text: Str, content: Content) -> Bool {
-  typed = in_any_digits(text)
-  not problems_with(both(typed, typed), content, true).any(problem => problem.must_be_fixed())
+import ./generators {
+  Length, Slip, any_date, any_days_of_month, any_dial, any_english_time, any_hindi_time, any_link,
+  any_list, any_month, any_of, any_part_of_day, any_weekday, day_number, in_any_digits, spellings,
+  with_shared_month, with_weekdays,
 }
-
-fn in_any_digits(text: Str) -> Text {
-  if Sim.below(2) == 0 { text } else { calendar.with_devanagari_digits(text) }
-}
-
-// The choices are separated by bars.
-fn any_of(choices: Str) -> Text { sim.one_of(choices.split('|').list()) }
-
-// Days are counted from 1 January 1970, which was a Thursday.
-fn any_weekday(day: Int) -> Text {
-  weekday = Weekday.all[(day + 3) % 7]
-  stem = any_of(hindi_stems[Int(weekday)])
-  any_of("{weekday.english}|{weekday.hindi}|{stem}{any_of("वार| वार|वासर|वासरे")}")
-}
-
-const hindi_stems: [Str; 7] = [
-  "सोम", "मंगल", "बुध|बुद्ध", "गुरु|गुरू|बृहस्पति|वृहस्पति|ब्रहस्पति|वीर", "शुक्र", "शनि|शनी|शनिचर", "रवि|रवी|इत",
-]
-
-fn any_month(date: Date) -> Text {
-  any_of("{time.month_names[date.month - 1]}|{calendar.hindi_months[date.month - 1]}")
-}
-
-fn any_date(day: Int) -> Text {
-  date = Date.from_day_number(day)
-  mark = any_of("/|.|-")
-  match Sim.below(3) {
-    0 => "{date.day} {any_month(date)} {date.year}"
-    1 => "{any_month(date)} {date.day}, {date.year}"
-    else => "{date.day}{mark}{Int(date.month).zero_pad(2)}{mark}{date.year}"
-  }
-}
-
-// What a Hindi speaker could call that hour.
-fn any_part_of_day(hour: Int) -> Text {
-  if 6 <= hour <= 17 and Sim.below(3) == 0 { return any_of("दिन में|दिन के") }
-  names = match hour {
-    4..=11 => "प्रातः|सुबह|प्रातः काल"
-    12..=15 => "दोपहर|दोप.|दोपहर बाद|अपराह्न"
-    16..=20 => "सायं|शाम|संध्या|सन्ध्या"
-    else => "रात्रि|रात"
-  }
-
-  any_of(names) + any_of("| में")
-}
-
-// What may stand between a weekday and its date.
-fn any_link() -> Text {
-  var link = " "
-  for _ in 0..Sim.below(4) {
-    link += match Sim.below(4) {
-      0 => any_of(", |(|) |[|] |- |– |— |\n")
-      1 => any_of("a |the |on |दिन |दि. |दि.|दि० |दि०|दिनांक |तदनुसार ")
-      2 => any_of("morning |evening |in the afternoon |at night |noon ")
-      else => "{any_part_of_day(Sim.below(24))} "
-    }
-  }
-
-  link
-}
+import ./trials { dates_in, passes, times_in }
 
 fn any_named_day(weekday: Int, day: Int, is_weekday_first: Bool) -> Text {
   (name, date) = (any_weekday(weekday), any_date(day))
   if is_weekday_first { "{name}{any_link()}{date}" } else { "{date}{any_link()}{name}" }
 }
-
-type Slip = Int where 1 <= it <= 6
 
 test "wording passes just if a date's weekday is right" (day: u16, slip: Slip, is_first: Bool) {
   expect passes("Reply by {any_named_day(day, day, is_first)} please", :prose)
@@ -122,12 +60,6 @@ fn any_days(weekdays: [Int], days: [Int]) -> Text {
   if Sim.below(2) == 0 { "{names}{any_link()}{dates}" } else { "{dates}{any_link()}{names}" }
 }
 
-fn any_list(items: [Text]) -> Text {
-  last = items.size - 1
-  if last == 0 { return items[0] }
-  items[..last].join(", ") + any_of(" & | and | व | एवं | to |–| - ") + items[last]
-}
-
 test "two days pass just if both weekdays are right, and in order" (any_day: u16, slip: Slip) {
   (day, content) = (early_in_month(any_day), each(Content.date_line, Content.prose))
   days = [day, day + 1]
@@ -163,36 +95,6 @@ test "another date in the line doesn't excuse a date's own weekday" (
   expect not passes("{any_named_day(day + slip, day, is_first)} and {other}", :date_line)
 }
 
-// Two to five days of one month, in order, which needn't follow each other.
-fn any_days_of_month(any_day: Int) -> List<Int> {
-  var days: List<Int> = [any_day - Date.from_day_number(any_day).day + 1 + Sim.below(12)]
-  for at in 0..1 + Sim.below(4) { days.push(days[at] + 1 + Sim.below(4)) }
-
-  days
-}
-
-// Writes the month and the year once, before or after all the days.
-fn with_shared_month(days: [Int]) -> Text {
-  first = Date.from_day_number(days[0])
-  numbers = any_list(days.map(day => "{Date.from_day_number(day).day}"))
-  any_of("{numbers} {any_month(first)} {first.year}|{any_month(first)} {numbers}, {first.year}")
-}
-
-// Puts the weekdays in a list of their own, or each in front of its day.
-fn with_weekdays(weekdays: [Int], days: [Int]) -> Text {
-  first = Date.from_day_number(days[0])
-  names = weekdays.map(any_weekday)
-  named = List.filled_by(
-    days.size,
-    i => "{names[i]}{any_of(" |, | the |, दि. |, दिनांक ")}{Date.from_day_number(days[i]).day}",
-  )
-  match Sim.below(3) {
-    0 => "{any_list(names)}, {with_shared_month(days)}"
-    1 => "{with_shared_month(days)} ({any_list(names)})"
-    else => "{any_list(named)} {any_month(first)} {first.year}"
-  }
-}
-
 test "every day that shares a month is read, and no other number is taken for one" (any_day: u16) {
   days = any_days_of_month(any_day)
   lead = any_of("|On |उत्सव |माघ शुक्ल 1, |मिति फाल्गुन बदी 2, |7.05 pm, |Gate 2. ")
@@ -209,15 +111,6 @@ test "days that share a month pass just if every weekday is right" (any_day: u16
   var wrong = copy days
   wrong[Sim.below(days.size)] += slip
   expect not passes(with_weekdays(wrong, days), content)
-}
-
-const spellings: List<(Int, Text)> = [
-  (1, "one|first"), (2, "two|second"), (7, "seven|seventh"), (12, "twelve|twelfth"),
-  (20, "twenty|twentieth"), (21, "twenty-one|twenty first"), (31, "thirty one|thirty-first"),
-]
-
-fn dates_in(text: Str, content: Content) -> Text {
-  read_as(content, in_any_digits(text)).dates.map(date => date.describe()).join(", ")
 }
 
 test "May with a spelled day needs an 'of', a year or a date line" (is_day_first: Bool) {
@@ -246,38 +139,16 @@ test "May joins no number across a full stop" (is_spelled: Bool) {
   expect dates_in("Gate 5{stop}{date}{stop}1500 lamps", :prose) == "{day} May"
 }
 
-fn times_in(text: Str) -> List<WrittenTime> {
-  content = sim.one_of([Content.time_line, Content.prose, Content.address, Content.date_line])
-  read_as(content, in_any_digits(text)).times
-}
-
-fn any_dial(minute: Minute) -> Text {
-  dial = calendar.write_dial(minute)
-  if minute % 60 is 0 | 13..=59 and Sim.below(2) == 0 { return dial.replace(":", "-") }
-  any_of("{dial}|{dial.replace(":00", "")}|{dial.replace(":", ".")}")
-}
-
-fn any_hindi_time(minute: Minute, is_part_first: Bool) -> Text {
-  (part, dial) = (any_part_of_day(minute / 60), any_dial(minute))
-  if is_part_first { "{part} {dial} बजे" } else { "{dial} बजे {part}" }
-}
-
 test "Hindi times are read as they were meant" (minutes: List<Minute>, is_part_first: Bool) {
   written = minutes.map(minute => any_hindi_time(minute, is_part_first))
   text = any_of("|संगीत संध्या ") + written.join(any_of(", |। | भोज, "))
   expect times_in(text) == minutes.map(minute => WrittenTime.exact(minute))
 }
 
-type Length = Int where 0 < it < calendar.half_day
-
 test "so are both ends of a range" (from: Minute, length: Length, is_part_first: Bool) {
   to = (from + length) % (2 * calendar.half_day)
   text = "{any_hindi_time(from, is_part_first)} से {any_hindi_time(to, is_part_first)} तक"
   expect times_in(text) == [:exact(from), :exact(to)]
-}
-
-fn any_english_time(minute: Minute) -> Text {
-  any_dial(minute) + any_of(if minute < calendar.half_day { "am| a.m." } else { "pm| P.M." })
 }
 
 test "English times and ranges are read as they were meant" (from: Minute, length: Length) {
@@ -434,7 +305,7 @@ type RangeSize = Int where 2 <= it <= 9
 
 // Many of these run over the end of a month or a year.
 fn days_from(any_day: Int, size: Int) -> List<Int> {
-  first = sim.one_of([any_day, 21176 + any_day % 9])
+  first = sim.one_of([any_day, day_number(2027, 12, 24) + any_day % 9])
   List.filled_by(size, i => first + i)
 }
 
@@ -490,8 +361,12 @@ test "any other range, or a pair of dates, is just its two ends" (
   expect found.dates == read_as(:date_line, dates).dates and found.dates.size == 2
 }
 
-// From 1 January 2000 to the last days of 2099.
-type DayOfCentury = Int where 10957 <= it < 47470
+const century_start = day_number(2000, 1, 1)
+
+// This leaves room for a few more days in 2099.
+const century_end = day_number(2099, 12, 20)
+
+type DayOfCentury = Int where century_start <= it < century_end
 
 const read_for_dates: List<Content> = [:date_line, :time_line, :prose, :invocation]
 
@@ -524,7 +399,7 @@ fn any_breakable_date(date: Date, has_year: Bool) -> Text {
 }
 
 test "a date says the same wherever its line is broken" (any_day: DayOfCentury, has_year: Bool) {
-  day = sim.one_of([any_day, 20819 + any_day % 365])  // Half of them are in 2027.
+  day = sim.one_of([any_day, day_number(2027, 1, 1) + any_day % 365])
   date = Date.from_day_number(day)
   weekday = any_weekday(day + Sim.below(2))
   before = any_of("|Lunch follows on |भोजन |Gate 2\n|7 pm, |{weekday}, ")

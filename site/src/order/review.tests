@@ -2,46 +2,11 @@
 import sim
 import time { Date }
 import ../dates/calendar
+import ../dates/generators { day_number }
+import ../dates/trials { clash, remarks_after }
 import ../language { Language, Versions, both }
 import ./cards { Piece, Role }
 import ./fixtures { small_wedding }
-import ./sample { sample_order }
-
-// Types a line of the main card or of the Mehndi's insert, and returns all that the English
-// proof and then the Hindi one says of it. A remark that stops nothing begins with "Caution".
-fn remarks_after(role: Role, english: Str, hindi: Str) -> List<Text> {
-  var wedding = sample_order().wedding
-  text = both(english, hindi)
-  match role {
-    :invocation => wedding.wording.invocation = text
-    :closing => wedding.wording.closing = text
-    :date => wedding.events[0].date = text
-    :time => wedding.events[0].time = text
-    :venue => wedding.events[0].venue = text
-    :note => wedding.events[0].note = text
-    else => panic("no test types this line")
-  }
-
-  piece = if role is :invocation | :closing { Piece.main } else { Piece.insert("mehndi") }
-  var said = List<Text>()
-  for language in Language.all {
-    card = Card { piece, language }
-    remarks = remarks_about(wedding, card)
-    expect status_of(Order(wedding), card)
-      == if remarks.any(remark => remark.must_be_fixed) { :needs_fixing } else { :waiting }
-    said += remarks.map(remark => if remark.must_be_fixed {
-      remark.text
-    } else {
-      "Caution. {remark.text}"
-    })
-  }
-
-  said
-}
-
-fn clash(days: Str) -> Text {
-  "Caution. Wording: This says {days}, but Mehndi is on Thursday, 18 February 2027."
-}
 
 test "a wrong weekday for the reply stops the main card" {
   english = "Kindly reply by Sunday, 1 February 2027"
@@ -244,7 +209,7 @@ type Form = weekday | day_and_month | whole_date | last_year
 
 data Stay { first: Day, extra_days: ExtraDays, is_named: Bool, is_readable: Bool }
 
-fn date_of(day: Int) -> Date { Date.from_day_number(21172 + day) }
+fn date_of(day: Int) -> Date { Date.from_day_number(day_number(2027, 12, 20) + day) }
 
 fn day_written(day: Int, form: Form, language: Language) -> Text {
   date = date_of(day)
@@ -317,8 +282,6 @@ test "a text brings a caution just if it gives a day that none of its events has
     }
   }
 }
-
-expect date_of(0) == Date { year: 2027, month: 12, day: 20 }
 
 test "a number that each version of a date or time line has alone stops both inserts" {
   expect remarks_after(:time, "7 pm to 10", "सायं ७ बजे से ११ तक")
