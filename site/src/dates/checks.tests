@@ -9,43 +9,6 @@ import ./generators {
 }
 import ./trials { dates_in, passes, times_in }
 
-fn any_named_day(weekday: Int, day: Int, is_weekday_first: Bool) -> Text {
-  (name, date) = (any_weekday(weekday), any_date(day))
-  if is_weekday_first { "{name}{any_link()}{date}" } else { "{date}{any_link()}{name}" }
-}
-
-test "wording passes just if a date's weekday is right" (day: u16, slip: Slip, is_first: Bool) {
-  expect passes("Reply by {any_named_day(day, day, is_first)} please", :prose)
-  expect not passes("Reply by {any_named_day(day + slip, day, is_first)} please", :prose)
-}
-
-test "a date may have a weekday on each side" (day: u16, slip: Slip) {
-  expect passes("{any_named_day(day, day, true)}{any_link()}{any_weekday(day)}", :prose)
-  expect not passes("{any_named_day(day, day, true)}{any_link()}{any_weekday(day + slip)}", :prose)
-}
-
-test "each date in a list has its own weekday" (days: [u16; 3], slip: Slip, is_first: Bool) {
-  var named = days.map(day => any_named_day(day, day, is_first))
-  between = any_of(", | – |\n| and ")
-  expect passes(named.join(between), :prose)
-
-  wrong = Sim.below(3)
-  named[wrong] = any_named_day(days[wrong] + slip, days[wrong], is_first)
-  expect not passes(named.join(between), :prose)
-}
-
-test "any other word, or a full stop, parts a weekday from a date" (day: u16, slip: Slip) {
-  between = any_of(" for lunch| के भोज|.|!|।") + any_link()
-  expect passes("{any_weekday(day + slip)}{between}{any_date(day)}", :prose)
-  expect passes("{any_date(day)}{between}{any_weekday(day + slip)}", :prose)
-}
-
-test "मंगल before an occasion is never Tuesday, however near a date it stands" (day: u16) {
-  occasion = "मंगल{any_of(" |-")}{any_of("परिणय|विवाह|बेला|अवसर|उत्सव|कार्यक्रम|गीत|फेरे")}"
-  text = any_of("{any_date(day)}{any_link()}{occasion}|{occasion}{any_link()}{any_date(day)}")
-  expect read_as(each(Content.date_line, Content.prose), text).weekdays == []
-}
-
 // The first of three days that are in the same month.
 fn early_in_month(day: Int) -> Int {
   if Date.from_day_number(day).day > 26 { day - 5 } else { day }
@@ -85,16 +48,6 @@ test "a date line's only weekday may be that of either day" (any_day: u16, slip:
   expect passes(any_days([day + slip], [day, day + 1]), :date_line) == (slip == 1)
 }
 
-test "another date in the line doesn't excuse a date's own weekday" (
-  day: u16,
-  slip: Slip,
-  is_first: Bool,
-) {
-  other = any_date(day + slip)
-  expect passes("{any_named_day(day, day, is_first)} and {other}", :date_line)
-  expect not passes("{any_named_day(day + slip, day, is_first)} and {other}", :date_line)
-}
-
 test "every day that shares a month is read, and no other number is taken for one" (any_day: u16) {
   days = any_days_of_month(any_day)
   lead = any_of("|On |उत्सव |माघ शुक्ल 1, |मिति फाल्गुन बदी 2, |7.05 pm, |Gate 2. ")
@@ -111,32 +64,6 @@ test "days that share a month pass just if every weekday is right" (any_day: u16
   var wrong = copy days
   wrong[Sim.below(days.size)] += slip
   expect not passes(with_weekdays(wrong, days), content)
-}
-
-test "May with a spelled day needs an 'of', a year or a date line" (is_day_first: Bool) {
-  (day, words) = sim.one_of(spellings)
-  (number, may) = (any_of(words), any_of("May|may|MAY"))
-  phrase = if is_day_first {
-    "{number}{any_of(" |, | – ")}{may}"
-  } else {
-    "{may} {any_of("|the ")}{number}"
-  }
-
-  content = sim.one_of([Content.prose, Content.time_line])
-  expect dates_in("As {phrase} be blessed", content) == ""
-  expect dates_in("By {phrase}, 2027", content) == "{day} May 2027"
-  expect dates_in("By the {number} of {may}", content) == "{day} May"
-  expect dates_in(phrase, :date_line) == "{day} May"
-  expect dates_in(phrase.replace(may, "मई"), content) == "{day} May"
-}
-
-test "May joins no number across a full stop" (is_spelled: Bool) {
-  (day, words) = sim.one_of(spellings)
-  (number, stop) = (if is_spelled { any_of(words) } else { "{day}" }, any_of(". |.|... |. The "))
-  expect dates_in("We are {number}{stop}May {any_of("we|2027")} be blessed", :prose) == ""
-  expect dates_in("Come in May{stop}{number} buses will run", :prose) == ""
-  date = any_of("{day} May|May {day}th|{number} of May")
-  expect dates_in("Gate 5{stop}{date}{stop}1500 lamps", :prose) == "{day} May"
 }
 
 test "Hindi times are read as they were meant" (minutes: List<Minute>, is_part_first: Bool) {

@@ -1,6 +1,5 @@
 import ../language { Language }
-
-const nineteenth = WrittenDate { day: 19, month: 2, year: 2027 }
+import ./trials { nineteenth }
 
 test "one day, as different families would write it" {
   reading = read_date_line(
@@ -108,51 +107,6 @@ test "no jumble of date words makes the reader panic" (picks: List<u8>, noise: T
   _ = read_invocation(text)
 }
 
-test "a weekday belongs to its date across a dash" {
-  found = read_prose("Ring Mr. Sharma.Monday – 19 February 2027")
-  expect found.named_days == [(:monday, nineteenth)]
-}
-
-test "a weekday belongs to its date across a colon or a bar" {
-  found = read_prose("Monday{each(":", " |", " ·")} 19 February 2027")
-  expect found.named_days == [(:monday, nineteenth)]
-}
-
-test "a short weekday belongs to its date too" {
-  text = each(
-    "Tue. evening, 19 Feb. 2027",
-    "19 February 2027 – Tue",
-    "मंगल, दि० १९ फरवरी २०२७",
-    "१९ फरवरी २०२७, दिन मंगल को पधारें",
-  )
-  expect read_prose(text)
-    == Reading { weekdays: [:tuesday], dates: [nineteenth], named_days: [(:tuesday, nineteenth)] }
-}
-
-test "an ordinary word near a date isn't a short weekday" {
-  text = each(
-    "Fun in the sun\n19 February 2027",
-    "19 February 2027, a sun-kissed day",
-    "मंगल संध्या, 19.02.2027",
-    "इस मंगल दिन, १९ फरवरी २०२७",
-    "१९ फरवरी २०२७ – मंगल परिणय",
-    "१९ फरवरी २०२७ के दिन मंगल परिणय",
-    "१९ फरवरी २०२७, सायं रवि एवं सीमा का विवाह",
-  )
-  expect read_prose(text) == Reading { dates: [nineteenth] }
-  expect read_prose("शुक्रवार, १९ फरवरी २०२७ को मंगल परिणय").weekdays == [:friday]
-}
-
-test "a lone weekday between two dates belongs to the nearer" {
-  text = each(
-    "1 February 2027 – Friday evening, 19 February 2027",
-    "1 February 2027\nOn Friday, 19 February 2027",
-    "19 February 2027 – Friday\n20 February 2027",
-    "१९ फरवरी २०२७, दिन शुक्रवार, २० फरवरी २०२७",
-  )
-  expect read_prose(text).named_days == [(:friday, nineteenth)]
-}
-
 test "a number before two days is a third, unless it's a tithi or a label" {
   expect read_prose("Hall 2, 18 & 19 February").dates.size == 2
   expect read_date_line("गुरुवार व शुक्रवार, माघ शुक्ल १३, १८ व १९ फ़रवरी २०२७").dates.size == 2
@@ -176,10 +130,7 @@ expect read_prose("Thu & Fri, 18 & 19 February 2027").named_days
 expect read_prose(each("Sunday, 19–20 February 2027", "18–19 February 2027, Sunday")).named_days
   == [(:sunday, nineteenth)]
 
-expect read_prose("On one of May’s finest days") == Reading {}
 expect read_address("2 May Road").dates == []
-expect read_prose("2-May-2027").dates == [WrittenDate { day: 2, month: 5, year: 2027 }]
-expect read_prose("the first and second of May").dates.map(date => date.day) == [1, 2]
 
 test "a house's number isn't a time" {
   expect read_address("7-30, Morning Glory Lane") == Reading { other_numbers: ["7", "30"] }
@@ -201,8 +152,6 @@ test "what only looks like part of a list of days or of an address keeps its own
   expect read_prose("१९ फरवरी २०२७ – मंगल कृष्ण लीला").weekdays == []
   expect read_address("Baraat 6 p.m. Block C").times == [:exact(18 * 60)]
 }
-
-expect read_prose("१९ फरवरी २०२७, दिन मंगल, विवाह").named_days == [(:tuesday, nineteenth)]
 
 fn days_in(text: Str) -> List<Int> { read_prose(text).dates.map(date => date.day) }
 

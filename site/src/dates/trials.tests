@@ -7,7 +7,10 @@ import ../order/review { remarks_about, status_of }
 import ../order/sample { sample_order }
 import ./checks { Content, problems_with, read_as }
 import ./generators { in_any_digits }
+import ./reading { WrittenDate }
 import ./times { WrittenTime }
+
+pub const nineteenth = WrittenDate { day: 19, month: 2, year: 2027 }
 
 // Whether the text passes on its own merits, in a kind of digit that's drawn.
 pub fn passes(text: Str, content: Content) -> Bool {

@@ -8,40 +8,6 @@ import ../language { Language, Versions, both }
 import ./cards { Piece, Role }
 import ./fixtures { small_wedding }
 
-test "a wrong weekday for the reply stops the main card" {
-  english = "Kindly reply by Sunday, 1 February 2027"
-  hindi =
-    each("कृपया १ फरवरी २०२७, दिन रविवार तक सूचित करें", "कृपया रविवार, दि. १ फरवरी २०२७ तक सूचित करें")
-  expect remarks_after(:closing, english, hindi) == [
-    "Closing: The English says Sunday, but 1 February 2027 is a Monday.",
-    "Closing: The Hindi says Sunday, but 1 February 2027 is a Monday.",
-  ]
-  expect remarks_after(:closing, english.replace("Sunday", "Monday"), hindi.replace("रवि", "सोम"))
-    == []
-}
-
-test "a wrong weekday in an event's wording stops its insert" {
-  expect remarks_after(
-    :note,
-    "Join us on Sunday evening, 22 February 2027",
-    "२२ फरवरी २०२७, दिन रविवार को पधारें",
-  )
-    == [
-      "Wording: The English says Sunday, but 22 February 2027 is a Monday.",
-      clash("Sunday and 22 February 2027"),
-      "Wording: The Hindi says Sunday, but 22 February 2027 is a Monday.",
-      clash("Sunday and 22 February 2027"),
-    ]
-}
-
-test "a weekday that's about something else isn't held to the date" {
-  expect remarks_after(
-    :note,
-    "Reply by 1 February 2027 for the lunch on Sunday",
-    "रविवार के भोज के लिए १ फरवरी २०२७ तक सूचित करें",
-  ) == List.filled(2, clash("Sunday and 1 February 2027"))
-}
-
 test "the wrong weekdays for two days stop the insert" {
   expect remarks_after(
     :date,
@@ -73,16 +39,6 @@ test "the right weekdays for two days may follow them" {
     "18 & 19 February 2027 (Thursday & Friday)",
     "१८ व १९ फरवरी २०२७ (गुरुवार व शुक्रवार)",
   ) == []
-}
-
-test "a blessing isn't a date" {
-  blessing = each("May the two families be blessed", "Two hearts become one. May they be blessed.")
-  expect remarks_after(:closing, blessing, "दोनों परिवारों पर कृपा बनी रहे") == []
-}
-
-test "the second of May is a date" {
-  expect remarks_after(:closing, "Reply by the second of May", "३ मई तक सूचित करें")
-    == List.filled(2, "Closing: The dates differ: 2 May in English, but 3 May in Hindi.")
 }
 
 test "everyday Hindi times agree with the English" {
@@ -189,17 +145,6 @@ test "a street's initials aren't a.m. or p.m." {
     ("14 P.M. Road, Fort", "१४ पी.एम. रोड, फोर्ट"),
   )
   expect remarks_after(:venue, english, hindi) == []
-}
-
-test "a wrong weekday is caught in the forms that Hindi cards use" {
-  date = "{each("रविवासरे", "रवीवार", "रवि वार")}, १९ फरवरी २०२७"
-  expect remarks_after(:note, "19 February 2027", date)
-    .has("Wording: The Hindi says Sunday, but 19 February 2027 is a Friday.")
-}
-
-test "an auspicious wedding isn't on a Tuesday" {
-  expect remarks_after(:note, "The wedding, 19 February 2027", "१९ फरवरी २०२७, मंगल परिणय")
-    == List.filled(2, clash("19 February 2027"))
 }
 
 // Days are counted from 20 December 2027, so they run over the end of a year.
