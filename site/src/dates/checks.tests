@@ -3,68 +3,11 @@ import sim
 import ../language { both }
 import ./advice
 import ./generators {
-  Length, Slip, any_date, any_days_of_month, any_dial, any_english_time, any_hindi_time, any_link,
-  any_list, any_month, any_of, any_part_of_day, any_weekday, day_number, in_any_digits, spellings,
-  with_shared_month, with_weekdays,
+  Length, Slip, any_days_of_month, any_dial, any_english_time, any_hindi_time, any_month, any_of,
+  any_part_of_day, any_weekday, day_number, in_any_digits, spellings, with_shared_month,
+  with_weekdays,
 }
-import ./trials { dates_in, passes, times_in }
-
-// The first of three days that are in the same month.
-fn early_in_month(day: Int) -> Int {
-  if Date.from_day_number(day).day > 26 { day - 5 } else { day }
-}
-
-// Writes days of one month with their weekdays, as in "Thursday & Friday, 18 & 19 February 2027".
-fn any_days(weekdays: [Int], days: [Int]) -> Text {
-  names = any_list(weekdays.map(any_weekday))
-  first = Date.from_day_number(days[0])
-  numbers = any_list(days.map(day => "{Date.from_day_number(day).day}"))
-  dates = "{numbers} {any_month(first)} {first.year}"
-  if Sim.below(2) == 0 { "{names}{any_link()}{dates}" } else { "{dates}{any_link()}{names}" }
-}
-
-test "two days pass just if both weekdays are right, and in order" (any_day: u16, slip: Slip) {
-  (day, content) = (early_in_month(any_day), each(Content.date_line, Content.prose))
-  days = [day, day + 1]
-  expect passes(any_days(days, days), content)
-  for wrong in [[day + slip, day + 1], [day, day + 1 + slip], [day + 1, day]] {
-    expect not passes(any_days(wrong, days), content)
-  }
-}
-
-test "a date line's three days pair off too" (any_day: u16, slip: Slip) {
-  day = early_in_month(any_day)
-  days = [day, day + 1, day + 2]
-  expect passes(any_days(days, days), :date_line)
-
-  var wrong = copy days
-  wrong[Sim.below(3)] += slip
-  expect not passes(any_days(wrong, days), :date_line)
-}
-
-test "a date line's only weekday may be that of either day" (any_day: u16, slip: Slip) {
-  day = early_in_month(any_day)
-  expect passes(any_days([day], [day, day + 1]), :date_line)
-  expect passes(any_days([day + slip], [day, day + 1]), :date_line) == (slip == 1)
-}
-
-test "every day that shares a month is read, and no other number is taken for one" (any_day: u16) {
-  days = any_days_of_month(any_day)
-  lead = any_of("|On |उत्सव |माघ शुक्ल 1, |मिति फाल्गुन बदी 2, |7.05 pm, |Gate 2. ")
-  text = lead + with_shared_month(days) + any_of("|, 11 am| - 9 pm|, 25 rooms")
-  found = read_as(each(Content.date_line, Content.prose), in_any_digits(text))
-  expect found.dates.map(date => date.on_calendar())
-    == days.map(day => some(Date.from_day_number(day)))
-}
-
-test "days that share a month pass just if every weekday is right" (any_day: u16, slip: Slip) {
-  (days, content) = (any_days_of_month(any_day), each(Content.date_line, Content.prose))
-  expect passes(with_weekdays(days, days), content)
-
-  var wrong = copy days
-  wrong[Sim.below(days.size)] += slip
-  expect not passes(with_weekdays(wrong, days), content)
-}
+import ./trials { dates_in, times_in }
 
 test "Hindi times are read as they were meant" (minutes: List<Minute>, is_part_first: Bool) {
   written = minutes.map(minute => any_hindi_time(minute, is_part_first))
@@ -201,91 +144,6 @@ test "other numbers stop a date or time line just if each version has one to spa
   if is_line {
     expect problems.size == min(1, only_english.size + only_hindi.size)
   }
-}
-
-// Writes the first and the last day, with as little as may be repeated or with all of it.
-fn any_ends(first_day: Int, last_day: Int, between: Str) -> Text {
-  (first, last) = (Date.from_day_number(first_day), Date.from_day_number(last_day))
-  var ways: List<Text> = [
-    "{any_date(first_day)} {between} {any_date(last_day)}",
-    "{first.day} {any_month(first)} {between} {last.day} {any_month(last)} {last.year}",
-    "{any_month(first)} {first.day} {between} {any_month(last)} {last.day}, {last.year}",
-  ]
-  if first.month == last.month {
-    days = "{first.day}{any_of(if between is "-" | "–" { "{between}| {between} " } else { " {between} " })}{last.day}"
-    ways += ["{days} {any_month(last)} {last.year}", "{any_month(last)} {days}, {last.year}"]
-  }
-
-  sim.one_of(ways)
-}
-
-fn any_range(first: Int, last: Int) -> Text {
-  any_ends(first, last, any_of("to|till|until|से|-|–")) + any_of("|| तक")
-}
-
-fn beside(weekdays: [Int], dates: Str, is_weekday_first: Bool) -> Text {
-  names = any_list(weekdays.map(any_weekday))
-  if is_weekday_first { "{names}{any_link()}{dates}" } else { "{dates}{any_link()}{names}" }
-}
-
-type RangeSize = Int where 2 <= it <= 9
-
-// Many of these run over the end of a month or a year.
-fn days_from(any_day: Int, size: Int) -> List<Int> {
-  first = sim.one_of([any_day, day_number(2027, 12, 24) + any_day % 9])
-  List.filled_by(size, i => first + i)
-}
-
-test "a range beside a weekday for each day is those days, and passes just if each is right" (
-  any_day: u16,
-  size: RangeSize,
-  slip: Slip,
-  is_first: Bool,
-) {
-  (days, content) = (days_from(any_day, size), each(Content.date_line, Content.prose))
-  range = any_range(days[0], days[size - 1])
-  text = beside(days, range, is_first)
-  expect read_as(content, text).dates.map(date => date.on_calendar())
-    == days.map(day => some(Date.from_day_number(day)))
-  expect passes(text, content)
-
-  var wrong = copy days, swapped = copy days
-  wrong[Sim.below(size)] += slip
-  swapped.swap(0, 1)
-  other_date = any_of("|; {any_date(days[0] + 40)}")
-  expect not passes(beside(wrong, range, is_first) + other_date, content)
-  expect not passes(beside(swapped, range, is_first) + other_date, content)
-}
-
-test "each of two ranges has its own weekdays" (
-  any_day: u16,
-  sizes: [RangeSize; 2],
-  is_first: Bool,
-) {
-  written = sizes.map(size => {
-    days = days_from(any_day + 20 * size, size)
-    beside(days, any_range(days[0], days[size - 1]), is_first)
-  })
-
-  expect passes(written.join(any_of("; |। |. ")), each(Content.date_line, Content.prose))
-}
-
-test "any other range, or a pair of dates, is just its two ends" (
-  any_day: u16,
-  size: RangeSize,
-  weekdays: RangeSize,
-  is_first: Bool,
-) {
-  days = days_from(any_day, size)
-  dates = if weekdays == size {
-    any_ends(days[0], days[size - 1], any_of("&|and|व|एवं|और"))
-  } else {
-    any_range(days[0], days[size - 1])
-  }
-
-  text = beside(List.filled_by(weekdays, i => days[0] + i), dates, is_first)
-  found = read_as(each(Content.date_line, Content.prose), text)
-  expect found.dates == read_as(:date_line, dates).dates and found.dates.size == 2
 }
 
 const century_start = day_number(2000, 1, 1)

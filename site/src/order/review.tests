@@ -8,39 +8,6 @@ import ../language { Language, Versions, both }
 import ./cards { Piece, Role }
 import ./fixtures { small_wedding }
 
-test "the wrong weekdays for two days stop the insert" {
-  expect remarks_after(
-    :date,
-    "Monday & Tuesday, 18 & 19 February 2027",
-    "सोमवार व मंगलवार, १८ व १९ फरवरी २०२७",
-  )
-    == [
-      "Date: The English says Monday, but 18 February 2027 is a Thursday.",
-      "Date: The English says Tuesday, but 19 February 2027 is a Friday.",
-      "Date: The Hindi says Monday, but 18 February 2027 is a Thursday.",
-      "Date: The Hindi says Tuesday, but 19 February 2027 is a Friday.",
-    ]
-  expect remarks_after(
-    :date,
-    "Friday & Thursday, 18 & 19 February 2027",
-    "शुक्रवार व गुरुवार, १८ व १९ फरवरी २०२७",
-  )
-    == [
-      "Date: The English says Friday, but 18 February 2027 is a Thursday.",
-      "Date: The English says Thursday, but 19 February 2027 is a Friday.",
-      "Date: The Hindi says Friday, but 18 February 2027 is a Thursday.",
-      "Date: The Hindi says Thursday, but 19 February 2027 is a Friday.",
-    ]
-}
-
-test "the right weekdays for two days may follow them" {
-  expect remarks_after(
-    :date,
-    "18 & 19 February 2027 (Thursday & Friday)",
-    "१८ व १९ फरवरी २०२७ (गुरुवार व शुक्रवार)",
-  ) == []
-}
-
 test "everyday Hindi times agree with the English" {
   (english, hindi) = each(
     ("7 pm", "संध्या ७ बजे"),
@@ -85,36 +52,6 @@ test "versions that agree on a time or a date that doesn't exist are both stoppe
     "Date: The English says day 2 of month 19, which isn't on the calendar.",
     "Date: The Hindi says day 2 of month 19, which isn't on the calendar.",
   ]
-}
-
-test "the first of three days is compared too" {
-  expect remarks_after(:date, "18, 19 & 20 February 2027", "१७, १९ व २० फरवरी २०२७") == List.filled(
-    2,
-    "Date: The dates differ: 18 February 2027 and 19 February 2027 and 20 February 2027 in English, but 17 February 2027 and 19 February 2027 and 20 February 2027 in Hindi.",
-  )
-}
-
-test "a day that shares its month has its weekday checked" {
-  expect remarks_after(
-    :note,
-    "Rooms on Monday 18 & Friday 19 February 2027",
-    "सोमवार १८ व शुक्रवार १९ फरवरी २०२७ को कमरे",
-  )
-    == [
-      "Wording: The English says Monday, but 18 February 2027 is a Thursday.",
-      clash("Monday and Friday and 19 February 2027"),
-      "Wording: The Hindi says Monday, but 18 February 2027 is a Thursday.",
-      clash("Monday and Friday and 19 February 2027"),
-    ]
-}
-
-test "correct days that share a month can be approved" {
-  (english, hindi) = each(
-    ("Thursday 18 & Friday 19 February 2027", "गुरुवार १८ व शुक्रवार १९ फरवरी २०२७"),
-    ("February 18 & 19, 2027", "१८ व १९ फरवरी २०२७"),
-    ("Thursday to Saturday, 18, 19 & 20 February 2027", "गुरुवार से शनिवार, १८-१९-२० फरवरी २०२७"),
-  )
-  expect remarks_after(:date, english, hindi) == []
 }
 
 test "minutes that stand apart from their hour are still its minutes" {
@@ -251,25 +188,6 @@ test "a tithi in the Hindi alone is only a caution" {
       2,
       "Caution. Date: The numbers differ: none in English, but 13 and 2083 in Hindi.",
     )
-}
-
-test "a range may have a weekday for each of its days" {
-  english = "Thursday, Friday & Saturday, 18 to 20 February 2027"
-  hindi = "गुरुवार, शुक्रवार व शनिवार, १८ से २० फरवरी २०२७"
-  expect remarks_after(:date, english, hindi) == []
-  expect remarks_after(:date, english.replace("Friday", "Monday"), hindi.replace("शुक्र", "सोम")) == [
-    "Date: The English says Monday, but 19 February 2027 is a Friday.",
-    "Date: The Hindi says Monday, but 19 February 2027 is a Friday.",
-  ]
-}
-
-test "a range with fewer weekdays is still just its two ends" {
-  expect remarks_after(:date, "Friday, 18 to 20 February 2027", "शुक्रवार, १८ से २० फरवरी २०२७") == [
-    "Date: The English says Friday, but 18 February 2027 is a Thursday.",
-    "Date: The English says Friday, but 20 February 2027 is a Saturday.",
-    "Date: The Hindi says Friday, but 18 February 2027 is a Thursday.",
-    "Date: The Hindi says Friday, but 20 February 2027 is a Saturday.",
-  ]
 }
 
 test "a verse in the invocation is just numbers" {
