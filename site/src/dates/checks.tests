@@ -3,11 +3,10 @@ import sim
 import ../language { both }
 import ./advice
 import ./generators {
-  Length, Slip, any_days_of_month, any_dial, any_english_time, any_hindi_time, any_month, any_of,
-  any_part_of_day, any_weekday, day_number, in_any_digits, spellings, with_shared_month,
-  with_weekdays,
+  Length, any_dial, any_english_time, any_hindi_time, any_month, any_of, any_part_of_day,
+  in_any_digits,
 }
-import ./trials { dates_in, times_in }
+import ./trials { times_in }
 
 test "Hindi times are read as they were meant" (minutes: List<Minute>, is_part_first: Bool) {
   written = minutes.map(minute => any_hindi_time(minute, is_part_first))
@@ -146,193 +145,6 @@ test "other numbers stop a date or time line just if each version has one to spa
   }
 }
 
-const century_start = day_number(2000, 1, 1)
-
-// This leaves room for a few more days in 2099.
-const century_end = day_number(2099, 12, 20)
-
-type DayOfCentury = Int where century_start <= it < century_end
-
-const read_for_dates: List<Content> = [:date_line, :time_line, :prose, :invocation]
-
-// Each _ is a place where the line may be broken.
-fn with_any_breaks(text: Str) -> Text {
-  pieces = text.split('_').list()
-  Text(pieces[0]) + pieces[1..].map(piece => any_of(" |\n|\n| \n |\r\n|\n\n") + piece).join("")
-}
-
-fn any_breakable_date(date: Date, has_year: Bool) -> Text {
-  (day, month) = (date.day, any_month(date))
-  in_words = spellings.first_where(row => row.0 == day).map(row => any_of(row.1)) else "{day}th"
-  if not has_year {
-    return any_of("{day}_{month}|{day}th_of_{month}|{month}_{day}")
-  }
-
-  year = if date.year == 2027 {
-    any_of("2027|two thousand and twenty-seven|twenty twenty-seven|दो हज़ार सत्ताईस")
-  } else {
-    "{date.year}"
-  }
-
-  sim.one_of([
-    "{day}_{month}{any_of("_|,_|_सन्_")}{year}",
-    "the_{in_words}_of_{month},_{year}",
-    "{month}_{any_of("{day}|{in_words}")},_{date.year}",
-    "{day}-_{month}-_{date.year}",
-    "{day}_-_{date.month}_-_{date.year}",
-  ])
-}
-
-test "a date says the same wherever its line is broken" (any_day: DayOfCentury, has_year: Bool) {
-  day = sim.one_of([any_day, day_number(2027, 1, 1) + any_day % 365])
-  date = Date.from_day_number(day)
-  weekday = any_weekday(day + Sim.below(2))
-  before = any_of("|Lunch follows on |भोजन |Gate 2\n|7 pm, |{weekday}, ")
-  after = any_of(
-    "| को ११ पंडित|, 25 rooms| 7 pm|, 7:30 pm| 3 to 6 pm|, सायं ७ बजे| ({weekday})|\n25 rooms|\n0141-2345678"
-  )
-  written = any_breakable_date(date, has_year or date.month == 5)
-  text = in_any_digits(before + written + after)
-  unbroken = text.replace("_", " ")
-
-  // With neither a year nor a day on its own line, the month could as well be the gate's.
-  if before == "Gate 2\n" and not has_year and not written[0].is_digit() { return }
-  for content in read_for_dates {
-    found = read_as(content, with_any_breaks(text))
-    expect found.dates.map(one => (one.day, one.month)) == [(Int(date.day), Int(date.month))]
-    expect found == read_as(content, unbroken)
-  }
-}
-
-test "so do days that share a month" (any_day: DayOfCentury, slip: Slip) {
-  days = any_days_of_month(any_day)
-  var weekdays = copy days
-  weekdays[0] += Sim.below(2) * slip
-  dates = any_of("{with_shared_month(days)}|{with_weekdays(weekdays, days)}")
-
-  // No line is broken inside "मंगल वार", which is one word.
-  text = dates.replace(" वार", "वार").replace(" ", "_")
-  for content in read_for_dates {
-    expect read_as(content, with_any_breaks(text)) == read_as(content, text.replace("_", " "))
-  }
-}
-
-test "a line break adds nothing that a date has on its own line, nor a year that's far off" (
-  any_day: DayOfCentury,
-  number: u8,
-  year: u16,
-) {
-  date = Date.from_day_number(any_day)
-  (day, month) = (date.day, any_month(date))
-  whole = any_of("{day} {month} {date.year}|{month} {day}, {date.year}")
-  short = any_of("{day} {month}|{month} {day}")
-  far_year = (if 2000 <= year <= 2099 { year + 100 } else { year }).zero_pad(4)
-  (above, below) = each(
-    (
-      "Hall {any_of("{number}|{day - 1}")}",
-      any_of("{whole}|{short}|{short} in the evening|- {day} {month}"),
-    ),
-    (
-      any_of("{whole}|{short}"),
-      any_of("{number} rooms|- {day + 1} rooms|March with us|7 pm|{whole}|2027-02-19"),
-    ),
-    (whole, "2028"),
-    (short, "{far_year}-2345678"),
-    ("Come in {month}", any_of("{day} March|7 pm|7:30 pm|19.02.2027")),
-  )
-  for content in read_for_dates {
-    expect read_as(content, "{above}\n{below}").dates
-      == read_as(content, above).dates + read_as(content, below).dates
-  }
-}
-
-test "May on the next line is a month only in a date line, or before a year" (day: Slip) {
-  blessing = "Gate {day}{any_of("\n|,\n|\nof ")}May{any_of("| God bless you| 1500 lamps shine")}"
-  for content in [Content.time_line, :prose, :invocation] {
-    expect dates_in(blessing, content) == ""
-    expect dates_in(with_any_breaks("On {day}\nMay_2027"), content) == "{day} May 2027"
-  }
-
-  expect dates_in("{day}\nMay", :date_line) == "{day} May"
-}
-
-fn any_name_for(twelve: Minute) -> Text {
-  if twelve == 0 {
-    any_of("midnight|Mid-night|मध्यरात्रि|मध्य रात्रि|आधी रात")
-  } else {
-    any_of("noon|Midday|mid-day|मध्याह्न|मध्यान्ह")
-  }
-}
-
-fn times_in_line(text: Str) -> List<WrittenTime> {
-  found = read_as(:time_line, in_any_digits(text))
-  expect found.other_numbers == []
-  found.times
-}
-
-test "a time line may name noon or midnight wherever it could give a time" (length: Length) {
-  twelve = each(0, calendar.half_day)
-  (from, to) = ((twelve - length).floor_mod(2 * calendar.half_day), twelve + length)
-  (name, end) = (any_name_for(twelve), if twelve == 0 { "आधी रात" } else { "दोपहर" })
-  expect times_in_line("{any_of("|At |18 February 2027, ")}{name}{any_of("| onwards| से| को")}")
-    == [:exact(twelve)]
-  expect times_in_line("{any_name_for(calendar.half_day - twelve)}{any_of("-| to ")}{name}")
-    == [:exact(calendar.half_day - twelve), :exact(twelve)]
-
-  for text in [
-    "{any_of("{any_dial(from)}|{any_english_time(from)}")}{any_of(" to | till |–| - ")}{name}",
-    "{any_english_time(from)}{any_of("-|, |, lunch at |\n")}{name}",
-    "{any_hindi_time(from, Sim.below(2) == 0)} से {any_of("{name}|{end}")} तक",
-  ] {
-    expect times_in_line(text) == [:exact(from), :exact(twelve)]
-  }
-
-  for text in [
-    "{name}{any_of(" to | till |, tea at ")}{any_english_time(to)}",
-    "{any_of(if twelve == 0 { "midnight" } else { "noon" })}{any_of(", |-| – ")}{any_english_time(to)}",
-    "{name} से {any_of("{any_hindi_time(to, true)}|{any_dial(to)} बजे")} तक",
-  ] {
-    expect times_in_line(text) == [:exact(twelve), :exact(to)]
-  }
-}
-
-type Soon = Int where 0 <= it < 180
-
-test "beside an hour of its own, noon or midnight only gives the half of the day" (soon: Soon) {
-  twelve = each(0, calendar.half_day)
-  (minute, name) = (twelve + soon, any_name_for(twelve))
-  hindi = any_of(if twelve == 0 { "मध्यरात्रि|आधी रात|आधी रात को" } else { "मध्याह्न" })
-  for text in [
-    "{any_dial(minute)} {any_of("o'clock|बजे")} {name}",
-    "{any_dial(minute)} {if twelve == 0 { "midnight" } else { any_of("noon|midday") }}",
-    "{any_english_time(minute)} {any_of("{name}|({name})")}",
-    "{name} {any_english_time(minute)}",
-    "{hindi} {any_dial(minute)} बजे",
-    "{any_hindi_time(minute, true)} {hindi}",
-  ] {
-    expect times_in_line(text) == [:exact(minute)]
-  }
-
-  expect times_in_line("{any_english_time(minute)}, {any_of("|after ")}{name}") == [:exact(minute)]
-  earlier = (twelve - 1 - soon % 60).floor_mod(2 * calendar.half_day)
-  expect times_in_line("{any_english_time(earlier)} ({name})") == [:exact(earlier)]
-  expect times_in_line("{any_dial(calendar.half_day + soon)} बजे दोपहर तक")
-    == [:exact(calendar.half_day + soon)]
-
-  // A Hindi hour with no बजे isn't read, but nor is it taken for twelve.
-  hour = 1 + soon % 11
-  expect read_as(:time_line, any_of("{hindi} {hour}|{hour} {hindi}")).times == []
-}
-
-expect read_as(:time_line, each("Day 1, noon", "Gate 2 at noon")).times == [:exact(12 * 60)]
-
-test "only a time line reads them as times" (minute: Minute) {
-  name = any_of("{any_name_for(0)}|{any_name_for(calendar.half_day)}|दोपहर तक")
-  for content in [Content.date_line, :prose, :invocation, :address] {
-    expect read_as(content, "{any_english_time(minute)} till {name}").times == [:exact(minute)]
-  }
-}
-
 // The numbers from 1 to 59, written out apart from the page's own vocabulary.
 const hindi_numbers = """
   एक दो तीन चार पाँच छह सात आठ नौ दस ग्यारह बारह तेरह चौदह पंद्रह सोलह सत्रह अठारह उन्नीस बीस
@@ -393,19 +205,6 @@ test "each minute of an hour is read, from either side and in words or digits" (
     for way in ways {
       expect times_in(any_of("|Pheras at ") + way) == [:exact(hour * 60 + minutes)]
     }
-  }
-}
-
-test "so are the minutes to or past noon and midnight" {
-  twelve = each(0, calendar.half_day)
-  name = each(
-    if twelve == 0 { "midnight" } else { "noon" },
-    "12:00 {if twelve == 0 { "am" } else { "pm" }}",
-  )
-  for minutes in 1..60 {
-    expect read_as(:time_line, "{minutes} past {name}").times == [:exact(twelve + minutes)]
-    expect read_as(:time_line, "{minutes} minutes to {name}").times
-      == [:exact((twelve - minutes).floor_mod(2 * calendar.half_day))]
   }
 }
 

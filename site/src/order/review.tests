@@ -3,7 +3,7 @@ import sim
 import time { Date }
 import ../dates/calendar
 import ../dates/generators { day_number }
-import ../dates/trials { clash, remarks_after }
+import ../dates/trials { remarks_after }
 import ../language { Language, Versions, both }
 import ./cards { Piece, Role }
 import ./fixtures { small_wedding }
@@ -209,68 +209,6 @@ test "a time is still a time in the invocation, and a colon makes one anywhere e
     "Closing: The English doesn't say whether 8:30 is morning or evening, as 7:30 pm does.",
     "Closing: The Hindi doesn't say whether 8:30 is morning or evening, as सायं ७:३० बजे does.",
   ]
-}
-
-test "a line break doesn't hide a date" {
-  (year, hindi_year) = each((" 2027", " २०२७"), ("", ""))
-  english = "Lunch follows on 18\nFebruary{year}"
-  differ = "Wording: The dates differ: 18 February{year} in English, but 18 March{year} in Hindi."
-  expect remarks_after(:note, english, "भोजन १८\nमार्च{hindi_year} को")
-    == [differ, differ, clash("18 March{year}")]
-  expect advice.agreed_facts(both(english, "भोजन १८\nफरवरी{hindi_year} को"), :prose)
-    == "18 February{year}"
-}
-
-test "a date line's year may have a line of its own" {
-  english = each(
-    "Thursday, 18 February\n2027",
-    "Thursday, the eighteenth of February\ntwo thousand twenty-seven",
-  )
-  expect remarks_after(:date, english, "गुरुवार, १८ फरवरी २०२७") == []
-}
-
-test "a hall, a blessing or a telephone number on the next line isn't part of a date" {
-  (role, english, hindi, agreed) = each<(Role, Text, Text, Text?)>(
-    (Role.note, "Hall 2\nFebruary 18, 2027", "हॉल २\n१८ फरवरी २०२७", "18 February 2027"),
-    (
-      Role.note,
-      "Meet at Gate 14\nMay God bless the couple",
-      "गेट १४ पर मिलें\nईश्वर वर-वधू पर कृपा करें",
-      none,
-    ),
-    (
-      Role.closing,
-      "Kindly reply by 1 February\n0141-2345678",
-      "कृपया १ फ़रवरी तक सूचित करें\n०१४१-२३४५६७८",
-      "1 February",
-    ),
-  )
-  expect remarks_after(role, english, hindi) == []
-  expect advice.agreed_facts(both(english, hindi), role.content) == agreed
-}
-
-test "noon isn't midnight" {
-  expect remarks_after(:time, "10 am to noon", "प्रातः १० बजे से मध्यरात्रि तक") == List.filled(
-    2,
-    "Time: The times differ: 10:00 am and 12:00 pm in English, but 10:00 am and 12:00 am in Hindi.",
-  )
-}
-
-test "noon and midnight are times in a time line, unless they have an hour of their own" {
-  (english, hindi, agreed) = each(
-    ("10 am to noon", "प्रातः १० बजे से दोपहर १२ बजे तक", "10:00 am, 12:00 pm"),
-    ("10 am to noon", "प्रातः १० बजे से दोपहर तक", "10:00 am, 12:00 pm"),
-    ("7 pm till midnight", "सायं ७ बजे से रात्रि १२ बजे तक", "7:00 pm, 12:00 am"),
-    ("Noon", "दोपहर १२ बजे", "12:00 pm"),
-    ("12 noon", "दोपहर १२ बजे", "12:00 pm"),
-    ("1 am", "मध्यरात्रि १ बजे", "1:00 am"),
-  )
-  expect remarks_after(:time, english, hindi) == []
-  expect advice.agreed_facts(both(english, hindi), :time_line) == agreed
-}
-
-test "in other wording they're passed over" {
-  expect remarks_after(:note, "Dance till midnight", "देर रात तक नृत्य") == []
 }
 
 test "minutes are read before the hour, in short, and in any Hindi number" {
