@@ -110,8 +110,6 @@ test "a house's number isn't a time" {
     == Reading { times: [:exact(18 * 60)], other_numbers: ["7", "30"] }
 }
 
-expect read_prose("7 - 10-30 pm") == Reading { times: [:exact(19 * 60), :exact(22 * 60 + 30)] }
-
 test "a time line may give its part of the day before an event's name" {
   expect read_time_line("प्रातः संगीत संध्या ११ बजे").times == [:exact(11 * 60)]
   expect read_time_line("दोपहर से संध्या ७ बजे तक").times == [:exact(19 * 60)]

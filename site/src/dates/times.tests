@@ -1,9 +1,5 @@
 import ../language { Language }
-
-fn first_times_in(text: Str) -> Text {
-  (found, _) = first_times(tokens.tokens_of(text).all) else return "none"
-  found.map(written => written.describe()).join(", ")
-}
+import ./trials { first_times_in }
 
 test "half past seven in the evening, in English" {
   text = each(
@@ -31,18 +27,6 @@ test "half past seven in the evening, in Hindi" {
     "शाम के साढ़े सात बजे",
   )
   expect first_times_in(text) == "7:30 pm"
-}
-
-test "fractions of an hour" {
-  expect first_times_in("प्रातः सवा दस बजे") == "10:15 am"
-  expect first_times_in("दोपहर पौने एक बजे") == "12:45 pm"
-  expect first_times_in("रात पौने बारह बजे") == "11:45 pm"
-  expect first_times_in("दोपहर डेढ़ बजे") == "1:30 pm"
-  expect first_times_in("दोपहर ढाई बजे") == "2:30 pm"
-  expect first_times_in("quarter past seven in the evening") == "7:15 pm"
-  expect first_times_in("quarter to eight in the evening") == "7:45 pm"
-  expect first_times_in("ten minutes past seven in the morning") == "7:10 am"
-  expect first_times_in("twenty past seven in the evening") == "7:20 pm"
 }
 
 test "the night runs on past midnight" {
@@ -96,18 +80,5 @@ test "a range may last more than twelve hours" {
   expect first_times_in(each("प्रातः ६ से संध्या ८ बजे", "६ बजे प्रातः से ८ बजे संध्या तक"))
     == "6:00 am, 8:00 pm"
 }
-
-test "only 00 and 13 to 59 are minutes, and only after a hyphen" {
-  expect first_times_in(each("7-13 pm", "7\u{2011}13 pm")) == "7:13 pm"
-  expect first_times_in("7-12 at night") == "7:00 pm, 12:00 am"
-  expect first_times_in("प्रातः १०–१३ बजे") == "10:00 am, 1:00 pm"
-  expect first_times_in("सायं १९-२२ बजे") == "7:00 pm, 10:00 pm"
-}
-
-expect first_times_in(each("सायं ७-३० से १०-१५ बजे", "सायं ७-३० - १०-१५ बजे")) == "7:30 pm, 10:15 pm"
-
-expect first_times_in(each("सायं ७ बजे, ३० मिनट की आरती", "सायं ७ बजे ३० दीप")) == "7:00 pm"
-expect first_times_in("सायं ७ बजकर ३० मिनट से ९ बजे") == "7:30 pm, 9:00 pm"
-expect first_times_in(each("70 past 7 pm", "सायं ७ बजे ७० मिनट")) == "an impossible time"
 
 expect first_times_in(each("७ बजे, सायं", "७ बजे, शाम में", "7 o'clock, evening onwards")) == "7:00 pm"

@@ -8,7 +8,8 @@ import ../order/sample { sample_order }
 import ./checks { Content, problems_with, read_as }
 import ./generators { in_any_digits }
 import ./reading { WrittenDate }
-import ./times { WrittenTime }
+import ./times { WrittenTime, first_times }
+import ./tokens { tokens_of }
 
 pub const nineteenth = WrittenDate { day: 19, month: 2, year: 2027 }
 
@@ -20,6 +21,12 @@ pub fn passes(text: Str, content: Content) -> Bool {
 
 pub fn dates_in(text: Str, content: Content) -> Text {
   read_as(content, in_any_digits(text)).dates.map(date => date.describe()).join(", ")
+}
+
+// Describes the time or the range that the text begins with.
+pub fn first_times_in(text: Str) -> Text {
+  (found, _) = first_times(tokens_of(text).all) else return "none"
+  found.map(written => written.describe()).join(", ")
 }
 
 pub fn times_in(text: Str) -> List<WrittenTime> {

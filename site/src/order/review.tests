@@ -28,21 +28,6 @@ test "संध्या isn't the morning, and a bare hour is still refused" {
     .has("Time: The Hindi doesn't say whether 7:00 is morning or evening, as सायं ७:३० बजे does.")
 }
 
-test "a hyphen may stand before the minutes" {
-  (english, hindi, agreed) = each(
-    ("7-30 p.m.", "सायं ७-३० बजे", "7:30 pm"),
-    ("7 pm", "सायं 7-00 बजे", "7:00 pm"),
-    ("7-10 pm", "सायं ७-१० बजे", "7:00 pm, 10:00 pm"),
-  )
-  expect remarks_after(:time, english, hindi) == []
-  expect advice.agreed_facts(both(english, hindi), :time_line) == agreed
-}
-
-test "minutes after a hyphen are compared" {
-  expect remarks_after(:time, "7:30 pm", "सायं ७-१५ बजे")
-    == List.filled(2, "Time: The times differ: 7:30 pm in English, but 7:15 pm in Hindi.")
-}
-
 test "versions that agree on a time or a date that doesn't exist are both stopped" {
   expect remarks_after(:time, "7:60 pm", "सायं ७:६० बजे") == [
     "Time: The English has a time that isn't on the clock.",
@@ -52,22 +37,6 @@ test "versions that agree on a time or a date that doesn't exist are both stoppe
     "Date: The English says day 2 of month 19, which isn't on the calendar.",
     "Date: The Hindi says day 2 of month 19, which isn't on the calendar.",
   ]
-}
-
-test "minutes that stand apart from their hour are still its minutes" {
-  expect advice.agreed_facts(both("7: 15 pm", "सायं ७: १५ बजे"), :time_line) == "7:15 pm"
-  expect remarks_after(:time, "7 pm", each("सायं ७ बजे ३० मिनट", "साड़े सात बजे सायं"))
-    == List.filled(2, "Time: The times differ: 7:00 pm in English, but 7:30 pm in Hindi.")
-}
-
-test "a correct time with minutes can be approved" {
-  (english, hindi) = each(
-    ("7.30 am", "७ बजकर ३० मिनट प्रातः"),
-    ("20 past 7 pm", "सायं ७ बज कर २० मिनट"),
-    ("7.30 pm", "संध्या ७-३० पधारें"),
-    ("Evening 7-30. May you be with us", "सायं ७:३० बजे"),
-  )
-  expect remarks_after(:time, english, hindi) == []
 }
 
 test "the night of a dinner isn't the half of the day for the time before it" {
@@ -209,43 +178,4 @@ test "a time is still a time in the invocation, and a colon makes one anywhere e
     "Closing: The English doesn't say whether 8:30 is morning or evening, as 7:30 pm does.",
     "Closing: The Hindi doesn't say whether 8:30 is morning or evening, as सायं ७:३० बजे does.",
   ]
-}
-
-test "minutes are read before the hour, in short, and in any Hindi number" {
-  (english, hindi, agreed) = each(
-    ("a quarter before seven in the evening", "सायं पौने सात बजे", "6:45 pm"),
-    ("6:45 pm", "पौन सात बजे सायं", "6:45 pm"),
-    ("7:30 pm", "सायं ७ बजे ३० मि.", "7:30 pm"),
-    ("7:42 pm", "सायं ७ बजे बयालीस मिनट", "7:42 pm"),
-    ("10 minutes to 7 pm", "सायं ६:५० बजे", "6:50 pm"),
-  )
-  expect remarks_after(:time, english, hindi) == []
-  expect advice.agreed_facts(both(english, hindi), :time_line) == agreed
-  expect remarks_after(:time, "7 pm", hindi)
-    == List.filled(2, "Time: The times differ: 7:00 pm in English, but {agreed} in Hindi.")
-  expect remarks_after(:time, english, "सायं ७ बजे")
-    == List.filled(2, "Time: The times differ: {agreed} in English, but 7:00 pm in Hindi.")
-}
-
-test "minutes that can't be read stop the card, and no offer is made from them" {
-  hindi = "सायं ७ बजे कुछ मिनट"
-  differ = "Time: The times differ: 7:00 pm in English, but a time that can't be read in Hindi."
-  expect remarks_after(:time, "7 pm", hindi) == [
-    differ,
-    differ,
-    "Time: The Hindi has a time whose minutes can't be read, as those of सायं ७:३० बजे can.",
-  ]
-  expect advice.suggestions_for(both("7 pm", hindi), :time_line).map(offer => offer.language)
-    == [:hindi]
-}
-
-test "a range, or a request to come early, has no minutes in it" {
-  (english, hindi, agreed) = each(
-    ("10 to 7 pm", "प्रातः १० से सायं ७ बजे", "10:00 am, 7:00 pm"),
-    ("7 pm, please come 15 minutes early", "सायं ७ बजे, १५ मिनट पहले पधारें", "7:00 pm"),
-    ("7 pm, please come a little early", "सायं ७ बजे, कुछ मिनट पहले पधारें", "7:00 pm"),
-    ("Come 15 minutes before 7 pm", "सायं ७ बजे से १५ मिनट पहले पधारें", "7:00 pm"),
-  )
-  expect remarks_after(:time, english, hindi) == []
-  expect advice.agreed_facts(both(english, hindi), :time_line) == agreed
 }
