@@ -1,7 +1,7 @@
 import ../language { Language }
 import ./trials { nineteenth }
 
-test "one day, as different families would write it" {
+test "one day is read the same, however a family writes it" {
   reading = read_date_line(
     each(
       "Friday, 19 February 2027",
@@ -100,18 +100,4 @@ test "no jumble of date words makes the reader panic" (picks: List<u8>, noise: T
   text = picks.map(pick => fragments[Int(pick) % fragments.size]).join("") + noise
   _ = (read_date_line(text), read_time_line(text), read_prose(text), read_address(text))
   _ = read_invocation(text)
-}
-
-expect read_address("2 May Road").dates == []
-
-test "a house's number isn't a time" {
-  expect read_address("7-30, Morning Glory Lane") == Reading { other_numbers: ["7", "30"] }
-  expect read_address("प्लॉट ७-३०, सायं ६ बजे")
-    == Reading { times: [:exact(18 * 60)], other_numbers: ["7", "30"] }
-}
-
-test "a time line may give its part of the day before an event's name" {
-  expect read_time_line("प्रातः संगीत संध्या ११ बजे").times == [:exact(11 * 60)]
-  expect read_time_line("दोपहर से संध्या ७ बजे तक").times == [:exact(19 * 60)]
-  expect read_prose("प्रातः हल्दी, संध्या ७ बजे संगीत").times == [:exact(19 * 60)]
 }

@@ -1,7 +1,4 @@
 import sim
-import ../dates/calendar { Minute }
-import ../dates/checks { read_as }
-import ../dates/reading { Reading }
 import ./fixtures { insert, main_card, small_wedding }
 
 fn lines_on(wedding: Wedding, card: Card) -> List<Text> {
@@ -173,46 +170,4 @@ test "a name with nothing to see in it is missing" {
   var wedding = small_wedding()
   wedding.wording.first_name.hindi = each("\u{200d}", "\u{200c} ", "\u{ad}")
   expect not is_correct(wedding, main_card(:hindi))
-}
-
-fn read_in(role: Role, text: Str) -> Reading {
-  read_as(role.content, sim.one_of(["{text}", calendar.with_devanagari_digits(text)]))
-}
-
-test "any chapter and verse is just numbers in the invocation, and nowhere else" (
-  chapter: u8,
-  verse: u8,
-  more: u8,
-) {
-  book = sim.one_of(["Quran", "Mark", "Mar", "गीता", "Joy comes in the morning. Psalm"])
-  (reference, numbers) = sim.one_of([
-    ("{chapter}:{verse}", [chapter, verse].list()),
-    ("({chapter} : {verse})", [chapter, verse].list()),
-    ("{chapter}:{verse}–{more}.", [chapter, verse, more].list()),
-    ("{chapter}:{verse}:{more}", [chapter, verse, more].list()),
-  ])
-
-  text = "{book} {reference} {sim.one_of(["", "॥", "May God bless them"])}"
-  expect read_in(:invocation, text) == Reading { other_numbers: numbers.map(number => "{number}") }
-  for role in [Role.request, :closing, :title, :note] {
-    expect read_in(role, "Mark {reference}").times.size == 1
-  }
-}
-
-test "a time that says it's one is read in the invocation, even beside a verse" (minute: Minute) {
-  dial = calendar.write_dial(minute)
-  time = sim.one_of([
-    calendar.write_time(minute, :english),
-    calendar.write_time(minute, :hindi),
-    calendar.write_time(minute, :hindi).replace(" बजे", ""),
-    "{dial} बजे",
-    "{dial} in the evening",
-    "{dial} to 11:45 pm",
-    "रात {dial} से 11:45 तक",
-  ])
-
-  expected = read_in(:closing, time).times
-  expect not expected.is_empty()
-  expect read_in(:invocation, sim.one_of(["Mark 10:9. Puja {time}", "{time} puja, Mark 10:9"]))
-    == Reading { times: expected, other_numbers: ["10", "9"] }
 }

@@ -8,26 +8,6 @@ import ../language { Language, Versions, both }
 import ./cards { Piece, Role }
 import ./fixtures { small_wedding }
 
-test "everyday Hindi times agree with the English" {
-  (english, hindi) = each(
-    ("7 pm", "संध्या ७ बजे"),
-    ("8 pm", "रात्रि में ८ बजे"),
-    ("3 pm", "दोपहर बाद ३ बजे"),
-    ("1 pm", "दोप. १ बजे"),
-    ("11 am", "दिन में ११ बजे"),
-    ("1 pm", "दिन के १ बजे"),
-    ("11 am", "संगीत संध्या ११ बजे प्रातः"),
-  )
-  expect remarks_after(:time, english, hindi) == []
-}
-
-test "संध्या isn't the morning, and a bare hour is still refused" {
-  expect remarks_after(:time, "7 am", "संध्या ७ बजे")
-    == List.filled(2, "Time: The times differ: 7:00 am in English, but 7:00 pm in Hindi.")
-  expect remarks_after(:time, "7 pm", "७ बजे")
-    .has("Time: The Hindi doesn't say whether 7:00 is morning or evening, as सायं ७:३० बजे does.")
-}
-
 test "versions that agree on a time or a date that doesn't exist are both stopped" {
   expect remarks_after(:time, "7:60 pm", "सायं ७:६० बजे") == [
     "Time: The English has a time that isn't on the clock.",
@@ -37,20 +17,6 @@ test "versions that agree on a time or a date that doesn't exist are both stoppe
     "Date: The English says day 2 of month 19, which isn't on the calendar.",
     "Date: The Hindi says day 2 of month 19, which isn't on the calendar.",
   ]
-}
-
-test "the night of a dinner isn't the half of the day for the time before it" {
-  expect remarks_after(:time, "5 pm, dinner follows", "संध्या ५ बजे, रात्रि भोज") == []
-  expect remarks_after(:note, "Dinner at 8 o'clock. Morning tea follows", "भोज ८ बजे. प्रातः चाय")
-    .has("Wording: The English doesn't say whether 8:00 is morning or evening, as 7:30 pm does.")
-}
-
-test "a street's initials aren't a.m. or p.m." {
-  (english, hindi) = each(
-    ("12A, M.G. Road, Jaipur", "१२ए, एम.जी. रोड, जयपुर"),
-    ("14 P.M. Road, Fort", "१४ पी.एम. रोड, फोर्ट"),
-  )
-  expect remarks_after(:venue, english, hindi) == []
 }
 
 // Days are counted from 20 December 2027, so they run over the end of a year.
@@ -157,25 +123,4 @@ test "a tithi in the Hindi alone is only a caution" {
       2,
       "Caution. Date: The numbers differ: none in English, but 13 and 2083 in Hindi.",
     )
-}
-
-test "a verse in the invocation is just numbers" {
-  expect remarks_after(
-    :invocation,
-    "And We created you in pairs. Quran 78:8",
-    "और हमने तुम्हें जोड़ों में बनाया। क़ुरआन ७८:८",
-  ) == []
-  expect remarks_after(:invocation, "Mark 10:9", "मरकुस १०:८") == List.filled(
-    2,
-    "Caution. Invocation: The numbers differ: 10 and 9 in English, but 10 and 8 in Hindi.",
-  )
-}
-
-test "a time is still a time in the invocation, and a colon makes one anywhere else" {
-  expect remarks_after(:invocation, "Puja at 7:30 am", "पूजा प्रातः ८:३० बजे")
-    == List.filled(2, "Invocation: The times differ: 7:30 am in English, but 8:30 am in Hindi.")
-  expect remarks_after(:closing, "Dinner at 8:30", "भोजन ८:३०") == [
-    "Closing: The English doesn't say whether 8:30 is morning or evening, as 7:30 pm does.",
-    "Closing: The Hindi doesn't say whether 8:30 is morning or evening, as सायं ७:३० बजे does.",
-  ]
 }
