@@ -99,7 +99,7 @@ fn are_all_named(parts: [Part], from: Int, step: Int) -> Bool {
 }
 
 fn distance(links: [Token]) -> (Bool, Bool, Int) {
-  (links.has(:line_break), links.any(link => link.is_dash()), links.size)
+  (links.has(:line_break), links.any(link => link.is_connective()), links.size)
 }
 
 // Whether there's a weekday here, with nothing but links between it and a date on that side.

@@ -213,8 +213,8 @@ fn first_dates(tokens: [Token]) -> (List<WrittenDate>, Int)? {
     return if is_stray { none } else { ([date], size) }
   }
 
-  [day, dash, _, month, ..] = tokens else return none
-  if not dash.is_dash() or month.month_number() is none { return none }
+  [day, between, _, month, ..] = tokens else return none
+  if not between.is_connective() or month.month_number() is none { return none }
   (end, size) = try first_date(tokens[2..])
   ([WrittenDate { ..end, day: try day_of(day) }, end], 2 + size)
 }

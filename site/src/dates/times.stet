@@ -37,8 +37,8 @@ pub fn gives_period(tokens: [Token]) -> Bool {
 fn times_as_marked(tokens: [Token]) -> (List<WrittenTime>, Int)? {
   var start = try first_phrase(tokens)
   rest = tokens[start.size..]
-  if rest is [dash, ..]
-      and dash.is_dash()
+  if rest is [between, ..]
+      and between.is_connective()
       and first_phrase(rest[1..], is_settled: start.period is not none) is some(end)
       and end.is_sure {
     // "संगीत संध्या ११ से २ बजे दोपहर" starts in the morning, but "संध्या ७ से प्रातः ८ बजे" lasts all night.

@@ -164,8 +164,9 @@ pub fn Token.month_number(self) -> Int? {
   }
 }
 
-// Whether this could stand between two days or two times that share the rest of their words.
-pub fn Token.is_dash(self) -> Bool { self == :also or @marks_range() }
+// Whether this is "and", "to" or a dash, which can stand between two days or two times that share
+// the rest of their words.
+pub fn Token.is_connective(self) -> Bool { self == :also or @marks_range() }
 
 pub fn Token.marks_range(self) -> Bool { self is :to | :joint('-' | '–') }
 
