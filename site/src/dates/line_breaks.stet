@@ -49,7 +49,7 @@ fn break_at(whole: Tokens, at: Int, line: Str, split: fn(Str) -> Tokens) -> Brea
   own = split(line)
   above = parts_of(own)
   last = try above.find_last_where(part => part.as_token()?.is_connective() != true)
-  pauses_after = whole.pauses.has(at + gap + 1)
+  pauses_after = whole.has_pause(at + gap + 1)
   Break { line, tokens_above: own.all, above, last, below, next, pauses_after }
 }
 

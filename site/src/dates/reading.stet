@@ -69,16 +69,10 @@ pub fn read_time_line(text: Str) -> Reading {
   Reading { ..read_parts(parts, named_days.dates_named(parts)), other_numbers: line_numbers(parts) }
 }
 
-// A date line has nothing else to talk about, so there "Sun" is always Sunday, "May" is always a
-// month, and weekdays pair off with as many dates wherever they stand.
+// A date line has nothing else to talk about, so there weekdays pair off with as many dates
+// wherever they stand.
 pub fn read_date_line(text: Str) -> Reading {
-  spelled_out = with_dates_rejoined(text, line => tokens_of(line).map(token => match token {
-    :short_weekday(day) => Token.weekday(day)
-    :may | :of_may => Token.month(5)
-    else => token
-  }))
-
-  parts = parts_of(spelled_out)
+  parts = parts_of(with_dates_rejoined(text, date_line_tokens))
   var named = named_days.dates_named(parts)
   named.retain((at, _) => named_days.has_own_date(parts, at))
   var reading = Reading { ..read_parts(parts, named), other_numbers: line_numbers(parts) }
@@ -88,6 +82,20 @@ pub fn read_date_line(text: Str) -> Reading {
   }
 
   reading
+}
+
+// In a date line, "Sun" is always Sunday and "May" is always a month.
+fn date_line_tokens(line: Str) -> Tokens {
+  var written = tokens_of(line)
+  for edit token in written.all {
+    match token {
+      :short_weekday(day) => token = :weekday(day)
+      :may | :of_may => token = :month(5)
+      else => {}
+    }
+  }
+
+  written
 }
 
 // The numbers that are left over in a date or time line can stop a card, so they go by their
@@ -156,11 +164,11 @@ fn read_parts(take parts: List<Part>, take named: Map<Int, WrittenDate>) -> Read
 pub fn parts_of(tokens: Tokens) -> List<Part> {
   var parts = List<Part>(), at = 0
   while at < tokens.all.size {
-    if tokens.stops.has(at) { parts.push(:token(:other)) }
+    if tokens.has_stop(at) { parts.push(:token(:other)) }
     (part, size) = part_at(tokens, at)
 
     // A dash before a month isn't a token, but the one in "February 28 – March 2" makes a range.
-    if tokens.dashes.has(at) and parts[..] is [.., :dates(_, _)] and part is :dates(_, _) {
+    if tokens.has(:dash, at) and parts[..] is [.., :dates(_, _)] and part is :dates(_, _) {
       parts.push(:token(:joint('–')))
     }
 
@@ -193,7 +201,7 @@ fn dates_at(tokens: Tokens, at: Int) -> (List<WrittenDate>, Int)? {
   if not tokens.all[at..at + found.1].any(token => token is :may | :of_may) { return found }
 
   var end = at + 1
-  while end < at + found.1 and not tokens.stops.has(end) { end += 1 }
+  while end < at + found.1 and not tokens.has_stop(end) { end += 1 }
 
   phrase = tokens.all[at..end]
   (dates, size) = try first_dates(phrase)

@@ -1,9 +1,9 @@
 // Splits wording into the pieces that dates and times are made of. The same tokens come from either
 // language and either kind of digit, so the code that reads them needn't know which it was.
-import unicode
-import ../language { fold_character }
 import ./calendar { Weekday }
-import ./vocabulary
+import ./marks { Marked }
+import ./splitting { Words, split_words }
+import ./vocabulary { is_number, meaning_of }
 
 // संध्या is the evening, but it's also in the names of events.
 pub type Period =
@@ -49,65 +49,48 @@ pub type Token =
   | word  // It has nothing to do with dates or times.
   | other
 
-// A full stop isn't a token, since most things are read across one. `stops` has the place of each
-// token that follows one, and `dashes` of each that follows a dash that isn't a token. `pauses` has
-// each that follows a full stop, a comma, a hyphen between letters, or the को after a month.
-pub data Tokens {
-  all: List<Token>,
-  stops: Set<Int> = Set(),
-  pauses: Set<Int> = Set(),
-  dashes: Set<Int> = Set(),
-}
-
-// Phrases that are easier to read once they're rewritten.
-const phrases: List<(Text, Text)> = [
-  (" : ", ":"),
-  ("o'clock", "oclock"),
-  ("o’clock", "oclock"),
-  ("दि0", "दि."),  // The zero of दि० marks an abbreviation.
-  ("मि0", "मि."),
-  ("मि॰", "मि."),
-  ("डेढ", "साढे एक"),
-  ("ढाई", "साढे दो"),
-]
+pub type Tokens = Marked<Token>
 
 pub fn tokens_of(text: Str, is_time_line: Bool = false) -> Tokens {
-  split = split_words(fold(text))
-  words = split.all
-  var tokens = List<Token>(), stops = Set<Int>(), pauses = Set<Int>(), dashes = Set<Int>(), at = 0
-  while at < words.size {
-    twelve = if is_time_line { name_for_twelve(words[at..]) } else { none }
-    (token, size) = twelve else split.token_at(at)
-    for taken in at..at + size {
-      if split.stops.has(taken) { _ = stops.add(tokens.size) }
+  words = split_words(text)
+  var tokens = Tokens {}, at = 0
+  while at < words.all.size {
+    twelve = if is_time_line { name_for_twelve(words.all[at..]) } else { none }
+    (token, size) = twelve else token_at(words, at)
+    carry_marks(edit tokens, words, at, size)
+    (before, word, after) = (tokens.all.last(), words.all[at], words.all[at + size..])
+    mark = if words.has(:full_stop, at) { '.' } else if words.has(:comma, at) { ',' } else { ' ' }
+    is_aside = mark != ' ' or words.has(:bracket, at)
+    if (is_aside and are_other_minutes(before, token, after))
+        or (mark != ' ' and starts_afresh(before, mark, token, after)) {
+      tokens.all.push(:other)
     }
 
-    mark = if split.stops.has(at) { '.' } else if split.commas.has(at) { ',' } else { ' ' }
-    closes_date = words[at] == "को" and tokens.last() is some(:month(_))
-    if mark != ' ' or split.hyphens.has(at) or closes_date { _ = pauses.add(tokens.size) }
-    is_aside = mark != ' ' or split.brackets.has(at)
-    at += size
-    if (is_aside and are_other_minutes(tokens.last(), token, words[at..]))
-        or (mark != ' ' and starts_afresh(tokens.last(), mark, token, words[at..])) {
-      tokens.push(:other)
-    }
-
-    if words[at - 1] == "में"
-        and size == 1
-        and tokens.last() is some(:period(period) | :during(period)) {
-      tokens[tokens.size - 1] = :during(period)
-    } else if is_idle_dash(tokens.last(), token, words.get(at)) {
-      _ = dashes.add(tokens.size)
+    if word == "में" and size == 1 and before is some(:period(period) | :during(period)) {
+      tokens.all[tokens.all.size - 1] = :during(period)
+    } else if word == "को" and before is some(:month(_)) {
+      tokens.add_mark(:comma)
+    } else if is_idle_dash(before, token, after.first()) {
+      tokens.add_mark(:dash)
     } else if token != :filler {
-      tokens.push(token)
+      tokens.all.push(token)
     }
+
+    at += size
   }
 
-  Tokens { all: tokens, stops, pauses, dashes }
+  tokens
 }
 
-pub fn Tokens.map(self, change: fn(Token) -> Token) -> Tokens {
-  Tokens { ..self, all: @all.map(change) }
+// The next token is made of `size` words, and gets the marks before them and the stops among them.
+fn carry_marks(edit tokens: Tokens, words: Words, at: Int, size: Int) {
+  if words.marks.get(at) is some(found) {
+    for mark in found { tokens.add_mark(mark) }
+  }
+
+  for inner in at + 1..at + size {
+    if words.has(:full_stop, inner) { tokens.add_mark(:inner_stop) }
+  }
 }
 
 // "सायं ७ बजे, ३० मिनट की आरती" and "सायं ७ बजे (कुछ मिनट पहले पधारें)" are both on the hour.
@@ -181,67 +164,6 @@ pub fn Token.is_link(self) -> Bool {
     | :suffix(_)
 }
 
-// Removes the differences in spelling that don't change a date. The result is only ever read, and
-// never goes on a card.
-fn fold(text: Str) -> Text {
-  var folded = ""
-  for character in unicode.lower(unicode.nfkd(text)).chars {
-    if fold_character(character) is some(kept) { folded.push_char(kept) }
-  }
-
-  for (phrase, plain) in phrases { folded = folded.replace(phrase, plain) }
-
-  folded
-}
-
-type Kind = digit | letter | mark
-
-fn kind_of(character: Char) -> Kind {
-  if character.is_digit() { return :digit }
-  if unicode.is_word_char(character) { :letter } else { :mark }
-}
-
-// Each run of digits, each run of letters and each mark that matters, with the places of those that
-// follow a full stop, a comma, a hyphen between letters, or a bracket or a bar.
-data Words {
-  all: List<Text>,
-  stops: Set<Int>,
-  commas: Set<Int>,
-  hyphens: Set<Int>,
-  brackets: Set<Int>,
-}
-
-fn split_words(text: Str) -> Words {
-  characters = text.chars.list()
-  var words = List<Text>(), stops = Set<Int>(), commas = Set<Int>()
-  var hyphens = Set<Int>(), brackets = Set<Int>()
-  for at, character in characters {
-    (before, after) = (characters.get(at - 1) else ' ', characters.get(at + 1) else ' ')
-    if kind_of(character) != :mark and kind_of(character) == kind_of(before) {
-      words[words.size - 1].push_char(character)
-    } else if character is ':' | '.' | '/' {
-      if before.is_digit() and after.is_digit() {
-        words.push("{character}")
-      } else if character == '.'
-          and after != ','
-          and words.last() is some(last)
-          and not is_abbreviation(last) {
-        _ = stops.add(words.size)
-      }
-    } else if character == '-' and kind_of(before) == :letter and kind_of(after) == :letter {
-      _ = hyphens.add(words.size)
-    } else if character == ',' {
-      _ = commas.add(words.size)
-    } else if character is '(' | ')' | '|' | '·' | '•' {
-      _ = brackets.add(words.size)
-    } else if character != ' ' {
-      words.push("{character}")
-    }
-  }
-
-  Words { all: words, stops, commas, hyphens, brackets }
-}
-
 // More names for noon and midnight, which are ordinary words anywhere but in a time line.
 fn name_for_twelve(words: [Text]) -> (Token, Int)? {
   match words {
@@ -256,55 +178,55 @@ fn name_for_twelve(words: [Text]) -> (Token, Int)? {
 }
 
 // Returns the token that begins there, and how many words it takes.
-fn Words.token_at(self, at: Int) -> (Token, Int) {
-  if @are_initials(at) { return (:word, 2) }
-  if @means_auspicious(at) { return (:word, 1) }
-  if @all[at] == "दिन" and @means_auspicious(at + 1) { return (:loose_link, 1) }
-  if @means_mister(at) or @is_relative_time(at) { return (:word, 1) }
-  if @hides_minutes(at) { return (:unread_minutes, 1 + first_token(@all[at + 1..]).1) }
-  first_token(@all[at..])
+fn token_at(words: Words, at: Int) -> (Token, Int) {
+  if are_initials(words, at) { return (:word, 2) }
+  if means_auspicious(words, at) { return (:word, 1) }
+  if words.all[at] == "दिन" and means_auspicious(words, at + 1) { return (:loose_link, 1) }
+  if means_mister(words, at) or is_relative_time(words, at) { return (:word, 1) }
+  if hides_minutes(words, at) {
+    return (:unread_minutes, 1 + first_token(words.all[at + 1..]).1)
+  }
+
+  first_token(words.all[at..])
 }
 
 // मि. is short for मिनट, but not in "संयोजक मि. शर्मा".
-fn Words.means_mister(self, at: Int) -> Bool {
-  ["मि", next, ..] = @all[at..] else return false
-  meaning_of(next) == :word and not (at > 0 and is_number(@all[at - 1]))
+fn means_mister(words: Words, at: Int) -> Bool {
+  ["मि", next, ..] = words.all[at..] else return false
+  meaning_of(next) == :word and not (at > 0 and is_number(words.all[at - 1]))
 }
 
 // "Come 15 minutes before 7 pm" gives the event's time, as the Hindi for it does. But "Pheras at 15
 // minutes before 7 pm" gives 6:45.
-fn Words.is_relative_time(self, at: Int) -> Bool {
-  [unit, "before" | "after", ..] = @all[at..] else return false
+fn is_relative_time(words: Words, at: Int) -> Bool {
+  [unit, "before" | "after", ..] = words.all[at..] else return false
   vocabulary.english_minutes.has(unit)
-    and @all[..at].last_where(word => not is_number(word)) is some(lead)
+    and words.all[..at].last_where(word => not is_number(word)) is some(lead)
     and lead != "at"
     and meaning_of(lead) == :word
 }
 
 // Whether this is the unknown word of "७ बजे कुछ मिनट".
-fn Words.hides_minutes(self, at: Int) -> Bool {
-  [word, unit, ..] = @all[at..] else return false
+fn hides_minutes(words: Words, at: Int) -> Bool {
+  [word, unit, ..] = words.all[at..] else return false
   meaning_of(unit) == :minutes
-    and not @means_mister(at + 1)
+    and not means_mister(words, at + 1)
     and meaning_of(word) == :word
-    and @all[..at] is [.., "बजे" | "बजकर" | "बजके"] | [.., "बज", "कर" | "के"]
+    and words.all[..at] is [.., "बजे" | "बजकर" | "बजके"] | [.., "बज", "कर" | "के"]
 }
 
-fn Words.means_auspicious(self, at: Int) -> Bool {
-  ["मंगल", next, ..] = @all[at..] else return false
-  vocabulary.occasions.has(next) and not @commas.has(at + 1)
+fn means_auspicious(words: Words, at: Int) -> Bool {
+  ["मंगल", next, ..] = words.all[at..] else return false
+  vocabulary.occasions.has(next) and not words.has(:comma, at + 1)
 }
 
 // Whether these two letters are part of an address, as in "12A, M.G. Road" or "14 P.M. Road".
-fn Words.are_initials(self, at: Int) -> Bool {
-  ["a" | "p", "m", next, ..] = @all[at..] else return false
-  if @commas.has(at + 2) { return false }
+fn are_initials(words: Words, at: Int) -> Bool {
+  ["a" | "p", "m", next, ..] = words.all[at..] else return false
+  if words.has(:comma, at + 2) { return false }
   if vocabulary.streets.has(next) { return true }
-  not @stops.has(at + 1) and (next == "block" or (next.size == 1 and next[0] is 'a'..='z'))
-}
-
-fn is_abbreviation(word: Str) -> Bool {
-  meaning_of(word) is :short_weekday(_) or vocabulary.abbreviations.has(word)
+  not words.has(:full_stop, at + 1)
+    and (next == "block" or (next.size == 1 and next[0] is 'a'..='z'))
 }
 
 // Returns the token that the words begin with, and how many of them it takes.
@@ -338,21 +260,6 @@ fn first_token(words: [Text]) -> (Token, Int) {
       (number, size) = spelled_number(words) else return (meaning_of(words[0]), 1)
       (:spelled(number), size)
     }
-  }
-}
-
-fn is_number(word: Str) -> Bool { meaning_of(word).number() is not none }
-
-fn meaning_of(word: Str) -> Token {
-  match word {
-    ":" | "." | "/" | "-" => :joint(Char(word[0]))
-    "–" | "—" => :joint('–')
-    "&" => :also
-    "[" | "]" | "\{" | "}" | "‒" | "―" | "−" | "॰" | "\t" => :link
-    "\n" | "\r" => :line_break
-    _ if not word.chars.list().any(unicode.is_word_char) => :other
-    _ if word[0].is_digit() => :digits(word)
-    else => vocabulary.meanings.get(word) else :word
   }
 }
 

@@ -25,5 +25,5 @@ test "a visarga and a colon stand for each other" {
 }
 
 test "every word of the vocabulary is spelled so that it can be found" {
-  for word, _ in vocabulary.meanings { expect split_words(fold(word)).all == [word] }
+  for word, _ in vocabulary.meanings { expect split_words(word).all == [word] }
 }

@@ -26,7 +26,7 @@ pub fn mark_twelves(edit written: Tokens) {
 fn follows_own_hour(written: Tokens, at: Int, period: Period, before: Part) -> Bool {
   // The dot of "p.m." doesn't set it off.
   is_apart =
-    written.all.get(at - 1) == :word or (is_set_off(written, at) and not written.stops.has(at))
+    written.all.get(at - 1) == :word or (is_set_off(written, at) and not written.has_stop(at))
   match before {
     :times([.., time]) =>
       minutes_from(period, time) is some(minutes) and (minutes >= 0 or not is_apart)
@@ -50,7 +50,7 @@ fn leads_own_hour(written: Tokens, at: Int, period: Period) -> Bool {
 // "मध्यरात्रि १" can't be read without its बजे, but it isn't twelve o'clock.
 fn is_other_hour(token: Token) -> Bool { token.number() is some(1..=11) }
 
-fn is_set_off(written: Tokens, at: Int) -> Bool { written.pauses.has(at) or written.dashes.has(at) }
+fn is_set_off(written: Tokens, at: Int) -> Bool { written.has_pause(at) or written.has(:dash, at) }
 
 // People call the hour before it and the three after it noon or midnight too. Any other time is
 // none.

@@ -1,5 +1,6 @@
 // The words that invitations use for dates and times. Spellings of one word are separated by
-// spaces, and are written as `tokens.fold` leaves them: in lower case, with no nukta or visarga.
+// spaces, and are written as `splitting.fold` leaves them: in lower case, with no nukta or visarga.
+import unicode
 import ./calendar { Weekday }
 import ./tokens { Token }
 
@@ -134,6 +135,18 @@ const other_words: List<(Text, Token)> = [
   ("onwards पर", :other),
 ]
 
+// These are rewritten wherever they stand, before the text is split into words.
+pub const respellings: List<(Text, Text)> = [
+  (" : ", ":"),
+  ("o'clock", "oclock"),
+  ("o’clock", "oclock"),
+  ("दि0", "दि."),  // The zero of दि० marks an abbreviation.
+  ("मि0", "मि."),
+  ("मि॰", "मि."),
+  ("डेढ", "साढे एक"),
+  ("ढाई", "साढे दो"),
+]
+
 // The dot after one of these, or after a short weekday, isn't a full stop.
 pub const abbreviations: List<Text> = [
   "jan", "feb", "mar", "apr", "jun", "jul", "aug", "sep", "sept", "oct", "nov", "dec", "दि",
@@ -152,6 +165,21 @@ pub const fortnights: List<Text> = [
   "शुक्ल", "शुक्ला", "कृष्ण", "कृष्णा", "पक्ष", "सुदी", "सुदि", "बदी", "बदि", "वदी", "वदि", "तिथि", "shukla",
   "krishna", "paksha", "sudi", "badi",
 ]
+
+pub fn meaning_of(word: Str) -> Token {
+  match word {
+    ":" | "." | "/" | "-" => :joint(Char(word[0]))
+    "–" | "—" => :joint('–')
+    "&" => :also
+    "[" | "]" | "\{" | "}" | "‒" | "―" | "−" | "॰" | "\t" => :link
+    "\n" | "\r" => :line_break
+    _ if not word.chars.list().any(unicode.is_word_char) => :other
+    _ if word[0].is_digit() => :digits(word)
+    else => meanings.get(word) else :word
+  }
+}
+
+pub fn is_number(word: Str) -> Bool { meaning_of(word).number() is not none }
 
 pub const meanings: Map<Text, Token> = collect_meanings()
 
