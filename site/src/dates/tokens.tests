@@ -1,4 +1,5 @@
 import ./calendar
+import ./vocabulary
 
 test "Devanagari digits read as the same number" (number: u32) {
   expect tokens_of(calendar.with_devanagari_digits("{number}")).all == [:digits("{number}")]
