@@ -7,7 +7,7 @@ import ./named_days
 import ./ranges
 import ./times { WrittenTime }
 import ./tokens { Token, Tokens, tokens_of }
-import ./twelves { mark_twelves }
+import ./twelves { mark_twelves, time_line_tokens }
 
 // A date as it was written, which may not be on the calendar.
 pub data WrittenDate { day: Int, month: Int, year: Int? }
@@ -56,7 +56,7 @@ pub fn read_invocation(text: Str) -> Reading {
 
 // A time line is about one event, so "प्रातः संगीत संध्या ११ बजे" is in the morning.
 pub fn read_time_line(text: Str) -> Reading {
-  var written = with_dates_rejoined(text, line => tokens_of(line, is_time_line: true))
+  var written = with_dates_rejoined(text, time_line_tokens)
   if written.all is [:period(_) | :during(_), :word, ..]
       and written.all[1..].find_where(token => token != :word) is some(words)
       and written.all[1 + words] == :during(:sandhya) {

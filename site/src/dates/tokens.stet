@@ -55,12 +55,14 @@ pub type Token =
 
 pub type Tokens = Marked<Token>
 
-pub fn tokens_of(text: Str, is_time_line: Bool = false) -> Tokens {
+pub fn tokens_of(text: Str) -> Tokens { tokens_by(text, first_token) }
+
+// `first_phrase` is `first_token`, or something that knows more phrases than it does.
+pub fn tokens_by(text: Str, first_phrase: fn([Text]) -> (Token, Int)) -> Tokens {
   words = split_words(text)
   var tokens = Tokens {}, at = 0
   while at < words.all.size {
-    twelve = if is_time_line { name_for_twelve(words.all[at..]) } else { none }
-    (usual, usual_size) = twelve else first_token(words.all[at..])
+    (usual, usual_size) = first_phrase(words.all[at..])
     (sense, size) = exception_at(words, at, tokens.all.last(), usual, usual_size)
       else (Sense.token(usual), usual_size)
     carry_marks(edit tokens, words, at, size)
@@ -120,17 +122,4 @@ pub fn Token.is_link(self) -> Bool {
     | :period(_)
     | :during(_)
     | :suffix(_)
-}
-
-// More names for noon and midnight, which are ordinary words anywhere but in a time line.
-fn name_for_twelve(words: [Text]) -> (Token, Int)? {
-  match words {
-    ["midday", ..] => (:suffix(:noon), 1)
-    ["mid", "day", ..] => (:suffix(:noon), 2)
-    ["in", "the", "noon", ..] => (:suffix(:noon), 3)
-    ["mid", "night", ..] => (:suffix(:midnight), 2)
-    ["दोपहर", "तक", ..] => (:period(:noon), 1)
-    ["आधी" | "मध्य", "रात" | "रात्रि" | "रात्री", ..] => (:period(:midnight), 2)
-    else => none
-  }
 }

@@ -1,8 +1,33 @@
-// In a time line, noon and midnight are times, unless they have an hour of their own.
+// Noon and midnight, and all the words for them. In a time line they're times, unless they have an
+// hour of their own.
 import ./calendar { half_day }
+import ./phrases { first_token }
 import ./reading { Part, part_at }
 import ./times { WrittenTime }
-import ./tokens { Period, Token, Tokens }
+import ./tokens { Period, Token, Tokens, tokens_by }
+
+// These are in the vocabulary, since they can give an hour its half of the day in any wording.
+pub const names: List<(Text, Token)> = [
+  ("noon", :suffix(:noon)),
+  ("midnight", :suffix(:midnight)),
+  ("मध्याह्न मध्यान्ह", :period(:noon)),
+  ("मध्यरात्रि", :period(:midnight)),
+]
+
+pub fn time_line_tokens(line: Str) -> Tokens { tokens_by(line, first_in_time_line) }
+
+// These are names for them too, but are ordinary words anywhere else.
+fn first_in_time_line(words: [Text]) -> (Token, Int) {
+  match words {
+    ["midday", ..] => (:suffix(:noon), 1)
+    ["mid", "day", ..] => (:suffix(:noon), 2)
+    ["in", "the", "noon", ..] => (:suffix(:noon), 3)
+    ["mid", "night", ..] => (:suffix(:midnight), 2)
+    ["दोपहर", "तक", ..] => (:period(:noon), 1)
+    ["आधी" | "मध्य", "रात" | "रात्रि" | "रात्री", ..] => (:period(:midnight), 2)
+    else => first_token(words)
+  }
+}
 
 // Marks each that's a time. One that gives an hour its half of the day, as in "12 noon" or
 // "मध्यरात्रि १ बजे", is inside that hour's part, and so is never looked at.

@@ -3,6 +3,7 @@
 import unicode
 import ./calendar { Weekday }
 import ./tokens { Token }
+import ./twelves
 
 // A Hindi weekday is one of these, and then one of the endings.
 const weekday_stems: [Str; 7] = [
@@ -110,10 +111,6 @@ const other_words: List<(Text, Token)> = [
   ("may", :may),
   ("am", :suffix(:am)),
   ("pm", :suffix(:pm)),
-  ("noon", :suffix(:noon)),
-  ("midnight", :suffix(:midnight)),
-  ("मध्याह्न मध्यान्ह", :period(:noon)),
-  ("मध्यरात्रि", :period(:midnight)),
   ("morning प्रात सुबह सवेरे भोर पूर्वाह्न पूर्वान्ह", :period(:morning)),
   ("afternoon दोपहर दोप अपराह्न अपरान्ह", :period(:afternoon)),
   ("evening सायं सांय सायंकाल सांयकाल शाम", :period(:evening)),
@@ -195,7 +192,7 @@ fn collect_meanings() -> Map<Text, Token> {
   for i, words in short_weekdays { define(edit found, words, :short_weekday(Weekday.all[i])) }
   for i, words in months { define(edit found, words, :month(i + 1)) }
   for i, words in numbers.lines() { define(edit found, words, :spelled(i + 1)) }
-  for (words, token) in other_words { define(edit found, words, token) }
+  for (words, token) in other_words + twelves.names { define(edit found, words, token) }
 
   found
 }
