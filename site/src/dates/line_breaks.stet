@@ -83,11 +83,12 @@ fn Break.is_before_year(self) -> Bool { awaits_year(@above) and begins_with_year
 
 // "19-02-⏎2027", with the break beside either hyphen.
 fn Break.is_in_numeric_date(self) -> Bool {
+  below = unbroken(@below)
   for size in 1..=min(4, @above.size) {
     ending = @above[@above.size - size..].filter_map(part => part.as_token())
-    joined = ending + unbroken(@below)
-    if ending.size == size
-        and joined is [_, :joint(_), _, :joint(_), :digits(_), ..]
+    if ending.size < size { break }
+    joined = ending + below[..]
+    if joined is [_, :joint(_), _, :joint(_), :digits(_), ..]
         and opening_dates(joined) is [date]
         and is_of_this_century(date.year) {
       return true
