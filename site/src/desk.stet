@@ -5,10 +5,11 @@ import extra/undo
 import widgets/toasts
 import ./order/cards { Piece }
 import ./order/guests { Group }
+import ./order/ids { Id }
 import ./order/order { Order }
 import ./order/order_file { read_order }
 import ./order/sample { sample_order }
-import ./order/wedding { Event, Host, Id, Wedding }
+import ./order/wedding { Event, Host, Wedding }
 
 live saved = storage.slot(
   "order",

@@ -5,6 +5,7 @@ import ./calendar { Minute, Weekday, weekday_of }
 import ./checks { Content, Fault, Problem, read_as }
 import ./reading { Reading, WrittenDate }
 import ./times { WrittenTime }
+import ../repeats { without_repeats }
 
 pub data Remark { text: Text, must_be_fixed: Bool }
 
@@ -131,13 +132,4 @@ pub fn time_line(minute: Minute, replaced: Versions) -> Versions {
 fn in_same_digits(line: Str, text: Versions, language: Language) -> Text {
   keeps_digits = language == :english or text.hindi.bytes.any(byte => byte.is_digit())
   if keeps_digits { line } else { calendar.with_devanagari_digits(line) }
-}
-
-pub fn without_repeats<T: Equal + Copy + Owned>(items: [T]) -> List<T> {
-  var kept = List<T>()
-  for item in items {
-    if not kept.has(item) { kept.push(item) }
-  }
-
-  kept
 }

@@ -5,9 +5,9 @@ import ../language { is_written }
 import ../order/cards { title_of }
 import ../order/guests { Group }
 import ../order/household { Household, missing_from }
+import ../order/ids { Id }
 import ../order/order { Order }
-import ../order/print_runs { Run }
-import ../order/wedding { Event, Id }
+import ../order/print_runs
 
 pub table Kind | label: Str {
   removed      | "Removed"

@@ -1,6 +1,7 @@
 // What each column of a guest list means.
 import ../order/cards { title_of }
-import ../order/wedding { Id, Wedding }
+import ../order/ids { Id }
+import ../order/wedding { Wedding }
 import ../order/words { words_of }
 import ./terms { key_of }
 

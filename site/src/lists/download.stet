@@ -1,9 +1,9 @@
 // The named households, as a list that can be imported again.
 import ../order/guests { Group }
 import ../order/household { Household }
-import ../order/job_sheet { spreadsheet }
 import ../order/wedding { Wedding }
 import ./columns { download_headings }
+import ../spreadsheets { spreadsheet }
 
 pub fn guest_list_csv(groups: [Group], wedding: Wedding) -> Text {
   rows = groups.flat_map(group => group.households.map(each => row_for(each, group, wedding)))

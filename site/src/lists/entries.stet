@@ -2,7 +2,7 @@
 import ../language { Language, is_written, visible_part }
 import ../order/guests { Group }
 import ../order/household { Answer }
-import ../order/wedding { Id, reserve_id }
+import ../order/ids { Id, reserve_id }
 import ./columns { Meaning }
 import ./sheet { Row, Sheet }
 import ./terms { group_key, group_name_in, is_name, read_answer, read_language }

@@ -1,7 +1,7 @@
 // What a guest list does to the groups.
 import ../order/guests { Group }
 import ../order/household { Household, answer_for, ids_of }
-import ../order/wedding { Id, reserve_id }
+import ../order/ids { Id, reserve_id }
 import ./entries { Entry, GuestList }
 
 // With `removes`, a group that the list has rows for loses the named households that aren't in it.

@@ -2,7 +2,7 @@
 import csv
 import unicode
 import ../language { is_written, visible_part }
-import ../order/job_sheet { spreadsheet }
+import ../spreadsheets { spreadsheet }
 
 // Its number is the one that the spreadsheet shows beside it.
 pub data Row { number: Int, cells: List<Text> }
@@ -88,5 +88,6 @@ fn unmarked(cell: Str) -> Text {
   if not cell.has('\'') { return cell }
   plain = csv.unescape_formula(cell)
   written = csv.rows(spreadsheet([[plain]]), ',') catch _ { panic("a written sheet can be read") }
+
   if written[0][0] == cell { plain } else { cell }
 }

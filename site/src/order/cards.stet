@@ -3,7 +3,8 @@
 import json { Json }
 import ../dates/checks { Content, Problem, may_print }
 import ../language { Language, Versions, both, is_written }
-import ./wedding { Event, Id, Paper, Wedding, Wording }
+import ./ids { Id }
+import ./wedding { Event, Paper, Wedding, Wording }
 import ./words { words_of }
 
 part card_rules

@@ -1,6 +1,7 @@
 // The usual ceremonies, which give a new event its name and its card stock.
 import ../language { both }
-import ./wedding { Event, Id, Paper }
+import ./ids { Id }
+import ./wedding { Event, Paper }
 
 pub table Ceremony | english: Str  | hindi: Str       | paper: Paper {
   puja             | "Ganesh Puja" | "गणेश पूजन"        | :rose

@@ -1,11 +1,12 @@
 // Compares the days that a text gives with those of the events that it's about. A clash is only a
 // caution, since "Pheras at 1.30 am on Sunday" may well stand under a Saturday's date.
-import ../dates/advice { Remark, without_repeats }
+import ../dates/advice { Remark }
 import ../dates/checks { read_as }
 import ../dates/spans { Span, span_of }
 import ../language { Language }
 import ./cards { Passage, Piece, title_of }
 import ./wedding { Wedding }
+import ../repeats { without_repeats }
 
 // The two versions usually clash in the same way, which is said once.
 pub fn clashes_in(passage: Passage, piece: Piece, wedding: Wedding) -> List<Remark> {

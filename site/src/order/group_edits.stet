@@ -2,7 +2,7 @@
 import ../language { Language, is_written }
 import ./guests { Count, Group }
 import ./household { Answer, Household, has_choices, ids_of, missing_from }
-import ./wedding { Id, reserve_id }
+import ./ids { Id, reserve_id }
 
 // What a group's form holds. It has a language, or an answer for an event, only if one was chosen
 // in it, since that's then set for every household.

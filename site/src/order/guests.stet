@@ -2,8 +2,9 @@
 import json { Json }
 import ../language { Language }
 import ./cards { Card }
-import ./household { Household, id_by_name }
-import ./wedding { Event, Id, set_member }
+import ./household { Household }
+import ./ids { Id, id_by_name, set_member }
+import ./wedding { Event }
 
 // The limit catches a slip of the finger, and a larger crowd can be split into several groups.
 pub type Count = Int where 0 <= it <= 9999, "Enter a whole number from 0 to 9,999."

@@ -2,7 +2,8 @@
 import json { Json }
 import ../language { Language, is_written }
 import ./cards { Card }
-import ./wedding { Event, Id, reserve_id, set_member }
+import ./ids { Id, reserve_id, set_member }
+import ./wedding { Event }
 
 // The id tells it from the others in its group, whatever their names are or come to be.
 pub data Household is Json {
@@ -163,6 +164,3 @@ pub fn missing_from(these: [Household], those: [Household]) -> List<Household> {
   ids = ids_of(those)
   these.filter(household => not ids.has(household.id))
 }
-
-// Before households had ids, each was known by its name and its place among its namesakes.
-pub fn id_by_name(name: Str, namesakes_before: Int) -> Id { "{namesakes_before}:{name}" }

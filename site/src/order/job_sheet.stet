@@ -1,5 +1,4 @@
 // What the printer is asked to supply.
-import csv
 import fields
 import ./cards { Card, face_of }
 import ./guests
@@ -7,6 +6,7 @@ import ./order { Order }
 import ./print_runs { envelopes_with, is_least_top_up }
 import ./shelf { Printed, Supply }
 import ./wedding { Paper }
+import ../spreadsheets { is_under, spreadsheet }
 
 // The spares are all that will be left over, with whatever fills out the last batch, so that each
 // row adds up.
@@ -176,17 +176,4 @@ fn job_rows(order: Order) -> List<List<Text>> {
     "{job.quantity}",
   ])
   [headings] + rows
-}
-
-pub spec fn is_under(headings: [Text], heading: Str, row: [Text], cell: [u8]) -> Bool {
-  row.size == headings.size
-    and any column in 0..row.size { headings[column] == heading and row[column] == cell }
-}
-
-// Without the byte-order mark, Excel garbles Devanagari.
-pub fn spreadsheet(rows: [List<Text>]) -> Text {
-  var writer = csv.Writer.for_people(',')
-  for row in rows { writer.write_row(row) }
-
-  "\u{feff}{writer.take_text()}"
 }

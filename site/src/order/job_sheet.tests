@@ -1,11 +1,7 @@
 import ./fixtures { insert, main_card, sign, small_wedding }
 import ./guests { Group }
 import ./print_runs { Spares }
-
-// Reads a sheet as a person would, without the marks that stop a cell from running as a formula.
-fn cells_in(sheet: Str) -> List<List<Text>> {
-  csv.rows(sheet, ',').map(row => row.map(cell => csv.unescape_formula(cell)))
-}
+import ../spreadsheets { cells_in }
 
 test "there's no sheet until the last card is approved, and then it has every job" {
   var order = Order(small_wedding())
@@ -72,21 +68,4 @@ test "copies count only while they have the card's wording and stock" {
     == [0, if is_restocked { 0 } else { 9 }, 9, 9]
   order.revise(small_wedding())
   expect supplies.map(supply => order.printed(supply)) == [9, 9, 9, 9]
-}
-
-const fragments: List<Text> = [
-  "Rao", "श्री", "7", " ", ",", ";", "\"", "'", "\n", "\r", "\t", "=", "+", "-", "@",
-]
-
-type Fragment = Int where 0 <= it < 15
-
-test "every cell reads back as it was written" (drawn: List<[List<Fragment>; 3]>) {
-  rows: List<List<Text>> = drawn.map(row => row.map(cell => cell.map(at => fragments[at]).join("")))
-  expect cells_in(spreadsheet(rows)) == rows
-}
-
-test "only a cell that could run as a formula is marked" {
-  sheet = spreadsheet([["Mr \"Bunty\" D'Souza, Jr.", " श्री राव ", "Rao-Iyer + 2", "=1+1", "- Rao"]])
-  expect csv.rows(sheet, ',')
-    == [["Mr \"Bunty\" D'Souza, Jr.", " श्री राव ", "Rao-Iyer + 2", "'=1+1", "'- Rao"]]
 }

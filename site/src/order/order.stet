@@ -10,12 +10,13 @@ import ../lists/sheet { Sheet }
 import ./cards { Card, Face, face_of, gives_details, is_correct, mentions }
 import ./guests { Group, has_set_invited }
 import ./household { is_owed, with_distinct_ids }
+import ./ids { Id, are_distinct }
 import ./job_sheet { jobs_for }
 import ./print_runs { Run, Spares, envelopes_with }
 import ./shelf { Printed, Shelf, Supply }
 import ./stuffing { Chore, chores_for }
 import ./ticks { OldTick, Progress, Ticks, place_of }
-import ./wedding { Event, Id, Wedding, are_distinct }
+import ./wedding { Event, Wedding }
 
 pub type Withdrawal = event_changed(Id) | card_changed
 

@@ -1,7 +1,7 @@
 // An order as a file, which the family and the printer can pass between them.
 import json
+import ./ids { are_distinct }
 import ./order { Order }
-import ./wedding { are_distinct }
 
 pub fn write_order(order: Order) -> Text { json.encode(order) }
 

@@ -1,9 +1,10 @@
 // The guide to stuffing the envelopes, with a checklist for each group.
+import ../spreadsheets { is_under, spreadsheet }
 import ./cards { Card, pieces_of }
 import ./guests { Group }
 import ./household { Household, is_owed }
-import ./job_sheet { is_under, spreadsheet }
-import ./wedding { Event, Id, Wedding }
+import ./ids { Id }
+import ./wedding { Event, Wedding }
 
 // A line of a checklist, which is one addressed envelope or all of a group's blank ones.
 pub data Chore { group_id: Id, household: Household?, count: Int = 1, cards: List<Card> }

@@ -3,6 +3,8 @@ import ../language { Language }
 import ./cards { Face, face_of }
 import ./fixtures { mixed_group, small_wedding }
 import ./group_edits { Edits, with_edits }
+import ./ids { set_member }
+import ./job_sheet
 import ./order { Order }
 import ./order_file { read_order, write_order }
 import ./ticks
@@ -174,7 +176,7 @@ fn take_step(edit order: Order, step: Step) {
     }
     :invite_one(group, at) => order.change_group("{group}", it => {
       edit ids = it.households[0].event_ids
-      wedding.set_member(edit ids, next.events[at].id, not ids.has(next.events[at].id))
+      set_member(edit ids, next.events[at].id, not ids.has(next.events[at].id))
     })
     :translate_one(group) => order.change_group("{group}", it => {
       edit household = it.households[1]

@@ -2,9 +2,10 @@
 import json { Json }
 import ./cards { Card, Face, face_of }
 import ./guests { Group }
-import ./household { Household, id_by_name, is_owed }
+import ./household { Household, is_owed }
+import ./ids { Id, id_by_name }
 import ./stuffing { Chore, chores_for }
-import ./wedding { Id, Wedding }
+import ./wedding { Wedding }
 
 // A line of a checklist, whatever its envelopes need. That of the blank ones has no household.
 pub data Place is Json { group_id: Id, household_id: Id? }

@@ -1,36 +1,7 @@
 // Everything that the family wants printed: the events, the hosts and the wording.
 import json { Json }
 import ../language { Versions, both }
-
-// Ids are random, so one is never used again after its event, host or group has gone.
-pub type Id = Text
-
-// This sorts, since a type's claim can't rely on a Set, which could be too small for its ids.
-pub fn are_distinct(ids: [Id]) -> Bool {
-  claim result == ids.all_distinct(id => id)
-
-  in_order = ids.sorted()
-  for at in 1..in_order.size {
-    invariant in_order[..min(at, in_order.size)].all_distinct(id => id)
-
-    if in_order[at - 1] == in_order[at] { return false }
-  }
-
-  true
-}
-
-// Takes an id that's free, so that nothing rests on two random ones never being the same.
-pub fn reserve_id(edit taken: Set<Id>, wanted: Id) -> Id {
-  claim not (old taken).has(result)
-  claim (old taken).has(wanted) or result == wanted
-  claim every id: Id { taken.has(id) == (id == result or (old taken).has(id)) }
-
-  var id = copy wanted
-  while taken.has(id) { id += "+" }
-
-  taken.add(id)
-  id
-}
+import ./ids { Id }
 
 pub table Paper | label: Str {
   ivory         | "Ivory"
@@ -107,14 +78,3 @@ pub fn Wedding.title(self) -> Text {
 }
 
 pub fn Host.title(self) -> Text { @name.either() else "Unnamed host" }
-
-// Puts the id in the list, or takes it out.
-pub fn set_member(edit ids: List<Id>, id: Id, is_member: Bool) {
-  claim ids.has(id) == is_member
-  claim every other: Id { other == id or ids.has(other) == (old ids).has(other) }
-  claim if (old ids).has(id) == is_member { ids == old ids }
-
-  if ids.has(id) == is_member { return }
-  ids.retain(other => other != id)
-  if is_member { ids.push(id) }
-}

@@ -11,7 +11,7 @@ import ../order/household { addressed }
 import ../order/piles { Pile, piles_of }
 import ../order/stuffing { envelope_list_csv }
 import ../order/ticks { Progress }
-import ./quantities_screen { ApprovalReminder }
+import ./reminders { ApprovalReminder }
 
 pub view EnvelopesScreen() {
   var typed = ""

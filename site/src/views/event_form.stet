@@ -1,8 +1,9 @@
 // The form for one event.
 import ../desk
 import ../language { Versions }
+import ../order/ids { set_member }
 import ../order/order { Renaming }
-import ../order/wedding { Event, Paper, set_member }
+import ../order/wedding { Event, Paper }
 import ./calendar_button { CalendarButton }
 import ./hosts { HostPicker }
 import ./twin_field { Entry, TwinField }

@@ -6,7 +6,8 @@ import widgets/menus
 import ../desk
 import ../order/cards
 import ../order/ceremonies { Ceremony }
-import ../order/wedding { Event, Id }
+import ../order/ids { Id }
+import ../order/wedding { Event }
 import ./event_form { EventForm }
 import ./preview { Preview }
 

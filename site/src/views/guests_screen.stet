@@ -6,13 +6,14 @@ import extra/data_table { Column, column }
 import ../desk
 import ../language { Language }
 import ../lists/download { guest_list_csv }
-import ../order/cautions { cautions_about }
 import ../order/guests { Group }
-import ../order/wedding { Event, Id }
+import ../order/ids { Id }
+import ../order/wedding { Event }
 import ./group_dialog { GroupDialog }
 import ./household_table { HouseholdTable }
 import ./import_dialog { ImportDialog }
 import ./invitation_box { InvitationBox }
+import ./reminders { Cautions }
 
 data GroupRow { id: Id, name: Text, language: Text, size: Int }
 pub GroupRow is fields.Fields
@@ -120,12 +121,4 @@ view Invitation(group: Group, ceremony: Event) {
     label="Invite {group.name} to {desk.title_of(ceremony)}"
     on.press={desk.change_group(group.id, it => it.set_invited(ceremony.id, value))}
   />
-}
-
-pub view Cautions() {
-  <div class="cautions">
-    for i, caution in cautions_about(desk.current.groups, desk.wedding) key i {
-      <p class="remark warning"><Icon name={icons.info}/>{caution}</p>
-    }
-  </div>
 }

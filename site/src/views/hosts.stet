@@ -3,7 +3,8 @@ import icons { Icon }
 import widgets/dialog
 import ../desk
 import ../language { Versions }
-import ../order/wedding { Host, Id }
+import ../order/ids { Id }
+import ../order/wedding { Host }
 import ./twin_field { Entry, TwinField }
 
 pub view HostList() {

@@ -3,7 +3,7 @@ import widgets/toasts
 import ../desk
 import ../language { Language, is_written }
 import ../order/household { Household }
-import ../order/wedding { Id, set_member }
+import ../order/ids { Id, set_member }
 import ./draft_dialog { DraftDialog }
 
 pub view HouseholdDialog(group_id: Id, household: Household, on.close) {

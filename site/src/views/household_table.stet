@@ -4,7 +4,7 @@ import icons { Icon }
 import extra/data_table { column }
 import ../desk
 import ../order/household { Household, addressed }
-import ../order/wedding { Id }
+import ../order/ids { Id }
 import ./household_dialog { HouseholdDialog }
 
 data HouseholdRow {

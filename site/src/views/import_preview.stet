@@ -7,8 +7,8 @@ import ../lists/changes { changes_between, quantities_between, summary_of }
 import ../lists/columns { Meaning, every_meaning, meanings_of }
 import ../lists/entries { Problem }
 import ../lists/sheet { Sheet }
+import ../order/ids { Id }
 import ../order/order { Order }
-import ../order/wedding { Id }
 
 type Outcome = refused(List<Problem>) | imported(Order)
 

@@ -1,6 +1,6 @@
 // A group's box for an event. Where its households differ, it says how many are invited.
 import ../order/guests { Group }
-import ../order/wedding { Id }
+import ../order/ids { Id }
 
 pub view InvitationBox(group: Group, event_id: Id, label: Str, caption: Str = "", on.press: Bool) {
   live answer = group.shared_answer(event_id)

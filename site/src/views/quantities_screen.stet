@@ -4,8 +4,8 @@ import icons { Icon }
 import extra/data_table { column }
 import ../desk
 import ../order/job_sheet { Job, job_sheet_csv, jobs_for }
-import ./guests_screen { Cautions }
 import ./paper_proofs { PaperProofs }
+import ./reminders { ApprovalReminder, Cautions }
 
 pub view QuantitiesScreen() {
   live is_ready = desk.current.is_ready()
@@ -38,20 +38,6 @@ pub view QuantitiesScreen() {
   <SparesForm/>
   <JobTable/>
   if @is_ready { <PaperProofs/> }
-}
-
-pub view ApprovalReminder() {
-  if not desk.unapproved.is_empty() {
-    <p class="alert warning">
-      <span>
-        "Not ready for the press, with "
-        <a href="?step=proofs">
-          "{desk.unapproved.size.with_noun("card", "cards")} still to approve"
-        </a>
-        "."
-      </span>
-    </p>
-  }
 }
 
 view OutdatedCopies() {

@@ -5,7 +5,7 @@ import ../desk
 import ../language { Language, Versions }
 import ../order/cards { Passage, Piece, Role }
 import ../order/clashes { clashes_in }
-import ../order/wedding { Id }
+import ../order/ids { Id }
 
 // `typed_in` identifies the box that was typed in, and is none if a button made the change.
 pub data Entry { text: Versions, typed_in: Id? = none }

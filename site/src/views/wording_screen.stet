@@ -1,7 +1,8 @@
 // The main card's wording, and the hosts.
 import ../desk
 import ../language { Versions }
-import ../order/wedding { Wording, set_member }
+import ../order/ids { set_member }
+import ../order/wedding { Wording }
 import ./hosts { HostList, HostPicker }
 import ./preview { Preview }
 import ./twin_field { Entry, TwinField }
