@@ -70,7 +70,7 @@ test "importing a downloaded list changes nothing" (
   }
 
   before = copy order
-  sheet = read_file(guest_list_csv(order.groups, wedding)) else panic("it can be read")
+  :sheet(sheet) = read_file(guest_list_csv(order.groups, wedding)) else panic("it can be read")
   order.import_list(sheet, meanings_of(sheet.headings.cells, wedding), removes, "new")
   expect order == before
 }

@@ -4,7 +4,7 @@ import ./examples { faulty, mamas_side }
 import ./sheet { read_file }
 
 fn list_in(text: Str, groups: List<Group> = sample_order().groups) -> GuestList {
-  found = read_file(text) else panic("the file can be read")
+  :sheet(found) = read_file(text) else panic("the file can be read")
   read_list(found, meanings_of(found.headings.cells, sample_order().wedding), groups, "new")
 }
 

@@ -8,7 +8,7 @@ import ./examples { faulty }
 import ./sheet { read_file }
 
 fn import_text(edit order: Order, text: Str, removes: Bool, new_id: Str = "new") {
-  sheet = read_file(text) else panic("the file can be read")
+  :sheet(sheet) = read_file(text) else panic("the file can be read")
   order.import_list(sheet, meanings_of(sheet.headings.cells, order.wedding), removes, new_id)
 }
 

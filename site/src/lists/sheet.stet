@@ -27,14 +27,17 @@ pub fn Sheet.used_columns(self) -> List<Int> {
     )
 }
 
-// The quotes that open in this row don't just go around one cell.
-pub data StrayQuote { row: Int }
+// What a file or some pasted cells turn out to be.
+pub type Contents =
+  | sheet(Sheet)
+  | stray_quote(row: Int)  // The quotes that open in this pasted row don't just go around one cell.
+  | unreadable
 
 // Excel's separator depends on the country, so this goes by what splits the headings.
-pub fn read_file(text: Str) -> Sheet? {
-  first =
-    try unicode.split_where(text, each => each is '\r' | '\n').first_where(line => is_written(line))
-  read_cells(text, separator_in(first), is_pasted: false) catch _ { none }
+pub fn read_file(text: Str) -> Contents {
+  lines = unicode.split_where(text, each => each is '\r' | '\n')
+  first = lines.first_where(line => is_written(line)) else return :unreadable
+  read_cells(text, separator_in(first), is_pasted: false)
 }
 
 fn separator_in(headings: Str) -> csv.Separator {
@@ -43,7 +46,7 @@ fn separator_in(headings: Str) -> csv.Separator {
   if headings.has(';') { ';' } else { ',' }
 }
 
-pub fn read_pasted(text: Str) -> Sheet? { read_cells(text, '\t', is_pasted: true) }
+pub fn read_pasted(text: Str) -> Contents { read_cells(text, '\t', is_pasted: true) }
 
 // A spreadsheet copies a cell such as a ditto mark just as it is, so its quote can take in the
 // cells after it. It then takes in a tab, unless it goes straight from the end of one row to the
@@ -52,34 +55,34 @@ fn runs_cells_together(cells: [Text], width: Int) -> Bool {
   cells.any(cell => cell.has('\t') or (cell.has('\n') and (cells.size > width or width == 1)))
 }
 
-fn read_cells(text: Str, separator: csv.Separator, is_pasted: Bool) -> Sheet? {
+fn read_cells(text: Str, separator: csv.Separator, is_pasted: Bool) -> Contents {
   // UTF-16 can pass for UTF-8, but for its zero bytes.
-  if text.has(0) { return none }
+  if text.has(0) { return :unreadable }
 
   // A spreadsheet doesn't quote a copied cell just because it has quotes, as a nickname does.
   strict = csv.repair(text, separator, csv.Leniency { quotes: :allow_stray })
   var reader = csv.reader(strict, separator), rows = List<Row>()
   loop {
     has_row = reader.next() catch error {
-      if error.kind == :bare_cr { return none }
-      fail StrayQuote { row: reader.row_number }
+      if error.kind == :bare_cr or not is_pasted { return :unreadable }
+      return :stray_quote(reader.row_number)
     }
 
     if not has_row { break }
     cells = reader.row.map(cell => unmarked(cell))
     if is_pasted and runs_cells_together(cells, rows.first()?.cells.size else cells.size) {
-      fail StrayQuote { row: reader.row_number }
+      return :stray_quote(reader.row_number)
     }
 
     if cells.any(cell => is_written(cell)) { rows.push(Row { number: reader.row_number, cells }) }
   }
 
-  top = try rows.first()
-  width = try rows.map(row => row.cells.size).max()
-  Sheet {
+  width = rows.map(row => row.cells.size).max() else return :unreadable
+  top = rows[0]
+  :sheet(Sheet {
     headings: Row { ..top, cells: List.filled_by(width, at => top.cell(at)) },
     rows: rows[1..],
-  }
+  })
 }
 
 // Takes off the marks that keep a downloaded cell from running as a formula. An apostrophe that

@@ -1,5 +1,5 @@
-fn numbered(sheet: Sheet?) -> List<Text> {
-  found = sheet else return []
+fn numbered(contents: Contents) -> List<Text> {
+  :sheet(found) = contents else return []
   ([found.headings] + found.rows).map(row => "{row.number}: {row.cells.join("|")}")
 }
 
@@ -28,11 +28,11 @@ test "pasted cells may have nicknames in quotes beside addresses of several line
 }
 
 test "a column with no heading is offered only if it has something in it" {
-  found = read_file("Name,,,Phone,\nSen,,VIP,,") else panic("it can be read")
+  :sheet(found) = read_file("Name,,,Phone,\nSen,,VIP,,") else panic("it can be read")
   expect found.used_columns().map(column => found.label(column)) == ["Name", "Column 3", "Phone"]
 }
 
-expect read_file(each("", " \n,,\n", "Name\n\"Sen\nDas", "N\u{0}a\u{0}m\u{0}e\u{0}")) is none
+expect read_file(each("", " \n,,\n", "Name\n\"Sen\nDas", "N\u{0}a\u{0}m\u{0}e\u{0}")) == :unreadable
 
 test "only the marks of a downloaded sheet are taken off" {
   expect numbered(read_file("'- Rao,'=Flat 2,'Chintu' Bhaiya,'89 Batch,'007,D'Souza"))
@@ -47,7 +47,7 @@ type Fragment = Int where 0 <= it < 16
 
 test "every cell of a downloaded sheet reads back as it was" (drawn: List<[List<Fragment>; 2]>) {
   rows: List<List<Text>> = drawn.map(row => row.map(cell => cell.map(at => fragments[at]).join("")))
-  sheet = read_file(spreadsheet([["Name", "Address"]] + rows)) else panic("it can be read")
+  :sheet(sheet) = read_file(spreadsheet([["Name", "Address"]] + rows)) else panic("it can be read")
   expect sheet.rows.map(row => row.cells) == rows.filter(row => row.any(cell => is_written(cell)))
 }
 
@@ -83,24 +83,24 @@ test "pasted cells are refused for a quote, or else every row is as it was typed
     cell.starts_with("\"") and cell != "\"Bunty\" Das"
   }))
 
-  sheet = read_pasted(copied(rows)) catch stray {
+  contents = read_pasted(copied(rows))
+  if contents is :stray_quote(row) {
     first = is_doubtful.find(true) else panic("a list with no doubtful quote was refused")
 
     // The quote may be closed by the one that opens the next row, and then a later one takes in a
     // tab.
     is_closed = rows.get(first + 1) is some(next) and next[0].starts_with("\n")
-    expect stray.row == first + 1 or (is_closed and stray.row > first + 1)
+    expect row == first + 1 or (is_closed and row > first + 1)
     return
   }
 
-  expect numbered(sheet) == List.filled_by(rows.size, at => "{at + 1}: {rows[at].join("|")}")
+  expect numbered(contents) == List.filled_by(rows.size, at => "{at + 1}: {rows[at].join("|")}")
 }
 
 test "a stray quote's row is numbered as a spreadsheet has it, whether or not it's ever closed" {
   rest = each("Rao\t\"", "Rao\tKota", "Rao\t\"4 Hill Road\nPune\"", "\"\tKota")
-  expect read_pasted(
-    "\nName\tAddress\nSen\t\"12 Bani Park\nJaipur\"\n\n\t\nDas\t\"\n{rest}"
-  ) fails StrayQuote { row: 6 }
+  expect read_pasted("\nName\tAddress\nSen\t\"12 Bani Park\nJaipur\"\n\n\t\nDas\t\"\n{rest}")
+    == :stray_quote(6)
 }
 
 test "a file's quotes may take in a tab, or a line break in its only column" {

@@ -4,25 +4,15 @@ import icons { Icon }
 import uploads
 import widgets/dialog
 import ../language { is_written }
-import ../lists/sheet { Sheet, read_file, read_pasted }
+import ../lists/sheet { Contents, read_file, read_pasted }
 import ./import_preview { ImportPreview }
 
-type Source = sheet(Sheet) | stray_quote(row: Int) | unreadable
-
-data Chosen { name: Text, source: Source }
-
-fn source_of(sheet: Sheet?) -> Source {
-  if sheet is some(found) { :sheet(found) } else { :unreadable }
-}
-
-fn pasted_source(text: Str) -> Source {
-  source_of(read_pasted(text)) catch stray { Source.stray_quote(stray.row) }
-}
+data Chosen { name: Text, contents: Contents }
 
 pub view ImportDialog(on.close) {
   var pasted = ""
   var chosen: Chosen? = none
-  live list = if @chosen is some(file) { file.source } else { pasted_source(@pasted) }
+  live list = if @chosen is some(file) { file.contents } else { read_pasted(@pasted) }
 
   action open_file(file: File) {
     restart if running
@@ -30,7 +20,7 @@ pub view ImportDialog(on.close) {
     text = await Files.read_text(file)
     @chosen = Chosen {
       name: Files.name(file),
-      source: if text is some(found) { source_of(read_file(found)) } else { :unreadable },
+      contents: if text is some(found) { read_file(found) } else { :unreadable },
     }
 
     @pasted = ""
