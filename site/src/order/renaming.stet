@@ -36,19 +36,11 @@ pub fn Order.type_name(edit self, renaming: Renaming, name: Versions) {
     }
   }
 
-  // No key brings an approval back, not even one that restores the old name.
-  claim every card: Card {
-    if @has_standing_approval(card) { (old self).has_standing_approval(card) }
-  }
+  claim restores_no_approval(old self, self)
+  claim withdraws_nothing_unrelated(old self, self)
 
-  // Nobody has to approve a card again if the key had nothing to do with it.
-  claim every card: Card {
-    if (old self).is_approved(card) and is_untouched(card, old @wedding, @wedding) {
-      @has_standing_approval(card)
-    }
-  }
-
-  // Nor, whatever has been typed so far, if it didn't mention the event when the typing began.
+  // Whatever has been typed so far, a card stays approved if it's unchanged, and didn't mention the
+  // event when the typing began.
   claim if found is some(event) and event.name == renaming.latest {
     every approval in old @approvals {
       if renaming.approvals.has(approval)
@@ -63,20 +55,13 @@ pub fn Order.type_name(edit self, renaming: Renaming, name: Versions) {
   }
 
   next = @wedding.with_event_name(renaming.id, name)
-  @approvals = @approvals.map(approval => Approval {
-    ..approval,
-    withdrawal: if renaming.spares(approval, @wedding, next) {
-      none
-    } else {
-      approval.withdrawal_after(@wedding, next)
-    },
-  })
-
-  @wedding = next
+  prove if found is some(event) and event.name != name { not next.events.has(event) }
+  @set_wedding(next, (approval, before) => renaming.leaves_standing(approval, before, next))
 }
 
+// Whether the card is as it was approved, and didn't mention the event when the typing began.
 // If another tab has named the event since the latest key, that name isn't half typed.
-fn Renaming.spares(self, approval: Approval, before: Wedding, after: Wedding) -> Bool {
+fn Renaming.leaves_standing(self, approval: Approval, before: Wedding, after: Wedding) -> Bool {
   event = before.event(@id) else return false
   approval.withdrawal is none
     and event.name == @latest

@@ -13,21 +13,19 @@ pub fn Order.revise(edit self, next: Wedding) {
     }
   }
 
-  // No change brings an approval back, not even one that restores the old wording.
-  claim every card: Card {
-    if @has_standing_approval(card) { (old self).has_standing_approval(card) }
-  }
+  claim restores_no_approval(old self, self)
+  claim withdraws_nothing_unrelated(old self, self)
 
-  // Nobody has to approve a card again if the change had nothing to do with it.
-  claim every card: Card {
-    if (old self).is_approved(card) and is_untouched(card, old @wedding, next) {
-      @has_standing_approval(card)
-    }
-  }
+  @set_wedding(next, (_, _) => false)
+}
 
-  @approvals = @approvals.map(approval => Approval {
-    ..approval,
-    withdrawal: approval.withdrawal_after(@wedding, next),
+// Every change to the wedding is made here. `is_exempt` is given an approval and the wedding as it
+// was, and may keep that approval as it is.
+fn Order.set_wedding(edit self, next: Wedding, is_exempt: fn(Approval, Wedding) -> Bool) {
+  @approvals = @approvals.map(approval => if is_exempt(approval, @wedding) {
+    approval
+  } else {
+    Approval { ..approval, withdrawal: approval.withdrawal_after(@wedding, next) }
   })
 
   @wedding = next
@@ -42,6 +40,22 @@ fn Approval.withdrawal_after(self, before: Wedding, after: Wedding) -> Withdrawa
   }
 
   if face_of(after, @card) == @face { none } else { :card_changed }
+}
+
+// No change brings an approval back, not even one that restores the old wording.
+spec fn restores_no_approval(before: Order, after: Order) -> Bool {
+  every card: Card {
+    if after.has_standing_approval(card) { before.has_standing_approval(card) }
+  }
+}
+
+// Nobody has to approve a card again if the change had nothing to do with it.
+spec fn withdraws_nothing_unrelated(before: Order, after: Order) -> Bool {
+  every card: Card {
+    if before.is_approved(card) and is_untouched(card, before.wedding, after.wedding) {
+      after.has_standing_approval(card)
+    }
+  }
 }
 
 spec fn is_untouched(card: Card, before: Wedding, after: Wedding) -> Bool {
