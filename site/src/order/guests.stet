@@ -4,6 +4,7 @@ import ../language { Language }
 import ./cards { Card }
 import ./household { Household }
 import ./ids { Id, id_by_name, set_member }
+import ./older_orders { GroupV1, upgrade_group }
 import ./wedding { Event }
 
 // The limit catches a slip of the finger, and a larger crowd can be split into several groups.
@@ -22,30 +23,10 @@ pub data Group {
 
 pub Group is Json {
   version = 2
-  fn upgrade(take old: GroupV1) -> Group {
-    Group {
-      id: old.id,
-      name: old.name,
-      language: old.language,
-      event_ids: old.event_ids,
-      unnamed: old.unnamed,
-    }.with_names(old.households)
-  }
+  fn upgrade(take old: GroupV1) -> Group { upgrade_group(old) }
 }
 
-// A group as it was saved when a household was only a name.
-data GroupV1 {
-  id: Id,
-  name: Text = "",
-  language: Language = :english,
-  event_ids: List<Id> = [],
-  households: List<Text> = [],
-  unnamed: Count = 0,
-}
-
-pub GroupV1 is Json
-
-// Gives the group these households, with the ids that an older order's ticks are kept under.
+// Replaces the group's named households with a new one for each name.
 pub fn Group.with_names(self, names: [Text]) -> Group {
   households = List.filled_by(names.size, at => {
     name = names[at]

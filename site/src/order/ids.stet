@@ -41,5 +41,6 @@ pub fn set_member(edit ids: List<Id>, id: Id, is_member: Bool) {
   if is_member { ids.push(id) }
 }
 
-// Before households had ids, each was known by its name and its place among its namesakes.
+// An id for a household that needs no random one, since its whole group is made at once. Saved
+// orders have ids of this form, so it mustn't change.
 pub fn id_by_name(name: Str, namesakes_before: Int) -> Id { "{namesakes_before}:{name}" }

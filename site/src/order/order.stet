@@ -12,10 +12,11 @@ import ./guests { Group, has_set_invited }
 import ./household { is_owed, with_distinct_ids }
 import ./ids { Id, are_distinct }
 import ./job_sheet { jobs_for }
+import ./older_orders { OldTick }
 import ./print_runs { Run, Spares, envelopes_with }
 import ./shelf { Printed, Shelf, Supply }
-import ./stuffing { Chore, chores_for }
-import ./ticks { OldTick, Progress, Ticks, place_of }
+import ./stuffing { Chore }
+import ./ticks { Progress, Ticks, place_of }
 import ./wedding { Event, Wedding }
 
 part approvals, revisions, renaming, order_groups, order_ticks, order_printing
@@ -46,17 +47,7 @@ pub Order is Json {
 
 pub fn Order.new(take wedding: Wedding) -> Order { Order { wedding } }
 
-// Takes each old tick to be for the cards as they are now. A line could have several of those, and
-// the one that was showing goes last, so that it's the one that stays.
 pub fn Order.adopt_old_ticks(edit self) {
-  if @old_ticks.is_empty() { return }
-  lines = Map.of(
-    @groups.flat_map(group => chores_for(group, @wedding.events)),
-    chore => (place_of(chore), (chore.count, Set.of(chore.cards))),
-  )
-  in_turn =
-    @old_ticks.keys().sorted_by(tick => lines.get(tick.place()) == (tick.count, Set.of(tick.cards)))
-  for tick in in_turn { @ticks.tick(tick.place(), tick.count, tick.cards, @wedding) }
-
+  older_orders.adopt(edit @ticks, @old_ticks, @groups, @wedding)
   @old_ticks = Set()
 }

@@ -3,7 +3,8 @@ import json { Json }
 import ./cards { Card, Face, face_of }
 import ./guests { Group }
 import ./household { Household, is_owed }
-import ./ids { Id, id_by_name }
+import ./ids { Id }
+import ./older_orders { LotV1, upgrade_lot }
 import ./stuffing { Chore, chores_for }
 import ./wedding { Wedding }
 
@@ -16,35 +17,7 @@ pub data Lot { faces: Map<Card, Face>, counts: Map<Place, Int> }
 
 pub Lot is Json {
   version = 2
-  fn upgrade(take old: LotV1) -> Lot {
-    var counts = Map<Place, Int>()
-    for place, count in old.counts {
-      counts[place_by_name(place.group_id, place.addressee, place.namesakes_before)] = count
-    }
-
-    Lot { faces: old.faces, counts }
-  }
-}
-
-// These are as they were saved when a tick went by its household's name.
-data PlaceV1 { group_id: Id, addressee: Text?, namesakes_before: Int = 0 }
-data LotV1 { faces: Map<Card, Face>, counts: Map<PlaceV1, Int> }
-pub PlaceV1 is Json
-pub LotV1 is Json
-
-// A tick as it was saved before that, without its cards' wording and stock.
-pub data OldTick is Json {
-  group_id: Id,
-  addressee: Text?,
-  namesakes_before: Int = 0,
-  count: Int = 1,
-  cards: List<Card>,
-}
-
-pub fn OldTick.place(self) -> Place { place_by_name(@group_id, @addressee, @namesakes_before) }
-
-fn place_by_name(group_id: Id, addressee: Text?, namesakes_before: Int) -> Place {
-  Place { group_id, household_id: addressee.map(name => id_by_name(name, namesakes_before)) }
+  fn upgrade(take old: LotV1) -> Lot { upgrade_lot(old) }
 }
 
 pub type Ticks { lots: List<Lot> = [] }
