@@ -26,9 +26,8 @@ pub fn runs_for(groups: [Group], wedding: Wedding, spares: Spares, shelf: Shelf)
   claim result.is_empty() == groups.all(group => group.size() == 0)
   claim every run in result { run.needed == envelopes_with(run.card, groups, events) }
   claim every run in result { run.printed == shelf.count(:card(run.card), wedding) }
-  claim every run in result { covers(run.printed + run.quantity, run.needed, spares) }
 
-  // The family never pays for a batch that it could do without.
+  // There's enough of each, and the family never pays for a batch that it could do without.
   claim every run in result {
     is_least_top_up(run.quantity, run.needed, run.printed, spares)
   }
@@ -68,12 +67,7 @@ spec fn covers(quantity: Int, needed: Int, spares: Spares) -> Bool {
   (quantity - needed - spares.extra) * 100 >= needed * spares.percent
 }
 
-spec fn is_least_cover(quantity: Int, needed: Int, spares: Spares) -> Bool {
-  covers(quantity, needed, spares)
-    and quantity % spares.batch == 0
-    and not covers(quantity - spares.batch, needed, spares)
-}
-
+// With what's printed, the quantity is enough, in the fewest whole batches, which may be none.
 pub spec fn is_least_top_up(quantity: Int, needed: Int, printed: Int, spares: Spares) -> Bool {
   quantity >= 0
     and covers(printed + quantity, needed, spares)
@@ -112,12 +106,6 @@ fn run_of(card: Card, needed: Int, printed: Printed, spares: Spares) -> Run {
 
 pub fn Spares.quantity_for(self, needed: Int, printed: Printed) -> Int {
   claim is_least_top_up(result, needed, printed, self)
-
-  // With nothing printed, it's the whole run.
-  claim if printed == 0 and needed >= 0 { is_least_cover(result, needed, self) }
-
-  // The press isn't run at all for something that there's enough of.
-  claim (result == 0) == covers(printed, needed, self)
 
   requested = (needed * @percent).ceil_div(100) + @extra
   missing = max(needed + requested - printed, 0)
