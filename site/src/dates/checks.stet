@@ -44,6 +44,7 @@ pub fn Problem.blocks(self, language: Language) -> Bool {
 pub fn Problem.must_be_fixed(self) -> Bool { @blocks(:english) or @blocks(:hindi) }
 
 pub fn read_as(content: Content, text: Str) -> Reading {
+  // The proof of `faults_in` needs this.
   claim if content == :date_line { is_paired_off(result) }
 
   match content {
@@ -63,42 +64,14 @@ spec fn is_paired_off(found: Reading) -> Bool {
 }
 
 pub fn problems_with(text: Versions, content: Content, is_required: Bool) -> List<Problem> {
+  // A card is stopped just if its version may not be printed.
   claim every language: Language {
     result.any(problem => problem.blocks(language))
       == not may_print(text, language, content, is_required)
   }
 
-  // If both versions are written and either card may be approved, they give the same weekdays,
-  // dates and times.
-  claim every language: Language {
-    if is_written(text.english)
-        and is_written(text.hindi)
-        and not result.any(problem => problem.blocks(language)) {
-      agree(read_as(content, text.english), read_as(content, text.hindi))
-    }
-  }
-
-  // Nor do they contradict each other in the rest of a date or time line, as in "7 pm to 10".
-  claim every language: Language {
-    if is_written(text.english)
-        and is_written(text.hindi)
-        and not result.any(problem => problem.blocks(language)) {
-      not numbers_conflict(read_as(content, text.english), read_as(content, text.hindi), content)
-    }
-  }
-
-  // A version that may be approved is there if it's required, and has no fault of its own.
-  claim every language: Language {
-    if not result.any(problem => problem.blocks(language)) {
-      if is_written(text.get(language)) {
-        is_sound(text.get(language), content)
-      } else {
-        not is_required
-      }
-    }
-  }
-
-  // Sound versions that agree are never held up.
+  // Sound versions that agree are never held up. The claim above doesn't cover this, since it says
+  // nothing of `must_be_fixed`, which decides how a remark is shown.
   claim if is_sound(text.english, content)
       and is_sound(text.hindi, content)
       and match_up(read_as(content, text.english), read_as(content, text.hindi), content) {
@@ -148,6 +121,7 @@ spec fn fits_calendar(found: Reading, content: Content) -> Bool {
     and (content != :time_line or not found.times.is_empty())
 }
 
+// No weekday that's read in a date line goes unchecked, wherever in the line it stands.
 spec fn gives_whole_dates(found: Reading) -> Bool {
   not found.dates.is_empty()
     and found.dates.all(date => date.year is not none)
@@ -189,6 +163,8 @@ spec fn has_extra_number(one: Reading, other: Reading) -> Bool {
 }
 
 fn own_problems(language: Language, found: Reading, content: Content) -> List<Problem> {
+  proved require content != :date_line or is_paired_off(found)
+
   claim result.any(problem => problem.blocks(language)) == not faults_in(found, content).is_empty()
 
   faults_in(found, content).map(fault => Problem.fault(language, fault))
@@ -232,31 +208,12 @@ fn has_all(numbers: [Text], wanted: [Text]) -> Bool {
 }
 
 pub fn faults_in(found: Reading, content: Content) -> List<Fault> {
+  // `read_as` always gives such a reading.
+  proved require content != :date_line or is_paired_off(found)
+
   // Two versions can agree and both be wrong, so nobody may be sent the wrong weekday for a date,
   // or a time that could be morning or evening.
-  claim if result.is_empty() {
-    every (weekday, written) in found.named_days {
-      written.on_calendar() is some(date) and weekday_of(date) == weekday
-    }
-  }
-
-  claim if result.is_empty() {
-    every date in found.dates { date.exists() }
-  }
-
-  claim if result.is_empty() {
-    every written in found.times { written is :exact(_) }
-  }
-
-  claim if result.is_empty() and content == :date_line and found.weekdays.size != found.dates.size {
-    every weekday in found.weekdays {
-      any date in found.dates { falls_on(date, weekday) }
-    }
-  }
-
-  claim if content != :date_line or is_paired_off(found) {
-    result.is_empty() == fits_calendar(found, content)
-  }
+  claim result.is_empty() == fits_calendar(found, content)
 
   var faults = found.dates.filter_map(date => date_fault(date, content))
   faults.append(found.named_days.filter_map(((weekday, date)) => weekday_fault(weekday, date)))
@@ -273,21 +230,6 @@ pub fn faults_in(found: Reading, content: Content) -> List<Fault> {
   }
 
   faults
-}
-
-// No weekday that's read in a date line goes unchecked, wherever in the line it stands.
-pub proof fn date_lines_have_right_weekdays(text: Str) {
-  spec found = read_as(:date_line, text)
-
-  require faults_in(found, :date_line).is_empty()
-
-  claim every weekday in found.weekdays {
-    any date in found.dates { falls_on(date, weekday) }
-  }
-
-  claim if found.weekdays.size == found.dates.size {
-    every i in 0..found.dates.size { falls_on(found.dates[i], found.weekdays[i]) }
-  }
 }
 
 pub spec fn falls_on(written: WrittenDate, weekday: Weekday) -> Bool {
