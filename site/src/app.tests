@@ -1,7 +1,36 @@
 import test_tabs { css, open_tab, role }
-import ./views/page_helpers { approve }
+import ./views/page_helpers { approve, approve_all, approved, job_rows, tally }
 
 with test_tabs
+
+test "README.md's example takes the sample from its wrong digit to the envelopes" {
+  set_time_limit(180s)
+  tab = open_tab("/")
+  tab.click("a slip on its Sangeet card")
+  expect tab.is_visible(
+    "The dates differ: 19 February 2027 in English, but 16 February 2027 in Hindi."
+  )
+  tab.click("Make the Hindi “शुक्रवार, १९ फ़रवरी २०२७”")
+  expect tab.is_visible("Both say Friday, 19 February 2027")
+
+  expect approved(tab) == "0 of 9 approved"
+  approve_all(tab)
+  expect approved(tab) == "9 of 9 approved"
+
+  tab.click("Print run")
+  expect tab.is_visible("Ananya & Rohan: 546 cards in all.")
+  expect tab.is_enabled("Print the job sheet")
+  expect job_rows(tab).map(row => row.to_print).join(" ") == "69 98 25 32 25 98 32 69 98 162"
+  tab.click("Download as CSV")
+  expect tab.downloads()[0].text().lines()[1..].map(line => line.replace(",", " | "))
+    == job_rows(tab).map(row => row.line())
+
+  tab.click("Envelopes")
+  expect tab.texts(css(".pile hgroup p"))
+    == [24, 18, 60, 40].map(size => "{size} envelopes, 0 stuffed")
+  tab.click("58 to address by hand")
+  expect tally(tab) == "58 of 142 stuffed"
+}
 
 test "what's typed is still there after a reload" {
   tab = open_tab("/")
