@@ -58,6 +58,8 @@ pub fn jobs_for(order: Order) -> List<Job> {
   // The table tells its rows apart by their numbers.
   claim every i in 0..result.size { result[i].number == i + 1 }
 
+  prove every run in runs { run.printed + run.quantity >= run.needed }
+
   var jobs = List<Job>()
   for run in order.runs() {
     jobs.push(Job {
