@@ -25,7 +25,7 @@ test "changing an event in one language withdraws both, and the main card if it 
     == ["Main card in English", "Main card in Hindi", "Pheras in English", "Pheras in Hindi"]
 }
 
-test "a card that only names an event is withdrawn too" {
+test "changing an event withdraws a card that only names it" {
   expected: List<Text> = [
     "Haldi in English", "Haldi in Hindi", "Sangeet in English", "Sangeet in Hindi",
   ]

@@ -13,8 +13,8 @@ fn enter(tab: BrowserTab, field: Str, entry: Str) {
 // Each row's Already printed.
 fn printed(tab: BrowserTab) -> Text { job_rows(tab).map(row => row.printed).join(" ") }
 
-// Each row's To print.
-fn to_print(tab: BrowserTab) -> Text { job_rows(tab).map(row => row.to_print).join(" ") }
+// Each row's To print, which is in bold.
+fn to_print(tab: BrowserTab) -> Text { tab.texts(css("td strong")).join(" ") }
 
 test "each card's run is its envelopes, a tenth more, and five extras" {
   tab = open_tab("/?step=quantities")

@@ -47,7 +47,7 @@ test "a host who's removed leaves the card" {
   expect tab.texts(css(".face[lang=en] .line-host")) == ["Smt. Kamla Devi Aggarwal"]
 }
 
-test "the date for replies is checked too" {
+test "versions that differ in the date for replies are stopped" {
   tab = open_tab("/?step=wording")
   tab.type("Closing in Hindi", "कृपया ७ फ़रवरी तक सूचित करें")
   expect tab.texts(css(".twin .danger"))
